@@ -1,0 +1,55 @@
+// Where a supervisor sets up the hall's tables.
+import extra/data_table
+import ../../src/tables { ListedTable }
+import ./layout { Field, Shell }
+
+view SetupScreen() at "/tables" in Shell {
+  live listed = await Server.tables.list()
+  live columns = [
+    data_table.column("number", "Table"),
+    data_table.column("details.area", "Area"),
+    data_table.column("bundles", "Bundles", has_data: false),
+  ]
+  live table = data_table.table(@listed, row => "{row.number}", @columns, is_paged: false)
+
+  <title>"Set-up"</title>
+  <header>
+    <hgroup>
+      <h1>"Set-up"</h1>
+      <p>"Give each table the run of bundles that it will work through, in order."</p>
+    </hgroup>
+  </header>
+  <NewTableForm next_number={(@listed.last()?.number else 0) + 1}/>
+  <data_table.Table table={@table} label="Tables" empty="There are no tables yet.">
+    view cell(row, field) { <TableCell row={row} field={field}/> }
+  </data_table.Table>
+}
+
+view TableCell(row: ListedTable, field: Str) {
+  (first, last) = (row.details.first_bundle, row.details.last_bundle)
+
+  match field {
+    "number" => <strong class="table-name">"Table {row.number}"</strong>
+    "bundles" => <span class="bundle-run">
+      "{first}–{last} "
+      <span class="muted">"({(last - first + 1).with_noun("bundle", "bundles")})"</span>
+    </span>
+    else => "{row.details.area}"
+  }
+}
+
+view NewTableForm(next_number: Int) {
+  <form
+    class="card fields-in-a-row"
+    on.submit={
+      await Server.tables.add(form)
+      form.reset()
+    }
+  >
+    <Field label="Table number" name="number" inputmode="numeric" value="{next_number}" required/>
+    <Field label="Ward or box" name="area" autocomplete="off"/>
+    <Field label="First bundle" name="first_bundle" inputmode="numeric" value="1" required/>
+    <Field label="Last bundle" name="last_bundle" inputmode="numeric" required/>
+    <button class="primary">"Add table"</button>
+  </form>
+}
