@@ -11,11 +11,13 @@ pub type UserName = rows.UserName
 
 pub fn name_of(db: State, user_id: Str) -> Text { db.names.get(user_id) else "" }
 
-pub data Me { name: Text, is_supervisor: Bool, is_admin: Bool }
+// `leads` is the number of their table.
+pub data Me { name: Text, leads: Int?, is_supervisor: Bool, is_admin: Bool }
 
 export query me(user: User, db: State) -> Me {
   Me {
     name: name_of(db, user.id),
+    leads: db.seats.get(user.id),
     is_supervisor: access.is_supervisor(user),
     is_admin: access.is_admin(user),
   }

@@ -10,9 +10,18 @@ pub type State {
   // By user id. Show these to others, and not email addresses.
   pub names: store.Table<Text, UserName> = store.Table(),
   pub tables: store.Table<Int, CountingTable> = store.Table(),  // by number
+
+  // The number of the table that each person leads, by user id.
+  pub seats: store.Table<Text, Int, store.InMemory, SeatIndexes> = store.Table(),
 }
 
 pub State is store.Tables
+
+pub data SeatIndexes { table: store.Index<Int> }
+
+pub SeatIndexes is store.Indexes<Text, Int> {
+  fn add_keys(edit self, _user_id: Text, table: Int) { @table.add(table) }
+}
 
 pub const database = saved_state.Database<State>.new()
 
@@ -35,13 +44,14 @@ pub State is saved_state.Stored {
   // This runs after every change, whichever mutation, job or sign-up made it. If a rule is broken,
   // nothing is saved. Each `proved require` shows that no mutation can break its rule.
   fn rules(before: State, after: State, edit tx: saved_state.Tx) {
-    State { names, tables } = after
+    State { names, tables, seats } = after
     is_supervisor = tx.role >= Role.supervisor.rank()
 
     only_own_name = names.all_changes(before.names, (member_id, _, _) => member_id == tx.user_id)
     tx.guard_rule("only a supervisor can set someone else's name", only_own_name or is_supervisor)
 
     is_same_hall = tables.all_changes(before.tables, (_, _, _) => false)
+      and seats.all_changes(before.seats, (_, _, _) => false)
     kept_set_up = tx.keeps_rule("only a supervisor sets up the hall", is_supervisor or is_same_hall)
     proved require kept_set_up
   }

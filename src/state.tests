@@ -3,9 +3,12 @@
 
 const abbey = CountingTable { area: "Abbey", first_bundle: 1, last_bundle: 20 }
 
+// Ann leads table 1, and Bo leads table 2.
 fn sample_state() -> State {
   var sample = State {}
   for number in 1..=2 { sample.tables.insert(number, abbey) }
+  sample.seats.insert("ann", 1)
+  sample.seats.insert("bo", 2)
   sample
 }
 
@@ -28,4 +31,6 @@ test "only a supervisor sets up the hall" {
   rule = "only a supervisor sets up the hall"
   expect broken_rule("sue", db => db.tables.put(3, abbey)) is none
   expect broken_rule("ann", db => db.tables.put(3, abbey)) == rule
+  expect broken_rule("ann", db => db.seats.put("ann", 2)) == rule
+  expect broken_rule("ann", db => db.seats.remove("bo")) == rule
 }

@@ -1,14 +1,15 @@
-// How a supervisor sets up the hall's tables.
+// How a supervisor sets up the hall's tables, and gives them leaders.
 import calls
 import fields
 import server/backend { Staff }
+import ./account
 import ./rows { Area, BundleNumber, CountingTable, TableNumber, max_bundles }
 import ./state { State }
 
 // What a supervisor types about a table, before its numbers are compared with each other.
 pub data Details { area: Area, first_bundle: BundleNumber, last_bundle: BundleNumber }
 
-pub data ListedTable { key number: Int, details: Details }
+pub data ListedTable { key number: Int, details: Details, leaders: List<Text> }
 
 pub ListedTable is fields.Fields
 
@@ -29,8 +30,16 @@ fn Details.checked(self) -> CountingTable {
   CountingTable { area: @area, first_bundle: @first_bundle, last_bundle: @last_bundle }
 }
 
+pub fn leader_names(db: State, table: Int) -> List<Text> {
+  db.seats.all_with_key(it => it.table, table).keys().map(id => account.name_of(db, id)).sorted()
+}
+
 export query list(_: Staff, db: State) -> List<ListedTable> {
-  db.tables.all().map(row => ListedTable { number: row.key(), details: Details(row.value()) })
+  db.tables.all().map(row => ListedTable {
+    number: row.key(),
+    details: Details(row.value()),
+    leaders: leader_names(db, row.key()),
+  })
 }
 
 export mutation add(_: Staff, edit db: State, number: TableNumber, details: Details) {
@@ -39,4 +48,21 @@ export mutation add(_: Staff, edit db: State, number: TableNumber, details: Deta
   }
 
   db.tables.insert(number, details.checked())
+}
+
+// Makes someone a leader of this table, in place of any that they led.
+export mutation seat(_: Staff, edit db: State, person_id: Text, table: Int?) {
+  if not db.names.has(person_id) {
+    fail calls.not_found("That person no longer has an account.")
+  }
+
+  if table is some(number) and not db.tables.has(number) {
+    fail calls.not_found("There's no table {number}.")
+  }
+
+  set_seat(edit db, person_id, table)
+}
+
+pub fn set_seat(edit db: State, person_id: Str, table: Int?) {
+  if table is some(number) { db.seats.put(person_id, number) } else { db.seats.remove(person_id) }
 }

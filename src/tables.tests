@@ -1,7 +1,8 @@
 import test_tabs { BrowserTab, css }
-import server/scenarios { TestClient }
+import server/scenarios { TestClient, becomes_true }
 import ./account { joined, signed_in }
 import ./main { play }
+import ./people { id_of }
 
 pub fn add_table(
   supervisor: TestClient,
@@ -11,6 +12,23 @@ pub fn add_table(
 ) {
   details = Details { area: "Ward {number}", first_bundle: first, last_bundle: last }
   supervisor.send(Server.tables.add(number, details))
+}
+
+// Has someone join, and gives them a table.
+pub fn seated(supervisor: TestClient, name: Str, table: Int) -> TestClient {
+  leader = joined(name)
+  supervisor.send(Server.tables.seat(id_of(supervisor, name), table))
+  leader
+}
+
+// Returns a supervisor, Ann and Bo. Ann leads table 1, with bundles 1 to 20, and Bo leads table 2,
+// with bundles 101 to 110.
+pub fn two_tables() -> (TestClient, TestClient, TestClient) {
+  supervisor = signed_in("admin")
+  add_table(supervisor, 1, 1, 20)
+  add_table(supervisor, 2, 101, 110)
+  (ann, bo) = (seated(supervisor, "ann", 1), seated(supervisor, "bo", 2))
+  (supervisor, ann, bo)
 }
 
 fn add_by_form(tab: BrowserTab, area: Str, first: Str, last: Str) {
@@ -50,5 +68,37 @@ test "only a supervisor sees the set-up or adds a table" with scenarios {
     stranger = joined("mal")
     expect stranger.send(Server.tables.list()) fails e and e.kind is :forbidden
     expect add_table(stranger, 1, 1, 10) fails e and e.kind is :forbidden
+  })
+}
+
+test "a newcomer waits until a supervisor gives them a table" with scenarios, test_tabs {
+  play(() => {
+    (sue, _, _) = two_tables()
+    newcomer = joined("cy").open_tab("/")
+    expect newcomer.is_visible("You don't have a table yet")
+
+    office = sue.open_tab("/people")
+    office.click("Table for cy@example.com")
+    office.click("Table 2 Ward 2")
+    expect becomes_true(15s, () => newcomer.texts(css("h1")) == ["Table 2"])
+    office.click("Set-up")
+    expect office.texts(css("td .leaders")) == ["ann", "bo and cy"]
+  })
+}
+
+test "a leader can't move to another table, and nobody leads one that isn't there" with scenarios {
+  play(() => {
+    (sue, ann, _) = two_tables()
+    expect ann.send(Server.tables.seat(id_of(sue, "ann"), 2)) fails e and e.kind is :forbidden
+    expect sue.send(Server.tables.seat(id_of(sue, "ann"), 3)) fails e
+      and e.message == "There's no table 3."
+  })
+}
+
+test "a leader who is disabled loses their table" with scenarios {
+  play(() => {
+    (sue, _, _) = two_tables()
+    sue.send(Server.people.set_disabled(id_of(sue, "ann"), true))
+    expect sue.send(Server.tables.list())[0].leaders.is_empty()
   })
 }

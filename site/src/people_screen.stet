@@ -1,21 +1,107 @@
-// The staff's list of accounts. For anyone else the query is refused, and they get the error page.
+// The supervisors' list of accounts, where they give each leader a table.
+import icons { Icon }
+import extra/data_table
+import widgets/menus
 import ../../src/account
 import ../../src/people { Person }
 import ../../src/roles { Role }
+import ../../src/tables { ListedTable }
 import ./layout { Field, Shell }
 
 view PeopleScreen() at "/people" in Shell {
   live everyone = await Server.people.list()
+  live hall_tables = await Server.tables.list()
   live me = await Server.account.me()
+  live columns = [
+    data_table.column("name", "Name"),
+    data_table.column("email", "Email"),
+    data_table.column("role", "Role"),
+    data_table.column("leads", "Leads", has_data: false),
+    data_table.actions_column("Account"),
+  ]
+  live table = data_table.table(
+    @everyone,
+    person => person.id,
+    @columns,
+    default_sort: "name",
+    is_paged: false,
+  )
 
   <title>"People"</title>
-  <h1>"People"</h1>
-  <ul class="list">
-    for person in @everyone { <PersonRow person={person} is_admin={@me.is_admin}/> }
-  </ul>
+  <header>
+    <hgroup>
+      <h1>"People"</h1>
+      <p>"Leaders can join by themselves, but see nothing until you give them a table."</p>
+    </hgroup>
+    <data_table.Search table={@table}/>
+  </header>
+  <data_table.Table table={@table} label="People">
+    view cell(person, field) {
+      match field {
+        "name" => <PersonName person={person}/>
+        "leads" => <TablePicker person={person} choices={@hall_tables}/>
+        "actions" => if person.may_change { <PersonMenu person={person} is_admin={@me.is_admin}/> }
+        else => "{@table.cell_text(person, field)}"
+      }
+    }
+  </data_table.Table>
   <h2>"Invite someone"</h2>
+  <InvitationForm is_admin={@me.is_admin}/>
+}
+
+view PersonName(person: Person) {
+  <span class="row">
+    <strong>{person.name}</strong>
+    if person.is_invited { <span class="badge">"Invited"</span> }
+    if person.is_disabled { <span class="badge danger">"Disabled"</span> }
+  </span>
+}
+
+view TablePicker(person: Person, choices: [ListedTable]) {
+  <menus.Select aria-label="Table for {person.email}" class="small">
+    view label() {
+      if person.leads is some(number) { "Table {number}" } else { "No table" }
+    }
+    <menus.Option
+      selected={person.leads is none}
+      on.click={await Server.tables.seat(person.id, none)}
+    >
+      "No table"
+    </menus.Option>
+    for choice in choices {
+      <menus.Option
+        selected={person.leads == choice.number}
+        on.click={await Server.tables.seat(person.id, choice.number)}
+      >
+        "Table {choice.number} "
+        <span class="muted">{choice.details.area}</span>
+      </menus.Option>
+    }
+  </menus.Select>
+}
+
+view PersonMenu(person: Person, is_admin: Bool) {
+  <menus.Menu aria-label="Change {person.email}" class="ghost icon small">
+    view label() { <Icon name={icons.ellipsis}/> }
+    for role in Role.all.filter(it => is_admin and it != person.role) key role {
+      <menus.MenuItem on.click={await Server.people.set_role(person.id, role)}>
+        "Make {role.name}"
+      </menus.MenuItem>
+    }
+    <menus.MenuItem on.click={await Server.people.set_disabled(person.id, not person.is_disabled)}>
+      if person.is_disabled { "Enable" } else { "Disable" }
+    </menus.MenuItem>
+    if person.is_invited {
+      <menus.MenuItem on.click={await Server.people.withdraw(person.id)}>
+        "Withdraw the invitation"
+      </menus.MenuItem>
+    }
+  </menus.Menu>
+}
+
+view InvitationForm(is_admin: Bool) {
   <form
-    class="card"
+    class="card fields-in-a-row"
     on.submit={
       await Server.people.invite(form)
       form.reset()
@@ -26,51 +112,14 @@ view PeopleScreen() at "/people" in Shell {
     <label>
       "Their role"
       <select name="role">
-        for role in Role.all.filter(it => @me.is_admin or it is :leader) key role {
+        for role in Role.all.filter(it => is_admin or it is :leader) key role {
           <option value={role}>{role.name}</option>
         }
       </select>
     </label>
-    if @me.is_admin {
+    <button class="primary">"Invite"</button>
+    if is_admin {
       <p class="muted">"An admin can demote or disable any other admin, including you."</p>
     }
-    <button class="primary">"Invite"</button>
   </form>
-}
-
-view PersonRow(person: Person, is_admin: Bool) {
-  <li tabindex="-1">
-    <div>
-      "{person.name} ({person.email})"
-      <small>
-        {person.role.name}
-        if person.is_invited { ", invited" }
-      </small>
-    </div>
-    if person.may_change {
-      for role in Role.all.filter(it => is_admin and it != person.role) key role {
-        <button
-          aria-label="Make {person.email} {role.name}"
-          on.click={await Server.people.set_role(person.id, role)}
-        >
-          "Make {role.name}"
-        </button>
-      }
-      verb = if person.is_disabled { "Enable" } else { "Disable" }
-      <button
-        aria-label="{verb} {person.email}"
-        on.click={await Server.people.set_disabled(person.id, not person.is_disabled)}
-      >
-        {verb}
-      </button>
-      if person.is_invited {
-        <button
-          aria-label="Delete {person.email}"
-          on.click={await Server.people.withdraw(person.id)}
-        >
-          "Delete"
-        </button>
-      }
-    }
-  </li>
 }

@@ -2,6 +2,7 @@
 import extra/data_table
 import ../../src/tables { ListedTable }
 import ./layout { Field, Shell }
+import ./parts { Leaders }
 
 view SetupScreen() at "/tables" in Shell {
   live listed = await Server.tables.list()
@@ -9,6 +10,7 @@ view SetupScreen() at "/tables" in Shell {
     data_table.column("number", "Table"),
     data_table.column("details.area", "Area"),
     data_table.column("bundles", "Bundles", has_data: false),
+    data_table.column("leaders", "Led by", has_data: false),
   ]
   live table = data_table.table(@listed, row => "{row.number}", @columns, is_paged: false)
 
@@ -34,6 +36,7 @@ view TableCell(row: ListedTable, field: Str) {
       "{first}–{last} "
       <span class="muted">"({(last - first + 1).with_noun("bundle", "bundles")})"</span>
     </span>
+    "leaders" => <Leaders names={row.leaders}/>
     else => "{row.details.area}"
   }
 }
