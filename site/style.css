@@ -9,6 +9,26 @@
 .fields-in-a-row > button { margin-top: 1.7rem; justify-self: stretch }
 .fields-in-a-row > :is(p, .form-error) { grid-column: 1 / -1 }
 .short-form { max-width: 26rem }
+.as-typed { white-space: pre-line; overflow-wrap: anywhere }
+
+.notice { display: grid; grid-template-columns: auto minmax(0, 1fr); gap: 0.85em }
+.notice-body { display: grid; gap: 0.5em; align-content: start }
+.notice h3 { margin: 0; font: 700 1.2em/1.35 var(--font-heading); overflow-wrap: anywhere }
+.instruction-number {
+  display: inline-grid; place-items: center; flex: none; min-width: 1.7em; height: 1.7em;
+  border-radius: 1em; background: var(--primary); color: var(--primary-foreground);
+  font-weight: 700; line-height: 1;
+}
+
+.composer { width: 38rem }
+.choices { display: grid; gap: 0.5rem }
+.choices label {
+  display: flex; align-items: start; gap: 0.7rem; width: 100%; padding: 0.7rem 0.85rem;
+  border: 1px solid var(--border); border-radius: var(--radius);
+}
+.choices label:has(:checked) { border-color: var(--primary); background: var(--selected) }
+.choices input { flex: none; margin-top: 0.15rem }
+.choices small { display: block; color: var(--muted-foreground) }
 
 .entrance { text-align: center }
 .entrance .card { text-align: start }

@@ -12,3 +12,19 @@ pub const max_bundles = 1_000
 // A table works through its bundles in order, from the first to the last.
 pub data CountingTable { area: Area, first_bundle: BundleNumber, last_bundle: BundleNumber }
   where first_bundle <= last_bundle < first_bundle + max_bundles
+
+// Who did something, by their user id, and when.
+pub data Stamp { by: Text, at: Moment }
+
+pub type Headline = Text
+  where not it.is_blank() and it.char_count() <= 140,
+    "Give the instruction in up to 140 characters."
+
+pub type Explanation = Text where it.char_count() <= 1_000, "Keep the detail to 1,000 characters."
+
+// Whether an instruction also applies to the bundles that are already finished.
+pub type Reach = work_done | from_now
+
+pub data Wording { headline: Headline, details: Explanation, reach: Reach }
+
+pub data Instruction { wording: Wording, stamp: Stamp }

@@ -4,7 +4,7 @@ import server/members
 import server/saved_state
 import server/store
 import ./roles { Role }
-import ./rows { CountingTable, UserName }
+import ./rows { CountingTable, Instruction, UserName }
 
 pub type State {
   // By user id. Show these to others, and not email addresses.
@@ -13,6 +13,9 @@ pub type State {
 
   // The number of the table that each person leads, by user id.
   pub seats: store.Table<Text, Int, store.InMemory, SeatIndexes> = store.Table(),
+
+  // By number, which counts up from 1.
+  pub instructions: store.Table<Int, Instruction> = store.Table(),
 }
 
 pub State is store.Tables
@@ -44,7 +47,7 @@ pub State is saved_state.Stored {
   // This runs after every change, whichever mutation, job or sign-up made it. If a rule is broken,
   // nothing is saved. Each `proved require` shows that no mutation can break its rule.
   fn rules(before: State, after: State, edit tx: saved_state.Tx) {
-    State { names, tables, seats } = after
+    State { names, tables, seats, instructions } = after
     is_supervisor = tx.role >= Role.supervisor.rank()
 
     only_own_name = names.all_changes(before.names, (member_id, _, _) => member_id == tx.user_id)
@@ -54,5 +57,13 @@ pub State is saved_state.Stored {
       and seats.all_changes(before.seats, (_, _, _) => false)
     kept_set_up = tx.keeps_rule("only a supervisor sets up the hall", is_supervisor or is_same_hall)
     proved require kept_set_up
+
+    are_authorized = instructions.all_changes(before.instructions, (_, _, _) => is_supervisor)
+    kept_authority = tx.keeps_rule("only a supervisor issues an instruction", are_authorized)
+    proved require kept_authority
+
+    are_fixed = instructions.all_old_rows(before.instructions, _ => false)
+    kept_wording = tx.keeps_rule("an instruction is never changed or removed", are_fixed)
+    proved require kept_wording
   }
 }

@@ -1,14 +1,24 @@
 // These tests break each rule in `State.rules` on purpose. The mutations never do, so nothing else
 // would notice if a rule were weakened or removed.
+import ./rows { Reach, Stamp, Wording }
 
 const abbey = CountingTable { area: "Abbey", first_bundle: 1, last_bundle: 20 }
 
-// Ann leads table 1, and Bo leads table 2.
+fn stamp() -> Stamp { Stamp { by: "someone", at: Moment.epoch() } }
+
+fn instruction(reach: Reach) -> Instruction {
+  Instruction { wording: Wording { headline: "Count ticks", details: "", reach }, stamp: stamp() }
+}
+
+// Ann leads table 1, and Bo leads table 2. Instruction 2 is the only one that's just from now on.
 fn sample_state() -> State {
   var sample = State {}
   for number in 1..=2 { sample.tables.insert(number, abbey) }
   sample.seats.insert("ann", 1)
   sample.seats.insert("bo", 2)
+  sample.instructions.insert(1, instruction(:work_done))
+  sample.instructions.insert(2, instruction(:from_now))
+  sample.instructions.insert(3, instruction(:work_done))
   sample
 }
 
@@ -33,4 +43,16 @@ test "only a supervisor sets up the hall" {
   expect broken_rule("ann", db => db.tables.put(3, abbey)) == rule
   expect broken_rule("ann", db => db.seats.put("ann", 2)) == rule
   expect broken_rule("ann", db => db.seats.remove("bo")) == rule
+}
+
+test "only a supervisor issues an instruction" {
+  expect broken_rule("sue", db => db.instructions.put(4, instruction(:from_now))) is none
+  expect broken_rule("ann", db => db.instructions.put(4, instruction(:from_now)))
+    == "only a supervisor issues an instruction"
+}
+
+test "an instruction is never changed or removed" {
+  rule = "an instruction is never changed or removed"
+  expect broken_rule("sue", db => db.instructions.put(1, instruction(:from_now))) == rule
+  expect broken_rule("sue", db => db.instructions.remove(1)) == rule
 }

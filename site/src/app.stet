@@ -3,6 +3,7 @@
 import calls { CallError }
 import site
 import ./account_screen
+import ./board_screen
 import ./home_screen
 import ./layout { Entrance }
 import ./people_screen

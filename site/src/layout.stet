@@ -3,6 +3,7 @@ import avatar { Avatar }
 import icons { Icon }
 import router
 import widgets/menus
+import widgets/toasts
 import ../../src/account { Me }
 import ./sign_in { SignInAgain }
 
@@ -44,12 +45,18 @@ pub view Shell(children: view()) in Layout {
     </header>
     <main class="flow">children()</main>
   </div>
+  <toasts.ToastList/>
 }
 
 view Navigation(me: Me) {
   live here = router.segments().join("/")
 
   <nav>
+    if me.is_supervisor or me.leads is not none {
+      <a href="/instructions" aria-current={if @here == "instructions" { "page" }}>
+        <Icon name={icons.megaphone}/>"Instructions"
+      </a>
+    }
     if me.is_supervisor {
       <a href="/tables" aria-current={if @here == "tables" { "page" }}>
         <Icon name={icons.settings_2}/>"Set-up"

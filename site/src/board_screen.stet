@@ -1,0 +1,31 @@
+// Every instruction of the night, newest first.
+import icons { Icon }
+import ../../src/account
+import ../../src/instructions
+import ./composer { NewInstructionButton }
+import ./layout { Shell }
+import ./notice { NoticeCard }
+
+view BoardScreen() at "/instructions" in Shell {
+  live board = await Server.instructions.board()
+  live me = await Server.account.me()
+
+  <title>"Instructions"</title>
+  <header>
+    <hgroup>
+      <h1>"Instructions"</h1>
+      <p>"Everything that the hall has been told, newest first."</p>
+    </hgroup>
+    if @me.is_supervisor { <NewInstructionButton/> }
+  </header>
+  if @board.is_empty() {
+    <div class="empty">
+      <Icon name={icons.megaphone}/>
+      <h2>"No instructions yet"</h2>
+      <p>"Each one appears here as soon as the supervisor sends it."</p>
+    </div>
+  }
+  <div class="stack">
+    for notice in @board { <NoticeCard notice={notice} class="card"/> }
+  </div>
+}

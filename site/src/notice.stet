@@ -1,0 +1,31 @@
+// An instruction, drawn in the same way wherever it's shown.
+import icons { Icon }
+import locale
+import ../../src/instructions { Notice }
+import ../../src/rows { Reach }
+
+pub view NoticeCard(notice: Notice, children: view(), ...article) {
+  <article class="notice" ...>
+    <span class="instruction-number">"{notice.number}"</span>
+    <div class="notice-body">
+      <h3>{notice.wording.headline}</h3>
+      if not notice.wording.details.is_blank() {
+        <p class="as-typed">{notice.wording.details}</p>
+      }
+      <p class="row">
+        <ReachBadge reach={notice.wording.reach}/>
+        <small class="muted">"{locale.moment_time(notice.issued)} · {notice.author}"</small>
+      </p>
+      children()
+    </div>
+  </article>
+}
+
+view ReachBadge(reach: Reach) {
+  match reach {
+    :work_done => <span class="reach badge warning">
+      <Icon name={icons.history}/>"Applies to work already done"
+    </span>
+    :from_now => <span class="reach badge"><Icon name={icons.arrow_right}/>"From now on"</span>
+  }
+}
