@@ -10,6 +10,16 @@
 .fields-in-a-row > :is(p, .form-error) { grid-column: 1 / -1 }
 .short-form { max-width: 26rem }
 .as-typed { white-space: pre-line; overflow-wrap: anywhere }
+.card.compact { padding: 0.9rem }
+.eyebrow {
+  display: flex; align-items: center; gap: 0.5em; color: var(--primary-text);
+  font-size: 0.8rem; font-weight: 700; letter-spacing: 0.06em; text-transform: uppercase;
+}
+
+.main-and-side { display: flex; flex-wrap: wrap; align-items: start; gap: 2rem }
+.main-and-side > * { flex: 1 1 21rem; min-width: 0 }
+.main-and-side > :first-child { flex: 5 1 30rem }
+.parts { gap: 2rem }
 
 .notice { display: grid; grid-template-columns: auto minmax(0, 1fr); gap: 0.85em }
 .notice-body { display: grid; gap: 0.5em; align-content: start }

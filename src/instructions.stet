@@ -8,7 +8,7 @@ import ./state { State }
 // An instruction as the hall reads it.
 pub data Notice { key number: Int, wording: Wording, author: Text, issued: Moment }
 
-pub fn notice(db: State, number: Int, saved: Instruction) -> Notice {
+fn notice(db: State, number: Int, saved: Instruction) -> Notice {
   Notice {
     number,
     wording: saved.wording,
@@ -17,10 +17,26 @@ pub fn notice(db: State, number: Int, saved: Instruction) -> Notice {
   }
 }
 
+// Gives the oldest instruction first.
+pub fn notices(db: State) -> List<Notice> {
+  db.instructions.all().map(row => notice(db, row.key(), row.value()))
+}
+
+// `waiting_for` has the tables that haven't acknowledged it.
+pub data Posting { notice: Notice, waiting_for: List<Int> }
+
 // Gives the newest instruction first.
-export query board(user: User, db: State) -> List<Notice> {
+pub fn postings(db: State) -> List<Posting> {
+  tables = db.tables.all().keys()
+  notices(db).reversed().map(notice => Posting {
+    notice,
+    waiting_for: tables.filter(table => db.is_unheard(table, notice.number)),
+  })
+}
+
+export query board(user: User, db: State) -> List<Posting> {
   access.check_in_hall(db, user)
-  db.instructions.all().reversed().map(row => notice(db, row.key(), row.value()))
+  postings(db)
 }
 
 // Returns the new instruction's number.

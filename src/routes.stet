@@ -3,11 +3,14 @@ import server/backend
 import server/http
 import ./account
 import ./account_mail
+import ./acknowledging
+import ./home
 import ./instructions
 import ./people
 import ./reset
 import ./state { database }
 import ./tables
+import ./worksheet
 
 // To keep one user from filling the server, add `calls_per_tenant` (`stet doc OVERLOAD`).
 pub fn config() -> http.Config {
@@ -19,10 +22,13 @@ pub fn config() -> http.Config {
 // A file's add_routes serves its queries and mutations.
 pub fn add(edit router: backend.Router) {
   account.add_routes(edit router)
+  acknowledging.add_routes(edit router)
+  home.add_routes(edit router)
   instructions.add_routes(edit router)
   people.add_routes(edit router)
   reset.add_routes(edit router)
   tables.add_routes(edit router)
+  worksheet.add_routes(edit router)
   backend.add_sign_out(edit router, database)
   router.background(() => account_mail.send_codes(database))
   router.background(() => account_mail.send_links(database))

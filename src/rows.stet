@@ -1,4 +1,5 @@
 // The rows that the server saves. A form shows the message that follows each `where`.
+import ../share/limits { max_bundles }
 
 pub type UserName = Text
   where not it.is_blank() and it.char_count() <= 100, "Enter a name of up to 100 characters."
@@ -6,8 +7,6 @@ pub type UserName = Text
 pub type TableNumber = Int where 1 <= it <= 999, "Enter a number from 1 to 999."
 pub type BundleNumber = Int where 1 <= it <= 999_999, "Enter a number from 1 to 999,999."
 pub type Area = Text where it.char_count() <= 60, "Keep the area's name to 60 characters."
-
-pub const max_bundles = 1_000
 
 // A table works through its bundles in order, from the first to the last.
 pub data CountingTable { area: Area, first_bundle: BundleNumber, last_bundle: BundleNumber }
@@ -28,3 +27,9 @@ pub type Reach = work_done | from_now
 pub data Wording { headline: Headline, details: Explanation, reach: Reach }
 
 pub data Instruction { wording: Wording, stamp: Stamp }
+
+// This is 0 if the table hasn't finished any bundle.
+pub type LastFinished = Int where 0 <= it <= 999_999, "Enter a bundle's number, or 0 for none."
+
+// `turn` is how many instructions the table had acknowledged before this one.
+pub data Acknowledgement { last_finished: LastFinished, turn: Int, stamp: Stamp }

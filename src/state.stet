@@ -4,7 +4,7 @@ import server/members
 import server/saved_state
 import server/store
 import ./roles { Role }
-import ./rows { CountingTable, Instruction, UserName }
+import ./rows { Acknowledgement, CountingTable, Instruction, UserName }
 
 pub type State {
   // By user id. Show these to others, and not email addresses.
@@ -16,6 +16,9 @@ pub type State {
 
   // By number, which counts up from 1.
   pub instructions: store.Table<Int, Instruction> = store.Table(),
+
+  // By table and instruction.
+  pub acknowledgements: store.Table<(Int, Int), Acknowledgement> = store.Table(),
 }
 
 pub State is store.Tables
@@ -24,6 +27,17 @@ pub data SeatIndexes { table: store.Index<Int> }
 
 pub SeatIndexes is store.Indexes<Text, Int> {
   fn add_keys(edit self, _user_id: Text, table: Int) { @table.add(table) }
+}
+
+pub fn State.leads(self, user_id: Str, table: Int) -> Bool {
+  // The rules and the code both call this, so only this claim would notice a mistake in it.
+  claim result == (@seats.row(user_id) == some(table))
+
+  @seats.get(user_id) == some(table)
+}
+
+pub fn State.is_unheard(self, table: Int, instruction: Int) -> Bool {
+  @instructions.has(instruction) and not @acknowledgements.has((table, instruction))
 }
 
 pub const database = saved_state.Database<State>.new()
@@ -47,7 +61,7 @@ pub State is saved_state.Stored {
   // This runs after every change, whichever mutation, job or sign-up made it. If a rule is broken,
   // nothing is saved. Each `proved require` shows that no mutation can break its rule.
   fn rules(before: State, after: State, edit tx: saved_state.Tx) {
-    State { names, tables, seats, instructions } = after
+    State { names, tables, seats, instructions, acknowledgements } = after
     is_supervisor = tx.role >= Role.supervisor.rank()
 
     only_own_name = names.all_changes(before.names, (member_id, _, _) => member_id == tx.user_id)
@@ -65,5 +79,13 @@ pub State is saved_state.Stored {
     are_fixed = instructions.all_old_rows(before.instructions, _ => false)
     kept_wording = tx.keeps_rule("an instruction is never changed or removed", are_fixed)
     proved require kept_wording
+
+    acknowledged_by_leader = acknowledgements.all_changes(before.acknowledgements, (key, _, _) => {
+      before.leads(tx.user_id, key.0)
+    })
+
+    kept_own_acknowledgements =
+      tx.keeps_rule("only a table's leaders acknowledge for it", acknowledged_by_leader)
+    proved require kept_own_acknowledgements
   }
 }

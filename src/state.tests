@@ -10,7 +10,12 @@ fn instruction(reach: Reach) -> Instruction {
   Instruction { wording: Wording { headline: "Count ticks", details: "", reach }, stamp: stamp() }
 }
 
+fn heard_after(last_finished: Int) -> Acknowledgement {
+  Acknowledgement { last_finished, turn: 0, stamp: stamp() }
+}
+
 // Ann leads table 1, and Bo leads table 2. Instruction 2 is the only one that's just from now on.
+// Ann heard the first two after bundle 5.
 fn sample_state() -> State {
   var sample = State {}
   for number in 1..=2 { sample.tables.insert(number, abbey) }
@@ -19,6 +24,7 @@ fn sample_state() -> State {
   sample.instructions.insert(1, instruction(:work_done))
   sample.instructions.insert(2, instruction(:from_now))
   sample.instructions.insert(3, instruction(:work_done))
+  for number in 1..=2 { sample.acknowledgements.insert((1, number), heard_after(5)) }
   sample
 }
 
@@ -55,4 +61,12 @@ test "an instruction is never changed or removed" {
   rule = "an instruction is never changed or removed"
   expect broken_rule("sue", db => db.instructions.put(1, instruction(:from_now))) == rule
   expect broken_rule("sue", db => db.instructions.remove(1)) == rule
+}
+
+test "only a table's leaders acknowledge for it" {
+  (rule, outsider) = ("only a table's leaders acknowledge for it", each("bo", "sue", "mal", ""))
+  expect broken_rule("ann", db => db.acknowledgements.put((1, 3), heard_after(6))) is none
+  expect broken_rule(outsider, db => db.acknowledgements.put((1, each(1, 3)), heard_after(6)))
+    == rule
+  expect broken_rule(outsider, db => db.acknowledgements.remove((1, 1))) == rule
 }

@@ -2,8 +2,9 @@
 import calls
 import fields
 import server/backend { Staff }
+import ../share/limits { max_bundles }
 import ./account
-import ./rows { Area, BundleNumber, CountingTable, TableNumber, max_bundles }
+import ./rows { Area, BundleNumber, CountingTable, TableNumber }
 import ./state { State }
 
 // What a supervisor types about a table, before its numbers are compared with each other.
@@ -13,7 +14,7 @@ pub data ListedTable { key number: Int, details: Details, leaders: List<Text> }
 
 pub ListedTable is fields.Fields
 
-fn Details.new(saved: CountingTable) -> Details {
+pub fn Details.new(saved: CountingTable) -> Details {
   Details { area: saved.area, first_bundle: saved.first_bundle, last_bundle: saved.last_bundle }
 }
 

@@ -4,7 +4,7 @@ import ../../src/account
 import ../../src/instructions
 import ./composer { NewInstructionButton }
 import ./layout { Shell }
-import ./notice { NoticeCard }
+import ./notice { PostingCard }
 
 view BoardScreen() at "/instructions" in Shell {
   live board = await Server.instructions.board()
@@ -26,6 +26,8 @@ view BoardScreen() at "/instructions" in Shell {
     </div>
   }
   <div class="stack">
-    for notice in @board { <NoticeCard notice={notice} class="card"/> }
+    for posting in @board key posting.notice.number {
+      <PostingCard posting={posting} class="card"/>
+    }
   </div>
 }

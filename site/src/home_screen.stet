@@ -1,12 +1,17 @@
 // The first screen, which depends on who is looking.
 import icons { Icon }
-import ../../src/account
+import ../../src/home
 import ./layout { Shell }
+import ./table_screen { TableSheet }
 
 view HomeScreen() at "/" in Shell {
-  live me = await Server.account.me()
+  live screen = await Server.home.screen()
 
-  if @me.leads is some(number) { <h1>"Table {number}"</h1> } else { <WaitingRoom/> }
+  match @screen {
+    // The key drops whatever was typed for one table if its leader is moved to another.
+    :own_table(sheet) => <TableSheet sheet={sheet} key={sheet.number}/>
+    :waiting => <WaitingRoom/>
+  }
 }
 
 view WaitingRoom() {

@@ -1,7 +1,8 @@
 // An instruction, drawn in the same way wherever it's shown.
 import icons { Icon }
 import locale
-import ../../src/instructions { Notice }
+import ../../share/phrases
+import ../../src/instructions { Notice, Posting }
 import ../../src/rows { Reach }
 
 pub view NoticeCard(notice: Notice, children: view(), ...article) {
@@ -19,6 +20,19 @@ pub view NoticeCard(notice: Notice, children: view(), ...article) {
       children()
     </div>
   </article>
+}
+
+// An instruction, with the tables that have yet to acknowledge it.
+pub view PostingCard(posting: Posting, ...NoticeCard) {
+  <NoticeCard notice={posting.notice} ...>
+    if posting.waiting_for.is_empty() {
+      <p class="waiting-for status success">"Every table has acknowledged it"</p>
+    } else {
+      <p class="waiting-for status danger">
+        "Waiting for {phrases.numbered("table", posting.waiting_for)}"
+      </p>
+    }
+  </NoticeCard>
 }
 
 view ReachBadge(reach: Reach) {

@@ -1,0 +1,2 @@
+// How many bundles one table can have. This keeps a mistyped number from listing thousands.
+pub const max_bundles = 1_000

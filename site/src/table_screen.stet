@@ -1,0 +1,31 @@
+// One table's screen. Its leaders work from it, and a supervisor sees it without the buttons.
+import ../../src/worksheet { Worksheet }
+import ./acknowledgements { HeardList, UnheardCard }
+import ./layout { Shell }
+import ./parts { Leaders }
+
+view TableScreen(number: Int) at "/tables/{number}" in Shell {
+  live sheet = await Server.worksheet.of_table(number)
+
+  <TableSheet sheet={@sheet}/>
+}
+
+pub view TableSheet(sheet: Worksheet) {
+  <title>"Table {sheet.number}"</title>
+  <header>
+    <hgroup>
+      <h1>"Table {sheet.number}"</h1>
+      <p>
+        if not sheet.setup.area.is_blank() { "{sheet.setup.area} · " }
+        "Bundles {sheet.setup.first_bundle}–{sheet.setup.last_bundle} · "
+        <Leaders names={sheet.leaders}/>
+      </p>
+    </hgroup>
+  </header>
+  for notice in sheet.unheard { <UnheardCard sheet={sheet} notice={notice}/> }
+  <div class="main-and-side">
+    <div class="stack parts">
+      <HeardList sheet={sheet}/>
+    </div>
+  </div>
+}

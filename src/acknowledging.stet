@@ -1,0 +1,60 @@
+// How a leader says that their table has heard an instruction, and where it had got to by then.
+import calls
+import server/backend { Tx, User }
+import ./access
+import ./account
+import ./rows { Acknowledgement, CountingTable, LastFinished, Stamp }
+import ./state { State }
+
+export mutation acknowledge(
+  user: User,
+  edit db: State,
+  edit tx: Tx,
+  table: Int,
+  instruction: Int,
+  last_finished: LastFinished,
+) {
+  setup = access.own_table(db, user, table)
+  check_is_awaited(db, table, instruction)
+  check_is_at_table(setup, last_finished)
+  turn = db.acknowledgements.count_under(table)
+  check_is_in_order(db, table, turn, last_finished)
+
+  stamp = Stamp { by: tx.user_id, at: tx.now }
+  db.acknowledgements.insert((table, instruction), Acknowledgement { last_finished, turn, stamp })
+}
+
+fn check_is_awaited(db: State, table: Int, instruction: Int) {
+  if not db.instructions.has(instruction) {
+    fail calls.not_found("There's no instruction {instruction}.")
+  }
+
+  if db.acknowledgements.get((table, instruction)) is some(earlier) {
+    name = account.name_of(db, earlier.stamp.by)
+    fail calls.invalid("{name} has already acknowledged instruction {instruction} for your table.")
+  }
+}
+
+fn check_is_at_table(setup: CountingTable, last_finished: Int) {
+  if last_finished == 0 or setup.first_bundle <= last_finished <= setup.last_bundle { return }
+  run = "Your table has bundles {setup.first_bundle} to {setup.last_bundle}."
+  fail calls.invalid("{run} Enter one of those, or 0 for none.", field: "last_finished")
+}
+
+// A table never goes backward, so of two numbers that say it did, one is mistyped. Taking the lower
+// one would leave bundles off the list.
+fn check_is_in_order(db: State, table: Int, turn: Int, last_finished: Int) {
+  for row in db.acknowledgements.all().under(table) {
+    (instruction, other) = (row.key().1, row.value())
+    if other.turn < turn and other.last_finished > last_finished {
+      fact =
+        "Your table had already finished bundle {other.last_finished} at instruction {instruction}."
+      fail calls.invalid(fact, field: "last_finished")
+    }
+  }
+}
+
+// Returns the last bundle that a table is known to have finished, or 0.
+pub fn furthest_bundle(db: State, table: Int) -> Int {
+  db.acknowledgements.all().under(table).map(row => row.value().last_finished).max() else 0
+}

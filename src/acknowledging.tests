@@ -1,0 +1,100 @@
+import tasks
+import test_tabs { BrowserTab, css }
+import server/scenarios { TestClient, anonymous, becomes_true }
+import ./account { joined }
+import ./instructions { announce }
+import ./main { play }
+import ./people { id_of }
+import ./tables { add_table, seated, two_tables }
+import ./worksheet
+
+pub fn hear(leader: TestClient, table: Int, instruction: Int, last_finished: LastFinished) {
+  leader.send(Server.acknowledging.acknowledge(table, instruction, last_finished))
+}
+
+pub fn hear_by_form(tab: BrowserTab, instruction: Int, last_finished: Str) {
+  tab.type("Last bundle finished before instruction {instruction}", last_finished)
+  tab.click("Acknowledge instruction {instruction}")
+}
+
+test "a leader acknowledges an instruction, and the board stops waiting for their table"
+    with scenarios, test_tabs {
+  play(() => {
+    (sue, ann, bo) = two_tables()
+    tab = ann.open_tab("/")
+    _ = announce(sue, "Count ticks")
+    board = sue.open_tab("/instructions")
+    expect board.texts(css(".waiting-for")) == ["Waiting for tables 1 and 2"]
+
+    expect becomes_true(15s, () => tab.is_visible("Acknowledge instruction 1"))
+    hear_by_form(tab, 1, "7")
+    expect tab.texts(css(".heard strong")) == ["Heard after bundle 7"]
+    expect not tab.is_visible("Acknowledge instruction 1")
+    expect becomes_true(15s, () => board.is_visible("Waiting for table 2"))
+
+    hear(bo, 2, 1, 0)
+    expect becomes_true(15s, () => board.is_visible("Every table has acknowledged it"))
+    add_table(sue, 3, 1, 5)
+    expect becomes_true(15s, () => board.is_visible("Waiting for table 3"))
+  })
+}
+
+test "a bundle that can't be the table's last is refused, with the reason"
+    with scenarios, test_tabs {
+  play(() => {
+    (sue, _, bo) = two_tables()
+    (_, _) = (announce(sue, "Count ticks"), announce(sue, "Reject initials"))
+    hear(bo, 2, 2, 105)
+    tab = bo.open_tab("/")
+    for mistake in ["100", "111"] {
+      hear_by_form(tab, 1, mistake)
+      expect tab.has_text(css(".field-error"), "Your table has bundles 101 to 110.")
+    }
+
+    for mistake in ["104", "0"] {
+      hear_by_form(tab, 1, mistake)
+      expect tab.has_text(css(".field-error"), "already finished bundle 105 at instruction 2.")
+    }
+
+    hear_by_form(tab, 1, "105")
+    expect tab.count(css(".heard")) == 2
+  })
+}
+
+test "nobody acknowledges for a table that they don't lead" with scenarios, test_tabs {
+  play(() => {
+    (sue, ann, bo) = two_tables()
+    _ = announce(sue, "Count ticks")
+    expect not sue.open_tab("/tables/1").is_visible("Acknowledge instruction 1")
+
+    sue.send(Server.tables.seat(id_of(sue, "ann"), 2))
+    for outsider in [sue, ann, bo, joined("mal")] {
+      expect hear(outsider, 1, 1, 7) fails e and e.message == "Only table 1's leaders can do that."
+    }
+
+    expect hear(anonymous(), 1, 1, 7) fails e and e.kind is :signed_out
+  })
+}
+
+test "a leader can't see another table, or acknowledge in advance" with scenarios {
+  play(() => {
+    (_, ann, _) = two_tables()
+    expect ann.send(Server.worksheet.of_table(2)) fails e and e.kind is :forbidden
+    expect hear(ann, 1, 1, 0) fails e and e.message == "There's no instruction 1."
+  })
+}
+
+test "of two leaders who acknowledge at once, one is told that the other has" with scenarios {
+  play(() => {
+    (sue, ann, _) = two_tables()
+    _ = announce(sue, "Count ticks")
+    leaders = [ann, seated(sue, "cy", 1)]
+    replies = tasks.map_index(2, i => {
+      leaders[i].post_call(Server.acknowledging.acknowledge(1, 1, 7 + i))
+    })
+
+    winner = replies.find_where(reply => reply.status() == 200) else panic("both were refused")
+    expect replies[1 - winner].contains("has already acknowledged instruction 1")
+    expect sue.send(Server.worksheet.of_table(1)).heard[0].last_finished == 7 + winner
+  })
+}
