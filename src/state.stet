@@ -40,6 +40,11 @@ pub fn State.is_unheard(self, table: Int, instruction: Int) -> Bool {
   @instructions.has(instruction) and not @acknowledgements.has((table, instruction))
 }
 
+// Whether the bundles that were finished before a table heard this instruction need another look.
+pub fn State.sends_back(self, instruction: Int) -> Bool {
+  @instructions.get(instruction)?.wording.reach == :work_done
+}
+
 pub const database = saved_state.Database<State>.new()
 
 // Users sign in with an email address that they've shown is theirs. Their session is in a cookie.

@@ -4,6 +4,7 @@ import ./access
 import ./account
 import ./acknowledging
 import ./instructions { Notice }
+import ./rechecks { Recheck }
 import ./state { State }
 import ./tables
 
@@ -19,6 +20,7 @@ pub data Worksheet {
   furthest_bundle: Int,
   unheard: List<Notice>,
   heard: List<Heard>,
+  rechecks: List<Recheck>,
 }
 
 export query of_table(user: User, db: State, table: Int) -> Worksheet { build(db, user, table) }
@@ -34,6 +36,7 @@ pub fn build(db: State, user: User, table: Int) -> Worksheet {
     furthest_bundle: acknowledging.furthest_bundle(db, table),
     unheard: notices.filter(notice => db.is_unheard(table, notice.number)),
     heard: notices.reversed().filter_map(notice => heard(db, table, notice)),
+    rechecks: rechecks.for_table(db, table),
   }
 }
 

@@ -42,6 +42,7 @@ view TableCell(row: ListedTable, field: Str) {
 }
 
 view NewTableForm(next_number: Int) {
+  // allow(unchecked-edit): The next number is only a suggestion, and replaces nothing.
   <form
     class="card fields-in-a-row"
     on.submit={

@@ -3,6 +3,7 @@ import ../../src/worksheet { Worksheet }
 import ./acknowledgements { HeardList, UnheardCard }
 import ./layout { Shell }
 import ./parts { Leaders }
+import ./recheck_list { RecheckList }
 
 view TableScreen(number: Int) at "/tables/{number}" in Shell {
   live sheet = await Server.worksheet.of_table(number)
@@ -24,6 +25,9 @@ pub view TableSheet(sheet: Worksheet) {
   </header>
   for notice in sheet.unheard { <UnheardCard sheet={sheet} notice={notice}/> }
   <div class="main-and-side">
+    <div class="stack parts">
+      <RecheckList sheet={sheet}/>
+    </div>
     <div class="stack parts">
       <HeardList sheet={sheet}/>
     </div>
