@@ -12,6 +12,7 @@ pub spec fn is_owed(db: State, table: Int, bundle: Int, instruction: Int) -> Boo
     and issued.wording.reach is :work_done
     and db.acknowledgements.row((table, instruction)) is some(heard)
     and setup.first_bundle <= bundle <= heard.last_finished
+    and db.ticks.row((table, bundle, instruction)) is none
 }
 
 pub fn for_table(db: State, table: Int) -> List<Recheck> {
@@ -43,7 +44,7 @@ pub fn for_table(db: State, table: Int) -> List<Recheck> {
       }
     }
 
-    instructions = missed_by(heard, bundle)
+    instructions = missed_by(heard, bundle).filter(it => not db.ticks.has((table, bundle, it)))
     prove every instruction: Int {
       instructions.has(instruction) == is_owed(db, table, bundle, instruction)
     }

@@ -10,6 +10,7 @@ import ./people
 import ./reset
 import ./state { database }
 import ./tables
+import ./ticking
 import ./worksheet
 
 // To keep one user from filling the server, add `calls_per_tenant` (`stet doc OVERLOAD`).
@@ -28,6 +29,7 @@ pub fn add(edit router: backend.Router) {
   people.add_routes(edit router)
   reset.add_routes(edit router)
   tables.add_routes(edit router)
+  ticking.add_routes(edit router)
   worksheet.add_routes(edit router)
   backend.add_sign_out(edit router, database)
   router.background(() => account_mail.send_codes(database))

@@ -33,3 +33,6 @@ pub type LastFinished = Int where 0 <= it <= 999_999, "Enter a bundle's number, 
 
 // `turn` is how many instructions the table had acknowledged before this one.
 pub data Acknowledgement { last_finished: LastFinished, turn: Int, stamp: Stamp }
+
+// Says that a bundle has had another look for one instruction.
+pub data Tick { stamp: Stamp }

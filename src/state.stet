@@ -4,7 +4,10 @@ import server/members
 import server/saved_state
 import server/store
 import ./roles { Role }
-import ./rows { Acknowledgement, CountingTable, Instruction, UserName }
+import ./rows { Acknowledgement, CountingTable, Instruction, Tick, UserName }
+
+// By table, bundle and instruction.
+pub type Ticks = store.Table<(Int, Int, Int), Tick>
 
 pub type State {
   // By user id. Show these to others, and not email addresses.
@@ -19,6 +22,8 @@ pub type State {
 
   // By table and instruction.
   pub acknowledgements: store.Table<(Int, Int), Acknowledgement> = store.Table(),
+
+  pub ticks: Ticks = store.Table(),
 }
 
 pub State is store.Tables
@@ -45,6 +50,16 @@ pub fn State.sends_back(self, instruction: Int) -> Bool {
   @instructions.get(instruction)?.wording.reach == :work_done
 }
 
+pub fn State.has_missed(self, table: Int, bundle: Int, instruction: Int) -> Bool {
+  setup = @tables.get(table) else return false
+  heard = @acknowledgements.get((table, instruction)) else return false
+  @sends_back(instruction) and setup.first_bundle <= bundle <= heard.last_finished
+}
+
+pub fn State.needs_look(self, table: Int, bundle: Int, instruction: Int) -> Bool {
+  @has_missed(table, bundle, instruction) and not @ticks.has((table, bundle, instruction))
+}
+
 pub const database = saved_state.Database<State>.new()
 
 // Users sign in with an email address that they've shown is theirs. Their session is in a cookie.
@@ -66,7 +81,7 @@ pub State is saved_state.Stored {
   // This runs after every change, whichever mutation, job or sign-up made it. If a rule is broken,
   // nothing is saved. Each `proved require` shows that no mutation can break its rule.
   fn rules(before: State, after: State, edit tx: saved_state.Tx) {
-    State { names, tables, seats, instructions, acknowledgements } = after
+    State { names, tables, seats, instructions, acknowledgements, ticks } = after
     is_supervisor = tx.role >= Role.supervisor.rank()
 
     only_own_name = names.all_changes(before.names, (member_id, _, _) => member_id == tx.user_id)
@@ -92,5 +107,17 @@ pub State is saved_state.Stored {
     kept_own_acknowledgements =
       tx.keeps_rule("only a table's leaders acknowledge for it", acknowledged_by_leader)
     proved require kept_own_acknowledgements
+
+    ticked_by_leader =
+      ticks.all_changes(before.ticks, (key, _, _) => before.leads(tx.user_id, key.0))
+    kept_own_ticks = tx.keeps_rule("only a table's leaders tick off for it", ticked_by_leader)
+    proved require kept_own_ticks
+
+    were_listed = ticks.all_changes(before.ticks, (key, _, tick) => {
+      tick is none or before.needs_look(key.0, key.1, key.2)
+    })
+
+    kept_ticks_listed = tx.keeps_rule("nobody ticks a bundle off in advance", were_listed)
+    proved require kept_ticks_listed
   }
 }

@@ -15,7 +15,7 @@ fn heard_after(last_finished: Int) -> Acknowledgement {
 }
 
 // Ann leads table 1, and Bo leads table 2. Instruction 2 is the only one that's just from now on.
-// Ann heard the first two after bundle 5.
+// Ann heard the first two after bundle 5, and has ticked off bundle 1.
 fn sample_state() -> State {
   var sample = State {}
   for number in 1..=2 { sample.tables.insert(number, abbey) }
@@ -25,6 +25,7 @@ fn sample_state() -> State {
   sample.instructions.insert(2, instruction(:from_now))
   sample.instructions.insert(3, instruction(:work_done))
   for number in 1..=2 { sample.acknowledgements.insert((1, number), heard_after(5)) }
+  sample.ticks.insert((1, 1, 1), Tick { stamp: stamp() })
   sample
 }
 
@@ -69,4 +70,17 @@ test "only a table's leaders acknowledge for it" {
   expect broken_rule(outsider, db => db.acknowledgements.put((1, each(1, 3)), heard_after(6)))
     == rule
   expect broken_rule(outsider, db => db.acknowledgements.remove((1, 1))) == rule
+}
+
+test "only a table's leaders tick off for it" {
+  (rule, outsider) = ("only a table's leaders tick off for it", each("bo", "sue", "mal", ""))
+  expect broken_rule("ann", db => db.ticks.put((1, 5, 1), Tick { stamp: stamp() })) is none
+  expect broken_rule(outsider, db => db.ticks.put((1, 5, 1), Tick { stamp: stamp() })) == rule
+  expect broken_rule(outsider, db => db.ticks.remove((1, 1, 1))) == rule
+}
+
+test "nobody ticks a bundle off in advance" {
+  key = each((1, 6, 1), (1, 0, 1), (1, 5, 2), (1, 5, 3), (1, 5, 4))
+  expect broken_rule("ann", db => db.ticks.put(key, Tick { stamp: stamp() }))
+    == "nobody ticks a bundle off in advance"
 }

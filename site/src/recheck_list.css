@@ -4,6 +4,7 @@
   display: flex; flex-wrap: wrap; align-items: center; gap: 0.6rem 1rem; padding: 0.6rem;
   border: 1px solid var(--border); border-radius: calc(var(--radius) * 1.5); background: var(--card);
 }
+.rechecks button { flex: 1 0 auto; min-height: 2.75rem }
 
 .bundle-tag {
   display: grid; place-content: center; align-self: stretch; min-width: 4.25rem; padding: 0.4rem 0.5rem;

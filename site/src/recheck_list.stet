@@ -1,6 +1,10 @@
 // The bundles that need another look at one table.
+import calls
 import icons { Icon }
+import widgets/toasts
+import ../../share/phrases
 import ../../src/rechecks { Recheck }
+import ../../src/ticking
 import ../../src/worksheet { Worksheet }
 
 pub view RecheckList(sheet: Worksheet) {
@@ -33,6 +37,8 @@ view NoRechecks(has_heard_all: Bool) {
 }
 
 view RecheckRow(sheet: Worksheet, recheck: Recheck) {
+  live decision = calls.deciding_on(recheck)
+
   <li>
     <p class="bundle-tag"><small>"Bundle "</small><strong>"{recheck.bundle}"</strong></p>
     <ul class="missed" aria-label="Instructions that bundle {recheck.bundle} missed">
@@ -44,5 +50,24 @@ view RecheckRow(sheet: Worksheet, recheck: Recheck) {
         </li>
       }
     </ul>
+    if sheet.is_mine {
+      <button
+        aria-label="Tick off bundle {recheck.bundle}"
+        on.click={await tick_off(sheet.number, @decision.seen)}
+      >
+        <Icon name={icons.check}/>"Tick off"
+      </button>
+    }
   </li>
+}
+
+fn tick_off(table: Int, seen: calls.Seen<Recheck>) {
+  bundle = seen.value.bundle
+  left = await Server.ticking.tick_off(table, seen)
+  if left.is_empty() {
+    toasts.show("Bundle {bundle} is ticked off.", kind: :success, duration: 2s)
+  } else {
+    reason = phrases.numbered("instruction", left)
+    toasts.show("Bundle {bundle} stays on the list for {reason}.", kind: :warning, duration: 15s)
+  }
 }

@@ -1,0 +1,77 @@
+// How a leader ticks a bundle off.
+import calls { Seen }
+import server/backend { Tx, User }
+import ./access
+import ./account
+import ./rechecks { Recheck, is_owed }
+import ./rows { Stamp, Tick }
+import ./state { State, Ticks }
+
+// `seen` is the bundle as the leader's screen listed it. A screen that's behind isn't refused,
+// since the look was real, but it only counts for the instructions that were on it. Returns those
+// that the bundle is still listed for.
+export mutation tick_off(
+  user: User,
+  edit db: State,
+  edit tx: Tx,
+  table: Int,
+  seen: Seen<Recheck>,
+) -> List<Int> {
+  // A tick clears what was shown, and changes nothing else on any table's list.
+  claim if succeeds {
+    every at: Int, bundle: Int, instruction: Int {
+      is_owed(db, at, bundle, instruction)
+        == (is_owed(old db, at, bundle, instruction)
+          and not (at == table
+            and bundle == seen.value.bundle
+            and seen.value.instructions.has(instruction)))
+    }
+  }
+
+  // A table's leader is never refused while anything that was shown is still listed.
+  claim if db.leads(user.id, table) and any instruction in seen.value.instructions {
+    is_owed(old db, table, seen.value.bundle, instruction)
+  } {
+    succeeds
+  }
+
+  _ = access.own_table(db, user, table)
+  shown = seen.value
+  owed = db.instructions.all().keys().filter(it => db.needs_look(table, shown.bundle, it))
+  cleared = owed.filter(it => shown.instructions.has(it))
+  if cleared.is_empty() { fail calls.invalid(why_not_listed(db, table, shown)) }
+
+  tick = Tick { stamp: Stamp { by: tx.user_id, at: tx.now } }
+  save_ticks(edit db.ticks, table, shown.bundle, cleared, tick)
+
+  owed.filter(it => not cleared.has(it))
+}
+
+fn save_ticks(edit ticks: Ticks, table: Int, bundle: Int, instructions: [Int], tick: Tick) {
+  claim every key: (Int, Int, Int) {
+    (ticks.row(key) is not none)
+      == ((old ticks).row(key) is not none or is_among(key, table, bundle, instructions))
+  }
+
+  for done, instruction in instructions {
+    invariant every key: (Int, Int, Int) {
+      (ticks.row(key) is not none)
+        == ((old ticks).row(key) is not none or is_among(key, table, bundle, instructions[..done]))
+    }
+
+    ticks.put((table, bundle, instruction), tick)
+  }
+}
+
+spec fn is_among(key: (Int, Int, Int), table: Int, bundle: Int, instructions: [Int]) -> Bool {
+  key.0 == table and key.1 == bundle and instructions.has(key.2)
+}
+
+fn why_not_listed(db: State, table: Int, shown: Recheck) -> Text {
+  for instruction in shown.instructions {
+    tick = db.ticks.get((table, shown.bundle, instruction)) else continue
+    return "{account.name_of(db, tick.stamp.by)} has already ticked off bundle {shown.bundle}."
+  }
+
+  "Bundle {shown.bundle} isn't listed for that any more."
+}

@@ -1,0 +1,125 @@
+import tasks
+import test_tabs { css }
+import server/scenarios { TestClient, anonymous, becomes_true, kill, start, wait }
+import ./account { joined }
+import ./acknowledging { hear }
+import ./instructions { announce }
+import ./main { play }
+import ./rechecks { listed_for, listed_on }
+import ./tables { seated, two_tables }
+
+pub fn tick(leader: TestClient, table: Int, bundle: Int, instructions: [Int]) {
+  _ = leader.send(Server.ticking.tick_off(table, Seen.of(Recheck { bundle, instructions })))
+}
+
+// As `two_tables`, but Ann has heard instruction 1 after bundle 3, and Bo hasn't heard it.
+pub fn three_to_recheck() -> (TestClient, TestClient, TestClient) {
+  (sue, ann, bo) = two_tables()
+  hear(ann, 1, announce(sue, "Count ticks"), 3)
+  (sue, ann, bo)
+}
+
+test "a tick clears every instruction that's shown, for just that bundle"
+    with scenarios, test_tabs {
+  play(() => {
+    (sue, ann, _) = three_to_recheck()
+    hear(ann, 1, announce(sue, "Reject initials"), 4)
+    tab = ann.open_tab("/")
+    tab.click("Tick off bundle 2")
+    expect listed_on(tab) == ["1: 1 2", "3: 1 2", "4: 2"]
+  })
+}
+
+test "a tick that's overtaken by a new instruction leaves the bundle listed for that one"
+    with scenarios, test_tabs {
+  play(() => {
+    (sue, ann, _) = three_to_recheck()
+    (cy, tab) = (seated(sue, "cy", 1), ann.open_tab("/"))
+    tab.set_network(:late_request(3s))
+    tab.click("Tick off bundle 2")
+    tab.set_network(:ok)
+    hear(cy, 1, announce(sue, "Reject initials"), 3)
+
+    expect becomes_true(10s, () => tab.is_visible("Bundle 2 stays on the list for instruction 2."))
+    wait(5s)  // The page has sent its request again, and the first is still on its way.
+    expect listed_on(tab) == ["1: 1 2", "2: 2", "3: 1 2"]
+  })
+}
+
+test "a tick is stopped once if its bundle gained an instruction while the leader looked away"
+    with scenarios, test_tabs {
+  play(() => {
+    (sue, ann, _) = three_to_recheck()
+    (cy, tab) = (seated(sue, "cy", 1), ann.open_tab("/"))
+    hear(cy, 1, announce(sue, "Reject initials"), 3)
+    wait(15s)
+    tab.click("Tick off bundle 2")
+    expect tab.has_text(css("body"), "has changed since") and listed_for(sue, 1).size == 3
+    tab.click("Tick off bundle 2")
+    expect listed_for(sue, 1) == ["1: 1 2", "3: 1 2"]
+  })
+}
+
+test "a ticked bundle comes back for a later instruction, even if the tick named that too"
+    with scenarios {
+  play(() => {
+    (sue, ann, _) = three_to_recheck()
+    later = announce(sue, "Reject initials")
+    tick(ann, 1, 2, [1, later])
+    expect tick(ann, 1, 4, [1, later]) fails e and e.message.contains("isn't listed")
+    hear(ann, 1, later, 4)
+    expect listed_for(ann, 1) == ["1: 1 2", "2: 2", "3: 1 2", "4: 2"]
+  })
+}
+
+test "nobody ticks off for a table that they don't lead" with scenarios, test_tabs {
+  play(() => {
+    (sue, _, bo) = three_to_recheck()
+    tab = sue.open_tab("/tables/1")
+    expect listed_on(tab).size == 3 and not tab.is_visible("Tick off bundle 2")
+    for outsider in [sue, bo, joined("mal")] {
+      expect tick(outsider, 1, 2, [1]) fails e
+        and e.message == "Only table 1's leaders can do that."
+    }
+
+    expect tick(anonymous(), 1, 2, [1]) fails e and e.kind is :signed_out
+  })
+}
+
+test "of two leaders who tick a bundle at once, one is told that the other has" with scenarios {
+  play(() => {
+    (sue, ann, _) = three_to_recheck()
+    leaders = [ann, seated(sue, "cy", 1)]
+    call = Server.ticking.tick_off(1, Seen.of(Recheck { bundle: 2, instructions: [1] }))
+    replies = tasks.map_index(2, i => leaders[i].post_call(call))
+    expect replies.count(reply => reply.status() == 200) == 1
+    expect replies.count(reply => reply.contains("has already ticked off bundle 2.")) == 1
+  })
+}
+
+test "a tick whose reply is lost shows no error, and lasts through a restart"
+    with scenarios, test_tabs {
+  play(() => {
+    (_, ann, _) = three_to_recheck()
+    tab = ann.open_tab("/")
+    tab.set_network(:lost_reply(1))
+    tab.click("Tick off bundle 2")
+    kill()
+    start([])
+    wait(45s)
+    expect listed_on(tab) == ["1: 1", "3: 1"] and not tab.has_text(css("body"), "already ticked")
+  })
+}
+
+test "a tick is saved whole or not at all, even if the server crashes or its disk fails"
+    with scenarios {
+  play(() => {
+    (sue, ann, _) = three_to_recheck()
+    hear(ann, 1, announce(sue, "Reject initials"), 3)
+    call = Server.ticking.tick_off(1, Seen.of(Recheck { bundle: 1, instructions: [1, 2] }))
+    is_confirmed = simulate(() => not (ann.send(call) fails _))
+    listed = listed_for(ann, 1)
+    is_saved = listed == ["2: 1 2", "3: 1 2"]
+    expect is_saved or (not is_confirmed and listed == ["1: 1 2", "2: 1 2", "3: 1 2"])
+  })
+}
