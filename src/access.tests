@@ -7,6 +7,7 @@ import ./instructions { announce }
 import ./main { play }
 import ./people { invited }
 import ./tables { add_table, seated }
+import ./ticking { tick }
 
 // This fails if a user can see or change what's another's, or use what's only for supervisors. It
 // finds each export by itself.
@@ -83,5 +84,6 @@ fn leader_at_work(admin: TestClient, name: Str) -> TestClient {
   add_table(admin, table, 1, 20)
   leader = seated(admin, name, table)
   hear(leader, table, 1, 5)
+  tick(leader, table, 1, [1])
   leader
 }

@@ -1,4 +1,4 @@
-// How a leader ticks a bundle off.
+// How a leader ticks a bundle off, and puts it back if that was a slip.
 import calls { Seen }
 import server/backend { Tx, User }
 import ./access
@@ -74,4 +74,39 @@ fn why_not_listed(db: State, table: Int, shown: Recheck) -> Text {
   }
 
   "Bundle {shown.bundle} isn't listed for that any more."
+}
+
+// This only ever adds to the list, so it's safe from a screen that's behind.
+export mutation put_back(
+  user: User,
+  edit db: State,
+  table: Int,
+  bundle: Int,
+  instructions: List<Int>,
+) {
+  _ = access.own_table(db, user, table)
+  ticked = db.ticks.all().under((table, bundle)).map(row => row.key().2)
+  undone = ticked.filter(it => instructions.has(it))
+  if undone.is_empty() {
+    fail calls.invalid("Bundle {bundle} has already been put back.")
+  }
+
+  for instruction in undone { db.ticks.remove((table, bundle, instruction)) }
+}
+
+// One time that a bundle was ticked off, with the instructions that this cleared.
+pub data Look { bundle: Int, instructions: List<Int>, by: Text, at: Moment }
+
+// Gives the newest look first. It leaves out any tick that no longer keeps a bundle off the list.
+pub fn looks(db: State, table: Int) -> List<Look> {
+  var found = Map<(Int, Moment), Look>()
+  for row in db.ticks.all().under(table) {
+    (_, bundle, instruction) = row.key()
+    if not db.has_missed(table, bundle, instruction) { continue }
+    Stamp { by, at } = row.value().stamp
+    look = Look { bundle, instructions: [], by: account.name_of(db, by), at }
+    found.get_or_insert((bundle, at), look).instructions.push(instruction)
+  }
+
+  found.values().sorted_by(look => look.at).reversed()
 }

@@ -123,3 +123,47 @@ test "a tick is saved whole or not at all, even if the server crashes or its dis
     expect is_saved or (not is_confirmed and listed == ["1: 1 2", "2: 1 2", "3: 1 2"])
   })
 }
+
+test "putting a bundle back undoes one tick, and leaves an earlier one" with scenarios, test_tabs {
+  play(() => {
+    (sue, ann, _) = three_to_recheck()
+    tick(ann, 1, 2, [1])
+    hear(ann, 1, announce(sue, "Reject initials"), 3)
+    tab = ann.open_tab("/")
+    for bundle in [2, 1] {
+      wait(1m)
+      tab.click("Tick off bundle {bundle}")
+    }
+
+    expect tab.texts(css(".ticked div span")) == [
+      "Bundle 1, for instructions 1 and 2",
+      "Bundle 2, for instruction 2",
+      "Bundle 2, for instruction 1",
+    ]
+    tab.click("Put back bundle 2, for instruction 2")
+    expect listed_on(tab) == ["2: 2", "3: 1 2"]
+  })
+}
+
+test "only the latest ticks are shown until the leader asks for all" with scenarios, test_tabs {
+  play(() => {
+    (sue, ann, _) = two_tables()
+    hear(ann, 1, announce(sue, "Count ticks"), 6)
+    for bundle in 1..=6 { tick(ann, 1, bundle, [1]) }
+    tab = ann.open_tab("/")
+    expect tab.count(css(".ticked li")) == 4
+    tab.click("Show all 6")
+    expect tab.count(css(".ticked li")) == 6
+  })
+}
+
+test "a bundle is put back once, and only by its own table" with scenarios {
+  play(() => {
+    (sue, ann, bo) = three_to_recheck()
+    tick(ann, 1, 2, [1])
+    call = Server.ticking.put_back(1, 2, [1])
+    for outsider in [sue, bo] { expect outsider.send(call) fails e and e.kind is :forbidden }
+    ann.send(call)
+    expect ann.send(call) fails e and e.message == "Bundle 2 has already been put back."
+  })
+}

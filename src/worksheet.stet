@@ -7,6 +7,7 @@ import ./instructions { Notice }
 import ./rechecks { Recheck }
 import ./state { State }
 import ./tables
+import ./ticking { Look }
 
 // An instruction that the table has acknowledged.
 pub data Heard { notice: Notice, last_finished: Int, by: Text, at: Moment }
@@ -21,6 +22,7 @@ pub data Worksheet {
   unheard: List<Notice>,
   heard: List<Heard>,
   rechecks: List<Recheck>,
+  looks: List<Look>,
 }
 
 export query of_table(user: User, db: State, table: Int) -> Worksheet { build(db, user, table) }
@@ -37,6 +39,7 @@ pub fn build(db: State, user: User, table: Int) -> Worksheet {
     unheard: notices.filter(notice => db.is_unheard(table, notice.number)),
     heard: notices.reversed().filter_map(notice => heard(db, table, notice)),
     rechecks: rechecks.for_table(db, table),
+    looks: ticking.looks(db, table),
   }
 }
 

@@ -4,6 +4,7 @@ import ./acknowledgements { HeardList, UnheardCard }
 import ./layout { Shell }
 import ./parts { Leaders }
 import ./recheck_list { RecheckList }
+import ./ticked_list { TickedList }
 
 view TableScreen(number: Int) at "/tables/{number}" in Shell {
   live sheet = await Server.worksheet.of_table(number)
@@ -27,6 +28,7 @@ pub view TableSheet(sheet: Worksheet) {
   <div class="main-and-side">
     <div class="stack parts">
       <RecheckList sheet={sheet}/>
+      <TickedList sheet={sheet}/>
     </div>
     <div class="stack parts">
       <HeardList sheet={sheet}/>

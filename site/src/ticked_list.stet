@@ -1,0 +1,48 @@
+// The bundles that one table has ticked off, newest first.
+import icons { Icon }
+import locale
+import ../../share/phrases
+import ../../src/ticking { Look }
+import ../../src/worksheet { Worksheet }
+
+const shown_at_first = 4
+
+pub view TickedList(sheet: Worksheet) {
+  var shows_all = false
+
+  if sheet.looks.is_empty() { return }
+  <div class="stack">
+    <h2>"Ticked off"</h2>
+    <ul class="list ticked">
+      for i, look in sheet.looks
+          if @shows_all or i < shown_at_first
+          key (look.bundle, look.instructions.first() else 0) {
+        <TickedRow table={sheet.number} look={look} is_mine={sheet.is_mine}/>
+      }
+    </ul>
+    if sheet.looks.size > shown_at_first {
+      <button class="ghost small" on.click={@shows_all = not @shows_all}>
+        if @shows_all { "Show only the latest" } else { "Show all {sheet.looks.size}" }
+      </button>
+    }
+  </div>
+}
+
+view TickedRow(table: Int, look: Look, is_mine: Bool) {
+  <li>
+    <Icon name={icons.circle_check} class="success"/>
+    <div>
+      <span>"Bundle {look.bundle}, for {phrases.numbered("instruction", look.instructions)}"</span>
+      <small>"{locale.moment_time(look.at)} · {look.by}"</small>
+    </div>
+    if is_mine {
+      <button
+        class="ghost small"
+        aria-label="Put back bundle {look.bundle}, for {phrases.numbered("instruction", look.instructions)}"
+        on.click={await Server.ticking.put_back(table, look.bundle, look.instructions)}
+      >
+        <Icon name={icons.undo_2}/>"Put back"
+      </button>
+    }
+  </li>
+}
