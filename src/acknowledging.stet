@@ -1,5 +1,5 @@
 // How a leader says that their table has heard an instruction, and where it had got to by then.
-import calls
+import calls { Edit }
 import server/backend { Tx, User }
 import ./access
 import ./account
@@ -24,6 +24,30 @@ export mutation acknowledge(
   db.acknowledgements.insert((table, instruction), Acknowledgement { last_finished, turn, stamp })
 }
 
+// For a number that was mistyped. The list follows at once, since it's derived from these.
+export mutation correct(
+  user: User,
+  edit db: State,
+  table: Int,
+  instruction: Int,
+  last_finished: Edit<LastFinished>,
+) -> LastFinished {
+  setup = access.own_table(db, user, table)
+  saved = db.acknowledgements.get((table, instruction))
+    else fail calls.not_found("Your table hasn't acknowledged instruction {instruction}.")
+  corrected = last_finished.over(saved.last_finished)
+  if corrected == saved.last_finished { return corrected }
+
+  check_is_at_table(setup, corrected)
+  check_is_in_order(db, table, saved.turn, corrected)
+  db.acknowledgements.put((table, instruction), Acknowledgement {
+    ..saved,
+    last_finished: corrected,
+  })
+
+  corrected
+}
+
 fn check_is_awaited(db: State, table: Int, instruction: Int) {
   if not db.instructions.has(instruction) {
     fail calls.not_found("There's no instruction {instruction}.")
@@ -46,12 +70,19 @@ fn check_is_at_table(setup: CountingTable, last_finished: Int) {
 fn check_is_in_order(db: State, table: Int, turn: Int, last_finished: Int) {
   for row in db.acknowledgements.all().under(table) {
     (instruction, other) = (row.key().1, row.value())
+    report = "bundle {other.last_finished} at instruction {instruction}"
     if other.turn < turn and other.last_finished > last_finished {
-      fact =
-        "Your table had already finished bundle {other.last_finished} at instruction {instruction}."
-      fail calls.invalid(fact, field: "last_finished")
+      fail out_of_order("Your table had already finished {report}.")
+    }
+
+    if other.turn > turn and other.last_finished < last_finished {
+      fail out_of_order("Your table later reported only {report}.")
     }
   }
+}
+
+fn out_of_order(reason: Str) -> calls.CallError {
+  calls.invalid("{reason} If that was wrong, correct it first.", field: "last_finished")
 }
 
 // Returns the last bundle that a table is known to have finished, or 0.

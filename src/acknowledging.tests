@@ -5,7 +5,9 @@ import ./account { joined }
 import ./instructions { announce }
 import ./main { play }
 import ./people { id_of }
+import ./rechecks { listed_for, listed_on }
 import ./tables { add_table, seated, two_tables }
+import ./ticking { three_to_recheck, tick }
 import ./worksheet
 
 pub fn hear(leader: TestClient, table: Int, instruction: Int, last_finished: LastFinished) {
@@ -96,5 +98,50 @@ test "of two leaders who acknowledge at once, one is told that the other has" wi
     winner = replies.find_where(reply => reply.status() == 200) else panic("both were refused")
     expect replies[1 - winner].contains("has already acknowledged instruction 1")
     expect sue.send(Server.worksheet.of_table(1)).heard[0].last_finished == 7 + winner
+  })
+}
+
+fn correct_by_form(tab: BrowserTab, instruction: Int, last_finished: Str) {
+  tab.click("Correct the bundle for instruction {instruction}")
+  tab.type("The last bundle finished was", last_finished)
+  tab.click("Save")
+}
+
+test "correcting a number changes the list, and keeps the ticks" with scenarios, test_tabs {
+  play(() => {
+    (_, ann, _) = three_to_recheck()
+    tick(ann, 1, 2, [1])
+    tab = ann.open_tab("/")
+    correct_by_form(tab, 1, "1")
+    expect listed_on(tab) == ["1: 1"] and tab.count(css(".ticked li")) == 0
+    correct_by_form(tab, 1, "4")
+    expect listed_on(tab) == ["1: 1", "3: 1", "4: 1"] and tab.is_visible("Heard after bundle 4")
+  })
+}
+
+test "a correction can't contradict a later acknowledgement" with scenarios, test_tabs {
+  play(() => {
+    (sue, ann, _) = three_to_recheck()
+    hear(ann, 1, announce(sue, "Reject initials"), 5)
+    tab = ann.open_tab("/")
+    correct_by_form(tab, 1, "6")
+    expect tab.has_text(
+      css("main form"),
+      "Your table later reported only bundle 5 at instruction 2.",
+    )
+  })
+}
+
+test "a correction is refused from another table, or from a screen that's behind" with scenarios {
+  play(() => {
+    (sue, ann, bo) = three_to_recheck()
+    call = Server.acknowledging.correct(1, 1, Edit.of(3, 0))
+    for outsider in [sue, bo] { expect outsider.send(call) fails e and e.kind is :forbidden }
+    expect ann.send(Server.acknowledging.correct(1, 1, Edit.of(3, 21))) fails e
+      and e.message.contains("bundles 1 to 20")
+
+    _ = ann.send(Server.acknowledging.correct(1, 1, Edit.of(3, 4)))
+    expect ann.send(call) fails e and e.code == "changed_elsewhere"
+    expect listed_for(ann, 1).size == 4
   })
 }

@@ -5,12 +5,13 @@ import ./account
 import ./acknowledging
 import ./instructions { Notice }
 import ./rechecks { Recheck }
+import ./rows { LastFinished }
 import ./state { State }
 import ./tables
 import ./ticking { Look }
 
 // An instruction that the table has acknowledged.
-pub data Heard { notice: Notice, last_finished: Int, by: Text, at: Moment }
+pub data Heard { notice: Notice, last_finished: LastFinished, by: Text, at: Moment }
 
 // `unheard` has the oldest instruction first, and `heard` has the newest.
 pub data Worksheet {

@@ -7,4 +7,8 @@
 .unheard input { height: 3.25rem; font-size: 1.6rem; font-weight: 700; text-align: center }
 .unheard button { width: 100%; min-height: 2.9rem; font-size: 1rem }
 
-.heard { display: flex; flex-wrap: wrap; align-items: baseline; gap: 0 0.6rem; padding-top: 0.5rem; border-top: 1px solid var(--border) }
+.heard {
+  display: flex; align-items: center; justify-content: space-between; gap: 0.5rem;
+  padding-top: 0.5rem; border-top: 1px solid var(--border);
+}
+.heard p { display: grid }

@@ -1,10 +1,12 @@
 // The instructions that a table has yet to acknowledge, and those that it has.
+import editing { Draft }
 import icons { Icon }
 import locale
 import ../../share/phrases
 import ../../src/acknowledging
 import ../../src/instructions { Notice }
 import ../../src/worksheet { Heard, Worksheet }
+import ./layout { Field }
 import ./notice { NoticeCard }
 
 pub view UnheardCard(sheet: Worksheet, notice: Notice) {
@@ -60,15 +62,58 @@ pub view HeardList(sheet: Worksheet) {
     if sheet.heard.is_empty() {
       <p class="muted">"None yet. A new instruction will appear at the top of this screen."</p>
     }
-    for heard in sheet.heard key heard.notice.number { <HeardCard heard={heard}/> }
+    for heard in sheet.heard key heard.notice.number {
+      <HeardCard table={sheet.number} is_mine={sheet.is_mine} heard={heard}/>
+    }
   </div>
 }
 
-view HeardCard(heard: Heard) {
+view HeardCard(table: Int, is_mine: Bool, heard: Heard) {
+  var is_correcting = false
+
   <NoticeCard notice={heard.notice} class="card compact">
-    <p class="heard">
-      <strong>"Heard {phrases.when_heard(heard.last_finished)}"</strong>
-      <small class="muted">"{locale.moment_time(heard.at)} · {heard.by}"</small>
-    </p>
+    <div class="heard">
+      <p>
+        <strong>"Heard {phrases.when_heard(heard.last_finished)}"</strong>
+        <small class="muted">"{locale.moment_time(heard.at)} · {heard.by}"</small>
+      </p>
+      if is_mine and not @is_correcting {
+        <button
+          class="ghost small"
+          aria-label="Correct the bundle for instruction {heard.notice.number}"
+          on.click={@is_correcting = true}
+        >
+          <Icon name={icons.pencil}/>"Correct"
+        </button>
+      }
+    </div>
+    if @is_correcting {
+      <CorrectionForm table={table} heard={heard} on.close={@is_correcting = false}/>
+    }
   </NoticeCard>
+}
+
+view CorrectionForm(table: Int, heard: Heard, on.close) {
+  var draft = Draft.of(heard.last_finished)
+
+  <form
+    edits={edit @draft}
+    key={heard.notice.number}
+    on.submit={
+      await Server.acknowledging.correct(table, heard.notice.number, form)
+      on.close()
+    }
+  >
+    <Field
+      label="The last bundle finished was"
+      value={edit @draft}
+      inputmode="numeric"
+      required
+      autofocus
+    />
+    <footer>
+      <button class="primary">"Save"</button>
+      <button type="button" on.click={on.close()}>"Cancel"</button>
+    </footer>
+  </form>
 }
