@@ -84,8 +84,3 @@ fn check_is_in_order(db: State, table: Int, turn: Int, last_finished: Int) {
 fn out_of_order(reason: Str) -> calls.CallError {
   calls.invalid("{reason} If that was wrong, correct it first.", field: "last_finished")
 }
-
-// Returns the last bundle that a table is known to have finished, or 0.
-pub fn furthest_bundle(db: State, table: Int) -> Int {
-  db.acknowledgements.all().under(table).map(row => row.value().last_finished).max() else 0
-}

@@ -45,6 +45,15 @@ pub fn State.is_unheard(self, table: Int, instruction: Int) -> Bool {
   @instructions.has(instruction) and not @acknowledgements.has((table, instruction))
 }
 
+// Returns the last bundle that a table is known to have finished, or 0.
+pub fn State.furthest_bundle(self, table: Int) -> Int {
+  claim every instruction: Int {
+    if @acknowledgements.row((table, instruction)) is some(heard) { heard.last_finished <= result }
+  }
+
+  @acknowledgements.all().under(table).values().map(heard => Int(heard.last_finished)).max() else 0
+}
+
 // Whether the bundles that were finished before a table heard this instruction need another look.
 pub fn State.sends_back(self, instruction: Int) -> Bool {
   @instructions.get(instruction)?.wording.reach == :work_done
@@ -91,6 +100,19 @@ pub State is saved_state.Stored {
       and seats.all_changes(before.seats, (_, _, _) => false)
     kept_set_up = tx.keeps_rule("only a supervisor sets up the hall", is_supervisor or is_same_hall)
     proved require kept_set_up
+
+    keep_finished_bundles = tables.all_changes(before.tables, (table, old_setup, new_setup) => {
+      was = old_setup else return true
+      furthest = before.furthest_bundle(table)
+      furthest == 0
+        or (new_setup is some(now)
+          and now.first_bundle == was.first_bundle
+          and now.last_bundle >= furthest)
+    })
+
+    kept_bundles =
+      tx.keeps_rule("a table keeps the bundles that it has finished", keep_finished_bundles)
+    proved require kept_bundles
 
     are_authorized = instructions.all_changes(before.instructions, (_, _, _) => is_supervisor)
     kept_authority = tx.keeps_rule("only a supervisor issues an instruction", are_authorized)

@@ -52,6 +52,17 @@ test "only a supervisor sets up the hall" {
   expect broken_rule("ann", db => db.seats.remove("bo")) == rule
 }
 
+test "a table keeps the bundles that it has finished" {
+  rule = "a table keeps the bundles that it has finished"
+  expect broken_rule("sue", db => db.tables.put(1, CountingTable { ..abbey, last_bundle: 5 }))
+    is none
+  expect broken_rule("sue", db => db.tables.put(1, CountingTable { ..abbey, last_bundle: 4 }))
+    == rule
+  expect broken_rule("sue", db => db.tables.put(1, CountingTable { ..abbey, first_bundle: 2 }))
+    == rule
+  expect broken_rule("sue", db => db.tables.remove(1)) == rule
+}
+
 test "only a supervisor issues an instruction" {
   expect broken_rule("sue", db => db.instructions.put(4, instruction(:from_now))) is none
   expect broken_rule("ann", db => db.instructions.put(4, instruction(:from_now)))

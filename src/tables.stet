@@ -1,5 +1,5 @@
 // How a supervisor sets up the hall's tables, and gives them leaders.
-import calls
+import calls { Edit, Seen }
 import fields
 import server/backend { Staff }
 import ../share/limits { max_bundles }
@@ -35,12 +35,12 @@ pub fn leader_names(db: State, table: Int) -> List<Text> {
   db.seats.all_with_key(it => it.table, table).keys().map(id => account.name_of(db, id)).sorted()
 }
 
+fn ListedTable.new(db: State, number: Int, saved: CountingTable) -> ListedTable {
+  ListedTable { number, details: Details(saved), leaders: leader_names(db, number) }
+}
+
 export query list(_: Staff, db: State) -> List<ListedTable> {
-  db.tables.all().map(row => ListedTable {
-    number: row.key(),
-    details: Details(row.value()),
-    leaders: leader_names(db, row.key()),
-  })
+  db.tables.all().map(row => ListedTable(db, row.key(), row.value()))
 }
 
 export mutation add(_: Staff, edit db: State, number: TableNumber, details: Details) {
@@ -50,6 +50,42 @@ export mutation add(_: Staff, edit db: State, number: TableNumber, details: Deta
 
   db.tables.insert(number, details.checked())
 }
+
+export mutation update(_: Staff, edit db: State, number: Int, change: Edit<Details>) -> Details {
+  saved = db.tables.get(number) else fail calls.not_found("There's no table {number}.")
+  edited = change.over(Details(saved)).checked()
+  furthest = db.furthest_bundle(number)
+  if furthest != 0 and edited.first_bundle != saved.first_bundle {
+    fail calls.invalid(
+      "This table has started, so its first bundle is fixed.",
+      field: "first_bundle",
+    )
+  }
+
+  if edited.last_bundle < furthest {
+    fail calls.invalid("This table has already finished bundle {furthest}.", field: "last_bundle")
+  }
+
+  db.tables.put(number, edited)
+  Details(edited)
+}
+
+export mutation remove(_: Staff, edit db: State, seen: Seen<ListedTable>) {
+  number = seen.value.number
+  saved = db.tables.get(number) else return
+  seen.check_unchanged(ListedTable(db, number, saved))
+  if has_taken_part(db, number) {
+    fail calls.invalid("Table {number} has taken part in the count, so it has to stay.")
+  }
+
+  if db.seats.count_by(it => it.table, number) > 0 {
+    fail calls.invalid("Table {number} has a leader. Move them on the People screen first.")
+  }
+
+  db.tables.remove(number)
+}
+
+fn has_taken_part(db: State, table: Int) -> Bool { db.acknowledgements.count_under(table) > 0 }
 
 // Makes someone a leader of this table, in place of any that they led.
 export mutation seat(_: Staff, edit db: State, person_id: Text, table: Int?) {

@@ -3,6 +3,7 @@ import server/scenarios { TestClient, becomes_true }
 import ./account { joined, signed_in }
 import ./main { play }
 import ./people { id_of }
+import ./ticking { three_to_recheck }
 
 pub fn add_table(
   supervisor: TestClient,
@@ -100,5 +101,44 @@ test "a leader who is disabled loses their table" with scenarios {
     (sue, _, _) = two_tables()
     sue.send(Server.people.set_disabled(id_of(sue, "ann"), true))
     expect sue.send(Server.tables.list())[0].leaders.is_empty()
+  })
+}
+
+test "a table that has started can get more bundles, but not lose a finished one"
+    with scenarios, test_tabs {
+  play(() => {
+    (sue, _, _) = three_to_recheck()
+    tab = sue.open_tab("/tables")
+    tab.click("Edit table 1")
+    tab.type("Its last bundle", "2")
+    tab.click("Save")
+    expect tab.is_visible("This table has already finished bundle 3.")
+
+    tab.type("Its last bundle", "30")
+    tab.type("Its first bundle", "2")
+    tab.click("Save")
+    expect tab.is_visible("This table has started, so its first bundle is fixed.")
+
+    tab.type("Its first bundle", "1")
+    tab.click("Save")
+    expect tab.texts(css("td .bundle-run")) == ["1–30 (30 bundles)", "101–110 (10 bundles)"]
+  })
+}
+
+test "only a table that's unused can be removed" with scenarios, test_tabs {
+  play(() => {
+    (sue, _, _) = three_to_recheck()
+    add_table(sue, 3, 1, 5)
+    tab = sue.open_tab("/tables")
+    tab.click("Edit table 3")
+    tab.click("Remove table")
+    tab.click("Remove")
+    expect tab.texts(css("td .table-name")) == ["Table 1", "Table 2"]
+
+    listed = sue.send(Server.tables.list())
+    expect sue.send(Server.tables.remove(Seen.of(listed[0]))) fails e
+      and e.message.contains("has taken part")
+    expect sue.send(Server.tables.remove(Seen.of(listed[1]))) fails e
+      and e.message.contains("has a leader")
   })
 }

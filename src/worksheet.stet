@@ -2,7 +2,6 @@
 import server/backend { User }
 import ./access
 import ./account
-import ./acknowledging
 import ./instructions { Notice }
 import ./rechecks { Recheck }
 import ./rows { LastFinished }
@@ -36,7 +35,7 @@ pub fn build(db: State, user: User, table: Int) -> Worksheet {
     setup: tables.Details(setup),
     leaders: tables.leader_names(db, table),
     is_mine: db.leads(user.id, table),
-    furthest_bundle: acknowledging.furthest_bundle(db, table),
+    furthest_bundle: db.furthest_bundle(table),
     unheard: notices.filter(notice => db.is_unheard(table, notice.number)),
     heard: notices.reversed().filter_map(notice => heard(db, table, notice)),
     rechecks: rechecks.for_table(db, table),

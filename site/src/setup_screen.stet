@@ -1,8 +1,10 @@
 // Where a supervisor sets up the hall's tables.
+import icons { Icon }
 import extra/data_table
 import ../../src/tables { ListedTable }
 import ./layout { Field, Shell }
 import ./parts { Leaders }
+import ./table_editor { TableEditor }
 
 view SetupScreen() at "/tables" in Shell {
   live listed = await Server.tables.list()
@@ -11,6 +13,7 @@ view SetupScreen() at "/tables" in Shell {
     data_table.column("details.area", "Area"),
     data_table.column("bundles", "Bundles", has_data: false),
     data_table.column("leaders", "Led by", has_data: false),
+    data_table.actions_column("Edit"),
   ]
   live table = data_table.table(@listed, row => "{row.number}", @columns, is_paged: false)
 
@@ -37,7 +40,23 @@ view TableCell(row: ListedTable, field: Str) {
       <span class="muted">"({(last - first + 1).with_noun("bundle", "bundles")})"</span>
     </span>
     "leaders" => <Leaders names={row.leaders}/>
+    "actions" => <EditButton listed={row}/>
     else => "{row.details.area}"
+  }
+}
+
+view EditButton(listed: ListedTable) {
+  var is_editing = false
+
+  <button
+    class="ghost icon small"
+    aria-label="Edit table {listed.number}"
+    on.click={@is_editing = true}
+  >
+    <Icon name={icons.pencil}/>
+  </button>
+  if @is_editing {
+    <TableEditor listed={listed} on.close={@is_editing = false}/>
   }
 }
 
