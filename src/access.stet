@@ -2,8 +2,9 @@
 // test the user themselves. An export that takes `Staff` is for supervisors and admins alone.
 import calls
 import server/backend { User }
+import server/private_rows
 import ./roles { Role }
-import ./rows { CountingTable }
+import ./rows { CountingTable, Question }
 import ./state { State }
 
 pub fn is_supervisor(user: User) -> Bool { user.role >= Role.supervisor.rank() }
@@ -36,4 +37,24 @@ pub fn own_table(db: State, user: User, table: Int) -> CountingTable {
   }
 
   table_to_see(db, user, table)
+}
+
+// Returns none if the question is another table's.
+pub fn question_text(db: State, user: User, question: Question) -> Text? {
+  claim if result is not none {
+    user.role >= Role.supervisor.rank() or db.seats.row(user.id) == some(question.table)
+  }
+
+  if not is_supervisor(user) and not db.leads(user.id, question.table) { return none }
+  Text(try question.text.read(private_rows.read_as("{question.table}")))
+}
+
+// Anyone else gets the same refusal as for a question that's gone, so they can't tell that it
+// exists.
+pub fn own_question(db: State, user: User, id: Str) -> Question {
+  if db.questions.get(id) is some(question) and db.leads(user.id, question.table) {
+    return question
+  }
+
+  fail calls.not_found("Your table has no such question. It may have been withdrawn.")
 }

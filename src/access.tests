@@ -6,7 +6,8 @@ import ./acknowledging { hear }
 import ./instructions { announce }
 import ./main { play }
 import ./people { invited }
-import ./tables { add_table, seated }
+import ./questions { put_question }
+import ./tables { add_table, seated, two_tables }
 import ./ticking { tick }
 
 // This fails if a user can see or change what's another's, or use what's only for supervisors. It
@@ -33,6 +34,18 @@ test "only supervisors can tell what someone's email address is" with scenarios 
       outsiders: [bo, anonymous()],
       () => admin.post_call(Server.people.invite("Ann", "ann@example.com", :leader)),
       () => admin.post_call(Server.people.invite("Ann", "amy@example.com", :leader)),
+    )
+  })
+}
+
+test "no other table can tell that a question was asked" with scenarios {
+  set_time_limit(5m)
+  two_worlds.run(play, worlds => {
+    (_, ann, bo) = two_tables()
+    _ = worlds.secretly(
+      owner: ann,
+      outsiders: [bo, joined("mal"), anonymous()],
+      () => ann.post_call(Server.questions.ask(1, "It's signed J. Smith.", 4)),
     )
   })
 }
@@ -85,5 +98,6 @@ fn leader_at_work(admin: TestClient, name: Str) -> TestClient {
   leader = seated(admin, name, table)
   hear(leader, table, 1, 5)
   tick(leader, table, 1, [1])
+  _ = put_question(leader, table, "Is a paper signed {name} a vote?")
   leader
 }

@@ -7,6 +7,7 @@ import ./acknowledging
 import ./home
 import ./instructions
 import ./people
+import ./questions
 import ./reset
 import ./state { database }
 import ./tables
@@ -27,6 +28,7 @@ pub fn add(edit router: backend.Router) {
   home.add_routes(edit router)
   instructions.add_routes(edit router)
   people.add_routes(edit router)
+  questions.add_routes(edit router)
   reset.add_routes(edit router)
   tables.add_routes(edit router)
   ticking.add_routes(edit router)

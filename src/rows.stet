@@ -1,4 +1,5 @@
 // The rows that the server saves. A form shows the message that follows each `where`.
+import server/private_rows { Private }
 import ../share/limits { max_bundles }
 
 pub type UserName = Text
@@ -36,3 +37,9 @@ pub data Acknowledgement { last_finished: LastFinished, turn: Int, stamp: Stamp 
 
 // Says that a bundle has had another look for one instruction.
 pub data Tick { stamp: Stamp }
+
+pub type QuestionText = Text
+  where not it.is_blank() and it.char_count() <= 500, "Describe the doubt in up to 500 characters."
+
+// The text is private, since it may describe a mark that identifies a voter.
+pub data Question { table: Int, bundle: BundleNumber?, text: Private<QuestionText>, stamp: Stamp }

@@ -4,7 +4,7 @@ import server/members
 import server/saved_state
 import server/store
 import ./roles { Role }
-import ./rows { Acknowledgement, CountingTable, Instruction, Tick, UserName }
+import ./rows { Acknowledgement, CountingTable, Instruction, Question, Tick, UserName }
 
 // By table, bundle and instruction.
 pub type Ticks = store.Table<(Int, Int, Int), Tick>
@@ -24,6 +24,7 @@ pub type State {
   pub acknowledgements: store.Table<(Int, Int), Acknowledgement> = store.Table(),
 
   pub ticks: Ticks = store.Table(),
+  pub questions: store.Table<Text, Question> = store.Table(),  // by id
 }
 
 pub State is store.Tables
@@ -90,7 +91,7 @@ pub State is saved_state.Stored {
   // This runs after every change, whichever mutation, job or sign-up made it. If a rule is broken,
   // nothing is saved. Each `proved require` shows that no mutation can break its rule.
   fn rules(before: State, after: State, edit tx: saved_state.Tx) {
-    State { names, tables, seats, instructions, acknowledgements, ticks } = after
+    State { names, tables, seats, instructions, acknowledgements, ticks, questions } = after
     is_supervisor = tx.role >= Role.supervisor.rank()
 
     only_own_name = names.all_changes(before.names, (member_id, _, _) => member_id == tx.user_id)
@@ -141,5 +142,15 @@ pub State is saved_state.Stored {
 
     kept_ticks_listed = tx.keeps_rule("nobody ticks a bundle off in advance", were_listed)
     proved require kept_ticks_listed
+
+    asked_by_leader = questions.all_changes(before.questions, (_, old_question, new_question) => {
+      match (old_question, new_question) {
+        (none, some(question)) | (some(question), none) => before.leads(tx.user_id, question.table)
+        else => false
+      }
+    })
+
+    kept_own_questions = tx.keeps_rule("only a table's leaders ask for it", asked_by_leader)
+    proved require kept_own_questions
   }
 }

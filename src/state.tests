@@ -1,5 +1,6 @@
 // These tests break each rule in `State.rules` on purpose. The mutations never do, so nothing else
 // would notice if a rule were weakened or removed.
+import server/private_rows { Private }
 import ./rows { Reach, Stamp, Wording }
 
 const abbey = CountingTable { area: "Abbey", first_bundle: 1, last_bundle: 20 }
@@ -14,8 +15,12 @@ fn heard_after(last_finished: Int) -> Acknowledgement {
   Acknowledgement { last_finished, turn: 0, stamp: stamp() }
 }
 
+fn question() -> Question {
+  Question { table: 1, bundle: none, text: Private("1", "Is a tick a vote?"), stamp: stamp() }
+}
+
 // Ann leads table 1, and Bo leads table 2. Instruction 2 is the only one that's just from now on.
-// Ann heard the first two after bundle 5, and has ticked off bundle 1.
+// Ann heard the first two after bundle 5, ticked off bundle 1 and asked a question.
 fn sample_state() -> State {
   var sample = State {}
   for number in 1..=2 { sample.tables.insert(number, abbey) }
@@ -26,6 +31,7 @@ fn sample_state() -> State {
   sample.instructions.insert(3, instruction(:work_done))
   for number in 1..=2 { sample.acknowledgements.insert((1, number), heard_after(5)) }
   sample.ticks.insert((1, 1, 1), Tick { stamp: stamp() })
+  sample.questions.insert("asked", question())
   sample
 }
 
@@ -94,4 +100,15 @@ test "nobody ticks a bundle off in advance" {
   key = each((1, 6, 1), (1, 0, 1), (1, 5, 2), (1, 5, 3), (1, 5, 4))
   expect broken_rule("ann", db => db.ticks.put(key, Tick { stamp: stamp() }))
     == "nobody ticks a bundle off in advance"
+}
+
+test "only a table's leaders ask for it" {
+  (rule, outsider) = ("only a table's leaders ask for it", each("bo", "sue", ""))
+  expect broken_rule("ann", db => db.questions.put("new", question())) is none
+  expect broken_rule(outsider, db => db.questions.put("new", question())) == rule
+  expect broken_rule(outsider, db => db.questions.remove("asked")) == rule
+  expect broken_rule(outsider, db => db.questions.put("asked", Question {
+    ..question(),
+    bundle: 4,
+  })) == rule
 }

@@ -85,7 +85,10 @@ export mutation remove(_: Staff, edit db: State, seen: Seen<ListedTable>) {
   db.tables.remove(number)
 }
 
-fn has_taken_part(db: State, table: Int) -> Bool { db.acknowledgements.count_under(table) > 0 }
+fn has_taken_part(db: State, table: Int) -> Bool {
+  db.acknowledgements.count_under(table) > 0
+    or db.questions.all().values().any(it => it.table == table)
+}
 
 // Makes someone a leader of this table, in place of any that they led.
 export mutation seat(_: Staff, edit db: State, person_id: Text, table: Int?) {

@@ -3,6 +3,7 @@ import server/backend { User }
 import ./access
 import ./account
 import ./instructions { Notice }
+import ./questions { Asked }
 import ./rechecks { Recheck }
 import ./rows { LastFinished }
 import ./state { State }
@@ -12,7 +13,7 @@ import ./ticking { Look }
 // An instruction that the table has acknowledged.
 pub data Heard { notice: Notice, last_finished: LastFinished, by: Text, at: Moment }
 
-// `unheard` has the oldest instruction first, and `heard` has the newest.
+// `unheard` has the oldest instruction first, and `heard`, `looks` and `questions` have the newest.
 pub data Worksheet {
   number: Int,
   setup: tables.Details,
@@ -23,6 +24,7 @@ pub data Worksheet {
   heard: List<Heard>,
   rechecks: List<Recheck>,
   looks: List<Look>,
+  questions: List<Asked>,
 }
 
 export query of_table(user: User, db: State, table: Int) -> Worksheet { build(db, user, table) }
@@ -40,6 +42,7 @@ pub fn build(db: State, user: User, table: Int) -> Worksheet {
     heard: notices.reversed().filter_map(notice => heard(db, table, notice)),
     rechecks: rechecks.for_table(db, table),
     looks: ticking.looks(db, table),
+    questions: questions.readable(db, user).filter(it => it.table == table).reversed(),
   }
 }
 

@@ -4,6 +4,7 @@ import ./acknowledgements { HeardList, UnheardCard }
 import ./layout { Shell }
 import ./parts { Leaders }
 import ./recheck_list { RecheckList }
+import ./table_questions { TableQuestions }
 import ./ticked_list { TickedList }
 
 view TableScreen(number: Int) at "/tables/{number}" in Shell {
@@ -31,6 +32,7 @@ pub view TableSheet(sheet: Worksheet) {
       <TickedList sheet={sheet}/>
     </div>
     <div class="stack parts">
+      <TableQuestions sheet={sheet}/>
       <HeardList sheet={sheet}/>
     </div>
   </div>

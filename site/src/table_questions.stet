@@ -1,0 +1,68 @@
+// One table's questions, and the form that its leaders ask with.
+import widgets/relative_time { RelativeTime }
+import ../../src/questions { Asked }
+import ../../src/worksheet { Worksheet }
+import ./layout { Field }
+
+pub view TableQuestions(sheet: Worksheet) {
+  <div class="stack">
+    if sheet.is_mine {
+      <h2>"Ask the supervisor"</h2>
+      <QuestionForm table={sheet.number}/>
+    } else {
+      <h2>"Questions"</h2>
+      if sheet.questions.is_empty() { <p class="muted">"This table hasn't asked any."</p> }
+    }
+    for asked in sheet.questions {
+      <QuestionCard asked={asked}>
+        <QuestionStatus asked={asked} is_mine={sheet.is_mine}/>
+      </QuestionCard>
+    }
+  </div>
+}
+
+view QuestionForm(table: Int) {
+  <form
+    class="card compact asking"
+    on.submit={
+      await Server.questions.ask(table, form)
+      form.reset()
+    }
+  >
+    <div>
+      <label>
+        "What's in doubt?"
+        <textarea
+          name="text"
+          rows="2"
+          placeholder="Describe the paper. Other tables won't see this."
+          required
+        ></textarea>
+      </label>
+    </div>
+    <Field label="Bundle (optional)" name="bundle" inputmode="numeric" autocomplete="off"/>
+    <button>"Ask"</button>
+  </form>
+}
+
+pub view QuestionCard(asked: Asked, children: view()) {
+  <article class="question card compact">
+    <small class="muted">
+      <strong>"Table {asked.table}"</strong>
+      if asked.bundle is some(bundle) { " · Bundle {bundle}" }
+      " · {asked.by} · "
+      <RelativeTime at={asked.at} is_past={true}/>
+    </small>
+    <p class="as-typed">{asked.text}</p>
+    <div class="row">children()</div>
+  </article>
+}
+
+view QuestionStatus(asked: Asked, is_mine: Bool) {
+  <span class="status warning">"Waiting for an answer"</span>
+  if is_mine {
+    <button class="ghost small end" on.click={await Server.questions.withdraw(asked.id)}>
+      "Withdraw"
+    </button>
+  }
+}
