@@ -1,6 +1,7 @@
 // The first screen, which depends on who is looking.
 import icons { Icon }
 import ../../src/home
+import ./hall_overview { HallOverview }
 import ./layout { Shell }
 import ./table_screen { TableSheet }
 
@@ -8,6 +9,8 @@ view HomeScreen() at "/" in Shell {
   live screen = await Server.home.screen()
 
   match @screen {
+    :whole_hall(overview) => <HallOverview overview={overview}/>
+
     // The key drops whatever was typed for one table if its leader is moved to another.
     :own_table(sheet) => <TableSheet sheet={sheet} key={sheet.number}/>
     :waiting => <WaitingRoom/>

@@ -51,23 +51,28 @@ pub view Shell(children: view()) in Layout {
 }
 
 view Navigation(me: Me) {
-  live here = router.segments().join("/")
-
   <nav>
-    if me.is_supervisor or me.leads is not none {
-      <a href="/instructions" aria-current={if @here == "instructions" { "page" }}>
-        <Icon name={icons.megaphone}/>"Instructions"
-      </a>
-    }
     if me.is_supervisor {
-      <a href="/tables" aria-current={if @here == "tables" { "page" }}>
-        <Icon name={icons.settings_2}/>"Set-up"
-      </a>
-      <a href="/people" aria-current={if @here == "people" { "page" }}>
-        <Icon name={icons.users}/>"People"
-      </a>
+      <NavLink to="/"><Icon name={icons.layout_grid}/>"Hall"</NavLink>
+      if me.leads is some(table) {
+        <NavLink to="/tables/{table}"><Icon name={icons.list_checks}/>"My table"</NavLink>
+      }
+      <NavLink to="/instructions"><Icon name={icons.megaphone}/>"Instructions"</NavLink>
+      <NavLink to="/tables"><Icon name={icons.settings_2}/>"Set-up"</NavLink>
+      <NavLink to="/people"><Icon name={icons.users}/>"People"</NavLink>
+    } else if me.leads is not none {
+      <NavLink to="/"><Icon name={icons.list_checks}/>"My table"</NavLink>
+      <NavLink to="/instructions"><Icon name={icons.megaphone}/>"Instructions"</NavLink>
     }
   </nav>
+}
+
+view NavLink(to: Href, children: view()) {
+  live is_here = "{to}" == "/{router.segments().join("/")}"
+
+  <a href={to} aria-current={if @is_here { "page" }}>
+    children()
+  </a>
 }
 
 view AccountMenu(name: Str) {

@@ -1,0 +1,101 @@
+// A supervisor's first screen: who is behind, what's left to look at, and who is waiting on them.
+import icons { Icon }
+import ../../share/phrases
+import ../../src/hall { Overview, TableSummary }
+import ../../src/questions { Asked }
+import ./composer { NewInstructionButton }
+import ./parts { Leaders }
+import ./table_questions { QuestionCard }
+
+pub view HallOverview(overview: Overview) {
+  <title>"The hall"</title>
+  <header>
+    <h1>"The hall"</h1>
+    if not overview.tables.is_empty() { <NewInstructionButton/> }
+  </header>
+  if overview.tables.is_empty() {
+    <EmptyHall/>
+  } else {
+    <Figures overview={overview}/>
+    <div class="main-and-side side-first">
+      <div class="stack">
+        <h2>"Tables"</h2>
+        <div class="table-cards">
+          for summary in overview.tables { <TableCard summary={summary}/> }
+        </div>
+      </div>
+      <OpenQuestions waiting={overview.open_questions}/>
+    </div>
+  }
+}
+
+view EmptyHall() {
+  <div class="empty card">
+    <Icon name={icons.layout_grid}/>
+    <h2>"The hall has no tables yet"</h2>
+    <p>"Add each table with its bundles, and then give it a leader on the People screen."</p>
+    <a class="button primary" href="/tables">"Set up the tables"</a>
+  </div>
+}
+
+view Figures(overview: Overview) {
+  live behind = overview.tables.count(it => not it.unheard.is_empty())
+
+  if overview.is_clear {
+    <div class="alert success" role="status">
+      <Icon name={icons.circle_check}/>
+      <p>
+        <strong>"All clear."</strong>
+        " Every table has heard every instruction, no bundle needs another look, and nobody is waiting for an answer."
+      </p>
+    </div>
+  }
+  <dl class="stats">
+    <div><dt>"Tables yet to acknowledge"</dt><dd>"{@behind} of {overview.tables.size}"</dd></div>
+    <div>
+      <dt>"Bundles needing another look"</dt>
+      <dd>{overview.tables.sum(it => it.recheck_count).with_commas()}</dd>
+    </div>
+    <div><dt>"Questions waiting"</dt><dd>"{overview.open_questions.size}"</dd></div>
+  </dl>
+}
+
+view TableCard(summary: TableSummary) {
+  <a
+    class="table-card card compact"
+    class.behind={not summary.unheard.is_empty()}
+    href="/tables/{summary.number}"
+  >
+    <div>
+      <h3>"Table {summary.number}"</h3>
+      <small class="muted">
+        if not summary.area.is_blank() { "{summary.area} · " }
+        <Leaders names={summary.leaders}/>
+      </small>
+    </div>
+    <div class="statuses">
+      if not summary.unheard.is_empty() {
+        <span class="status danger">
+          "Hasn't acknowledged {phrases.numbered("instruction", summary.unheard)}"
+        </span>
+      }
+      if summary.recheck_count > 0 {
+        <span class="status warning">
+          "{summary.recheck_count.with_noun("bundle", "bundles")} to look at"
+        </span>
+      } else if summary.unheard.is_empty() {
+        <span class="status success">"Up to date"</span>
+      }
+    </div>
+  </a>
+}
+
+view OpenQuestions(waiting: [Asked]) {
+  <div class="stack">
+    <h2>"Waiting for an answer"</h2>
+    if waiting.is_empty() {
+      <p class="muted">"No table has a question at the moment."</p>
+    }
+    for asked in waiting { <QuestionCard asked={asked}/> }
+  </div>
+}

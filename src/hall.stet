@@ -1,0 +1,75 @@
+// The supervisor's view of every table, and of whether anything is left to do.
+import server/backend { User }
+import ./access
+import ./questions { Asked }
+import ./rechecks { is_owed }
+import ./state { State }
+import ./tables
+
+// `unheard` has the instructions that it has yet to acknowledge.
+pub data TableSummary {
+  key number: Int,
+  area: Text,
+  leaders: List<Text>,
+  unheard: List<Int>,
+  recheck_count: Int,
+}
+
+// `open_questions` has the oldest first.
+pub data Overview { tables: List<TableSummary>, open_questions: List<Asked>, is_clear: Bool }
+
+pub fn overview(db: State, user: User) -> Overview {
+  Overview {
+    tables: db.tables.all().keys().map(number => summary(db, user, number)),
+    open_questions: questions.readable(db, user),
+    is_clear: is_clear(db),
+  }
+}
+
+fn summary(db: State, user: User, table: Int) -> TableSummary {
+  setup = access.table_to_see(db, user, table)
+  listed = rechecks.for_table(db, table)
+  TableSummary {
+    number: table,
+    area: setup.area,
+    leaders: tables.leader_names(db, table),
+    unheard: unheard(db, table),
+    recheck_count: listed.size,
+  }
+}
+
+fn unheard(db: State, table: Int) -> List<Int> {
+  db.instructions.all().keys().filter(instruction => db.is_unheard(table, instruction))
+}
+
+// A result may be declared on the strength of this.
+fn is_clear(db: State) -> Bool {
+  claim if result {
+    every table: Int, bundle: Int, instruction: Int { not is_owed(db, table, bundle, instruction) }
+  }
+
+  claim if result {
+    every table: Int, instruction: Int {
+      if db.tables.row(table) is not none and db.instructions.row(instruction) is not none {
+        db.acknowledgements.row((table, instruction)) is not none
+      }
+    }
+  }
+
+  claim if result {
+    every id: Text { db.questions.row(id) is none }
+  }
+
+  db.questions.all().values().is_empty()
+    and db.tables.all().keys().all(table => is_up_to_date(db, table))
+}
+
+fn is_up_to_date(db: State, table: Int) -> Bool {
+  claim if result {
+    every bundle: Int, instruction: Int {
+      not is_owed(db, table, bundle, instruction) and not db.is_unheard(table, instruction)
+    }
+  }
+
+  unheard(db, table).is_empty() and rechecks.for_table(db, table).is_empty()
+}

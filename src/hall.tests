@@ -1,0 +1,73 @@
+import test_tabs { BrowserTab, css }
+import server/scenarios { becomes_true }
+import ./account { signed_in }
+import ./acknowledging { hear }
+import ./instructions { announce }
+import ./main { play }
+import ./people { id_of }
+import ./questions { put_question }
+import ./tables { add_table, two_tables }
+import ./ticking { three_to_recheck, tick }
+
+// Gives the tables yet to acknowledge, the bundles to look at, and the questions waiting.
+fn figures(tab: BrowserTab) -> List<Text> { tab.texts(css(".stats dd")) }
+
+test "the hall counts each table and each bundle once" with scenarios, test_tabs {
+  play(() => {
+    (sue, ann, bo) = three_to_recheck()
+    add_table(sue, 3, 1, 5)
+    hear(ann, 1, announce(sue, "Reject initials"), 5)
+    tick(ann, 1, 1, [1, 2])
+    hear(bo, 2, 2, 101)
+    _ = put_question(bo, 2, "Is a circle a vote?")
+
+    tab = sue.open_tab("/")
+    expect figures(tab) == ["2 of 3", "5", "1"]
+    expect tab.texts(css("a[href='/tables/1'] .status")) == ["4 bundles to look at"]
+    expect tab.texts(css("a[href='/tables/2'] .status"))
+      == ["Hasn't acknowledged instruction 1", "1 bundle to look at"]
+    expect tab.texts(css("a[href='/tables/3'] .status"))
+      == ["Hasn't acknowledged instructions 1 and 2"]
+    expect tab.texts(css(".leaders")) == ["ann", "bo", "No leader"]
+  })
+}
+
+test "the hall is clear only when nothing at all is left" with scenarios, test_tabs {
+  play(() => {
+    (sue, ann, bo) = two_tables()
+    tab = sue.open_tab("/")
+    hear(ann, 1, announce(sue, "Count ticks"), 0)
+    expect becomes_true(15s, () => figures(tab) == ["1 of 2", "0", "0"])
+    expect not tab.is_visible("All clear.")
+
+    hear(bo, 2, 1, 101)
+    expect becomes_true(15s, () => figures(tab) == ["0 of 2", "1", "0"])
+    expect not tab.is_visible("All clear.")
+
+    tick(bo, 2, 101, [1])
+    expect becomes_true(15s, () => tab.is_visible("All clear."))
+    expect tab.texts(css(".table-card .status")) == ["Up to date", "Up to date"]
+
+    _ = put_question(ann, 1, "Is a circle a vote?")
+    expect becomes_true(15s, () => not tab.is_visible("All clear."))
+  })
+}
+
+test "an empty hall says how to begin, and isn't called clear" with scenarios, test_tabs {
+  play(() => {
+    tab = signed_in("admin").open_tab("/")
+    expect tab.is_visible("Set up the tables") and not tab.is_visible("All clear.")
+  })
+}
+
+test "a supervisor who covers a table can tick off there" with scenarios, test_tabs {
+  play(() => {
+    (sue, _, _) = three_to_recheck()
+    sue.send(Server.tables.seat(id_of(sue, "admin"), 1))
+    tab = sue.open_tab("/")
+    tab.click("My table")
+    tab.click("Tick off bundle 1")
+    tab.click("Hall")
+    expect figures(tab) == ["1 of 2", "2", "0"]
+  })
+}
