@@ -29,6 +29,8 @@
   border-radius: 1em; background: var(--primary); color: var(--primary-foreground);
   font-weight: 700; line-height: 1;
 }
+.instruction-line { display: flex; align-items: baseline; gap: 0.55rem; overflow-wrap: anywhere }
+.instruction-line .instruction-number { font-size: 0.8rem }
 
 .composer { width: 38rem }
 .choices { display: grid; gap: 0.5rem }

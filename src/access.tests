@@ -81,7 +81,10 @@ fn set_up_users(name: Str) -> Customer {
   Customer {
     people: [user],
     staff: [copy admin, copy clerk],  // They may see every user's data.
-    staff_only: ["/_calls/people/*", "/_calls/tables/*", "/_calls/instructions/issue"],
+    staff_only: [
+      "/_calls/people/*", "/_calls/tables/*", "/_calls/instructions/issue",
+      "/_calls/questions/point_to",
+    ],
     refused: [
       (signed_out, "/_calls/account/me"),
       (clerk, only_for_admins),

@@ -3,6 +3,7 @@ import calls { Edit }
 import server/backend { Tx, User }
 import ./access
 import ./account
+import ./instructions
 import ./rows { Acknowledgement, CountingTable, LastFinished, Stamp }
 import ./state { State }
 
@@ -49,10 +50,7 @@ export mutation correct(
 }
 
 fn check_is_awaited(db: State, table: Int, instruction: Int) {
-  if not db.instructions.has(instruction) {
-    fail calls.not_found("There's no instruction {instruction}.")
-  }
-
+  instructions.check_in_force(db, instruction)
   if db.acknowledgements.get((table, instruction)) is some(earlier) {
     name = account.name_of(db, earlier.stamp.by)
     fail calls.invalid("{name} has already acknowledged instruction {instruction} for your table.")

@@ -1,6 +1,7 @@
 // The supervisor's view of every table, and of whether anything is left to do.
 import server/backend { User }
 import ./access
+import ./instructions { Notice }
 import ./questions { Asked }
 import ./rechecks { is_owed }
 import ./state { State }
@@ -15,13 +16,19 @@ pub data TableSummary {
   recheck_count: Int,
 }
 
-// `open_questions` has the oldest first.
-pub data Overview { tables: List<TableSummary>, open_questions: List<Asked>, is_clear: Bool }
+// `open_questions` and `in_force` have the oldest first.
+pub data Overview {
+  tables: List<TableSummary>,
+  open_questions: List<Asked>,
+  in_force: List<Notice>,
+  is_clear: Bool,
+}
 
 pub fn overview(db: State, user: User) -> Overview {
   Overview {
     tables: db.tables.all().keys().map(number => summary(db, user, number)),
-    open_questions: questions.readable(db, user),
+    open_questions: questions.readable(db, user).filter(it => it.answer is none),
+    in_force: instructions.notices(db),
     is_clear: is_clear(db),
   }
 }
@@ -57,10 +64,12 @@ fn is_clear(db: State) -> Bool {
   }
 
   claim if result {
-    every id: Text { db.questions.row(id) is none }
+    every id: Text {
+      if db.questions.row(id) is some(question) { question.answer is not none }
+    }
   }
 
-  db.questions.all().values().is_empty()
+  db.questions.all().values().all(question => question.answer is not none)
     and db.tables.all().keys().all(table => is_up_to_date(db, table))
 }
 

@@ -48,8 +48,10 @@ test "the hall is clear only when nothing at all is left" with scenarios, test_t
     expect becomes_true(15s, () => tab.is_visible("All clear."))
     expect tab.texts(css(".table-card .status")) == ["Up to date", "Up to date"]
 
-    _ = put_question(ann, 1, "Is a circle a vote?")
+    id = put_question(ann, 1, "Is a tick a vote?")
     expect becomes_true(15s, () => not tab.is_visible("All clear."))
+    sue.send(Server.questions.point_to(id, 1))
+    expect becomes_true(15s, () => tab.is_visible("All clear."))
   })
 }
 

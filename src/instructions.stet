@@ -1,7 +1,9 @@
 // The supervisor's instructions to the whole hall.
+import calls
 import server/backend { Staff, Tx, User }
 import ./access
 import ./account
+import ./questions
 import ./rows { Instruction, Stamp, Wording }
 import ./state { State }
 
@@ -39,10 +41,23 @@ export query board(user: User, db: State) -> List<Posting> {
   postings(db)
 }
 
-// Returns the new instruction's number.
-export mutation issue(_: Staff, edit db: State, edit tx: Tx, wording: Wording) -> Int {
+// Returns the new instruction's number. `answers` has the ids of the questions that it settles.
+export mutation issue(
+  _: Staff,
+  edit db: State,
+  edit tx: Tx,
+  wording: Wording,
+  answers: List<Text>,
+) -> Int {
   number = db.instructions.size() + 1
   stamp = Stamp { by: tx.user_id, at: tx.now }
   db.instructions.insert(number, Instruction { wording, stamp })
+  for id in answers { questions.answer(edit db, id, number) }
   number
+}
+
+pub fn check_in_force(db: State, instruction: Int) {
+  if not db.instructions.has(instruction) {
+    fail calls.not_found("There's no instruction {instruction}.")
+  }
 }

@@ -6,7 +6,7 @@ import ./rows { Headline, Reach }
 import ./tables { two_tables }
 
 pub fn announce(supervisor: TestClient, headline: Headline, reach: Reach = :work_done) -> Int {
-  supervisor.send(Server.instructions.issue(Wording { headline, details: "", reach }))
+  supervisor.send(Server.instructions.issue(Wording { headline, details: "", reach }, []))
 }
 
 test "an instruction reaches an open board, and says how far it applies" with scenarios, test_tabs {

@@ -1,14 +1,23 @@
 // The tables' questions about doubtful papers.
 import calls
-import server/backend { Tx, User }
+import server/backend { Staff, Tx, User }
 import server/private_rows { Private }
 import ./access
 import ./account
+import ./instructions
 import ./rows { BundleNumber, Question, QuestionText, Stamp }
 import ./state { State }
 
 // A question as its table or a supervisor reads it.
-pub data Asked { key id: Text, table: Int, bundle: Int?, text: Text, by: Text, at: Moment }
+pub data Asked {
+  key id: Text,
+  table: Int,
+  bundle: Int?,
+  text: Text,
+  by: Text,
+  at: Moment,
+  answer: Int?,
+}
 
 // Gives every question that this user may read, oldest first.
 pub fn readable(db: State, user: User) -> List<Asked> {
@@ -19,6 +28,7 @@ pub fn readable(db: State, user: User) -> List<Asked> {
     text: try access.question_text(db, user, saved),
     by: account.name_of(db, saved.stamp.by),
     at: saved.stamp.at,
+    answer: saved.answer,
   })
 }
 
@@ -46,6 +56,26 @@ export mutation ask(
 }
 
 export mutation withdraw(user: User, edit db: State, id: Text) {
-  _ = access.own_question(db, user, id)
+  if access.own_question(db, user, id).answer is some(instruction) {
+    fail calls.invalid("That question has been answered, by instruction {instruction}.")
+  }
+
   db.questions.remove(id)
+}
+
+// Answers a question with an instruction that the hall has already been given.
+export mutation point_to(_: Staff, edit db: State, id: Text, instruction: Int) {
+  instructions.check_in_force(db, instruction)
+  if not db.questions.has(id) { fail calls.not_found("That question has been withdrawn.") }
+  answer(edit db, id, instruction)
+}
+
+// Refusing a second answer keeps two supervisors from ruling on one question at the same moment.
+pub fn answer(edit db: State, id: Str, instruction: Int) {
+  saved = db.questions.get(id) else return
+  if saved.answer is some(earlier) {
+    fail calls.invalid("Instruction {earlier} has already answered table {saved.table}'s question.")
+  }
+
+  db.questions.put(id, Question { ..saved, answer: instruction })
 }

@@ -1,7 +1,10 @@
+import tasks
 import test_tabs { css }
-import server/scenarios { TestClient }
+import server/scenarios { TestClient, becomes_true }
 import ./account { joined }
+import ./instructions { announce }
 import ./main { play }
+import ./rows { Wording }
 import ./tables { two_tables }
 import ./worksheet
 
@@ -42,5 +45,71 @@ test "nobody asks or withdraws for a table that they don't lead" with scenarios 
       expect outsider.send(Server.questions.ask(1, "Why?", none)) fails e and e.kind is :forbidden
       expect outsider.send(Server.questions.withdraw(id)) fails e and e.kind is :not_found
     }
+  })
+}
+
+test "one instruction answers the questions that the supervisor picks" with scenarios, test_tabs {
+  play(() => {
+    (sue, ann, bo) = two_tables()
+    _ = put_question(ann, 1, "Is a tick a vote?")
+    (_, _) = (put_question(bo, 2, "We have a tick too."), put_question(bo, 2, "And a circle?"))
+    office = sue.open_tab("/")
+    office.click("Answer table 1")
+    office.click(css("dialog small", text: "We have a tick too."))
+    office.type("Instruction", "Count ticks")
+    office.click(css("input[value=work_done]"))
+    office.click("Send to the hall")
+    expect office.texts(css(".question .as-typed")) == ["And a circle?"]
+
+    for leader in [ann, bo] {
+      expect leader.open_tab("/").texts(css(".question .headline")) == ["Count ticks"]
+    }
+  })
+}
+
+test "a question can be answered by an earlier instruction, and then stays"
+    with scenarios, test_tabs {
+  play(() => {
+    (sue, ann, _) = two_tables()
+    (_, id) = (announce(sue, "Count ticks"), put_question(ann, 1, "Is a tick a vote?"))
+    expect ann.send(Server.questions.point_to(id, 1)) fails e and e.kind is :forbidden
+    expect sue.send(Server.questions.point_to(id, 2)) fails e and e.kind is :not_found
+
+    office = sue.open_tab("/")
+    office.click("Already covered")
+    office.click("1. Count ticks")
+    expect office.count(css(".question")) == 0 and sue.send(Server.instructions.board()).size == 1
+    expect ann.send(Server.questions.withdraw(id)) fails e
+      and e.message.contains("has been answered")
+  })
+}
+
+test "a supervisor keeps their words if the question goes while they write"
+    with scenarios, test_tabs {
+  play(() => {
+    (sue, ann, _) = two_tables()
+    (id, office) = (put_question(ann, 1, "Is a tick a vote?"), sue.open_tab("/"))
+    office.click("Answer table 1")
+    office.type("Instruction", "Count ticks")
+    ann.send(Server.questions.withdraw(id))
+    expect becomes_true(
+      15s,
+      () => office.is_visible("That question has just been answered or withdrawn."),
+    )
+    expect office.value("Instruction") == "Count ticks"
+  })
+}
+
+test "of two answers that are sent at once, only one reaches the hall" with scenarios {
+  play(() => {
+    (sue, ann, _) = two_tables()
+    id = put_question(ann, 1, "Is a tick a vote?")
+    replies = tasks.map_index(2, i => {
+      wording = Wording { headline: "Ruling {i}", details: "", reach: :work_done }
+      sue.post_call(Server.instructions.issue(wording, [id]))
+    })
+
+    expect replies.count(reply => reply.contains("Instruction 1 has already answered")) == 1
+    expect ann.send(Server.instructions.board()).size == 1
   })
 }

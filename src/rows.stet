@@ -41,5 +41,12 @@ pub data Tick { stamp: Stamp }
 pub type QuestionText = Text
   where not it.is_blank() and it.char_count() <= 500, "Describe the doubt in up to 500 characters."
 
-// The text is private, since it may describe a mark that identifies a voter.
-pub data Question { table: Int, bundle: BundleNumber?, text: Private<QuestionText>, stamp: Stamp }
+// The text is private, since it may describe a mark that identifies a voter. `answer` is an
+// instruction's number.
+pub data Question {
+  table: Int,
+  bundle: BundleNumber?,
+  text: Private<QuestionText>,
+  stamp: Stamp,
+  answer: Int? = none,
+}

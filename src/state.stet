@@ -143,10 +143,14 @@ pub State is saved_state.Stored {
     kept_ticks_listed = tx.keeps_rule("nobody ticks a bundle off in advance", were_listed)
     proved require kept_ticks_listed
 
+    // All that a supervisor can do to a question is answer it, once.
     asked_by_leader = questions.all_changes(before.questions, (_, old_question, new_question) => {
       match (old_question, new_question) {
         (none, some(question)) | (some(question), none) => before.leads(tx.user_id, question.table)
-        else => false
+        (some(question), some(edited)) => is_supervisor
+          and question.answer is none
+          and edited == Question { ..question, answer: edited.answer }
+        (none, none) => true
       }
     })
 

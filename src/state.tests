@@ -112,3 +112,9 @@ test "only a table's leaders ask for it" {
     bundle: 4,
   })) == rule
 }
+
+test "only a supervisor answers a question" {
+  answered = Question { ..question(), answer: 1 }
+  expect broken_rule("sue", db => db.questions.put("asked", answered)) is none
+  expect broken_rule("ann", db => db.questions.put("asked", answered)) is not none
+}

@@ -3,19 +3,25 @@ import icons { Icon }
 import widgets/dialog
 import widgets/toasts
 import ../../src/instructions
+import ../../src/questions { Asked }
 import ./layout { Field }
 
-pub view NewInstructionButton() {
+pub view NewInstructionButton(waiting: [Asked] = []) {
   var is_writing = false
 
   <button class="primary" on.click={@is_writing = true}>
     <Icon name={icons.megaphone}/>"New instruction"
   </button>
-  if @is_writing { <Composer on.close={@is_writing = false}/> }
+  if @is_writing {
+    <Composer waiting={waiting} on.close={@is_writing = false}/>
+  }
 }
 
-pub view Composer(on.close) {
+// `waiting` has the questions that it may answer, and `answering` is the id of the one it began
+// from.
+pub view Composer(waiting: [Asked] = [], answering: Text? = none, on.close) {
   <dialog.AlertDialog aria-label="Write an instruction" class="composer" on.close={on.close()}>
+    // allow(unchecked-edit): This only adds an instruction, and starts with a question ticked.
     <form
       on.submit={
         number = await Server.instructions.issue(form)
@@ -24,6 +30,7 @@ pub view Composer(on.close) {
       }
     >
       <h2>"Tell the whole hall"</h2>
+      <QuestionChoices waiting={waiting} answering={answering}/>
       <Field label="Instruction" name="headline" required autofocus autocomplete="off"/>
       <label>"More detail (optional)" <textarea name="details" rows="2"></textarea></label>
       <ReachChoice/>
@@ -33,6 +40,24 @@ pub view Composer(on.close) {
       </footer>
     </form>
   </dialog.AlertDialog>
+}
+
+view QuestionChoices(waiting: [Asked], answering: Text?) {
+  if answering is not none and not waiting.any(it => it.id == answering) {
+    <p class="alert warning">"That question has just been answered or withdrawn."</p>
+  }
+  <fieldset name="answers" class="choices" hidden={waiting.is_empty()}>
+    <legend>"Which questions does this answer?"</legend>
+    for asked in waiting {
+      <label>
+        <input type="checkbox" name="answers" value={asked.id} checked={asked.id == answering}/>
+        <span>
+          <strong>"Table {asked.table}"</strong>
+          <small class="as-typed">{asked.text}</small>
+        </span>
+      </label>
+    }
+  </fieldset>
 }
 
 // Neither is chosen at first, since a tired supervisor would send a default without meaning it.

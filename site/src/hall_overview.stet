@@ -2,16 +2,16 @@
 import icons { Icon }
 import ../../share/phrases
 import ../../src/hall { Overview, TableSummary }
-import ../../src/questions { Asked }
 import ./composer { NewInstructionButton }
+import ./notice { NoticeCard }
+import ./open_questions { OpenQuestions }
 import ./parts { Leaders }
-import ./table_questions { QuestionCard }
 
 pub view HallOverview(overview: Overview) {
   <title>"The hall"</title>
   <header>
     <h1>"The hall"</h1>
-    if not overview.tables.is_empty() { <NewInstructionButton/> }
+    if not overview.tables.is_empty() { <NewInstructionButton waiting={overview.open_questions}/> }
   </header>
   if overview.tables.is_empty() {
     <EmptyHall/>
@@ -24,7 +24,15 @@ pub view HallOverview(overview: Overview) {
           for summary in overview.tables { <TableCard summary={summary}/> }
         </div>
       </div>
-      <OpenQuestions waiting={overview.open_questions}/>
+      <div class="stack parts">
+        <OpenQuestions waiting={overview.open_questions} in_force={overview.in_force}/>
+        if overview.in_force.last() is some(latest) {
+          <div class="stack wide-only">
+            <h2>"Latest instruction"</h2>
+            <NoticeCard notice={latest} class="card compact"/>
+          </div>
+        }
+      </div>
     </div>
   }
 }
@@ -88,14 +96,4 @@ view TableCard(summary: TableSummary) {
       }
     </div>
   </a>
-}
-
-view OpenQuestions(waiting: [Asked]) {
-  <div class="stack">
-    <h2>"Waiting for an answer"</h2>
-    if waiting.is_empty() {
-      <p class="muted">"No table has a question at the moment."</p>
-    }
-    for asked in waiting { <QuestionCard asked={asked}/> }
-  </div>
 }

@@ -4,6 +4,7 @@ import locale
 import ../../share/phrases
 import ../../src/instructions { Notice, Posting }
 import ../../src/rows { Reach }
+import ../../src/worksheet { Worksheet }
 
 pub view NoticeCard(notice: Notice, children: view(), ...article) {
   <article class="notice" ...>
@@ -33,6 +34,22 @@ pub view PostingCard(posting: Posting, ...NoticeCard) {
       </p>
     }
   </NoticeCard>
+}
+
+// Just the number and the headline of one of the instructions on a table's screen.
+pub view InstructionLine(sheet: Worksheet, number: Int) {
+  <span class="instruction-line">
+    <span class="instruction-number">"{number}"</span>
+    <span class="headline">{headline(sheet, number)}</span>
+  </span>
+}
+
+fn headline(sheet: Worksheet, number: Int) -> Text {
+  if sheet.heard.first_where(it => it.notice.number == number) is some(heard) {
+    return heard.notice.wording.headline
+  }
+
+  sheet.unheard.first_where(it => it.number == number)?.wording.headline else ""
 }
 
 view ReachBadge(reach: Reach) {

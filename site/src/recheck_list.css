@@ -14,5 +14,3 @@
 .bundle-tag strong { font-size: 1.5rem; line-height: 1.1; font-variant-numeric: tabular-nums }
 
 .missed { flex: 99 1 12rem; gap: 0.35rem }
-.missed li { display: flex; align-items: baseline; gap: 0.55rem; overflow-wrap: anywhere }
-.missed .instruction-number { font-size: 0.8rem }

@@ -6,6 +6,7 @@ import ../../share/phrases
 import ../../src/rechecks { Recheck }
 import ../../src/ticking
 import ../../src/worksheet { Worksheet }
+import ./notice { InstructionLine }
 
 pub view RecheckList(sheet: Worksheet) {
   <div class="stack">
@@ -43,11 +44,7 @@ view RecheckRow(sheet: Worksheet, recheck: Recheck) {
     <p class="bundle-tag"><small>"Bundle "</small><strong>"{recheck.bundle}"</strong></p>
     <ul class="missed" aria-label="Instructions that bundle {recheck.bundle} missed">
       for number in recheck.instructions {
-        heard = sheet.heard.first_where(it => it.notice.number == number)
-        <li>
-          <span class="instruction-number">"{number}"</span>
-          <span class="headline">{heard?.notice.wording.headline else ""}</span>
-        </li>
+        <li><InstructionLine sheet={sheet} number={number}/></li>
       }
     </ul>
     if sheet.is_mine {

@@ -4,3 +4,4 @@
 
 .question { display: grid; gap: 0.5rem }
 .question strong { color: var(--foreground) }
+.question :global(.headline) { font-weight: 600 }

@@ -3,6 +3,7 @@ import widgets/relative_time { RelativeTime }
 import ../../src/questions { Asked }
 import ../../src/worksheet { Worksheet }
 import ./layout { Field }
+import ./notice { InstructionLine }
 
 pub view TableQuestions(sheet: Worksheet) {
   <div class="stack">
@@ -15,7 +16,7 @@ pub view TableQuestions(sheet: Worksheet) {
     }
     for asked in sheet.questions {
       <QuestionCard asked={asked}>
-        <QuestionStatus asked={asked} is_mine={sheet.is_mine}/>
+        <QuestionStatus sheet={sheet} asked={asked}/>
       </QuestionCard>
     }
   </div>
@@ -58,11 +59,16 @@ pub view QuestionCard(asked: Asked, children: view()) {
   </article>
 }
 
-view QuestionStatus(asked: Asked, is_mine: Bool) {
-  <span class="status warning">"Waiting for an answer"</span>
-  if is_mine {
-    <button class="ghost small end" on.click={await Server.questions.withdraw(asked.id)}>
-      "Withdraw"
-    </button>
+view QuestionStatus(sheet: Worksheet, asked: Asked) {
+  if asked.answer is some(number) {
+    <span class="sr-only">"Answered by instruction"</span>
+    <InstructionLine sheet={sheet} number={number}/>
+  } else {
+    <span class="status warning">"Waiting for an answer"</span>
+    if sheet.is_mine {
+      <button class="ghost small end" on.click={await Server.questions.withdraw(asked.id)}>
+        "Withdraw"
+      </button>
+    }
   }
 }
