@@ -29,6 +29,8 @@
   border-radius: 1em; background: var(--primary); color: var(--primary-foreground);
   font-weight: 700; line-height: 1;
 }
+.notice.replaced :is(h3, .as-typed) { color: var(--muted-foreground); text-decoration: line-through }
+.notice.replaced .instruction-number { background: var(--accent); color: var(--muted-foreground) }
 .instruction-line { display: flex; align-items: baseline; gap: 0.55rem; overflow-wrap: anywhere }
 .instruction-line .instruction-number { font-size: 0.8rem }
 

@@ -28,7 +28,7 @@ pub fn overview(db: State, user: User) -> Overview {
   Overview {
     tables: db.tables.all().keys().map(number => summary(db, user, number)),
     open_questions: questions.readable(db, user).filter(it => it.answer is none),
-    in_force: instructions.notices(db),
+    in_force: instructions.notices(db).filter(it => it.replaced_by is none),
     is_clear: is_clear(db),
   }
 }
@@ -59,6 +59,7 @@ fn is_clear(db: State) -> Bool {
     every table: Int, instruction: Int {
       if db.tables.row(table) is not none and db.instructions.row(instruction) is not none {
         db.acknowledgements.row((table, instruction)) is not none
+          or db.replacements.row(instruction) is not none
       }
     }
   }

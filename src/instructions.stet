@@ -8,7 +8,14 @@ import ./rows { Instruction, Stamp, Wording }
 import ./state { State }
 
 // An instruction as the hall reads it.
-pub data Notice { key number: Int, wording: Wording, author: Text, issued: Moment }
+pub data Notice {
+  key number: Int,
+  wording: Wording,
+  author: Text,
+  issued: Moment,
+  replaces: Int?,
+  replaced_by: Int?,
+}
 
 fn notice(db: State, number: Int, saved: Instruction) -> Notice {
   Notice {
@@ -16,6 +23,8 @@ fn notice(db: State, number: Int, saved: Instruction) -> Notice {
     wording: saved.wording,
     author: account.name_of(db, saved.stamp.by),
     issued: saved.stamp.at,
+    replaces: db.replacements.all().keys().first_where(it => db.replacements.get(it) == number),
+    replaced_by: db.replacements.get(number),
   }
 }
 
@@ -46,10 +55,16 @@ export mutation issue(
   _: Staff,
   edit db: State,
   edit tx: Tx,
+  replaces: Int?,
   wording: Wording,
   answers: List<Text>,
 ) -> Int {
   number = db.instructions.size() + 1
+  if replaces is some(earlier) {
+    check_in_force(db, earlier)
+    db.replacements.insert(earlier, number)
+  }
+
   stamp = Stamp { by: tx.user_id, at: tx.now }
   db.instructions.insert(number, Instruction { wording, stamp })
   for id in answers { questions.answer(edit db, id, number) }
@@ -60,4 +75,15 @@ pub fn check_in_force(db: State, instruction: Int) {
   if not db.instructions.has(instruction) {
     fail calls.not_found("There's no instruction {instruction}.")
   }
+
+  if db.replacements.get(instruction) is some(newer) {
+    fail calls.invalid("Instruction {instruction} has been replaced by instruction {newer}.")
+  }
+}
+
+// Follows an instruction's replacements to the one that's in force.
+pub fn latest_version(db: State, instruction: Int) -> Int {
+  var latest = instruction
+  while db.replacements.get(latest) is some(newer) { latest = newer }
+  latest
 }

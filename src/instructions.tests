@@ -1,12 +1,21 @@
 import test_tabs { css }
 import server/scenarios { TestClient, anonymous, becomes_true, wait }
 import ./account { joined }
+import ./acknowledging { hear, hear_by_form }
 import ./main { play }
+import ./questions { put_question }
+import ./rechecks { listed_for, listed_on }
 import ./rows { Headline, Reach }
 import ./tables { two_tables }
+import ./ticking { three_to_recheck, tick }
 
-pub fn announce(supervisor: TestClient, headline: Headline, reach: Reach = :work_done) -> Int {
-  supervisor.send(Server.instructions.issue(Wording { headline, details: "", reach }, []))
+pub fn announce(
+  supervisor: TestClient,
+  headline: Headline,
+  reach: Reach = :work_done,
+  replaces: Int? = none,
+) -> Int {
+  supervisor.send(Server.instructions.issue(replaces, Wording { headline, details: "", reach }, []))
 }
 
 test "an instruction reaches an open board, and says how far it applies" with scenarios, test_tabs {
@@ -61,5 +70,39 @@ test "a leader can't issue an instruction, and a stranger can't read one" with s
     expect announce(ann, "Go home") fails e and e.kind is :forbidden
     expect joined("mal").send(Server.instructions.board()) fails e and e.kind is :forbidden
     expect anonymous().send(Server.instructions.board()) fails e and e.kind is :signed_out
+  })
+}
+
+test "a replacement takes the old instruction's place on every list" with scenarios, test_tabs {
+  play(() => {
+    (sue, ann, bo) = three_to_recheck()
+    tick(ann, 1, 1, [1])
+    sue.send(Server.questions.point_to(put_question(ann, 1, "Is a tick a vote?"), 1))
+    office = sue.open_tab("/instructions")
+    office.click("Replace instruction 1")
+    expect office.value("Instruction") == "Count ticks"
+    office.type("Instruction", "Count ticks inside the box")
+    office.click(css("input[value=work_done]"))
+    office.click("Send to the hall")
+    expect office.is_visible("Replaces 1") and office.is_visible("Replaced by 2")
+    expect office.texts(css(".waiting-for")) == ["Waiting for tables 1 and 2"]
+    expect not bo.open_tab("/").is_visible("Acknowledge instruction 1")
+
+    tab = ann.open_tab("/")
+    hear_by_form(tab, 2, "3")
+    expect listed_on(tab) == ["1: 2", "2: 2", "3: 2"]
+    expect tab.texts(css(".question .headline")) == ["Count ticks inside the box"]
+  })
+}
+
+test "a screen that still shows a replaced instruction is told so" with scenarios {
+  play(() => {
+    (sue, ann, bo) = three_to_recheck()
+    hear(ann, 1, announce(sue, "Count ticks inside the box", replaces: 1), 3)
+    reason = "Instruction 1 has been replaced by instruction 2."
+    expect hear(bo, 2, 1, 0) fails e and e.message == reason
+    expect announce(sue, "Reject ticks", replaces: 1) fails e and e.message == reason
+    expect tick(ann, 1, 2, [1]) fails e and e.message == "Bundle 2 isn't listed for that any more."
+    expect listed_for(ann, 1).size == 3
   })
 }

@@ -28,7 +28,7 @@ pub fn readable(db: State, user: User) -> List<Asked> {
     text: try access.question_text(db, user, saved),
     by: account.name_of(db, saved.stamp.by),
     at: saved.stamp.at,
-    answer: saved.answer,
+    answer: saved.answer.map(it => instructions.latest_version(db, it)),
   })
 }
 

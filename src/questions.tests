@@ -106,7 +106,7 @@ test "of two answers that are sent at once, only one reaches the hall" with scen
     id = put_question(ann, 1, "Is a tick a vote?")
     replies = tasks.map_index(2, i => {
       wording = Wording { headline: "Ruling {i}", details: "", reach: :work_done }
-      sue.post_call(Server.instructions.issue(wording, [id]))
+      sue.post_call(Server.instructions.issue(none, wording, [id]))
     })
 
     expect replies.count(reply => reply.contains("Instruction 1 has already answered")) == 1

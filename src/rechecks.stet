@@ -10,6 +10,7 @@ pub spec fn is_owed(db: State, table: Int, bundle: Int, instruction: Int) -> Boo
   db.tables.row(table) is some(setup)
     and db.instructions.row(instruction) is some(issued)
     and issued.wording.reach is :work_done
+    and db.replacements.row(instruction) is none
     and db.acknowledgements.row((table, instruction)) is some(heard)
     and setup.first_bundle <= bundle <= heard.last_finished
     and db.ticks.row((table, bundle, instruction)) is none

@@ -20,6 +20,9 @@ pub type State {
   // By number, which counts up from 1.
   pub instructions: store.Table<Int, Instruction> = store.Table(),
 
+  // From the number of each instruction that's been replaced to that of its replacement.
+  pub replacements: store.Table<Int, Int> = store.Table(),
+
   // By table and instruction.
   pub acknowledgements: store.Table<(Int, Int), Acknowledgement> = store.Table(),
 
@@ -42,8 +45,12 @@ pub fn State.leads(self, user_id: Str, table: Int) -> Bool {
   @seats.get(user_id) == some(table)
 }
 
+pub fn State.is_in_force(self, instruction: Int) -> Bool {
+  @instructions.has(instruction) and not @replacements.has(instruction)
+}
+
 pub fn State.is_unheard(self, table: Int, instruction: Int) -> Bool {
-  @instructions.has(instruction) and not @acknowledgements.has((table, instruction))
+  @is_in_force(instruction) and not @acknowledgements.has((table, instruction))
 }
 
 // Returns the last bundle that a table is known to have finished, or 0.
@@ -57,7 +64,7 @@ pub fn State.furthest_bundle(self, table: Int) -> Int {
 
 // Whether the bundles that were finished before a table heard this instruction need another look.
 pub fn State.sends_back(self, instruction: Int) -> Bool {
-  @instructions.get(instruction)?.wording.reach == :work_done
+  @is_in_force(instruction) and @instructions.get(instruction)?.wording.reach == :work_done
 }
 
 pub fn State.has_missed(self, table: Int, bundle: Int, instruction: Int) -> Bool {
@@ -91,7 +98,8 @@ pub State is saved_state.Stored {
   // This runs after every change, whichever mutation, job or sign-up made it. If a rule is broken,
   // nothing is saved. Each `proved require` shows that no mutation can break its rule.
   fn rules(before: State, after: State, edit tx: saved_state.Tx) {
-    State { names, tables, seats, instructions, acknowledgements, ticks, questions } = after
+    State { names, tables, seats, instructions, replacements, acknowledgements, ticks, questions } =
+      after
     is_supervisor = tx.role >= Role.supervisor.rank()
 
     only_own_name = names.all_changes(before.names, (member_id, _, _) => member_id == tx.user_id)
@@ -122,6 +130,16 @@ pub State is saved_state.Stored {
     are_fixed = instructions.all_old_rows(before.instructions, _ => false)
     kept_wording = tx.keeps_rule("an instruction is never changed or removed", are_fixed)
     proved require kept_wording
+
+    are_announced = replacements.all_changes(before.replacements, (_, earlier, replacement) => {
+      earlier is none
+        and replacement is some(number)
+        and instructions.has(number)
+        and not before.instructions.has(number)
+    })
+
+    kept_announced = tx.keeps_rule("it takes a new instruction to end an old one", are_announced)
+    proved require kept_announced
 
     acknowledged_by_leader = acknowledgements.all_changes(before.acknowledgements, (key, _, _) => {
       before.leads(tx.user_id, key.0)

@@ -81,6 +81,15 @@ test "an instruction is never changed or removed" {
   expect broken_rule("sue", db => db.instructions.remove(1)) == rule
 }
 
+test "it takes a new instruction to end an old one" {
+  expect broken_rule("sue", db => db.replacements.put(1, each(3, 4)))
+    == "it takes a new instruction to end an old one"
+  expect broken_rule("sue", db => {
+    db.instructions.put(4, instruction(:work_done))
+    db.replacements.put(1, 4)
+  }) is none
+}
+
 test "only a table's leaders acknowledge for it" {
   (rule, outsider) = ("only a table's leaders acknowledge for it", each("bo", "sue", "mal", ""))
   expect broken_rule("ann", db => db.acknowledgements.put((1, 3), heard_after(6))) is none

@@ -1,14 +1,15 @@
 // Every instruction of the night, newest first.
 import icons { Icon }
 import ../../src/account
-import ../../src/instructions
-import ./composer { NewInstructionButton }
+import ../../src/instructions { Notice }
+import ./composer { Composer, NewInstructionButton }
 import ./layout { Shell }
 import ./notice { PostingCard }
 
 view BoardScreen() at "/instructions" in Shell {
   live board = await Server.instructions.board()
   live me = await Server.account.me()
+  var replacing: Notice? = none
 
   <title>"Instructions"</title>
   <header>
@@ -27,7 +28,20 @@ view BoardScreen() at "/instructions" in Shell {
   }
   <div class="stack">
     for posting in @board key posting.notice.number {
-      <PostingCard posting={posting} class="card"/>
+      <PostingCard posting={posting} class="card">
+        if @me.is_supervisor {
+          <button
+            class="ghost small end"
+            aria-label="Replace instruction {posting.notice.number}"
+            on.click={@replacing = posting.notice}
+          >
+            <Icon name={icons.pencil}/>"Replace"
+          </button>
+        }
+      </PostingCard>
     }
   </div>
+  if @replacing is not none {
+    <Composer replacing={@replacing} on.close={@replacing = none}/>
+  }
 }

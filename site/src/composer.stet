@@ -2,7 +2,7 @@
 import icons { Icon }
 import widgets/dialog
 import widgets/toasts
-import ../../src/instructions
+import ../../src/instructions { Notice }
 import ../../src/questions { Asked }
 import ./layout { Field }
 
@@ -19,20 +19,40 @@ pub view NewInstructionButton(waiting: [Asked] = []) {
 
 // `waiting` has the questions that it may answer, and `answering` is the id of the one it began
 // from.
-pub view Composer(waiting: [Asked] = [], answering: Text? = none, on.close) {
+pub view Composer(
+  waiting: [Asked] = [],
+  answering: Text? = none,
+  replacing: Notice? = none,
+  on.close,
+) {
   <dialog.AlertDialog aria-label="Write an instruction" class="composer" on.close={on.close()}>
-    // allow(unchecked-edit): This only adds an instruction, and starts with a question ticked.
+    // allow(unchecked-edit): This only adds an instruction, whatever it starts from.
     <form
       on.submit={
-        number = await Server.instructions.issue(form)
+        number = await Server.instructions.issue(replacing?.number, form)
         toasts.show("Instruction {number} has gone to every table.", kind: :success)
         on.close()
       }
     >
       <h2>"Tell the whole hall"</h2>
+      if replacing is some(older) {
+        <p class="alert warning">
+          "This ends instruction {older.number}, and takes it off every table's list. If those bundles still need another look, choose “Yes, look again”."
+        </p>
+      }
       <QuestionChoices waiting={waiting} answering={answering}/>
-      <Field label="Instruction" name="headline" required autofocus autocomplete="off"/>
-      <label>"More detail (optional)" <textarea name="details" rows="2"></textarea></label>
+      <Field
+        label="Instruction"
+        name="headline"
+        value={replacing?.wording.headline else ""}
+        required
+        autofocus
+        autocomplete="off"
+      />
+      <label>
+        "More detail (optional)"
+        <textarea name="details" value={replacing?.wording.details else ""} rows="2"></textarea>
+      </label>
       <ReachChoice/>
       <footer>
         <button class="primary">"Send to the hall"</button>

@@ -7,7 +7,7 @@ import ../../src/rows { Reach }
 import ../../src/worksheet { Worksheet }
 
 pub view NoticeCard(notice: Notice, children: view(), ...article) {
-  <article class="notice" ...>
+  <article class="notice" class.replaced={notice.replaced_by is not none} ...>
     <span class="instruction-number">"{notice.number}"</span>
     <div class="notice-body">
       <h3>{notice.wording.headline}</h3>
@@ -15,7 +15,12 @@ pub view NoticeCard(notice: Notice, children: view(), ...article) {
         <p class="as-typed">{notice.wording.details}</p>
       }
       <p class="row">
-        <ReachBadge reach={notice.wording.reach}/>
+        if notice.replaced_by is some(newer) {
+          <span class="badge">"Replaced by {newer}"</span>
+        } else {
+          <ReachBadge reach={notice.wording.reach}/>
+        }
+        if notice.replaces is some(older) { <span class="badge danger">"Replaces {older}"</span> }
         <small class="muted">"{locale.moment_time(notice.issued)} · {notice.author}"</small>
       </p>
       children()
@@ -24,14 +29,19 @@ pub view NoticeCard(notice: Notice, children: view(), ...article) {
 }
 
 // An instruction, with the tables that have yet to acknowledge it.
-pub view PostingCard(posting: Posting, ...NoticeCard) {
+pub view PostingCard(posting: Posting, children: view(), ...NoticeCard) {
   <NoticeCard notice={posting.notice} ...>
-    if posting.waiting_for.is_empty() {
-      <p class="waiting-for status success">"Every table has acknowledged it"</p>
-    } else {
-      <p class="waiting-for status danger">
-        "Waiting for {phrases.numbered("table", posting.waiting_for)}"
-      </p>
+    if posting.notice.replaced_by is none {
+      <div class="row">
+        if posting.waiting_for.is_empty() {
+          <p class="waiting-for status success">"Every table has acknowledged it"</p>
+        } else {
+          <p class="waiting-for status danger">
+            "Waiting for {phrases.numbered("table", posting.waiting_for)}"
+          </p>
+        }
+        children()
+      </div>
     }
   </NoticeCard>
 }
