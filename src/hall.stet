@@ -2,6 +2,7 @@
 import server/backend { User }
 import ./access
 import ./instructions { Notice }
+import ./progress { Progress }
 import ./questions { Asked }
 import ./rechecks { is_owed }
 import ./state { State }
@@ -14,6 +15,7 @@ pub data TableSummary {
   leaders: List<Text>,
   unheard: List<Int>,
   recheck_count: Int,
+  progress: Progress,
 }
 
 // `open_questions` and `in_force` have the oldest first.
@@ -42,6 +44,7 @@ fn summary(db: State, user: User, table: Int) -> TableSummary {
     leaders: tables.leader_names(db, table),
     unheard: unheard(db, table),
     recheck_count: listed.size,
+    progress: progress.of_table(db, table, setup, listed),
   }
 }
 

@@ -3,6 +3,7 @@ import server/backend { User }
 import ./access
 import ./account
 import ./instructions { Notice }
+import ./progress { Progress }
 import ./questions { Asked }
 import ./rechecks { Recheck }
 import ./rows { LastFinished }
@@ -25,6 +26,7 @@ pub data Worksheet {
   rechecks: List<Recheck>,
   looks: List<Look>,
   questions: List<Asked>,
+  progress: Progress,
 }
 
 export query of_table(user: User, db: State, table: Int) -> Worksheet { build(db, user, table) }
@@ -32,6 +34,7 @@ export query of_table(user: User, db: State, table: Int) -> Worksheet { build(db
 pub fn build(db: State, user: User, table: Int) -> Worksheet {
   setup = access.table_to_see(db, user, table)
   notices = instructions.notices(db)
+  listed = rechecks.for_table(db, table)
   Worksheet {
     number: table,
     setup: tables.Details(setup),
@@ -40,9 +43,10 @@ pub fn build(db: State, user: User, table: Int) -> Worksheet {
     furthest_bundle: db.furthest_bundle(table),
     unheard: notices.filter(notice => db.is_unheard(table, notice.number)),
     heard: notices.reversed().filter_map(notice => heard(db, table, notice)),
-    rechecks: rechecks.for_table(db, table),
+    rechecks: listed,
     looks: ticking.looks(db, table),
     questions: questions.readable(db, user).filter(it => it.table == table).reversed(),
+    progress: progress.of_table(db, table, setup, listed),
   }
 }
 

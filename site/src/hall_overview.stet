@@ -2,6 +2,7 @@
 import icons { Icon }
 import ../../share/phrases
 import ../../src/hall { Overview, TableSummary }
+import ./bundle_map { BundleStrip, Legend }
 import ./composer { NewInstructionButton }
 import ./notice { NoticeCard }
 import ./open_questions { OpenQuestions }
@@ -23,6 +24,7 @@ pub view HallOverview(overview: Overview) {
         <div class="table-cards">
           for summary in overview.tables { <TableCard summary={summary}/> }
         </div>
+        <Legend/>
       </div>
       <div class="stack parts">
         <OpenQuestions waiting={overview.open_questions} in_force={overview.in_force}/>
@@ -81,6 +83,7 @@ view TableCard(summary: TableSummary) {
         <Leaders names={summary.leaders}/>
       </small>
     </div>
+    <BundleStrip standing={summary.progress}/>
     <div class="statuses">
       if not summary.unheard.is_empty() {
         <span class="status danger">

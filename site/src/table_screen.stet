@@ -1,6 +1,7 @@
 // One table's screen. Its leaders work from it, and a supervisor sees it without the buttons.
 import ../../src/worksheet { Worksheet }
 import ./acknowledgements { HeardList, UnheardCard }
+import ./bundle_map { BundleMap, Legend }
 import ./layout { Shell }
 import ./parts { Leaders }
 import ./recheck_list { RecheckList }
@@ -29,6 +30,11 @@ pub view TableSheet(sheet: Worksheet) {
   <div class="main-and-side">
     <div class="stack parts">
       <RecheckList sheet={sheet}/>
+      <div class="stack">
+        <h2>"All bundles"</h2>
+        <BundleMap standing={sheet.progress}/>
+        <Legend/>
+      </div>
       <TickedList sheet={sheet}/>
     </div>
     <div class="stack parts">

@@ -1,0 +1,29 @@
+import test_tabs { css }
+import server/scenarios
+import ./acknowledging { hear }
+import ./instructions { announce }
+import ./main { play }
+import ./tables { two_tables }
+import ./ticking { tick }
+
+test "the drawing shows where each bundle stands" with scenarios, test_tabs {
+  play(() => {
+    (sue, _, bo) = two_tables()
+    hear(bo, 2, announce(sue, "Count ticks"), 102)
+    tick(bo, 2, 101, [1])
+    hear(bo, 2, announce(sue, "Reject initials"), 104)
+    tick(bo, 2, 103, [2])
+    hear(bo, 2, announce(sue, "Use green bands", :from_now), 106)
+
+    tab = bo.open_tab("/")
+    expect tab.texts(css(".bundle-map .mark-needs_look")) == ["101", "102", "104"]
+    expect tab.texts(css(".bundle-map .mark-ticked_off")) == ["103"]
+    expect tab.texts(css(".bundle-map .mark-finished")) == ["105", "106"]
+    expect tab.texts(css(".bundle-map .mark-not_reported")) == ["107", "108", "109", "110"]
+
+    office = sue.open_tab("/")
+    expect office.count(css("a[href='/tables/2'] .mark-needs_look")) == 3
+    expect office.attribute(css("a[href='/tables/2'] .bundle-strip"), "aria-label")
+      == "Needs another look: 3. Ticked off: 1. Finished: 2. Not reported yet: 4"
+  })
+}
