@@ -3,11 +3,20 @@
 /* Ink and violet, so that amber and red are left for what needs attention. */
 @palette { color: #5b45b0 }
 
-:root { --font-heading: Charter, "Bitstream Charter", "Iowan Old Style", Georgia, serif }
+:root {
+  --font-size: 15px;
+  --font-heading: Charter, "Bitstream Charter", "Iowan Old Style", Georgia, serif;
+}
 
-.fields-in-a-row { display: grid; grid-template-columns: repeat(auto-fit, minmax(8.5rem, 1fr)); align-items: start }
+/* These space what's in them with a gap. */
+:is(.main-and-side, .notice, .unheard) :is(p, h3) { margin: 0 }
+
+.fields-in-a-row { display: grid; max-width: none; grid-template-columns: repeat(auto-fit, minmax(8.5rem, 1fr)); align-items: start }
 .fields-in-a-row > button { margin-top: 1.7rem; justify-self: stretch }
 .fields-in-a-row > :is(p, .form-error) { grid-column: 1 / -1 }
+.search-box { width: min(18rem, 100%) }
+.wrapping-menu { max-width: min(28rem, 92vw) }
+.wrapping-menu [role=menuitem] { height: auto; white-space: normal; text-align: start }
 .short-form { max-width: 26rem }
 .as-typed { white-space: pre-line; overflow-wrap: anywhere }
 .card.compact { padding: 0.9rem }
@@ -16,14 +25,15 @@
   font-size: 0.8rem; font-weight: 700; letter-spacing: 0.06em; text-transform: uppercase;
 }
 
-.main-and-side { display: flex; flex-wrap: wrap; align-items: start; gap: 2rem }
+.main-and-side { display: flex; flex-wrap: wrap; align-items: start; gap: 2rem; margin-top: 2rem }
+.main-and-side .stack:not(.parts) { gap: 0.75rem }
 .main-and-side > * { flex: 1 1 21rem; min-width: 0 }
 .main-and-side > :first-child { flex: 5 1 30rem }
 .parts { gap: 2rem }
 
 .notice { display: grid; grid-template-columns: auto minmax(0, 1fr); gap: 0.85em }
 .notice-body { display: grid; gap: 0.5em; align-content: start }
-.notice h3 { margin: 0; font: 700 1.2em/1.35 var(--font-heading); overflow-wrap: anywhere }
+.notice h3 { margin: 0; font: 700 1.2em/1.35 var(--font-heading); overflow-wrap: anywhere; text-wrap: wrap }
 .instruction-number {
   display: inline-grid; place-items: center; flex: none; min-width: 1.7em; height: 1.7em;
   border-radius: 1em; background: var(--primary); color: var(--primary-foreground);

@@ -2,9 +2,9 @@
 import ../../src/progress { Mark, Progress }
 
 table meaning(mark: Mark) -> Str {
-  :needs_look => "Needs another look"
-  :ticked_off => "Ticked off"
-  :finished => "Finished"
+  :needs_look   => "Needs another look"
+  :ticked_off   => "Ticked off"
+  :finished     => "Finished"
   :not_reported => "Not reported yet"
 }
 
@@ -23,7 +23,12 @@ pub view BundleMap(standing: Progress) {
 
 // The same in one line, for a table's card.
 pub view BundleStrip(standing: Progress) {
-  <div class="bundle-strip" class.dense={standing.marks.size > 60} role="img" aria-label={described(standing.marks)}>
+  <div
+    class="bundle-strip"
+    class.dense={standing.marks.size > 60}
+    role="img"
+    aria-label={described(standing.marks)}
+  >
     for i, mark in standing.marks key i { <span class="mark-{mark.name}"></span> }
   </div>
 }

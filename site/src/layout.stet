@@ -40,7 +40,7 @@ pub view Shell(children: view()) in Layout {
   task live { await Server.follow_changes() }
 
   <div class="shell">
-    <header>
+    <header class="dark">
       <a class="brand" href="/"><Icon name={icons.vote}/>"Missed the Word"</a>
       <Navigation me={@me}/>
       <AccountMenu name={@me.name}/>

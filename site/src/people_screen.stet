@@ -33,7 +33,7 @@ view PeopleScreen() at "/people" in Shell {
       <h1>"People"</h1>
       <p>"Leaders can join by themselves, but see nothing until you give them a table."</p>
     </hgroup>
-    <data_table.Search table={@table}/>
+    <div class="search-box"><data_table.Search table={@table}/></div>
   </header>
   <data_table.Table table={@table} label="People">
     view cell(person, field) {

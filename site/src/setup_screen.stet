@@ -9,8 +9,8 @@ import ./table_editor { TableEditor }
 view SetupScreen() at "/tables" in Shell {
   live listed = await Server.tables.list()
   live columns = [
-    data_table.column("number", "Table"),
-    data_table.column("details.area", "Area"),
+    data_table.column("name", "Table", has_data: false),
+    data_table.column("details.area", "Area", sortable: false),
     data_table.column("bundles", "Bundles", has_data: false),
     data_table.column("leaders", "Led by", has_data: false),
     data_table.actions_column("Edit"),
@@ -34,7 +34,7 @@ view TableCell(row: ListedTable, field: Str) {
   (first, last) = (row.details.first_bundle, row.details.last_bundle)
 
   match field {
-    "number" => <strong class="table-name">"Table {row.number}"</strong>
+    "name" => <strong class="table-name">"Table {row.number}"</strong>
     "bundles" => <span class="bundle-run">
       "{first}–{last} "
       <span class="muted">"({(last - first + 1).with_noun("bundle", "bundles")})"</span>

@@ -34,6 +34,7 @@ view QuestionForm(table: Int) {
       <label>
         "What's in doubt?"
         <textarea
+          id="doubt"
           name="text"
           rows="2"
           placeholder="Describe the paper. Other tables won't see this."

@@ -1,4 +1,5 @@
 // One table's screen. Its leaders work from it, and a supervisor sees it without the buttons.
+import icons { Icon }
 import ../../src/worksheet { Worksheet }
 import ./acknowledgements { HeardList, UnheardCard }
 import ./bundle_map { BundleMap, Legend }
@@ -25,6 +26,12 @@ pub view TableSheet(sheet: Worksheet) {
         <Leaders names={sheet.leaders}/>
       </p>
     </hgroup>
+    // On a phone the form is below a list that may be long.
+    if sheet.is_mine {
+      <button class="narrow-only" on.click={Window.focus("doubt")}>
+        <Icon name={icons.hand}/>"Ask a question"
+      </button>
+    }
   </header>
   for notice in sheet.unheard { <UnheardCard sheet={sheet} notice={notice}/> }
   <div class="main-and-side">
