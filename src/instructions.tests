@@ -106,3 +106,20 @@ test "a screen that still shows a replaced instruction is told so" with scenario
     expect listed_for(ann, 1).size == 3
   })
 }
+
+test "the wall shows what's in force, and every table that's behind" with scenarios, test_tabs {
+  play(() => {
+    (sue, ann, bo) = three_to_recheck()
+    _ = announce(sue, "Use green bands", :from_now)
+    _ = announce(sue, "Use blue bands", :from_now, replaces: 2)
+    wall = sue.open_tab("/wall")
+    expect wall.texts(css("h3")) == ["Use blue bands", "Count ticks"]
+    expect wall.texts(css(".table-tile")) == ["Table 1", "Table 2"]
+
+    hear(bo, 2, 3, 0)
+    hear(ann, 1, 3, 3)
+    expect becomes_true(15s, () => wall.texts(css(".table-tile")) == ["Table 2"])
+    hear(bo, 2, 1, 0)
+    expect becomes_true(15s, () => wall.is_visible("Every table has acknowledged"))
+  })
+}

@@ -11,6 +11,7 @@ import ./reset_screens
 import ./setup_screen
 import ./sign_in { SignInForm }
 import ./table_screen
+import ./wall_screen
 
 // The page's settings, which an ordinary app leaves as they are.
 const config = site.Config {}

@@ -1,0 +1,56 @@
+// The instructions in large type, for a projector at the front of the hall.
+import icons { Icon }
+import ../../src/instructions { Posting }
+import ./layout { Layout }
+import ./notice { NoticeCard }
+
+const earlier_shown = 3
+
+view WallScreen() at "/wall" in Layout {
+  live board = await Server.instructions.board()
+  live in_force = @board.filter(posting => posting.notice.replaced_by is none)
+
+  task live { await Server.follow_changes() }
+
+  <title>"Wall display"</title>
+  <main class="wall dark">
+    <div class="row">
+      <h1 class="eyebrow"><Icon name={icons.megaphone}/>"Latest instruction"</h1>
+      <a class="end" href="/instructions">"Leave the wall display"</a>
+    </div>
+    if @in_force.first() is some(latest) {
+      <div class="latest"><NoticeCard notice={latest.notice}/></div>
+    } else {
+      <p class="latest muted">"No instructions yet"</p>
+    }
+    <TablesBehind in_force={@in_force}/>
+    <div class="earlier">
+      for i, posting in @in_force if 1 <= i <= earlier_shown key posting.notice.number {
+        <NoticeCard notice={posting.notice}/>
+      }
+    </div>
+  </main>
+}
+
+view TablesBehind(in_force: [Posting]) {
+  live behind = tables_behind(in_force)
+
+  if in_force.is_empty() { return }
+  <div class="behind">
+    if @behind.is_empty() {
+      <strong class="success">"Every table has acknowledged"</strong>
+    } else {
+      <strong>"Please acknowledge"</strong>
+      for table in @behind { <span class="table-tile">"Table {table}"</span> }
+    }
+  </div>
+}
+
+fn tables_behind(postings: [Posting]) -> List<Int> {
+  var tables = List<Int>()
+  for table in postings.flat_map(posting => posting.waiting_for) {
+    if not tables.has(table) { tables.push(table) }
+  }
+
+  tables.sorted()
+}
