@@ -31,6 +31,12 @@
 .main-and-side > :first-child { flex: 5 1 30rem }
 .parts { gap: 2rem }
 
+.unheard-banner {
+  position: sticky; top: 4rem; z-index: 2; display: flex; align-items: center; justify-content: center; gap: 0.6rem;
+  margin-bottom: 1.25rem; padding: 0.6rem 1rem; border-radius: var(--radius); box-shadow: 0 2px 10px #0003;
+  background: var(--destructive-fill); color: var(--destructive-foreground); font-weight: 700; text-decoration: none;
+}
+
 .notice { display: grid; grid-template-columns: auto minmax(0, 1fr); gap: 0.85em }
 .notice-body { display: grid; gap: 0.5em; align-content: start }
 .notice h3 { margin: 0; font: 700 1.2em/1.35 var(--font-heading); overflow-wrap: anywhere; text-wrap: wrap }

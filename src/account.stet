@@ -11,13 +11,15 @@ pub type UserName = rows.UserName
 
 pub fn name_of(db: State, user_id: Str) -> Text { db.names.get(user_id) else "" }
 
-// `leads` is the number of their table.
-pub data Me { name: Text, leads: Int?, is_supervisor: Bool, is_admin: Bool }
+// `leads` is the number of their table, and `unheard` has the instructions that it has yet to acknowledge.
+pub data Me { name: Text, leads: Int?, unheard: List<Int>, is_supervisor: Bool, is_admin: Bool }
 
 export query me(user: User, db: State) -> Me {
+  leads = db.seats.get(user.id)
   Me {
     name: name_of(db, user.id),
-    leads: db.seats.get(user.id),
+    leads,
+    unheard: leads.map(table => db.unheard_at(table)) else [],
     is_supervisor: access.is_supervisor(user),
     is_admin: access.is_admin(user),
   }

@@ -145,3 +145,15 @@ test "a correction is refused from another table, or from a screen that's behind
     expect listed_for(ann, 1).size == 4
   })
 }
+
+test "a leader on another screen is called back to acknowledge" with scenarios, test_tabs {
+  play(() => {
+    (sue, ann, _) = three_to_recheck()
+    (tab, banner) = (ann.open_tab("/account"), "Your table hasn't acknowledged instruction 2")
+    _ = announce(sue, "Reject initials")
+    expect becomes_true(15s, () => tab.is_visible(banner))
+    tab.click(banner)
+    hear_by_form(tab, 2, "3")
+    expect tab.count(css(".unheard-banner")) == 0
+  })
+}

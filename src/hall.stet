@@ -42,14 +42,10 @@ fn summary(db: State, user: User, table: Int) -> TableSummary {
     number: table,
     area: setup.area,
     leaders: tables.leader_names(db, table),
-    unheard: unheard(db, table),
+    unheard: db.unheard_at(table),
     recheck_count: listed.size,
     progress: progress.of_table(db, table, setup, listed),
   }
-}
-
-fn unheard(db: State, table: Int) -> List<Int> {
-  db.instructions.all().keys().filter(instruction => db.is_unheard(table, instruction))
 }
 
 // A result may be declared on the strength of this.
@@ -84,5 +80,5 @@ fn is_up_to_date(db: State, table: Int) -> Bool {
     }
   }
 
-  unheard(db, table).is_empty() and rechecks.for_table(db, table).is_empty()
+  db.unheard_at(table).is_empty() and rechecks.for_table(db, table).is_empty()
 }

@@ -53,6 +53,10 @@ pub fn State.is_unheard(self, table: Int, instruction: Int) -> Bool {
   @is_in_force(instruction) and not @acknowledgements.has((table, instruction))
 }
 
+pub fn State.unheard_at(self, table: Int) -> List<Int> {
+  @instructions.all().keys().filter(instruction => @is_unheard(table, instruction))
+}
+
 // Returns the last bundle that a table is known to have finished, or 0.
 pub fn State.furthest_bundle(self, table: Int) -> Int {
   claim every instruction: Int {

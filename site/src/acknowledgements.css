@@ -1,5 +1,5 @@
 .unheard {
-  display: flex; flex-wrap: wrap; gap: 1.25rem 2.5rem; padding: 1.25rem;
+  display: flex; flex-wrap: wrap; gap: 1.25rem 2.5rem; padding: 1.25rem; scroll-margin-top: 14rem;
   border: 2px solid var(--primary); border-radius: calc(var(--radius) * 1.5); background: var(--selected);
 }
 .unheard > .stack { flex: 99 1 20rem; font-size: 1.1rem }

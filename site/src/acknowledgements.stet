@@ -10,7 +10,7 @@ import ./layout { Field }
 import ./notice { NoticeCard }
 
 pub view UnheardCard(sheet: Worksheet, notice: Notice) {
-  <div class="unheard">
+  <div class="unheard" id="unheard-{notice.number}">
     <div class="stack" role="alert">
       <p class="eyebrow">
         <Icon name={icons.megaphone}/> if sheet.is_mine {

@@ -6,6 +6,7 @@ import widgets/dialog
 import widgets/menus
 import widgets/toasts
 import widgets/tooltips
+import ../../share/phrases
 import ../../src/account { Me }
 import ./sign_in { SignInAgain }
 
@@ -45,7 +46,10 @@ pub view Shell(children: view()) in Layout {
       <Navigation me={@me}/>
       <AccountMenu name={@me.name}/>
     </header>
-    <main class="flow">children()</main>
+    <main class="flow">
+      <UnheardBanner me={@me}/>
+      children()
+    </main>
   </div>
   <dialog.ConfirmDialog/>
   <toasts.ToastList/>
@@ -75,6 +79,17 @@ view NavLink(to: Href, children: view()) {
   <a href={to} aria-current={if @is_here { "page" }}>
     children()
   </a>
+}
+
+// This stays in view, since the leader may be on another screen or far down their list.
+view UnheardBanner(me: Me) {
+  if me.leads is some(table) and me.unheard.first() is some(oldest) {
+    target: Href = if me.is_supervisor { "/tables/{table}#unheard-{oldest}" } else { "/#unheard-{oldest}" }
+    <a class="unheard-banner" href={target}>
+      <Icon name={icons.bell_ring}/>
+      "Your table hasn't acknowledged {phrases.numbered("instruction", me.unheard)}"
+    </a>
+  }
 }
 
 view AccountMenu(name: Str) {
