@@ -84,6 +84,8 @@ fn set_up_users(name: Str) -> Customer {
     staff_only: [
       "/_calls/people/*", "/_calls/tables/*", "/_calls/instructions/issue",
       "/_calls/questions/point_to",
+      "/_calls/journal/*",
+      "/record.csv",
     ],
     refused: [
       (signed_out, "/_calls/account/me"),

@@ -11,7 +11,8 @@ pub type UserName = rows.UserName
 
 pub fn name_of(db: State, user_id: Str) -> Text { db.names.get(user_id) else "" }
 
-// `leads` is the number of their table, and `unheard` has the instructions that it has yet to acknowledge.
+// `leads` is the number of their table, and `unheard` has the instructions that it has yet to
+// acknowledge.
 pub data Me { name: Text, leads: Int?, unheard: List<Int>, is_supervisor: Bool, is_admin: Bool }
 
 export query me(user: User, db: State) -> Me {

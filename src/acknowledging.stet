@@ -1,9 +1,11 @@
 // How a leader says that their table has heard an instruction, and where it had got to by then.
 import calls { Edit }
 import server/backend { Tx, User }
+import ../share/phrases { when_heard }
 import ./access
 import ./account
 import ./instructions
+import ./journal
 import ./rows { Acknowledgement, CountingTable, LastFinished, Stamp }
 import ./state { State }
 
@@ -23,12 +25,15 @@ export mutation acknowledge(
 
   stamp = Stamp { by: tx.user_id, at: tx.now }
   db.acknowledgements.insert((table, instruction), Acknowledgement { last_finished, turn, stamp })
+  what = "Acknowledged instruction {instruction} {when_heard(last_finished)}"
+  journal.write(edit db, tx, table, what)
 }
 
 // For a number that was mistyped. The list follows at once, since it's derived from these.
 export mutation correct(
   user: User,
   edit db: State,
+  edit tx: Tx,
   table: Int,
   instruction: Int,
   last_finished: Edit<LastFinished>,
@@ -46,6 +51,8 @@ export mutation correct(
     last_finished: corrected,
   })
 
+  change = "heard {when_heard(corrected)}, and not {when_heard(saved.last_finished)}"
+  journal.write(edit db, tx, table, "Corrected instruction {instruction}: {change}")
   corrected
 }
 

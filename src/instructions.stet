@@ -3,6 +3,7 @@ import calls
 import server/backend { Staff, Tx, User }
 import ./access
 import ./account
+import ./journal
 import ./questions
 import ./rows { Instruction, Stamp, Wording }
 import ./state { State }
@@ -68,7 +69,15 @@ export mutation issue(
   stamp = Stamp { by: tx.user_id, at: tx.now }
   db.instructions.insert(number, Instruction { wording, stamp })
   for id in answers { questions.answer(edit db, id, number) }
+  journal.write(edit db, tx, none, "Issued {described(number, replaces, wording)}")
   number
+}
+
+fn described(number: Int, replaces: Int?, wording: Wording) -> Text {
+  in_place_of = replaces.map(earlier => " in place of {earlier}") else ""
+  reach = if wording.reach is :work_done { "applying to work already done" } else { "from now on" }
+  details = if wording.details.is_blank() { "" } else { " ({wording.details})" }
+  "instruction {number}{in_place_of}, {reach}: {wording.headline}{details}"
 }
 
 pub fn check_in_force(db: State, instruction: Int) {

@@ -77,7 +77,7 @@ Invitation is backend.Change {
 // Removes someone who hasn't accepted, which ends their link and frees their address.
 export mutation withdraw(staff: Staff, edit db: State, edit tx: Tx, id: Text) {
   members.withdraw_invitation(edit tx, id, members.as_staff(staff), database)
-  tables.set_seat(edit db, id, none)
+  tables.set_seat(edit db, tx, id, none)
   db.names.remove(id)
 }
 
@@ -97,7 +97,7 @@ export mutation set_disabled(
 ) {
   if is_disabled {
     members.disable(edit tx, id, members.as_staff(staff), database)
-    tables.set_seat(edit db, id, none)
+    tables.set_seat(edit db, tx, id, none)
   } else {
     members.enable(edit tx, id, members.as_staff(staff), database)
   }

@@ -1,11 +1,13 @@
 // The server's routes.
 import server/backend
 import server/http
+import server/verbs { Verbs }
 import ./account
 import ./account_mail
 import ./acknowledging
 import ./home
 import ./instructions
+import ./journal
 import ./people
 import ./questions
 import ./reset
@@ -27,12 +29,14 @@ pub fn add(edit router: backend.Router) {
   acknowledging.add_routes(edit router)
   home.add_routes(edit router)
   instructions.add_routes(edit router)
+  journal.add_routes(edit router)
   people.add_routes(edit router)
   questions.add_routes(edit router)
   reset.add_routes(edit router)
   tables.add_routes(edit router)
   ticking.add_routes(edit router)
   worksheet.add_routes(edit router)
+  router.read("GET /record.csv", journal.download)
   backend.add_sign_out(edit router, database)
   router.background(() => account_mail.send_codes(database))
   router.background(() => account_mail.send_links(database))

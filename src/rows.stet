@@ -50,3 +50,6 @@ pub data Question {
   stamp: Stamp,
   answer: Int? = none,
 }
+
+// A line of the night's record. `table` is none if it concerns the whole hall.
+pub data Entry { table: Int?, what: Text, stamp: Stamp }

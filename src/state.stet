@@ -4,7 +4,7 @@ import server/members
 import server/saved_state
 import server/store
 import ./roles { Role }
-import ./rows { Acknowledgement, CountingTable, Instruction, Question, Tick, UserName }
+import ./rows { Acknowledgement, CountingTable, Entry, Instruction, Question, Tick, UserName }
 
 // By table, bundle and instruction.
 pub type Ticks = store.Table<(Int, Int, Int), Tick>
@@ -28,6 +28,7 @@ pub type State {
 
   pub ticks: Ticks = store.Table(),
   pub questions: store.Table<Text, Question> = store.Table(),  // by id
+  pub journal: store.Table<Int, Entry> = store.Table(),        // by position, from 1
 }
 
 pub State is store.Tables
@@ -102,8 +103,18 @@ pub State is saved_state.Stored {
   // This runs after every change, whichever mutation, job or sign-up made it. If a rule is broken,
   // nothing is saved. Each `proved require` shows that no mutation can break its rule.
   fn rules(before: State, after: State, edit tx: saved_state.Tx) {
-    State { names, tables, seats, instructions, replacements, acknowledgements, ticks, questions } =
-      after
+    State {
+      names,
+      tables,
+      seats,
+      instructions,
+      replacements,
+      acknowledgements,
+      ticks,
+      questions,
+      journal,
+    } = after
+
     is_supervisor = tx.role >= Role.supervisor.rank()
 
     only_own_name = names.all_changes(before.names, (member_id, _, _) => member_id == tx.user_id)
@@ -178,5 +189,16 @@ pub State is saved_state.Stored {
 
     kept_own_questions = tx.keeps_rule("only a table's leaders ask for it", asked_by_leader)
     proved require kept_own_questions
+
+    has_new_line = journal.size() > before.journal.size()
+    is_recorded = instructions.all_changes(before.instructions, (_, _, _) => has_new_line)
+      and acknowledgements.all_changes(before.acknowledgements, (_, _, _) => has_new_line)
+      and ticks.all_changes(before.ticks, (_, _, _) => has_new_line)
+    kept_recorded = tx.keeps_rule("what's done goes in the record", is_recorded)
+    proved require kept_recorded
+
+    record_is_fixed = journal.all_old_rows(before.journal, _ => false)
+    kept_record = tx.keeps_rule("the record is never edited", record_is_fixed)
+    proved require kept_record
   }
 }

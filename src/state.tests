@@ -19,6 +19,8 @@ fn question() -> Question {
   Question { table: 1, bundle: none, text: Private("1", "Is a tick a vote?"), stamp: stamp() }
 }
 
+fn entry(what: Str) -> Entry { Entry { table: none, what, stamp: stamp() } }
+
 // Ann leads table 1, and Bo leads table 2. Instruction 2 is the only one that's just from now on.
 // Ann heard the first two after bundle 5, ticked off bundle 1 and asked a question.
 fn sample_state() -> State {
@@ -32,15 +34,17 @@ fn sample_state() -> State {
   for number in 1..=2 { sample.acknowledgements.insert((1, number), heard_after(5)) }
   sample.ticks.insert((1, 1, 1), Tick { stamp: stamp() })
   sample.questions.insert("asked", question())
+  sample.journal.insert(1, entry("Began"))
   sample
 }
 
 // Returns the name of the rule that this edit breaks, if any. Sue is the only supervisor.
-fn broken_rule(user_id: Str, make_edit: fn(edit State)) -> Text? {
+fn broken_rule(user_id: Str, is_recorded: Bool = true, make_edit: fn(edit State)) -> Text? {
   role = if user_id == "sue" { Role.supervisor } else { Role.leader }
   before = sample_state()
   var after = copy before, tx = saved_state.fake_tx(user_id, Moment.epoch(), role.rank())
   make_edit(edit after)
+  if is_recorded { after.journal.insert(2, entry("Made this edit")) }
   saved_state.run_rules(before, after, edit tx)
   tx.broken_rule.map(rule => "{rule.text()}")
 }
@@ -126,4 +130,25 @@ test "only a supervisor answers a question" {
   answered = Question { ..question(), answer: 1 }
   expect broken_rule("sue", db => db.questions.put("asked", answered)) is none
   expect broken_rule("ann", db => db.questions.put("asked", answered)) is not none
+}
+
+test "what's done goes in the record" {
+  rule = "what's done goes in the record"
+  expect broken_rule(
+    "sue",
+    is_recorded: false,
+    db => db.instructions.put(4, instruction(:from_now)),
+  ) == rule
+  expect broken_rule(
+    "ann",
+    is_recorded: false,
+    db => db.acknowledgements.put((1, 1), heard_after(2)),
+  ) == rule
+  expect broken_rule("ann", is_recorded: false, db => db.ticks.remove((1, 1, 1))) == rule
+}
+
+test "the record is never edited" {
+  rule = "the record is never edited"
+  expect broken_rule("sue", db => db.journal.put(1, entry("Something else"))) == rule
+  expect broken_rule("sue", db => db.journal.remove(1)) == rule
 }

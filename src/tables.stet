@@ -1,9 +1,10 @@
 // How a supervisor sets up the hall's tables, and gives them leaders.
 import calls { Edit, Seen }
 import fields
-import server/backend { Staff }
+import server/backend { Staff, Tx }
 import ../share/limits { max_bundles }
 import ./account
+import ./journal
 import ./rows { Area, BundleNumber, CountingTable, TableNumber }
 import ./state { State }
 
@@ -91,7 +92,7 @@ fn has_taken_part(db: State, table: Int) -> Bool {
 }
 
 // Makes someone a leader of this table, in place of any that they led.
-export mutation seat(_: Staff, edit db: State, person_id: Text, table: Int?) {
+export mutation seat(_: Staff, edit db: State, edit tx: Tx, person_id: Text, table: Int?) {
   if not db.names.has(person_id) {
     fail calls.not_found("That person no longer has an account.")
   }
@@ -100,9 +101,20 @@ export mutation seat(_: Staff, edit db: State, person_id: Text, table: Int?) {
     fail calls.not_found("There's no table {number}.")
   }
 
-  set_seat(edit db, person_id, table)
+  set_seat(edit db, tx, person_id, table)
 }
 
-pub fn set_seat(edit db: State, person_id: Str, table: Int?) {
-  if table is some(number) { db.seats.put(person_id, number) } else { db.seats.remove(person_id) }
+pub fn set_seat(edit db: State, tx: Tx, person_id: Str, table: Int?) {
+  (name, previous) = (account.name_of(db, person_id), db.seats.get(person_id))
+  if previous == table { return }
+
+  if previous is not none {
+    db.seats.remove(person_id)
+    journal.write(edit db, tx, previous, "Took {name} off the table")
+  }
+
+  if table is some(number) {
+    db.seats.put(person_id, number)
+    journal.write(edit db, tx, number, "Made {name} a leader")
+  }
 }

@@ -1,8 +1,10 @@
 // How a leader ticks a bundle off, and puts it back if that was a slip.
 import calls { Seen }
 import server/backend { Tx, User }
+import ../share/phrases
 import ./access
 import ./account
+import ./journal
 import ./rechecks { Recheck, is_owed }
 import ./rows { Stamp, Tick }
 import ./state { State, Ticks }
@@ -43,6 +45,7 @@ export mutation tick_off(
 
   tick = Tick { stamp: Stamp { by: tx.user_id, at: tx.now } }
   save_ticks(edit db.ticks, table, shown.bundle, cleared, tick)
+  journal.write(edit db, tx, table, "Ticked off {described(shown.bundle, cleared)}")
 
   owed.filter(it => not cleared.has(it))
 }
@@ -80,6 +83,7 @@ fn why_not_listed(db: State, table: Int, shown: Recheck) -> Text {
 export mutation put_back(
   user: User,
   edit db: State,
+  edit tx: Tx,
   table: Int,
   bundle: Int,
   instructions: List<Int>,
@@ -92,6 +96,11 @@ export mutation put_back(
   }
 
   for instruction in undone { db.ticks.remove((table, bundle, instruction)) }
+  journal.write(edit db, tx, table, "Put back {described(bundle, undone)}")
+}
+
+fn described(bundle: Int, instructions: [Int]) -> Text {
+  "bundle {bundle} for {phrases.numbered("instruction", instructions)}"
 }
 
 // One time that a bundle was ticked off, with the instructions that this cleared.

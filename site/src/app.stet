@@ -7,6 +7,7 @@ import ./board_screen
 import ./home_screen
 import ./layout { Entrance }
 import ./people_screen
+import ./record_screen
 import ./reset_screens
 import ./setup_screen
 import ./sign_in { SignInForm }

@@ -17,7 +17,9 @@ view BoardScreen() at "/instructions" in Shell {
       <h1>"Instructions"</h1>
       <p>"Everything that the hall has been told, newest first."</p>
     </hgroup>
-    <a class="button ghost wide-only" href="/wall"><Icon name={icons.presentation}/>"Wall display"</a>
+    <a class="button ghost wide-only" href="/wall">
+      <Icon name={icons.presentation}/>"Wall display"
+    </a>
     if @me.is_supervisor { <NewInstructionButton/> }
   </header>
   if @board.is_empty() {

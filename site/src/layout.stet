@@ -64,6 +64,7 @@ view Navigation(me: Me) {
         <NavLink to="/tables/{table}"><Icon name={icons.list_checks}/>"My table"</NavLink>
       }
       <NavLink to="/instructions"><Icon name={icons.megaphone}/>"Instructions"</NavLink>
+      <NavLink to="/record"><Icon name={icons.scroll_text}/>"Record"</NavLink>
       <NavLink to="/tables"><Icon name={icons.settings_2}/>"Set-up"</NavLink>
       <NavLink to="/people"><Icon name={icons.users}/>"People"</NavLink>
     } else if me.leads is not none {
@@ -84,7 +85,11 @@ view NavLink(to: Href, children: view()) {
 // This stays in view, since the leader may be on another screen or far down their list.
 view UnheardBanner(me: Me) {
   if me.leads is some(table) and me.unheard.first() is some(oldest) {
-    target: Href = if me.is_supervisor { "/tables/{table}#unheard-{oldest}" } else { "/#unheard-{oldest}" }
+    target: Href = if me.is_supervisor {
+      "/tables/{table}#unheard-{oldest}"
+    } else {
+      "/#unheard-{oldest}"
+    }
     <a class="unheard-banner" href={target}>
       <Icon name={icons.bell_ring}/>
       "Your table hasn't acknowledged {phrases.numbered("instruction", me.unheard)}"

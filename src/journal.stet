@@ -1,0 +1,49 @@
+// The record of the night: who did what and when, for a count that may be challenged later.
+import csv
+import fields
+import text_search
+import extra/data_table { Query }
+import server/backend { Staff, Tx }
+import server/http
+import server/sheets
+import ./account
+import ./rows { Entry, Stamp }
+import ./state { database, State }
+
+pub fn write(edit db: State, tx: Tx, table: Int?, what: Str) {
+  stamp = Stamp { by: tx.user_id, at: tx.now }
+  db.journal.insert(db.journal.size() + 1, Entry { table, what, stamp })
+}
+
+pub data Line { key number: Int, at: Moment, table: Int?, who: Text, what: Text }
+
+pub Line is fields.Fields
+
+fn lines(db: State) -> List<Line> {
+  db.journal.all().map(row => {
+    Entry { table, what, stamp } = row.value()
+    Line { number: row.key(), at: stamp.at, table, who: account.name_of(db, stamp.by), what }
+  })
+}
+
+// Gives the newest line first.
+export query page(_: Staff, db: State, query: Query) -> data_table.ServerPage<Line> {
+  (words, tables) = (query.search_words(), query.filter_values("place"))
+  var found = lines(db).reversed()
+  found.retain(line => tables.is_empty() or (line.table is some(table) and tables.has("{table}")))
+  found.retain(line => words.all(word => text_search.contains("{line.who} {line.what}", word)))
+  query.page_of(found)
+}
+
+pub fn download(_: Staff, request: http.Request) -> http.Response {
+  database.read(request, db => {
+    var sheet = csv.Writer.for_people(',', [:words, :general, :words, :words])
+    sheet.write_row(["Time (UTC)", "Table", "Who", "What"])
+    for line in lines(db) {
+      table = line.table.map(number => "{number}") else ""
+      sheet.write_row(["{line.at}", table, line.who, line.what])
+    }
+
+    sheets.download("record.csv", sheet)
+  })
+}
