@@ -9,7 +9,7 @@
 }
 
 /* These space what's in them with a gap. */
-:is(.main-and-side, .notice, .unheard) :is(p, h3) { margin: 0 }
+:is(.main-and-side, .notice, .unheard) :is(p, h3, small) { margin: 0 }
 
 .fields-in-a-row { display: grid; max-width: none; grid-template-columns: repeat(auto-fit, minmax(8.5rem, 1fr)); align-items: start }
 .fields-in-a-row > button { margin-top: 1.7rem; justify-self: stretch }
@@ -17,6 +17,8 @@
 .search-box { width: min(18rem, 100%) }
 .wrapping-menu { max-width: min(28rem, 92vw) }
 .wrapping-menu [role=menuitem] { height: auto; white-space: normal; text-align: start }
+td dialog { text-align: start; white-space: normal }
+.toasts { --toasts-inset: auto 1rem 4.5rem auto }
 .short-form { max-width: 26rem }
 .as-typed { white-space: pre-line; overflow-wrap: anywhere }
 .card.compact { padding: 0.9rem }
@@ -51,7 +53,7 @@
 .instruction-line .instruction-number { font-size: 0.8rem }
 
 .composer { width: 38rem }
-.choices { display: grid; gap: 0.5rem }
+.choices:not([hidden]) { display: grid; gap: 0.5rem }
 .choices label {
   display: flex; align-items: start; gap: 0.7rem; width: 100%; padding: 0.7rem 0.85rem;
   border: 1px solid var(--border); border-radius: var(--radius);

@@ -1,11 +1,12 @@
 // The page. Each screen is a view with an address. To add one, write it in a file of its own and
 // import that file here.
 import calls { CallError }
+import icons { Icon }
 import site
 import ./account_screen
 import ./board_screen
 import ./home_screen
-import ./layout { Entrance }
+import ./layout { EntranceFrame, Layout }
 import ./people_screen
 import ./record_screen
 import ./reset_screens
@@ -19,12 +20,15 @@ const config = site.Config {}
 
 // This takes a screen's place if there's no such address, or if a query that the screen awaits is
 // refused.
-view ErrorPage(error: CallError) at else in Entrance {
+view ErrorPage(error: CallError) at else in Layout {
   // If a session has just ended, the layout is already offering a sign-in.
   if error.kind is :signed_out and not Server.session_ended {
-    <SignInForm/>
+    <EntranceFrame><SignInForm/></EntranceFrame>
   } else {
-    <h1>{error.message}</h1>
-    <a href="/">"Back to the count"</a>
+    <div class="empty">
+      <Icon name={icons.door_closed}/>
+      <h1>{error.message}</h1>
+      <a href="/">"Back to the count"</a>
+    </div>
   }
 }

@@ -23,7 +23,9 @@ pub view Layout(children: view()) {
 }
 
 // Goes around the screens that a visitor may see.
-pub view Entrance(children: view()) in Layout {
+pub view Entrance(children: view()) in Layout { <EntranceFrame>children()</EntranceFrame> }
+
+pub view EntranceFrame(children: view()) {
   <main class="flow narrow entrance">
     <hgroup>
       <Icon name={icons.vote}/>

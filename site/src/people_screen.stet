@@ -13,8 +13,7 @@ view PeopleScreen() at "/people" in Shell {
   live hall_tables = await Server.tables.list()
   live me = await Server.account.me()
   live columns = [
-    data_table.column("name", "Name"),
-    data_table.column("email", "Email"),
+    data_table.column("name", "Name", also_shows: ["email"]),
     data_table.column("role", "Role"),
     data_table.column("leads", "Leads", has_data: false),
     data_table.actions_column("Account"),
@@ -52,6 +51,7 @@ view PeopleScreen() at "/people" in Shell {
 view PersonName(person: Person) {
   <span class="row">
     <strong>{person.name}</strong>
+    <span class="muted">{person.email}</span>
     if person.is_invited { <span class="badge">"Invited"</span> }
     if person.is_disabled { <span class="badge danger">"Disabled"</span> }
   </span>

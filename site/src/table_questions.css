@@ -3,5 +3,6 @@
 .asking > button { justify-self: stretch; margin-top: 1.7rem }
 
 .question { display: grid; gap: 0.5rem }
+.question > * { margin: 0 }
 .question strong { color: var(--foreground) }
 .question :global(.headline) { font-weight: 600 }
