@@ -84,7 +84,7 @@ fn set_up_users(name: Str) -> Customer {
     staff_only: [
       "/_calls/people/*", "/_calls/tables/*", "/_calls/instructions/issue",
       "/_calls/questions/point_to",
-      "/_calls/journal/*",
+      "/_calls/journal/*", "/_calls/hall/*",
       "/record.csv",
     ],
     refused: [

@@ -1,10 +1,11 @@
 // The supervisor's view of every table, and of whether anything is left to do.
-import server/backend { User }
+import fields
+import server/backend { Staff, User }
 import ./access
 import ./instructions { Notice }
 import ./progress { Progress }
 import ./questions { Asked }
-import ./rechecks { is_owed }
+import ./rechecks { Recheck, is_owed }
 import ./state { State }
 import ./tables
 
@@ -81,4 +82,24 @@ fn is_up_to_date(db: State, table: Int) -> Bool {
   }
 
   db.unheard_at(table).is_empty() and rechecks.for_table(db, table).is_empty()
+}
+
+// `place` is the table's name, to filter by.
+pub data ListedBundle { table: Int, place: Text, bundle: Int, instructions: List<Int> }
+
+pub ListedBundle is fields.Fields
+
+pub data Outstanding { bundles: List<ListedBundle>, notices: List<Notice> }
+
+// Gives every table's list, one after another.
+export query outstanding(_: Staff, db: State) -> Outstanding {
+  var bundles = List<ListedBundle>()
+  for table in db.tables.all().keys() {
+    for recheck in rechecks.for_table(db, table) {
+      Recheck { bundle, instructions } = recheck
+      bundles.push(ListedBundle { table, place: "Table {table}", bundle, instructions })
+    }
+  }
+
+  Outstanding { bundles, notices: instructions.notices(db) }
 }

@@ -29,6 +29,11 @@ test "the hall counts each table and each bundle once" with scenarios, test_tabs
     expect tab.texts(css("a[href='/tables/3'] .status"))
       == ["Hasn't acknowledged instructions 1 and 2"]
     expect tab.texts(css(".leaders")) == ["ann", "bo", "No leader"]
+
+    tab.click("See every listed bundle")
+    expect tab.texts(css("td a")) == ["Table 1", "Table 1", "Table 1", "Table 1", "Table 2"]
+    expect tab.texts(css("td strong")) == ["2", "3", "4", "5", "101"]
+    expect tab.texts(css("td .instruction-number")) == ["1", "2", "1", "2", "2", "2", "2"]
   })
 }
 

@@ -5,6 +5,7 @@ import server/verbs { Verbs }
 import ./account
 import ./account_mail
 import ./acknowledging
+import ./hall
 import ./home
 import ./instructions
 import ./journal
@@ -27,6 +28,7 @@ pub fn config() -> http.Config {
 pub fn add(edit router: backend.Router) {
   account.add_routes(edit router)
   acknowledging.add_routes(edit router)
+  hall.add_routes(edit router)
   home.add_routes(edit router)
   instructions.add_routes(edit router)
   journal.add_routes(edit router)

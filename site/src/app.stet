@@ -5,6 +5,7 @@ import icons { Icon }
 import site
 import ./account_screen
 import ./board_screen
+import ./bundles_screen
 import ./home_screen
 import ./layout { EntranceFrame, Layout }
 import ./people_screen

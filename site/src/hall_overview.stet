@@ -20,7 +20,9 @@ pub view HallOverview(overview: Overview) {
     <Figures overview={overview}/>
     <div class="main-and-side side-first">
       <div class="stack">
-        <h2>"Tables"</h2>
+        <div class="row">
+          <h2>"Tables"</h2><a class="end" href="/bundles">"See every listed bundle"</a>
+        </div>
         <div class="table-cards">
           for summary in overview.tables { <TableCard summary={summary}/> }
         </div>

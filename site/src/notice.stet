@@ -48,13 +48,17 @@ pub view PostingCard(posting: Posting, children: view(), ...NoticeCard) {
 
 // Just the number and the headline of one of the instructions on a table's screen.
 pub view InstructionLine(sheet: Worksheet, number: Int) {
+  <NumberedHeadline number={number} headline={headline_of(sheet, number)}/>
+}
+
+pub view NumberedHeadline(number: Int, headline: Str) {
   <span class="instruction-line">
     <span class="instruction-number">"{number}"</span>
-    <span class="headline">{headline(sheet, number)}</span>
+    <span class="headline">{headline}</span>
   </span>
 }
 
-fn headline(sheet: Worksheet, number: Int) -> Text {
+fn headline_of(sheet: Worksheet, number: Int) -> Text {
   if sheet.heard.first_where(it => it.notice.number == number) is some(heard) {
     return heard.notice.wording.headline
   }
