@@ -1,8 +1,11 @@
 // What the server saves, and the rules that it follows. Rows are held in memory, and each change is
 // synced to a log on disk before the reply is sent.
+part facts
+
 import server/members
 import server/saved_state
 import server/store
+import ./rechecks { is_owed }
 import ./roles { Role }
 import ./rows { Acknowledgement, CountingTable, Entry, Instruction, Question, Tick, UserName }
 
@@ -39,49 +42,6 @@ pub SeatIndexes is store.Indexes<Text, Int> {
   fn add_keys(edit self, _user_id: Text, table: Int) { @table.add(table) }
 }
 
-pub fn State.leads(self, user_id: Str, table: Int) -> Bool {
-  // The rules and the code both call this, so only this claim would notice a mistake in it.
-  claim result == (@seats.row(user_id) == some(table))
-
-  @seats.get(user_id) == some(table)
-}
-
-pub fn State.is_in_force(self, instruction: Int) -> Bool {
-  @instructions.has(instruction) and not @replacements.has(instruction)
-}
-
-pub fn State.is_unheard(self, table: Int, instruction: Int) -> Bool {
-  @is_in_force(instruction) and not @acknowledgements.has((table, instruction))
-}
-
-pub fn State.unheard_at(self, table: Int) -> List<Int> {
-  @instructions.all().keys().filter(instruction => @is_unheard(table, instruction))
-}
-
-// Returns the last bundle that a table is known to have finished, or 0.
-pub fn State.furthest_bundle(self, table: Int) -> Int {
-  claim every instruction: Int {
-    if @acknowledgements.row((table, instruction)) is some(heard) { heard.last_finished <= result }
-  }
-
-  @acknowledgements.all().under(table).values().map(heard => Int(heard.last_finished)).max() else 0
-}
-
-// Whether the bundles that were finished before a table heard this instruction need another look.
-pub fn State.sends_back(self, instruction: Int) -> Bool {
-  @is_in_force(instruction) and @instructions.get(instruction)?.wording.reach == :work_done
-}
-
-pub fn State.has_missed(self, table: Int, bundle: Int, instruction: Int) -> Bool {
-  setup = @tables.get(table) else return false
-  heard = @acknowledgements.get((table, instruction)) else return false
-  @sends_back(instruction) and setup.first_bundle <= bundle <= heard.last_finished
-}
-
-pub fn State.needs_look(self, table: Int, bundle: Int, instruction: Int) -> Bool {
-  @has_missed(table, bundle, instruction) and not @ticks.has((table, bundle, instruction))
-}
-
 pub const database = saved_state.Database<State>.new()
 
 // Users sign in with an email address that they've shown is theirs. Their session is in a cookie.
@@ -89,8 +49,7 @@ pub const store_options: saved_state.Options = saved_state.Options {
   members: members.Options {
     token_transport: :cookie,
     names: :confirmed_emails,
-    // So that an admin who leaves can be removed by another. Any admin can then demote or disable
-    // the rest, so say that in your README.
+    // This lets an admin who leaves be removed by another.
     top_role: Role.admin.rank(),
   },
 }
@@ -146,6 +105,7 @@ pub State is saved_state.Stored {
     kept_wording = tx.keeps_rule("an instruction is never changed or removed", are_fixed)
     proved require kept_wording
 
+    // If an instruction could just be withdrawn, a table might never hear that it had been.
     are_announced = replacements.all_changes(before.replacements, (_, earlier, replacement) => {
       earlier is none
         and replacement is some(number)

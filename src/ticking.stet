@@ -31,11 +31,11 @@ export mutation tick_off(
   }
 
   // A table's leader is never refused while anything that was shown is still listed.
-  claim if db.leads(user.id, table) and any instruction in seen.value.instructions {
+  spec is_listed = any instruction in seen.value.instructions {
     is_owed(old db, table, seen.value.bundle, instruction)
-  } {
-    succeeds
   }
+
+  claim if db.leads(user.id, table) and is_listed { succeeds }
 
   _ = access.own_table(db, user, table)
   shown = seen.value

@@ -1,0 +1,47 @@
+// What follows from the saved rows. The rules, the mutations and the queries all ask these.
+part of state
+
+pub fn State.leads(self, user_id: Str, table: Int) -> Bool {
+  // The rules and the code both call this, so only this claim would notice a mistake in it.
+  claim result == (@seats.row(user_id) == some(table))
+
+  @seats.get(user_id) == some(table)
+}
+
+pub fn State.is_in_force(self, instruction: Int) -> Bool {
+  @instructions.has(instruction) and not @replacements.has(instruction)
+}
+
+pub fn State.is_unheard(self, table: Int, instruction: Int) -> Bool {
+  @is_in_force(instruction) and not @acknowledgements.has((table, instruction))
+}
+
+pub fn State.unheard_at(self, table: Int) -> List<Int> {
+  @instructions.all().keys().filter(instruction => @is_unheard(table, instruction))
+}
+
+// Returns the last bundle that a table is known to have finished, or 0.
+pub fn State.furthest_bundle(self, table: Int) -> Int {
+  claim every instruction: Int {
+    if @acknowledgements.row((table, instruction)) is some(heard) { heard.last_finished <= result }
+  }
+
+  @acknowledgements.all().under(table).values().map(heard => Int(heard.last_finished)).max() else 0
+}
+
+// Whether the bundles that were finished before a table heard this instruction need another look.
+pub fn State.sends_back(self, instruction: Int) -> Bool {
+  @is_in_force(instruction) and @instructions.get(instruction)?.wording.reach == :work_done
+}
+
+pub fn State.has_missed(self, table: Int, bundle: Int, instruction: Int) -> Bool {
+  setup = @tables.get(table) else return false
+  heard = @acknowledgements.get((table, instruction)) else return false
+  @sends_back(instruction) and setup.first_bundle <= bundle <= heard.last_finished
+}
+
+pub fn State.needs_look(self, table: Int, bundle: Int, instruction: Int) -> Bool {
+  claim result == is_owed(self, table, bundle, instruction)
+
+  @has_missed(table, bundle, instruction) and not @ticks.has((table, bundle, instruction))
+}
