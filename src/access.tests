@@ -1,4 +1,5 @@
 import server/access_test { Customer }
+import server/request_search
 import server/scenarios { TestClient, anonymous }
 import server/two_worlds
 import ./account { joined, signed_in }
@@ -21,6 +22,13 @@ test "each route keeps users apart" with scenarios {
     // The whole hall may see which tables have yet to acknowledge an instruction.
     :shared_reply("/_calls/instructions/board"),
   ])
+}
+
+// This sends generated requests, and fails if one panics, breaks a rule or gets a 500. That would
+// be a refusal with no words for the person.
+test "no request breaks a rule" (seed: request_search.Seed) with scenarios {
+  set_time_limit(10m)
+  request_search.run(play_after_two_instructions, seed, set_up_users)
 }
 
 // This plays a scene twice, changing only a secret, and fails if any route then sends an outsider
