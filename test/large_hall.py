@@ -1,0 +1,71 @@
+#!/usr/bin/env python3
+"""Fills the built server with a hall far larger than a real one, and reads its screens back."""
+import json
+import os
+import subprocess
+import time
+import urllib.request
+
+TABLES, BUNDLES, INSTRUCTIONS = 30, 1000, 10
+URL = os.environ["URL"]
+ADMIN = {"email": "admin@example.com", "password": "a-long-test-password"}
+browser = urllib.request.build_opener(urllib.request.HTTPCookieProcessor())
+
+
+def call(name, **arguments):
+    headers = {"Content-Type": "application/json", "Origin": URL}
+    request = urllib.request.Request(f"{URL}/_calls/{name}", json.dumps(arguments).encode(), headers)
+    with browser.open(request, timeout=30) as reply:
+        return json.load(reply)
+
+
+def timed(name, **arguments):
+    began = time.monotonic()
+    result = call(name, **arguments)
+    print(f"{name} took {time.monotonic() - began:.3f} s")
+    return result
+
+
+def wait_for_server():
+    for _ in range(300):
+        try:
+            return browser.open(f"{URL}/healthz", timeout=5).close()
+        except OSError:
+            time.sleep(0.1)
+    raise TimeoutError("The server didn't start.")
+
+
+def fill_hall():
+    for number in range(1, INSTRUCTIONS + 1):
+        wording = {"headline": f"Ruling {number}", "details": "x" * 1000, "reach": "work_done"}
+        call("instructions/issue", replaces=None, wording=wording, answers=[])
+
+    admin_id = call("people/list")[0]["id"]
+    for table in range(1, TABLES + 1):
+        call("tables/add", number=table, details={"area": "", "first_bundle": 1, "last_bundle": BUNDLES})
+        call("tables/seat", person_id=admin_id, table=table)
+        for number in range(1, INSTRUCTIONS + 1):
+            call("acknowledging/acknowledge", table=table, instruction=number, last_finished=BUNDLES)
+
+
+def check_screens():
+    hall = timed("home/screen")["whole_hall"]
+    assert [table["recheck_count"] for table in hall["tables"]] == [BUNDLES] * TABLES
+
+    missed = list(range(1, INSTRUCTIONS + 1))
+    expected = [{"bundle": bundle, "instructions": missed} for bundle in range(1, BUNDLES + 1)]
+    assert timed("worksheet/of_table", table=TABLES)["rechecks"] == expected
+    assert len(timed("hall/outstanding")["bundles"]) == TABLES * BUNDLES
+
+
+settings = {"ADMIN_EMAIL": ADMIN["email"], "ADMIN_PASSWORD": ADMIN["password"]}
+with open("server.log", "w") as log:
+    server = subprocess.Popen([os.environ["PROGRAM"]], env=os.environ | settings, stderr=log)
+try:
+    wait_for_server()
+    call("account/sign_in", **ADMIN)
+    fill_hall()
+    check_screens()
+finally:
+    server.terminate()
+    server.wait()
