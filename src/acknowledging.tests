@@ -48,6 +48,10 @@ test "a bundle that can't be the table's last is refused, with the reason"
     (_, _) = (announce(sue, "Count ticks"), announce(sue, "Reject initials"))
     hear(bo, 2, 2, 105)
     tab = bo.open_tab("/")
+    expect tab.texts(css("hgroup p")) == ["Ward 2 · Bundles 101–110 · bo"]
+    expect tab.has_text(css(".unheard"), "You last reported bundle 105.")
+    expect tab.has_text(css(".heard small"), "· bo")
+
     for mistake in ["100", "111"] {
       hear_by_form(tab, 1, mistake)
       expect tab.has_text(css(".field-error"), "Your table has bundles 101 to 110.")
