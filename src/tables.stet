@@ -101,6 +101,10 @@ export mutation seat(_: Staff, edit db: State, edit tx: Tx, person_id: Text, tab
     fail calls.not_found("There's no table {number}.")
   }
 
+  if table is not none and tx.members.get(person_id)?.disabled == true {
+    fail calls.invalid("They can't sign in. Enable their account before you give them a table.")
+  }
+
   set_seat(edit db, tx, person_id, table)
 }
 

@@ -101,6 +101,8 @@ test "a leader who is disabled loses their table" with scenarios {
     (sue, _, _) = two_tables()
     sue.send(Server.people.set_disabled(id_of(sue, "ann"), true))
     expect sue.send(Server.tables.list())[0].leaders.is_empty()
+    expect sue.send(Server.tables.seat(id_of(sue, "ann"), 1)) fails e
+      and e.message.contains("Enable their account")
   })
 }
 
