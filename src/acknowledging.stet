@@ -73,16 +73,18 @@ fn check_is_at_table(setup: CountingTable, last_finished: Int) {
 // A table never goes backward, so of two numbers that say it did, one is mistyped. Taking the lower
 // one would leave bundles off the list.
 fn check_is_in_order(db: State, table: Int, turn: Int, last_finished: Int) {
-  for row in db.acknowledgements.all().under(table) {
-    (instruction, other) = (row.key().1, row.value())
-    report = "bundle {other.last_finished} at instruction {instruction}"
-    if other.turn < turn and other.last_finished > last_finished {
-      fail out_of_order("Your table had already finished {report}.")
-    }
+  reports = db.acknowledgements.all().under(table).to_list().sorted_by(((_, it)) => it.turn)
+  if reports.last_where(((_, it)) => it.turn < turn) is some(((_, instruction), previous))
+      and previous.last_finished > last_finished {
+    report = "bundle {previous.last_finished} at instruction {instruction}"
+    fail out_of_order("Your table had already finished {report}.")
+  }
 
-    if other.turn > turn and other.last_finished < last_finished {
-      fail out_of_order("Your table later reported only {report}.")
-    }
+  if reports.first_where(((_, it)) => it.turn > turn) is some(((_, instruction), next))
+      and next.last_finished < last_finished {
+    fail out_of_order(
+      "Your table heard instruction {instruction} later, and that was {when_heard(next.last_finished)}."
+    )
   }
 }
 

@@ -131,7 +131,7 @@ test "a correction can't contradict a later acknowledgement" with scenarios, tes
     correct_by_form(tab, 1, "6")
     expect tab.has_text(
       css("main form"),
-      "Your table later reported only bundle 5 at instruction 2.",
+      "Your table heard instruction 2 later, and that was after bundle 5.",
     )
   })
 }
@@ -159,5 +159,15 @@ test "a leader on another screen is called back to acknowledge" with scenarios, 
     tab.click(banner)
     hear_by_form(tab, 2, "3")
     expect tab.count(css(".unheard-banner")) == 0
+  })
+}
+
+test "a number that's too low is told the furthest that the table has got" with scenarios {
+  play(() => {
+    (sue, ann, _) = three_to_recheck()
+    hear(ann, 1, announce(sue, "Reject initials"), 9)
+    instruction = announce(sue, "Count circles")
+    expect hear(ann, 1, instruction, each(2, 8)) fails e
+      and e.message.contains("bundle 9 at instruction 2")
   })
 }
