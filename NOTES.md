@@ -28,7 +28,7 @@ The brief leaves these open. Each has the answer that the app gives today.
 
 ### Added here
 6. Nobody ticks a bundle off in advance, for an instruction that it isn't listed with.
-7. An instruction is never reworded or removed, and nor does it change whether it applies to work already done.
+7. An instruction is never reworded or removed, and nor does it change whether it applies to work already done. It takes a new instruction to end it.
 8. Only a supervisor sets up a table or says who leads it.
 9. No change to a table's set-up takes a bundle off the list.
 10. The hall isn't shown as clear while a table has an instruction to acknowledge, a bundle to look at or a question waiting.
@@ -47,3 +47,6 @@ The brief leaves these open. Each has the answer that the app gives today.
 - Once a table has reported a finished bundle, its first number is fixed, and its last can't go below what it reported.
 - A table can only be removed while it has no leader, acknowledgement or question.
 - One instruction can answer several questions, and a supervisor can answer a question by pointing to an instruction that's in force. A table can withdraw a question until it's answered.
+- If the instruction that answered a question is replaced, the question shows the replacement.
+- Someone whose account is disabled loses their table, and can't be given one until it's enabled.
+- "All clear" says that nothing is outstanding, and not that counting is over. The app only learns how far a table has got when it acknowledges.
