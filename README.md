@@ -24,7 +24,7 @@ That needs Node 22.15 or later. The server starts without those settings too, bu
 - A saved question's text can only be opened for a leader of its table or for a supervisor (src/access.stet).
 - No mutation breaks these rules, which are also checked on every save (src/state.stet):
   - Only a table's leaders acknowledge, tick off or ask for it, and nobody ticks a bundle off in advance.
-  - Only a supervisor sets up tables, gives them leaders, issues an instruction or answers a question.
+  - Only a supervisor sets up tables, gives them leaders, issues an instruction or answers a waiting question.
   - An instruction is never changed or removed, and it takes a new one to replace it.
   - No change to a table's set-up drops a bundle that it has reported finished.
   - Whatever changes an instruction, an acknowledgement or a tick adds a line to the record, and no line is edited or removed.
