@@ -1,21 +1,24 @@
+import calls { Edit }
 import server/access_test { Customer }
 import server/request_search
-import server/scenarios { TestClient, anonymous }
+import server/scenarios { Reply, TestClient, anonymous }
 import server/two_worlds
 import ./account { joined, signed_in }
 import ./acknowledging { hear }
 import ./instructions { announce }
 import ./main { play }
-import ./people { invited }
+import ./people { id_of, invited }
 import ./questions { put_question }
-import ./tables { add_table, seated, two_tables }
-import ./ticking { tick }
+import ./tables { Details, add_table, seated }
+import ./ticking { three_to_recheck, tick }
+import ./reset
+import ./rows { LastFinished }
 
 // This fails if a user can see or change what's another's, or use what's only for supervisors. It
 // finds each export by itself.
 test "each route keeps users apart" with scenarios {
   set_time_limit(5m)
-  access_test.run(play_after_two_instructions, set_up_users, [
+  access_test.run(play_in_open_hall, set_up_users, [
     :shared("/_calls/account/join"),
     :shared("/_calls/reset/*"),
 
@@ -28,7 +31,11 @@ test "each route keeps users apart" with scenarios {
 // be a refusal with no words for the person.
 test "no request breaks a rule" (seed: request_search.Seed) with scenarios {
   set_time_limit(10m)
-  request_search.run(play_after_two_instructions, seed, set_up_users)
+
+  // The search can't read mail, so it never has a link's code. reset.tests and people.tests have
+  // scenes that use one.
+  needs_mail: [Str] = ["POST /_calls/reset/set_password"]
+  request_search.run(play_in_open_hall, seed, set_up_users, except: needs_mail)
 }
 
 // This plays a scene twice, changing only a secret, and fails if any route then sends an outsider
@@ -43,19 +50,46 @@ test "only supervisors can tell what someone's email address is" with scenarios 
       () => admin.post_call(Server.people.invite("Ann", "ann@example.com", :leader)),
       () => admin.post_call(Server.people.invite("Ann", "amy@example.com", :leader)),
     )
+
+    // The test can't make up this call, since there's no question in the scene.
+    for outsider in [bo, anonymous()] {
+      _ = outsider.post_call(Server.questions.point_to("ann@example.com", 1))
+    }
   })
 }
 
 test "no other table can tell that a question was asked" with scenarios {
   set_time_limit(5m)
   two_worlds.run(play, worlds => {
-    (_, ann, bo) = two_tables()
-    _ = worlds.secretly(
-      owner: ann,
-      outsiders: [bo, joined("mal"), anonymous()],
-      () => ann.post_call(Server.questions.ask(1, "It's signed J. Smith.", 4)),
+    keep_at_table_1(
+      edit worlds,
+      ann => ann.post_call(Server.questions.ask(1, "It's signed J. Smith.", 2)),
     )
   })
+}
+
+test "no other table can tell which bundles a table has listed or ticked off" with scenarios {
+  set_time_limit(5m)
+  two_worlds.run(play, worlds => {
+    keep_at_table_1(edit worlds, ann => {
+      tick(ann, 1, 2, [1])
+      ann.post_call(Server.acknowledging.correct(1, 1, Edit.of(3, 7)))
+    })
+  })
+}
+
+// Ann does something in secret, about bundle 2.
+fn keep_at_table_1(edit worlds: two_worlds.Worlds, make_secret: fn(TestClient) -> Reply) {
+  (_, ann, bo) = three_to_recheck()
+  tick(ann, 1, 1, [1])
+  outsiders = [bo, joined("mal"), invited("cy").0, anonymous()]
+  _ = worlds.secretly(owner: ann, outsiders: outsiders, () => make_secret(ann))
+
+  // The test can't make up these calls, since their arguments have to agree.
+  for outsider in outsiders {
+    _ = tick(outsider, 1, 2, [1]) fails _
+    _ = outsider.post_call(Server.ticking.put_back(1, 2, [1]))
+  }
 }
 
 // List what a lower role may use after `except`, so that a route that's added later is refused too.
@@ -69,11 +103,12 @@ const only_for_the_hall = """
   /_calls/sign_out
   """
 
-// Instructions belong to the whole hall, so they're issued before either user is set up.
-fn play_after_two_instructions(scene: fn()) {
+// Tables and instructions belong to the whole hall, so they're made before either user is set up.
+fn play_in_open_hall(scene: fn()) {
   play(() => {
     admin = signed_in("admin")
     (_, _) = (announce(admin, "Count ticks"), announce(admin, "Reject initials"))
+    for table in 1..=2 { add_table(admin, table, 1, 20) }
     scene()
   })
 }
@@ -81,11 +116,14 @@ fn play_after_two_instructions(scene: fn()) {
 // This is called for each of two users, on one server. If the test can't make an export work, it
 // prints a line to add here, and a release waits for that.
 fn set_up_users(name: Str) -> Customer {
-  (signed_out, admin) = (joined("old-{name}"), signed_in("admin"))
-  user = leader_at_work(admin, name)
+  (signed_out, newcomer, admin) = (joined("old-{name}"), joined("new-{name}"), signed_in("admin"))
   expect signed_out.post("/_calls/sign_out", "").status() == 204
   ((clerk, _), (leaver, leaver_id)) =
     (invited("clerk-{name}", :supervisor), invited("left-{name}", :supervisor))
+  table = if name == access_test.names[0] { 1 } else { 2 }
+  admin.send(Server.tables.seat(leaver_id, table))
+  user = leader_at_work(admin, name, table)
+  supervise(admin, name, table)
   Customer {
     people: [user],
     staff: [copy admin, copy clerk],  // They may see every user's data.
@@ -98,19 +136,45 @@ fn set_up_users(name: Str) -> Customer {
     refused: [
       (signed_out, "/_calls/account/me"),
       (clerk, only_for_admins),
-      (joined("new-{name}"), only_for_the_hall),
+      (newcomer, only_for_the_hall),
     ],
     leavers: [(leaver, admin.new_call(Server.people.set_disabled(leaver_id, true)))],
   }
 }
 
-// Returns the leader of a new table, who has heard one instruction and not the next.
-fn leader_at_work(admin: TestClient, name: Str) -> TestClient {
-  table = admin.send(Server.tables.list()).size + 1
-  add_table(admin, table, 1, 20)
+// Returns a new leader of this table, who has heard one instruction and not the next.
+fn leader_at_work(admin: TestClient, name: Str, table: Int) -> TestClient {
   leader = seated(admin, name, table)
   hear(leader, table, 1, 5)
+  for change in there_and_back<LastFinished>(5, 4) {
+    _ = leader.send(Server.acknowledging.correct(table, 1, change))
+  }
+
   tick(leader, table, 1, [1])
   _ = put_question(leader, table, "Is a paper signed {name} a vote?")
   leader
+}
+
+// Sends the supervisors' requests that the tests seldom make up for themselves.
+fn supervise(admin: TestClient, name: Str, table: Int) {
+  details = Details { area: "Ward {table}", first_bundle: 1, last_bundle: 20 }
+  for change in there_and_back(details, Details { ..details, last_bundle: 8 }) {
+    _ = admin.send(Server.tables.update(table, change))
+  }
+
+  // One invitation stays open, for the search to withdraw.
+  for guest in ["late-{name}", "spare-{name}"] {
+    admin.send(Server.people.invite(guest, "{guest}@example.com", :leader))
+  }
+
+  admin.send(Server.people.set_role(id_of(admin, "late-{name}"), :supervisor))
+
+  // These two only work once. The test has everyone else try them first, so they come last.
+  admin.send(Server.people.withdraw(id_of(admin, "spare-{name}")))
+  add_table(admin, table + 2, 1, 20)
+}
+
+// An edit that's been undone still works when the search sends it again.
+fn there_and_back<T: Copy + Owned>(saved: T, other: T) -> List<Edit<T>> {
+  [Edit.of(saved, other), Edit.of(other, saved)]
 }

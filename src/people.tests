@@ -5,6 +5,7 @@ import ./main { play }
 import ./people
 import ./reset
 import ./roles { Role }
+import ./tables { two_tables }
 
 // Returns someone whom the admin has invited, and their account's id.
 pub fn invited(name: Str, role: Role = :leader) -> (TestClient, Text) {
@@ -58,5 +59,28 @@ test "an admin can disable another, even the first, but not themselves" with sce
     ann.send(Server.people.set_disabled(id_of(ann, "admin"), true))
     expect first.send(Server.people.list()) fails e and e.kind is :signed_out
     expect ann.send(Server.people.set_disabled(ann_id, true)) fails e and e.kind is :forbidden
+  })
+}
+
+test "a withdrawn invitation loses its table and its link, and an accepted one keeps its table"
+    with scenarios {
+  play(() => {
+    ((sue, ann, _), since) = (two_tables(), checkpoint())
+    for name in ["cy", "di"] {
+      sue.send(Server.people.invite(name, "{name}@example.com", :leader))
+      sue.send(Server.tables.seat(id_of(sue, name), 1))
+    }
+
+    (cy_code, di_code) = (mailed_code("cy", since), mailed_code("di", since))
+    withdrawal = Server.people.withdraw(id_of(sue, "cy"))
+    expect ann.send(withdrawal) fails e and e.kind is :forbidden
+    sue.send(withdrawal)
+    expect anonymous().send(Server.reset.set_password(cy_code, "a-password")) fails e
+      and e.kind is :invalid
+    expect sue.get("/record.csv").contains(",1,Admin,Took cy off the table")
+
+    anonymous().send(Server.reset.set_password(di_code, "a-password"))
+    expect sue.send(Server.people.withdraw(id_of(sue, "di"))) fails e and e.kind is :invalid
+    expect sue.send(Server.tables.list())[0].leaders == ["ann", "di"]
   })
 }
