@@ -45,3 +45,13 @@ pub fn State.needs_look(self, table: Int, bundle: Int, instruction: Int) -> Bool
 
   @has_missed(table, bundle, instruction) and not @ticks.has((table, bundle, instruction))
 }
+
+pub spec fn State.replacements_go_forward(self) -> Bool {
+  every replaced: Int {
+    if @replacements.row(replaced) is some(newer) {
+      replaced < newer
+        and @instructions.row(replaced) is not none
+        and @instructions.row(newer) is not none
+    }
+  }
+}

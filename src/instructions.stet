@@ -60,7 +60,7 @@ export mutation issue(
   wording: Wording,
   answers: List<Text>,
 ) -> Int {
-  number = db.instructions.size() + 1
+  number = next_number(db)
   if replaces is some(earlier) {
     check_in_force(db, earlier)
     db.replacements.insert(earlier, number)
@@ -71,6 +71,14 @@ export mutation issue(
   for id in answers { questions.answer(edit db, id, number) }
   journal.write(edit db, tx, none, "Issued {described(number, replaces, wording)}")
   number
+}
+
+fn next_number(db: State) -> Int {
+  claim every earlier: Int {
+    if db.instructions.row(earlier) is not none { earlier < result }
+  }
+
+  (db.instructions.all().keys().max() else 0) + 1
 }
 
 fn described(number: Int, replaces: Int?, wording: Wording) -> Text {
@@ -92,7 +100,18 @@ pub fn check_in_force(db: State, instruction: Int) {
 
 // Follows an instruction's replacements to the one that's in force.
 pub fn latest_version(db: State, instruction: Int) -> Int {
+  claim terminates
+  claim if db.replacements_go_forward() and db.instructions.row(instruction) is not none {
+    db.is_in_force(result)
+  }
+
   var latest = instruction
-  while db.replacements.get(latest) is some(newer) { latest = newer }
+  while db.replacements.get(latest) is some(newer) {
+    decreases Int.max_value() - latest
+
+    if newer <= latest { panic("an instruction is only replaced by a later one") }
+    latest = newer
+  }
+
   latest
 }

@@ -106,9 +106,10 @@ pub State is saved_state.Stored {
     proved require kept_wording
 
     // If an instruction could just be withdrawn, a table might never hear that it had been.
-    are_announced = replacements.all_changes(before.replacements, (_, earlier, replacement) => {
+    are_announced = replacements.all_changes(before.replacements, (replaced, earlier, newer) => {
       earlier is none
-        and replacement is some(number)
+        and before.instructions.has(replaced)
+        and newer is some(number)
         and instructions.has(number)
         and not before.instructions.has(number)
     })
@@ -150,6 +151,17 @@ pub State is saved_state.Stored {
     kept_own_questions = tx.keeps_rule("only a table's leaders ask for it", asked_by_leader)
     proved require kept_own_questions
 
+    answers_stand = questions.all_changes(before.questions, (_, old_question, new_question) => {
+      if old_question?.answer is not none { return false }
+      answer = new_question?.answer else return true
+      is_just_issued = instructions.has(answer) and not before.instructions.has(answer)
+      old_question is not none and (is_just_issued or after.is_in_force(answer))
+    })
+
+    kept_answers =
+      tx.keeps_rule("an answer is an instruction in force, and it stays", answers_stand)
+    proved require kept_answers
+
     has_new_line = journal.size() > before.journal.size()
     is_recorded = instructions.all_changes(before.instructions, (_, _, _) => has_new_line)
       and acknowledgements.all_changes(before.acknowledgements, (_, _, _) => has_new_line)
@@ -160,5 +172,22 @@ pub State is saved_state.Stored {
     record_is_fixed = journal.all_old_rows(before.journal, _ => false)
     kept_record = tx.keeps_rule("the record is never edited", record_is_fixed)
     proved require kept_record
+  }
+
+  // How the rows agree with one another. This runs after every change too, and a new release runs
+  // it on all the saved rows before it starts.
+  fn invariants(before: State, after: State, edit checks: saved_state.Checks) {
+    State { instructions, replacements, .. } = after
+
+    go_forward = replacements.all_changes(before.replacements, (replaced, _, replacement) => {
+      newer = replacement else return true
+      replaced < newer and instructions.has(replaced) and instructions.has(newer)
+    })
+
+    kept_forward = checks.keeps_rule("an instruction is only replaced by a later one", go_forward)
+    proved require kept_forward
+    proved require if before.replacements_go_forward() and checks.have_passed() {
+      after.replacements_go_forward()
+    }
   }
 }

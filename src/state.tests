@@ -34,6 +34,7 @@ fn sample_state() -> State {
   for number in 1..=2 { sample.acknowledgements.insert((1, number), heard_after(5)) }
   sample.ticks.insert((1, 1, 1), Tick { stamp: stamp() })
   sample.questions.insert("asked", question())
+  sample.questions.insert("answered", Question { ..question(), answer: 2 })
   sample.journal.insert(1, entry("Began"))
   sample
 }
@@ -94,6 +95,20 @@ test "it takes a new instruction to end an old one" {
   }) is none
 }
 
+test "an instruction can't replace itself, or one that doesn't exist" {
+  expect broken_rule("sue", db => {
+    db.instructions.put(4, instruction(:work_done))
+    db.replacements.put(each(0, 4, 5), 4)
+  }) == "it takes a new instruction to end an old one"
+}
+
+test "an instruction is only replaced by a later one" {
+  expect broken_rule("sue", db => {
+    db.instructions.put(0, instruction(:work_done))
+    db.replacements.put(1, 0)
+  }) == "an instruction is only replaced by a later one"
+}
+
 test "only a table's leaders acknowledge for it" {
   (rule, outsider) = ("only a table's leaders acknowledge for it", each("bo", "sue", "mal", ""))
   expect broken_rule("ann", db => db.acknowledgements.put((1, 3), heard_after(6))) is none
@@ -130,6 +145,24 @@ test "only a supervisor answers a question" {
   answered = Question { ..question(), answer: 1 }
   expect broken_rule("sue", db => db.questions.put("asked", answered)) is none
   expect broken_rule("ann", db => db.questions.put("asked", answered)) is not none
+}
+
+test "an answer is an instruction in force, and it stays" {
+  rule = "an answer is an instruction in force, and it stays"
+  answered = Question { ..question(), answer: 1 }
+  expect broken_rule("sue", db => db.questions.put("asked", Question { ..answered, answer: 4 }))
+    == rule
+  expect broken_rule("sue", db => {
+    db.instructions.put(4, instruction(:work_done))
+    db.replacements.put(1, 4)
+    db.questions.put("asked", answered)
+  }) == rule
+
+  expect broken_rule("ann", db => db.questions.put("new", answered)) == rule
+  expect broken_rule("ann", db => db.questions.remove("asked")) is none
+  expect broken_rule("ann", db => db.questions.remove("answered")) == rule
+  expect broken_rule("sue", db => db.questions.put("answered", each(question(), answered)))
+    is not none
 }
 
 test "what's done goes in the record" {
