@@ -20,7 +20,7 @@ export mutation acknowledge(
   setup = access.own_table(db, user, table)
   check_is_awaited(db, table, instruction)
   check_is_at_table(setup, last_finished)
-  turn = db.acknowledgements.count_under(table)
+  turn = next_turn(db, table)
   check_is_in_order(db, table, turn, last_finished)
 
   stamp = Stamp { by: tx.user_id, at: tx.now }
@@ -56,6 +56,15 @@ export mutation correct(
   corrected
 }
 
+fn next_turn(db: State, table: Int) -> Int {
+  claim every instruction: Int {
+    if db.acknowledgements.row((table, instruction)) is some(heard) { heard.turn < result }
+  }
+
+  latest = db.reports_of(table).map(((_, it)) => it.turn).max() else return 0
+  latest + 1
+}
+
 fn check_is_awaited(db: State, table: Int, instruction: Int) {
   instructions.check_in_force(db, instruction)
   if db.acknowledgements.get((table, instruction)) is some(earlier) {
@@ -73,18 +82,32 @@ fn check_is_at_table(setup: CountingTable, last_finished: Int) {
 // A table never goes backward, so of two numbers that say it did, one is mistyped. Taking the lower
 // one would leave bundles off the list.
 fn check_is_in_order(db: State, table: Int, turn: Int, last_finished: Int) {
-  reports = db.acknowledgements.all().under(table).to_list().sorted_by(((_, it)) => it.turn)
-  if reports.last_where(((_, it)) => it.turn < turn) is some(((_, instruction), previous))
-      and previous.last_finished > last_finished {
+  claim succeeds == is_in_order(db, table, turn, last_finished)
+
+  reports = db.reports_of(table)
+  too_far = reports.filter(((_, it)) => it.turn < turn and it.last_finished > last_finished)
+  if too_far.max_by(((_, it)) => it.turn) is some(((_, instruction), previous)) {
     report = "bundle {previous.last_finished} at instruction {instruction}"
     fail out_of_order("Your table had already finished {report}.")
   }
 
-  if reports.first_where(((_, it)) => it.turn > turn) is some(((_, instruction), next))
-      and next.last_finished < last_finished {
+  too_short = reports.filter(((_, it)) => it.turn > turn and it.last_finished < last_finished)
+  if too_short.min_by(((_, it)) => it.turn) is some(((_, instruction), next)) {
     fail out_of_order(
       "Your table heard instruction {instruction} later, and that was {when_heard(next.last_finished)}."
     )
+  }
+}
+
+spec fn is_in_order(db: State, table: Int, turn: Int, last_finished: Int) -> Bool {
+  every instruction: Int {
+    if db.acknowledgements.row((table, instruction)) is some(other) {
+      if other.turn < turn {
+        other.last_finished <= last_finished
+      } else if other.turn > turn {
+        last_finished <= other.last_finished
+      }
+    }
   }
 }
 

@@ -20,6 +20,22 @@ pub fn State.unheard_at(self, table: Int) -> List<Int> {
   @instructions.all().keys().filter(instruction => @is_unheard(table, instruction))
 }
 
+// Gives a table's acknowledgements, with their keys.
+pub fn State.reports_of(self, table: Int) -> List<((Int, Int), Acknowledgement)> {
+  // The rules and the code both call this, so only these claims would notice a mistake in it.
+  claim every report in result {
+    report.0.0 == table and @acknowledgements.row(report.0) == some(report.1)
+  }
+
+  claim every instruction: Int {
+    if @acknowledgements.row((table, instruction)) is some(heard) {
+      result.has(((table, instruction), heard))
+    }
+  }
+
+  @acknowledgements.all().under(table).to_list()
+}
+
 // Returns the last bundle that a table is known to have finished, or 0.
 pub fn State.furthest_bundle(self, table: Int) -> Int {
   claim every instruction: Int {

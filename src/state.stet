@@ -125,6 +125,24 @@ pub State is saved_state.Stored {
       tx.keeps_rule("only a table's leaders acknowledge for it", acknowledged_by_leader)
     proved require kept_own_acknowledgements
 
+    // Removing one would take its bundles off the list.
+    reports_stand = acknowledgements.all_changes(before.acknowledgements, (_, old_row, new_row) => {
+      was = old_row else return true
+      new_row is some(now) and now == Acknowledgement { ..was, last_finished: now.last_finished }
+    })
+
+    kept_reports = tx.keeps_rule("only an acknowledgement's number ever changes", reports_stand)
+    proved require kept_reports
+
+    come_last = acknowledgements.all_changes(before.acknowledgements, (key, old_row, new_row) => {
+      (none, some(added)) = (old_row, new_row) else return true
+      before.is_in_force(key.1)
+        and after.reports_of(key.0).all(((other, it)) => other == key or it.turn < added.turn)
+    })
+
+    kept_turns = tx.keeps_rule("a table acknowledges what's in force, in turn", come_last)
+    proved require kept_turns
+
     ticked_by_leader =
       ticks.all_changes(before.ticks, (key, _, _) => before.leads(tx.user_id, key.0))
     kept_own_ticks = tx.keeps_rule("only a table's leaders tick off for it", ticked_by_leader)
@@ -177,7 +195,7 @@ pub State is saved_state.Stored {
   // How the rows agree with one another. This runs after every change too, and a new release runs
   // it on all the saved rows before it starts.
   fn invariants(before: State, after: State, edit checks: saved_state.Checks) {
-    State { instructions, replacements, .. } = after
+    State { tables, instructions, replacements, acknowledgements, .. } = after
 
     go_forward = replacements.all_changes(before.replacements, (replaced, _, replacement) => {
       newer = replacement else return true
@@ -189,5 +207,25 @@ pub State is saved_state.Stored {
     proved require if before.replacements_go_forward() and checks.have_passed() {
       after.replacements_go_forward()
     }
+
+    are_in_run = acknowledgements.all_changes(before.acknowledgements, (key, _, heard) => {
+      number = heard?.last_finished else return true
+      setup = tables.get(key.0) else return false
+      number == 0 or setup.first_bundle <= number <= setup.last_bundle
+    })
+
+    kept_in_run = checks.keeps_rule("a table reports one of its own bundles, or none", are_in_run)
+    proved require kept_in_run
+
+    never_go_down = acknowledgements.all_changes(before.acknowledgements, (key, _, new_row) => {
+      heard = new_row else return true
+      after.reports_of(key.0).all(((_, other)) => {
+        (other.turn >= heard.turn or other.last_finished <= heard.last_finished)
+          and (other.turn <= heard.turn or other.last_finished >= heard.last_finished)
+      })
+    })
+
+    kept_order = checks.keeps_rule("a table's numbers never go down", never_go_down)
+    proved require kept_order
   }
 }

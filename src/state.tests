@@ -11,8 +11,8 @@ fn instruction(reach: Reach) -> Instruction {
   Instruction { wording: Wording { headline: "Count ticks", details: "", reach }, stamp: stamp() }
 }
 
-fn heard_after(last_finished: Int) -> Acknowledgement {
-  Acknowledgement { last_finished, turn: 0, stamp: stamp() }
+fn heard_after(last_finished: Int, turn: Int = 2) -> Acknowledgement {
+  Acknowledgement { last_finished, turn, stamp: stamp() }
 }
 
 fn question() -> Question {
@@ -25,13 +25,17 @@ fn entry(what: Str) -> Entry { Entry { table: none, what, stamp: stamp() } }
 // Ann heard the first two after bundle 5, ticked off bundle 1 and asked a question.
 fn sample_state() -> State {
   var sample = State {}
-  for number in 1..=2 { sample.tables.insert(number, abbey) }
+  sample.tables.insert(1, abbey)
+  sample.tables.insert(2, CountingTable { area: "Castle", first_bundle: 101, last_bundle: 110 })
   sample.seats.insert("ann", 1)
   sample.seats.insert("bo", 2)
   sample.instructions.insert(1, instruction(:work_done))
   sample.instructions.insert(2, instruction(:from_now))
   sample.instructions.insert(3, instruction(:work_done))
-  for number in 1..=2 { sample.acknowledgements.insert((1, number), heard_after(5)) }
+  for number in 1..=2 {
+    sample.acknowledgements.insert((1, number), heard_after(5, turn: number - 1))
+  }
+
   sample.ticks.insert((1, 1, 1), Tick { stamp: stamp() })
   sample.questions.insert("asked", question())
   sample.questions.insert("answered", Question { ..question(), answer: 2 })
@@ -48,6 +52,10 @@ fn broken_rule(user_id: Str, is_recorded: Bool = true, make_edit: fn(edit State)
   if is_recorded { after.journal.insert(2, entry("Made this edit")) }
   saved_state.run_rules(before, after, edit tx)
   tx.broken_rule.map(rule => "{rule.text()}")
+}
+
+fn broken_by_report(number: Int, heard: Acknowledgement) -> Text? {
+  broken_rule("ann", db => db.acknowledgements.put((1, number), heard))
 }
 
 test "only a supervisor can set someone else's name" {
@@ -117,6 +125,37 @@ test "only a table's leaders acknowledge for it" {
   expect broken_rule(outsider, db => db.acknowledgements.remove((1, 1))) == rule
 }
 
+test "only an acknowledgement's number ever changes" {
+  (rule, saved) = ("only an acknowledgement's number ever changes", heard_after(5, turn: 0))
+  expect broken_by_report(1, Acknowledgement { ..saved, last_finished: 4 }) is none
+  expect broken_by_report(1, Acknowledgement { ..saved, turn: 2 }) == rule
+  expect broken_by_report(1, Acknowledgement { ..saved, stamp: Stamp { ..stamp(), by: "bo" } })
+    == rule
+  expect broken_rule("ann", db => db.acknowledgements.remove((1, each(1, 2)))) == rule
+}
+
+test "a table acknowledges what's in force, in turn" {
+  rule = "a table acknowledges what's in force, in turn"
+  expect broken_by_report(4, heard_after(6)) == rule
+  expect broken_by_report(3, heard_after(each(4, 5), turn: each(-1, 0, 1))) == rule
+}
+
+test "a table reports one of its own bundles, or none" {
+  rule = "a table reports one of its own bundles, or none"
+  expect broken_rule("bo", db => db.acknowledgements.put((2, 1), heard_after(each(0, 101, 110))))
+    is none
+  expect broken_rule("bo", db => db.acknowledgements.put((2, 1), heard_after(each(1, 100, 111))))
+    == rule
+}
+
+test "a table's numbers never go down" {
+  rule = "a table's numbers never go down"
+  expect broken_by_report(3, heard_after(5)) is none
+  expect broken_by_report(3, heard_after(each(0, 4))) == rule
+  expect broken_by_report(1, heard_after(6, turn: 0)) == rule
+  expect broken_by_report(2, heard_after(4, turn: 1)) == rule
+}
+
 test "only a table's leaders tick off for it" {
   (rule, outsider) = ("only a table's leaders tick off for it", each("bo", "sue", "mal", ""))
   expect broken_rule("ann", db => db.ticks.put((1, 5, 1), Tick { stamp: stamp() })) is none
@@ -175,7 +214,7 @@ test "what's done goes in the record" {
   expect broken_rule(
     "ann",
     is_recorded: false,
-    db => db.acknowledgements.put((1, 1), heard_after(2)),
+    db => db.acknowledgements.put((1, 1), heard_after(2, turn: 0)),
   ) == rule
   expect broken_rule("ann", is_recorded: false, db => db.ticks.remove((1, 1, 1))) == rule
 }
