@@ -62,6 +62,12 @@ pub fn State.needs_look(self, table: Int, bundle: Int, instruction: Int) -> Bool
   @has_missed(table, bundle, instruction) and not @ticks.has((table, bundle, instruction))
 }
 
+// Whether the record has gained a line under this table, or under the whole hall if it's none.
+fn State.has_new_line(self, before: State, table: Int?) -> Bool {
+  not @journal.all_new_values(before.journal, line => line.table, it => it != table)
+}
+
+// `State.invariants` proves that the saved rows are always like this.
 pub spec fn State.replacements_go_forward(self) -> Bool {
   every replaced: Int {
     if @replacements.row(replaced) is some(newer) {

@@ -7,7 +7,9 @@ import server/saved_state
 import server/store
 import ./rechecks { is_owed }
 import ./roles { Role }
-import ./rows { Acknowledgement, CountingTable, Entry, Instruction, Question, Tick, UserName }
+import ./rows {
+  Acknowledgement, CountingTable, Entry, Instruction, Question, Stamp, Tick, UserName,
+}
 
 // By table, bundle and instruction.
 pub type Ticks = store.Table<(Int, Int, Int), Tick>
@@ -180,16 +182,47 @@ pub State is saved_state.Stored {
       tx.keeps_rule("an answer is an instruction in force, and it stays", answers_stand)
     proved require kept_answers
 
-    has_new_line = journal.size() > before.journal.size()
-    is_recorded = instructions.all_changes(before.instructions, (_, _, _) => has_new_line)
-      and acknowledgements.all_changes(before.acknowledgements, (_, _, _) => has_new_line)
-      and ticks.all_changes(before.ticks, (_, _, _) => has_new_line)
+    // A line has to be under the table that it's about, or it's missing from that table's record.
+    is_recorded = instructions.all_changes(
+      before.instructions,
+      (_, _, _) => after.has_new_line(before, none),
+    )
+      and acknowledgements.all_changes(
+        before.acknowledgements,
+        (key, _, _) => after.has_new_line(before, key.0),
+      )
+      and ticks.all_changes(before.ticks, (key, _, _) => after.has_new_line(before, key.0))
+      and seats.all_changes(before.seats, (_, left, joined) => {
+        (left is none or after.has_new_line(before, left))
+          and (joined is none or after.has_new_line(before, joined))
+      })
+
     kept_recorded = tx.keeps_rule("what's done goes in the record", is_recorded)
     proved require kept_recorded
 
     record_is_fixed = journal.all_old_rows(before.journal, _ => false)
     kept_record = tx.keeps_rule("the record is never edited", record_is_fixed)
     proved require kept_record
+
+    are_at_end = journal.all_changes(before.journal, (position, _, _) => {
+      before.journal.size() < position <= journal.size()
+    })
+
+    kept_at_end = tx.keeps_rule("a line goes at the end of the record", are_at_end)
+    proved require kept_at_end
+
+    own_stamp = Stamp { by: tx.user_id, at: tx.now }
+    are_signed = journal.all_new_values(before.journal, it => it.stamp, it => it == own_stamp)
+      and instructions.all_new_values(before.instructions, it => it.stamp, it => it == own_stamp)
+      and acknowledgements.all_new_values(
+        before.acknowledgements,
+        it => it.stamp,
+        it => it == own_stamp,
+      )
+      and ticks.all_new_values(before.ticks, it => it.stamp, it => it == own_stamp)
+      and questions.all_new_values(before.questions, it => it.stamp, it => it == own_stamp)
+    kept_stamps = tx.keeps_rule("a row says who really made it, and when", are_signed)
+    proved require kept_stamps
   }
 
   // How the rows agree with one another. This runs after every change too, and a new release runs

@@ -5,21 +5,24 @@ import ./rows { Reach, Stamp, Wording }
 
 const abbey = CountingTable { area: "Abbey", first_bundle: 1, last_bundle: 20 }
 
-fn stamp() -> Stamp { Stamp { by: "someone", at: Moment.epoch() } }
+fn stamp(by: Str = "ann") -> Stamp { Stamp { by, at: Moment.epoch() } }
 
 fn instruction(reach: Reach) -> Instruction {
-  Instruction { wording: Wording { headline: "Count ticks", details: "", reach }, stamp: stamp() }
+  Instruction {
+    wording: Wording { headline: "Count ticks", details: "", reach },
+    stamp: stamp("sue"),
+  }
 }
 
-fn heard_after(last_finished: Int, turn: Int = 2) -> Acknowledgement {
-  Acknowledgement { last_finished, turn, stamp: stamp() }
+fn heard_after(last_finished: Int, turn: Int = 2, by: Str = "ann") -> Acknowledgement {
+  Acknowledgement { last_finished, turn, stamp: stamp(by) }
 }
 
 fn question() -> Question {
   Question { table: 1, bundle: none, text: Private("1", "Is a tick a vote?"), stamp: stamp() }
 }
 
-fn entry(what: Str) -> Entry { Entry { table: none, what, stamp: stamp() } }
+fn entry(by: Str, table: Int? = none) -> Entry { Entry { table, what: "Did it", stamp: stamp(by) } }
 
 // Ann leads table 1, and Bo leads table 2. Instruction 2 is the only one that's just from now on.
 // Ann heard the first two after bundle 5, ticked off bundle 1 and asked a question.
@@ -39,7 +42,7 @@ fn sample_state() -> State {
   sample.ticks.insert((1, 1, 1), Tick { stamp: stamp() })
   sample.questions.insert("asked", question())
   sample.questions.insert("answered", Question { ..question(), answer: 2 })
-  sample.journal.insert(1, entry("Began"))
+  sample.journal.insert(1, entry("sue"))
   sample
 }
 
@@ -49,7 +52,10 @@ fn broken_rule(user_id: Str, is_recorded: Bool = true, make_edit: fn(edit State)
   before = sample_state()
   var after = copy before, tx = saved_state.fake_tx(user_id, Moment.epoch(), role.rank())
   make_edit(edit after)
-  if is_recorded { after.journal.insert(2, entry("Made this edit")) }
+  if is_recorded {
+    after.journal.insert(2, entry(user_id, before.seats.get(user_id)))
+  }
+
   saved_state.run_rules(before, after, edit tx)
   tx.broken_rule.map(rule => "{rule.text()}")
 }
@@ -129,8 +135,7 @@ test "only an acknowledgement's number ever changes" {
   (rule, saved) = ("only an acknowledgement's number ever changes", heard_after(5, turn: 0))
   expect broken_by_report(1, Acknowledgement { ..saved, last_finished: 4 }) is none
   expect broken_by_report(1, Acknowledgement { ..saved, turn: 2 }) == rule
-  expect broken_by_report(1, Acknowledgement { ..saved, stamp: Stamp { ..stamp(), by: "bo" } })
-    == rule
+  expect broken_by_report(1, Acknowledgement { ..saved, stamp: stamp("bo") }) == rule
   expect broken_rule("ann", db => db.acknowledgements.remove((1, each(1, 2)))) == rule
 }
 
@@ -142,10 +147,14 @@ test "a table acknowledges what's in force, in turn" {
 
 test "a table reports one of its own bundles, or none" {
   rule = "a table reports one of its own bundles, or none"
-  expect broken_rule("bo", db => db.acknowledgements.put((2, 1), heard_after(each(0, 101, 110))))
-    is none
-  expect broken_rule("bo", db => db.acknowledgements.put((2, 1), heard_after(each(1, 100, 111))))
-    == rule
+  expect broken_rule(
+    "bo",
+    db => db.acknowledgements.put((2, 1), heard_after(each(0, 101, 110), by: "bo")),
+  ) is none
+  expect broken_rule(
+    "bo",
+    db => db.acknowledgements.put((2, 1), heard_after(each(1, 100, 111), by: "bo")),
+  ) == rule
 }
 
 test "a table's numbers never go down" {
@@ -219,8 +228,53 @@ test "what's done goes in the record" {
   expect broken_rule("ann", is_recorded: false, db => db.ticks.remove((1, 1, 1))) == rule
 }
 
+test "a line in the record only counts under the right table" {
+  (rule, filed_under) = ("what's done goes in the record", each(none, some(1), some(2)))
+  unless_hall = if filed_under is none { none } else { some(rule) }
+  unless_table_1 = if filed_under == 1 { none } else { some(rule) }
+
+  expect broken_with_line("sue", filed_under, db => db.instructions.put(4, instruction(:from_now)))
+    == unless_hall
+  expect broken_with_line("ann", filed_under, db => db.acknowledgements.put((1, 3), heard_after(6)))
+    == unless_table_1
+  expect broken_with_line("ann", filed_under, db => db.ticks.remove((1, 1, 1))) == unless_table_1
+  expect broken_with_line("sue", filed_under, db => db.seats.put("sue", 1)) == unless_table_1
+  expect broken_with_line("sue", filed_under, db => db.seats.remove("ann")) == unless_table_1
+
+  // A move needs a line under each of the two tables.
+  expect broken_with_line("sue", filed_under, db => db.seats.put("ann", 2)) == rule
+}
+
+fn broken_with_line(user_id: Str, table: Int?, make_edit: fn(edit State)) -> Text? {
+  broken_rule(user_id, is_recorded: false, db => {
+    make_edit(edit db)
+    db.journal.insert(2, entry(user_id, table))
+  })
+}
+
 test "the record is never edited" {
   rule = "the record is never edited"
-  expect broken_rule("sue", db => db.journal.put(1, entry("Something else"))) == rule
+  expect broken_rule("sue", db => db.journal.put(1, Entry { ..entry("sue"), what: "Didn't" }))
+    == rule
   expect broken_rule("sue", db => db.journal.remove(1)) == rule
+}
+
+test "a line goes at the end of the record" {
+  expect broken_rule("sue", db => db.journal.put(3, entry("sue"))) is none
+  expect broken_rule("sue", db => db.journal.put(each(0, 4), entry("sue")))
+    == "a line goes at the end of the record"
+}
+
+test "a row says who really made it, and when" {
+  rule = "a row says who really made it, and when"
+  forged = each(stamp("bo"), Stamp { ..stamp(), at: Moment.epoch() + 1s })
+  expect broken_rule("ann", db => db.journal.put(3, Entry { ..entry("ann", 1), stamp: forged }))
+    == rule
+  expect broken_rule("ann", db => db.ticks.put((1, 5, 1), Tick { stamp: forged })) == rule
+  expect broken_by_report(3, Acknowledgement { ..heard_after(6), stamp: forged }) == rule
+
+  asked = Question { ..question(), stamp: forged }
+  expect broken_rule("ann", db => db.questions.put("new", asked)) == rule
+  issued = Instruction { ..instruction(:from_now), stamp: forged }
+  expect broken_rule("sue", db => db.instructions.put(4, issued)) == rule
 }

@@ -44,25 +44,33 @@ export mutation tick_off(
   if cleared.is_empty() { fail calls.invalid(why_not_listed(db, table, shown)) }
 
   tick = Tick { stamp: Stamp { by: tx.user_id, at: tx.now } }
-  save_ticks(edit db.ticks, table, shown.bundle, cleared, tick)
+  set_ticks(edit db.ticks, table, shown.bundle, cleared, tick)
   journal.write(edit db, tx, table, "Ticked off {described(shown.bundle, cleared)}")
 
   owed.filter(it => not cleared.has(it))
 }
 
-fn save_ticks(edit ticks: Ticks, table: Int, bundle: Int, instructions: [Int], tick: Tick) {
+// Gives a bundle this tick for each of these instructions, or takes their ticks away if it's none.
+fn set_ticks(edit ticks: Ticks, table: Int, bundle: Int, instructions: [Int], tick: Tick?) {
   claim every key: (Int, Int, Int) {
-    (ticks.row(key) is not none)
-      == ((old ticks).row(key) is not none or is_among(key, table, bundle, instructions))
+    ticks.row(key)
+      == if is_among(key, table, bundle, instructions) { tick } else { (old ticks).row(key) }
   }
 
   for done, instruction in instructions {
     invariant every key: (Int, Int, Int) {
-      (ticks.row(key) is not none)
-        == ((old ticks).row(key) is not none or is_among(key, table, bundle, instructions[..done]))
+      ticks.row(key)
+        == if is_among(key, table, bundle, instructions[..done]) {
+          tick
+        } else {
+          (old ticks).row(key)
+        }
     }
 
-    ticks.put((table, bundle, instruction), tick)
+    match tick {
+      some(given) => ticks.put((table, bundle, instruction), given)
+      none => ticks.remove((table, bundle, instruction))
+    }
   }
 }
 
@@ -95,7 +103,7 @@ export mutation put_back(
     fail calls.invalid("Bundle {bundle} has already been put back.")
   }
 
-  for instruction in undone { db.ticks.remove((table, bundle, instruction)) }
+  set_ticks(edit db.ticks, table, bundle, undone, none)
   journal.write(edit db, tx, table, "Put back {described(bundle, undone)}")
 }
 
