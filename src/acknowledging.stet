@@ -6,6 +6,7 @@ import ./access
 import ./account
 import ./instructions
 import ./journal
+import ./rechecks { is_owed }
 import ./rows { Acknowledgement, CountingTable, LastFinished, Stamp }
 import ./state { State }
 
@@ -17,6 +18,20 @@ export mutation acknowledge(
   instruction: Int,
   last_finished: LastFinished,
 ) {
+  spec is_furthest = every earlier: Int {
+    if (old db).acknowledgements.row((table, earlier)) is some(heard) {
+      heard.last_finished <= last_finished
+    }
+  }
+
+  claim succeeds
+    == ((old db).leads(user.id, table)
+      and (old db).is_unheard(table, instruction)
+      and is_in_run(old db, table, last_finished)
+      and is_furthest)
+  claim if succeeds { relists(old db, db, table, instruction, last_finished) }
+  claim if succeeds { saves_only(old db, db, table, instruction, last_finished) }
+
   setup = access.own_table(db, user, table)
   check_is_awaited(db, table, instruction)
   check_is_at_table(setup, last_finished)
@@ -38,6 +53,20 @@ export mutation correct(
   instruction: Int,
   last_finished: Edit<LastFinished>,
 ) -> LastFinished {
+  claim succeeds
+    == ((old db).leads(user.id, table)
+      and (old db).tables.row(table) is not none
+      and (old db).acknowledgements.row((table, instruction)) is some(heard)
+      and typed_over(last_finished, heard) is some(number)
+      and (number == heard.last_finished
+        or (is_in_run(old db, table, number) and is_in_order(old db, table, heard.turn, number))))
+  claim if succeeds and (old db).acknowledgements.row((table, instruction)) is some(heard) {
+    typed_over(last_finished, heard) == result
+  }
+
+  claim if succeeds { relists(old db, db, table, instruction, result) }
+  claim if succeeds { saves_only(old db, db, table, instruction, result) }
+
   setup = access.own_table(db, user, table)
   saved = db.acknowledgements.get((table, instruction))
     else fail calls.not_found("Your table hasn't acknowledged instruction {instruction}.")
@@ -54,6 +83,54 @@ export mutation correct(
   change = "heard {when_heard(corrected)}, and not {when_heard(saved.last_finished)}"
   journal.write(edit db, tx, table, "Corrected instruction {instruction}: {change}")
   corrected
+}
+
+// This instruction now lists the table's bundles up to this one, unless they're ticked off for it
+// or it sends nothing back. Nothing else on any table's list has changed.
+spec fn relists(
+  before: State,
+  after: State,
+  table: Int,
+  instruction: Int,
+  last_finished: Int,
+) -> Bool {
+  every at: Int, bundle: Int, missed: Int {
+    is_owed(after, at, bundle, missed)
+      == if at == table and missed == instruction {
+        before.sends_back(instruction)
+          and before.tables.row(table) is some(setup)
+          and setup.first_bundle <= bundle <= last_finished
+          and before.ticks.row((table, bundle, instruction)) is none
+      } else {
+        is_owed(before, at, bundle, missed)
+      }
+  }
+}
+
+// This number is saved, and no other row has changed, outside the record.
+spec fn saves_only(
+  before: State,
+  after: State,
+  table: Int,
+  instruction: Int,
+  last_finished: Int,
+) -> Bool {
+  State { acknowledgements, journal, .. } = after
+  acknowledgements.row((table, instruction))?.last_finished == last_finished
+    and every key: (Int, Int) {
+      key == (table, instruction) or acknowledgements.row(key) == before.acknowledgements.row(key)
+    }
+    and identical(after, State { ..before, acknowledgements, journal })
+}
+
+// What the leader typed, or none if their form began from a number that has since changed.
+spec fn typed_over(change: Edit<LastFinished>, heard: Acknowledgement) -> LastFinished? {
+  change.over(heard.last_finished) catch _ { return none }
+}
+
+spec fn is_in_run(db: State, table: Int, last_finished: Int) -> Bool {
+  db.tables.row(table) is some(setup)
+    and (last_finished == 0 or setup.first_bundle <= last_finished <= setup.last_bundle)
 }
 
 fn next_turn(db: State, table: Int) -> Int {

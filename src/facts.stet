@@ -1,18 +1,22 @@
-// What follows from the saved rows. The rules, the mutations and the queries all ask these.
+// What follows from the saved rows. The rules, the mutations and the queries all ask these,
+// so only the claims here would notice a mistake in one.
 part of state
 
 pub fn State.leads(self, user_id: Str, table: Int) -> Bool {
-  // The rules and the code both call this, so only this claim would notice a mistake in it.
   claim result == (@seats.row(user_id) == some(table))
 
   @seats.get(user_id) == some(table)
 }
 
 pub fn State.is_in_force(self, instruction: Int) -> Bool {
+  claim result == (@instructions.row(instruction) is not none and @replacements.row(instruction) is none)
+
   @instructions.has(instruction) and not @replacements.has(instruction)
 }
 
 pub fn State.is_unheard(self, table: Int, instruction: Int) -> Bool {
+  claim result == (@is_in_force(instruction) and @acknowledgements.row((table, instruction)) is none)
+
   @is_in_force(instruction) and not @acknowledgements.has((table, instruction))
 }
 
@@ -22,7 +26,6 @@ pub fn State.unheard_at(self, table: Int) -> List<Int> {
 
 // Gives a table's acknowledgements, with their keys.
 pub fn State.reports_of(self, table: Int) -> List<((Int, Int), Acknowledgement)> {
-  // The rules and the code both call this, so only these claims would notice a mistake in it.
   claim every report in result {
     report.0.0 == table and @acknowledgements.row(report.0) == some(report.1)
   }
