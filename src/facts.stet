@@ -9,13 +9,15 @@ pub fn State.leads(self, user_id: Str, table: Int) -> Bool {
 }
 
 pub fn State.is_in_force(self, instruction: Int) -> Bool {
-  claim result == (@instructions.row(instruction) is not none and @replacements.row(instruction) is none)
+  claim result
+    == (@instructions.row(instruction) is not none and @replacements.row(instruction) is none)
 
   @instructions.has(instruction) and not @replacements.has(instruction)
 }
 
 pub fn State.is_unheard(self, table: Int, instruction: Int) -> Bool {
-  claim result == (@is_in_force(instruction) and @acknowledgements.row((table, instruction)) is none)
+  claim result
+    == (@is_in_force(instruction) and @acknowledgements.row((table, instruction)) is none)
 
   @is_in_force(instruction) and not @acknowledgements.has((table, instruction))
 }
@@ -78,5 +80,12 @@ pub spec fn State.replacements_go_forward(self) -> Bool {
         and @instructions.row(replaced) is not none
         and @instructions.row(newer) is not none
     }
+  }
+}
+
+// And like this.
+pub spec fn State.heard_only_what_was_issued(self) -> Bool {
+  every key: (Int, Int) {
+    if @acknowledgements.row(key) is not none { @instructions.row(key.1) is not none }
   }
 }

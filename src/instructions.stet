@@ -4,7 +4,8 @@ import server/backend { Staff, Tx, User }
 import ./access
 import ./account
 import ./journal
-import ./questions
+import ./questions { answers_just, can_answer }
+import ./rechecks { is_owed }
 import ./rows { Instruction, Stamp, Wording }
 import ./state { State }
 
@@ -60,6 +61,55 @@ export mutation issue(
   wording: Wording,
   answers: List<Text>,
 ) -> Int {
+  // A list only loses the instruction that's replaced, and gains nothing until it's acknowledged.
+  claim if succeeds {
+    every table: Int, bundle: Int, instruction: Int {
+      if instruction != result {
+        is_owed(db, table, bundle, instruction)
+          == (is_owed(old db, table, bundle, instruction) and replaces != instruction)
+      }
+    }
+  }
+
+  // It's a new instruction, as it was typed, and every table has yet to acknowledge it.
+  claim if succeeds {
+    (old db).instructions.row(result) is none and db.instructions.row(result)?.wording == wording
+  }
+
+  claim if succeeds
+      and (old db).replacements_go_forward()
+      and (old db).heard_only_what_was_issued() {
+    every table: Int { db.is_unheard(table, result) }
+  }
+
+  claim if succeeds {
+    every instruction: Int {
+      db.replacements.row(instruction)
+        == if replaces == instruction {
+          some(result)
+        } else {
+          (old db).replacements.row(instruction)
+        }
+    }
+  }
+
+  claim if succeeds {
+    answers_just((old db).questions, db.questions, answers, result)
+  }
+
+  claim if succeeds {
+    identical(db, State {
+      ..old db,
+      instructions: db.instructions,
+      replacements: db.replacements,
+      questions: db.questions,
+      journal: db.journal,
+    })
+  }
+
+  spec may_replace = if replaces is some(earlier) { (old db).is_in_force(earlier) }
+  claim succeeds == (may_replace and can_answer((old db).questions, answers))
+
   number = next_number(db)
   if replaces is some(earlier) {
     check_in_force(db, earlier)
@@ -68,7 +118,7 @@ export mutation issue(
 
   stamp = Stamp { by: tx.user_id, at: tx.now }
   db.instructions.insert(number, Instruction { wording, stamp })
-  for id in answers { questions.answer(edit db, id, number) }
+  questions.answer(edit db.questions, answers, number)
   journal.write(edit db, tx, none, "Issued {described(number, replaces, wording)}")
   number
 }

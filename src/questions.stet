@@ -2,11 +2,15 @@
 import calls
 import server/backend { Staff, Tx, User }
 import server/private_rows { Private }
+import server/store
 import ./access
 import ./account
 import ./instructions
 import ./rows { BundleNumber, Question, QuestionText, Stamp }
 import ./state { State }
+
+// By id.
+pub type Questions = store.Table<Text, Question>
 
 // A question as its table or a supervisor reads it.
 pub data Asked {
@@ -67,15 +71,42 @@ export mutation withdraw(user: User, edit db: State, id: Text) {
 export mutation point_to(_: Staff, edit db: State, id: Text, instruction: Int) {
   instructions.check_in_force(db, instruction)
   if not db.questions.has(id) { fail calls.not_found("That question has been withdrawn.") }
-  answer(edit db, id, instruction)
+  answer(edit db.questions, [id], instruction)
 }
 
 // Refusing a second answer keeps two supervisors from ruling on one question at the same moment.
-pub fn answer(edit db: State, id: Str, instruction: Int) {
-  saved = db.questions.get(id) else return
-  if saved.answer is some(earlier) {
-    fail calls.invalid("Instruction {earlier} has already answered table {saved.table}'s question.")
+pub fn answer(edit questions: Questions, ids: [Text], instruction: Int) {
+  claim succeeds == can_answer(old questions, ids)
+  claim if succeeds { answers_just(old questions, questions, ids, instruction) }
+
+  for id in ids {
+    if questions.get(id) is some(saved) and saved.answer is some(earlier) {
+      fail calls.invalid(
+        "Instruction {earlier} has already answered table {saved.table}'s question."
+      )
+    }
   }
 
-  db.questions.put(id, Question { ..saved, answer: instruction })
+  for done, id in ids {
+    invariant answers_just(old questions, questions, ids[..done], instruction)
+
+    saved = questions.get(id) else continue
+    questions.put(id, Question { ..saved, answer: instruction })
+  }
+}
+
+// Each of these is still waiting, or has been withdrawn.
+pub spec fn can_answer(questions: Questions, ids: [Text]) -> Bool {
+  every id in ids { questions.row(id)?.answer is none }
+}
+
+// These questions have been given this answer, and nothing else about any question has changed.
+pub spec fn answers_just(before: Questions, after: Questions, ids: [Text], answer: Int) -> Bool {
+  every id: Text {
+    if ids.has(id) and before.row(id) is some(asked) {
+      after.row(id) == Question { ..asked, answer }
+    } else {
+      after.row(id) == before.row(id)
+    }
+  }
 }

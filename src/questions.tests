@@ -113,3 +113,13 @@ test "of two answers that are sent at once, only one reaches the hall" with scen
     expect ann.send(Server.instructions.board()).size == 1
   })
 }
+
+test "an instruction isn't refused for naming a question twice, or one that's gone" with scenarios {
+  play(() => {
+    (sue, ann, _) = two_tables()
+    id = put_question(ann, 1, "Is a tick a vote?")
+    wording = Wording { headline: "Count ticks", details: "", reach: :work_done }
+    expect sue.send(Server.instructions.issue(none, wording, [id, "withdrawn", id])) == 1
+    expect ann.send(Server.worksheet.of_table(1)).questions[0].answer == 1
+  })
+}

@@ -241,6 +241,16 @@ pub State is saved_state.Stored {
       after.replacements_go_forward()
     }
 
+    were_issued = acknowledgements.all_changes(before.acknowledgements, (key, old_row, _) => {
+      old_row is not none or instructions.has(key.1)
+    })
+
+    kept_issued = checks.keeps_rule("an acknowledgement's instruction exists", were_issued)
+    proved require kept_issued
+    proved require if before.heard_only_what_was_issued() and checks.have_passed() {
+      after.heard_only_what_was_issued()
+    }
+
     are_in_run = acknowledgements.all_changes(before.acknowledgements, (key, _, heard) => {
       number = heard?.last_finished else return true
       setup = tables.get(key.0) else return false

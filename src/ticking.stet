@@ -35,7 +35,16 @@ export mutation tick_off(
     is_owed(old db, table, seen.value.bundle, instruction)
   }
 
-  claim if db.leads(user.id, table) and is_listed { succeeds }
+  claim succeeds == ((old db).leads(user.id, table) and is_listed)
+  claim if succeeds {
+    changes_only_ticks(old db, db, table, seen.value.bundle, seen.value.instructions)
+  }
+
+  claim if succeeds {
+    every instruction: Int {
+      result.has(instruction) == is_owed(db, table, seen.value.bundle, instruction)
+    }
+  }
 
   _ = access.own_table(db, user, table)
   shown = seen.value
@@ -74,6 +83,20 @@ fn set_ticks(edit ticks: Ticks, table: Int, bundle: Int, instructions: [Int], ti
   }
 }
 
+// No row has changed but this bundle's ticks for these instructions, outside the record.
+spec fn changes_only_ticks(
+  before: State,
+  after: State,
+  table: Int,
+  bundle: Int,
+  instructions: [Int],
+) -> Bool {
+  State { ticks, journal, .. } = after
+  identical(after, State { ..before, ticks, journal }) and every key: (Int, Int, Int) {
+    is_among(key, table, bundle, instructions) or ticks.row(key) == before.ticks.row(key)
+  }
+}
+
 spec fn is_among(key: (Int, Int, Int), table: Int, bundle: Int, instructions: [Int]) -> Bool {
   key.0 == table and key.1 == bundle and instructions.has(key.2)
 }
@@ -96,15 +119,41 @@ export mutation put_back(
   bundle: Int,
   instructions: List<Int>,
 ) {
+  spec has_tick = any instruction in instructions { is_ticked(old db, table, bundle, instruction) }
+  claim succeeds
+    == ((old db).leads(user.id, table) and (old db).tables.row(table) is not none and has_tick)
+
+  // The bundle is listed again for each of these that it missed, and no list changes otherwise.
+  claim if succeeds {
+    every key: (Int, Int, Int) {
+      is_owed(db, key.0, key.1, key.2)
+        == (is_owed(old db, key.0, key.1, key.2)
+          or (is_among(key, table, bundle, instructions)
+            and (old db).has_missed(table, bundle, key.2)))
+    }
+  }
+
+  claim if succeeds { changes_only_ticks(old db, db, table, bundle, instructions) }
+
   _ = access.own_table(db, user, table)
-  ticked = db.ticks.all().under((table, bundle)).map(row => row.key().2)
+  ticked = db.instructions.all().keys().filter(it => db.ticks.has((table, bundle, it)))
   undone = ticked.filter(it => instructions.has(it))
+  prove every instruction: Int {
+    undone.has(instruction)
+      == (instructions.has(instruction) and is_ticked(db, table, bundle, instruction))
+  }
+
   if undone.is_empty() {
     fail calls.invalid("Bundle {bundle} has already been put back.")
   }
 
   set_ticks(edit db.ticks, table, bundle, undone, none)
   journal.write(edit db, tx, table, "Put back {described(bundle, undone)}")
+}
+
+spec fn is_ticked(db: State, table: Int, bundle: Int, instruction: Int) -> Bool {
+  db.instructions.row(instruction) is not none
+    and db.ticks.row((table, bundle, instruction)) is not none
 }
 
 fn described(bundle: Int, instructions: [Int]) -> Text {
