@@ -20,7 +20,15 @@ pub fn check_in_hall(db: State, user: User) {
   }
 }
 
+pub spec fn may_see(db: State, user: User, table: Int) -> Bool {
+  db.tables.row(table) is not none
+    and (user.role >= Role.supervisor.rank() or db.seats.row(user.id) == some(table))
+}
+
 pub fn table_to_see(db: State, user: User, table: Int) -> CountingTable {
+  claim succeeds == may_see(db, user, table)
+  claim if succeeds { db.tables.row(table) == result }
+
   if not is_supervisor(user) and not db.leads(user.id, table) {
     fail calls.forbidden("Only table {table}'s leaders and the supervisors can see it.")
   }

@@ -23,6 +23,8 @@ pub fn State.is_unheard(self, table: Int, instruction: Int) -> Bool {
 }
 
 pub fn State.unheard_at(self, table: Int) -> List<Int> {
+  claim every instruction: Int { result.has(instruction) == @is_unheard(table, instruction) }
+
   @instructions.all().keys().filter(instruction => @is_unheard(table, instruction))
 }
 

@@ -27,7 +27,21 @@ pub data Overview {
   is_clear: Bool,
 }
 
+// It has every table, with what that has left to do, and is clear just when nothing is left.
+pub spec fn Overview.is_true_of(self, db: State) -> Bool {
+  @tables.map(it => it.number) == db.tables.all().keys()
+    and every shown in @tables { shown.is_true_of(db) }
+    and @is_clear == is_all_done(db)
+}
+
+spec fn TableSummary.is_true_of(self, db: State) -> Bool {
+  @unheard == db.unheard_at(@number) and @recheck_count == rechecks.for_table(db, @number).size
+}
+
 pub fn overview(db: State, user: User) -> Overview {
+  claim if access.is_supervisor(user) { succeeds }
+  claim if succeeds { result.is_true_of(db) }
+
   Overview {
     tables: db.tables.all().keys().map(number => summary(db, user, number)),
     open_questions: questions.readable(db, user).filter(it => it.answer is none),
@@ -37,6 +51,9 @@ pub fn overview(db: State, user: User) -> Overview {
 }
 
 fn summary(db: State, user: User, table: Int) -> TableSummary {
+  claim succeeds == access.may_see(db, user, table)
+  claim if succeeds { result.number == table and result.is_true_of(db) }
+
   setup = access.table_to_see(db, user, table)
   listed = rechecks.for_table(db, table)
   TableSummary {
@@ -49,36 +66,30 @@ fn summary(db: State, user: User, table: Int) -> TableSummary {
   }
 }
 
-// A result may be declared on the strength of this.
-fn is_clear(db: State) -> Bool {
-  claim if result {
-    every table: Int, bundle: Int, instruction: Int { not is_owed(db, table, bundle, instruction) }
-  }
-
-  claim if result {
-    every table: Int, instruction: Int {
+spec fn is_all_done(db: State) -> Bool {
+  every table: Int, bundle: Int, instruction: Int { not is_owed(db, table, bundle, instruction) }
+    and every table: Int, instruction: Int {
       if db.tables.row(table) is not none and db.instructions.row(instruction) is not none {
         db.acknowledgements.row((table, instruction)) is not none
           or db.replacements.row(instruction) is not none
       }
     }
-  }
-
-  claim if result {
-    every id: Text {
+    and every id: Text {
       if db.questions.row(id) is some(question) { question.answer is not none }
     }
-  }
+}
+
+// A result may be declared on the strength of this.
+fn is_clear(db: State) -> Bool {
+  claim result == is_all_done(db)
 
   db.questions.all().values().all(question => question.answer is not none)
     and db.tables.all().keys().all(table => is_up_to_date(db, table))
 }
 
 fn is_up_to_date(db: State, table: Int) -> Bool {
-  claim if result {
-    every bundle: Int, instruction: Int {
-      not is_owed(db, table, bundle, instruction) and not db.is_unheard(table, instruction)
-    }
+  claim result == every bundle: Int, instruction: Int {
+    not is_owed(db, table, bundle, instruction) and not db.is_unheard(table, instruction)
   }
 
   db.unheard_at(table).is_empty() and rechecks.for_table(db, table).is_empty()
@@ -93,13 +104,21 @@ pub data Outstanding { bundles: List<ListedBundle>, notices: List<Notice> }
 
 // Gives every table's list, one after another.
 export query outstanding(_: Staff, db: State) -> Outstanding {
-  var bundles = List<ListedBundle>()
-  for table in db.tables.all().keys() {
-    for recheck in rechecks.for_table(db, table) {
-      Recheck { bundle, instructions } = recheck
-      bundles.push(ListedBundle { table, place: "Table {table}", bundle, instructions })
-    }
-  }
+  spec all_lists = db.tables.all().keys().flat_map(table => listed_at(db, table))
+  claim succeeds and result.bundles == all_lists
 
-  Outstanding { bundles, notices: instructions.notices(db) }
+  Outstanding {
+    bundles: db.tables.all().keys().flat_map(table => listed_at(db, table)),
+    notices: instructions.notices(db),
+  }
+}
+
+fn listed_at(db: State, table: Int) -> List<ListedBundle> {
+  claim result.map(it => (it.table, it.bundle, it.instructions))
+    == rechecks.for_table(db, table).map(it => (table, it.bundle, it.instructions))
+
+  rechecks.for_table(db, table).map(recheck => {
+    Recheck { bundle, instructions } = recheck
+    ListedBundle { table, place: "Table {table}", bundle, instructions }
+  })
 }

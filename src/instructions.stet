@@ -32,7 +32,16 @@ fn notice(db: State, number: Int, saved: Instruction) -> Notice {
 
 // Gives the oldest instruction first.
 pub fn notices(db: State) -> List<Notice> {
-  db.instructions.all().map(row => notice(db, row.key(), row.value()))
+  claim every shown in result { shown.is_true_of(db) }
+  claim every number: Int {
+    if db.instructions.row(number) is not none { any shown in result { shown.number == number } }
+  }
+
+  db.instructions.all().to_list().map(((number, saved)) => notice(db, number, saved))
+}
+
+pub spec fn Notice.is_true_of(self, db: State) -> Bool {
+  db.instructions.row(@number)?.wording == @wording and db.replacements.row(@number) == @replaced_by
 }
 
 // `waiting_for` has the tables that haven't acknowledged it.

@@ -29,9 +29,43 @@ pub data Worksheet {
   progress: Progress,
 }
 
-export query of_table(user: User, db: State, table: Int) -> Worksheet { build(db, user, table) }
+export query of_table(user: User, db: State, table: Int) -> Worksheet {
+  claim succeeds == access.may_see(db, user, table)
+  claim if succeeds { result.is_true_of(db, table) }
+
+  build(db, user, table)
+}
+
+// It has this table's list, and each instruction that the table has heard or has yet to hear. The
+// page looks among those for the words to show with a listed bundle.
+pub spec fn Worksheet.is_true_of(self, db: State, table: Int) -> Bool {
+  has_unheard = every instruction: Int {
+    db.is_unheard(table, instruction) == any notice in @unheard { notice.number == instruction }
+  }
+
+  has_heard = every instruction: Int {
+    if db.instructions.row(instruction) is not none
+        and db.acknowledgements.row((table, instruction)) is not none {
+      any it in @heard { it.notice.number == instruction }
+    }
+  }
+
+  are_as_saved = every notice in @unheard { notice.is_true_of(db) } and every it in @heard {
+    it.notice.is_true_of(db)
+      and db.acknowledgements.row((table, it.notice.number))?.last_finished == it.last_finished
+  }
+
+  @number == table
+    and @rechecks == rechecks.for_table(db, table)
+    and has_unheard
+    and has_heard
+    and are_as_saved
+}
 
 pub fn build(db: State, user: User, table: Int) -> Worksheet {
+  claim succeeds == access.may_see(db, user, table)
+  claim if succeeds { result.is_true_of(db, table) }
+
   setup = access.table_to_see(db, user, table)
   notices = instructions.notices(db)
   listed = rechecks.for_table(db, table)
