@@ -6,6 +6,7 @@ import ./account
 import ./journal
 import ./questions { answers_just, can_answer }
 import ./rechecks { is_owed }
+import ./roles { Role }
 import ./rows { Instruction, Stamp, Wording }
 import ./state { State }
 
@@ -57,6 +58,8 @@ pub fn postings(db: State) -> List<Posting> {
 }
 
 export query board(user: User, db: State) -> List<Posting> {
+  claim succeeds == (user.role >= Role.supervisor.rank() or db.seats.row(user.id) is not none)
+
   access.check_in_hall(db, user)
   postings(db)
 }

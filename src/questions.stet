@@ -44,6 +44,11 @@ export mutation ask(
   text: QuestionText,
   bundle: BundleNumber?,
 ) {
+  claim succeeds
+    == ((old db).leads(user.id, table)
+      and (old db).tables.row(table) is some(own)
+      and if bundle is some(number) { own.first_bundle <= number <= own.last_bundle })
+
   setup = access.own_table(db, user, table)
   if bundle is some(number) and not (setup.first_bundle <= number <= setup.last_bundle) {
     run = "{setup.first_bundle} to {setup.last_bundle}"
@@ -60,6 +65,11 @@ export mutation ask(
 }
 
 export mutation withdraw(user: User, edit db: State, id: Text) {
+  claim succeeds
+    == ((old db).questions.row(id) is some(asked)
+      and (old db).leads(user.id, asked.table)
+      and asked.answer is none)
+
   if access.own_question(db, user, id).answer is some(instruction) {
     fail calls.invalid("That question has been answered, by instruction {instruction}.")
   }
@@ -69,6 +79,14 @@ export mutation withdraw(user: User, edit db: State, id: Text) {
 
 // Answers a question with an instruction that the hall has already been given.
 export mutation point_to(_: Staff, edit db: State, id: Text, instruction: Int) {
+  claim succeeds
+    == ((old db).is_in_force(instruction)
+      and (old db).questions.row(id) is some(asked)
+      and asked.answer is none)
+  claim if succeeds {
+    answers_just((old db).questions, db.questions, [id], instruction)
+  }
+
   instructions.check_in_force(db, instruction)
   if not db.questions.has(id) { fail calls.not_found("That question has been withdrawn.") }
   answer(edit db.questions, [id], instruction)

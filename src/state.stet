@@ -99,6 +99,17 @@ pub State is saved_state.Stored {
       tx.keeps_rule("a table keeps the bundles that it has finished", keep_finished_bundles)
     proved require kept_bundles
 
+    // A new table with the same number would inherit whatever was left behind.
+    were_unused = tables.all_changes(before.tables, (table, _, setup) => {
+      setup is not none
+        or (seats.all().values().all(it => it != table)
+          and acknowledgements.count_under(table) == 0
+          and questions.all().values().all(it => it.table != table))
+    })
+
+    kept_tables = tx.keeps_rule("only a table that's unused is removed", were_unused)
+    proved require kept_tables
+
     are_authorized = instructions.all_changes(before.instructions, (_, _, _) => is_supervisor)
     kept_authority = tx.keeps_rule("only a supervisor issues an instruction", are_authorized)
     proved require kept_authority
@@ -228,7 +239,11 @@ pub State is saved_state.Stored {
   // How the rows agree with one another. This runs after every change too, and a new release runs
   // it on all the saved rows before it starts.
   fn invariants(before: State, after: State, edit checks: saved_state.Checks) {
-    State { tables, instructions, replacements, acknowledgements, .. } = after
+    State { tables, seats, instructions, replacements, acknowledgements, .. } = after
+
+    tables_exist = seats.all_new_values(before.seats, table => table, table => tables.has(table))
+    kept_seats = checks.keeps_rule("a leader's table exists", tables_exist)
+    proved require kept_seats
 
     go_forward = replacements.all_changes(before.replacements, (replaced, _, replacement) => {
       newer = replacement else return true

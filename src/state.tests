@@ -48,8 +48,16 @@ fn sample_state() -> State {
 
 // Returns the name of the rule that this edit breaks, if any. Sue is the only supervisor.
 fn broken_rule(user_id: Str, is_recorded: Bool = true, make_edit: fn(edit State)) -> Text? {
+  broken_rule_in(sample_state(), user_id, is_recorded: is_recorded, make_edit)
+}
+
+fn broken_rule_in(
+  before: State,
+  user_id: Str,
+  is_recorded: Bool = true,
+  make_edit: fn(edit State),
+) -> Text? {
   role = if user_id == "sue" { Role.supervisor } else { Role.leader }
-  before = sample_state()
   var after = copy before, tx = saved_state.fake_tx(user_id, Moment.epoch(), role.rank())
   make_edit(edit after)
   if is_recorded {
@@ -86,6 +94,28 @@ test "a table keeps the bundles that it has finished" {
   expect broken_rule("sue", db => db.tables.put(1, CountingTable { ..abbey, first_bundle: 2 }))
     == rule
   expect broken_rule("sue", db => db.tables.remove(1)) == rule
+}
+
+test "only a table that's unused is removed" {
+  rule = "only a table that's unused is removed"
+  expect broken_by_removing_table_3(_ => {}) is none
+  expect broken_by_removing_table_3(db => db.seats.put("cy", 3)) == rule
+  expect broken_by_removing_table_3(db => db.acknowledgements.put((3, 1), heard_after(0))) == rule
+
+  asked = Question { ..question(), table: 3 }
+  expect broken_by_removing_table_3(db => db.questions.put("new", asked)) == rule
+}
+
+fn broken_by_removing_table_3(use_it: fn(edit State)) -> Text? {
+  var before = sample_state()
+  before.tables.insert(3, abbey)
+  use_it(edit before)
+  broken_rule_in(before, "sue", db => db.tables.remove(3))
+}
+
+test "a leader's table exists" {
+  expect broken_with_line("sue", 2, db => db.seats.put("cy", 2)) is none
+  expect broken_with_line("sue", 3, db => db.seats.put("cy", 3)) == "a leader's table exists"
 }
 
 test "only a supervisor issues an instruction" {
@@ -141,6 +171,11 @@ test "only an acknowledgement's number ever changes" {
 
 test "a table acknowledges what's in force, in turn" {
   rule = "a table acknowledges what's in force, in turn"
+  var replaced = sample_state()
+  replaced.instructions.insert(4, instruction(:work_done))
+  replaced.replacements.insert(3, 4)
+  expect broken_rule_in(replaced, "ann", db => db.acknowledgements.put((1, 3), heard_after(6)))
+    == rule
   expect broken_by_report(4, heard_after(6)) == rule
   expect broken_by_report(3, heard_after(each(4, 5), turn: each(-1, 0, 1))) == rule
 }

@@ -5,6 +5,7 @@ import server/backend { Staff, Tx }
 import ../share/limits { max_bundles }
 import ./account
 import ./journal
+import ./rechecks { is_owed }
 import ./rows { Area, BundleNumber, CountingTable, TableNumber }
 import ./state { State }
 
@@ -53,6 +54,12 @@ export mutation add(_: Staff, edit db: State, number: TableNumber, details: Deta
 }
 
 export mutation update(_: Staff, edit db: State, number: Int, change: Edit<Details>) -> Details {
+  claim if succeeds {
+    every table: Int, bundle: Int, instruction: Int {
+      is_owed(db, table, bundle, instruction) == is_owed(old db, table, bundle, instruction)
+    }
+  }
+
   saved = db.tables.get(number) else fail calls.not_found("There's no table {number}.")
   edited = change.over(Details(saved)).checked()
   furthest = db.furthest_bundle(number)
