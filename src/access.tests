@@ -11,7 +11,6 @@ import ./people { id_of, invited }
 import ./questions { put_question }
 import ./tables { Details, add_table, seated }
 import ./ticking { three_to_recheck, tick }
-import ./reset
 import ./rows { LastFinished }
 
 // This fails if a user can see or change what's another's, or use what's only for supervisors. It

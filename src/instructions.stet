@@ -35,7 +35,9 @@ fn notice(db: State, number: Int, saved: Instruction) -> Notice {
 pub fn notices(db: State) -> List<Notice> {
   claim every shown in result { shown.is_true_of(db) }
   claim every number: Int {
-    if db.instructions.row(number) is not none { any shown in result { shown.number == number } }
+    if db.instructions.row(number) is not none {
+      any shown in result { shown.number == number }
+    }
   }
 
   db.instructions.all().to_list().map(((number, saved)) => notice(db, number, saved))

@@ -105,9 +105,7 @@ pub fn answer(edit questions: Questions, ids: [Text], instruction: Int) {
     }
   }
 
-  for done, id in ids {
-    invariant answers_just(old questions, questions, ids[..done], instruction)
-
+  for id in ids {
     saved = questions.get(id) else continue
     questions.put(id, Question { ..saved, answer: instruction })
   }

@@ -194,20 +194,22 @@ pub State is saved_state.Stored {
     proved require kept_answers
 
     // A line has to be under the table that it's about, or it's missing from that table's record.
-    is_recorded = instructions.all_changes(
-      before.instructions,
-      (_, _, _) => after.has_new_line(before, none),
-    )
-      and acknowledgements.all_changes(
-        before.acknowledgements,
-        (key, _, _) => after.has_new_line(before, key.0),
-      )
-      and ticks.all_changes(before.ticks, (key, _, _) => after.has_new_line(before, key.0))
-      and seats.all_changes(before.seats, (_, left, joined) => {
-        (left is none or after.has_new_line(before, left))
-          and (joined is none or after.has_new_line(before, joined))
-      })
+    has_hall_line = instructions.all_changes(before.instructions, (_, _, _) => {
+      after.has_new_line(before, none)
+    })
 
+    has_heard_lines = acknowledgements.all_changes(before.acknowledgements, (key, _, _) => {
+      after.has_new_line(before, key.0)
+    })
+
+    has_tick_lines =
+      ticks.all_changes(before.ticks, (key, _, _) => after.has_new_line(before, key.0))
+    has_seat_lines = seats.all_changes(before.seats, (_, left, joined) => {
+      (left is none or after.has_new_line(before, left))
+        and (joined is none or after.has_new_line(before, joined))
+    })
+
+    is_recorded = has_hall_line and has_heard_lines and has_tick_lines and has_seat_lines
     kept_recorded = tx.keeps_rule("what's done goes in the record", is_recorded)
     proved require kept_recorded
 
