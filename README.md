@@ -16,27 +16,56 @@ That needs Node 22.15 or later. The server starts without those settings too, bu
 4. Under **People**, give each leader a table. An admin can also make supervisors there, and can demote or disable any other admin.
 
 ## What's proved
-`stet prove` shows these for all inputs, taking Stet's store and sign-in on trust.
+`stet prove` shows these for all inputs.
 
+**The lists, as the server sends them**
 - A table's list has exactly the bundles that need another look, each once, with all the instructions that it missed and no others (src/rechecks.stet).
-- A tick clears the instructions that were sent with it, for that bundle, and changes nothing else on any list. It isn't refused if it's from the table's leader and any of them is still listed (src/ticking.stet).
-- The server never calls the hall clear while there's an instruction to acknowledge, a bundle to look at or a question to answer (src/hall.stet).
+- A table's screen and a leader's first screen are sent that list, and the instructions that the table has heard and has yet to hear, as they were worded. A table's screen is sent to its leaders and the supervisors, and refused to anyone else (src/worksheet.stet, src/home.stet).
+- The supervisor is sent every table's list, and each table's count of listed bundles. The hall is called clear exactly when there's no instruction to acknowledge, bundle to look at or question to answer (src/hall.stet).
 - A saved question's text can only be opened for a leader of its table or for a supervisor (src/access.stet).
-- No mutation breaks these rules, which are also checked on every save (src/state.stet):
-  - Only a table's leaders acknowledge, tick off or ask for it, and nobody ticks a bundle off in advance.
-  - Only a supervisor sets up tables, gives them leaders, issues an instruction or answers a waiting question.
-  - An instruction is never changed or removed, and it takes a new one to replace it.
-  - No change to a table's set-up drops a bundle that it has reported finished.
-  - Whatever changes an instruction, an acknowledgement or a tick adds a line to the record, and no line is edited or removed.
+
+**What each action does.** None of these changes any list in another way.
+
+| Action | Is accepted exactly when | Does this |
+|-|-|-|
+| Issuing (src/instructions.stet) | Any instruction that it replaces is in force, and no question that it answers has an answer | Saves it as it was sent, for every table to acknowledge. Answers just those questions, and takes the replaced instruction off every list |
+| Acknowledging (src/acknowledging.stet) | The table's leader gives an instruction that it has yet to acknowledge, and 0 or a bundle in its run, no lower than any it has given | Saves that number. If the instruction applies to work done, lists the bundles up to it |
+| Correcting (src/acknowledging.stet) | The table's leader began from the saved number, and either keeps it, or gives 0 or a bundle in the run that's in order with the others | Lists the bundles up to the new number instead, and keeps the ticks |
+| Ticking off (src/ticking.stet) | The table's leader sends an instruction that the bundle is still listed for | Clears the instructions that were sent, for that bundle |
+| Putting back (src/ticking.stet) | The table's leader sends an instruction that the bundle is ticked off for | Lists it again for each of those sent that it missed, unless that's been replaced |
+
+It's also proved just when a question can be asked, withdrawn or answered (src/questions.stet), and that editing a table changes no list (src/tables.stet).
+
+**What no mutation does,** even one that's added later. These are also checked on every save (src/state.stet).
+- Only a table's leaders acknowledge, tick off or ask for it, and nobody ticks a bundle off in advance.
+- An acknowledgement is of an instruction in force, and is never removed. Only its number changes. That's 0 or in the table's run, and never goes down from one acknowledgement to the next.
+- Only a supervisor sets up tables, gives them leaders, issues an instruction or answers a question.
+- An instruction is never changed or removed, and it takes a new, later one to replace it.
+- A question is only answered by an instruction that exists, and is then never changed or removed.
+- No change to a table's set-up drops a bundle that it has reported finished. A table with a leader, an acknowledgement or a question isn't removed.
+- Whatever changes an acknowledgement, a tick or who leads a table adds a line to the record under that table, and an instruction adds one under the whole hall. A line goes at the end, has the person who really made the change and the time, and is never edited or removed.
+
+**Where the proofs stop**
+- They take Stet's store and sign-in on trust. That includes saving nothing of a refused call, and keeping all but supervisors out of an export that takes `Staff`.
+- They end at what a query or a mutation returns, and say nothing of the page.
+- They're about calls that return, so "accepted" doesn't rule out a panic or a full disk.
+
+## What's only checked as it runs
+- Only a supervisor can set someone else's name.
+- Following an instruction's replacements is proved to end, but that's because each step is checked, and panics unless it goes to a later instruction. The rules above keep such a row from being saved.
+- Rows that an earlier release saved are checked against `State.invariants` when a new one first starts. Nothing checks them against the rest of the rules.
 
 ## What's only tested
 `stet test --thorough --scripts` runs these.
 
 - Everything on the page, including that it draws the server's list, and that a tick sends just the instructions that were on the screen.
-- That an acknowledgement or an instruction is saved as it was typed, and that an impossible bundle number is refused. Generated nights compare the lists with a model that follows the paper.
-- That the hall does become clear once nothing is left, and that the record's lines say what happened.
-- That a stranger sees nothing, that a leader can't see another table's bundles, and that no reply passes on a question to the wrong person.
+- The rest of what the screens are sent: the questions, the ticked-off bundles, the map of bundles, the banner that calls a leader back, and the tables that the board and the wall are waiting for.
+- The words of the record's lines, and its screen and download.
+- That a valid change to the set-up or to people is accepted.
+- That a stranger sees nothing, and that no reply or refusal tells a table about another's questions or bundles. The search for requests that break a rule can't use a mailed link, so only written scenes set a password by one.
 - Screens that are behind, people acting at once, lost replies, crashes and restarts, and a hall of 30,000 bundles.
+
+Generated nights also compare the lists, the refusals and the names in the record with a model that follows the paper. They have mistyped and corrected numbers, bundles put back, changes of set-up, and a second leader who moves between tables. A plain `stet test` plays only four of them.
 
 Nothing can check that a leader typed the true number, or really looked at a bundle.
 
