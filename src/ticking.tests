@@ -60,6 +60,23 @@ test "a tick is stopped once if its bundle gained an instruction while the leade
   })
 }
 
+test "a tick is stopped once if its instruction was replaced while the leader looked away"
+    with scenarios, test_tabs {
+  play(() => {
+    (sue, ann, _) = three_to_recheck()
+    (cy, tab) = (seated(sue, "cy", 1), ann.open_tab("/"))
+    replacement = announce(sue, "Reject ticks", replaces: 1)
+    expect becomes_true(15s, () => listed_on(tab).is_empty())
+    hear(cy, 1, replacement, 3)
+    wait(15s)
+    tab.click("Tick off bundle 2")
+    expect listed_for(sue, 1) == ["1: 2", "2: 2", "3: 2"]
+    expect tab.has_text(css("body"), "has changed since")
+    tab.click("Tick off bundle 2")
+    expect listed_for(sue, 1) == ["1: 2", "3: 2"]
+  })
+}
+
 test "a ticked bundle comes back for a later instruction, even if the tick named that too"
     with scenarios {
   play(() => {
