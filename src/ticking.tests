@@ -1,12 +1,14 @@
+import calls { Edit }
 import tasks
 import test_tabs { css }
 import server/scenarios { TestClient, anonymous, becomes_true, kill, start, wait }
 import ./account { joined }
-import ./acknowledging { hear }
+import ./acknowledging { hear, hear_by_form }
 import ./instructions { announce }
 import ./main { play }
 import ./rechecks { listed_for, listed_on }
 import ./tables { seated, two_tables }
+import ./worksheet
 
 pub fn tick(leader: TestClient, table: Int, bundle: Int, instructions: [Int]) {
   _ = leader.send(Server.ticking.tick_off(table, Seen.of(Recheck { bundle, instructions })))
@@ -74,6 +76,63 @@ test "a tick is stopped once if its instruction was replaced while the leader lo
     expect tab.has_text(css("body"), "has changed since")
     tab.click("Tick off bundle 2")
     expect listed_for(sue, 1) == ["1: 2", "3: 2"]
+  })
+}
+
+// What may happen to a listed bundle before it's listed for a new instruction.
+type Meanwhile = nothing | ticked_off | corrected_away | instruction_replaced
+
+test "one press never clears an instruction that came while the leader looked away" (
+  events: [Meanwhile; 2],
+) with scenarios, test_tabs {
+  play(() => {
+    (sue, ann, _) = three_to_recheck()
+    (cy, tab) = (seated(sue, "cy", 1), ann.open_tab("/"))
+    var latest = 1
+    for event in events {
+      match event {
+        :nothing | :instruction_replaced => {}
+        :ticked_off => tick(cy, 1, 3, [latest])
+        :corrected_away => for heard in cy.send(Server.worksheet.of_table(1)).heard.reversed() {
+          change = Edit.of(heard.last_finished, 2)
+          _ = cy.send(Server.acknowledging.correct(1, heard.notice.number, change))
+        }
+      }
+
+      replaces = if event is :instruction_replaced { some(latest) } else { none }
+      latest = announce(sue, "A ruling", replaces: replaces)
+      wait(5s)
+      hear(cy, 1, latest, 3)
+      wait(5s)
+    }
+
+    listed = listed_for(sue, 1)
+    tab.click("Tick off bundle 3")
+    expect listed_for(sue, 1) == listed
+    tab.click("Tick off bundle 3")
+    expect listed_for(sue, 1) == listed[..2]
+  })
+}
+
+test "a tick isn't stopped for a bundle that's new to the list, or by one's own acknowledgement"
+    with scenarios, test_tabs {
+  play(() => {
+    (sue, ann, _) = two_tables()
+    (cy, tab) = (seated(sue, "cy", 1), ann.open_tab("/"))
+    hear(cy, 1, announce(sue, "Count ticks"), 2)
+    wait(5s)
+    tab.click("Tick off bundle 1")
+    expect listed_on(tab) == ["2: 1"]
+
+    _ = announce(sue, "Reject ticks", replaces: each(none, some(1)))
+    wait(5s)
+    hear_by_form(tab, 2, "2")
+    for bundle in 1..=2 {
+      wait(5s)
+      tab.click("Tick off bundle {bundle}")
+    }
+
+    expect listed_on(tab).is_empty()
   })
 }
 
