@@ -47,7 +47,7 @@ The brief leaves these open. Each has the answer that the app gives today.
 - A table that's added late has to acknowledge every instruction that's in force.
 - Instructions can be acknowledged in any order.
 - A leader can correct a mistyped acknowledgement, and put back a bundle that was ticked off by mistake.
-- If a bundle gains an instruction from someone else's acknowledgement while it's on a leader's screen, their next tick on it is stopped once, so that they notice.
+- If a bundle gains an instruction from someone else's acknowledgement while it's on a leader's screen, their next tick on it is stopped once, so that they notice. That's so even if it left the list in between.
 - Once a table has reported a finished bundle, its first number is fixed, and its last can't go below what it reported.
 - One instruction can answer several questions, and a supervisor can answer a question by pointing to an instruction that's in force. A table can withdraw a question until it's answered.
 - If the instruction that answered a question is replaced, the question shows the replacement.

@@ -9,6 +9,8 @@ import ../../src/worksheet { Worksheet }
 import ./notice { InstructionLine }
 
 pub view RecheckList(sheet: Worksheet) {
+  live missed = Map.of(sheet.rechecks, it => (it.bundle, it.instructions))
+
   <div class="stack">
     <div class="row">
       <h2>"Needs another look"</h2>
@@ -18,7 +20,10 @@ pub view RecheckList(sheet: Worksheet) {
     </div>
     if sheet.rechecks.is_empty() { <NoRechecks has_heard_all={sheet.unheard.is_empty()}/> }
     <ul class="rechecks" tabindex="-1">
-      for recheck in sheet.rechecks { <RecheckRow sheet={sheet} recheck={recheck}/> }
+      for bundle in sheet.setup.first_bundle..=sheet.setup.last_bundle {
+        recheck = Recheck { bundle, instructions: @missed.get(bundle) else [] }
+        <RecheckRow sheet={sheet} recheck={recheck}/>
+      }
     </ul>
   </div>
 }
@@ -37,9 +42,22 @@ view NoRechecks(has_heard_all: Bool) {
   </div>
 }
 
+// Every bundle has one of these, even while it isn't listed. Otherwise its decision would start
+// afresh if it left the list and came back for another instruction, and wouldn't stop the tick.
 view RecheckRow(sheet: Worksheet, recheck: Recheck) {
-  live decision = calls.deciding_on(recheck)
+  var last_listed = recheck
+  live is_listed = not recheck.instructions.is_empty()
 
+  // Leaving the list isn't itself a change that should stop a tick.
+  live decision = calls.deciding_on(if @is_listed { recheck } else { @last_listed })
+
+  task remember {
+    restart on recheck
+
+    if @is_listed { @last_listed = recheck }
+  }
+
+  if not @is_listed { return }
   <li>
     <p class="bundle-tag"><small>"Bundle "</small><strong>"{recheck.bundle}"</strong></p>
     <ul class="missed" aria-label="Instructions that bundle {recheck.bundle} missed">
