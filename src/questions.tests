@@ -1,6 +1,6 @@
 import tasks
 import test_tabs { css }
-import server/scenarios { TestClient, becomes_true }
+import server/scenarios { TestClient, becomes_true, wait }
 import ./account { joined }
 import ./instructions { announce }
 import ./main { play }
@@ -111,6 +111,29 @@ test "of two answers that are sent at once, only one reaches the hall" with scen
 
     expect replies.count(reply => reply.contains("Instruction 1 has already answered")) == 1
     expect ann.send(Server.instructions.board()).size == 1
+  })
+}
+
+test "a second answer is refused even if the page has heard of the first"
+    with scenarios, test_tabs {
+  play(() => {
+    (sue, ann, _) = two_tables()
+    (id, office) = (put_question(ann, 1, "Is a tick a vote?"), sue.open_tab("/"))
+    office.click("New instruction")
+    office.click(css("dialog small", text: "Is a tick a vote?"))
+    office.type("Instruction", "Reject ticks")
+    office.click(css("input[value=work_done]"))
+
+    sue.send(Server.questions.point_to(id, announce(sue, "Count ticks")))
+    wait(5s)
+    office.click("Send to the hall")
+    expect ann.send(Server.instructions.board()).size == 1
+    expect office.is_visible("Instruction 1 has already answered table 1's question.")
+
+    // They can still send it, once they've said that it isn't that question's answer.
+    office.click(css("dialog small", text: "Is a tick a vote?"))
+    office.click("Send to the hall")
+    expect ann.send(Server.instructions.board()).size == 2
   })
 }
 
