@@ -137,6 +137,44 @@ test "a second answer is refused even if the page has heard of the first"
   })
 }
 
+// What happens to a question while a supervisor is writing.
+type Fate = still_waiting | answered | withdrawn
+
+test "an instruction goes out exactly when no question that was picked for it has an answer"
+    with scenarios, test_tabs {
+  set_time_limit(2m)
+  begins_from_question = each(true, false)
+  questions = [(each(true, false), Fate.all[each(0..3)]), (true, Fate.all[each(0..3)])]
+  play(() => {
+    (sue, ann, bo) = two_tables()
+    earlier = announce(sue, "Count ticks")
+    ids = [put_question(ann, 1, "Doubt 0"), put_question(bo, 2, "Doubt 1")]
+    office = sue.open_tab("/")
+    office.click(if begins_from_question { "Answer table 1" } else { "New instruction" })
+    office.type("Instruction", "Reject ticks")
+    office.click(css("input[value=work_done]"))
+
+    for i, (is_picked, fate) in questions {
+      starts_picked = begins_from_question and i == 0
+      if is_picked != starts_picked { office.click(css("dialog small", text: "Doubt {i}")) }
+      match fate {
+        :still_waiting => {}
+        :answered => sue.send(Server.questions.point_to(ids[i], earlier))
+        :withdrawn => [ann, bo][i].send(Server.questions.withdraw(ids[i]))
+      }
+
+      wait(5s)
+    }
+
+    office.click("Send to the hall")
+    is_sent = not questions.has((true, :answered))
+    left =
+      questions.count(((is_picked, fate)) => fate is :still_waiting and not (is_picked and is_sent))
+    expect (ann.send(Server.instructions.board()).size == 2) == is_sent
+    expect office.count(css(".question")) == left
+  })
+}
+
 test "an instruction isn't refused for naming a question twice, or one that's gone" with scenarios {
   play(() => {
     (sue, ann, _) = two_tables()
