@@ -50,6 +50,7 @@ The brief leaves these open. Each has the answer that the app gives today.
 - If a bundle gains an instruction from someone else's acknowledgement while it's on a leader's screen, their next tick on it is stopped once, so that they notice. That's so even if it left the list in between.
 - Once a table has reported a finished bundle, its first number is fixed, and its last can't go below what it reported.
 - One instruction can answer several questions, and a supervisor can answer a question by pointing to an instruction that's in force. A table can withdraw a question until it's answered.
+- An instruction isn't sent while a question that's picked for it has another answer. The supervisor can untick that question and send it.
 - If the instruction that answered a question is replaced, the question shows the replacement.
 - Someone whose account is disabled loses their table, and can't be given one until it's enabled.
 - "All clear" says that nothing is outstanding, and not that counting is over. The app only learns how far a table has got when it acknowledges.

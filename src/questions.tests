@@ -100,6 +100,21 @@ test "a supervisor keeps their words if the question goes while they write"
   })
 }
 
+test "a question that comes while the supervisor writes can be picked" with scenarios, test_tabs {
+  play(() => {
+    (sue, ann, bo) = two_tables()
+    (_, office) = (put_question(ann, 1, "Is a tick a vote?"), sue.open_tab("/"))
+    office.click("Answer table 1")
+    office.type("Instruction", "Count ticks")
+    office.click(css("input[value=work_done]"))
+    _ = put_question(bo, 2, "We have a tick too.")
+    wait(5s)
+    office.click(css("dialog small", text: "We have a tick too."))
+    office.click("Send to the hall")
+    expect office.count(css(".question")) == 0
+  })
+}
+
 test "of two answers that are sent at once, only one reaches the hall" with scenarios {
   play(() => {
     (sue, ann, _) = two_tables()

@@ -62,18 +62,30 @@ pub view Composer(
   </dialog.AlertDialog>
 }
 
+// A question stays here once it's been offered. If it dropped out when someone else answered it,
+// the form wouldn't name it, and the server couldn't refuse a second answer.
 view QuestionChoices(waiting: [Asked], answering: Text?) {
-  if answering is not none and not waiting.any(it => it.id == answering) {
-    <p class="alert warning">"That question has just been answered or withdrawn."</p>
+  var offered: List<Asked> = waiting
+
+  task offer_new_questions {
+    restart on waiting
+
+    @offered.append(waiting.filter(asked => not @offered.any(it => it.id == asked.id)))
   }
-  <fieldset name="answers" class="choices" hidden={waiting.is_empty()}>
+
+  <fieldset name="answers" class="choices" hidden={@offered.is_empty()}>
     <legend>"Which questions does this answer?"</legend>
-    for asked in waiting {
+    for asked in @offered {
       <label>
         <input type="checkbox" name="answers" value={asked.id} checked={asked.id == answering}/>
         <span>
           <strong>"Table {asked.table}"</strong>
           <small class="as-typed">{asked.text}</small>
+          if not waiting.any(it => it.id == asked.id) {
+            <span class="warning" role="status">
+              "That question has just been answered or withdrawn."
+            </span>
+          }
         </span>
       </label>
     }
