@@ -50,6 +50,35 @@ test "a supervisor has to say whether an instruction applies to work done"
   })
 }
 
+test "Escape asks before it throws away an instruction, wherever that was begun"
+    with scenarios, test_tabs {
+  (address, button) = each(
+    ("/", "New instruction"),
+    ("/", "Answer table 1"),
+    ("/instructions", "Replace instruction 1"),
+  )
+  field = each("Instruction", "More detail (optional)")
+  play(() => {
+    (sue, ann, _) = three_to_recheck()
+    (_, tab) = (put_question(ann, 1, "Is a tick a vote?"), sue.open_tab(address))
+    tab.click(button)
+    tab.press("escape")
+    expect tab.count(css("dialog")) == 0
+
+    tab.click(button)
+    tab.type(field, "Reject ticks")
+    for _ in 0..2 {
+      tab.press("escape")
+      tab.click("Keep writing")
+      expect tab.value(field) == "Reject ticks"
+    }
+
+    tab.press("escape")
+    tab.click("Discard")
+    expect tab.count(css("dialog")) == 0
+  })
+}
+
 test "an instruction is issued once, whatever the network does" with scenarios, test_tabs {
   play(() => {
     (sue, _, _) = two_tables()
