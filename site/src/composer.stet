@@ -25,9 +25,19 @@ pub view Composer(
   replacing: Notice? = none,
   on.close,
 ) {
-  <dialog.AlertDialog aria-label="Write an instruction" class="composer" on.close={on.close()}>
+  var has_begun = false
+
+  <dialog.AlertDialog
+    aria-label="Write an instruction"
+    class="composer"
+    on.close={
+      if @has_begun and not await agrees_to_discard() { return }
+      await on.close()
+    }
+  >
     // allow(unchecked-edit): This only adds an instruction, whatever it starts from.
     <form
+      on.input={@has_begun = true}
       on.submit={
         number = await Server.instructions.issue(replacing?.number, form)
         toasts.show("Instruction {number} has gone to every table.", kind: :success)
@@ -60,6 +70,15 @@ pub view Composer(
       </footer>
     </form>
   </dialog.AlertDialog>
+}
+
+fn agrees_to_discard() -> Bool {
+  await dialog.confirm(
+    "Discard this instruction?",
+    accept: "Discard",
+    decline: "Keep writing",
+    is_destructive: true,
+  )
 }
 
 // A question stays here once it's been offered. If it dropped out when someone else answered it,
