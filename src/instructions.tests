@@ -1,12 +1,12 @@
 import test_tabs { css }
 import server/scenarios { TestClient, anonymous, becomes_true, wait }
-import ./account { joined }
+import ./account { joined, signed_in }
 import ./acknowledging { hear, hear_by_form }
 import ./main { play }
 import ./questions { put_question }
 import ./rechecks { listed_for, listed_on }
 import ./rows { Headline, Reach }
-import ./tables { two_tables }
+import ./tables { add_table, two_tables }
 import ./ticking { three_to_recheck, tick }
 
 pub fn announce(
@@ -150,5 +150,26 @@ test "the wall shows what's in force, and every table that's behind" with scenar
     expect becomes_true(15s, () => wall.texts(css(".table-tile")) == ["Table 2"])
     hear(bo, 2, 1, 0)
     expect becomes_true(15s, () => wall.is_visible("Every table has acknowledged"))
+  })
+}
+
+test "an instruction of any length fits on the wall, with the tables that are behind"
+    with scenarios, test_tabs {
+  set_time_limit(2m)
+  words = "Put each doubtful paper in the tray. ".repeat(30)
+  (headline_size, details_size) = each((40, 200), (140, 0), (140, 400), (140, 1_000))
+  play(() => {
+    sue = signed_in("admin")
+    for table in 1..=24 { add_table(sue, table, 1, 5) }
+    (headline, details) = (words.first_bytes(headline_size), words.first_bytes(details_size))
+    _ = sue.send(
+      Server.instructions.issue(none, Wording { headline, details, reach: :work_done }, [])
+    )
+
+    wall = sue.open_tab("/wall")
+    wall.resize(1920, 1080)
+    behind = wall.bounding_box(css(".behind"))
+    expect behind.y + behind.height <= 1080.0
+    expect not behind.overlaps(wall.bounding_box(css(".latest .notice")))
   })
 }
