@@ -1,6 +1,7 @@
 // The instructions in large type, for a projector at the front of the hall.
 import icons { Icon }
 import ../../src/instructions { Posting }
+import ../../src/rows { Wording }
 import ./layout { Layout }
 import ./notice { NoticeCard }
 
@@ -19,7 +20,9 @@ view WallScreen() at "/wall" in Layout {
       <a class="end" href="/instructions">"Leave the wall display"</a>
     </div>
     if @in_force.first() is some(latest) {
-      <div class="latest"><NoticeCard notice={latest.notice}/></div>
+      <div class="latest" style.font-size="{type_size(latest.notice.wording).round_to(2)}em">
+        <NoticeCard notice={latest.notice}/>
+      </div>
     } else {
       <p class="latest muted">"No instructions yet"</p>
     }
@@ -30,6 +33,17 @@ view WallScreen() at "/wall" in Layout {
       }
     </div>
   </main>
+}
+
+// Nobody scrolls a projector, so a long instruction gets smaller type. The result is in em.
+fn type_size(wording: Wording) -> F64 {
+  // These count characters of detail at 1 em. A headline's are twice as high and wide, and a line
+  // break can waste most of a line.
+  room = 1_700.0
+  needed = 4 * wording.headline.char_count()
+    + wording.details.char_count()
+    + 100 * wording.details.lines().size
+  min(2.0, (room / F64(needed)).sqrt())
 }
 
 view TablesBehind(in_force: [Posting]) {
