@@ -1,9 +1,12 @@
-import calls { Edit }
+import calls { Edit, Seen }
 import test_tabs { css }
-import server/scenarios { anonymous, wait }
+import server/scenarios { TestClient, anonymous, wait }
 import ./acknowledging { hear }
 import ./instructions { announce }
 import ./main { play }
+import ./people { id_of }
+import ./questions { put_question }
+import ./tables { Details }
 import ./ticking { three_to_recheck, tick }
 
 test "the record says what was done, including what was later put right" with scenarios, test_tabs {
@@ -33,6 +36,51 @@ test "the record says what was done, including what was later put right" with sc
     tab.visit("/record?filter=place:2")
     expect tab.texts(css("td .what"))
       == ["Acknowledged instruction 2 after bundle 104", "Made bo a leader"]
+  })
+}
+
+// Gives the words of this table's lines, oldest first.
+fn record_of(supervisor: TestClient, table: Int) -> List<Text> {
+  lines = supervisor.send(Server.journal.page(Query { filter: "place:{table}" })).rows
+  lines.reversed().map(line => line.what)
+}
+
+test "the record shows that a table which was behind was cut short, and then removed"
+    with scenarios {
+  play(() => {
+    (sue, _, _) = three_to_recheck()
+    details = sue.send(Server.tables.list())[1].details
+    for first_bundle in [101, 105] {
+      _ = sue.send(Server.tables.update(2, Edit.of(details, Details { ..details, first_bundle })))
+    }
+
+    sue.send(Server.tables.seat(id_of(sue, "bo"), none))
+    sue.send(Server.tables.remove(Seen.of(sue.send(Server.tables.list())[1])))
+    expect record_of(sue, 2) == [
+      "Added the table, with bundles 101 to 110 (Ward 2)",
+      "Made bo a leader",
+      "Gave the table bundles 105 to 110 (Ward 2), in place of bundles 101 to 110 (Ward 2)",
+      "Took bo off the table",
+      "Removed the table, which had bundles 105 to 110 (Ward 2)",
+    ]
+  })
+}
+
+test "the record shows what became of a question, but not its words" with scenarios {
+  play(() => {
+    (sue, _, bo) = three_to_recheck()
+    earlier = record_of(sue, 2)
+    bo.send(Server.questions.withdraw(put_question(bo, 2, "It's signed J. Smith.")))
+    sue.send(Server.questions.point_to(put_question(bo, 2, "Is a tick a vote?"), 1))
+    bo.send(Server.questions.ask(2, "And a circle?", 104))
+    expect record_of(sue, 2)
+      == earlier + [
+        "Asked a question",
+        "Withdrew a question",
+        "Asked a question",
+        "Answered a question with instruction 1",
+        "Asked a question about bundle 104",
+      ]
   })
 }
 
