@@ -79,7 +79,7 @@ test "only a supervisor can set someone else's name" {
 
 test "only a supervisor sets up the hall" {
   rule = "only a supervisor sets up the hall"
-  expect broken_rule("sue", db => db.tables.put(3, abbey)) is none
+  expect broken_with_line("sue", 3, db => db.tables.put(3, abbey)) is none
   expect broken_rule("ann", db => db.tables.put(3, abbey)) == rule
   expect broken_rule("ann", db => db.seats.put("ann", 2)) == rule
   expect broken_rule("ann", db => db.seats.remove("bo")) == rule
@@ -87,8 +87,11 @@ test "only a supervisor sets up the hall" {
 
 test "a table keeps the bundles that it has finished" {
   rule = "a table keeps the bundles that it has finished"
-  expect broken_rule("sue", db => db.tables.put(1, CountingTable { ..abbey, last_bundle: 5 }))
-    is none
+  expect broken_with_line("sue", 1, db => db.tables.put(1, CountingTable {
+    ..abbey,
+    last_bundle: 5,
+  })) is none
+
   expect broken_rule("sue", db => db.tables.put(1, CountingTable { ..abbey, last_bundle: 4 }))
     == rule
   expect broken_rule("sue", db => db.tables.put(1, CountingTable { ..abbey, first_bundle: 2 }))
@@ -110,7 +113,10 @@ fn broken_by_removing_table_3(use_it: fn(edit State)) -> Text? {
   var before = sample_state()
   before.tables.insert(3, abbey)
   use_it(edit before)
-  broken_rule_in(before, "sue", db => db.tables.remove(3))
+  broken_rule_in(before, "sue", is_recorded: false, db => {
+    db.tables.remove(3)
+    db.journal.insert(2, entry("sue", 3))
+  })
 }
 
 test "a leader's table exists" {
@@ -226,7 +232,7 @@ test "only a table's leaders ask for it" {
 
 test "only a supervisor answers a question" {
   answered = Question { ..question(), answer: 1 }
-  expect broken_rule("sue", db => db.questions.put("asked", answered)) is none
+  expect broken_with_line("sue", 1, db => db.questions.put("asked", answered)) is none
   expect broken_rule("ann", db => db.questions.put("asked", answered)) is not none
 }
 
@@ -275,6 +281,15 @@ test "a line in the record only counts under the right table" {
   expect broken_with_line("ann", filed_under, db => db.ticks.remove((1, 1, 1))) == unless_table_1
   expect broken_with_line("sue", filed_under, db => db.seats.put("sue", 1)) == unless_table_1
   expect broken_with_line("sue", filed_under, db => db.seats.remove("ann")) == unless_table_1
+
+  (longer, answered) =
+    (CountingTable { ..abbey, last_bundle: 30 }, Question { ..question(), answer: 1 })
+  expect broken_with_line("sue", filed_under, db => db.tables.put(1, longer)) == unless_table_1
+  expect broken_with_line("ann", filed_under, db => db.questions.put("new", question()))
+    == unless_table_1
+  expect broken_with_line("ann", filed_under, db => db.questions.remove("asked")) == unless_table_1
+  expect broken_with_line("sue", filed_under, db => db.questions.put("asked", answered))
+    == unless_table_1
 
   // A move needs a line under each of the two tables.
   expect broken_with_line("sue", filed_under, db => db.seats.put("ann", 2)) == rule
