@@ -6,7 +6,6 @@ The brief leaves these open. Each has the answer that the app gives today.
 - **How are bundles numbered?** Each table is given one run of numbers, such as 1 to 40 or 201 to 240, and works through it in order. Two tables may use the same numbers, so a bundle is known by its table and its number. Bundles don't move between tables.
 - **What about the bundle that's open when an instruction arrives?** It isn't finished, so it's never listed. The leader is told to start it again under the new instruction.
 - **What if the supervisor gets an instruction wrong?** They replace it with a new one, which every table has to acknowledge. The old one stays on the board, marked as replaced, and no longer sends any bundle back. The new one says for itself whether it applies to work already done.
-- **Should a change to a table's bundles go in the record?** It doesn't today, and nor does adding or removing a table, or asking, withdrawing or answering a question. None of those can change a list.
 - **Who reads a question?** It may describe a mark that identifies a voter, so only the table that asked and the supervisors do. The hall reads the supervisor's instruction.
 - **Is there more than one count?** No. A server holds one hall for one night, and the next count starts with a new data folder.
 
@@ -34,7 +33,7 @@ The brief leaves these open. Each has the answer that the app gives today.
 9. No change to a table's set-up takes a bundle off the list.
 10. The hall isn't shown as clear while a table has an instruction to acknowledge, a bundle to look at or a question waiting.
 11. Only the table that asked a question, and the supervisors, can read it.
-12. Every instruction, acknowledgement and tick goes in the record, as does every change to one, or to who leads a table. A line names the table that it's about, and the person who did it. The record is never edited.
+12. Every instruction, question, acknowledgement and tick goes in the record, as does every change to one, to a table or to who leads it. A line names the table that it's about, and the person who did it. The record is never edited, and never has a question's words.
 13. An acknowledgement is never removed. Its number is 0 or one of the table's bundles, and can't go down from one acknowledgement to the next.
 14. A question is answered by an instruction that's in force, and is then never changed or removed.
 15. A table can only be removed while it has no leader, acknowledgement or question.

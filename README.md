@@ -43,7 +43,7 @@ It's also proved just when a question can be asked, withdrawn or answered (src/q
 - An instruction is never changed or removed, and it takes a new, later one to replace it.
 - A question is only answered by an instruction that exists, and is then never changed or removed.
 - No change to a table's set-up drops a bundle that it has reported finished. A table with a leader, an acknowledgement or a question isn't removed.
-- Whatever changes an acknowledgement, a tick or who leads a table adds a line to the record under that table, and an instruction adds one under the whole hall. A line goes at the end, has the person who really made the change and the time, and is never edited or removed.
+- Whatever changes a table, who leads it, or one of its acknowledgements, ticks or questions adds a line to the record under that table. A new instruction adds one under the whole hall, which also stands for the questions that it answers. A line goes at the end, has the person who really made the change and the time, and is never edited or removed.
 
 **Where the proofs stop**
 - They take Stet's store and sign-in on trust. That includes saving nothing of a refused call, and keeping all but supervisors out of an export that takes `Staff`.

@@ -28,14 +28,19 @@ test "the record says what was done, including what was later put right" with sc
       "Issued instruction 1, applying to work already done: Count ticks",
       "Made bo a leader",
       "Made ann a leader",
+      "Added the table, with bundles 101 to 110 (Ward 2)",
+      "Added the table, with bundles 1 to 20 (Ward 1)",
     ]
 
     tab.type(css("input[type=search]"), "ann ticked")
     wait(2s)
     expect tab.texts(css("td .what")) == ["Ticked off bundle 2 for instruction 1"]
     tab.visit("/record?filter=place:2")
-    expect tab.texts(css("td .what"))
-      == ["Acknowledged instruction 2 after bundle 104", "Made bo a leader"]
+    expect tab.texts(css("td .what")) == [
+      "Acknowledged instruction 2 after bundle 104",
+      "Made bo a leader",
+      "Added the table, with bundles 101 to 110 (Ward 2)",
+    ]
   })
 }
 
@@ -88,7 +93,7 @@ test "only a supervisor reads or downloads the record" with scenarios {
   play(() => {
     (sue, ann, _) = three_to_recheck()
     sheet = sue.get("/record.csv").body
-    expect sheet.lines().size == 5
+    expect sheet.lines().size == 7
       and sheet.contains(",1,ann,Acknowledged instruction 1 after bundle 3")
     expect ann.get("/record.csv").status() == 403 and anonymous().get("/record.csv").status() == 401
     expect ann.send(Server.journal.page(Query {})) fails e and e.kind is :forbidden

@@ -6,6 +6,7 @@ import server/store
 import ./access
 import ./account
 import ./instructions
+import ./journal
 import ./rows { BundleNumber, Question, QuestionText, Stamp }
 import ./state { State }
 
@@ -62,23 +63,29 @@ export mutation ask(
     text: Private("{table}", text),
     stamp,
   })
+
+  // The words stay out of the record, since that can be downloaded and passed on.
+  about = bundle.map(number => " about bundle {number}") else ""
+  journal.write(edit db, tx, table, "Asked a question{about}")
 }
 
-export mutation withdraw(user: User, edit db: State, id: Text) {
+export mutation withdraw(user: User, edit db: State, edit tx: Tx, id: Text) {
   claim succeeds
     == ((old db).questions.row(id) is some(asked)
       and (old db).leads(user.id, asked.table)
       and asked.answer is none)
 
-  if access.own_question(db, user, id).answer is some(instruction) {
+  question = access.own_question(db, user, id)
+  if question.answer is some(instruction) {
     fail calls.invalid("That question has been answered, by instruction {instruction}.")
   }
 
   db.questions.remove(id)
+  journal.write(edit db, tx, question.table, "Withdrew a question")
 }
 
 // Answers a question with an instruction that the hall has already been given.
-export mutation point_to(_: Staff, edit db: State, id: Text, instruction: Int) {
+export mutation point_to(_: Staff, edit db: State, edit tx: Tx, id: Text, instruction: Int) {
   claim succeeds
     == ((old db).is_in_force(instruction)
       and (old db).questions.row(id) is some(asked)
@@ -88,8 +95,9 @@ export mutation point_to(_: Staff, edit db: State, id: Text, instruction: Int) {
   }
 
   instructions.check_in_force(db, instruction)
-  if not db.questions.has(id) { fail calls.not_found("That question has been withdrawn.") }
+  question = db.questions.get(id) else fail calls.not_found("That question has been withdrawn.")
   answer(edit db.questions, [id], instruction)
+  journal.write(edit db, tx, question.table, "Answered a question with instruction {instruction}")
 }
 
 // Refusing a second answer keeps two supervisors from ruling on one question at the same moment.

@@ -45,15 +45,23 @@ export query list(_: Staff, db: State) -> List<ListedTable> {
   db.tables.all().map(row => ListedTable(db, row.key(), row.value()))
 }
 
-export mutation add(_: Staff, edit db: State, number: TableNumber, details: Details) {
+export mutation add(_: Staff, edit db: State, edit tx: Tx, number: TableNumber, details: Details) {
   if db.tables.has(number) {
     fail calls.invalid("There's already a table {number}.", field: "number")
   }
 
-  db.tables.insert(number, details.checked())
+  added = details.checked()
+  db.tables.insert(number, added)
+  journal.write(edit db, tx, number, "Added the table, with {described(added)}")
 }
 
-export mutation update(_: Staff, edit db: State, number: Int, change: Edit<Details>) -> Details {
+export mutation update(
+  _: Staff,
+  edit db: State,
+  edit tx: Tx,
+  number: Int,
+  change: Edit<Details>,
+) -> Details {
   claim if succeeds {
     every table: Int, bundle: Int, instruction: Int {
       is_owed(db, table, bundle, instruction) == is_owed(old db, table, bundle, instruction)
@@ -74,11 +82,16 @@ export mutation update(_: Staff, edit db: State, number: Int, change: Edit<Detai
     fail calls.invalid("This table has already finished bundle {furthest}.", field: "last_bundle")
   }
 
-  db.tables.put(number, edited)
+  if edited != saved {
+    db.tables.put(number, edited)
+    what = "Gave the table {described(edited)}, in place of {described(saved)}"
+    journal.write(edit db, tx, number, what)
+  }
+
   Details(edited)
 }
 
-export mutation remove(_: Staff, edit db: State, seen: Seen<ListedTable>) {
+export mutation remove(_: Staff, edit db: State, edit tx: Tx, seen: Seen<ListedTable>) {
   number = seen.value.number
   saved = db.tables.get(number) else return
   seen.check_unchanged(ListedTable(db, number, saved))
@@ -91,6 +104,12 @@ export mutation remove(_: Staff, edit db: State, seen: Seen<ListedTable>) {
   }
 
   db.tables.remove(number)
+  journal.write(edit db, tx, number, "Removed the table, which had {described(saved)}")
+}
+
+fn described(setup: CountingTable) -> Text {
+  area = if setup.area.is_blank() { "" } else { " ({setup.area})" }
+  "bundles {setup.first_bundle} to {setup.last_bundle}{area}"
 }
 
 fn has_taken_part(db: State, table: Int) -> Bool {

@@ -66,7 +66,7 @@ data ModelTable {
   looked: List<(Int, Int)> = [],
   screens: Map<Text, List<Recheck>> = Map(),
   sent_ticks: List<Recheck> = [],
-  record: List<Text> = ["Admin"],
+  record: List<Text> = ["Admin", "Admin"],
 }
 
 fn ModelTable.heard(self) -> List<Int> { @reports.map(it => it.instruction) }
@@ -248,7 +248,9 @@ fn ModelTable.set_run(edit self, sue: TestClient, first_bundle: Int, bundle_coun
   change = Edit.of(@details(), changed.details())
   is_refused = is_turned_down(() => _ = sue.send(Server.tables.update(@number, change)))
   expect is_refused != keeps_reports
-  if keeps_reports { self = changed }
+  if is_refused or changed.details() == @details() { return }
+  self = changed
+  @record.push("Admin")
 }
 
 // ## Comparing
