@@ -4,7 +4,7 @@ import server/scenarios { TestClient, anonymous, wait }
 import ./acknowledging { hear }
 import ./instructions { announce }
 import ./main { play }
-import ./people { id_of }
+import ./people { id_of, invited }
 import ./questions { put_question }
 import ./tables { Details }
 import ./ticking { three_to_recheck, tick }
@@ -86,6 +86,23 @@ test "the record shows what became of a question, but not its words" with scenar
         "Answered a question with instruction 1",
         "Asked a question about bundle 104",
       ]
+  })
+}
+
+test "the record tells apart two people who have the same name" with scenarios {
+  play(() => {
+    (sue, ann, _) = three_to_recheck()
+    (namesake, id) = invited("cy", called: "ann")
+    sue.send(Server.tables.seat(id, 1))
+    tick(ann, 1, 1, [1])
+    tick(namesake, 1, 2, [1])
+    sue.send(Server.people.set_disabled(id, true))
+
+    sheet = sue.get("/record.csv").body
+    expect sheet.contains(",Made ann (cy@example.com) a leader")
+    expect sheet.contains(",ann (ann@example.com),Ticked off bundle 1 ")
+    expect sheet.contains(",ann (cy@example.com),Ticked off bundle 2 ")
+    expect sheet.contains(",Took ann (cy@example.com) off the table")
   })
 }
 

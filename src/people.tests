@@ -7,10 +7,11 @@ import ./reset
 import ./roles { Role }
 import ./tables { two_tables }
 
-// Returns someone whom the admin has invited, and their account's id.
-pub fn invited(name: Str, role: Role = :leader) -> (TestClient, Text) {
+// Returns someone whom the admin has invited, and their account's id. `name` is the start of their
+// address, and also what they're called unless that's given.
+pub fn invited(name: Str, role: Role = :leader, called: Str? = none) -> (TestClient, Text) {
   (admin, since) = (signed_in("admin"), checkpoint())
-  admin.send(Server.people.invite(name, "{name}@example.com", role))
+  admin.send(Server.people.invite(called else name, "{name}@example.com", role))
   anonymous().send(Server.reset.set_password(mailed_code(name, since), "a-password"))
   (signed_in(name), id_of(admin, name))
 }
