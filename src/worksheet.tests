@@ -6,14 +6,13 @@
 import calls { CallError, Edit }
 import extra/data_table { Query }
 import server/scenarios { TestClient, kill, start }
-import ./account { joined }
 import ./acknowledging { hear }
 import ./hall
 import ./home
 import ./instructions { announce }
 import ./journal
 import ./main { play }
-import ./people { id_of }
+import ./people { id_of, invited }
 import ./rows { Reach }
 import ./tables { Details, two_tables }
 import ./ticking { tick }
@@ -32,7 +31,8 @@ type Move =
   | tick_from_screen(Pick)
   | put_back(Pick)
 
-// Each table has a leader of its own. Cy is a second leader, whom the supervisor moves about.
+// Each table has a leader of its own. Cy is a second leader, whom the supervisor moves about, and
+// who goes by someone else's name.
 data Turn { move: Move, is_offered_to_cy: Bool }
 
 type SetUpChange = send_cy | take_cy_off | add_bundles(Pick) | cut_short(Pick) | renumber
@@ -52,10 +52,14 @@ data Ruling { number: Int, reach: Reach }
 // How many bundles a table had `finished` when it heard an instruction, and how many it `said`.
 data Report { instruction: Int, finished: Int, said: Int }
 
-data Person { name: Text, client: TestClient }
+data Person { name: Text, email: Text, client: TestClient }
+
+fn Person.in_record(self) -> Text { "{@name} ({@email})" }
+
+const supervisor_in_record = "Admin (admin@example.com)"
 
 // `looked` has each bundle and instruction that's ticked off. `screens` has each leader's list, as
-// it was when they last refreshed it. `record` has the name on each of the table's lines.
+// it was when they last refreshed it. `record` has the person on each of the table's lines.
 data ModelTable {
   number: Int,
   first_bundle: Int,
@@ -66,7 +70,7 @@ data ModelTable {
   looked: List<(Int, Int)> = [],
   screens: Map<Text, List<Recheck>> = Map(),
   sent_ticks: List<Recheck> = [],
-  record: List<Text> = ["Admin", "Admin"],
+  record: List<Text> = [supervisor_in_record, supervisor_in_record],
 }
 
 fn ModelTable.heard(self) -> List<Int> { @reports.map(it => it.instruction) }
@@ -140,7 +144,7 @@ fn ModelTable.make(edit self, move: Move, leader: Person, in_force: [Ruling]) {
     :acknowledge(pick) => @acknowledge(leader, in_force, pick, none)
     :mistype(pick, slip) => @acknowledge(leader, in_force, pick, slip)
     :correct(pick, slip) => @correct(leader, pick, slip)
-    :refresh_screen => @screens[leader.name] = @list(in_force)
+    :refresh_screen => @screens[leader.email] = @list(in_force)
     :tick_from_screen(pick) => @tick_from_screen(leader, in_force, pick)
     :put_back(pick) => @put_back(leader, pick)
   }
@@ -173,12 +177,12 @@ fn ModelTable.settle(edit self, leader: Person, proposed: [Report], is_refused: 
   expect is_refused != @could_say(proposed)
   if is_refused or proposed == @reports { return }
   @reports = proposed
-  @record.push(leader.name)
+  @record.push(leader.in_record())
 }
 
 fn ModelTable.tick_from_screen(edit self, leader: Person, in_force: [Ruling], pick: Pick) {
   listed = @list(in_force)
-  edit screen = @screens.get_or_insert(leader.name, [])
+  edit screen = @screens.get_or_insert(leader.email, [])
   if screen.is_empty() { screen = listed }
   if screen.is_empty() { return }
   shown = copy screen[pick % screen.size]
@@ -191,7 +195,7 @@ fn ModelTable.tick_from_screen(edit self, leader: Person, in_force: [Ruling], pi
   if is_refused { return }
   @looked.extend(cleared.map(it => (shown.bundle, it)))
   @sent_ticks.push(shown)
-  @record.push(leader.name)
+  @record.push(leader.in_record())
 }
 
 // Picks one of the latest ticks, which may have been put back already.
@@ -204,7 +208,7 @@ fn ModelTable.put_back(edit self, leader: Person, pick: Pick) {
   expect is_refused == (kept == @looked)
   if is_refused { return }
   @looked = kept
-  @record.push(leader.name)
+  @record.push(leader.in_record())
 }
 
 // ## The supervisor's moves
@@ -236,7 +240,7 @@ fn move_cy(sue: TestClient, edit models: [ModelTable], table: Int?) {
   sue.send(Server.tables.seat(id_of(sue, "cy"), table))
   for edit model in models {
     is_here = table == model.number
-    if is_here != model.has_cy { model.record.push("Admin") }
+    if is_here != model.has_cy { model.record.push(supervisor_in_record) }
     model.has_cy = is_here
   }
 }
@@ -250,7 +254,7 @@ fn ModelTable.set_run(edit self, sue: TestClient, first_bundle: Int, bundle_coun
   expect is_refused != keeps_reports
   if is_refused or changed.details() == @details() { return }
   self = changed
-  @record.push("Admin")
+  @record.push(supervisor_in_record)
 }
 
 // ## Comparing
@@ -289,13 +293,24 @@ fn expect_supervisor_screens(sue: TestClient, models: [ModelTable], in_force: [R
     == models.all(it => it.list(in_force).is_empty() and it.unheard(in_force).is_empty())
 }
 
-test "each table's list has just the bundles that really missed an instruction" (rounds: [Round; 6])
-    with scenarios {
+test "each table's list has just the bundles that really missed an instruction" (
+  rounds: [Round; 6],
+  namesake: Pick,
+) with scenarios {
   set_time_limit(5m)
   play(() => {
     (sue, ann, bo) = two_tables()
-    leaders = [Person { name: "ann", client: ann }, Person { name: "bo", client: bo }]
-    cy = Person { name: "cy", client: joined("cy") }
+    leaders = [
+      Person { name: "ann", email: "ann@example.com", client: ann },
+      Person { name: "bo", email: "bo@example.com", client: bo },
+    ]
+    taken_name = ["ann", "bo", "Admin"][namesake]
+    cy = Person {
+      name: taken_name,
+      email: "cy@example.com",
+      client: invited("cy", called: taken_name).0,
+    }
+
     var in_force = List<Ruling>()
     var models = [
       ModelTable { number: 1, first_bundle: 1, bundle_count: 20 },
