@@ -12,7 +12,14 @@ import ./state { database, State }
 
 pub fn write(edit db: State, tx: Tx, table: Int?, what: Str) {
   stamp = Stamp { by: tx.user_id, at: tx.now }
-  db.journal.insert(db.journal.size() + 1, Entry { table, what, stamp })
+  who = identified(db, tx, tx.user_id)
+  db.journal.insert(db.journal.size() + 1, Entry { table, what, stamp, who })
+}
+
+// People choose their own names, so it takes their address to say who they are.
+pub fn identified(db: State, tx: Tx, user_id: Str) -> Text {
+  member = tx.members.get(user_id) else panic("whoever acts or has a table has an account")
+  "{account.name_of(db, user_id)} ({member.name})"
 }
 
 pub data Line { key number: Int, at: Moment, table: Int?, who: Text, what: Text }
@@ -21,8 +28,14 @@ pub Line is fields.Fields
 
 fn lines(db: State) -> List<Line> {
   db.journal.all().map(row => {
-    Entry { table, what, stamp } = row.value()
-    Line { number: row.key(), at: stamp.at, table, who: account.name_of(db, stamp.by), what }
+    Entry { table, what, stamp, who } = row.value()
+    Line {
+      number: row.key(),
+      at: stamp.at,
+      table,
+      who: who else account.name_of(db, stamp.by),
+      what,
+    }
   })
 }
 

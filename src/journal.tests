@@ -26,8 +26,8 @@ test "the record says what was done, including what was later put right" with sc
       "Ticked off bundle 2 for instruction 1",
       "Acknowledged instruction 1 after bundle 3",
       "Issued instruction 1, applying to work already done: Count ticks",
-      "Made bo a leader",
-      "Made ann a leader",
+      "Made bo (bo@example.com) a leader",
+      "Made ann (ann@example.com) a leader",
       "Added the table, with bundles 101 to 110 (Ward 2)",
       "Added the table, with bundles 1 to 20 (Ward 1)",
     ]
@@ -38,7 +38,7 @@ test "the record says what was done, including what was later put right" with sc
     tab.visit("/record?filter=place:2")
     expect tab.texts(css("td .what")) == [
       "Acknowledged instruction 2 after bundle 104",
-      "Made bo a leader",
+      "Made bo (bo@example.com) a leader",
       "Added the table, with bundles 101 to 110 (Ward 2)",
     ]
   })
@@ -63,9 +63,9 @@ test "the record shows that a table which was behind was cut short, and then rem
     sue.send(Server.tables.remove(Seen.of(sue.send(Server.tables.list())[1])))
     expect record_of(sue, 2) == [
       "Added the table, with bundles 101 to 110 (Ward 2)",
-      "Made bo a leader",
+      "Made bo (bo@example.com) a leader",
       "Gave the table bundles 105 to 110 (Ward 2), in place of bundles 101 to 110 (Ward 2)",
-      "Took bo off the table",
+      "Took bo (bo@example.com) off the table",
       "Removed the table, which had bundles 105 to 110 (Ward 2)",
     ]
   })
@@ -99,10 +99,10 @@ test "the record tells apart two people who have the same name" with scenarios {
     sue.send(Server.people.set_disabled(id, true))
 
     sheet = sue.get("/record.csv").body
-    expect sheet.contains(",Made ann (cy@example.com) a leader")
-    expect sheet.contains(",ann (ann@example.com),Ticked off bundle 1 ")
-    expect sheet.contains(",ann (cy@example.com),Ticked off bundle 2 ")
-    expect sheet.contains(",Took ann (cy@example.com) off the table")
+    expect sheet.contains(`"Made ann (cy@example.com) a leader"`)
+    expect sheet.contains(`"ann (ann@example.com)","Ticked off bundle 1 `)
+    expect sheet.contains(`"ann (cy@example.com)","Ticked off bundle 2 `)
+    expect sheet.contains(`"Took ann (cy@example.com) off the table"`)
   })
 }
 
@@ -111,7 +111,7 @@ test "only a supervisor reads or downloads the record" with scenarios {
     (sue, ann, _) = three_to_recheck()
     sheet = sue.get("/record.csv").body
     expect sheet.lines().size == 7
-      and sheet.contains(",1,ann,Acknowledged instruction 1 after bundle 3")
+      and sheet.contains(`,"1","ann (ann@example.com)","Acknowledged instruction 1 after bundle 3"`)
     expect ann.get("/record.csv").status() == 403 and anonymous().get("/record.csv").status() == 401
     expect ann.send(Server.journal.page(Query {})) fails e and e.kind is :forbidden
   })

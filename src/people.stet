@@ -76,8 +76,8 @@ Invitation is backend.Change {
 
 // Removes someone who hasn't accepted, which ends their link and frees their address.
 export mutation withdraw(staff: Staff, edit db: State, edit tx: Tx, id: Text) {
+  tables.set_seat(edit db, tx, id, none)  // This comes first, since the record needs their address.
   members.withdraw_invitation(edit tx, id, members.as_staff(staff), database)
-  tables.set_seat(edit db, tx, id, none)
   db.names.remove(id)
 }
 

@@ -78,7 +78,8 @@ test "a withdrawn invitation loses its table and its link, and an accepted one k
     sue.send(withdrawal)
     expect anonymous().send(Server.reset.set_password(cy_code, "a-password")) fails e
       and e.kind is :invalid
-    expect sue.get("/record.csv").contains(",1,Admin,Took cy off the table")
+    expect sue.get("/record.csv")
+      .contains(`,"1","Admin (admin@example.com)","Took cy (cy@example.com) off the table"`)
 
     anonymous().send(Server.reset.set_password(di_code, "a-password"))
     expect sue.send(Server.people.withdraw(id_of(sue, "di"))) fails e and e.kind is :invalid

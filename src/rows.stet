@@ -51,5 +51,6 @@ pub data Question {
   answer: Int? = none,
 }
 
-// A line of the night's record. `table` is none if it concerns the whole hall.
-pub data Entry { table: Int?, what: Text, stamp: Stamp }
+// A line of the night's record. `table` is none if it concerns the whole hall. `who` has the
+// person's name and address as they were then, and is none in a line that an early release saved.
+pub data Entry { table: Int?, what: Text, stamp: Stamp, who: Text? = none }

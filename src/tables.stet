@@ -135,9 +135,10 @@ export mutation seat(_: Staff, edit db: State, edit tx: Tx, person_id: Text, tab
 }
 
 pub fn set_seat(edit db: State, tx: Tx, person_id: Str, table: Int?) {
-  (name, previous) = (account.name_of(db, person_id), db.seats.get(person_id))
+  previous = db.seats.get(person_id)
   if previous == table { return }
 
+  name = journal.identified(db, tx, person_id)
   if previous is not none {
     db.seats.remove(person_id)
     journal.write(edit db, tx, previous, "Took {name} off the table")
