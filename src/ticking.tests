@@ -173,6 +173,23 @@ test "of two leaders who tick a bundle at once, one is told that the other has" 
   })
 }
 
+test "two leaders who tick a bundle at once for different instructions are each named"
+    with scenarios {
+  play(() => {
+    (sue, ann, _) = three_to_recheck()
+    leaders = [ann, seated(sue, "cy", 1)]
+    hear(ann, 1, announce(sue, "Reject initials"), 3)
+    _ = tasks.map_index(2, i => {
+      shown = Recheck { bundle: 2, instructions: [i + 1] }
+      leaders[i].post_call(Server.ticking.tick_off(1, Seen.of(shown)))
+    })
+
+    shown_looks = ann.send(Server.worksheet.of_table(1)).looks.sorted_by(it => it.by)
+    expect shown_looks.map(it => it.by) == ["ann", "cy"]
+    expect shown_looks.map(it => it.instructions) == [[1], [2]]
+  })
+}
+
 test "a tick whose reply is lost shows no error, and lasts through a restart"
     with scenarios, test_tabs {
   play(() => {
