@@ -163,8 +163,25 @@ fn described(bundle: Int, instructions: [Int]) -> Text {
 // One time that a bundle was ticked off, with the instructions that this cleared.
 pub data Look { bundle: Int, instructions: List<Int>, by: Text, at: Moment }
 
+// This person made each of these ticks at this time, and each keeps the bundle off the list.
+spec fn Look.is_true_of(self, db: State, table: Int) -> Bool {
+  not @instructions.is_empty() and every instruction in @instructions {
+    db.has_missed(table, @bundle, instruction)
+      and db.ticks.row((table, @bundle, instruction)) is some(tick)
+      and @by == account.name_of(db, tick.stamp.by)
+      and @at == tick.stamp.at
+  }
+}
+
 // Gives the newest look first. It leaves out any tick that no longer keeps a bundle off the list.
 pub fn looks(db: State, table: Int) -> List<Look> {
+  claim every look in result { look.is_true_of(db, table) }
+  claim every bundle: Int, instruction: Int {
+    if db.has_missed(table, bundle, instruction) and is_ticked(db, table, bundle, instruction) {
+      any look in result { look.bundle == bundle and look.instructions.has(instruction) }
+    }
+  }
+
   var found = Map<(Int, Moment), Look>()
   for row in db.ticks.all().under(table) {
     (_, bundle, instruction) = row.key()
