@@ -182,14 +182,43 @@ pub fn looks(db: State, table: Int) -> List<Look> {
     }
   }
 
-  var found = Map<(Int, Moment), Look>()
-  for row in db.ticks.all().under(table) {
-    (_, bundle, instruction) = row.key()
+  var found = Map<(Int, Stamp), Look>()
+  ticks = db.ticks.all().under(table).to_list()
+  for done, ((_, bundle, instruction), tick) in ticks {
+    invariant every earlier in ticks[..done] {
+      if db.has_missed(table, earlier.0.1, earlier.0.2) {
+        found.get((earlier.0.1, earlier.1.stamp)) is some(look)
+          and look.instructions.has(earlier.0.2)
+      }
+    }
+
+    invariant every key, look in found {
+      look.is_true_of(db, table)
+        and (look.bundle, look.by, look.at) == (key.0, account.name_of(db, key.1.by), key.1.at)
+    }
+
     if not db.has_missed(table, bundle, instruction) { continue }
-    Stamp { by, at } = row.value().stamp
+    Stamp { by, at } = tick.stamp
     look = Look { bundle, instructions: [], by: account.name_of(db, by), at }
-    found.get_or_insert((bundle, at), look).instructions.push(instruction)
+    found.get_or_insert((bundle, tick.stamp), look).instructions.push(instruction)
   }
 
-  found.values().sorted_by(look => look.at).reversed()
+  prove every bundle: Int, instruction: Int {
+    if db.ticks.row((table, bundle, instruction)) is some(tick) {
+      ticks.has(((table, bundle, instruction), tick))
+    }
+  }
+
+  prove every bundle: Int, instruction: Int {
+    if db.has_missed(table, bundle, instruction)
+        and db.ticks.row((table, bundle, instruction)) is some(tick) {
+      found.get((bundle, tick.stamp)) is some(look)
+        and look.bundle == bundle
+        and look.instructions.has(instruction)
+    }
+  }
+
+  newest_first = found.values().sorted_by(look => look.at).reversed()
+  prove every _, look in found { newest_first.has(look) }
+  newest_first
 }
