@@ -1,10 +1,11 @@
+import calls { Edit }
 import test_tabs { css }
 import server/scenarios
 import ./acknowledging { hear }
 import ./instructions { announce }
 import ./main { play }
 import ./tables { two_tables }
-import ./ticking { tick }
+import ./ticking { three_to_recheck, tick }
 
 test "the drawing shows where each bundle stands" with scenarios, test_tabs {
   play(() => {
@@ -25,5 +26,23 @@ test "the drawing shows where each bundle stands" with scenarios, test_tabs {
     expect office.count(css("a[href='/tables/2'] .mark-needs_look")) == 3
     expect office.attribute(css("a[href='/tables/2'] .bundle-strip"), "aria-label")
       == "Needs another look: 3. Ticked off: 1. Finished: 2. Not reported yet: 4"
+  })
+}
+
+test "a bundle isn't drawn as ticked off once its tick no longer counts" with scenarios, test_tabs {
+  is_replaced = each(true, false)
+  play(() => {
+    (sue, ann, _) = three_to_recheck()
+    tick(ann, 1, 3, [1])
+    if is_replaced {
+      _ = announce(sue, "Reject ticks", replaces: 1)
+    } else {
+      _ = ann.send(Server.acknowledging.correct(1, 1, Edit.of(3, 0)))
+      hear(ann, 1, announce(sue, "Use green bands", :from_now), 3)
+    }
+
+    tab = ann.open_tab("/")
+    expect tab.count(css(".ticked li")) == 0
+    expect tab.texts(css(".bundle-map .mark-finished")) == ["1", "2", "3"]
   })
 }
