@@ -11,6 +11,20 @@ pub type Mark = needs_look | ticked_off | finished | not_reported
 pub data Progress { first_bundle: Int, marks: List<Mark> }
 
 pub fn of_table(db: State, table: Int, setup: CountingTable, listed: [Recheck]) -> Progress {
+  claim result.first_bundle == setup.first_bundle
+    and result.marks.size == setup.last_bundle - setup.first_bundle + 1
+
+  // A bundle is only drawn as ticked off if a tick is what keeps it off the list.
+  claim every i, drawn in result.marks {
+    bundle = setup.first_bundle + i
+    has_had_look = any instruction: Int {
+      db.has_missed(table, bundle, instruction)
+        and db.ticks.row((table, bundle, instruction)) is not none
+    }
+
+    (drawn is :ticked_off) == (has_had_look and every it in listed { it.bundle != bundle })
+  }
+
   owed = Set.of(listed.map(recheck => recheck.bundle))
   ticked = Set.of(db.ticks.all().under(table).map(row => row.key().1))
   furthest = db.furthest_bundle(table)
