@@ -26,19 +26,15 @@ pub fn of_table(db: State, table: Int, setup: CountingTable, listed: [Recheck]) 
   }
 
   owed = Set.of(listed.map(recheck => recheck.bundle))
-  ticked = Set.of(db.ticks.all().under(table).map(row => row.key().1))
-  furthest = db.furthest_bundle(table)
-  var marks = List<Mark>()
-  for bundle in setup.first_bundle..=setup.last_bundle {
-    marks.push(mark(bundle <= furthest, owed.has(bundle), ticked.has(bundle)))
-  }
+  (furthest, instructions) = (db.furthest_bundle(table), db.instructions.all().keys())
+  marks = List.filled_by(setup.last_bundle - setup.first_bundle + 1, i => {
+    bundle = setup.first_bundle + i
+    if bundle > furthest { return Mark.not_reported }
+    if owed.has(bundle) { return Mark.needs_look }
+    is_ticked =
+      instructions.any(it => db.ticks.has((table, bundle, it)) and db.has_missed(table, bundle, it))
+    if is_ticked { Mark.ticked_off } else { Mark.finished }
+  })
 
   Progress { first_bundle: setup.first_bundle, marks }
-}
-
-table mark(is_finished: Bool, is_listed: Bool, has_tick: Bool) -> Mark {
-  false | _     | _     => :not_reported
-  true  | true  | _     => :needs_look
-  true  | false | true  => :ticked_off
-  true  | false | false => :finished
 }
