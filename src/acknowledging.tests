@@ -1,6 +1,6 @@
 import tasks
 import test_tabs { BrowserTab, css }
-import server/scenarios { TestClient, anonymous, becomes_true }
+import server/scenarios { TestClient, anonymous, becomes_true, wait }
 import ./account { joined }
 import ./instructions { announce }
 import ./main { play }
@@ -120,6 +120,17 @@ test "correcting a number changes the list, and keeps the ticks" with scenarios,
     expect listed_on(tab) == ["1: 1"] and tab.count(css(".ticked li")) == 0
     correct_by_form(tab, 1, "4")
     expect listed_on(tab) == ["1: 1", "3: 1", "4: 1"] and tab.is_visible("Heard after bundle 4")
+  })
+}
+
+test "a corrected number is shown with who corrected it" with scenarios, test_tabs {
+  play(() => {
+    (sue, _, _) = three_to_recheck()
+    cy = seated(sue, "cy", 1)
+    wait(1h)
+    _ = cy.send(Server.acknowledging.correct(1, 1, Edit.of(3, 0)))
+    tab = sue.open_tab("/tables/1")
+    expect tab.texts(css(".heard small")) == ["9:00 AM · ann", "Corrected at 10:00 AM · cy"]
   })
 }
 
