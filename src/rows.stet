@@ -32,8 +32,14 @@ pub data Instruction { wording: Wording, stamp: Stamp }
 // This is 0 if the table hasn't finished any bundle.
 pub type LastFinished = Int where 0 <= it <= 999_999, "Enter a bundle's number, or 0 for none."
 
-// `turn` is how many instructions the table had acknowledged before this one.
-pub data Acknowledgement { last_finished: LastFinished, turn: Int, stamp: Stamp }
+// `turn` is how many instructions the table had acknowledged before this one. `correction` says who
+// last changed its number, if anyone has.
+pub data Acknowledgement {
+  last_finished: LastFinished,
+  turn: Int,
+  stamp: Stamp,
+  correction: Stamp? = none,
+}
 
 // Says that a bundle has had another look for one instruction.
 pub data Tick { stamp: Stamp }

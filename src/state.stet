@@ -141,7 +141,9 @@ pub State is saved_state.Stored {
     // Removing one would take its bundles off the list.
     reports_stand = acknowledgements.all_changes(before.acknowledgements, (_, old_row, new_row) => {
       was = old_row else return true
-      new_row is some(now) and now == Acknowledgement { ..was, last_finished: now.last_finished }
+      new_row is some(now)
+        and now
+          == Acknowledgement { ..was, last_finished: now.last_finished, correction: now.correction }
     })
 
     kept_reports = tx.keeps_rule("only an acknowledgement's number ever changes", reports_stand)
@@ -251,6 +253,16 @@ pub State is saved_state.Stored {
       and questions.all_new_values(before.questions, it => it.stamp, it => it == own_stamp)
     kept_stamps = tx.keeps_rule("a row says who really made it, and when", are_signed)
     proved require kept_stamps
+
+    name_corrector = acknowledgements.all_changes(
+      before.acknowledgements,
+      (_, old_row, new_row) => {
+        if old_row is none { new_row?.correction is none } else { new_row?.correction == own_stamp }
+      },
+    )
+
+    kept_corrections = tx.keeps_rule("a corrected number says who corrected it", name_corrector)
+    proved require kept_corrections
   }
 
   // How the rows agree with one another. This runs after every change too, and a new release runs

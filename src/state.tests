@@ -18,6 +18,10 @@ fn heard_after(last_finished: Int, turn: Int = 2, by: Str = "ann") -> Acknowledg
   Acknowledgement { last_finished, turn, stamp: stamp(by) }
 }
 
+fn corrected_to(last_finished: Int, turn: Int) -> Acknowledgement {
+  Acknowledgement { ..heard_after(last_finished, turn), correction: stamp() }
+}
+
 fn question() -> Question {
   Question { table: 1, bundle: none, text: Private("1", "Is a tick a vote?"), stamp: stamp() }
 }
@@ -169,7 +173,7 @@ test "only a table's leaders acknowledge for it" {
 
 test "only an acknowledgement's number ever changes" {
   (rule, saved) = ("only an acknowledgement's number ever changes", heard_after(5, turn: 0))
-  expect broken_by_report(1, Acknowledgement { ..saved, last_finished: 4 }) is none
+  expect broken_by_report(1, corrected_to(4, turn: 0)) is none
   expect broken_by_report(1, Acknowledgement { ..saved, turn: 2 }) == rule
   expect broken_by_report(1, Acknowledgement { ..saved, stamp: stamp("bo") }) == rule
   expect broken_rule("ann", db => db.acknowledgements.remove((1, each(1, 2)))) == rule
@@ -202,8 +206,8 @@ test "a table's numbers never go down" {
   rule = "a table's numbers never go down"
   expect broken_by_report(3, heard_after(5)) is none
   expect broken_by_report(3, heard_after(each(0, 4))) == rule
-  expect broken_by_report(1, heard_after(6, turn: 0)) == rule
-  expect broken_by_report(2, heard_after(4, turn: 1)) == rule
+  expect broken_by_report(1, corrected_to(6, turn: 0)) == rule
+  expect broken_by_report(2, corrected_to(4, turn: 1)) == rule
 }
 
 test "only a table's leaders tick off for it" {
@@ -264,7 +268,7 @@ test "what's done goes in the record" {
   expect broken_rule(
     "ann",
     is_recorded: false,
-    db => db.acknowledgements.put((1, 1), heard_after(2, turn: 0)),
+    db => db.acknowledgements.put((1, 1), corrected_to(2, turn: 0)),
   ) == rule
   expect broken_rule("ann", is_recorded: false, db => db.ticks.remove((1, 1, 1))) == rule
 }
@@ -327,4 +331,11 @@ test "a row says who really made it, and when" {
   expect broken_rule("ann", db => db.questions.put("new", asked)) == rule
   issued = Instruction { ..instruction(:from_now), stamp: forged }
   expect broken_rule("sue", db => db.instructions.put(4, issued)) == rule
+}
+
+test "a corrected number says who corrected it" {
+  rule = "a corrected number says who corrected it"
+  correction = each(none, some(stamp("bo")), some(Stamp { ..stamp(), at: Moment.epoch() + 1s }))
+  expect broken_by_report(1, Acknowledgement { ..corrected_to(4, turn: 0), correction }) == rule
+  expect broken_by_report(3, corrected_to(6, turn: 2)) == rule
 }
