@@ -34,7 +34,7 @@ The brief leaves these open. Each has the answer that the app gives today.
 10. The hall isn't shown as clear while a table has an instruction to acknowledge, a bundle to look at or a question waiting.
 11. Only the table that asked a question, and the supervisors, can read it.
 12. Every instruction, question, acknowledgement and tick goes in the record, as does every change to one, to a table or to who leads it. A line names the table that it's about, and the person who did it, with their email address. The record is never edited, and never has a question's words.
-13. An acknowledgement is never removed. Its number is 0 or one of the table's bundles, and can't go down from one acknowledgement to the next.
+13. An acknowledgement is never removed. Its number is 0 or one of the table's bundles, and can't go down from one acknowledgement to the next. A corrected number says who last corrected it.
 14. A question is answered by an instruction that's in force, and is then never changed or removed.
 15. A table can only be removed while it has no leader, acknowledgement or question.
 

@@ -38,7 +38,7 @@ It's also proved just when a question can be asked, withdrawn or answered (src/q
 
 **What no mutation does,** even one that's added later. These are also checked on every save (src/state.stet).
 - Only a table's leaders acknowledge, tick off or ask for it, and nobody ticks a bundle off in advance.
-- An acknowledgement is of an instruction in force, and is never removed. Only its number changes. That's 0 or in the table's run, and never goes down from one acknowledgement to the next.
+- An acknowledgement is of an instruction in force, and is never removed. Only its number changes, and it then says who changed it and when. The number is 0 or in the table's run, and never goes down from one acknowledgement to the next.
 - Only a supervisor sets up tables, gives them leaders, issues an instruction or answers a question.
 - An instruction is never changed or removed, and it takes a new, later one to replace it.
 - A question is only answered by an instruction that exists, and is then never changed or removed.

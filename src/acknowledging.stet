@@ -78,6 +78,7 @@ export mutation correct(
   db.acknowledgements.put((table, instruction), Acknowledgement {
     ..saved,
     last_finished: corrected,
+    correction: Stamp { by: tx.user_id, at: tx.now },
   })
 
   change = "heard {when_heard(corrected)}, and not {when_heard(saved.last_finished)}"

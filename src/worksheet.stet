@@ -12,7 +12,16 @@ import ./tables
 import ./ticking { Look }
 
 // An instruction that the table has acknowledged.
-pub data Heard { notice: Notice, last_finished: LastFinished, by: Text, at: Moment }
+pub data Heard {
+  notice: Notice,
+  last_finished: LastFinished,
+  by: Text,
+  at: Moment,
+  correction: Correction?,
+}
+
+// Who last changed an acknowledgement's number, and when.
+pub data Correction { by: Text, at: Moment }
 
 // `unheard` has the oldest instruction first, and `heard`, `looks` and `questions` have the newest.
 pub data Worksheet {
@@ -87,5 +96,6 @@ pub fn build(db: State, user: User, table: Int) -> Worksheet {
 fn heard(db: State, table: Int, notice: Notice) -> Heard? {
   saved = try db.acknowledgements.get((table, notice.number))
   by = account.name_of(db, saved.stamp.by)
-  Heard { notice, last_finished: saved.last_finished, by, at: saved.stamp.at }
+  correction = saved.correction.map(it => Correction { by: account.name_of(db, it.by), at: it.at })
+  Heard { notice, last_finished: saved.last_finished, by, at: saved.stamp.at, correction }
 }

@@ -76,6 +76,9 @@ view HeardCard(table: Int, is_mine: Bool, heard: Heard) {
       <p>
         <strong>"Heard {phrases.when_heard(heard.last_finished)}"</strong>
         <small class="muted">"{locale.moment_time(heard.at)} · {heard.by}"</small>
+        if heard.correction is some(latest) {
+          <small class="muted">"Corrected at {locale.moment_time(latest.at)} · {latest.by}"</small>
+        }
       </p>
       if is_mine and not @is_correcting {
         <button
