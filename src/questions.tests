@@ -199,3 +199,12 @@ test "an instruction isn't refused for naming a question twice, or one that's go
     expect ann.send(Server.worksheet.of_table(1)).questions[0].answer == 1
   })
 }
+
+test "the longest instruction can name a thousand questions" with scenarios {
+  play(() => {
+    (sue, ann, _) = two_tables()
+    ids = List.filled(1_000, put_question(ann, 1, "Is a tick a vote?"))
+    wording = Wording { headline: "🗳".repeat(140), details: "🗳".repeat(1_000), reach: :work_done }
+    expect sue.send(Server.instructions.issue(none, wording, ids)) == 1
+  })
+}

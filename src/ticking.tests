@@ -260,3 +260,13 @@ test "a bundle is put back once, and only by its own table" with scenarios {
     expect ann.send(call) fails e and e.message == "Bundle 2 has already been put back."
   })
 }
+
+test "a request that's far larger than any page sends is refused" with scenarios {
+  play(() => {
+    (_, ann, _) = three_to_recheck()
+    instructions = List.filled(50_000, 1)
+    ticking_off = Server.ticking.tick_off(1, Seen.of(Recheck { bundle: 2, instructions }))
+    expect ann.post_call(ticking_off).status() == 413
+    expect ann.post_call(Server.ticking.put_back(1, 2, instructions)).status() == 413
+  })
+}
