@@ -21,6 +21,9 @@ import ./worksheet
 pub fn config() -> http.Config {
   http.Config {
     logged_params: ["id"],  // The log shows each mutation's id, so it mustn't be a secret.
+
+    // A mutation goes through its arguments while every other save waits.
+    max_body: 64 << 10,
   }
 }
 
