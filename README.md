@@ -39,7 +39,7 @@ It's also proved just when a question can be asked, withdrawn or answered (src/q
 **What no mutation does,** even one that's added later. These are also checked on every save (src/state.stet).
 - Only a table's leaders acknowledge, tick off or ask for it, and nobody ticks a bundle off in advance.
 - An acknowledgement is of an instruction in force, and is never removed. Only its number changes, and it then says who changed it and when. The number is 0 or in the table's run, and never goes down from one acknowledgement to the next.
-- Only a supervisor sets up tables, gives them leaders, issues an instruction or answers a question.
+- Only a supervisor sets up tables, gives them leaders, issues an instruction, answers a question or sets someone else's name.
 - An instruction is never changed or removed, and it takes a new, later one to replace it.
 - A question is only answered by an instruction that exists, and is then never changed or removed.
 - No change to a table's set-up drops a bundle that it has reported finished. A table with a leader, an acknowledgement or a question isn't removed.
@@ -51,7 +51,6 @@ It's also proved just when a question can be asked, withdrawn or answered (src/q
 - They're about calls that return, so "accepted" doesn't rule out a panic or a full disk.
 
 ## What's only checked as it runs
-- Only a supervisor can set someone else's name.
 - Following an instruction's replacements is proved to end, but that's because each step is checked, and panics unless it goes to a later instruction. The rules above keep such a row from being saved.
 - Rows that an earlier release saved are checked against `State.invariants` when a new one first starts. Nothing checks them against the rest of the rules.
 

@@ -79,7 +79,9 @@ pub State is saved_state.Stored {
     is_supervisor = tx.role >= Role.supervisor.rank()
 
     only_own_name = names.all_changes(before.names, (member_id, _, _) => member_id == tx.user_id)
-    tx.guard_rule("only a supervisor can set someone else's name", only_own_name or is_supervisor)
+    kept_names =
+      tx.keeps_rule("only a supervisor can set someone else's name", only_own_name or is_supervisor)
+    proved require kept_names
 
     is_same_hall = tables.all_changes(before.tables, (_, _, _) => false)
       and seats.all_changes(before.seats, (_, _, _) => false)
