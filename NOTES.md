@@ -3,10 +3,23 @@
 ## Open questions
 The brief leaves these open. Each has the answer that the app gives today.
 
+### To settle before a real count
+Each of these lets the hall show "All clear" while a bundle that missed an instruction hasn't been looked at. The record shows what was done.
+
+- **Should a replacement that's "from now on" empty the old instruction's lists?** It does, after a warning, and bundles that were counted under the old instruction stay as they are. It could instead have to apply to work done whenever the old one did.
+- **May a table be removed while it has an instruction to acknowledge?** It may, once it has no leader, if it has never acknowledged or asked anything. The app can't tell whether it has counted. Refusing would mean that a table added by mistake needs a leader to acknowledge with 0.
+- **Should a supervisor be able to lower a started table's first bundle?** They can't, so if it was typed too high, the bundles below it are never listed. To mend that, the leader corrects every acknowledgement to 0, the supervisor edits the table, and the leader puts the numbers back. Allowing it would list those bundles at once.
+- **Should lowering an acknowledgement need a supervisor?** It doesn't, so a leader can empty their list by correcting to 0. Their table's screen says who did.
+- **May a supervisor make themselves a table's leader?** They may, to cover for someone, and can then acknowledge and tick off there. It could instead take a second supervisor.
+
+### Others
 - **How are bundles numbered?** Each table is given one run of numbers, such as 1 to 40 or 201 to 240, and works through it in order. Two tables may use the same numbers, so a bundle is known by its table and its number. Bundles don't move between tables.
 - **What about the bundle that's open when an instruction arrives?** It isn't finished, so it's never listed. The leader is told to start it again under the new instruction.
 - **What if the supervisor gets an instruction wrong?** They replace it with a new one, which every table has to acknowledge. The old one stays on the board, marked as replaced, and no longer sends any bundle back. The new one says for itself whether it applies to work already done.
 - **Who reads a question?** It may describe a mark that identifies a voter, so only the table that asked and the supervisors do. The hall reads the supervisor's instruction.
+- **May a half-typed question stay on a leader's phone?** It does, so that a reload doesn't lose it, until it's sent or they sign out. It could be kept off the phone instead, and lost on a reload.
+- **Should a table's questions be limited?** They aren't, and a supervisor can only get rid of one by answering it. So a leader could bury the others' questions under thousands of their own.
+- **Who signs in for the wall display?** A leader or a supervisor, so anyone at that computer can act as them. There's no account that can only watch.
 - **Is there more than one count?** No. A server holds one hall for one night, and the next count starts with a new data folder.
 
 ## Rules that always hold
@@ -20,7 +33,7 @@ The brief leaves these open. Each has the answer that the app gives today.
 | An admin | The same as a supervisor | The same, and gives out roles |
 
 ### From the brief
-1. Only a table's own leaders can acknowledge or tick off for it. A supervisor can't do it for them.
+1. Only a table's own leaders can acknowledge or tick off for it. Being a supervisor isn't enough.
 2. A bundle needs another look exactly when its table had finished it before acknowledging an instruction that applies to work already done, and it hasn't been ticked off for that instruction. An instruction that's been replaced doesn't count.
 3. A bundle is listed once, with all the instructions that it missed.
 4. Ticking a bundle off clears only the instructions that were shown with it. If it has missed another meanwhile, it stays on the list for that one.
@@ -40,7 +53,6 @@ The brief leaves these open. Each has the answer that the app gives today.
 
 ## Other rules that you'd notice
 - A person leads at most one table. A table may have several leaders, as for shifts.
-- A supervisor can make themselves a table's leader, to cover for someone. The record shows it.
 - A table has at most 1,000 bundles.
 - A table that has finished no bundle acknowledges with 0.
 - A table that's added late has to acknowledge every instruction that's in force.

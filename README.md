@@ -36,6 +36,10 @@ That needs Node 22.15 or later. The server starts without those settings too, bu
 
 It's also proved just when a question can be asked, withdrawn or answered (src/questions.stet), and that editing a table changes no list (src/tables.stet).
 
+**The ticked-off bundles,** as they're worked out. Passing these on to a screen is only tested.
+- They have just the ticks that keep a bundle off the list, each with who made it and when (src/ticking.stet).
+- The map marks a bundle as ticked off exactly when it has such a tick and isn't listed (src/progress.stet).
+
 **What no mutation does,** even one that's added later. These are also checked on every save (src/state.stet).
 - Only a table's leaders acknowledge, tick off or ask for it, and nobody ticks a bundle off in advance.
 - An acknowledgement is of an instruction in force, and is never removed. Only its number changes, and it then says who changed it and when. The number is 0 or in the table's run, and never goes down from one acknowledgement to the next.
@@ -43,7 +47,7 @@ It's also proved just when a question can be asked, withdrawn or answered (src/q
 - An instruction is never changed or removed, and it takes a new, later one to replace it.
 - A question is only answered by an instruction that exists, and is then never changed or removed.
 - No change to a table's set-up drops a bundle that it has reported finished. A table with a leader, an acknowledgement or a question isn't removed.
-- Whatever changes a table, who leads it, or one of its acknowledgements, ticks or questions adds a line to the record under that table. A new instruction adds one under the whole hall, which also stands for the questions that it answers. A line goes at the end, has the person who really made the change and the time, and is never edited or removed.
+- Whatever changes a table, who leads it, or one of its acknowledgements, ticks or questions adds a line to the record under that table. A new instruction adds one under the whole hall, which also stands for the questions that it answers. A line goes at the end, has the account that really made the change and the time, and is never edited or removed.
 
 **Where the proofs stop**
 - They take Stet's store and sign-in on trust. That includes saving nothing of a refused call, and keeping all but supervisors out of an export that takes `Staff`.
@@ -57,14 +61,15 @@ It's also proved just when a question can be asked, withdrawn or answered (src/q
 ## What's only tested
 `stet test --thorough --scripts` runs these.
 
-- Everything on the page, including that it draws the server's list, and that a tick sends just the instructions that were on the screen.
-- The rest of what the screens are sent: the questions, the ticked-off bundles, the map of bundles, the banner that calls a leader back, and the tables that the board and the wall are waiting for.
-- The words of the record's lines, and its screen and download.
+- Everything on the page, including that it draws the server's list, that a tick sends just the instructions that were on the screen, and that an instruction names the questions that were picked for it.
+- That the wall display fits a projector, with the longest instruction and 24 tables behind. Many more tables than that won't fit.
+- The rest of what the screens are sent: the questions, who acknowledged or corrected a number, the map's other marks, the banner that calls a leader back, and the tables that the board and the wall are waiting for.
+- The words of the record's lines, including the name and address that stand for an account, and its screen and download.
 - That a valid change to the set-up or to people is accepted.
 - That a stranger sees nothing, and that no reply or refusal tells a table about another's questions or bundles. The search for requests that break a rule can't use a mailed link, so only written scenes set a password by one.
 - Screens that are behind, people acting at once, lost replies, crashes and restarts, and a hall of 30,000 bundles.
 
-Generated nights also compare the lists, the refusals and the names in the record with a model that follows the paper. They have mistyped and corrected numbers, bundles put back, changes of set-up, and a second leader who moves between tables. A plain `stet test` plays only four of them.
+Generated nights also compare the lists, the refusals and the names in the record with a model that follows the paper. They have mistyped and corrected numbers, bundles put back, changes of set-up, and a second leader who moves between tables and goes by someone else's name. A plain `stet test` plays only four of them.
 
 Nothing can check that a leader typed the true number, or really looked at a bundle.
 

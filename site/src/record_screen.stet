@@ -52,7 +52,7 @@ view RecordScreen(
   <header>
     <hgroup>
       <h1>"Record"</h1>
-      <p>"Every instruction, acknowledgement and tick, newest first. Nobody can edit it."</p>
+      <p>"What was done tonight and by whom, newest first. Nobody can edit it."</p>
     </hgroup>
     <a class="button" href="/record.csv" download="record.csv">
       <Icon name={icons.download}/>"Download"
