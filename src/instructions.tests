@@ -173,3 +173,17 @@ test "an instruction of any length fits on the wall, with the tables that are be
     expect not behind.overlaps(wall.bounding_box(css(".latest .notice")))
   })
 }
+
+test "sixty waiting tables fit on the wall" with scenarios, test_tabs {
+  set_time_limit(2m)
+  play(() => {
+    sue = signed_in("admin")
+    for table in 1..=60 { add_table(sue, table, 1, 5) }
+    _ = announce(sue, "Count a tick in the box as a vote for that candidate")
+
+    wall = sue.open_tab("/wall")
+    wall.resize(1920, 1080)
+    tiles = wall.bounding_boxes(css(".table-tile"))
+    expect tiles.count(tile => tile.y + tile.height <= 1080.0) == 60
+  })
+}
