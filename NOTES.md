@@ -72,3 +72,5 @@ There are no open questions.
 ### The wall
 - The wall needs a leader's or a supervisor's account, so anyone at that computer can act as them.
 - At 1920 by 1080 it shows all of the latest instruction and up to 100 waiting tables, with no scrolling. Beyond 100, it shows the lowest 100 and says how many more there are.
+- If more than 12 tables are waiting, each is shown by its number alone.
+- The instructions' type shrinks until the wall fits. If the latest has too many lines to fit readably, they're run together.

@@ -62,7 +62,7 @@ It's also proved just when a question can be asked, withdrawn or answered (src/q
 `stet test --thorough --scripts` runs these.
 
 - Everything on the page, including that it draws the server's list, that a tick sends just the instructions that were on the screen, and that an instruction names the questions that were picked for it.
-- That the wall display fits a projector, with the longest instruction and 24 tables behind. Many more tables than that won't fit.
+- That the wall display fits a projector of 1920 by 1080, with the longest instruction and 100 tables behind, and counts any beyond those.
 - The rest of what the screens are sent: the questions, who acknowledged or corrected a number, the map's other marks, the banner that calls a leader back, and the tables that the board and the wall are waiting for.
 - The words of the record's lines, including the name and address that stand for an account, and its screen and download.
 - That a valid change to the set-up or to people is accepted.
