@@ -4,6 +4,7 @@ import server/backend { Staff, Tx, User }
 import ./access
 import ./account
 import ./journal
+import ./letting_go
 import ./questions { answers_just, can_answer }
 import ./rechecks { is_owed }
 import ./roles { Role }
@@ -125,8 +126,10 @@ export mutation issue(
   claim succeeds == (may_replace and can_answer((old db).questions, answers))
 
   number = next_number(db)
+  var dropped = List<letting_go.WorkLeft>()
   if replaces is some(earlier) {
     check_in_force(db, earlier)
+    if wording.reach is :from_now { dropped = letting_go.work_left(db, earlier) }
     db.replacements.insert(earlier, number)
   }
 
@@ -134,6 +137,7 @@ export mutation issue(
   db.instructions.insert(number, Instruction { wording, stamp })
   questions.answer(edit db.questions, answers, number)
   journal.write(edit db, tx, none, "Issued {described(number, replaces, wording)}")
+  letting_go.record(edit db, tx, dropped, number)
   number
 }
 

@@ -20,6 +20,7 @@ test "the record says what was done, including what was later put right" with sc
     tab = sue.open_tab("/record")
     expect tab.texts(css("td .what")) == [
       "Acknowledged instruction 2 after bundle 104",
+      "Let any finished bundles go without another look. The table hadn't acknowledged instruction 1, which instruction 2 replaced",
       "Issued instruction 2 in place of 1, from now on: Reject ticks",
       "Corrected instruction 1: heard before any bundle, and not after bundle 3",
       "Put back bundle 2 for instruction 1",
@@ -38,10 +39,17 @@ test "the record says what was done, including what was later put right" with sc
     tab.visit("/record?filter=place:2")
     expect tab.texts(css("td .what")) == [
       "Acknowledged instruction 2 after bundle 104",
+      "Let any finished bundles go without another look. The table hadn't acknowledged instruction 1, which instruction 2 replaced",
       "Made bo (bo@example.com) a leader",
       "Added the table, with bundles 101 to 110 (Ward 2)",
     ]
   })
+}
+
+// Gives every line, oldest first, after what it's filed under.
+pub fn whole_record(supervisor: TestClient) -> List<Text> {
+  lines = supervisor.send(Server.journal.page(Query { page_size: 100 })).rows
+  lines.reversed().map(line => "{line.table.map(it => "Table {it}") else "Hall"}: {line.what}")
 }
 
 // Gives the words of this table's lines, oldest first.

@@ -1,6 +1,7 @@
 import test_tabs { BrowserTab, css }
 import server/scenarios { TestClient, becomes_true }
 import ./account { joined, signed_in }
+import ./instructions { announce }
 import ./main { play }
 import ./people { id_of }
 import ./ticking { three_to_recheck }
@@ -29,6 +30,17 @@ pub fn two_tables() -> (TestClient, TestClient, TestClient) {
   add_table(supervisor, 1, 1, 20)
   add_table(supervisor, 2, 101, 110)
   (ann, bo) = (seated(supervisor, "ann", 1), seated(supervisor, "bo", 2))
+  (supervisor, ann, bo)
+}
+
+// As `two_tables`, but with bundles 1 to 40 and 210 to 240. Instruction 1 applies to work done, and
+// neither table has heard it.
+pub fn told_to_look_again() -> (TestClient, TestClient, TestClient) {
+  supervisor = signed_in("admin")
+  add_table(supervisor, 1, 1, 40)
+  add_table(supervisor, 2, 210, 240)
+  (ann, bo) = (seated(supervisor, "ann", 1), seated(supervisor, "bo", 2))
+  _ = announce(supervisor, "Count ticks")
   (supervisor, ann, bo)
 }
 

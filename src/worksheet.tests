@@ -97,6 +97,18 @@ fn ModelTable.list(self, in_force: [Ruling]) -> List<Recheck> {
   listed
 }
 
+fn ModelTable.listed_count(self, instruction: Int, in_force: [Ruling]) -> Int {
+  @list(in_force).count(it => it.instructions.has(instruction))
+}
+
+fn ModelTable.is_awaited(self, instruction: Int, in_force: [Ruling]) -> Bool {
+  in_force.has(Ruling { number: instruction, reach: :work_done }) and not @heard().has(instruction)
+}
+
+fn ModelTable.has_work_left(self, instruction: Int, in_force: [Ruling]) -> Bool {
+  @listed_count(instruction, in_force) > 0 or @is_awaited(instruction, in_force)
+}
+
 // Whether all of these could be true of this table.
 fn ModelTable.could_say(self, reports: [Report]) -> Bool {
   counts = reports.map(it => it.said)
@@ -213,9 +225,20 @@ fn ModelTable.put_back(edit self, leader: Person, pick: Pick) {
 
 // ## The supervisor's moves
 
-fn speak(sue: TestClient, announcement: Announcement, edit in_force: List<Ruling>) {
+fn speak(
+  sue: TestClient,
+  announcement: Announcement,
+  edit models: [ModelTable],
+  edit in_force: List<Ruling>,
+) {
   reach = announcement.reach
   replaces = if announcement.replaces is some(pick) { in_force.get(pick)?.number } else { none }
+  if reach is :from_now and replaces is some(earlier) {
+    for edit model in models {
+      if model.has_work_left(earlier, in_force) { model.record.push(supervisor_in_record) }
+    }
+  }
+
   in_force.retain(it => it.number != replaces)
   in_force.push(Ruling { number: announce(sue, "A ruling", reach, replaces), reach })
 }
@@ -319,7 +342,7 @@ test "each table's list has just the bundles that really missed an instruction" 
 
     move_cy(sue, edit models, 1)
     for i, round in rounds {
-      speak(sue, round.announcement, edit in_force)
+      speak(sue, round.announcement, edit models, edit in_force)
       for at, shift in round.shifts {
         change_set_up(sue, shift.change, edit models, at)
         if not models[at].has_cy { models[at].expect_shut_out(cy.client, in_force) }
