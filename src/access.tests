@@ -128,7 +128,7 @@ fn set_up_users(name: Str) -> Customer {
     staff: [copy admin, copy clerk],  // They may see every user's data.
     staff_only: [
       "/_calls/people/*", "/_calls/tables/*", "/_calls/instructions/issue",
-      "/_calls/questions/point_to",
+      "/_calls/letting_go/*", "/_calls/questions/point_to",
       "/_calls/journal/*", "/_calls/hall/*",
       "/record.csv",
     ],

@@ -68,6 +68,7 @@ export query board(user: User, db: State) -> List<Posting> {
 }
 
 // Returns the new instruction's number. `answers` has the ids of the questions that it settles.
+// `lets_go` is the supervisor's agreement to drop whatever is left to do for the one it replaces.
 export mutation issue(
   _: Staff,
   edit db: State,
@@ -75,6 +76,7 @@ export mutation issue(
   replaces: Int?,
   wording: Wording,
   answers: List<Text>,
+  lets_go: Bool = false,
 ) -> Int {
   // A list only loses the instruction that's replaced, and gains nothing until it's acknowledged.
   claim if succeeds {
@@ -123,13 +125,23 @@ export mutation issue(
   }
 
   spec may_replace = if replaces is some(earlier) { (old db).is_in_force(earlier) }
-  claim succeeds == (may_replace and can_answer((old db).questions, answers))
+  spec drops_work = wording.reach is :from_now
+    and replaces is some(earlier)
+    and any table: Int { letting_go.has_work_left(old db, table, earlier) }
+  claim succeeds
+    == (may_replace and can_answer((old db).questions, answers) and (lets_go or not drops_work))
 
   number = next_number(db)
   var dropped = List<letting_go.WorkLeft>()
   if replaces is some(earlier) {
     check_in_force(db, earlier)
     if wording.reach is :from_now { dropped = letting_go.work_left(db, earlier) }
+    if not dropped.is_empty() and not lets_go {
+      fail calls.invalid(
+        "Instruction {earlier} still has work outstanding. Tick “Let these go without another look”, or choose “Yes, look again”."
+      )
+    }
+
     db.replacements.insert(earlier, number)
   }
 

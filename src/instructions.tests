@@ -14,8 +14,10 @@ pub fn announce(
   headline: Headline,
   reach: Reach = :work_done,
   replaces: Int? = none,
+  lets_go: Bool = false,
 ) -> Int {
-  supervisor.send(Server.instructions.issue(replaces, Wording { headline, details: "", reach }, []))
+  wording = Wording { headline, details: "", reach }
+  supervisor.send(Server.instructions.issue(replaces, wording, [], lets_go))
 }
 
 test "an instruction reaches an open board, and says how far it applies" with scenarios, test_tabs {

@@ -1,5 +1,5 @@
 // The work that's let go when a "from now on" instruction replaces one that sends bundles back.
-import server/backend { Tx }
+import server/backend { Staff, Tx }
 import ../share/phrases { numbered }
 import ./journal
 import ./rechecks { is_owed }
@@ -38,6 +38,18 @@ pub fn bundles_listed(db: State, table: Int, instruction: Int) -> List<Int> {
   }
 
   rechecks.for_table(db, table).filter(it => it.instructions.has(instruction)).map(it => it.bundle)
+}
+
+// `waiting_for` has the tables that may have more, since they've yet to acknowledge it.
+pub data AtStake { bundle_count: Int, waiting_for: List<Int> }
+
+// Says what a "from now on" replacement of this instruction would let go.
+export query at_stake(_: Staff, db: State, instruction: Int) -> AtStake {
+  left = work_left(db, instruction)
+  AtStake {
+    bundle_count: left.sum(work => work.bundles.size),
+    waiting_for: left.map(work => work.table).filter(table => db.is_unheard(table, instruction)),
+  }
 }
 
 pub fn record(edit db: State, tx: Tx, dropped: [WorkLeft], replacement: Int) {

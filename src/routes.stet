@@ -9,6 +9,7 @@ import ./hall
 import ./home
 import ./instructions
 import ./journal
+import ./letting_go
 import ./people
 import ./questions
 import ./reset
@@ -35,6 +36,7 @@ pub fn add(edit router: backend.Router) {
   home.add_routes(edit router)
   instructions.add_routes(edit router)
   journal.add_routes(edit router)
+  letting_go.add_routes(edit router)
   people.add_routes(edit router)
   questions.add_routes(edit router)
   reset.add_routes(edit router)

@@ -11,6 +11,7 @@ import ./hall
 import ./home
 import ./instructions { announce }
 import ./journal
+import ./letting_go { AtStake }
 import ./main { play }
 import ./people { id_of, invited }
 import ./rows { Reach }
@@ -233,14 +234,29 @@ fn speak(
 ) {
   reach = announcement.reach
   replaces = if announcement.replaces is some(pick) { in_force.get(pick)?.number } else { none }
+  var lets_go = false
   if reach is :from_now and replaces is some(earlier) {
+    expect sue.send(Server.letting_go.at_stake(earlier)) == AtStake {
+      bundle_count: models.sum(it => it.listed_count(earlier, in_force)),
+      waiting_for: models.filter(it => it.is_awaited(earlier, in_force)).map(it => it.number),
+    }
+
     for edit model in models {
-      if model.has_work_left(earlier, in_force) { model.record.push(supervisor_in_record) }
+      if not model.has_work_left(earlier, in_force) { continue }
+      model.record.push(supervisor_in_record)
+      lets_go = true
     }
   }
 
+  if lets_go {
+    expect is_turned_down(() => _ = announce(sue, "A ruling", reach, replaces))
+  }
+
   in_force.retain(it => it.number != replaces)
-  in_force.push(Ruling { number: announce(sue, "A ruling", reach, replaces), reach })
+  in_force.push(Ruling {
+    number: announce(sue, "A ruling", reach, replaces, lets_go: lets_go),
+    reach,
+  })
 }
 
 fn change_set_up(sue: TestClient, change: SetUpChange, edit models: [ModelTable], at: Int) {

@@ -2,8 +2,11 @@
 import icons { Icon }
 import widgets/dialog
 import widgets/toasts
+import ../../share/phrases
 import ../../src/instructions { Notice }
+import ../../src/letting_go
 import ../../src/questions { Asked }
+import ../../src/rows { Reach }
 import ./layout { Field }
 
 pub view NewInstructionButton(waiting: [Asked] = []) {
@@ -26,6 +29,7 @@ pub view Composer(
   on.close,
 ) {
   var has_begun = false
+  var reach: Reach? = none
 
   <dialog.AlertDialog
     aria-label="Write an instruction"
@@ -63,7 +67,10 @@ pub view Composer(
         "More detail (optional)"
         <textarea name="details" value={replacing?.wording.details else ""} rows="2"></textarea>
       </label>
-      <ReachChoice/>
+      <ReachChoice on.choose={@reach = value}/>
+      if replacing is some(older) {
+        <LettingGoChoice instruction={older.number} is_from_now={@reach == :from_now}/>
+      }
       <footer>
         <button class="primary">"Send to the hall"</button>
         <button type="button" on.click={on.close()}>"Cancel"</button>
@@ -112,22 +119,48 @@ view QuestionChoices(waiting: [Asked], answering: Text?) {
 }
 
 // Neither is chosen at first, since a tired supervisor would send a default without meaning it.
-view ReachChoice() {
+view ReachChoice(on.choose: Reach) {
   <fieldset name="reach" class="choices">
     <legend>"Does it apply to work already done?"</legend>
     <label>
-      <input type="radio" name="reach" value="work_done" required/>
+      <input
+        type="radio"
+        name="reach"
+        value="work_done"
+        required
+        on.change={on.choose(:work_done)}
+      />
       <span>
         <strong>"Yes, look again"</strong>
         <small>"Every bundle that a table finished before hearing this goes on its list."</small>
       </span>
     </label>
     <label>
-      <input type="radio" name="reach" value="from_now" required/>
+      <input type="radio" name="reach" value="from_now" required on.change={on.choose(:from_now)}/>
       <span>
         <strong>"No, only from now on"</strong>
         <small>"Finished bundles stay as they are."</small>
       </span>
     </label>
   </fieldset>
+}
+
+// The box isn't `required`, since only the server knows what's outstanding at the time of sending.
+view LettingGoChoice(instruction: Int, is_from_now: Bool) {
+  live at_stake = Server.letting_go.at_stake(instruction)
+
+  left = @at_stake else return
+
+  if not is_from_now or (left.bundle_count == 0 and left.waiting_for.is_empty()) { return }
+  <div class="choices">
+    <p class="alert warning at-stake" role="status">
+      "{left.bundle_count.with_noun("bundle is", "bundles are")} listed for instruction {instruction}"
+      if not left.waiting_for.is_empty() {
+        verb = if left.waiting_for.size == 1 { "has" } else { "have" }
+        ", and {phrases.numbered("table", left.waiting_for)} {verb} yet to acknowledge it"
+      }
+      "."
+    </p>
+    <label><input type="checkbox" name="lets_go"/>"Let these go without another look"</label>
+  </div>
 }
