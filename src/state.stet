@@ -93,7 +93,7 @@ pub State is saved_state.Stored {
       furthest = before.furthest_bundle(table)
       furthest == 0
         or (new_setup is some(now)
-          and now.first_bundle == was.first_bundle
+          and now.first_bundle <= was.first_bundle
           and now.last_bundle >= furthest)
     })
 

@@ -96,6 +96,13 @@ test "a table keeps the bundles that it has finished" {
     last_bundle: 5,
   })) is none
 
+  var from_bundle_3 = sample_state()
+  from_bundle_3.tables.put(1, CountingTable { ..abbey, first_bundle: 3 })
+  expect broken_rule_in(from_bundle_3, "sue", is_recorded: false, db => {
+    db.tables.put(1, abbey)
+    db.journal.insert(2, entry("sue", 1))
+  }) is none
+
   expect broken_rule("sue", db => db.tables.put(1, CountingTable { ..abbey, last_bundle: 4 }))
     == rule
   expect broken_rule("sue", db => db.tables.put(1, CountingTable { ..abbey, first_bundle: 2 }))

@@ -62,18 +62,28 @@ export mutation update(
   number: Int,
   change: Edit<Details>,
 ) -> Details {
+  // A list loses nothing, and only gains bundles that were added before this table's first.
   claim if succeeds {
     every table: Int, bundle: Int, instruction: Int {
-      is_owed(db, table, bundle, instruction) == is_owed(old db, table, bundle, instruction)
+      is_owed(db, table, bundle, instruction)
+        == (is_owed(old db, table, bundle, instruction)
+          or (table == number
+            and result.first_bundle <= bundle
+            and is_owed_once_added(old db, table, bundle, instruction)))
     }
+  }
+
+  // Ticks and acknowledgements stay.
+  claim if succeeds {
+    identical(db, State { ..old db, tables: db.tables, journal: db.journal })
   }
 
   saved = db.tables.get(number) else fail calls.not_found("There's no table {number}.")
   edited = change.over(Details(saved)).checked()
   furthest = db.furthest_bundle(number)
-  if furthest != 0 and edited.first_bundle != saved.first_bundle {
+  if furthest != 0 and edited.first_bundle > saved.first_bundle {
     fail calls.invalid(
-      "This table has started, so its first bundle is fixed.",
+      "This table has started, so its first bundle can't be raised.",
       field: "first_bundle",
     )
   }
@@ -89,6 +99,42 @@ export mutation update(
   }
 
   Details(edited)
+}
+
+// Says how many more bundles these details would list, if they lower a started table's first
+// bundle. That can't be undone, so the page asks first.
+export query listed_by_lowering(_: Staff, db: State, number: Int, details: Details) -> Int? {
+  claim if succeeds and db.tables.row(number) is some(setup) {
+    (result is not none)
+      == (db.furthest_bundle(number) != 0 and details.first_bundle < setup.first_bundle)
+  }
+
+  claim if succeeds and result is some(count) and db.tables.row(number) is some(setup) {
+    count == range_list(details.first_bundle, setup.first_bundle).count(bundle => {
+      any instruction: Int { is_owed_once_added(db, number, bundle, instruction) }
+    })
+  }
+
+  saved = db.tables.get(number) else fail calls.not_found("There's no table {number}.")
+  edited = details.checked()
+  if db.furthest_bundle(number) == 0 or edited.first_bundle >= saved.first_bundle { return none }
+
+  instructions = db.instructions.all().keys()
+  var count = 0
+  for bundle in edited.first_bundle..saved.first_bundle {
+    if instructions.any(it => is_owed_once_added(db, number, bundle, it)) { count += 1 }
+  }
+
+  count
+}
+
+// Whether a bundle would be listed for an instruction, if its table's run began at or before it. It
+// may have a tick from when it was in the run before.
+fn is_owed_once_added(db: State, table: Int, bundle: Int, instruction: Int) -> Bool {
+  heard = db.acknowledgements.get((table, instruction)) else return false
+  db.sends_back(instruction)
+    and bundle <= heard.last_finished
+    and not db.ticks.has((table, bundle, instruction))
 }
 
 export mutation remove(_: Staff, edit db: State, edit tx: Tx, seen: Seen<ListedTable>) {

@@ -1,10 +1,13 @@
 import test_tabs { BrowserTab, css }
 import server/scenarios { TestClient, becomes_true }
 import ./account { joined, signed_in }
+import ./acknowledging { hear }
 import ./instructions { announce }
 import ./main { play }
 import ./people { id_of }
-import ./ticking { three_to_recheck }
+import ./rechecks { listed_for, listed_on }
+import ./ticking { three_to_recheck, tick }
+import ./worksheet
 
 pub fn add_table(
   supervisor: TestClient,
@@ -131,11 +134,126 @@ test "a table that has started can get more bundles, but not lose a finished one
     tab.type("Its last bundle", "30")
     tab.type("Its first bundle", "2")
     tab.click("Save")
-    expect tab.is_visible("This table has started, so its first bundle is fixed.")
+    expect tab.is_visible("This table has started, so its first bundle can't be raised.")
 
     tab.type("Its first bundle", "1")
     tab.click("Save")
     expect tab.texts(css("td .bundle-run")) == ["1–30 (30 bundles)", "101–110 (10 bundles)"]
+  })
+}
+
+fn save_first_bundle(tab: BrowserTab, first: Str) {
+  tab.type("Its first bundle", first)
+  tab.click("Save")
+}
+
+fn asks_to_list(tab: BrowserTab, bundles: Str) -> Bool {
+  warning = "The table has started, so its first bundle can't be raised again."
+  tab.is_visible("This lists {bundles} for another look. {warning}")
+}
+
+test "lowering a started table's first bundle asks, and lists what the added ones missed"
+    with scenarios, test_tabs {
+  play(() => {
+    (sue, _, bo) = told_to_look_again()
+    hear(bo, 2, 1, 0)
+    hear(bo, 2, announce(sue, "Reject initials"), 210)
+    hear(bo, 2, announce(sue, "Count circles"), 212)
+    tick(bo, 2, 210, [2, 3])
+    (office, floor) = (sue.open_tab("/tables"), bo.open_tab("/"))
+    office.click("Edit table 2")
+    save_first_bundle(office, "201")
+    expect asks_to_list(office, "9 more bundles")
+    office.click("Keep editing")
+    expect office.value("Its first bundle") == "201" and listed_for(sue, 2) == ["211: 3", "212: 3"]
+
+    office.click("Save")
+    office.click("Lower it")
+    added = List.filled_by(9, i => "{201 + i}: 2 3")
+    expect becomes_true(15s, () => listed_on(floor) == added + ["211: 3", "212: 3"])
+    looks = bo.send(Server.worksheet.of_table(2)).looks
+    expect looks.map(it => it.bundle) == [210] and looks[0].instructions == [2, 3]
+
+    office.click("Edit table 2")
+    save_first_bundle(office, "202")
+    expect office.is_visible("This table has started, so its first bundle can't be raised.")
+    expect sue.send(Server.tables.list())[1].details.first_bundle == 201
+  })
+}
+
+test "a first bundle can be lowered until the table has 1,000" with scenarios, test_tabs {
+  play(() => {
+    (sue, _, _) = told_to_look_again()
+    add_table(sue, 3, 1_001, 1_040)
+    hear(seated(sue, "cy", 3), 3, 1, 1_001)
+    tab = sue.open_tab("/tables")
+    tab.click("Edit table 3")
+    save_first_bundle(tab, "40")
+    expect tab.texts(css(".field-error")) == ["A table can have up to 1,000 bundles."]
+    details = sue.send(Server.tables.list())[2].details
+    expect sue.send(Server.tables.update(3, Edit.of(details, Details {
+      ..details,
+      first_bundle: 40,
+    }))) fails e and e.message == "A table can have up to 1,000 bundles."
+
+    save_first_bundle(tab, "41")
+    expect asks_to_list(tab, "960 more bundles")
+    tab.click("Lower it")
+    expect listed_for(sue, 3).size == 961
+  })
+}
+
+test "lowering asks just if the table has started, even when it lists nothing"
+    with scenarios, test_tabs {
+  play(() => {
+    (sue, _, bo) = two_tables()
+    hear(bo, 2, announce(sue, "Count ticks"), 0)
+    tab = sue.open_tab("/tables")
+    tab.click("Edit table 2")
+    save_first_bundle(tab, "100")
+
+    tab.click("Edit table 2")
+    hear(bo, 2, announce(sue, "Use green bands", :from_now), 103)
+    save_first_bundle(tab, "99")
+    expect asks_to_list(tab, "0 more bundles")
+    tab.click("Lower it")
+    expect tab.is_visible("99–110 (12 bundles)") and listed_for(sue, 2).is_empty()
+  })
+}
+
+test "a bundle that leaves the run and comes back keeps its tick" with scenarios, test_tabs {
+  play(() => {
+    (sue, ann, _) = three_to_recheck()
+    tick(ann, 1, 1, [1])
+    _ = ann.send(Server.acknowledging.correct(1, 1, Edit.of(3, 0)))
+    tab = sue.open_tab("/tables")
+    tab.click("Edit table 1")
+    save_first_bundle(tab, "3")
+    _ = ann.send(Server.acknowledging.correct(1, 1, Edit.of(0, 3)))
+
+    tab.click("Edit table 1")
+    save_first_bundle(tab, "1")
+    expect asks_to_list(tab, "1 more bundle")
+    tab.click("Lower it")
+    expect listed_for(sue, 1) == ["2: 1", "3: 1"]
+  })
+}
+
+test "a lowering doesn't undo a change that was saved while it was asking"
+    with scenarios, test_tabs {
+  play(() => {
+    (sue, _, bo) = told_to_look_again()
+    hear(bo, 2, 1, 212)
+    (tab, details) = (sue.open_tab("/tables"), sue.send(Server.tables.list())[1].details)
+    tab.click("Edit table 2")
+    save_first_bundle(tab, "201")
+    _ = sue.send(Server.tables.update(2, Edit.of(details, Details { ..details, last_bundle: 250 })))
+    tab.click("Lower it")
+    expect sue.send(Server.tables.list())[1].details == Details { ..details, last_bundle: 250 }
+
+    tab.click("Save")
+    tab.click("Lower it")
+    expect tab.is_visible("201–250 (50 bundles)")
   })
 }
 

@@ -36,7 +36,13 @@ type Move =
 // who goes by someone else's name.
 data Turn { move: Move, is_offered_to_cy: Bool }
 
-type SetUpChange = send_cy | take_cy_off | add_bundles(Pick) | cut_short(Pick) | renumber
+type SetUpChange =
+  | send_cy
+  | take_cy_off
+  | add_bundles(Pick)
+  | cut_short(Pick)
+  | renumber
+  | lower_first(Pick)
 
 // `replaces` picks one of the instructions in force, if there are that many.
 data Announcement { reach: Reach, replaces: Pick? }
@@ -259,13 +265,20 @@ fn speak(
   })
 }
 
-fn change_set_up(sue: TestClient, change: SetUpChange, edit models: [ModelTable], at: Int) {
+fn change_set_up(
+  sue: TestClient,
+  change: SetUpChange,
+  edit models: [ModelTable],
+  at: Int,
+  in_force: [Ruling],
+) {
   ModelTable { number, first_bundle, bundle_count, .. } = copy models[at]
   match change {
     :send_cy => move_cy(sue, edit models, number)
     :take_cy_off => if models[at].has_cy { move_cy(sue, edit models, none) }
     :add_bundles(extra) => models[at].set_run(sue, first_bundle, bundle_count + 4 + extra)
     :renumber => models[at].set_run(sue, first_bundle + 1, bundle_count)
+    :lower_first(extra) => models[at].lower_first(sue, min(1 + extra, first_bundle - 1), in_force)
 
     // This ends the run just before, at or just after the last bundle that was reported.
     :cut_short(pick) => {
@@ -294,6 +307,32 @@ fn ModelTable.set_run(edit self, sue: TestClient, first_bundle: Int, bundle_coun
   if is_refused or changed.details() == @details() { return }
   self = changed
   @record.push(supervisor_in_record)
+}
+
+// At a table that has started, the added bundles were finished along with its first one.
+fn ModelTable.lower_first(edit self, sue: TestClient, added: Int, in_force: [Ruling]) {
+  var changed = ModelTable {
+    ..self,
+    first_bundle: @first_bundle - added,
+    bundle_count: @bundle_count + added,
+  }
+
+  is_final = added > 0 and @reports.any(it => it.said != 0)
+  if is_final {
+    heard_first = @reports.filter(it => it.finished == 0).map(it => it.instruction)
+    changed.applied = List.filled(added, heard_first) + @applied
+    for edit report in changed.reports {
+      if report.finished != 0 { report.finished += added }
+      if report.said != 0 { report.said += added }
+    }
+  }
+
+  gained = changed.list(in_force).size - @list(in_force).size
+  expect sue.send(Server.tables.listed_by_lowering(@number, changed.details()))
+    == if is_final { some(gained) } else { none }
+  _ = sue.send(Server.tables.update(@number, Edit.of(@details(), changed.details())))
+  self = changed
+  if added > 0 { @record.push(supervisor_in_record) }
 }
 
 // ## Comparing
@@ -360,7 +399,7 @@ test "each table's list has just the bundles that really missed an instruction" 
     for i, round in rounds {
       speak(sue, round.announcement, edit models, edit in_force)
       for at, shift in round.shifts {
-        change_set_up(sue, shift.change, edit models, at)
+        change_set_up(sue, shift.change, edit models, at, in_force)
         if not models[at].has_cy { models[at].expect_shut_out(cy.client, in_force) }
         for turn in shift.turns {
           leader = if turn.is_offered_to_cy and models[at].has_cy { cy } else { leaders[at] }

@@ -1,22 +1,22 @@
 // The dialog in which a supervisor changes or removes a table.
-import calls
+import calls { Edit }
 import editing { Draft }
+import form_state
 import widgets/dialog
-import ../../src/tables { ListedTable }
+import ../../src/tables { Details, ListedTable }
 import ./layout { Field }
 
 pub view TableEditor(listed: ListedTable, on.close) {
   var draft = Draft.of(listed.details)
 
+  fn save(change: Edit<Details>) {
+    if not await agrees_to_any_lowering(listed, form_state.typed(change)) { return }
+    await Server.tables.update(listed.number, change)
+    on.close()
+  }
+
   <dialog.Dialog aria-label="Edit table {listed.number}" on.close={on.close()}>
-    <form
-      edits={edit @draft}
-      key={listed.number}
-      on.submit={
-        await Server.tables.update(listed.number, form)
-        on.close()
-      }
-    >
+    <form edits={edit @draft} key={listed.number} on.submit={await save(form)}>
       <h2>"Table {listed.number}"</h2>
       <Field label="Its ward or box" value={edit @draft.area}/>
       <Field
@@ -33,6 +33,17 @@ pub view TableEditor(listed: ListedTable, on.close) {
       </footer>
     </form>
   </dialog.Dialog>
+}
+
+fn agrees_to_any_lowering(listed: ListedTable, typed: Details) -> Bool {
+  if typed.first_bundle >= listed.details.first_bundle { return true }
+  count = await Server.tables.listed_by_lowering(listed.number, typed) else return true
+  await dialog.confirm(
+    "Lower table {listed.number}'s first bundle to {typed.first_bundle}?",
+    detail: "This lists {count.with_noun("more bundle", "more bundles")} for another look. The table has started, so its first bundle can't be raised again.",
+    accept: "Lower it",
+    decline: "Keep editing",
+  )
 }
 
 view RemoveButton(listed: ListedTable) {
