@@ -47,7 +47,7 @@ There are no open questions.
 - A supervisor can lower a started table's first bundle. The added bundles count as finished before each of its acknowledgements whose number isn't 0, and are listed at once for what they missed.
 - Before saving that, the screen says that the first bundle can't be raised again, says how many more bundles will be listed, and asks. It asks even if there are none.
 - A table that's added late has to acknowledge every instruction that's in force.
-- A table can be removed while it has instructions to acknowledge. The question before removing it and the record's line both name them. If they change while it's being asked, the removal is stopped once.
+- A table can be removed while it has instructions to acknowledge. The question before removing it and the record's line both name them. If they change while the table's dialog is open, the removal is stopped once.
 
 ### Replacing an instruction
 - A wrong instruction is replaced with a new one, which every table has to acknowledge. The old one stays on the board, marked as replaced, and no longer sends any bundle back. The new one says for itself whether it applies to work already done.

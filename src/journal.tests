@@ -74,7 +74,7 @@ test "the record shows that a table which was behind was cut short, and then rem
       "Made bo (bo@example.com) a leader",
       "Gave the table bundles 105 to 110 (Ward 2), in place of bundles 101 to 110 (Ward 2)",
       "Took bo (bo@example.com) off the table",
-      "Removed the table, which had bundles 105 to 110 (Ward 2)",
+      "Removed the table, which had bundles 105 to 110 (Ward 2), and had yet to acknowledge instruction 1",
     ]
   })
 }

@@ -3,6 +3,7 @@ import calls { Edit, Seen }
 import fields
 import server/backend { Staff, Tx }
 import ../share/limits { max_bundles }
+import ../share/phrases { numbered }
 import ./account
 import ./journal
 import ./rechecks { is_owed }
@@ -12,7 +13,8 @@ import ./state { State }
 // What a supervisor types about a table, before its numbers are compared with each other.
 pub data Details { area: Area, first_bundle: BundleNumber, last_bundle: BundleNumber }
 
-pub data ListedTable { key number: Int, details: Details, leaders: List<Text> }
+// `unheard` has the instructions that it has yet to acknowledge.
+pub data ListedTable { key number: Int, details: Details, leaders: List<Text>, unheard: List<Int> }
 
 pub ListedTable is fields.Fields
 
@@ -38,7 +40,12 @@ pub fn leader_names(db: State, table: Int) -> List<Text> {
 }
 
 fn ListedTable.new(db: State, number: Int, saved: CountingTable) -> ListedTable {
-  ListedTable { number, details: Details(saved), leaders: leader_names(db, number) }
+  ListedTable {
+    number,
+    details: Details(saved),
+    leaders: leader_names(db, number),
+    unheard: db.unheard_at(number),
+  }
 }
 
 export query list(_: Staff, db: State) -> List<ListedTable> {
@@ -149,8 +156,15 @@ export mutation remove(_: Staff, edit db: State, edit tx: Tx, seen: Seen<ListedT
     fail calls.invalid("Table {number} has a leader. Move them on the People screen first.")
   }
 
+  unheard = db.unheard_at(number)
+  behind = if unheard.is_empty() {
+    ""
+  } else {
+    ", and had yet to acknowledge {numbered("instruction", unheard)}"
+  }
+
   db.tables.remove(number)
-  journal.write(edit db, tx, number, "Removed the table, which had {described(saved)}")
+  journal.write(edit db, tx, number, "Removed the table, which had {described(saved)}{behind}")
 }
 
 fn described(setup: CountingTable) -> Text {

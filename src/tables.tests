@@ -1,8 +1,9 @@
 import test_tabs { BrowserTab, css }
-import server/scenarios { TestClient, becomes_true }
+import server/scenarios { TestClient, becomes_true, wait }
 import ./account { joined, signed_in }
 import ./acknowledging { hear }
 import ./instructions { announce }
+import ./journal { whole_record }
 import ./main { play }
 import ./people { id_of }
 import ./rechecks { listed_for, listed_on }
@@ -272,5 +273,54 @@ test "only a table that's unused can be removed" with scenarios, test_tabs {
       and e.message.contains("has taken part")
     expect sue.send(Server.tables.remove(Seen.of(listed[1]))) fails e
       and e.message.contains("has a leader")
+  })
+}
+
+fn about_to_remove_table_3(supervisor: TestClient) -> BrowserTab {
+  add_table(supervisor, 3, 1, 5)
+  tab = supervisor.open_tab("/tables")
+  tab.click("Edit table 3")
+  tab.click("Remove table")
+  tab
+}
+
+const table_3_removed = "Table 3: Removed the table, which had bundles 1 to 5 (Ward 3)"
+
+test "the question and the record both say that a removed table was behind"
+    with scenarios, test_tabs {
+  play(() => {
+    (sue, _, _) = told_to_look_again()
+    tab = about_to_remove_table_3(sue)
+    expect tab.is_visible("It has yet to acknowledge instruction 1.")
+    tab.click("Remove")
+    expect whole_record(sue).last() == "{table_3_removed}, and had yet to acknowledge instruction 1"
+  })
+}
+
+test "a table with nothing to acknowledge is removed with no warning" with scenarios, test_tabs {
+  play(() => {
+    sue = signed_in("admin")
+    tab = about_to_remove_table_3(sue)
+    expect not tab.screen().contains("acknowledge")
+    tab.click("Remove")
+    expect whole_record(sue).last() == table_3_removed
+  })
+}
+
+test "a table isn't removed on a question that named other instructions" with scenarios, test_tabs {
+  play(() => {
+    (sue, _, _) = told_to_look_again()
+    tab = about_to_remove_table_3(sue)
+    _ = announce(sue, "Count ticks inside the box", replaces: 1)
+    _ = announce(sue, "Use green bands", :from_now)
+    wait(each(0s, 15s))
+    tab.click("Remove")
+    expect sue.send(Server.tables.list()).size == 3
+
+    tab.click("Remove table")
+    expect tab.is_visible("It has yet to acknowledge instructions 2 and 3.")
+    tab.click("Remove")
+    expect whole_record(sue).last()
+      == "{table_3_removed}, and had yet to acknowledge instructions 2 and 3"
   })
 }

@@ -3,6 +3,7 @@ import calls { Edit }
 import editing { Draft }
 import form_state
 import widgets/dialog
+import ../../share/phrases
 import ../../src/tables { Details, ListedTable }
 import ./layout { Field }
 
@@ -48,6 +49,11 @@ fn agrees_to_any_lowering(listed: ListedTable, typed: Details) -> Bool {
 
 view RemoveButton(listed: ListedTable) {
   live decision = calls.deciding_on(listed)
+  live warning = if listed.unheard.is_empty() {
+    ""
+  } else {
+    "It has yet to acknowledge {phrases.numbered("instruction", listed.unheard)}."
+  }
 
   <button
     type="button"
@@ -55,6 +61,7 @@ view RemoveButton(listed: ListedTable) {
     on.click={
       if await dialog.confirm(
         "Remove table {listed.number}?",
+        detail: @warning,
         accept: "Remove",
         is_destructive: true,
       ) {
