@@ -1,5 +1,5 @@
 #!/usr/bin/env python3
-"""Fills the built server with a hall far larger than a real one, and reads its screens back."""
+"""Fills the built server with a hall far larger than a real one, reads it back, and lets work go."""
 import json
 import os
 import subprocess
@@ -41,11 +41,15 @@ def fill_hall():
         call("instructions/issue", replaces=None, wording=wording, answers=[])
 
     admin_id = call("people/list")[0]["id"]
+    details = {"area": "", "first_bundle": 1, "last_bundle": BUNDLES}
+    mistyped = details | {"first_bundle": BUNDLES}
     for table in range(1, TABLES + 1):
-        call("tables/add", number=table, details={"area": "", "first_bundle": 1, "last_bundle": BUNDLES})
+        call("tables/add", number=table, details=mistyped)
         call("tables/seat", person_id=admin_id, table=table)
         for number in range(1, INSTRUCTIONS + 1):
             call("acknowledging/acknowledge", table=table, instruction=number, last_finished=BUNDLES)
+        assert call("tables/listed_by_lowering", number=table, details=details) == BUNDLES - 1
+        call("tables/update", number=table, change={"was": mistyped, "now": details})
 
 
 def check_screens():
@@ -58,6 +62,16 @@ def check_screens():
     assert len(timed("hall/outstanding")["bundles"]) == TABLES * BUNDLES
 
 
+def let_everything_go():
+    assert timed("letting_go/at_stake", instruction=1) == {"bundle_count": TABLES * BUNDLES, "waiting_for": []}
+    wording = {"headline": "Never mind", "details": "", "reach": "from_now"}
+    timed("instructions/issue", replaces=1, wording=wording, answers=[], lets_go=True)
+    with browser.open(f"{URL}/record.csv", timeout=30) as reply:
+        record = reply.read().decode()
+    every_bundle = ", ".join(map(str, range(1, BUNDLES))) + f" and {BUNDLES}"
+    assert record.count(f"Let bundles {every_bundle} go") == TABLES
+
+
 settings = {"ADMIN_EMAIL": ADMIN["email"], "ADMIN_PASSWORD": ADMIN["password"]}
 with open("server.log", "w") as log:
     server = subprocess.Popen([os.environ["PROGRAM"]], env=os.environ | settings, stderr=log)
@@ -66,6 +80,7 @@ try:
     call("account/sign_in", **ADMIN)
     fill_hall()
     check_screens()
+    let_everything_go()
 finally:
     server.terminate()
     server.wait()
