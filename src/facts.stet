@@ -71,7 +71,15 @@ pub fn State.needs_look(self, table: Int, bundle: Int, instruction: Int) -> Bool
 
 // Whether the record has gained a line under this table, or under the whole hall if it's none.
 fn State.has_new_line(self, before: State, table: Int?) -> Bool {
-  not @journal.all_new_values(before.journal, line => line.table, it => it != table)
+  claim result == any position in before.journal.size() + 1..=@journal.size() {
+    @journal.row(position) is some(line) and line.table == table
+  }
+
+  for position in before.journal.size() + 1..=@journal.size() {
+    if @journal.get(position) is some(line) and line.table == table { return true }
+  }
+
+  false
 }
 
 // `State.invariants` proves that the saved rows are always like this.

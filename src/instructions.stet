@@ -88,6 +88,25 @@ export mutation issue(
     }
   }
 
+  // No bundle goes by accident, or without a trace.
+  claim if succeeds and wording.reach is :from_now {
+    every table: Int, bundle: Int, instruction: Int {
+      if is_owed(old db, table, bundle, instruction)
+          and not is_owed(db, table, bundle, instruction) {
+        lets_go and letting_go.is_recorded(old db, db, table, instruction, result)
+      }
+    }
+  }
+
+  // A table that hadn't acknowledged gets its line too.
+  claim if succeeds and wording.reach is :from_now and replaces is some(earlier) {
+    every table: Int {
+      if letting_go.has_work_left(old db, table, earlier) {
+        letting_go.is_recorded(old db, db, table, earlier, result)
+      }
+    }
+  }
+
   // It's a new instruction, as it was typed, and every table has yet to acknowledge it.
   claim if succeeds {
     (old db).instructions.row(result) is none and db.instructions.row(result)?.wording == wording
