@@ -101,6 +101,11 @@ pub State is saved_state.Stored {
       tx.keeps_rule("a table keeps the bundles that it has finished", keep_finished_bundles)
     proved require kept_bundles
 
+    // A supervisor may lead a table too, so the rule about who ticks off doesn't cover this.
+    ticks_stand = is_same_hall or ticks.all_old_rows(before.ticks, _ => false)
+    kept_ticks = tx.keeps_rule("a change to the set-up undoes no tick", ticks_stand)
+    proved require kept_ticks
+
     // A new table with the same number would inherit whatever was left behind.
     were_unused = tables.all_changes(before.tables, (table, _, setup) => {
       setup is not none

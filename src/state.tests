@@ -110,6 +110,18 @@ test "a table keeps the bundles that it has finished" {
   expect broken_rule("sue", db => db.tables.remove(1)) == rule
 }
 
+test "a change to the set-up undoes no tick" {
+  var covered = sample_state()
+  covered.seats.insert("sue", 1)
+  longer = CountingTable { ..abbey, last_bundle: 30 }
+  expect broken_rule_in(covered, "sue", db => db.tables.put(1, longer)) is none
+  expect broken_rule_in(covered, "sue", db => db.ticks.remove((1, 1, 1))) is none
+  expect broken_rule_in(covered, "sue", db => {
+    db.tables.put(1, longer)
+    db.ticks.remove((1, 1, 1))
+  }) == "a change to the set-up undoes no tick"
+}
+
 test "only a table that's unused is removed" {
   rule = "only a table that's unused is removed"
   expect broken_by_removing_table_3(_ => {}) is none
