@@ -2,7 +2,7 @@
 
 An announcement board for an overnight vote count. Table leaders ask about doubtful papers, and the supervisor answers with an instruction for the whole hall. Each leader acknowledges it by entering the last bundle that their table finished. The app then lists the bundles that need another look, each once and with all the instructions that it missed, and the leaders tick them off.
 
-The supervisor sees which tables are behind and when the hall is all clear. There's also a display for the wall, and a record of the night to download. [NOTES.md](NOTES.md) has the rules, and the questions that the brief left open.
+The supervisor sees which tables are behind and when the hall is all clear. There's also a display for the wall, and a record of the night to download. [NOTES.md](NOTES.md) has the rules.
 
 ## Starting it
 
@@ -28,13 +28,22 @@ That needs Node 22.15 or later. The server starts without those settings too, bu
 
 | Action | Is accepted exactly when | Does this |
 |-|-|-|
-| Issuing (src/instructions.stet) | Any instruction that it replaces is in force, and no question that it answers has an answer | Saves it as it was sent, for every table to acknowledge. Answers just those questions, and takes the replaced instruction off every list |
+| Issuing (src/instructions.stet) | Any instruction that it replaces is in force, no question that it answers has an answer, and the supervisor has agreed if it's "from now on" and lets work go | Saves it as it was sent, for every table to acknowledge. Answers just those questions, and takes the replaced instruction off every list |
 | Acknowledging (src/acknowledging.stet) | The table's leader gives an instruction that it has yet to acknowledge, and 0 or a bundle in its run, no lower than any it has given | Saves that number. If the instruction applies to work done, lists the bundles up to it |
 | Correcting (src/acknowledging.stet) | The table's leader began from the saved number, and either keeps it, or gives 0 or a bundle in the run that's in order with the others | Lists the bundles up to the new number instead, and keeps the ticks |
 | Ticking off (src/ticking.stet) | The table's leader sends an instruction that the bundle is still listed for | Clears the instructions that were sent, for that bundle |
 | Putting back (src/ticking.stet) | The table's leader sends an instruction that the bundle is ticked off for | Lists it again for each of those sent that it missed, unless that's been replaced |
 
-It's also proved just when a question can be asked, withdrawn or answered (src/questions.stet), and that editing a table changes no list (src/tables.stet).
+It's also proved just when a question can be asked, withdrawn or answered (src/questions.stet).
+
+**Letting work go** (src/instructions.stet, src/letting_go.stet)
+- A "from now on" replacement only takes a bundle off a list if it was sent with the supervisor's agreement.
+- Each table that had bundles listed for the old instruction then gains a line in the record, written from exactly those bundles. So does each that had yet to acknowledge it, if it applied to work done. The line's words are only tested, and so is that no other table gains one.
+- The dialog is sent how many bundles that is, and which tables have yet to acknowledge.
+
+**Editing a table** (src/tables.stet)
+- It takes nothing off any list, and changes no tick or acknowledgement. All that a list gains is bundles added before that table's first, for what they missed and aren't ticked off for.
+- The page can first ask how many bundles an edit would list, and gets that number just when it lowers a started table's first bundle. The number can be out of date if a leader acts before the supervisor answers.
 
 **The ticked-off bundles,** as they're worked out. Passing these on to a screen is only tested.
 - They have just the ticks that keep a bundle off the list, each with who made it and when (src/ticking.stet).
@@ -46,7 +55,7 @@ It's also proved just when a question can be asked, withdrawn or answered (src/q
 - Only a supervisor sets up tables, gives them leaders, issues an instruction, answers a question or sets someone else's name.
 - An instruction is never changed or removed, and it takes a new, later one to replace it.
 - A question is only answered by an instruction that exists, and is then never changed or removed.
-- No change to a table's set-up drops a bundle that it has reported finished. A table with a leader, an acknowledgement or a question isn't removed.
+- No change to a table's set-up drops a bundle that it has reported finished, or undoes a tick. A table with a leader, an acknowledgement or a question isn't removed.
 - Whatever changes a table, who leads it, or one of its acknowledgements, ticks or questions adds a line to the record under that table. A new instruction adds one under the whole hall, which also stands for the questions that it answers. A line goes at the end, has the account that really made the change and the time, and is never edited or removed.
 
 **Where the proofs stop**
@@ -61,7 +70,8 @@ It's also proved just when a question can be asked, withdrawn or answered (src/q
 ## What's only tested
 `stet test --thorough --scripts` runs these.
 
-- Everything on the page, including that it draws the server's list, that a tick sends just the instructions that were on the screen, and that an instruction names the questions that were picked for it.
+- Everything on the page, including that it draws the server's list, that a tick sends just the instructions that were on the screen, that an instruction names the questions that were picked for it, and that agreement is only sent if its box is ticked.
+- That the page asks before lowering a started table's first bundle, and that the question and the record name the instructions that a removed table hadn't acknowledged.
 - That the wall display fits a projector of 1920 by 1080, with the longest instruction and 100 tables behind, and counts any beyond those.
 - The rest of what the screens are sent: the questions, who acknowledged or corrected a number, the map's other marks, the banner that calls a leader back, and the tables that the board and the wall are waiting for.
 - The words of the record's lines, including the name and address that stand for an account, and its screen and download.
@@ -69,7 +79,7 @@ It's also proved just when a question can be asked, withdrawn or answered (src/q
 - That a stranger sees nothing, and that no reply or refusal tells a table about another's questions or bundles. The search for requests that break a rule can't use a mailed link, so only written scenes set a password by one.
 - Screens that are behind, people acting at once, lost replies, crashes and restarts, and a hall of 30,000 bundles.
 
-Generated nights also compare the lists, the refusals and the names in the record with a model that follows the paper. They have mistyped and corrected numbers, bundles put back, changes of set-up, and a second leader who moves between tables and goes by someone else's name. A plain `stet test` plays only four of them.
+Generated nights also compare the lists, the refusals and the names in the record with a model that follows the paper. They have mistyped and corrected numbers, bundles put back, work let go, lowered first bundles and other changes of set-up, and a second leader who moves between tables and goes by someone else's name. A plain `stet test` plays only four of them.
 
 Nothing can check that a leader typed the true number, or really looked at a bundle.
 
