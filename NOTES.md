@@ -8,13 +8,13 @@ There are no open questions.
 | Who | Sees | Does |
 |-|-|-|
 | A visitor, or someone who has no table yet | Nothing of the count | Joins, signs in and waits |
-| A table's leader | Every instruction, and which tables have yet to acknowledge it. Their own table's bundles and questions | Asks, acknowledges and ticks off, for their own table |
-| A supervisor | Every table, every question, the people and the record | Sets up tables, gives them leaders, issues instructions and answers questions |
+| A table's leader | Every instruction, and which tables have yet to acknowledge it. The bundles that their table holds, and its questions | Asks for their own table, and acknowledges and ticks off for the runs that it holds |
+| A supervisor | Every table, every question, the people and the record | Sets up tables, gives them leaders, hands bundles on, issues instructions and answers questions |
 | An admin | The same as a supervisor | The same, and gives out roles |
 
 ### From the brief
-1. Only a table's own leaders can acknowledge or tick off for it. Being a supervisor isn't enough.
-2. A bundle needs another look exactly when its table had finished it before acknowledging an instruction that applies to work already done, and it hasn't been ticked off for that instruction. An instruction that's been replaced doesn't count.
+1. Only the leaders of the table that holds a run can acknowledge, correct, tick off or put back for it. Being a supervisor isn't enough.
+2. A bundle needs another look exactly when it was finished before an instruction that applies to work already done was acknowledged for its run, and it hasn't been ticked off for that instruction. An instruction that's been replaced doesn't count.
 3. A bundle is listed once, with exactly the instructions that it missed and hasn't been ticked off for.
 4. Ticking a bundle off clears only the instructions that were shown with it. If it has missed another meanwhile, it stays on the list for that one.
 5. Only a supervisor issues an instruction.
@@ -22,15 +22,17 @@ There are no open questions.
 ### Added here
 6. Nobody ticks a bundle off in advance, for an instruction that it isn't listed with.
 7. An instruction is never reworded or removed, and nor does it change whether it applies to work already done. It takes a new, later instruction to end it.
-8. Only a supervisor sets up a table or says who leads it.
+8. Only a supervisor sets up a table, says who leads it or hands bundles on.
 9. No change to a table's set-up takes a bundle off a list, or undoes a tick.
-10. The hall isn't shown as clear while a table has an instruction to acknowledge, a bundle to look at or a question waiting.
+10. The hall isn't shown as clear while any run awaits an acknowledgement or has a bundle listed, or a question is waiting.
 11. Only the table that asked a question, and the supervisors, can read it, since it may describe a mark that identifies a voter.
-12. Every instruction, question, acknowledgement and tick goes in the record, as does every change to one, to a table or to who leads it. A line names the table that it's about, and the person who did it, with their email address. The record is never edited, and never has a question's words.
-13. An acknowledgement is never removed. Its number is 0 or one of the table's bundles, and can't go down from one acknowledgement to the next. A corrected number says who last corrected it.
+12. Every instruction, question, acknowledgement and tick goes in the record, as does every change to one, to a table, to who leads it or to what it holds. A line names the table that it's about, and the person who did it, with their email address. The record is never edited, and never has a question's words.
+13. An acknowledgement is never removed. Its number is 0 or one of its run's bundles, and can't go down from one of that run's acknowledgements to the next. A corrected number says who last corrected it.
 14. A question is answered by an instruction that's in force, and is then never changed or removed.
-15. A table can only be removed while it has no leader, acknowledgement or question.
+15. A table can only be removed while it has no leader, acknowledgement or question, and has never given or taken a run.
 16. A "from now on" replacement never takes a bundle off a list unless the supervisor agreed to that, and the record then names the bundle.
+17. Every bundle is held by exactly one table.
+18. Handing on never changes which bundles need another look, or for which instructions, and undoes no tick.
 
 ## Other rules that you'd notice
 
@@ -42,21 +44,33 @@ There are no open questions.
 - Someone whose account is disabled loses their table, and can't be given one until it's enabled.
 
 ### Tables
-- Each table has one run of up to 1,000 bundles, such as 201 to 240, and works through it in order. Two tables may use the same numbers, so a bundle is known by its table and its number. Bundles don't move between tables.
-- A table has started while any of its acknowledgements has a number other than 0. Its first bundle then can't be raised, and its last can't go below what it reported.
-- A supervisor can lower a started table's first bundle. The added bundles count as finished before each of its acknowledgements whose number isn't 0, and are listed at once for what they missed.
+- Each table starts with one run of up to 1,000 bundles, such as 201 to 240, and a run is worked through in order. Two tables may use the same numbers, so a bundle is known by the table where it began and its number.
+- A table has started while any acknowledgement for the bundles that began there has a number other than 0. Its first bundle then can't be raised, and its last can't go below what it reported.
+- Once any of a table's bundles have been handed on, its last bundle is fixed and its first can't be raised, even if they've come back. Taking or passing on another table's run fixes nothing.
+- A supervisor can still lower the first bundle, until 1,000 began there. The added bundles join the lowest run that began there, wherever it is. They count as finished before each of that run's acknowledgements whose number isn't 0, and are listed at once for what they missed.
 - Before saving that, the screen says that the first bundle can't be raised again, says how many more bundles will be listed, and asks. It asks even if there are none.
 - A table that's added late has to acknowledge every instruction that's in force.
 - A table can be removed while it has instructions to acknowledge. The question before removing it and the record's line both name them. If they change while the table's dialog is open, the removal is stopped once.
 
+### Handing on
+- From a table's screen, a supervisor can hand any run that it holds to a different table, whole or from a given bundle to its end. A part becomes a run of its own, and must begin above the run's first bundle and every number reported for that run.
+- Runs can be handed on again, or back, and never join up. A table holds up to 20.
+- The taker must itself have acknowledged every instruction in force, and have none waiting.
+- Before saving, the screen says which bundles go, how many of them are listed and whether the giver will close, and asks. If any of that changes before the answer, nothing is saved, and the supervisor can ask again.
+- A run's list, ticks and acknowledged numbers go with it, still naming who made them. A part starts with 0 for each instruction acknowledged for its run, under the same names. The taker must acknowledge any other instruction in force for that run.
+- Lists, maps and counts show a bundle under its holder. The table's own come first, then the others by the table where they began, each in order of number. Away from the table where it began, it's named like "bundle 31 from table 1".
+- The record gains a line under each of the two tables, naming the bundles and the other table.
+- A table that holds no run is closed, and nothing waits for it to acknowledge. It still counts among the hall's tables. Handing it a run reopens it, so one that has missed an instruction stays closed.
+
 ### Replacing an instruction
-- A wrong instruction is replaced with a new one, which every table has to acknowledge. The old one stays on the board, marked as replaced, and no longer sends any bundle back. The new one says for itself whether it applies to work already done.
+- A wrong instruction is replaced with a new one, which every open table has to acknowledge. The old one stays on the board, marked as replaced, and no longer sends any bundle back. The new one says for itself whether it applies to work already done.
 - A "from now on" replacement lets work go if any bundle is listed for the old instruction, or if that applied to work done and a table has yet to acknowledge it. Once "from now on" is chosen, the dialog then says how many bundles and which tables, and has an unticked box: "Let these go without another look".
 - Without that agreement it's refused, even if nothing was outstanding when the dialog opened. Nothing is saved, and what was typed stays. The agreement covers whatever is outstanding when the instruction is saved.
-- The record then gains a line under each table affected. It names both instructions, and either each bundle that was let go or that the table hadn't acknowledged.
+- The record then gains a line under each table affected. It names both instructions, each bundle that the table held and was let go, and any run for which it hadn't acknowledged.
 
 ### Acknowledging and ticking off
-- A table that has finished no bundle acknowledges with 0.
+- A leader acknowledges in one step, with the last finished bundle, or 0, for each run that awaits the instruction. If any number is refused or missing, nothing is saved.
+- A run that's already reported finished to its end has its number filled in.
 - The bundle that's open when an instruction arrives isn't finished, so it isn't listed for that instruction. The leader is told to start it again.
 - Instructions can be acknowledged in any order.
 - A leader can correct a mistyped acknowledgement without a supervisor, even downwards or to 0, and can put back a bundle that was ticked off by mistake.
@@ -64,6 +78,7 @@ There are no open questions.
 
 ### Questions
 - A table may ask any number of questions, and can withdraw one until it's answered.
+- A question may name any bundle that the table holds. It stays with the table that asked, and still needs an answer once that's closed. A closed table can still ask, but can't name a bundle.
 - A half-typed question stays on the leader's phone until it's sent or they sign out.
 - One instruction can answer several questions, and a supervisor can answer a question by pointing to an instruction that's in force.
 - An instruction isn't sent while a question that's picked for it has another answer. The supervisor can untick that question and send it.
