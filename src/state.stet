@@ -1,10 +1,12 @@
 // What the server saves, and the rules that it follows. Rows are held in memory, and each change is
 // synced to a log on disk before the reply is sent.
 part facts
+part runs
 
 import server/members
 import server/saved_state
 import server/store
+import ../share/runs { Run }
 import ./rechecks { is_owed }
 import ./roles { Role }
 import ./rows {
@@ -21,6 +23,9 @@ pub type State {
 
   // The number of the table that each person leads, by user id.
   pub seats: store.Table<Text, Int, store.InMemory, SeatIndexes> = store.Table(),
+
+  // The table that holds each run that's been handed on, by the run's origin and start.
+  pub holders: store.Table<(Int, Int), Int, store.InMemory, HolderIndexes> = store.Table(),
 
   // By number, which counts up from 1.
   pub instructions: store.Table<Int, Instruction> = store.Table(),
@@ -42,6 +47,12 @@ pub data SeatIndexes { table: store.Index<Int> }
 
 pub SeatIndexes is store.Indexes<Text, Int> {
   fn add_keys(edit self, _user_id: Text, table: Int) { @table.add(table) }
+}
+
+pub data HolderIndexes { table: store.Index<Int> }
+
+pub HolderIndexes is store.Indexes<(Int, Int), Int> {
+  fn add_keys(edit self, _run: (Int, Int), table: Int) { @table.add(table) }
 }
 
 pub const database = saved_state.Database<State>.new()
@@ -68,6 +79,7 @@ pub State is saved_state.Stored {
       names,
       tables,
       seats,
+      holders,
       instructions,
       replacements,
       acknowledgements,
@@ -85,6 +97,7 @@ pub State is saved_state.Stored {
 
     is_same_hall = tables.all_changes(before.tables, (_, _, _) => false)
       and seats.all_changes(before.seats, (_, _, _) => false)
+      and holders.all_changes(before.holders, (_, _, _) => false)
     kept_set_up = tx.keeps_rule("only a supervisor sets up the hall", is_supervisor or is_same_hall)
     proved require kept_set_up
 
@@ -275,11 +288,20 @@ pub State is saved_state.Stored {
   // How the rows agree with one another. This runs after every change too, and a new release runs
   // it on all the saved rows before it starts.
   fn invariants(before: State, after: State, edit checks: saved_state.Checks) {
-    State { tables, seats, instructions, replacements, acknowledgements, .. } = after
+    State { tables, seats, holders, instructions, replacements, acknowledgements, .. } = after
 
     tables_exist = seats.all_new_values(before.seats, table => table, table => tables.has(table))
     kept_seats = checks.keeps_rule("a leader's table exists", tables_exist)
     proved require kept_seats
+
+    are_held = holders.all_new_values(before.holders, table => table, table => tables.has(table))
+      and tables.all_changes(before.tables, (table, _, setup) => {
+        setup is not none or holders.count_by(it => it.table, table) == 0
+      })
+
+    kept_holders = checks.keeps_rule("a run's holder exists", are_held)
+    proved require kept_holders
+    proved require if before.holders_exist() and checks.have_passed() { after.holders_exist() }
 
     go_forward = replacements.all_changes(before.replacements, (replaced, _, replacement) => {
       newer = replacement else return true

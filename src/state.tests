@@ -87,6 +87,7 @@ test "only a supervisor sets up the hall" {
   expect broken_rule("ann", db => db.tables.put(3, abbey)) == rule
   expect broken_rule("ann", db => db.seats.put("ann", 2)) == rule
   expect broken_rule("ann", db => db.seats.remove("bo")) == rule
+  expect broken_rule("ann", db => db.holders.put((2, 0), 1)) == rule
 }
 
 test "a table keeps the bundles that it has finished" {
@@ -145,6 +146,30 @@ fn broken_by_removing_table_3(use_it: fn(edit State)) -> Text? {
 test "a leader's table exists" {
   expect broken_with_line("sue", 2, db => db.seats.put("cy", 2)) is none
   expect broken_with_line("sue", 3, db => db.seats.put("cy", 3)) == "a leader's table exists"
+}
+
+test "a run's holder exists" {
+  rule = "a run's holder exists"
+  expect broken_with_line("sue", 2, db => db.holders.put((2, 0), 3)) == rule
+  expect broken_by_removing_table_3(db => db.holders.put((2, 0), 3)) == rule
+}
+
+// Table 3 has bundles 1 to 20 too. The runs are saved out of order.
+test "a table's runs end where the next begins, and its own come first" {
+  var db = sample_state()
+  db.tables.insert(3, abbey)
+  for (origin, start, holder) in [(3, 0, 2), (1, 16, 2), (1, 11, 2), (2, 106, 1), (1, 19, 1)] {
+    db.holders.insert((origin, start), holder)
+  }
+
+  expect spans_at(db, 1) == [(1, 1, 10), (1, 19, 20), (2, 106, 110)]
+  expect spans_at(db, 2) == [(2, 101, 105), (1, 11, 15), (1, 16, 18), (3, 1, 20)]
+  expect spans_at(db, each(3, 4)).is_empty()
+  expect [1, 10, 11, 18, 19].map(bundle => db.holder_of(1, bundle)) == [1, 1, 2, 2, 1]
+}
+
+fn spans_at(db: State, table: Int) -> List<(Int, Int, Int)> {
+  db.runs_at(table).map(run => (run.origin, run.first_bundle, run.last_bundle))
 }
 
 test "only a supervisor issues an instruction" {

@@ -174,6 +174,7 @@ fn described(setup: CountingTable) -> Text {
 
 fn has_taken_part(db: State, table: Int) -> Bool {
   db.acknowledgements.count_under(table) > 0
+    or db.holders.count_by(it => it.table, table) > 0
     or db.questions.all().values().any(it => it.table == table)
 }
 
