@@ -1,15 +1,43 @@
 // Wording that's used in more than one place.
+import ./runs { Run }
 
-pub fn when_heard(last_finished: Int) -> Text {
-  if last_finished == 0 { "before any bundle" } else { "after bundle {last_finished}" }
+// What follows a bundle's number at this table. That's nothing at the table where it began.
+pub fn from_table(table: Int, origin: Int) -> Text {
+  if origin == table { "" } else { " from table {origin}" }
+}
+
+pub fn bundle_name(table: Int, origin: Int, bundle: Int) -> Text {
+  "bundle {bundle}{from_table(table, origin)}"
+}
+
+pub fn run_name(table: Int, run: Run) -> Text {
+  if run.first_bundle == run.last_bundle { return bundle_name(table, run.origin, run.first_bundle) }
+  "bundles {run.first_bundle} to {run.last_bundle}{from_table(table, run.origin)}"
+}
+
+// A table that holds just one run, which began there, needn't be told which run is meant.
+pub fn is_plain(table: Int, held: [Run]) -> Bool { held.size == 1 and held[0].origin == table }
+
+// `held` has all of the table's runs.
+pub fn when_heard(table: Int, held: [Run], run: Run, last_finished: Int) -> Text {
+  if last_finished != 0 {
+    return "after {bundle_name(table, run.origin, last_finished)}"
+  }
+
+  if is_plain(table, held) { return "before any bundle" }
+  any_of = if run.first_bundle == run.last_bundle { "" } else { "any of " }
+  "before {any_of}{run_name(table, run)}"
 }
 
 // Names some numbered things, such as tables or instructions.
 pub fn numbered(noun: Str, numbers: [Int]) -> Text {
-  last = numbers.last() else return "no {noun}s"
-  if numbers.size == 1 { return "{noun} {last}" }
-  others = numbers[..numbers.size - 1].map(number => "{number}").join(", ")
-  "{noun}s {others} and {last}"
+  if numbers.is_empty() { return "no {noun}s" }
+  "{noun}{if numbers.size == 1 { "" } else { "s" }} {listed(numbers.map(number => "{number}"))}"
+}
+
+pub fn listed(items: [Text]) -> Text {
+  last = items.last() else return ""
+  if items.size == 1 { last } else { "{items[..items.size - 1].join(", ")} and {last}" }
 }
 
 expect numbered("table", [4]) == "table 4"

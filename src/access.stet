@@ -3,6 +3,7 @@
 import calls
 import server/backend { User }
 import server/private_rows
+import ../share/runs { Run }
 import ./roles { Role }
 import ./rows { CountingTable, Question }
 import ./state { State }
@@ -45,6 +46,19 @@ pub fn own_table(db: State, user: User, table: Int) -> CountingTable {
   }
 
   table_to_see(db, user, table)
+}
+
+// The refusal is the same wherever the run is, and whether or not there is one.
+pub fn own_run(db: State, user: User, table: Int, origin: Int, start: Int) -> Run {
+  claim succeeds
+    == (db.seats.row(user.id) == some(table)
+      and db.tables.row(table) is not none
+      and db.holds_run(table, origin, start))
+  claim if succeeds { db.run(origin, start) == result }
+
+  _ = own_table(db, user, table)
+  if db.holder(origin, start) == table and db.run(origin, start) is some(run) { return run }
+  fail calls.forbidden("Your table doesn't hold those bundles. They may have been handed on.")
 }
 
 // Returns none if the question is another table's.

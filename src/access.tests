@@ -4,7 +4,7 @@ import server/request_search
 import server/scenarios { Reply, TestClient, anonymous }
 import server/two_worlds
 import ./account { joined, signed_in }
-import ./acknowledging { hear }
+import ./acknowledging { correction, hear }
 import ./instructions { announce }
 import ./main { play }
 import ./people { id_of, invited }
@@ -72,7 +72,7 @@ test "no other table can tell which bundles a table has listed or ticked off" wi
   two_worlds.run(play, worlds => {
     keep_at_table_1(edit worlds, ann => {
       tick(ann, 1, 2, [1])
-      ann.post_call(Server.acknowledging.correct(1, 1, Edit.of(3, 7)))
+      ann.post_call(correction(1, 1, Edit.of(3, 7)))
     })
   })
 }
@@ -145,9 +145,7 @@ fn set_up_users(name: Str) -> Customer {
 fn leader_at_work(admin: TestClient, name: Str, table: Int) -> TestClient {
   leader = seated(admin, name, table)
   hear(leader, table, 1, 5)
-  for change in there_and_back<LastFinished>(5, 4) {
-    _ = leader.send(Server.acknowledging.correct(table, 1, change))
-  }
+  for change in there_and_back<LastFinished>(5, 4) { _ = leader.send(correction(table, 1, change)) }
 
   tick(leader, table, 1, [1])
   _ = put_question(leader, table, "Is a paper signed {name} a vote?")

@@ -10,8 +10,18 @@ import ./tables { add_table, seated, two_tables }
 import ./ticking { three_to_recheck, tick }
 import ./worksheet
 
+// `hear` and `correction` are for the lowest run that began at the table.
 pub fn hear(leader: TestClient, table: Int, instruction: Int, last_finished: LastFinished) {
-  leader.send(Server.acknowledging.acknowledge(table, instruction, last_finished))
+  numbers = [RunNumber { origin: table, start: 0, last_finished }]
+  leader.send(Server.acknowledging.acknowledge(table, instruction, numbers))
+}
+
+pub fn correction(
+  table: Int,
+  instruction: Int,
+  change: Edit<LastFinished>,
+) -> calls.ExportCall<LastFinished> {
+  Server.acknowledging.correct(table, table, 0, instruction, change)
 }
 
 pub fn hear_by_form(tab: BrowserTab, instruction: Int, last_finished: Str) {
@@ -96,12 +106,13 @@ test "of two leaders who acknowledge at once, one is told that the other has" wi
     _ = announce(sue, "Count ticks")
     leaders = [ann, seated(sue, "cy", 1)]
     replies = tasks.map_index(2, i => {
-      leaders[i].post_call(Server.acknowledging.acknowledge(1, 1, 7 + i))
+      numbers = [RunNumber { origin: 1, start: 0, last_finished: 7 + i }]
+      leaders[i].post_call(Server.acknowledging.acknowledge(1, 1, numbers))
     })
 
     winner = replies.find_where(reply => reply.status() == 200) else panic("both were refused")
     expect replies[1 - winner].contains("has already acknowledged instruction 1")
-    expect sue.send(Server.worksheet.of_table(1)).heard[0].last_finished == 7 + winner
+    expect sue.send(Server.worksheet.of_table(1)).heard[0].reports[0].last_finished == 7 + winner
   })
 }
 
@@ -128,7 +139,7 @@ test "a corrected number is shown with who corrected it" with scenarios, test_ta
     (sue, _, _) = three_to_recheck()
     cy = seated(sue, "cy", 1)
     wait(1h)
-    _ = cy.send(Server.acknowledging.correct(1, 1, Edit.of(3, 0)))
+    _ = cy.send(correction(1, 1, Edit.of(3, 0)))
     tab = sue.open_tab("/tables/1")
     expect tab.texts(css(".heard small")) == ["9:00 AM · ann", "Corrected at 10:00 AM · cy"]
   })
@@ -150,12 +161,12 @@ test "a correction can't contradict a later acknowledgement" with scenarios, tes
 test "a correction is refused from another table, or from a screen that's behind" with scenarios {
   play(() => {
     (sue, ann, bo) = three_to_recheck()
-    call = Server.acknowledging.correct(1, 1, Edit.of(3, 0))
+    call = correction(1, 1, Edit.of(3, 0))
     for outsider in [sue, bo] { expect outsider.send(call) fails e and e.kind is :forbidden }
-    expect ann.send(Server.acknowledging.correct(1, 1, Edit.of(3, 21))) fails e
+    expect ann.send(correction(1, 1, Edit.of(3, 21))) fails e
       and e.message.contains("bundles 1 to 20")
 
-    _ = ann.send(Server.acknowledging.correct(1, 1, Edit.of(3, 4)))
+    _ = ann.send(correction(1, 1, Edit.of(3, 4)))
     expect ann.send(call) fails e and e.code == "changed_elsewhere"
     expect listed_for(ann, 1).size == 4
   })
@@ -180,5 +191,37 @@ test "a number that's too low is told the furthest that the table has got" with 
     instruction = announce(sue, "Count circles")
     expect hear(ann, 1, instruction, each(2, 8)) fails e
       and e.message.contains("bundle 9 at instruction 2")
+  })
+}
+
+test "a run that's already finished has its number filled in" with scenarios, test_tabs {
+  play(() => {
+    (sue, ann, bo) = two_tables()
+    hear(ann, 1, announce(sue, "Count ticks"), 19)
+    hear(bo, 2, 1, 110)
+    (_, field) = (announce(sue, "Reject initials"), "Last bundle finished before instruction 2")
+    expect ann.open_tab("/").value(field) == ""
+
+    tab = bo.open_tab("/")
+    expect tab.value(field) == "110"
+    tab.click("Acknowledge instruction 2")
+    expect listed_on(tab).last() == "110: 1 2"
+  })
+}
+
+test "an acknowledgement takes one number for each run, and no other" with scenarios {
+  play(() => {
+    (sue, ann, _) = two_tables()
+    _ = announce(sue, "Count ticks")
+    own = RunNumber { origin: 1, start: 0, last_finished: 3 }
+    others = [own, RunNumber { ..own, origin: 2, last_finished: 0 }, RunNumber { ..own, start: 2 }]
+    for other in others {
+      expect ann.send(Server.acknowledging.acknowledge(1, 1, [own, other])) fails e
+        and e.kind is :invalid
+    }
+
+    expect ann.send(Server.acknowledging.acknowledge(1, 1, [])) fails e
+      and e.message == "Enter a number for bundles 1 to 20 too."
+    expect sue.send(Server.instructions.board())[0].waiting_for == [1, 2]
   })
 }

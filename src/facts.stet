@@ -15,41 +15,70 @@ pub fn State.is_in_force(self, instruction: Int) -> Bool {
   @instructions.has(instruction) and not @replacements.has(instruction)
 }
 
-pub fn State.is_unheard(self, table: Int, instruction: Int) -> Bool {
+pub fn State.awaits(self, origin: Int, start: Int, instruction: Int) -> Bool {
   claim result
-    == (@is_in_force(instruction) and @acknowledgements.row((table, instruction)) is none)
+    == (@is_in_force(instruction) and @acknowledgements.row((origin, start, instruction)) is none)
 
-  @is_in_force(instruction) and not @acknowledgements.has((table, instruction))
+  @is_in_force(instruction) and not @acknowledgements.has((origin, start, instruction))
+}
+
+// Whether any run that this table holds awaits the instruction.
+pub fn State.is_unheard(self, table: Int, instruction: Int) -> Bool {
+  claim result == any origin: Int, start: Int {
+    @holds_run(table, origin, start) and @awaits(origin, start, instruction)
+  }
+
+  @runs_at(table).any(run => @awaits(run.origin, run.start, instruction))
 }
 
 pub fn State.unheard_at(self, table: Int) -> List<Int> {
   claim every instruction: Int { result.has(instruction) == @is_unheard(table, instruction) }
 
-  @instructions.all().keys().filter(instruction => @is_unheard(table, instruction))
+  held = @runs_at(table)
+  @instructions.all().keys().filter(it => held.any(run => @awaits(run.origin, run.start, it)))
 }
 
-// Gives a table's acknowledgements, with their keys.
-pub fn State.reports_of(self, table: Int) -> List<((Int, Int), Acknowledgement)> {
+// Gives a run's acknowledgements, with their keys.
+pub fn State.reports_of(self, origin: Int, start: Int) -> List<((Int, Int, Int), Acknowledgement)> {
   claim every report in result {
-    report.0.0 == table and @acknowledgements.row(report.0) == some(report.1)
+    report.0.0 == origin
+      and report.0.1 == start
+      and @acknowledgements.row(report.0) == some(report.1)
   }
 
   claim every instruction: Int {
-    if @acknowledgements.row((table, instruction)) is some(heard) {
-      result.has(((table, instruction), heard))
+    if @acknowledgements.row((origin, start, instruction)) is some(heard) {
+      result.has(((origin, start, instruction), heard))
     }
   }
 
-  @acknowledgements.all().under(table).to_list()
+  @acknowledgements.all().under((origin, start)).to_list()
 }
 
-// Returns the last bundle that a table is known to have finished, or 0.
-pub fn State.furthest_bundle(self, table: Int) -> Int {
-  claim every instruction: Int {
-    if @acknowledgements.row((table, instruction)) is some(heard) { heard.last_finished <= result }
+// Returns the last bundle of a run that's known to be finished, or 0.
+pub fn State.furthest_in(self, origin: Int, start: Int) -> Int {
+  claim result >= 0 and every instruction: Int {
+    if @acknowledgements.row((origin, start, instruction)) is some(heard) {
+      heard.last_finished <= result
+    }
   }
 
-  @acknowledgements.all().under(table).values().map(heard => Int(heard.last_finished)).max() else 0
+  claim result == 0 or any instruction: Int {
+    @acknowledgements.row((origin, start, instruction))?.last_finished == result
+  }
+
+  @reports_of(origin, start).map(((_, heard)) => Int(heard.last_finished)).max() else 0
+}
+
+// The same, of all the bundles that began at a table.
+pub fn State.furthest_bundle(self, origin: Int) -> Int {
+  claim every start: Int, instruction: Int {
+    if @acknowledgements.row((origin, start, instruction)) is some(heard) {
+      heard.last_finished <= result
+    }
+  }
+
+  @acknowledgements.all().under(origin).values().map(heard => Int(heard.last_finished)).max() else 0
 }
 
 // Whether the bundles that were finished before a table heard this instruction need another look.
@@ -57,16 +86,18 @@ pub fn State.sends_back(self, instruction: Int) -> Bool {
   @is_in_force(instruction) and @instructions.get(instruction)?.wording.reach == :work_done
 }
 
-pub fn State.has_missed(self, table: Int, bundle: Int, instruction: Int) -> Bool {
-  setup = @tables.get(table) else return false
-  heard = @acknowledgements.get((table, instruction)) else return false
-  @sends_back(instruction) and setup.first_bundle <= bundle <= heard.last_finished
+pub fn State.has_missed(self, origin: Int, bundle: Int, instruction: Int) -> Bool {
+  setup = @tables.get(origin) else return false
+  heard = @acknowledgements.get((origin, @start_of(origin, bundle), instruction)) else return false
+  @sends_back(instruction)
+    and setup.first_bundle <= bundle <= setup.last_bundle
+    and bundle <= heard.last_finished
 }
 
-pub fn State.needs_look(self, table: Int, bundle: Int, instruction: Int) -> Bool {
-  claim result == is_owed(self, table, bundle, instruction)
+pub fn State.needs_look(self, origin: Int, bundle: Int, instruction: Int) -> Bool {
+  claim result == is_owed(self, origin, bundle, instruction)
 
-  @has_missed(table, bundle, instruction) and not @ticks.has((table, bundle, instruction))
+  @has_missed(origin, bundle, instruction) and not @ticks.has((origin, bundle, instruction))
 }
 
 // Whether the record has gained a line under this table, or under the whole hall if it's none.
@@ -95,7 +126,7 @@ pub spec fn State.replacements_go_forward(self) -> Bool {
 
 // And like this.
 pub spec fn State.heard_only_what_was_issued(self) -> Bool {
-  every key: (Int, Int) {
-    if @acknowledgements.row(key) is not none { @instructions.row(key.1) is not none }
+  every key: (Int, Int, Int) {
+    if @acknowledgements.row(key) is not none { @instructions.row(key.2) is not none }
   }
 }

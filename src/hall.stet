@@ -68,9 +68,9 @@ fn summary(db: State, user: User, table: Int) -> TableSummary {
 
 spec fn is_all_done(db: State) -> Bool {
   every table: Int, bundle: Int, instruction: Int { not is_owed(db, table, bundle, instruction) }
-    and every table: Int, instruction: Int {
-      if db.tables.row(table) is not none and db.instructions.row(instruction) is not none {
-        db.acknowledgements.row((table, instruction)) is not none
+    and every origin: Int, start: Int, instruction: Int {
+      if db.is_run(origin, start) and db.instructions.row(instruction) is not none {
+        db.acknowledgements.row((origin, start, instruction)) is not none
           or db.replacements.row(instruction) is not none
       }
     }

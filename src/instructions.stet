@@ -53,10 +53,10 @@ pub data Posting { notice: Notice, waiting_for: List<Int> }
 
 // Gives the newest instruction first.
 pub fn postings(db: State) -> List<Posting> {
-  tables = db.tables.all().keys()
+  behind = db.tables.all().keys().map(table => (table, db.unheard_at(table)))
   notices(db).reversed().map(notice => Posting {
     notice,
-    waiting_for: tables.filter(table => db.is_unheard(table, notice.number)),
+    waiting_for: behind.filter(it => it.1.has(notice.number)).map(it => it.0),
   })
 }
 
@@ -107,7 +107,7 @@ export mutation issue(
     }
   }
 
-  // It's a new instruction, as it was typed, and every table has yet to acknowledge it.
+  // It's a new instruction, as it was typed, and every run awaits it.
   claim if succeeds {
     (old db).instructions.row(result) is none and db.instructions.row(result)?.wording == wording
   }
@@ -115,7 +115,7 @@ export mutation issue(
   claim if succeeds
       and (old db).replacements_go_forward()
       and (old db).heard_only_what_was_issued() {
-    every table: Int { db.is_unheard(table, result) }
+    every origin: Int, start: Int { db.awaits(origin, start, result) }
   }
 
   claim if succeeds {

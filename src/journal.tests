@@ -1,7 +1,7 @@
 import calls { Edit, Seen }
 import test_tabs { css }
 import server/scenarios { TestClient, anonymous, wait }
-import ./acknowledging { hear }
+import ./acknowledging { correction, hear }
 import ./instructions { announce }
 import ./main { play }
 import ./people { id_of, invited }
@@ -14,7 +14,7 @@ test "the record says what was done, including what was later put right" with sc
     (sue, ann, bo) = three_to_recheck()
     tick(ann, 1, 2, [1, 9])
     ann.send(Server.ticking.put_back(1, 2, [1]))
-    _ = ann.send(Server.acknowledging.correct(1, 1, Edit.of(3, 0)))
+    _ = ann.send(correction(1, 1, Edit.of(3, 0)))
     hear(bo, 2, announce(sue, "Reject ticks", :from_now, replaces: 1, lets_go: true), 104)
 
     tab = sue.open_tab("/record")

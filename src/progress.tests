@@ -1,7 +1,7 @@
 import calls { Edit }
 import test_tabs { css }
 import server/scenarios
-import ./acknowledging { hear }
+import ./acknowledging { correction, hear }
 import ./instructions { announce }
 import ./main { play }
 import ./tables { two_tables }
@@ -37,7 +37,7 @@ test "a bundle isn't drawn as ticked off once its tick no longer counts" with sc
     if is_replaced {
       _ = announce(sue, "Reject ticks", replaces: 1)
     } else {
-      _ = ann.send(Server.acknowledging.correct(1, 1, Edit.of(3, 0)))
+      _ = ann.send(correction(1, 1, Edit.of(3, 0)))
       hear(ann, 1, announce(sue, "Use green bands", :from_now), 3)
     }
 

@@ -6,14 +6,15 @@ import ./state { State }
 pub data Recheck { key bundle: Int, instructions: List<Int> }
 
 // The rule itself, which `for_table` is proved to follow.
-pub spec fn is_owed(db: State, table: Int, bundle: Int, instruction: Int) -> Bool {
-  db.tables.row(table) is some(setup)
+pub spec fn is_owed(db: State, origin: Int, bundle: Int, instruction: Int) -> Bool {
+  db.tables.row(origin) is some(setup)
+    and setup.first_bundle <= bundle <= setup.last_bundle
     and db.instructions.row(instruction) is some(issued)
     and issued.wording.reach is :work_done
     and db.replacements.row(instruction) is none
-    and db.acknowledgements.row((table, instruction)) is some(heard)
-    and setup.first_bundle <= bundle <= heard.last_finished
-    and db.ticks.row((table, bundle, instruction)) is none
+    and db.acknowledgements.row((origin, db.start_of(origin, bundle), instruction)) is some(heard)
+    and bundle <= heard.last_finished
+    and db.ticks.row((origin, bundle, instruction)) is none
 }
 
 pub fn for_table(db: State, table: Int) -> List<Recheck> {
@@ -76,7 +77,7 @@ fn cutoffs(db: State, table: Int) -> List<Cutoff> {
 
 fn cutoff(db: State, table: Int, instruction: Int) -> Cutoff? {
   if not db.sends_back(instruction) { return none }
-  heard = try db.acknowledgements.get((table, instruction))
+  heard = try db.acknowledgements.get((table, 0, instruction))
   Cutoff { instruction, last_finished: heard.last_finished }
 }
 

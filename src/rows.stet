@@ -29,11 +29,11 @@ pub data Wording { headline: Headline, details: Explanation, reach: Reach }
 
 pub data Instruction { wording: Wording, stamp: Stamp }
 
-// This is 0 if the table hasn't finished any bundle.
+// This is 0 if none of the run's bundles is finished.
 pub type LastFinished = Int where 0 <= it <= 999_999, "Enter a bundle's number, or 0 for none."
 
-// `turn` is how many instructions the table had acknowledged before this one. `correction` says who
-// last changed its number, if anyone has.
+// `turn` is how many instructions were acknowledged for its run before this one. `correction` says
+// who last changed its number, if anyone has.
 pub data Acknowledgement {
   last_finished: LastFinished,
   turn: Int,

@@ -13,7 +13,10 @@ import ./rows {
   Acknowledgement, CountingTable, Entry, Instruction, Question, Stamp, Tick, UserName,
 }
 
-// By table, bundle and instruction.
+// By the run's origin and start, and then the instruction.
+pub type Acknowledgements = store.Table<(Int, Int, Int), Acknowledgement>
+
+// By the table where the bundle began, its number and the instruction.
 pub type Ticks = store.Table<(Int, Int, Int), Tick>
 
 pub type State {
@@ -33,15 +36,16 @@ pub type State {
   // From the number of each instruction that's been replaced to that of its replacement.
   pub replacements: store.Table<Int, Int> = store.Table(),
 
-  // By table and instruction.
-  pub acknowledgements: store.Table<(Int, Int), Acknowledgement> = store.Table(),
-
+  pub acknowledgements: Acknowledgements = store.Table(),
   pub ticks: Ticks = store.Table(),
   pub questions: store.Table<Text, Question> = store.Table(),  // by id
   pub journal: store.Table<Int, Entry> = store.Table(),        // by position, from 1
 }
 
-pub State is store.Tables
+pub State is store.Tables { acknowledgements as store.key_version(2, by: for_lowest_run) }
+
+// An earlier release had one run at each table, and saved these by table and instruction.
+fn for_lowest_run(old_key: (Int, Int)) -> (Int, Int, Int)? { (old_key.0, 0, old_key.1) }
 
 pub data SeatIndexes { table: store.Index<Int> }
 
@@ -151,7 +155,7 @@ pub State is saved_state.Stored {
     proved require kept_announced
 
     acknowledged_by_leader = acknowledgements.all_changes(before.acknowledgements, (key, _, _) => {
-      before.leads(tx.user_id, key.0)
+      before.leads(tx.user_id, before.holder(key.0, key.1))
     })
 
     kept_own_acknowledgements =
@@ -171,8 +175,9 @@ pub State is saved_state.Stored {
 
     come_last = acknowledgements.all_changes(before.acknowledgements, (key, old_row, new_row) => {
       (none, some(added)) = (old_row, new_row) else return true
-      before.is_in_force(key.1)
-        and after.reports_of(key.0).all(((other, it)) => other == key or it.turn < added.turn)
+      before.is_in_force(key.2)
+        and after.reports_of(key.0, key.1)
+          .all(((other, it)) => other == key or it.turn < added.turn)
     })
 
     kept_turns = tx.keeps_rule("a table acknowledges what's in force, in turn", come_last)
@@ -221,7 +226,7 @@ pub State is saved_state.Stored {
     })
 
     has_heard_lines = acknowledgements.all_changes(before.acknowledgements, (key, _, _) => {
-      after.has_new_line(before, key.0)
+      after.has_new_line(before, after.holder(key.0, key.1))
     })
 
     has_tick_lines =
@@ -315,7 +320,7 @@ pub State is saved_state.Stored {
     }
 
     were_issued = acknowledgements.all_changes(before.acknowledgements, (key, old_row, _) => {
-      old_row is not none or instructions.has(key.1)
+      old_row is not none or instructions.has(key.2)
     })
 
     kept_issued = checks.keeps_rule("an acknowledgement's instruction exists", were_issued)
@@ -326,22 +331,22 @@ pub State is saved_state.Stored {
 
     are_in_run = acknowledgements.all_changes(before.acknowledgements, (key, _, heard) => {
       number = heard?.last_finished else return true
-      setup = tables.get(key.0) else return false
-      number == 0 or setup.first_bundle <= number <= setup.last_bundle
+      run = after.run(key.0, key.1) else return false
+      number == 0 or run.has(number)
     })
 
-    kept_in_run = checks.keeps_rule("a table reports one of its own bundles, or none", are_in_run)
+    kept_in_run = checks.keeps_rule("a run's number is one of its bundles, or 0", are_in_run)
     proved require kept_in_run
 
     never_go_down = acknowledgements.all_changes(before.acknowledgements, (key, _, new_row) => {
       heard = new_row else return true
-      after.reports_of(key.0).all(((_, other)) => {
+      after.reports_of(key.0, key.1).all(((_, other)) => {
         (other.turn >= heard.turn or other.last_finished <= heard.last_finished)
           and (other.turn <= heard.turn or other.last_finished >= heard.last_finished)
       })
     })
 
-    kept_order = checks.keeps_rule("a table's numbers never go down", never_go_down)
+    kept_order = checks.keeps_rule("a run's numbers never go down", never_go_down)
     proved require kept_order
   }
 }

@@ -40,7 +40,7 @@ fn sample_state() -> State {
   sample.instructions.insert(2, instruction(:from_now))
   sample.instructions.insert(3, instruction(:work_done))
   for number in 1..=2 {
-    sample.acknowledgements.insert((1, number), heard_after(5, turn: number - 1))
+    sample.acknowledgements.insert((1, 0, number), heard_after(5, turn: number - 1))
   }
 
   sample.ticks.insert((1, 1, 1), Tick { stamp: stamp() })
@@ -73,7 +73,7 @@ fn broken_rule_in(
 }
 
 fn broken_by_report(number: Int, heard: Acknowledgement) -> Text? {
-  broken_rule("ann", db => db.acknowledgements.put((1, number), heard))
+  broken_rule("ann", db => db.acknowledgements.put((1, 0, number), heard))
 }
 
 test "only a supervisor can set someone else's name" {
@@ -127,7 +127,8 @@ test "only a table that's unused is removed" {
   rule = "only a table that's unused is removed"
   expect broken_by_removing_table_3(_ => {}) is none
   expect broken_by_removing_table_3(db => db.seats.put("cy", 3)) == rule
-  expect broken_by_removing_table_3(db => db.acknowledgements.put((3, 1), heard_after(0))) == rule
+  expect broken_by_removing_table_3(db => db.acknowledgements.put((3, 0, 1), heard_after(0)))
+    == rule
 
   asked = Question { ..question(), table: 3 }
   expect broken_by_removing_table_3(db => db.questions.put("new", asked)) == rule
@@ -209,10 +210,10 @@ test "an instruction is only replaced by a later one" {
 
 test "only a table's leaders acknowledge for it" {
   (rule, outsider) = ("only a table's leaders acknowledge for it", each("bo", "sue", "mal", ""))
-  expect broken_rule("ann", db => db.acknowledgements.put((1, 3), heard_after(6))) is none
-  expect broken_rule(outsider, db => db.acknowledgements.put((1, each(1, 3)), heard_after(6)))
+  expect broken_rule("ann", db => db.acknowledgements.put((1, 0, 3), heard_after(6))) is none
+  expect broken_rule(outsider, db => db.acknowledgements.put((1, 0, each(1, 3)), heard_after(6)))
     == rule
-  expect broken_rule(outsider, db => db.acknowledgements.remove((1, 1))) == rule
+  expect broken_rule(outsider, db => db.acknowledgements.remove((1, 0, 1))) == rule
 }
 
 test "only an acknowledgement's number ever changes" {
@@ -220,7 +221,7 @@ test "only an acknowledgement's number ever changes" {
   expect broken_by_report(1, corrected_to(4, turn: 0)) is none
   expect broken_by_report(1, Acknowledgement { ..saved, turn: 2 }) == rule
   expect broken_by_report(1, Acknowledgement { ..saved, stamp: stamp("bo") }) == rule
-  expect broken_rule("ann", db => db.acknowledgements.remove((1, each(1, 2)))) == rule
+  expect broken_rule("ann", db => db.acknowledgements.remove((1, 0, each(1, 2)))) == rule
 }
 
 test "a table acknowledges what's in force, in turn" {
@@ -228,26 +229,26 @@ test "a table acknowledges what's in force, in turn" {
   var replaced = sample_state()
   replaced.instructions.insert(4, instruction(:work_done))
   replaced.replacements.insert(3, 4)
-  expect broken_rule_in(replaced, "ann", db => db.acknowledgements.put((1, 3), heard_after(6)))
+  expect broken_rule_in(replaced, "ann", db => db.acknowledgements.put((1, 0, 3), heard_after(6)))
     == rule
   expect broken_by_report(4, heard_after(6)) == rule
   expect broken_by_report(3, heard_after(each(4, 5), turn: each(-1, 0, 1))) == rule
 }
 
-test "a table reports one of its own bundles, or none" {
-  rule = "a table reports one of its own bundles, or none"
+test "a run's number is one of its bundles, or 0" {
+  rule = "a run's number is one of its bundles, or 0"
   expect broken_rule(
     "bo",
-    db => db.acknowledgements.put((2, 1), heard_after(each(0, 101, 110), by: "bo")),
+    db => db.acknowledgements.put((2, 0, 1), heard_after(each(0, 101, 110), by: "bo")),
   ) is none
   expect broken_rule(
     "bo",
-    db => db.acknowledgements.put((2, 1), heard_after(each(1, 100, 111), by: "bo")),
+    db => db.acknowledgements.put((2, 0, 1), heard_after(each(1, 100, 111), by: "bo")),
   ) == rule
 }
 
-test "a table's numbers never go down" {
-  rule = "a table's numbers never go down"
+test "a run's numbers never go down" {
+  rule = "a run's numbers never go down"
   expect broken_by_report(3, heard_after(5)) is none
   expect broken_by_report(3, heard_after(each(0, 4))) == rule
   expect broken_by_report(1, corrected_to(6, turn: 0)) == rule
@@ -312,7 +313,7 @@ test "what's done goes in the record" {
   expect broken_rule(
     "ann",
     is_recorded: false,
-    db => db.acknowledgements.put((1, 1), corrected_to(2, turn: 0)),
+    db => db.acknowledgements.put((1, 0, 1), corrected_to(2, turn: 0)),
   ) == rule
   expect broken_rule("ann", is_recorded: false, db => db.ticks.remove((1, 1, 1))) == rule
 }
@@ -324,8 +325,11 @@ test "a line in the record only counts under the right table" {
 
   expect broken_with_line("sue", filed_under, db => db.instructions.put(4, instruction(:from_now)))
     == unless_hall
-  expect broken_with_line("ann", filed_under, db => db.acknowledgements.put((1, 3), heard_after(6)))
-    == unless_table_1
+  expect broken_with_line(
+    "ann",
+    filed_under,
+    db => db.acknowledgements.put((1, 0, 3), heard_after(6)),
+  ) == unless_table_1
   expect broken_with_line("ann", filed_under, db => db.ticks.remove((1, 1, 1))) == unless_table_1
   expect broken_with_line("sue", filed_under, db => db.seats.put("sue", 1)) == unless_table_1
   expect broken_with_line("sue", filed_under, db => db.seats.remove("ann")) == unless_table_1

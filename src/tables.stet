@@ -138,7 +138,7 @@ export query listed_by_lowering(_: Staff, db: State, number: Int, details: Detai
 // Whether a bundle would be listed for an instruction, if its table's run began at or before it. It
 // may have a tick from when it was in the run before.
 fn is_owed_once_added(db: State, table: Int, bundle: Int, instruction: Int) -> Bool {
-  heard = db.acknowledgements.get((table, instruction)) else return false
+  heard = db.acknowledgements.get((table, 0, instruction)) else return false
   db.sends_back(instruction)
     and bundle <= heard.last_finished
     and not db.ticks.has((table, bundle, instruction))

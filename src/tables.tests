@@ -1,7 +1,7 @@
 import test_tabs { BrowserTab, css }
 import server/scenarios { TestClient, becomes_true, wait }
 import ./account { joined, signed_in }
-import ./acknowledging { hear }
+import ./acknowledging { correction, hear }
 import ./instructions { announce }
 import ./journal { whole_record }
 import ./main { play }
@@ -226,11 +226,11 @@ test "a bundle that leaves the run and comes back keeps its tick" with scenarios
   play(() => {
     (sue, ann, _) = three_to_recheck()
     tick(ann, 1, 1, [1])
-    _ = ann.send(Server.acknowledging.correct(1, 1, Edit.of(3, 0)))
+    _ = ann.send(correction(1, 1, Edit.of(3, 0)))
     tab = sue.open_tab("/tables")
     tab.click("Edit table 1")
     save_first_bundle(tab, "3")
-    _ = ann.send(Server.acknowledging.correct(1, 1, Edit.of(0, 3)))
+    _ = ann.send(correction(1, 1, Edit.of(0, 3)))
 
     tab.click("Edit table 1")
     save_first_bundle(tab, "1")

@@ -3,7 +3,7 @@ import tasks
 import test_tabs { css }
 import server/scenarios { TestClient, anonymous, becomes_true, kill, start, wait }
 import ./account { joined }
-import ./acknowledging { hear, hear_by_form }
+import ./acknowledging { correction, hear, hear_by_form }
 import ./instructions { announce }
 import ./main { play }
 import ./rechecks { listed_for, listed_on }
@@ -94,8 +94,8 @@ test "one press never clears an instruction that came while the leader looked aw
         :nothing | :instruction_replaced => {}
         :ticked_off => tick(cy, 1, 3, [latest])
         :corrected_away => for heard in cy.send(Server.worksheet.of_table(1)).heard.reversed() {
-          change = Edit.of(heard.last_finished, 2)
-          _ = cy.send(Server.acknowledging.correct(1, heard.notice.number, change))
+          change = Edit.of(heard.reports[0].last_finished, 2)
+          _ = cy.send(correction(1, heard.notice.number, change))
         }
       }
 

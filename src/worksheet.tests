@@ -6,7 +6,7 @@
 import calls { CallError, Edit }
 import extra/data_table { Query }
 import server/scenarios { TestClient, kill, start }
-import ./acknowledging { hear }
+import ./acknowledging { correction, hear }
 import ./hall
 import ./home
 import ./instructions { announce }
@@ -186,9 +186,8 @@ fn ModelTable.correct(edit self, leader: Person, pick: Pick, slip: Slip?) {
   var corrected = copy @reports
   corrected[position].said = @slipped(finished, slip)
   change = Edit.of(LastFinished(@last_of(said)), LastFinished(@last_of(corrected[position].said)))
-  is_refused = is_turned_down(
-    () => _ = leader.client.send(Server.acknowledging.correct(@number, instruction, change))
-  )
+  is_refused =
+    is_turned_down(() => _ = leader.client.send(correction(@number, instruction, change)))
   @settle(leader, corrected, is_refused)
 }
 

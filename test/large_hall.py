@@ -47,7 +47,8 @@ def fill_hall():
         call("tables/add", number=table, details=mistyped)
         call("tables/seat", person_id=admin_id, table=table)
         for number in range(1, INSTRUCTIONS + 1):
-            call("acknowledging/acknowledge", table=table, instruction=number, last_finished=BUNDLES)
+            numbers = [{"origin": table, "start": 0, "last_finished": BUNDLES}]
+            call("acknowledging/acknowledge", table=table, instruction=number, numbers=numbers)
         assert call("tables/listed_by_lowering", number=table, details=details) == BUNDLES - 1
         call("tables/update", number=table, change={"was": mistyped, "now": details})
 

@@ -3,9 +3,10 @@ import editing { Draft }
 import icons { Icon }
 import locale
 import ../../share/phrases
+import ../../share/runs { Run }
 import ../../src/acknowledging
 import ../../src/instructions { Notice }
-import ../../src/worksheet { Heard, Worksheet }
+import ../../src/worksheet { HeldRun, Reported, Worksheet }
 import ./layout { Field }
 import ./notice { NoticeCard }
 
@@ -27,33 +28,56 @@ pub view UnheardCard(sheet: Worksheet, notice: Notice) {
   </div>
 }
 
-// The field starts blank, so that the leader has to look at their bundles.
 view AcknowledgeForm(sheet: Worksheet, instruction: Int) {
+  live awaiting = sheet.runs.filter(held => held.unheard.has(instruction))
+  live is_plain = phrases.is_plain(sheet.number, sheet.runs.map(held => held.run))
+
+  // allow(unchecked-edit): A number that's filled in is only a suggestion, and replaces nothing.
   <form on.submit={await Server.acknowledging.acknowledge(sheet.number, instruction, form)}>
-    <div>
-      <label>
-        "Last bundle finished"
-        <input
-          name="last_finished"
-          aria-label="Last bundle finished before instruction {instruction}"
-          inputmode="numeric"
-          autocomplete="off"
-          required
-        />
-      </label>
-    </div>
+    for held in @awaiting key (held.run.origin, held.run.start) {
+      <RunField table={sheet.number} instruction={instruction} held={held} is_plain={@is_plain}/>
+    }
     <button class="primary" aria-label="Acknowledge instruction {instruction}">
       "Acknowledge"
     </button>
     <small class="muted">
-      if sheet.furthest_bundle == 0 {
-        "Enter 0 if you've finished none. "
+      if not @is_plain {
+        "Enter 0 for a run with none finished. "
+      } else if @awaiting.first() is some(only) and only.furthest_bundle != 0 {
+        "You last reported bundle {only.furthest_bundle}. "
       } else {
-        "You last reported bundle {sheet.furthest_bundle}. "
+        "Enter 0 if you've finished none. "
       }
       "If a bundle is open, start it again."
     </small>
   </form>
+}
+
+// The field starts blank, so that the leader has to look at their bundles, unless the run is
+// already finished.
+view RunField(table: Int, instruction: Int, held: HeldRun, is_plain: Bool) {
+  live run = held.run
+  live row = @run.origin * 1_000_000 + @run.start
+  live of_run = if is_plain { "" } else { ", for {phrases.run_name(table, @run)}" }
+
+  <div class="run-field">
+    <input type="hidden" name="numbers[{@row}].origin" value="{@run.origin}"/>
+    <input type="hidden" name="numbers[{@row}].start" value="{@run.start}"/>
+    <label>
+      "Last bundle finished{@of_run}"
+      <input
+        name="numbers[{@row}].last_finished"
+        aria-label="Last bundle finished before instruction {instruction}{@of_run}"
+        value={if held.furthest_bundle == @run.last_bundle { "{@run.last_bundle}" } else { "" }}
+        inputmode="numeric"
+        autocomplete="off"
+        required
+      />
+    </label>
+    if not is_plain and held.furthest_bundle != 0 {
+      <small class="muted">"Last reported: {held.furthest_bundle}"</small>
+    }
+  </div>
 }
 
 pub view HeardList(sheet: Worksheet) {
@@ -63,47 +87,64 @@ pub view HeardList(sheet: Worksheet) {
       <p class="muted">"None yet. A new instruction will appear at the top of this screen."</p>
     }
     for heard in sheet.heard key heard.notice.number {
-      <HeardCard table={sheet.number} is_mine={sheet.is_mine} heard={heard}/>
+      <NoticeCard notice={heard.notice} class="card compact">
+        for report in heard.reports key (report.run.origin, report.run.start) {
+          <ReportRow sheet={sheet} instruction={heard.notice.number} report={report}/>
+        }
+      </NoticeCard>
     }
   </div>
 }
 
-view HeardCard(table: Int, is_mine: Bool, heard: Heard) {
+view ReportRow(sheet: Worksheet, instruction: Int, report: Reported) {
   var is_correcting = false
+  live held: List<Run> = sheet.runs.map(it => it.run)
+  live of_run = if phrases.is_plain(sheet.number, @held) {
+    ""
+  } else {
+    ", for {phrases.run_name(sheet.number, report.run)}"
+  }
 
-  <NoticeCard notice={heard.notice} class="card compact">
-    <div class="heard">
-      <p>
-        <strong>"Heard {phrases.when_heard(heard.last_finished)}"</strong>
-        <small class="muted">"{locale.moment_time(heard.at)} · {heard.by}"</small>
-        if heard.correction is some(latest) {
-          <small class="muted">"Corrected at {locale.moment_time(latest.at)} · {latest.by}"</small>
-        }
-      </p>
-      if is_mine and not @is_correcting {
-        <button
-          class="ghost small"
-          aria-label="Correct the bundle for instruction {heard.notice.number}"
-          on.click={@is_correcting = true}
-        >
-          <Icon name={icons.pencil}/>"Correct"
-        </button>
+  <div class="heard">
+    <p>
+      <strong>
+        "Heard {phrases.when_heard(sheet.number, @held, report.run, report.last_finished)}"
+      </strong>
+      <small class="muted">"{locale.moment_time(report.at)} · {report.by}"</small>
+      if report.correction is some(latest) {
+        <small class="muted">"Corrected at {locale.moment_time(latest.at)} · {latest.by}"</small>
       }
-    </div>
-    if @is_correcting {
-      <CorrectionForm table={table} heard={heard} on.close={@is_correcting = false}/>
+    </p>
+    if sheet.is_mine and not @is_correcting {
+      <button
+        class="ghost small"
+        aria-label="Correct the bundle for instruction {instruction}{@of_run}"
+        on.click={@is_correcting = true}
+      >
+        <Icon name={icons.pencil}/>"Correct"
+      </button>
     }
-  </NoticeCard>
+  </div>
+  if @is_correcting {
+    <CorrectionForm
+      table={sheet.number}
+      instruction={instruction}
+      report={report}
+      on.close={@is_correcting = false}
+    />
+  }
 }
 
-view CorrectionForm(table: Int, heard: Heard, on.close) {
-  var draft = Draft.of(heard.last_finished)
+view CorrectionForm(table: Int, instruction: Int, report: Reported, on.close) {
+  var draft = Draft.of(report.last_finished)
 
   <form
     edits={edit @draft}
-    key={heard.notice.number}
+    key={(report.run.origin, report.run.start, instruction)}
     on.submit={
-      await Server.acknowledging.correct(table, heard.notice.number, form)
+      await Server.acknowledging.correct(
+        table, report.run.origin, report.run.start, instruction, form,
+      )
       on.close()
     }
   >
