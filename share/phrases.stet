@@ -15,6 +15,14 @@ pub fn run_name(table: Int, run: Run) -> Text {
   "bundles {run.first_bundle} to {run.last_bundle}{from_table(table, run.origin)}"
 }
 
+// Sums up a table's runs, for a heading.
+pub fn holdings(table: Int, held: [Run]) -> Text {
+  if held.is_empty() { return "No bundles" }
+  if held.size > 3 { return "{held.size} runs of bundles" }
+  spans = held.map(it => "{it.first_bundle}–{it.last_bundle}{from_table(table, it.origin)}")
+  "Bundles {spans.join(", ")}"
+}
+
 // A table that holds just one run, which began there, needn't be told which run is meant.
 pub fn is_plain(table: Int, held: [Run]) -> Bool { held.size == 1 and held[0].origin == table }
 
@@ -33,6 +41,11 @@ pub fn when_heard(table: Int, held: [Run], run: Run, last_finished: Int) -> Text
 pub fn numbered(noun: Str, numbers: [Int]) -> Text {
   if numbers.is_empty() { return "no {noun}s" }
   "{noun}{if numbers.size == 1 { "" } else { "s" }} {listed(numbers.map(number => "{number}"))}"
+}
+
+pub fn capitalized(phrase: Str) -> Text {
+  first = phrase.first_bytes(1)
+  "{first.upper_ascii()}{phrase[first.size..]}"
 }
 
 pub fn listed(items: [Text]) -> Text {

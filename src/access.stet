@@ -3,6 +3,7 @@
 import calls
 import server/backend { User }
 import server/private_rows
+import ../share/phrases { bundle_name }
 import ../share/runs { Run }
 import ./roles { Role }
 import ./rows { CountingTable, Question }
@@ -48,7 +49,19 @@ pub fn own_table(db: State, user: User, table: Int) -> CountingTable {
   table_to_see(db, user, table)
 }
 
-// The refusal is the same wherever the run is, and whether or not there is one.
+// This refusal and the next are the same wherever the bundles are, and whether or not they exist.
+pub fn check_own_bundle(db: State, user: User, table: Int, origin: Int, bundle: Int) {
+  claim succeeds
+    == (db.seats.row(user.id) == some(table)
+      and db.tables.row(table) is not none
+      and db.holder_of(origin, bundle) == table)
+
+  _ = own_table(db, user, table)
+  if db.holder_of(origin, bundle) == table { return }
+  name = bundle_name(table, origin, bundle)
+  fail calls.forbidden("Your table doesn't hold {name}. It may have been handed on.")
+}
+
 pub fn own_run(db: State, user: User, table: Int, origin: Int, start: Int) -> Run {
   claim succeeds
     == (db.seats.row(user.id) == some(table)

@@ -87,7 +87,7 @@ fn keep_at_table_1(edit worlds: two_worlds.Worlds, make_secret: fn(TestClient) -
   // The test can't make up these calls, since their arguments have to agree.
   for outsider in outsiders {
     _ = tick(outsider, 1, 2, [1]) fails _
-    _ = outsider.post_call(Server.ticking.put_back(1, 2, [1]))
+    _ = outsider.post_call(Server.ticking.put_back(1, 1, 2, [1]))
   }
 }
 

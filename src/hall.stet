@@ -5,7 +5,7 @@ import ./access
 import ./instructions { Notice }
 import ./progress { Progress }
 import ./questions { Asked }
-import ./rechecks { Recheck, is_owed }
+import ./rechecks { Recheck, is_listed, is_owed }
 import ./state { State }
 import ./tables
 
@@ -16,7 +16,7 @@ pub data TableSummary {
   leaders: List<Text>,
   unheard: List<Int>,
   recheck_count: Int,
-  progress: Progress,
+  progress: List<Progress>,
 }
 
 // `open_questions` and `in_force` have the oldest first.
@@ -62,12 +62,12 @@ fn summary(db: State, user: User, table: Int) -> TableSummary {
     leaders: tables.leader_names(db, table),
     unheard: db.unheard_at(table),
     recheck_count: listed.size,
-    progress: progress.of_table(db, table, setup, listed),
+    progress: progress.of_table(db, table, listed),
   }
 }
 
 spec fn is_all_done(db: State) -> Bool {
-  every table: Int, bundle: Int, instruction: Int { not is_owed(db, table, bundle, instruction) }
+  every origin: Int, bundle: Int, instruction: Int { not is_owed(db, origin, bundle, instruction) }
     and every origin: Int, start: Int, instruction: Int {
       if db.is_run(origin, start) and db.instructions.row(instruction) is not none {
         db.acknowledgements.row((origin, start, instruction)) is not none
@@ -79,24 +79,25 @@ spec fn is_all_done(db: State) -> Bool {
     }
 }
 
-// A result may be declared on the strength of this.
+// A result may be declared on the strength of this, so it looks at every run, whoever holds it.
 fn is_clear(db: State) -> Bool {
   claim result == is_all_done(db)
 
+  holders = db.tables.all().keys() + db.holders.all().values()
   db.questions.all().values().all(question => question.answer is not none)
-    and db.tables.all().keys().all(table => is_up_to_date(db, table))
+    and Set.of(holders).all(table => is_up_to_date(db, table))
 }
 
 fn is_up_to_date(db: State, table: Int) -> Bool {
-  claim result == every bundle: Int, instruction: Int {
-    not is_owed(db, table, bundle, instruction) and not db.is_unheard(table, instruction)
+  claim result == every origin: Int, bundle: Int, instruction: Int {
+    not is_listed(db, table, origin, bundle, instruction) and not db.is_unheard(table, instruction)
   }
 
   db.unheard_at(table).is_empty() and rechecks.for_table(db, table).is_empty()
 }
 
-// `place` is the table's name, to filter by.
-pub data ListedBundle { table: Int, place: Text, bundle: Int, instructions: List<Int> }
+// `table` holds the bundle, and `place` is that table's name, to filter by.
+pub data ListedBundle { table: Int, place: Text, origin: Int, bundle: Int, instructions: List<Int> }
 
 pub ListedBundle is fields.Fields
 
@@ -114,11 +115,11 @@ export query outstanding(_: Staff, db: State) -> Outstanding {
 }
 
 fn listed_at(db: State, table: Int) -> List<ListedBundle> {
-  claim result.map(it => (it.table, it.bundle, it.instructions))
-    == rechecks.for_table(db, table).map(it => (table, it.bundle, it.instructions))
+  claim result.map(it => (it.table, it.origin, it.bundle, it.instructions))
+    == rechecks.for_table(db, table).map(it => (table, it.origin, it.bundle, it.instructions))
 
   rechecks.for_table(db, table).map(recheck => {
-    Recheck { bundle, instructions } = recheck
-    ListedBundle { table, place: "Table {table}", bundle, instructions }
+    Recheck { origin, bundle, instructions } = recheck
+    ListedBundle { table, place: "Table {table}", origin, bundle, instructions }
   })
 }

@@ -13,7 +13,7 @@ test "the record says what was done, including what was later put right" with sc
   play(() => {
     (sue, ann, bo) = three_to_recheck()
     tick(ann, 1, 2, [1, 9])
-    ann.send(Server.ticking.put_back(1, 2, [1]))
+    ann.send(Server.ticking.put_back(1, 1, 2, [1]))
     _ = ann.send(correction(1, 1, Edit.of(3, 0)))
     hear(bo, 2, announce(sue, "Reject ticks", :from_now, replaces: 1, lets_go: true), 104)
 

@@ -109,7 +109,7 @@ test "a bundle that's put back after the dialog opened isn't let go unasked"
     tab.set_network(:late_request(5s))
     tab.click("Send to the hall")
     expect not tab.is_visible(box)
-    ann.send(Server.ticking.put_back(1, 2, [1]))
+    ann.send(Server.ticking.put_back(1, 1, 2, [1]))
     tab.set_network(:ok)
 
     wait(30s)
@@ -127,7 +127,7 @@ test "an unagreed replacement that races a put-back is only accepted if it's fir
     replies = tasks.map_index(2, i => if i == sues_turn {
       sue.post_call(Server.instructions.issue(1, wording, []))
     } else {
-      ann.post_call(Server.ticking.put_back(1, 2, [1]))
+      ann.post_call(Server.ticking.put_back(1, 1, 2, [1]))
     })
 
     put_back = "Table 1: Put back bundle 2 for instruction 1"

@@ -1,9 +1,10 @@
 // Works out which bundles need another look. The list is never saved, but derived each time from
 // the instructions and what each table has said, so it can't fall out of step with them.
-import ./state { State }
+import ../share/runs { Run }
+import ./state { State, comes_before }
 
-// A bundle, with the numbers of the instructions that it missed.
-pub data Recheck { key bundle: Int, instructions: List<Int> }
+// A bundle, with the table where it began and the numbers of the instructions that it missed.
+pub data Recheck { origin: Int, bundle: Int, instructions: List<Int> }
 
 // The rule itself, which `for_table` is proved to follow.
 pub spec fn is_owed(db: State, origin: Int, bundle: Int, instruction: Int) -> Bool {
@@ -17,67 +18,110 @@ pub spec fn is_owed(db: State, origin: Int, bundle: Int, instruction: Int) -> Bo
     and db.ticks.row((origin, bundle, instruction)) is none
 }
 
+// The bundle is on this table's list for the instruction.
+pub spec fn is_listed(db: State, table: Int, origin: Int, bundle: Int, instruction: Int) -> Bool {
+  is_owed(db, origin, bundle, instruction) and db.holder_of(origin, bundle) == table
+}
+
 pub fn for_table(db: State, table: Int) -> List<Recheck> {
   // No bundle is listed twice.
-  claim every j in 0..result.size {
-    every i in 0..j { result[i].bundle < result[j].bundle }
-  }
+  claim is_in_order(table, result)
 
-  // Nobody is sent back to a bundle for nothing.
+  // Nobody is sent back to a bundle for nothing, or to one that another table holds.
   claim every listed in result {
     not listed.instructions.is_empty() and every instruction in listed.instructions {
-      is_owed(db, table, listed.bundle, instruction)
+      is_listed(db, table, listed.origin, listed.bundle, instruction)
     }
   }
 
   // No bundle is left out, and nor is any instruction that it missed.
-  claim every bundle: Int, instruction: Int {
-    if is_owed(db, table, bundle, instruction) { shows(result, bundle, instruction) }
+  claim every origin: Int, bundle: Int, instruction: Int {
+    if is_listed(db, table, origin, bundle, instruction) {
+      shows(result, origin, bundle, instruction)
+    }
   }
 
-  setup = db.tables.get(table) else return []
-  heard = cutoffs(db, table)
+  var listed = List<Recheck>()
+  for run in db.runs_at(table) { listed.append(for_run(db, run)) }
+
+  listed
+}
+
+fn for_run(db: State, run: Run) -> List<Recheck> {
+  proved require db.run(run.origin, run.start) == run
+  claim every j in 0..result.size {
+    every i in 0..j { result[i].bundle < result[j].bundle }
+  }
+
+  claim every listed in result {
+    listed.origin == run.origin
+      and run.has(listed.bundle)
+      and not listed.instructions.is_empty()
+      and every instruction in listed.instructions {
+        is_owed(db, run.origin, listed.bundle, instruction)
+      }
+  }
+
+  claim every bundle: Int, instruction: Int {
+    if run.has(bundle) and is_owed(db, run.origin, bundle, instruction) {
+      shows(result, run.origin, bundle, instruction)
+    }
+  }
+
+  (origin, heard) = (run.origin, cutoffs(db, run))
   furthest = heard.map(it => it.last_finished).max() else 0
   var listed = List<Recheck>()
-  for bundle in setup.first_bundle..=furthest {
+  for bundle in run.first_bundle..=min(furthest, run.last_bundle) {
     invariant every earlier: Int, instruction: Int {
-      if earlier < bundle and is_owed(db, table, earlier, instruction) {
-        shows(listed, earlier, instruction)
+      if run.first_bundle <= earlier < bundle and is_owed(db, origin, earlier, instruction) {
+        shows(listed, origin, earlier, instruction)
       }
     }
 
-    instructions = missed_by(heard, bundle).filter(it => not db.ticks.has((table, bundle, it)))
+    instructions = missed_by(heard, bundle).filter(it => not db.ticks.has((origin, bundle, it)))
     prove every instruction: Int {
-      instructions.has(instruction) == is_owed(db, table, bundle, instruction)
+      instructions.has(instruction) == is_owed(db, origin, bundle, instruction)
     }
 
-    if not instructions.is_empty() { listed.push(Recheck { bundle, instructions }) }
+    if not instructions.is_empty() { listed.push(Recheck { origin, bundle, instructions }) }
   }
 
   listed
 }
 
-spec fn shows(listed: [Recheck], bundle: Int, instruction: Int) -> Bool {
-  any recheck in listed {
-    recheck.bundle == bundle and recheck.instructions.has(instruction)
+spec fn is_in_order(table: Int, listed: [Recheck]) -> Bool {
+  every j in 0..listed.size {
+    every i in 0..j {
+      comes_before(
+        table,
+        (listed[i].origin, listed[i].bundle),
+        (listed[j].origin, listed[j].bundle),
+      )
+    }
   }
 }
 
-// How far a table had got when it heard an instruction that applies to work already done.
+spec fn shows(listed: [Recheck], origin: Int, bundle: Int, instruction: Int) -> Bool {
+  any recheck in listed {
+    recheck.origin == origin and recheck.bundle == bundle and recheck.instructions.has(instruction)
+  }
+}
+
+// How far a run had got when it heard an instruction that applies to work already done.
 data Cutoff { instruction: Int, last_finished: Int }
 
-fn cutoffs(db: State, table: Int) -> List<Cutoff> {
-  claim every found in result { cutoff(db, table, found.instruction) == found }
+fn cutoffs(db: State, run: Run) -> List<Cutoff> {
+  claim every found in result { cutoff(db, run, found.instruction) == found }
   claim every instruction: Int {
-    if cutoff(db, table, instruction) is some(wanted) { result.has(wanted) }
+    if cutoff(db, run, instruction) is some(wanted) { result.has(wanted) }
   }
 
-  db.instructions.all().keys().filter_map(instruction => cutoff(db, table, instruction))
+  db.instructions.all().keys().filter_map(instruction => cutoff(db, run, instruction))
 }
 
-fn cutoff(db: State, table: Int, instruction: Int) -> Cutoff? {
+fn cutoff(db: State, run: Run, instruction: Int) -> Cutoff? {
   if not db.sends_back(instruction) { return none }
-  heard = try db.acknowledgements.get((table, 0, instruction))
+  heard = try db.acknowledgements.get((run.origin, run.start, instruction))
   Cutoff { instruction, last_finished: heard.last_finished }
 }
 

@@ -1,5 +1,6 @@
 import test_tabs { BrowserTab, css }
 import server/scenarios { TestClient }
+import ../share/phrases { from_table }
 import ./acknowledging { hear, hear_by_form }
 import ./instructions { announce }
 import ./main { play }
@@ -7,19 +8,19 @@ import ./tables { two_tables }
 import ./worksheet
 
 // Gives a line for each listed bundle, such as "3: 1 2" for a bundle 3 that missed two
-// instructions.
+// instructions, or "3 from table 4: 1 2".
 pub fn listed_for(viewer: TestClient, table: Int) -> List<Text> {
   viewer.send(Server.worksheet.of_table(table)).rechecks.map(recheck => {
-    "{recheck.bundle}: {recheck.instructions.map(number => "{number}").join(" ")}"
+    "{recheck.bundle}{from_table(table, recheck.origin)}: {recheck.instructions.map(number => "{number}").join(" ")}"
   })
 }
 
 // Reads the same lines from a table's screen.
 pub fn listed_on(tab: BrowserTab) -> List<Text> {
   var lines = List<Text>()
-  for i, bundle in tab.texts(css(".rechecks .bundle-tag strong")) {
+  for i, bundle in tab.texts(css(".rechecks .bundle-tag")) {
     missed = tab.texts(css(".rechecks > li:nth-child({i + 1}) .instruction-number"))
-    lines.push("{bundle}: {missed.join(" ")}")
+    lines.push("{bundle.words().list()[1..].join(" ")}: {missed.join(" ")}")
   }
 
   lines

@@ -159,7 +159,7 @@ pub State is saved_state.Stored {
     })
 
     kept_own_acknowledgements =
-      tx.keeps_rule("only a table's leaders acknowledge for it", acknowledged_by_leader)
+      tx.keeps_rule("only its holder's leaders acknowledge for a run", acknowledged_by_leader)
     proved require kept_own_acknowledgements
 
     // Removing one would take its bundles off the list.
@@ -183,9 +183,11 @@ pub State is saved_state.Stored {
     kept_turns = tx.keeps_rule("a table acknowledges what's in force, in turn", come_last)
     proved require kept_turns
 
-    ticked_by_leader =
-      ticks.all_changes(before.ticks, (key, _, _) => before.leads(tx.user_id, key.0))
-    kept_own_ticks = tx.keeps_rule("only a table's leaders tick off for it", ticked_by_leader)
+    ticked_by_leader = ticks.all_changes(before.ticks, (key, _, _) => {
+      before.leads(tx.user_id, before.holder_of(key.0, key.1))
+    })
+
+    kept_own_ticks = tx.keeps_rule("only its holder's leaders tick a bundle off", ticked_by_leader)
     proved require kept_own_ticks
 
     were_listed = ticks.all_changes(before.ticks, (key, _, tick) => {
@@ -229,8 +231,10 @@ pub State is saved_state.Stored {
       after.has_new_line(before, after.holder(key.0, key.1))
     })
 
-    has_tick_lines =
-      ticks.all_changes(before.ticks, (key, _, _) => after.has_new_line(before, key.0))
+    has_tick_lines = ticks.all_changes(before.ticks, (key, _, _) => {
+      after.has_new_line(before, after.holder_of(key.0, key.1))
+    })
+
     has_seat_lines = seats.all_changes(before.seats, (_, left, joined) => {
       (left is none or after.has_new_line(before, left))
         and (joined is none or after.has_new_line(before, joined))

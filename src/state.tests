@@ -208,8 +208,9 @@ test "an instruction is only replaced by a later one" {
   }) == "an instruction is only replaced by a later one"
 }
 
-test "only a table's leaders acknowledge for it" {
-  (rule, outsider) = ("only a table's leaders acknowledge for it", each("bo", "sue", "mal", ""))
+test "only its holder's leaders acknowledge for a run" {
+  (rule, outsider) =
+    ("only its holder's leaders acknowledge for a run", each("bo", "sue", "mal", ""))
   expect broken_rule("ann", db => db.acknowledgements.put((1, 0, 3), heard_after(6))) is none
   expect broken_rule(outsider, db => db.acknowledgements.put((1, 0, each(1, 3)), heard_after(6)))
     == rule
@@ -255,11 +256,25 @@ test "a run's numbers never go down" {
   expect broken_by_report(2, corrected_to(4, turn: 1)) == rule
 }
 
-test "only a table's leaders tick off for it" {
-  (rule, outsider) = ("only a table's leaders tick off for it", each("bo", "sue", "mal", ""))
+test "only its holder's leaders tick a bundle off" {
+  (rule, outsider) = ("only its holder's leaders tick a bundle off", each("bo", "sue", "mal", ""))
   expect broken_rule("ann", db => db.ticks.put((1, 5, 1), Tick { stamp: stamp() })) is none
   expect broken_rule(outsider, db => db.ticks.put((1, 5, 1), Tick { stamp: stamp() })) == rule
   expect broken_rule(outsider, db => db.ticks.remove((1, 1, 1))) == rule
+}
+
+test "a run's list, and the right to act on it, are with its holder" {
+  var handed = sample_state()
+  handed.holders.insert((1, 0), 2)
+  expect rechecks.for_table(handed, 1).is_empty() and handed.unheard_at(1).is_empty()
+  expect rechecks.for_table(handed, 2).map(it => (it.origin, it.bundle))
+    == [(1, 2), (1, 3), (1, 4), (1, 5)]
+
+  expect broken_rule_in(handed, "bo", db => db.ticks.remove((1, 1, 1))) is none
+  expect broken_rule_in(handed, "ann", db => db.ticks.remove((1, 1, 1)))
+    == "only its holder's leaders tick a bundle off"
+  expect broken_rule_in(handed, "ann", db => db.acknowledgements.put((1, 0, 3), heard_after(6)))
+    == "only its holder's leaders acknowledge for a run"
 }
 
 test "nobody ticks a bundle off in advance" {

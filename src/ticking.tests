@@ -10,8 +10,9 @@ import ./rechecks { listed_for, listed_on }
 import ./tables { seated, two_tables }
 import ./worksheet
 
-pub fn tick(leader: TestClient, table: Int, bundle: Int, instructions: [Int]) {
-  _ = leader.send(Server.ticking.tick_off(table, Seen.of(Recheck { bundle, instructions })))
+pub fn tick(leader: TestClient, table: Int, bundle: Int, instructions: [Int], origin: Int? = none) {
+  shown = Recheck { origin: origin else table, bundle, instructions }
+  _ = leader.send(Server.ticking.tick_off(table, Seen.of(shown)))
 }
 
 // As `two_tables`, but Ann has heard instruction 1 after bundle 3, and Bo hasn't heard it.
@@ -166,7 +167,7 @@ test "of two leaders who tick a bundle at once, one is told that the other has" 
   play(() => {
     (sue, ann, _) = three_to_recheck()
     leaders = [ann, seated(sue, "cy", 1)]
-    call = Server.ticking.tick_off(1, Seen.of(Recheck { bundle: 2, instructions: [1] }))
+    call = Server.ticking.tick_off(1, Seen.of(Recheck { origin: 1, bundle: 2, instructions: [1] }))
     replies = tasks.map_index(2, i => leaders[i].post_call(call))
     expect replies.count(reply => reply.status() == 200) == 1
     expect replies.count(reply => reply.contains("has already ticked off bundle 2.")) == 1
@@ -180,7 +181,7 @@ test "two leaders who tick a bundle at once for different instructions are each 
     leaders = [ann, seated(sue, "cy", 1)]
     hear(ann, 1, announce(sue, "Reject initials"), 3)
     _ = tasks.map_index(2, i => {
-      shown = Recheck { bundle: 2, instructions: [i + 1] }
+      shown = Recheck { origin: 1, bundle: 2, instructions: [i + 1] }
       leaders[i].post_call(Server.ticking.tick_off(1, Seen.of(shown)))
     })
 
@@ -209,7 +210,8 @@ test "a tick is saved whole or not at all, even if the server crashes or its dis
   play(() => {
     (sue, ann, _) = three_to_recheck()
     hear(ann, 1, announce(sue, "Reject initials"), 3)
-    call = Server.ticking.tick_off(1, Seen.of(Recheck { bundle: 1, instructions: [1, 2] }))
+    call =
+      Server.ticking.tick_off(1, Seen.of(Recheck { origin: 1, bundle: 1, instructions: [1, 2] }))
     is_confirmed = simulate(() => not (ann.send(call) fails _))
     listed = listed_for(ann, 1)
     is_saved = listed == ["2: 1 2", "3: 1 2"]
@@ -254,7 +256,7 @@ test "a bundle is put back once, and only by its own table" with scenarios {
   play(() => {
     (sue, ann, bo) = three_to_recheck()
     tick(ann, 1, 2, [1])
-    call = Server.ticking.put_back(1, 2, [1])
+    call = Server.ticking.put_back(1, 1, 2, [1])
     for outsider in [sue, bo] { expect outsider.send(call) fails e and e.kind is :forbidden }
     ann.send(call)
     expect ann.send(call) fails e and e.message == "Bundle 2 has already been put back."
@@ -265,8 +267,9 @@ test "a request that's far larger than any page sends is refused" with scenarios
   play(() => {
     (_, ann, _) = three_to_recheck()
     instructions = List.filled(50_000, 1)
-    ticking_off = Server.ticking.tick_off(1, Seen.of(Recheck { bundle: 2, instructions }))
+    ticking_off =
+      Server.ticking.tick_off(1, Seen.of(Recheck { origin: 1, bundle: 2, instructions }))
     expect ann.post_call(ticking_off).status() == 413
-    expect ann.post_call(Server.ticking.put_back(1, 2, instructions)).status() == 413
+    expect ann.post_call(Server.ticking.put_back(1, 1, 2, instructions)).status() == 413
   })
 }

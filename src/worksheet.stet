@@ -41,7 +41,7 @@ pub data Worksheet {
   rechecks: List<Recheck>,
   looks: List<Look>,
   questions: List<Asked>,
-  progress: Progress,
+  progress: List<Progress>,
 }
 
 export query of_table(user: User, db: State, table: Int) -> Worksheet {
@@ -112,7 +112,7 @@ pub fn build(db: State, user: User, table: Int) -> Worksheet {
     rechecks: listed,
     looks: ticking.looks(db, table),
     questions: questions.readable(db, user).filter(it => it.table == table).reversed(),
-    progress: progress.of_table(db, table, setup, listed),
+    progress: progress.of_table(db, table, listed),
   }
 }
 

@@ -98,7 +98,9 @@ fn ModelTable.list(self, in_force: [Ruling]) -> List<Recheck> {
     bundle = @first_bundle + position
     missed = due.filter(it => @has_missed(position, it)).map(it => it.instruction)
     owed = missed.filter(it => not @looked.has((bundle, it)))
-    if not owed.is_empty() { listed.push(Recheck { bundle, instructions: owed.sorted() }) }
+    if not owed.is_empty() {
+      listed.push(Recheck { origin: @number, bundle, instructions: owed.sorted() })
+    }
   }
 
   listed
@@ -219,10 +221,11 @@ fn ModelTable.tick_from_screen(edit self, leader: Person, in_force: [Ruling], pi
 // Picks one of the latest ticks, which may have been put back already.
 fn ModelTable.put_back(edit self, leader: Person, pick: Pick) {
   if @sent_ticks.is_empty() { return }
-  Recheck { bundle, instructions } = @sent_ticks[@sent_ticks.size - 1 - pick % @sent_ticks.size]
+  Recheck { bundle, instructions, .. } = @sent_ticks[@sent_ticks.size - 1 - pick % @sent_ticks.size]
   kept = @looked.filter(it => it.0 != bundle or not instructions.has(it.1))
-  is_refused =
-    is_turned_down(() => leader.client.send(Server.ticking.put_back(@number, bundle, instructions)))
+  is_refused = is_turned_down(
+    () => leader.client.send(Server.ticking.put_back(@number, @number, bundle, instructions))
+  )
   expect is_refused == (kept == @looked)
   if is_refused { return }
   @looked = kept
@@ -360,7 +363,11 @@ fn expect_supervisor_screens(sue: TestClient, models: [ModelTable], in_force: [R
     expect overview.tables[at].unheard == model.unheard(in_force)
 
     here = outstanding.filter(it => it.table == model.number)
-    expect here.map(it => Recheck { bundle: it.bundle, instructions: it.instructions }) == listed
+    expect here.map(it => Recheck {
+      origin: it.origin,
+      bundle: it.bundle,
+      instructions: it.instructions,
+    }) == listed
 
     lines = sue.send(Server.journal.page(Query { filter: "place:{model.number}", page_size: 100 }))
     expect lines.rows.map(it => it.who) == model.record.reversed()

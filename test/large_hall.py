@@ -58,7 +58,7 @@ def check_screens():
     assert [table["recheck_count"] for table in hall["tables"]] == [BUNDLES] * TABLES
 
     missed = list(range(1, INSTRUCTIONS + 1))
-    expected = [{"bundle": bundle, "instructions": missed} for bundle in range(1, BUNDLES + 1)]
+    expected = [{"origin": TABLES, "bundle": bundle, "instructions": missed} for bundle in range(1, BUNDLES + 1)]
     assert timed("worksheet/of_table", table=TABLES)["rechecks"] == expected
     assert len(timed("hall/outstanding")["bundles"]) == TABLES * BUNDLES
 

@@ -85,7 +85,7 @@ view TableCard(summary: TableSummary) {
         <Leaders names={summary.leaders}/>
       </small>
     </div>
-    <BundleStrip standing={summary.progress}/>
+    <BundleStrip runs={summary.progress}/>
     <div class="statuses">
       if not summary.unheard.is_empty() {
         <span class="status danger">

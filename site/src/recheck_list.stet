@@ -9,7 +9,17 @@ import ../../src/worksheet { Worksheet }
 import ./notice { InstructionLine }
 
 pub view RecheckList(sheet: Worksheet) {
-  live missed = Map.of(sheet.rechecks, it => (it.bundle, it.instructions))
+  var ever_listed: List<(Int, Int)> = []
+  live missed = Map.of(sheet.rechecks, it => ((it.origin, it.bundle), it.instructions))
+  live rows = (@ever_listed.filter(it => not @missed.has(it)) + @missed.keys()).sorted_by(
+    it => (it.0 != sheet.number, it.0, it.1)
+  )
+
+  task remember {
+    restart on @missed
+
+    @ever_listed = @rows
+  }
 
   <div class="stack">
     <div class="row">
@@ -20,8 +30,8 @@ pub view RecheckList(sheet: Worksheet) {
     </div>
     if sheet.rechecks.is_empty() { <NoRechecks has_heard_all={sheet.unheard.is_empty()}/> }
     <ul class="rechecks" tabindex="-1">
-      for bundle in sheet.setup.first_bundle..=sheet.setup.last_bundle {
-        recheck = Recheck { bundle, instructions: @missed.get(bundle) else [] }
+      for (origin, bundle) in @rows key (origin, bundle) {
+        recheck = Recheck { origin, bundle, instructions: @missed.get((origin, bundle)) else [] }
         <RecheckRow sheet={sheet} recheck={recheck}/>
       }
     </ul>
@@ -42,8 +52,9 @@ view NoRechecks(has_heard_all: Bool) {
   </div>
 }
 
-// Every bundle has one of these, even while it isn't listed. Otherwise its decision would start
-// afresh if it left the list and came back for another instruction, and wouldn't stop the tick.
+// A bundle keeps one of these, even once it isn't listed or held. Otherwise its decision would
+// start afresh if it left the list and came back for another instruction, and wouldn't stop the
+// tick.
 view RecheckRow(sheet: Worksheet, recheck: Recheck) {
   var last_listed = recheck
   live is_listed = not recheck.instructions.is_empty()
@@ -58,18 +69,23 @@ view RecheckRow(sheet: Worksheet, recheck: Recheck) {
   }
 
   if not @is_listed { return }
+
+  name = phrases.bundle_name(sheet.number, recheck.origin, recheck.bundle)
+
   <li>
-    <p class="bundle-tag"><small>"Bundle "</small><strong>"{recheck.bundle}"</strong></p>
-    <ul class="missed" aria-label="Instructions that bundle {recheck.bundle} missed">
+    <p class="bundle-tag">
+      <small>"Bundle "</small><strong>"{recheck.bundle}"</strong>
+      if recheck.origin != sheet.number {
+        <small class="origin">{phrases.from_table(sheet.number, recheck.origin)}</small>
+      }
+    </p>
+    <ul class="missed" aria-label="Instructions that {name} missed">
       for number in recheck.instructions {
         <li><InstructionLine sheet={sheet} number={number}/></li>
       }
     </ul>
     if sheet.is_mine {
-      <button
-        aria-label="Tick off bundle {recheck.bundle}"
-        on.click={await tick_off(sheet.number, @decision.seen)}
-      >
+      <button aria-label="Tick off {name}" on.click={await tick_off(sheet.number, @decision.seen)}>
         <Icon name={icons.check}/>"Tick off"
       </button>
     }
@@ -77,7 +93,7 @@ view RecheckRow(sheet: Worksheet, recheck: Recheck) {
 }
 
 fn tick_off(table: Int, seen: calls.Seen<Recheck>) {
-  bundle = seen.value.bundle
+  bundle = "{seen.value.bundle}{phrases.from_table(table, seen.value.origin)}"
   left = await Server.ticking.tick_off(table, seen)
   if left.is_empty() {
     toasts.show("Bundle {bundle} is ticked off.", kind: :success, duration: 2s)

@@ -1,5 +1,6 @@
 // One table's screen. Its leaders work from it, and a supervisor sees it without the buttons.
 import icons { Icon }
+import ../../share/phrases
 import ../../src/worksheet { Worksheet }
 import ./acknowledgements { HeardList, UnheardCard }
 import ./bundle_map { BundleMap, Legend }
@@ -22,7 +23,7 @@ pub view TableSheet(sheet: Worksheet) {
       <h1>"Table {sheet.number}"</h1>
       <p>
         if not sheet.setup.area.is_blank() { "{sheet.setup.area} · " }
-        "Bundles {sheet.setup.first_bundle}–{sheet.setup.last_bundle} · "
+        "{phrases.holdings(sheet.number, sheet.runs.map(it => it.run))} · "
         <Leaders names={sheet.leaders}/>
       </p>
     </hgroup>
@@ -39,7 +40,7 @@ pub view TableSheet(sheet: Worksheet) {
       <RecheckList sheet={sheet}/>
       <div class="stack">
         <h2>"All bundles"</h2>
-        <BundleMap standing={sheet.progress}/>
+        <BundleMap table={sheet.number} runs={sheet.progress}/>
         <Legend/>
       </div>
       <TickedList sheet={sheet}/>

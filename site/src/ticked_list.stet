@@ -16,7 +16,7 @@ pub view TickedList(sheet: Worksheet) {
     <ul class="list ticked">
       for i, look in sheet.looks
           if @shows_all or i < shown_at_first
-          key (look.bundle, look.instructions.first() else 0) {
+          key (look.origin, look.bundle, look.instructions.first() else 0) {
         <TickedRow table={sheet.number} look={look} is_mine={sheet.is_mine}/>
       }
     </ul>
@@ -29,17 +29,20 @@ pub view TickedList(sheet: Worksheet) {
 }
 
 view TickedRow(table: Int, look: Look, is_mine: Bool) {
+  reason = phrases.numbered("instruction", look.instructions)
+  ticked = "{look.bundle}{phrases.from_table(table, look.origin)}, for {reason}"
+
   <li>
     <Icon name={icons.circle_check} class="success"/>
     <div>
-      <span>"Bundle {look.bundle}, for {phrases.numbered("instruction", look.instructions)}"</span>
+      <span>"Bundle {ticked}"</span>
       <small>"{locale.moment_time(look.at)} · {look.by}"</small>
     </div>
     if is_mine {
       <button
         class="ghost small"
-        aria-label="Put back bundle {look.bundle}, for {phrases.numbered("instruction", look.instructions)}"
-        on.click={await Server.ticking.put_back(table, look.bundle, look.instructions)}
+        aria-label="Put back bundle {ticked}"
+        on.click={await Server.ticking.put_back(table, look.origin, look.bundle, look.instructions)}
       >
         <Icon name={icons.undo_2}/>"Put back"
       </button>
