@@ -1,10 +1,12 @@
-import calls { Edit }
+import calls { Edit, Seen }
 import server/access_test { Customer }
 import server/request_search
 import server/scenarios { Reply, TestClient, anonymous }
 import server/two_worlds
+import ../share/runs { Run }
 import ./account { joined, signed_in }
 import ./acknowledging { correction, hear }
+import ./handing_on { Handover, Proposal, hand, three_tables }
 import ./instructions { announce }
 import ./main { play }
 import ./people { id_of, invited }
@@ -50,8 +52,12 @@ test "only supervisors can tell what someone's email address is" with scenarios 
       () => admin.post_call(Server.people.invite("Ann", "amy@example.com", :leader)),
     )
 
-    // The test can't make up this call, since there's no question in the scene.
+    // The test can't make up these calls, since there's no question or table in the scene.
+    proposal = Proposal { giver: 1, origin: 1, start: 0, from_bundle: none, taker: 2 }
+    going = Run { origin: 1, start: 0, first_bundle: 1, last_bundle: 20 }
+    handover = Handover { proposal, going, listed_count: 0, closes_giver: true }
     for outsider in [bo, anonymous()] {
+      _ = outsider.post_call(Server.handing_on.hand_on(Seen.of(handover)))
       _ = outsider.post_call(Server.questions.point_to("ann@example.com", 1))
     }
   })
@@ -74,6 +80,25 @@ test "no other table can tell which bundles a table has listed or ticked off" wi
       tick(ann, 1, 2, [1])
       ann.post_call(correction(1, 1, Edit.of(3, 7)))
     })
+  })
+}
+
+test "a table can't tell what becomes of the bundles that it handed on" with scenarios {
+  set_time_limit(5m)
+  two_worlds.run(play, worlds => {
+    (sue, ann, bo, cy) = three_tables()
+    hand(sue, 1, 2)
+    _ = worlds.secretly(owner: bo, outsiders: [ann, cy], () => {
+      tick(bo, 2, 3, [1], origin: 1)
+      bo.post_call(Server.acknowledging.correct(2, 1, 0, 1, Edit.of(5, 7)))
+    })
+
+    // The test can't make up these calls either.
+    for (outsider, table) in [(ann, 1), (cy, 3)] {
+      _ = tick(outsider, table, 3, [1], origin: 1) fails _
+      _ = outsider.post_call(Server.ticking.put_back(table, 1, 3, [1]))
+      _ = outsider.post_call(Server.acknowledging.correct(table, 1, 0, 1, Edit.of(5, 4)))
+    }
   })
 }
 
@@ -107,7 +132,7 @@ fn play_in_open_hall(scene: fn()) {
   play(() => {
     admin = signed_in("admin")
     (_, _) = (announce(admin, "Count ticks"), announce(admin, "Reject initials"))
-    for table in 1..=2 { add_table(admin, table, 1, 20) }
+    for table in [1, 2, 5, 6, 7, 8] { add_table(admin, table, 1, 20) }
     scene()
   })
 }
@@ -128,7 +153,7 @@ fn set_up_users(name: Str) -> Customer {
     staff: [copy admin, copy clerk],  // They may see every user's data.
     staff_only: [
       "/_calls/people/*", "/_calls/tables/*", "/_calls/instructions/issue",
-      "/_calls/letting_go/*", "/_calls/questions/point_to",
+      "/_calls/letting_go/*", "/_calls/handing_on/*", "/_calls/questions/point_to",
       "/_calls/journal/*", "/_calls/hall/*",
       "/record.csv",
     ],
@@ -148,6 +173,8 @@ fn leader_at_work(admin: TestClient, name: Str, table: Int) -> TestClient {
   for change in there_and_back<LastFinished>(5, 4) { _ = leader.send(correction(table, 1, change)) }
 
   tick(leader, table, 1, [1])
+  leader.send(Server.ticking.put_back(table, table, 1, [1]))
+  tick(leader, table, 2, [1])
   _ = put_question(leader, table, "Is a paper signed {name} a vote?")
   leader
 }
@@ -166,9 +193,22 @@ fn supervise(admin: TestClient, name: Str, table: Int) {
 
   admin.send(Server.people.set_role(id_of(admin, "late-{name}"), :supervisor))
 
-  // These two only work once. The test has everyone else try them first, so they come last.
+  // A run can only go to a table that has heard everything.
+  (giver, taker) = (table + 4, table + 6)
+  for spare in [giver, taker] {
+    admin.send(Server.tables.seat(id_of(admin, "admin"), spare))
+    for instruction in admin.send(Server.account.me()).unheard {
+      hear(admin, spare, instruction, 0)
+    }
+  }
+
+  admin.send(Server.tables.seat(id_of(admin, "admin"), none))
+
+  // These only work once. The test has everyone else try them first, so they come last.
   admin.send(Server.people.withdraw(id_of(admin, "spare-{name}")))
   add_table(admin, table + 2, 1, 20)
+  hand(admin, giver, taker)
+  hand(admin, taker, giver, run: (giver, 0))
 }
 
 // An edit that's been undone still works when the search sends it again.

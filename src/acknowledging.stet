@@ -45,6 +45,7 @@ export mutation acknowledge(
         last_finished: given.last_finished,
         turn: next_turn(db, given.origin, given.start),
         stamp,
+        at_table: table,
       },
     )
   )

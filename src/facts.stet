@@ -38,6 +38,22 @@ pub fn State.unheard_at(self, table: Int) -> List<Int> {
   @instructions.all().keys().filter(it => held.any(run => @awaits(run.origin, run.start, it)))
 }
 
+// Whether the table itself has acknowledged the instruction, for any run that it held at the time.
+pub fn State.has_acknowledged(self, table: Int, instruction: Int) -> Bool {
+  claim result == any origin: Int, start: Int {
+    @acknowledgements.row((origin, start, instruction)) is some(heard)
+      and (heard.at_table else origin) == table
+  }
+
+  not @acknowledgements.all_with_key(it => it.made_at, (table, instruction)).keys().is_empty()
+}
+
+// The acknowledgement that a new part of this run starts with, if any.
+pub fn State.inherited(self, origin: Int, start: Int, instruction: Int) -> Acknowledgement? {
+  if not @instructions.has(instruction) { return none }
+  Acknowledgement { ..try @acknowledgements.get((origin, start, instruction)), last_finished: 0 }
+}
+
 // Gives a run's acknowledgements, with their keys.
 pub fn State.reports_of(self, origin: Int, start: Int) -> List<((Int, Int, Int), Acknowledgement)> {
   claim every report in result {

@@ -6,6 +6,7 @@ import ./account
 import ./account_mail
 import ./acknowledging
 import ./hall
+import ./handing_on
 import ./home
 import ./instructions
 import ./journal
@@ -33,6 +34,7 @@ pub fn add(edit router: backend.Router) {
   account.add_routes(edit router)
   acknowledging.add_routes(edit router)
   hall.add_routes(edit router)
+  handing_on.add_routes(edit router)
   home.add_routes(edit router)
   instructions.add_routes(edit router)
   journal.add_routes(edit router)

@@ -33,13 +33,17 @@ pub data Instruction { wording: Wording, stamp: Stamp }
 pub type LastFinished = Int where 0 <= it <= 999_999, "Enter a bundle's number, or 0 for none."
 
 // `turn` is how many instructions were acknowledged for its run before this one. `correction` says
-// who last changed its number, if anyone has.
+// who last changed its number, if anyone has. `at_table` held the run when it was made, and is none
+// in a row that an earlier release saved.
 pub data Acknowledgement {
   last_finished: LastFinished,
   turn: Int,
   stamp: Stamp,
   correction: Stamp? = none,
+  at_table: Int? = none,
 }
+
+pub fn Acknowledgement.made_at(self, origin: Int) -> Int { @at_table else origin }
 
 // Says that a bundle has had another look for one instruction.
 pub data Tick { stamp: Stamp }

@@ -122,6 +122,11 @@ pub fn State.is_handed_on(self, origin: Int) -> Bool {
   @holders.count_under(origin) > 0
 }
 
+// Whether this is a part that has just been cut from another run.
+fn State.is_new_part(self, before: State, origin: Int, start: Int) -> Bool {
+  start != 0 and @holders.has((origin, start)) and not before.holders.has((origin, start))
+}
+
 // `State.invariants` proves that the saved rows are always like this.
 pub spec fn State.holders_exist(self) -> Bool {
   every key: (Int, Int) {

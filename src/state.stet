@@ -14,7 +14,8 @@ import ./rows {
 }
 
 // By the run's origin and start, and then the instruction.
-pub type Acknowledgements = store.Table<(Int, Int, Int), Acknowledgement>
+pub type Acknowledgements =
+  store.Table<(Int, Int, Int), Acknowledgement, store.InMemory, AcknowledgementIndexes>
 
 // By the table where the bundle began, its number and the instruction.
 pub type Ticks = store.Table<(Int, Int, Int), Tick>
@@ -29,6 +30,8 @@ pub type State {
 
   // The table that holds each run that's been handed on, by the run's origin and start.
   pub holders: store.Table<(Int, Int), Int, store.InMemory, HolderIndexes> = store.Table(),
+
+  pub givers: store.Table<Int, ()> = store.Table(),  // each table that has ever handed a run on
 
   // By number, which counts up from 1.
   pub instructions: store.Table<Int, Instruction> = store.Table(),
@@ -59,6 +62,15 @@ pub HolderIndexes is store.Indexes<(Int, Int), Int> {
   fn add_keys(edit self, _run: (Int, Int), table: Int) { @table.add(table) }
 }
 
+// By the table that acknowledged, and the instruction.
+pub data AcknowledgementIndexes { made_at: store.Index<(Int, Int)> }
+
+pub AcknowledgementIndexes is store.Indexes<(Int, Int, Int), Acknowledgement> {
+  fn add_keys(edit self, key: (Int, Int, Int), heard: Acknowledgement) {
+    @made_at.add((heard.made_at(key.0), key.2))
+  }
+}
+
 pub const database = saved_state.Database<State>.new()
 
 // Users sign in with an email address that they've shown is theirs. Their session is in a cookie.
@@ -84,6 +96,7 @@ pub State is saved_state.Stored {
       tables,
       seats,
       holders,
+      givers,
       instructions,
       replacements,
       acknowledgements,
@@ -99,9 +112,11 @@ pub State is saved_state.Stored {
       tx.keeps_rule("only a supervisor can set someone else's name", only_own_name or is_supervisor)
     proved require kept_names
 
+    is_none_handed = holders.all_changes(before.holders, (_, _, _) => false)
     is_same_hall = tables.all_changes(before.tables, (_, _, _) => false)
       and seats.all_changes(before.seats, (_, _, _) => false)
-      and holders.all_changes(before.holders, (_, _, _) => false)
+      and givers.all_changes(before.givers, (_, _, _) => false)
+      and is_none_handed
     kept_set_up = tx.keeps_rule("only a supervisor sets up the hall", is_supervisor or is_same_hall)
     proved require kept_set_up
 
@@ -122,6 +137,33 @@ pub State is saved_state.Stored {
     ticks_stand = is_same_hall or ticks.all_old_rows(before.ticks, _ => false)
     kept_ticks = tx.keeps_rule("a change to the set-up undoes no tick", ticks_stand)
     proved require kept_ticks
+
+    // Removing a run's row would join it to the one before.
+    parts_are_fresh = holders.all_changes(before.holders, (key, _, holder) => {
+      if holder is none { return false }
+      if not after.is_new_part(before, key.0, key.1) { return true }
+      whole = before.run(key.0, before.start_of(key.0, key.1)) else return false
+      whole.first_bundle < key.1 <= whole.last_bundle
+        and before.furthest_in(key.0, whole.start) < key.1
+        and instructions.all().keys().all(it => {
+          acknowledgements.get((key.0, key.1, it)) == before.inherited(key.0, whole.start, it)
+        })
+    })
+
+    kept_parts =
+      tx.keeps_rule("runs never join, and a part starts with nothing finished", parts_are_fresh)
+    proved require kept_parts
+
+    only_moves = is_none_handed
+      or (tables.all_changes(before.tables, (_, _, _) => false)
+        and replacements.all_changes(before.replacements, (_, _, _) => false)
+        and ticks.all_changes(before.ticks, (_, _, _) => false)
+        and acknowledgements.all_changes(before.acknowledgements, (key, _, _) => {
+          after.is_new_part(before, key.0, key.1)
+        }))
+
+    kept_lists = tx.keeps_rule("handing on changes nothing that a list depends on", only_moves)
+    proved require kept_lists
 
     // A new table with the same number would inherit whatever was left behind.
     were_unused = tables.all_changes(before.tables, (table, _, setup) => {
@@ -154,8 +196,10 @@ pub State is saved_state.Stored {
     kept_announced = tx.keeps_rule("it takes a new instruction to end an old one", are_announced)
     proved require kept_announced
 
+    // A new part's acknowledgements are copies, so this rule and three later ones leave them out.
     acknowledged_by_leader = acknowledgements.all_changes(before.acknowledgements, (key, _, _) => {
-      before.leads(tx.user_id, before.holder(key.0, key.1))
+      after.is_new_part(before, key.0, key.1)
+        or before.leads(tx.user_id, before.holder(key.0, key.1))
     })
 
     kept_own_acknowledgements =
@@ -175,6 +219,7 @@ pub State is saved_state.Stored {
 
     come_last = acknowledgements.all_changes(before.acknowledgements, (key, old_row, new_row) => {
       (none, some(added)) = (old_row, new_row) else return true
+      if after.is_new_part(before, key.0, key.1) { return true }
       before.is_in_force(key.2)
         and after.reports_of(key.0, key.1)
           .all(((other, it)) => other == key or it.turn < added.turn)
@@ -240,6 +285,11 @@ pub State is saved_state.Stored {
         and (joined is none or after.has_new_line(before, joined))
     })
 
+    has_handing_lines = holders.all_changes(before.holders, (key, _, taker) => {
+      after.has_new_line(before, before.holder_of(key.0, key.1))
+        and after.has_new_line(before, taker)
+    })
+
     has_table_lines =
       tables.all_changes(before.tables, (table, _, _) => after.has_new_line(before, table))
 
@@ -254,6 +304,7 @@ pub State is saved_state.Stored {
       and has_heard_lines
       and has_tick_lines
       and has_seat_lines
+      and has_handing_lines
       and has_table_lines
       and has_question_lines
     kept_recorded = tx.keeps_rule("what's done goes in the record", is_recorded)
@@ -273,11 +324,11 @@ pub State is saved_state.Stored {
     own_stamp = Stamp { by: tx.user_id, at: tx.now }
     are_signed = journal.all_new_values(before.journal, it => it.stamp, it => it == own_stamp)
       and instructions.all_new_values(before.instructions, it => it.stamp, it => it == own_stamp)
-      and acknowledgements.all_new_values(
-        before.acknowledgements,
-        it => it.stamp,
-        it => it == own_stamp,
-      )
+      and acknowledgements.all_changes(before.acknowledgements, (key, old_row, new_row) => {
+        (none, some(added)) = (old_row, new_row) else return true
+        after.is_new_part(before, key.0, key.1)
+          or (added.stamp == own_stamp and before.leads(tx.user_id, added.made_at(key.0)))
+      })
       and ticks.all_new_values(before.ticks, it => it.stamp, it => it == own_stamp)
       and questions.all_new_values(before.questions, it => it.stamp, it => it == own_stamp)
     kept_stamps = tx.keeps_rule("a row says who really made it, and when", are_signed)
@@ -285,7 +336,8 @@ pub State is saved_state.Stored {
 
     name_corrector = acknowledgements.all_changes(
       before.acknowledgements,
-      (_, old_row, new_row) => {
+      (key, old_row, new_row) => {
+        if after.is_new_part(before, key.0, key.1) { return true }
         if old_row is none { new_row?.correction is none } else { new_row?.correction == own_stamp }
       },
     )

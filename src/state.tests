@@ -149,9 +149,60 @@ test "a leader's table exists" {
   expect broken_with_line("sue", 3, db => db.seats.put("cy", 3)) == "a leader's table exists"
 }
 
+// Sue hands table 1's bundles to table 2 from this one, and then does something more.
+fn broken_by_handing(first: Int, also: fn(edit State)) -> Text? {
+  broken_with_line("sue", 1, db => {
+    db.holders.insert((1, first), 2)
+    db.givers.insert(1, ())
+    for number in 1..=2 {
+      db.acknowledgements.insert((1, first, number), heard_after(0, turn: number - 1))
+    }
+
+    db.journal.insert(3, entry("sue", 2))
+    also(edit db)
+  })
+}
+
+test "runs never join, and a part starts with nothing finished" {
+  rule = "runs never join, and a part starts with nothing finished"
+  expect broken_by_handing(each(6, 20), _ => {}) is none
+  expect broken_by_handing(each(-1, 1, 5, 21), _ => {}) == rule
+  expect broken_by_handing(6, db => db.acknowledgements.remove((1, 6, 2))) == rule
+  expect broken_by_handing(6, db => db.acknowledgements.put((1, 6, 3), heard_after(0))) == rule
+  wrong = each(heard_after(6, turn: 1), heard_after(0, turn: 1, by: "sue"))
+  expect broken_by_handing(6, db => db.acknowledgements.put((1, 6, 2), wrong)) == rule
+
+  var in_two = sample_state()
+  in_two.holders.insert((1, 6), 1)
+  expect broken_rule_in(in_two, "sue", db => db.holders.remove((1, 6))) == rule
+}
+
+test "handing on changes nothing that a list depends on" {
+  rule = "handing on changes nothing that a list depends on"
+  expect broken_by_handing(6, db => db.ticks.put((1, 2, 1), Tick { stamp: stamp("sue") })) == rule
+  expect broken_by_handing(6, db => db.replacements.put(1, 3)) == rule
+  expect broken_by_handing(6, db => db.acknowledgements.put((1, 0, 3), heard_after(5))) == rule
+  expect broken_by_handing(6, db => db.tables.put(3, abbey)) == rule
+  expect broken_by_handing(6, db => db.ticks.remove((1, 1, 1)))
+    == "a change to the set-up undoes no tick"
+}
+
+test "handing on needs a line under each of the two tables" {
+  rule = "what's done goes in the record"
+  expect broken_by_handing(6, db => db.journal.put(3, entry("sue", 1))) == rule
+  expect broken_with_line("sue", 2, db => {
+    db.holders.put((1, 0), 2)
+    db.givers.put(1, ())
+  }) == rule
+}
+
 test "a run's holder exists" {
   rule = "a run's holder exists"
-  expect broken_with_line("sue", 2, db => db.holders.put((2, 0), 3)) == rule
+  expect broken_by_handing(6, db => {
+    db.holders.put((1, 6), 3)
+    db.journal.put(3, entry("sue", 3))
+  }) == rule
+
   expect broken_by_removing_table_3(db => db.holders.put((2, 0), 3)) == rule
 }
 
@@ -389,6 +440,7 @@ test "a row says who really made it, and when" {
     == rule
   expect broken_rule("ann", db => db.ticks.put((1, 5, 1), Tick { stamp: forged })) == rule
   expect broken_by_report(3, Acknowledgement { ..heard_after(6), stamp: forged }) == rule
+  expect broken_by_report(3, Acknowledgement { ..heard_after(6), at_table: 2 }) == rule
 
   asked = Question { ..question(), stamp: forged }
   expect broken_rule("ann", db => db.questions.put("new", asked)) == rule
