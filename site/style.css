@@ -19,6 +19,7 @@
 .wrapping-menu [role=menuitem] { height: auto; white-space: normal; text-align: start }
 td dialog { text-align: start; white-space: normal }
 .toasts { --toasts-inset: auto 1rem 4.5rem auto }
+.holds-now { display: block; white-space: normal }
 .short-form { max-width: 26rem }
 .as-typed { white-space: pre-line; overflow-wrap: anywhere }
 .card.compact { padding: 0.9rem }

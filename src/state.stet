@@ -133,6 +133,17 @@ pub State is saved_state.Stored {
       tx.keeps_rule("a table keeps the bundles that it has finished", keep_finished_bundles)
     proved require kept_bundles
 
+    are_pinned = tables.all_changes(before.tables, (table, old_setup, new_setup) => {
+      was = old_setup else return true
+      not before.is_handed_on(table)
+        or (new_setup is some(now)
+          and now.first_bundle <= was.first_bundle
+          and now.last_bundle == was.last_bundle)
+    })
+
+    kept_pinned = tx.keeps_rule("once bundles are handed on, more only go before them", are_pinned)
+    proved require kept_pinned
+
     // A supervisor may lead a table too, so the rule about who ticks off doesn't cover this.
     ticks_stand = is_same_hall or ticks.all_old_rows(before.ticks, _ => false)
     kept_ticks = tx.keeps_rule("a change to the set-up undoes no tick", ticks_stand)
@@ -165,10 +176,20 @@ pub State is saved_state.Stored {
     kept_lists = tx.keeps_rule("handing on changes nothing that a list depends on", only_moves)
     proved require kept_lists
 
+    // A table that has taken a run either still holds it or is one of these, so it stays too.
+    know_givers = givers.all_old_rows(before.givers, _ => false)
+      and holders.all_changes(
+        before.holders,
+        (key, _, _) => givers.has(before.holder_of(key.0, key.1)),
+      )
+    kept_givers = tx.keeps_rule("a table that has given a run is remembered", know_givers)
+    proved require kept_givers
+
     // A new table with the same number would inherit whatever was left behind.
     were_unused = tables.all_changes(before.tables, (table, _, setup) => {
       setup is not none
         or (seats.all().values().all(it => it != table)
+          and not givers.has(table)
           and acknowledgements.count_under(table) == 0
           and questions.all().values().all(it => it.table != table))
     })

@@ -130,6 +130,8 @@ test "only a table that's unused is removed" {
   expect broken_by_removing_table_3(db => db.acknowledgements.put((3, 0, 1), heard_after(0)))
     == rule
 
+  expect broken_by_removing_table_3(db => db.givers.put(3, ())) == rule
+
   asked = Question { ..question(), table: 3 }
   expect broken_by_removing_table_3(db => db.questions.put("new", asked)) == rule
 }
@@ -194,6 +196,31 @@ test "handing on needs a line under each of the two tables" {
     db.holders.put((1, 0), 2)
     db.givers.put(1, ())
   }) == rule
+}
+
+test "once bundles are handed on, more only go before them" {
+  var handed = sample_state()
+  handed.holders.insert((2, 0), 1)
+  castle = CountingTable { area: "Castle", first_bundle: 100, last_bundle: 110 }
+  expect broken_rule_in(handed, "sue", is_recorded: false, db => {
+    db.tables.put(2, castle)
+    db.journal.insert(2, entry("sue", 2))
+  }) is none
+
+  rule = "once bundles are handed on, more only go before them"
+  (first_bundle, last_bundle) = each((102, 110), (101, 109), (101, 111))
+  changed = CountingTable { area: "Castle", first_bundle, last_bundle }
+  expect broken_rule_in(handed, "sue", db => db.tables.put(2, changed)) == rule
+  expect broken_rule_in(handed, "sue", db => db.tables.remove(2)) == rule
+}
+
+test "a table that has given a run is remembered" {
+  rule = "a table that has given a run is remembered"
+  expect broken_by_handing(6, db => db.givers.remove(1)) == rule
+
+  var gave = sample_state()
+  gave.givers.insert(2, ())
+  expect broken_rule_in(gave, "sue", db => db.givers.remove(2)) == rule
 }
 
 test "a run's holder exists" {

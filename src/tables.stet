@@ -4,6 +4,7 @@ import fields
 import server/backend { Staff, Tx }
 import ../share/limits { max_bundles }
 import ../share/phrases { numbered }
+import ../share/runs { Run }
 import ./account
 import ./journal
 import ./rechecks { is_owed }
@@ -13,8 +14,16 @@ import ./state { State }
 // What a supervisor types about a table, before its numbers are compared with each other.
 pub data Details { area: Area, first_bundle: BundleNumber, last_bundle: BundleNumber }
 
-// `unheard` has the instructions that it has yet to acknowledge.
-pub data ListedTable { key number: Int, details: Details, leaders: List<Text>, unheard: List<Int> }
+// `details` has the bundles that began there, and `runs` those that it holds now. `unheard` has the
+// instructions that it has yet to acknowledge.
+pub data ListedTable {
+  key number: Int,
+  details: Details,
+  is_handed_on: Bool,
+  runs: List<Run>,
+  leaders: List<Text>,
+  unheard: List<Int>,
+}
 
 pub ListedTable is fields.Fields
 
@@ -43,6 +52,8 @@ fn ListedTable.new(db: State, number: Int, saved: CountingTable) -> ListedTable 
   ListedTable {
     number,
     details: Details(saved),
+    is_handed_on: db.is_handed_on(number),
+    runs: db.runs_at(number),
     leaders: leader_names(db, number),
     unheard: db.unheard_at(number),
   }
@@ -80,13 +91,14 @@ export mutation update(
     }
   }
 
-  // Ticks and acknowledgements stay.
+  // Ticks and acknowledgements stay, and so do the runs, so added bundles join the lowest.
   claim if succeeds {
     identical(db, State { ..old db, tables: db.tables, journal: db.journal })
   }
 
   saved = db.tables.get(number) else fail calls.not_found("There's no table {number}.")
   edited = change.over(Details(saved)).checked()
+  if db.is_handed_on(number) { check_only_lowers(saved, edited) }
   furthest = db.furthest_bundle(number)
   if furthest != 0 and edited.first_bundle > saved.first_bundle {
     fail calls.invalid(
@@ -108,12 +120,27 @@ export mutation update(
   Details(edited)
 }
 
-// Says how many more bundles these details would list, if they lower a started table's first
-// bundle. That can't be undone, so the page asks first.
+fn check_only_lowers(saved: CountingTable, edited: CountingTable) {
+  reason = "This table has handed bundles on"
+  if edited.first_bundle > saved.first_bundle {
+    fail calls.invalid("{reason}, so its first bundle can't be raised.", field: "first_bundle")
+  }
+
+  if edited.last_bundle != saved.last_bundle {
+    fail calls.invalid(
+      "{reason}, so its last has to stay {saved.last_bundle}.",
+      field: "last_bundle",
+    )
+  }
+}
+
+// Says how many more bundles these details would list, if they lower the first bundle of a table
+// that has started or handed its bundles on. That can't be undone, so the page asks first.
 export query listed_by_lowering(_: Staff, db: State, number: Int, details: Details) -> Int? {
   claim if succeeds and db.tables.row(number) is some(setup) {
     (result is not none)
-      == (db.furthest_bundle(number) != 0 and details.first_bundle < setup.first_bundle)
+      == ((db.furthest_bundle(number) != 0 or db.is_handed_on(number))
+        and details.first_bundle < setup.first_bundle)
   }
 
   claim if succeeds and result is some(count) and db.tables.row(number) is some(setup) {
@@ -124,7 +151,9 @@ export query listed_by_lowering(_: Staff, db: State, number: Int, details: Detai
 
   saved = db.tables.get(number) else fail calls.not_found("There's no table {number}.")
   edited = details.checked()
-  if db.furthest_bundle(number) == 0 or edited.first_bundle >= saved.first_bundle { return none }
+  if db.is_handed_on(number) { check_only_lowers(saved, edited) }
+  is_final = db.furthest_bundle(number) != 0 or db.is_handed_on(number)
+  if not is_final or edited.first_bundle >= saved.first_bundle { return none }
 
   instructions = db.instructions.all().keys()
   var count = 0
@@ -135,10 +164,11 @@ export query listed_by_lowering(_: Staff, db: State, number: Int, details: Detai
   count
 }
 
-// Whether a bundle would be listed for an instruction, if its table's run began at or before it. It
-// may have a tick from when it was in the run before.
+// Whether a bundle would be listed for an instruction, if its table's bundles began at or before
+// it. It may have a tick from when it was in the run before.
 fn is_owed_once_added(db: State, table: Int, bundle: Int, instruction: Int) -> Bool {
-  heard = db.acknowledgements.get((table, 0, instruction)) else return false
+  heard =
+    db.acknowledgements.get((table, db.start_of(table, bundle), instruction)) else return false
   db.sends_back(instruction)
     and bundle <= heard.last_finished
     and not db.ticks.has((table, bundle, instruction))
@@ -148,6 +178,12 @@ export mutation remove(_: Staff, edit db: State, edit tx: Tx, seen: Seen<ListedT
   number = seen.value.number
   saved = db.tables.get(number) else return
   seen.check_unchanged(ListedTable(db, number, saved))
+  if db.givers.has(number)
+      or db.is_handed_on(number)
+      or db.holders.count_by(it => it.table, number) > 0 {
+    fail calls.invalid("Table {number} has given or taken a run, so it has to stay.")
+  }
+
   if has_taken_part(db, number) {
     fail calls.invalid("Table {number} has taken part in the count, so it has to stay.")
   }
@@ -174,7 +210,6 @@ fn described(setup: CountingTable) -> Text {
 
 fn has_taken_part(db: State, table: Int) -> Bool {
   db.acknowledgements.count_under(table) > 0
-    or db.holders.count_by(it => it.table, table) > 0
     or db.questions.all().values().any(it => it.table == table)
 }
 

@@ -2,6 +2,7 @@ import test_tabs { BrowserTab, css }
 import server/scenarios { TestClient, becomes_true, wait }
 import ./account { joined, signed_in }
 import ./acknowledging { correction, hear }
+import ./handing_on { hand, hear_runs, three_tables, waiting_for }
 import ./instructions { announce }
 import ./journal { whole_record }
 import ./main { play }
@@ -322,5 +323,86 @@ test "a table isn't removed on a question that named other instructions" with sc
     tab.click("Remove")
     expect whole_record(sue).last()
       == "{table_3_removed}, and had yet to acknowledge instructions 2 and 3"
+  })
+}
+
+test "once a table's bundles are handed on, more can only join the lowest run"
+    with scenarios, test_tabs {
+  play(() => {
+    (sue, _, _, _) = three_tables()
+    add_table(sue, 4, 210, 240)
+    hear(seated(sue, "di", 4), 4, 1, 211)
+    hand(sue, 4, 3, from_bundle: 231)
+    hand(sue, 4, 2)
+    tab = sue.open_tab("/tables")
+    tab.click("Edit table 4")
+    for last in ["239", "241"] {
+      tab.type("Its last bundle", last)
+      tab.click("Save")
+      expect tab.is_visible("This table has handed bundles on, so its last has to stay 240.")
+    }
+
+    tab.type("Its last bundle", "240")
+    save_first_bundle(tab, "208")
+    expect tab.has_text(css("body"), "This lists 2 more bundles for another look.")
+    tab.click("Lower it")
+    expect listed_for(sue, 2) == List.filled_by(4, i => "{208 + i} from table 4: 1")
+    expect tab.texts(css(".holds-now")) == [
+      "Holds now: Bundles 101–110, 208–230 from table 4",
+      "Holds now: Bundles 1–20, 231–240 from table 4",
+      "Holds now: No bundles",
+    ]
+  })
+}
+
+test "bundles that were handed on stay fixed, even if they're back and none is finished"
+    with scenarios, test_tabs {
+  play(() => {
+    sue = signed_in("admin")
+    for table in 1..=2 { add_table(sue, table, 1_001, 1_040) }
+    hand(sue, 1, 2, from_bundle: 1_002)
+    hand(sue, 2, 1, run: (1, 1_002))
+    tab = sue.open_tab("/tables")
+    tab.click("Edit table 1")
+    save_first_bundle(tab, "1002")
+    expect tab.is_visible("This table has handed bundles on, so its first bundle can't be raised.")
+    save_first_bundle(tab, "40")
+    expect tab.is_visible("A table can have up to 1,000 bundles.")
+    save_first_bundle(tab, "41")
+    expect tab.has_text(css("body"), "The table has handed bundles on, so its first bundle can't")
+    tab.click("Lower it")
+
+    // Table 2 only passed on another's bundles, so its own can still be changed.
+    tab.click("Edit table 2")
+    tab.type("Its last bundle", "1050")
+    save_first_bundle(tab, "1002")
+    expect tab.texts(css(".bundle-run")) == ["41–1040 (1,000 bundles)", "1002–1050 (49 bundles)"]
+  })
+}
+
+test "a table that has given or taken a run can't be removed" with scenarios {
+  play(() => {
+    sue = signed_in("admin")
+    for table in 1..=3 { add_table(sue, table, 1, 5) }
+    hand(sue, 1, 2)
+    hand(sue, 2, 3, run: (1, 0))
+    for listed in sue.send(Server.tables.list()) {
+      expect sue.send(Server.tables.remove(Seen.of(listed))) fails e
+        and e.message == "Table {listed.number} has given or taken a run, so it has to stay."
+    }
+  })
+}
+
+test "a late table's run brings what it has yet to acknowledge" with scenarios {
+  play(() => {
+    (sue, _, bo, _) = three_tables()
+    add_table(sue, 5, 1, 9)
+    hand(sue, 5, 2)
+    expect waiting_for(sue) == [2] and bo.send(Server.account.me()).unheard == [1]
+    expect sue.send(Server.tables.remove(Seen.of(sue.send(Server.tables.list())[3]))) fails e
+      and e.message.contains("has given or taken a run")
+
+    hear_runs(bo, 2, 1, [(5, 0, 1)])
+    expect waiting_for(sue).is_empty() and listed_for(sue, 2) == ["1 from table 5: 1"]
   })
 }

@@ -1,6 +1,7 @@
 // Where a supervisor sets up the hall's tables.
 import icons { Icon }
 import extra/data_table
+import ../../share/phrases
 import ../../src/tables { ListedTable }
 import ./layout { Field, Shell }
 import ./parts { Leaders }
@@ -35,10 +36,15 @@ view TableCell(row: ListedTable, field: Str) {
 
   match field {
     "name" => <strong class="table-name">"Table {row.number}"</strong>
-    "bundles" => <span class="bundle-run">
-      "{first}–{last} "
-      <span class="muted">"({(last - first + 1).with_noun("bundle", "bundles")})"</span>
-    </span>
+    "bundles" => {
+      <span class="bundle-run">
+        "{first}–{last} "
+        <span class="muted">"({(last - first + 1).with_noun("bundle", "bundles")})"</span>
+      </span>
+      if row.is_handed_on or row.runs.size > 1 {
+        <small class="holds-now muted">"Holds now: {phrases.holdings(row.number, row.runs)}"</small>
+      }
+    }
     "leaders" => <Leaders names={row.leaders}/>
     "actions" => <EditButton listed={row}/>
     else => "{row.details.area}"

@@ -39,9 +39,10 @@ pub view TableEditor(listed: ListedTable, on.close) {
 fn agrees_to_any_lowering(listed: ListedTable, typed: Details) -> Bool {
   if typed.first_bundle >= listed.details.first_bundle { return true }
   count = await Server.tables.listed_by_lowering(listed.number, typed) else return true
+  reason = if listed.is_handed_on { "has handed bundles on" } else { "has started" }
   await dialog.confirm(
     "Lower table {listed.number}'s first bundle to {typed.first_bundle}?",
-    detail: "This lists {count.with_noun("more bundle", "more bundles")} for another look. The table has started, so its first bundle can't be raised again.",
+    detail: "This lists {count.with_noun("more bundle", "more bundles")} for another look. The table {reason}, so its first bundle can't be raised again.",
     accept: "Lower it",
     decline: "Keep editing",
   )
