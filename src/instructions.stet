@@ -80,20 +80,21 @@ export mutation issue(
 ) -> Int {
   // A list only loses the instruction that's replaced, and gains nothing until it's acknowledged.
   claim if succeeds {
-    every table: Int, bundle: Int, instruction: Int {
+    every origin: Int, bundle: Int, instruction: Int {
       if instruction != result {
-        is_owed(db, table, bundle, instruction)
-          == (is_owed(old db, table, bundle, instruction) and replaces != instruction)
+        is_owed(db, origin, bundle, instruction)
+          == (is_owed(old db, origin, bundle, instruction) and replaces != instruction)
       }
     }
   }
 
-  // No bundle goes by accident, or without a trace.
-  claim if succeeds and wording.reach is :from_now {
-    every table: Int, bundle: Int, instruction: Int {
-      if is_owed(old db, table, bundle, instruction)
-          and not is_owed(db, table, bundle, instruction) {
-        lets_go and letting_go.is_recorded(old db, db, table, instruction, result)
+  // No bundle goes by accident, or without a trace under the table that holds it.
+  claim if succeeds and wording.reach is :from_now and (old db).holders_exist() {
+    every origin: Int, bundle: Int, instruction: Int {
+      if is_owed(old db, origin, bundle, instruction)
+          and not is_owed(db, origin, bundle, instruction) {
+        holder = (old db).holder_of(origin, bundle)
+        lets_go and letting_go.is_recorded(old db, db, holder, instruction, result)
       }
     }
   }

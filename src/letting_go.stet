@@ -1,19 +1,26 @@
 // The work that's let go when a "from now on" instruction replaces one that sends bundles back.
 import server/backend { Staff, Tx }
-import ../share/phrases { numbered }
+import ../share/phrases { from_table, numbered, run_name }
+import ../share/runs { Run }
 import ./journal
-import ./rechecks { is_owed }
+import ./rechecks { is_listed }
 import ./state { State }
 
-// What one table has left to do for an instruction. Until it acknowledges, nobody knows which of
-// its bundles missed that, so `bundles` is empty.
-pub data WorkLeft { table: Int, instruction: Int, bundles: List<Int> }
+// What one table has left to do for an instruction. `bundles` has each listed one's origin and
+// number. Nobody knows which bundles missed it in the runs that are `awaiting` it.
+pub data WorkLeft {
+  table: Int,
+  instruction: Int,
+  bundles: List<(Int, Int)>,
+  awaiting: List<Run>,
+  is_plain: Bool,
+}
 
 pub spec fn has_work_left(db: State, table: Int, instruction: Int) -> Bool {
-  any bundle: Int { is_owed(db, table, bundle, instruction) }
-    or (db.tables.row(table) is not none
-      and db.instructions.row(instruction)?.wording.reach == :work_done
-      and db.is_unheard(table, instruction))
+  db.tables.row(table) is not none
+    and (any origin: Int, bundle: Int { is_listed(db, table, origin, bundle, instruction) }
+      or (db.instructions.row(instruction)?.wording.reach == :work_done
+        and db.is_unheard(table, instruction)))
 }
 
 pub fn work_left(db: State, instruction: Int) -> List<WorkLeft> {
@@ -21,9 +28,7 @@ pub fn work_left(db: State, instruction: Int) -> List<WorkLeft> {
     has_work_left(db, table, instruction) == any work in result { work.table == table }
   }
 
-  claim every work in result {
-    work.instruction == instruction and work.bundles == bundles_listed(db, work.table, instruction)
-  }
+  claim every work in result { work == WorkLeft(db, work.table, instruction) }
 
   db.tables.all().keys().filter_map(table => work_left_at(db, table, instruction))
 }
@@ -34,17 +39,38 @@ fn work_left_at(db: State, table: Int, instruction: Int) -> WorkLeft? {
   }
 
   if not db.sends_back(instruction) { return none }
-  bundles = bundles_listed(db, table, instruction)
-  if bundles.is_empty() and not db.is_unheard(table, instruction) { return none }
-  WorkLeft { table, instruction, bundles }
+  work = WorkLeft(db, table, instruction)
+  if work.bundles.is_empty() and work.awaiting.is_empty() { none } else { work }
 }
 
-fn bundles_listed(db: State, table: Int, instruction: Int) -> List<Int> {
-  claim every bundle: Int {
-    result.has(bundle) == is_owed(db, table, bundle, instruction)
+fn WorkLeft.new(db: State, table: Int, instruction: Int) -> WorkLeft {
+  claim result.table == table and result.instruction == instruction
+  claim every origin: Int, bundle: Int {
+    result.bundles.has((origin, bundle)) == is_listed(db, table, origin, bundle, instruction)
   }
 
-  rechecks.for_table(db, table).filter(it => it.instructions.has(instruction)).map(it => it.bundle)
+  claim every run: Run {
+    result.awaiting.has(run)
+      == (db.runs_at(table).has(run) and db.awaits(run.origin, run.start, instruction))
+  }
+
+  held = db.runs_at(table)
+  WorkLeft {
+    table,
+    instruction,
+    bundles: bundles_listed(db, table, instruction),
+    awaiting: held.filter(run => db.awaits(run.origin, run.start, instruction)),
+    is_plain: phrases.is_plain(table, held),
+  }
+}
+
+fn bundles_listed(db: State, table: Int, instruction: Int) -> List<(Int, Int)> {
+  claim every origin: Int, bundle: Int {
+    result.has((origin, bundle)) == is_listed(db, table, origin, bundle, instruction)
+  }
+
+  listed = rechecks.for_table(db, table).filter(it => it.instructions.has(instruction))
+  listed.map(it => (it.origin, it.bundle))
 }
 
 // `waiting_for` has the tables that may have more, since they've yet to acknowledge it.
@@ -71,7 +97,7 @@ export query at_stake(_: Staff, db: State, instruction: Int) -> AtStake {
 
 pub fn record(edit db: State, tx: Tx, dropped: [WorkLeft], replacement: Int) {
   claim every work in dropped {
-    gained_line(old db, db, work.table, described(work.instruction, work.bundles, replacement))
+    gained_line(old db, db, work.table, described(work, replacement))
   }
 
   spec earlier = db.journal
@@ -83,14 +109,14 @@ pub fn record(edit db: State, tx: Tx, dropped: [WorkLeft], replacement: Int) {
     }
 
     invariant every it in dropped[..done] {
-      gained_line(old db, db, it.table, described(it.instruction, it.bundles, replacement))
+      gained_line(old db, db, it.table, described(it, replacement))
     }
 
-    journal.write(edit db, tx, work.table, described(work.instruction, work.bundles, replacement))
+    journal.write(edit db, tx, work.table, described(work, replacement))
   }
 }
 
-// The table has a new line, which was written from all that it had listed for this instruction.
+// The table has a new line, which was written from all that it had left to do for this instruction.
 pub spec fn is_recorded(
   before: State,
   after: State,
@@ -98,8 +124,7 @@ pub spec fn is_recorded(
   instruction: Int,
   replacement: Int,
 ) -> Bool {
-  bundles = bundles_listed(before, table, instruction)
-  gained_line(before, after, table, described(instruction, bundles, replacement))
+  gained_line(before, after, table, described(WorkLeft(before, table, instruction), replacement))
 }
 
 spec fn gained_line(before: State, after: State, table: Int, what: Str) -> Bool {
@@ -111,12 +136,25 @@ spec fn gained_line(before: State, after: State, table: Int, what: Str) -> Bool 
   }
 }
 
+fn described(work: WorkLeft, replacement: Int) -> Text {
+  reason = "instruction {work.instruction}, which instruction {replacement} replaced"
+  listed = "Let {named(work.table, work.bundles)} go without another look for {reason}"
+  if work.awaiting.is_empty() { return listed }
+
+  runs = phrases.listed(work.awaiting.map(run => run_name(work.table, run)))
+  among = if work.is_plain { "" } else { " among {runs}" }
+  for_them = if work.is_plain { "" } else { ", for those" }
+  unknown = "Let any finished bundles{among} go without another look"
+  unheard = "{unknown}. The table hadn't acknowledged {reason}{for_them}"
+  if work.bundles.is_empty() { unheard } else { "{listed}. {unheard}" }
+}
+
 // Each bundle is written out, so that a search of the record for its number finds the line.
-fn described(instruction: Int, bundles: [Int], replacement: Int) -> Text {
-  reason = "instruction {instruction}, which instruction {replacement} replaced"
-  if bundles.is_empty() {
-    "Let any finished bundles go without another look. The table hadn't acknowledged {reason}"
-  } else {
-    "Let {numbered("bundle", bundles)} go without another look for {reason}"
-  }
+fn named(table: Int, bundles: [(Int, Int)]) -> Text {
+  var by_origin = Map<Int, List<Int>>()
+  for (origin, bundle) in bundles { by_origin.get_or_insert(origin, []).push(bundle) }
+
+  groups =
+    by_origin.map((origin, numbers) => numbered("bundle", numbers) + from_table(table, origin))
+  groups.join(", and ")
 }

@@ -2,12 +2,13 @@ import tasks
 import test_tabs { BrowserTab, css }
 import server/scenarios { TestClient, wait }
 import ./acknowledging { hear }
+import ./handing_on { hand, three_tables, waiting_for }
 import ./instructions { announce }
 import ./journal { whole_record }
 import ./main { play }
 import ./rechecks { listed_for }
 import ./rows { Wording }
-import ./tables { told_to_look_again }
+import ./tables { add_table, told_to_look_again }
 import ./ticking { tick }
 
 // Table 1 has bundles 1, 3, 4 and 5 listed for instruction 1, and table 2 hasn't heard it.
@@ -199,5 +200,45 @@ test "other replacements need no agreement, and add only the hall's line"
         "Hall: Issued instruction 3, from now on: Use green bands",
         "Hall: Issued instruction 4 in place of 3, from now on: Reject ticks",
       ]
+  })
+}
+
+test "work that's let go is recorded under its holder" with scenarios, test_tabs {
+  play(() => {
+    (sue, _, _, _) = three_tables()
+    hand(sue, 1, 2)
+    (earlier, tab) = (whole_record(sue), replacing_from_now(sue, 1))
+    expect warning(tab) == "6 bundles are listed for instruction 1."
+    tab.click(box)
+    tab.click("Send to the hall")
+    expect whole_record(sue)
+      == earlier + [
+        "Hall: Issued instruction 2 in place of 1, from now on: Reject ticks",
+        "Table 2: Let bundles 1, 3, 4 and 5 from table 1 go without another look for instruction 1, which instruction 2 replaced",
+        "Table 3: Let bundles 1 and 2 go without another look for instruction 1, which instruction 2 replaced",
+      ]
+    expect waiting_for(sue) == [2, 3]
+  })
+}
+
+test "a table's line names both its listed bundles and a run that hadn't heard"
+    with scenarios, test_tabs {
+  play(() => {
+    (sue, _, _, _) = three_tables()
+    add_table(sue, 4, 1, 9)
+    hand(sue, 1, 3)
+    hand(sue, 4, 3)
+    (earlier, tab) = (whole_record(sue), replacing_from_now(sue, 1))
+    expect warning(tab)
+      == "6 bundles are listed for instruction 1, and table 3 has yet to acknowledge it."
+    tab.click(box)
+    tab.click("Send to the hall")
+
+    reason = "instruction 1, which instruction 2 replaced"
+    listed = "Let bundles 1 and 2, and bundles 1, 3, 4 and 5 from table 1 go without another look"
+    unknown = "Let any finished bundles among bundles 1 to 9 from table 4 go without another look"
+    expect whole_record(sue)[earlier.size + 1..] == [
+      "Table 3: {listed} for {reason}. {unknown}. The table hadn't acknowledged {reason}, for those",
+    ]
   })
 }
