@@ -3,6 +3,7 @@ import calls
 import server/backend { Staff, Tx, User }
 import server/private_rows { Private }
 import server/store
+import ../share/phrases { bundle_name, run_name }
 import ./access
 import ./account
 import ./instructions
@@ -13,10 +14,11 @@ import ./state { State }
 // By id.
 pub type Questions = store.Table<Text, Question>
 
-// A question as its table or a supervisor reads it.
+// A question as its table or a supervisor reads it. `origin` is where its bundle began.
 pub data Asked {
   key id: Text,
   table: Int,
+  origin: Int,
   bundle: Int?,
   text: Text,
   by: Text,
@@ -29,6 +31,7 @@ pub fn readable(db: State, user: User) -> List<Asked> {
   db.questions.all().to_list().filter_map(((id, saved)) => Asked {
     id,
     table: saved.table,
+    origin: saved.origin else saved.table,
     bundle: saved.bundle,
     text: try access.question_text(db, user, saved),
     by: account.name_of(db, saved.stamp.by),
@@ -37,6 +40,7 @@ pub fn readable(db: State, user: User) -> List<Asked> {
   })
 }
 
+// `origin` is the table where the bundle began, if that's not this one.
 export mutation ask(
   user: User,
   edit db: State,
@@ -44,17 +48,16 @@ export mutation ask(
   table: Int,
   text: QuestionText,
   bundle: BundleNumber?,
+  origin: Int? = none,
 ) {
   claim succeeds
     == ((old db).leads(user.id, table)
-      and (old db).tables.row(table) is some(own)
-      and if bundle is some(number) { own.first_bundle <= number <= own.last_bundle })
+      and (old db).tables.row(table) is not none
+      and if bundle is some(number) { holds_bundle(old db, table, origin else table, number) })
 
-  setup = access.own_table(db, user, table)
-  if bundle is some(number) and not (setup.first_bundle <= number <= setup.last_bundle) {
-    run = "{setup.first_bundle} to {setup.last_bundle}"
-    fail calls.invalid("Your table has bundles {run}.", field: "bundle")
-  }
+  _ = access.own_table(db, user, table)
+  began_at = origin else table
+  if bundle is some(number) { check_holds_bundle(db, table, began_at, number) }
 
   stamp = Stamp { by: tx.user_id, at: tx.now }
   db.questions.insert(tx.new_id(), Question {
@@ -62,11 +65,32 @@ export mutation ask(
     bundle,
     text: Private("{table}", text),
     stamp,
+    origin,
   })
 
   // The words stay out of the record, since that can be downloaded and passed on.
-  about = bundle.map(number => " about bundle {number}") else ""
+  about = bundle.map(number => " about {bundle_name(table, began_at, number)}") else ""
   journal.write(edit db, tx, table, "Asked a question{about}")
+}
+
+spec fn holds_bundle(db: State, table: Int, origin: Int, bundle: Int) -> Bool {
+  db.tables.row(origin) is some(setup)
+    and setup.first_bundle <= bundle <= setup.last_bundle
+    and db.holder_of(origin, bundle) == table
+}
+
+fn check_holds_bundle(db: State, table: Int, origin: Int, bundle: Int) {
+  claim succeeds == holds_bundle(db, table, origin, bundle)
+
+  held = db.runs_at(table)
+  if held.any(run => run.origin == origin and run.has(bundle)) { return }
+  bundles = if held.is_empty() {
+    "no bundles"
+  } else {
+    phrases.listed(held.map(run => run_name(table, run)))
+  }
+
+  fail calls.invalid("Your table has {bundles}.", field: "bundle")
 }
 
 export mutation withdraw(user: User, edit db: State, edit tx: Tx, id: Text) {

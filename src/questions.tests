@@ -2,7 +2,9 @@ import tasks
 import test_tabs { css }
 import server/scenarios { TestClient, becomes_true, wait }
 import ./account { joined }
+import ./handing_on { hand, three_tables }
 import ./instructions { announce }
+import ./journal { whole_record }
 import ./main { play }
 import ./rows { Wording }
 import ./tables { two_tables }
@@ -206,5 +208,38 @@ test "the longest instruction can name a thousand questions" with scenarios {
     ids = List.filled(1_000, put_question(ann, 1, "Is a tick a vote?"))
     wording = Wording { headline: "🗳".repeat(140), details: "🗳".repeat(1_000), reach: :work_done }
     expect sue.send(Server.instructions.issue(none, wording, ids)) == 1
+  })
+}
+
+test "a question may name any bundle that's held, and stays with the table that asked"
+    with scenarios, test_tabs {
+  play(() => {
+    (sue, ann, bo, _) = three_tables()
+    ann.send(Server.questions.ask(1, "Is a tick a vote?", 35))
+    hand(sue, 1, 2)
+    expect ann.send(Server.questions.ask(1, "And a circle?", 35)) fails e
+      and e.message == "Your table has no bundles."
+
+    tab = bo.open_tab("/")
+    tab.type("What's in doubt?", "Is a circle a vote?")
+    tab.type("Bundle (optional)", "35")
+    tab.click("Ask")
+    expect tab.is_visible("Your table has bundles 101 to 110 and bundles 1 to 40 from table 1.")
+    tab.type("It began at", "Table 1")
+    tab.click("Ask")
+    expect tab.texts(css(".question .as-typed")) == ["Is a circle a vote?"]
+    expect whole_record(sue).last() == "Table 2: Asked a question about bundle 35 from table 1"
+
+    office = sue.open_tab("/")
+    about = office.texts(css(".question > small"))
+    expect about[0].starts_with("Table 1 · Bundle 35 · ann")
+    expect about[1].starts_with("Table 2 · Bundle 35 from table 1 · bo")
+
+    // Ann's table is closed, so it's never asked to acknowledge the answer.
+    id = copy ann.send(Server.worksheet.of_table(1)).questions[0].id
+    sue.send(Server.questions.point_to(id, announce(sue, "Reject ticks")))
+    closed = ann.open_tab("/")
+    expect closed.texts(css(".question .as-typed")) == ["Is a tick a vote?"]
+    expect closed.texts(css(".question .headline")) == ["Reject ticks"]
   })
 }

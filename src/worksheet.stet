@@ -30,6 +30,7 @@ pub data Reported {
 pub data Correction { by: Text, at: Moment }
 
 // `unheard` has the oldest instruction first, and `heard`, `looks` and `questions` have the newest.
+// `answers` has the instructions that answer its questions, which a closed table may not have heard.
 pub data Worksheet {
   number: Int,
   setup: tables.Details,
@@ -41,6 +42,7 @@ pub data Worksheet {
   rechecks: List<Recheck>,
   looks: List<Look>,
   questions: List<Asked>,
+  answers: List<Notice>,
   progress: List<Progress>,
 }
 
@@ -101,6 +103,7 @@ pub fn build(db: State, user: User, table: Int) -> Worksheet {
   notices = instructions.notices(db)
   listed = rechecks.for_table(db, table)
   (held, unheard) = (db.runs_at(table), db.unheard_at(table))
+  asked = questions.readable(db, user).filter(it => it.table == table).reversed()
   Worksheet {
     number: table,
     setup: tables.Details(setup),
@@ -111,7 +114,8 @@ pub fn build(db: State, user: User, table: Int) -> Worksheet {
     heard: notices.reversed().filter_map(notice => heard(db, held, notice)),
     rechecks: listed,
     looks: ticking.looks(db, table),
-    questions: questions.readable(db, user).filter(it => it.table == table).reversed(),
+    answers: notices.filter(notice => asked.any(it => it.answer == notice.number)),
+    questions: asked,
     progress: progress.of_table(db, table, listed),
   }
 }

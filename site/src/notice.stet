@@ -63,7 +63,7 @@ fn headline_of(sheet: Worksheet, number: Int) -> Text {
     return heard.notice.wording.headline
   }
 
-  sheet.unheard.first_where(it => it.number == number)?.wording.headline else ""
+  (sheet.unheard + sheet.answers).first_where(it => it.number == number)?.wording.headline else ""
 }
 
 view ReachBadge(reach: Reach) {

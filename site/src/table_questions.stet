@@ -1,5 +1,6 @@
 // One table's questions, and the form that its leaders ask with.
 import widgets/relative_time { RelativeTime }
+import ../../share/phrases
 import ../../src/questions { Asked }
 import ../../src/worksheet { Worksheet }
 import ./layout { Field }
@@ -9,7 +10,7 @@ pub view TableQuestions(sheet: Worksheet) {
   <div class="stack">
     if sheet.is_mine {
       <h2>"Ask the supervisor"</h2>
-      <QuestionForm table={sheet.number}/>
+      <QuestionForm table={sheet.number} origins={sheet.runs.map(it => it.run.origin)}/>
     } else {
       <h2>"Questions"</h2>
       if sheet.questions.is_empty() { <p class="muted">"This table hasn't asked any."</p> }
@@ -22,7 +23,8 @@ pub view TableQuestions(sheet: Worksheet) {
   </div>
 }
 
-view QuestionForm(table: Int) {
+// `origins` has the table where each of its runs began.
+view QuestionForm(table: Int, origins: [Int]) {
   <form
     class="card compact asking"
     on.submit={
@@ -43,6 +45,16 @@ view QuestionForm(table: Int) {
       </label>
     </div>
     <Field label="Bundle (optional)" name="bundle" inputmode="numeric" autocomplete="off"/>
+    if origins.any(it => it != table) {
+      <div>
+        <label>
+          "It began at"
+          <select name="origin">
+            for origin in Set.of(origins) { <option value="{origin}">"Table {origin}"</option> }
+          </select>
+        </label>
+      </div>
+    }
     <button>"Ask"</button>
   </form>
 }
@@ -51,7 +63,7 @@ pub view QuestionCard(asked: Asked, children: view()) {
   <article class="question card compact">
     <small class="muted">
       <strong>"Table {asked.table}"</strong>
-      if asked.bundle is some(bundle) { " · Bundle {bundle}" }
+      if asked.bundle is some(bundle) { " · Bundle {bundle}{phrases.from_table(asked.table, asked.origin)}" }
       " · {asked.by} · "
       <RelativeTime at={asked.at} is_past={true}/>
     </small>
