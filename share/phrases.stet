@@ -20,7 +20,7 @@ pub fn holdings(table: Int, held: [Run]) -> Text {
   if held.is_empty() { return "No bundles" }
   if held.size > 3 { return "{held.size} runs of bundles" }
   spans = held.map(it => "{it.first_bundle}–{it.last_bundle}{from_table(table, it.origin)}")
-  "Bundles {spans.join(", ")}"
+  "Bundles {spans.join(", and ")}"
 }
 
 // A table that holds just one run, which began there, needn't be told which run is meant.

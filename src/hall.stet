@@ -9,7 +9,8 @@ import ./rechecks { Recheck, is_listed, is_owed }
 import ./state { State }
 import ./tables
 
-// `unheard` has the instructions that it has yet to acknowledge.
+// `unheard` has the instructions that it has yet to acknowledge. `progress` has each run that it
+// holds, so it's empty if the table is closed.
 pub data TableSummary {
   key number: Int,
   area: Text,
@@ -35,7 +36,9 @@ pub spec fn Overview.is_true_of(self, db: State) -> Bool {
 }
 
 spec fn TableSummary.is_true_of(self, db: State) -> Bool {
-  @unheard == db.unheard_at(@number) and @recheck_count == rechecks.for_table(db, @number).size
+  @progress.map(it => it.run) == db.runs_at(@number)
+    and @unheard == db.unheard_at(@number)
+    and @recheck_count == rechecks.for_table(db, @number).size
 }
 
 pub fn overview(db: State, user: User) -> Overview {

@@ -2,6 +2,7 @@ import test_tabs { BrowserTab, css }
 import server/scenarios { becomes_true }
 import ./account { signed_in }
 import ./acknowledging { hear }
+import ./handing_on { hand, three_tables }
 import ./instructions { announce }
 import ./main { play }
 import ./people { id_of }
@@ -76,5 +77,15 @@ test "a supervisor who covers a table can tick off there" with scenarios, test_t
     tab.click("Tick off bundle 1")
     tab.click("Hall")
     expect figures(tab) == ["1 of 2", "2", "0"]
+  })
+}
+
+test "every listed bundle is shown under its holder" with scenarios, test_tabs {
+  play(() => {
+    (sue, _, _, _) = three_tables()
+    hand(sue, 3, 1)
+    tab = sue.open_tab("/bundles")
+    expect tab.texts(css("td a")) == List.filled(6, "Table 1")
+    expect tab.texts(css("td strong")) == ["1", "3", "4", "5", "1 from table 3", "2 from table 3"]
   })
 }

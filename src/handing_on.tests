@@ -1,11 +1,14 @@
-import server/scenarios { TestClient }
+import calls { Edit }
+import tasks
+import test_tabs { BrowserTab, css }
+import server/scenarios { TestClient, becomes_true, wait }
 import ./account { signed_in }
-import ./acknowledging { RunNumber, hear }
+import ./acknowledging { RunNumber, correction, hear }
 import ./home
 import ./instructions { announce }
 import ./journal { whole_record }
 import ./main { play }
-import ./rechecks { listed_for }
+import ./rechecks { listed_for, listed_on }
 import ./tables { add_table, seated }
 import ./ticking { tick }
 import ./worksheet
@@ -173,5 +176,221 @@ test "a run can be handed back or on, and never joins another" with scenarios {
     hear_runs(bo, 2, 2, [(2, 0, 102), (1, 31, 35)])
     hand(sue, 3, 2, run: (1, 36))
     expect bo.send(Server.worksheet.of_table(2)).runs.map(it => it.run.last_bundle) == [110, 35, 40]
+  })
+}
+
+// Fills in the dialog, and leaves its question open.
+fn propose(tab: BrowserTab, from_bundle: Str, taker: Str) {
+  if not tab.is_visible("Continue") { tab.click("Hand bundles on") }
+  tab.type("From bundle (optional)", from_bundle)
+  tab.type("To table", taker)
+  tab.click("Continue")
+}
+
+test "a whole run goes with its list, ticks and numbers, once the supervisor has agreed"
+    with scenarios, test_tabs {
+  play(() => {
+    (sue, ann, _, cy) = three_tables()
+    (office, behind, floor) = (sue.open_tab("/tables/1"), ann.open_tab("/"), cy.open_tab("/"))
+    expect not behind.is_visible("Hand bundles on")
+    propose(office, "", "3")
+    expect office.is_visible("Hand bundles 1 to 40 on to table 3?")
+    expect office.is_visible("Of those, 4 bundles are listed for another look. Table 1 will close.")
+    office.click("Go back")
+    expect listed_for(sue, 1).size == 4
+
+    office.click("Continue")
+    behind.set_network(:offline)
+    office.click("Hand them on")
+    behind.click("Tick off bundle 3")
+    behind.set_network(:ok)
+    refusal = "Your table doesn't hold bundle 3. It may have been handed on."
+    expect becomes_true(15s, () => behind.has_text(css("body"), refusal))
+
+    handed = [1, 3, 4, 5].map(bundle => "{bundle} from table 1: 1")
+    expect becomes_true(15s, () => listed_on(floor) == ["1: 1", "2: 1"] + handed)
+    for tab in [office, behind] { expect tab.is_visible("This table is closed") }
+    expect not office.is_visible("Hand bundles on")
+    office.click("Hall")
+    expect office.texts(css(".stats dd")) == ["0 of 3", "6", "0"]
+    expect office.texts(css(".table-card .status"))
+      == ["Closed", "Up to date", "6 bundles to look at"]
+    expect office.count(css("a[href='/tables/3'] .bundle-strip span")) == 60
+
+    expect floor.texts(css(".run-name")) == ["Bundles 1 to 20", "Bundles 1 to 40 from table 1"]
+    expect floor.texts(css(".bundle-map .mark-needs_look")) == ["1", "2", "1", "3", "4", "5"]
+    expect floor.texts(css(".ticked div small")) == ["9:00 AM · ann"]
+    expect floor.texts(css(".heard small")) == ["9:00 AM · cy", "9:00 AM · ann"]
+    floor.click("Tick off bundle 1 from table 1")
+    expect listed_on(floor) == ["1: 1", "2: 1"] + handed[1..]
+
+    floor.click("Put back bundle 2 from table 1, for instruction 1")
+    floor.click("Correct the bundle for instruction 1, for bundles 1 to 40 from table 1")
+    floor.type("The last bundle finished was", "6")
+    floor.click("Save")
+    expect listed_on(floor) == ["1: 1", "2: 1"] + List.filled_by(5, i => "{i + 2} from table 1: 1")
+    expect whole_record(sue).last()
+      == "Table 3: Corrected instruction 1: heard after bundle 6 from table 1, and not after bundle 5 from table 1"
+    expect ann.send(Server.ticking.put_back(1, 1, 1, [1])) fails e and e.kind is :forbidden
+    expect ann.send(correction(1, 1, Edit.of(6, 0))) fails e and e.kind is :forbidden
+  })
+}
+
+test "each table's form asks about the runs that await the instruction" with scenarios, test_tabs {
+  play(() => {
+    (sue, ann, bo, _) = three_tables()
+    (_, office) = (announce(sue, "Reject initials"), sue.open_tab("/tables/1"))
+    propose(office, "6", "2")
+    expect office.texts(css(".field-error")) == ["Table 2 has yet to acknowledge instruction 2."]
+    hear(bo, 2, 2, 0)
+    office.click("Continue")
+    expect office.is_visible("Hand bundles 6 to 40 on to table 2?")
+    expect office.has_text(
+      css("body"),
+      "0 bundles are listed for another look. Table 1 will stay open.",
+    )
+    office.click("Hand them on")
+
+    (giver, taker, field) =
+      (ann.open_tab("/"), bo.open_tab("/"), "Last bundle finished before instruction 2")
+    expect giver.texts(css("hgroup p")) == ["Ward 1 · Bundles 1–5 · ann"]
+      and giver.value(field) == "5"
+    expect taker.count(css(".run-field")) == 1
+    expect taker.value("{field}, for bundles 6 to 40 from table 1") == ""
+    expect taker.texts(css(".heard strong")).last()
+      == "Heard before any of bundles 6 to 40 from table 1"
+    expect taker.texts(css(".heard small")).last() == "9:00 AM · ann"
+  })
+}
+
+test "a refused number is marked at its own run, and a finished run's is filled in"
+    with scenarios, test_tabs {
+  play(() => {
+    (sue, _, bo, _) = three_tables()
+    hand(sue, 1, 2, from_bundle: 31)
+    office = sue.open_tab("/tables/2")
+    office.click("Hand bundles on")
+    office.type("Run", "Bundles 31 to 40 from table 1")
+    propose(office, "36", "3")
+    office.click("Hand them on")
+
+    (_, tab) = (announce(sue, "Reject initials"), bo.open_tab("/"))
+    (own, taken) = ("for bundles 101 to 110", "for bundles 31 to 35 from table 1")
+    tab.type("Last bundle finished before instruction 2, {own}", "102")
+    for number in ["", "36", "35"] {
+      expect listed_for(sue, 2).is_empty()
+      tab.type("Last bundle finished before instruction 2, {taken}", number)
+      tab.click("Acknowledge instruction 2")
+      expect tab.count(css(".run-field:nth-of-type(2) .field-error"))
+        == if number == "35" { 0 } else { 1 }
+    }
+
+    _ = announce(sue, "Count circles")
+    tab.reload()
+    expect listed_on(tab).size == 7
+    expect tab.value("Last bundle finished before instruction 3, {own}") == ""
+    expect tab.value("Last bundle finished before instruction 3, {taken}") == "35"
+  })
+}
+
+test "a table holds up to 20 runs, and acknowledges for them all on a phone"
+    with scenarios, test_tabs {
+  set_time_limit(2m)
+  play(() => {
+    (sue, _, bo, _) = three_tables()
+    for first in reverse 22..=40 { hand(sue, 1, 2, from_bundle: first) }
+    expect hand(sue, 1, 2, from_bundle: 21) fails e and e.message.contains("already holds 20 runs")
+
+    (_, tab) = (announce(sue, "Reject initials"), bo.open_tab("/"))
+    tab.resize(390, 800)
+    names = ["bundles 101 to 110"] + List.filled_by(19, i => "bundle {22 + i} from table 1")
+    expect tab.texts(css(".run-field label")) == names.map(it => "Last finished of {it}")
+    for i, name in names {
+      tab.type(
+        "Last bundle finished before instruction 2, for {name}",
+        if i == 0 { "0" } else { "{21 + i}" },
+      )
+    }
+
+    expect not tab.overflows_horizontally(css("html"))
+    tab.click("Acknowledge instruction 2")
+    expect listed_on(tab) == List.filled_by(19, i => "{22 + i} from table 1: 2")
+    expect not tab.overflows_horizontally(css("html"))
+  })
+}
+
+test "nothing is handed on if the question no longer says what would go" with scenarios, test_tabs {
+  play(() => {
+    (sue, ann, _, _) = three_tables()
+    office = sue.open_tab("/tables/1")
+    propose(office, "", "3")
+    if each(true, false) { hand(sue, 1, 2, from_bundle: 31) } else { tick(ann, 1, 1, [1]) }
+    earlier = whole_record(sue)
+    office.click("Hand them on")
+    expect office.has_text(css("body"), "so nothing was handed on") and whole_record(sue) == earlier
+
+    office.click("Continue")
+    office.click("Hand them on")
+    expect office.is_visible("This table is closed")
+  })
+}
+
+test "a tick is stopped once if its bundle gained an instruction while another table held it"
+    with scenarios, test_tabs {
+  play(() => {
+    (sue, ann, bo, _) = three_tables()
+    (di, tab) = (seated(sue, "di", 1), ann.open_tab("/"))
+    hand(sue, 1, 2, from_bundle: 31)
+    hand(sue, 2, 1, run: (1, 31))
+    hand(sue, 1, 2)
+    expect becomes_true(15s, () => listed_on(tab).is_empty())
+    hear_runs(di, 1, announce(sue, "Reject initials"), [(1, 31, 0)])
+    hear_runs(bo, 2, 2, [(2, 0, 0), (1, 0, 5)])
+    hand(sue, 2, 1, run: (1, 0))
+    wait(15s)
+
+    tab.click("Tick off bundle 3")
+    expect tab.has_text(css("body"), "has changed since") and listed_for(sue, 1).size == 5
+    tab.click("Tick off bundle 3")
+    expect listed_for(sue, 1).size == 4
+  })
+}
+
+test "of two hand-overs and a report that are sent at once, only one is accepted" with scenarios {
+  play(() => {
+    (sue, ann, _, _) = three_tables()
+    shown = [2, 3].map(taker => {
+      proposal = Proposal { giver: 1, origin: 1, start: 0, from_bundle: 31, taker }
+      sue.send(Server.handing_on.preview(proposal))
+    })
+
+    anns_turn = each(0..3)
+    replies = tasks.map_index(3, i => if i == anns_turn {
+      ann.post_call(correction(1, 1, Edit.of(5, 33)))
+    } else {
+      sue.post_call(
+        Server.handing_on.hand_on(Seen.of(shown[if i < anns_turn { i } else { i - 1 }]))
+      )
+    })
+
+    expect replies.count(reply => reply.status() == 200) == 1
+    is_reported = replies[anns_turn].status() == 200
+    expect listed_for(sue, 1).size == if is_reported { 32 } else { 4 }
+    run_count = sue.send(Server.tables.list()).sum(it => it.runs.size)
+    expect run_count == if is_reported { 3 } else { 4 }
+  })
+}
+
+test "a part is handed on whole or not at all, even if the server crashes or its disk fails"
+    with scenarios {
+  play(() => {
+    (sue, _, _, _) = three_tables()
+    proposal = Proposal { giver: 1, origin: 1, start: 0, from_bundle: 31, taker: 2 }
+    call = Server.handing_on.hand_on(Seen.of(sue.send(Server.handing_on.preview(proposal))))
+    earlier = whole_record(sue).size
+    is_confirmed = simulate(() => not (sue.send(call) fails _))
+    gained = (sue.send(Server.tables.list())[1].runs.size - 1, whole_record(sue).size - earlier)
+    expect gained == (1, 2) or (not is_confirmed and gained == (0, 0))
+    expect waiting_for(sue).is_empty()
   })
 }

@@ -348,8 +348,8 @@ test "once a table's bundles are handed on, more can only join the lowest run"
     tab.click("Lower it")
     expect listed_for(sue, 2) == List.filled_by(4, i => "{208 + i} from table 4: 1")
     expect tab.texts(css(".holds-now")) == [
-      "Holds now: Bundles 101–110, 208–230 from table 4",
-      "Holds now: Bundles 1–20, 231–240 from table 4",
+      "Holds now: Bundles 101–110, and 208–230 from table 4",
+      "Holds now: Bundles 1–20, and 231–240 from table 4",
       "Holds now: No bundles",
     ]
   })

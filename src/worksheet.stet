@@ -36,6 +36,7 @@ pub data Worksheet {
   setup: tables.Details,
   leaders: List<Text>,
   is_mine: Bool,
+  may_hand_on: Bool,
   runs: List<HeldRun>,
   unheard: List<Notice>,
   heard: List<Heard>,
@@ -109,6 +110,7 @@ pub fn build(db: State, user: User, table: Int) -> Worksheet {
     setup: tables.Details(setup),
     leaders: tables.leader_names(db, table),
     is_mine: db.leads(user.id, table),
+    may_hand_on: access.is_supervisor(user),
     runs: held.map(run => HeldRun(db, run)),
     unheard: notices.filter(notice => unheard.has(notice.number)),
     heard: notices.reversed().filter_map(notice => heard(db, held, notice)),

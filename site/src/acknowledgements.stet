@@ -64,7 +64,11 @@ view RunField(table: Int, instruction: Int, held: HeldRun, is_plain: Bool) {
     <input type="hidden" name="numbers[{@row}].origin" value="{@run.origin}"/>
     <input type="hidden" name="numbers[{@row}].start" value="{@run.start}"/>
     <label>
-      "Last bundle finished{@of_run}"
+      if is_plain {
+        "Last bundle finished"
+      } else {
+        <span>"Last finished of " <strong>{phrases.run_name(table, @run)}</strong></span>
+      }
       <input
         name="numbers[{@row}].last_finished"
         aria-label="Last bundle finished before instruction {instruction}{@of_run}"

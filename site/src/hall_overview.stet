@@ -58,7 +58,7 @@ view Figures(overview: Overview) {
       <Icon name={icons.circle_check}/>
       <p>
         <strong>"All clear."</strong>
-        " Every table has heard every instruction, no bundle needs another look, and nobody is waiting for an answer."
+        " Every open table has heard every instruction, no bundle needs another look, and nobody is waiting for an answer."
       </p>
     </div>
   }
@@ -85,14 +85,16 @@ view TableCard(summary: TableSummary) {
         <Leaders names={summary.leaders}/>
       </small>
     </div>
-    <BundleStrip runs={summary.progress}/>
+    if not summary.progress.is_empty() { <BundleStrip runs={summary.progress}/> }
     <div class="statuses">
       if not summary.unheard.is_empty() {
         <span class="status danger">
           "Hasn't acknowledged {phrases.numbered("instruction", summary.unheard)}"
         </span>
       }
-      if summary.recheck_count > 0 {
+      if summary.progress.is_empty() {
+        <span class="status">"Closed"</span>
+      } else if summary.recheck_count > 0 {
         <span class="status warning">
           "{summary.recheck_count.with_noun("bundle", "bundles")} to look at"
         </span>

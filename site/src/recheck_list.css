@@ -11,6 +11,7 @@
   border-radius: var(--radius); background: var(--warning-soft); color: var(--warning); text-align: center;
 }
 .bundle-tag small { color: inherit; font-size: 0.7rem }
+.bundle-tag .origin { font-weight: 700 }
 .bundle-tag strong { font-size: 1.5rem; line-height: 1.1; font-variant-numeric: tabular-nums }
 
 .missed { flex: 1; gap: 0.35rem }

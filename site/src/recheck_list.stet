@@ -28,7 +28,7 @@ pub view RecheckList(sheet: Worksheet) {
         <span class="badge warning">{sheet.rechecks.size.with_noun("bundle", "bundles")}</span>
       }
     </div>
-    if sheet.rechecks.is_empty() { <NoRechecks has_heard_all={sheet.unheard.is_empty()}/> }
+    if sheet.rechecks.is_empty() { <NoRechecks sheet={sheet}/> }
     <ul class="rechecks" tabindex="-1">
       for (origin, bundle) in @rows key (origin, bundle) {
         recheck = Recheck { origin, bundle, instructions: @missed.get((origin, bundle)) else [] }
@@ -38,9 +38,13 @@ pub view RecheckList(sheet: Worksheet) {
   </div>
 }
 
-view NoRechecks(has_heard_all: Bool) {
+view NoRechecks(sheet: Worksheet) {
   <div class="empty card">
-    if has_heard_all {
+    if sheet.runs.is_empty() {
+      <Icon name={icons.door_closed}/>
+      <h3>"This table is closed"</h3>
+      <p>"Its bundles have been handed on, so it has nothing to acknowledge or look at."</p>
+    } else if sheet.unheard.is_empty() {
       <Icon name={icons.circle_check}/>
       <h3>"Nothing needs another look"</h3>
       <p>"Every finished bundle is up to date with the instructions."</p>

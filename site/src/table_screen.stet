@@ -1,9 +1,10 @@
-// One table's screen. Its leaders work from it, and a supervisor sees it without the buttons.
+// One table's screen. Its leaders work from it, and a supervisor sees it without their buttons.
 import icons { Icon }
 import ../../share/phrases
 import ../../src/worksheet { Worksheet }
 import ./acknowledgements { HeardList, UnheardCard }
 import ./bundle_map { BundleMap, Legend }
+import ./handing_dialog { HandOnButton }
 import ./layout { Shell }
 import ./parts { Leaders }
 import ./recheck_list { RecheckList }
@@ -17,16 +18,19 @@ view TableScreen(number: Int) at "/tables/{number}" in Shell {
 }
 
 pub view TableSheet(sheet: Worksheet) {
+  live held = sheet.runs.map(it => it.run)
+
   <title>"Table {sheet.number}"</title>
   <header>
     <hgroup>
       <h1>"Table {sheet.number}"</h1>
       <p>
         if not sheet.setup.area.is_blank() { "{sheet.setup.area} · " }
-        "{phrases.holdings(sheet.number, sheet.runs.map(it => it.run))} · "
+        "{phrases.holdings(sheet.number, @held)} · "
         <Leaders names={sheet.leaders}/>
       </p>
     </hgroup>
+    if sheet.may_hand_on { <HandOnButton giver={sheet.number} held={@held}/> }
     // On a phone the form is below a list that may be long.
     if sheet.is_mine {
       <button class="narrow-only" on.click={Window.focus("doubt")}>
@@ -38,16 +42,18 @@ pub view TableSheet(sheet: Worksheet) {
   <div class="main-and-side">
     <div class="stack parts">
       <RecheckList sheet={sheet}/>
-      <div class="stack">
-        <h2>"All bundles"</h2>
-        <BundleMap table={sheet.number} runs={sheet.progress}/>
-        <Legend/>
-      </div>
+      if not @held.is_empty() {
+        <div class="stack">
+          <h2>"All bundles"</h2>
+          <BundleMap table={sheet.number} runs={sheet.progress}/>
+          <Legend/>
+        </div>
+      }
       <TickedList sheet={sheet}/>
     </div>
     <div class="stack parts">
       <TableQuestions sheet={sheet}/>
-      <HeardList sheet={sheet}/>
+      if not @held.is_empty() { <HeardList sheet={sheet}/> }
     </div>
   </div>
 }
