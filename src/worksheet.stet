@@ -30,7 +30,8 @@ pub data Reported {
 pub data Correction { by: Text, at: Moment }
 
 // `unheard` has the oldest instruction first, and `heard`, `looks` and `questions` have the newest.
-// `answers` has the instructions that answer its questions, which a closed table may not have heard.
+// `answers` has the instructions that answer its questions, which a closed table may not have
+// heard.
 pub data Worksheet {
   number: Int,
   setup: tables.Details,
