@@ -1,12 +1,13 @@
 #!/usr/bin/env python3
-"""Fills the built server with a hall far larger than a real one, reads it back, and lets work go."""
+"""Fills the built server with a hall far larger than a real one, reads it back, and moves its work."""
 import json
 import os
+import re
 import subprocess
 import time
 import urllib.request
 
-TABLES, BUNDLES, INSTRUCTIONS = 30, 1000, 10
+TABLES, BUNDLES, INSTRUCTIONS, RUNS = 30, 1000, 10, 20
 URL = os.environ["URL"]
 ADMIN = {"email": "admin@example.com", "password": "a-long-test-password"}
 browser = urllib.request.build_opener(urllib.request.HTTPCookieProcessor())
@@ -45,10 +46,7 @@ def fill_hall():
     mistyped = details | {"first_bundle": BUNDLES}
     for table in range(1, TABLES + 1):
         call("tables/add", number=table, details=mistyped)
-        call("tables/seat", person_id=admin_id, table=table)
-        for number in range(1, INSTRUCTIONS + 1):
-            numbers = [{"origin": table, "start": 0, "last_finished": BUNDLES}]
-            call("acknowledging/acknowledge", table=table, instruction=number, numbers=numbers)
+        acknowledge_all(admin_id, table, lambda run: BUNDLES)
         assert call("tables/listed_by_lowering", number=table, details=details) == BUNDLES - 1
         call("tables/update", number=table, change={"was": mistyped, "now": details})
 
@@ -63,6 +61,47 @@ def check_screens():
     assert len(timed("hall/outstanding")["bundles"]) == TABLES * BUNDLES
 
 
+def hand_on(giver, taker, from_bundle=None):
+    proposal = {"giver": giver, "origin": giver, "start": 0, "from_bundle": from_bundle, "taker": taker}
+    call("handing_on/hand_on", seen=call("handing_on/preview", proposal=proposal))
+
+
+def gather_at_table_1():
+    for giver in range(2, RUNS + 1):
+        hand_on(giver, 1)
+    listed = timed("worksheet/of_table", table=1)["rechecks"]
+    expected = [(origin, bundle) for origin in range(1, RUNS + 1) for bundle in range(1, BUNDLES + 1)]
+    assert [(it["origin"], it["bundle"]) for it in listed] == expected
+
+
+def cut_into_single_bundles():
+    """Spreads one more table's bundles over new tables, which then report them all finished."""
+    admin_id, giver = call("people/list")[0]["id"], 100
+    takers = range(giver + 1, giver + 2 + BUNDLES // (RUNS - 1))
+    for table in [giver, *takers]:
+        call("tables/add", number=table, details={"area": "", "first_bundle": 1, "last_bundle": BUNDLES})
+        acknowledge_all(admin_id, table, lambda run: 0)
+    for bundle in range(BUNDLES, 1, -1):
+        hand_on(giver, takers[bundle % len(takers)], bundle)
+
+    wording = {"headline": "One more", "details": "", "reach": "work_done"}
+    call("instructions/issue", replaces=None, wording=wording, answers=[])
+    for table in [giver, *takers]:
+        acknowledge_all(admin_id, table, lambda run: run["last_bundle"] if run["origin"] == giver else 0)
+    listed = [it["bundle"] for it in timed("hall/outstanding")["bundles"] if it["origin"] == giver]
+    assert sorted(listed) == list(range(1, BUNDLES + 1))
+    timed("home/screen")
+
+
+def acknowledge_all(person_id, table, last_finished):
+    call("tables/seat", person_id=person_id, table=table)
+    sheet = call("worksheet/of_table", table=table)
+    runs = [held["run"] for held in sheet["runs"]]
+    numbers = [{"origin": it["origin"], "start": it["start"], "last_finished": last_finished(it)} for it in runs]
+    for notice in sheet["unheard"]:
+        call("acknowledging/acknowledge", table=table, instruction=notice["number"], numbers=numbers)
+
+
 def let_everything_go():
     assert timed("letting_go/at_stake", instruction=1) == {"bundle_count": TABLES * BUNDLES, "waiting_for": []}
     wording = {"headline": "Never mind", "details": "", "reach": "from_now"}
@@ -70,7 +109,10 @@ def let_everything_go():
     with browser.open(f"{URL}/record.csv", timeout=30) as reply:
         record = reply.read().decode()
     every_bundle = ", ".join(map(str, range(1, BUNDLES))) + f" and {BUNDLES}"
-    assert record.count(f"Let bundles {every_bundle} go") == TABLES
+    assert record.count(f"bundles {every_bundle}") == TABLES
+    assert record.count(f"Let bundles {every_bundle} go") == TABLES - RUNS
+    for origin in range(2, RUNS + 1):
+        assert re.search(f"bundles {every_bundle} from table {origin}[, ]", record)
 
 
 settings = {"ADMIN_EMAIL": ADMIN["email"], "ADMIN_PASSWORD": ADMIN["password"]}
@@ -81,7 +123,9 @@ try:
     call("account/sign_in", **ADMIN)
     fill_hall()
     check_screens()
+    gather_at_table_1()
     let_everything_go()
+    cut_into_single_bundles()
 finally:
     server.terminate()
     server.wait()
