@@ -57,7 +57,7 @@ pub fn check_own_bundle(db: State, user: User, table: Int, origin: Int, bundle: 
       and db.holder_of(origin, bundle) == table)
 
   _ = own_table(db, user, table)
-  if db.holder_of(origin, bundle) == table { return }
+  if db.find_holder(origin, bundle) == table { return }
   name = bundle_name(table, origin, bundle)
   fail calls.forbidden("Your table doesn't hold {name}. It may have been handed on.")
 }

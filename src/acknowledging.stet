@@ -182,7 +182,7 @@ fn check_is_awaited(db: State, table: Int, instruction: Int) {
   claim succeeds == db.is_unheard(table, instruction)
 
   instructions.check_in_force(db, instruction)
-  if db.is_unheard(table, instruction) { return }
+  if db.unheard_at(table).has(instruction) { return }
   for run in db.runs_at(table) {
     earlier = db.acknowledgements.get((run.origin, run.start, instruction)) else continue
     name = account.name_of(db, earlier.stamp.by)

@@ -23,12 +23,10 @@ pub fn State.awaits(self, origin: Int, start: Int, instruction: Int) -> Bool {
 }
 
 // Whether any run that this table holds awaits the instruction.
-pub fn State.is_unheard(self, table: Int, instruction: Int) -> Bool {
-  claim result == any origin: Int, start: Int {
+pub spec fn State.is_unheard(self, table: Int, instruction: Int) -> Bool {
+  any origin: Int, start: Int {
     @holds_run(table, origin, start) and @awaits(origin, start, instruction)
   }
-
-  @runs_at(table).any(run => @awaits(run.origin, run.start, instruction))
 }
 
 pub fn State.unheard_at(self, table: Int) -> List<Int> {
@@ -102,9 +100,20 @@ pub fn State.sends_back(self, instruction: Int) -> Bool {
   @is_in_force(instruction) and @instructions.get(instruction)?.wording.reach == :work_done
 }
 
-pub fn State.has_missed(self, origin: Int, bundle: Int, instruction: Int) -> Bool {
+pub spec fn State.has_missed(self, origin: Int, bundle: Int, instruction: Int) -> Bool {
+  @sends_back(instruction)
+    and @tables.row(origin) is some(setup)
+    and setup.first_bundle <= bundle <= setup.last_bundle
+    and @acknowledgements.row((origin, @start_of(origin, bundle), instruction)) is some(heard)
+    and bundle <= heard.last_finished
+}
+
+pub fn State.did_miss(self, origin: Int, bundle: Int, instruction: Int) -> Bool {
+  claim result == @has_missed(origin, bundle, instruction)
+
   setup = @tables.get(origin) else return false
-  heard = @acknowledgements.get((origin, @start_of(origin, bundle), instruction)) else return false
+  heard =
+    @acknowledgements.get((origin, @find_start(origin, bundle), instruction)) else return false
   @sends_back(instruction)
     and setup.first_bundle <= bundle <= setup.last_bundle
     and bundle <= heard.last_finished
@@ -113,7 +122,7 @@ pub fn State.has_missed(self, origin: Int, bundle: Int, instruction: Int) -> Boo
 pub fn State.needs_look(self, origin: Int, bundle: Int, instruction: Int) -> Bool {
   claim result == is_owed(self, origin, bundle, instruction)
 
-  @has_missed(origin, bundle, instruction) and not @ticks.has((origin, bundle, instruction))
+  @did_miss(origin, bundle, instruction) and not @ticks.has((origin, bundle, instruction))
 }
 
 // Whether the record has gained a line under this table, or under the whole hall if it's none.

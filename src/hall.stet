@@ -86,9 +86,26 @@ spec fn is_all_done(db: State) -> Bool {
 fn is_clear(db: State) -> Bool {
   claim result == is_all_done(db)
 
-  holders = db.tables.all().keys() + db.holders.all().values()
+  holders = Set.of(db.tables.all().keys() + db.holders.all().values())
+  prove every origin: Int, start: Int {
+    if db.tables.row(origin) is not none { holders.has(db.holder(origin, start)) }
+  }
+
+  prove every origin: Int, bundle: Int, instruction: Int {
+    if is_owed(db, origin, bundle, instruction) {
+      holder = db.holder_of(origin, bundle)
+      holders.has(holder) and is_listed(db, holder, origin, bundle, instruction)
+    }
+  }
+
+  prove every origin: Int, start: Int, instruction: Int {
+    if db.is_run(origin, start) and db.awaits(origin, start, instruction) {
+      db.is_unheard(db.holder(origin, start), instruction)
+    }
+  }
+
   db.questions.all().values().all(question => question.answer is not none)
-    and Set.of(holders).all(table => is_up_to_date(db, table))
+    and holders.all(table => is_up_to_date(db, table))
 }
 
 fn is_up_to_date(db: State, table: Int) -> Bool {

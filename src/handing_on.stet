@@ -74,14 +74,44 @@ export mutation hand_on(_: Staff, edit db: State, edit tx: Tx, seen: Seen<Handov
 
   Proposal { giver, origin, start, taker, .. } = handover.proposal
   going = handover.going
+  spec before = db
+  prove before.start_of(origin, going.start) == start
+  prove before.holder_of(origin, going.start) == giver
   if going.start != start { start_part(edit db, origin, start, going.start) }
   db.holders.put((origin, going.start), taker)
+  prove every at: Int, bundle: Int {
+    db.start_of(at, bundle) == start_after_cut(before, (origin, going.start), at, bundle)
+  } by {
+    cut_moves_only_the_end(before, db, (origin, going.start), at, bundle)
+  }
+
   db.givers.put(giver, ())
 
   closing = if handover.closes_giver { ", which closed this table" } else { "" }
   gave = "Handed {run_name(giver, going)} on to table {taker}{closing}"
   journal.write(edit db, tx, giver, gave)
   journal.write(edit db, tx, taker, "Took over {run_name(taker, going)}, which table {giver} held")
+  prove db.journal.row(before.journal.size() + 1)?.table == giver
+}
+
+spec fn start_after_cut(before: State, cut: (Int, Int), origin: Int, bundle: Int) -> Int {
+  start = before.start_of(origin, bundle)
+  if origin == cut.0 and start <= cut.1 <= bundle { cut.1 } else { start }
+}
+
+proof fn cut_moves_only_the_end(
+  before: State,
+  after: State,
+  cut: (Int, Int),
+  origin: Int,
+  bundle: Int,
+) {
+  require after.holders.row(cut) is not none
+  require every key: (Int, Int) {
+    key == cut or after.holders.row(key) == before.holders.row(key)
+  }
+
+  claim after.start_of(origin, bundle) == start_after_cut(before, cut, origin, bundle)
 }
 
 // None of a part's bundles was finished before anything that its run has heard.

@@ -151,6 +151,7 @@ export mutation issue(
   claim succeeds
     == (may_replace and can_answer((old db).questions, answers) and (lets_go or not drops_work))
 
+  spec before = db
   number = next_number(db)
   var dropped = List<letting_go.WorkLeft>()
   if replaces is some(earlier) {
@@ -170,6 +171,25 @@ export mutation issue(
   questions.answer(edit db.questions, answers, number)
   journal.write(edit db, tx, none, "Issued {described(number, replaces, wording)}")
   letting_go.record(edit db, tx, dropped, number)
+  prove every work in dropped {
+    letting_go.is_recorded(before, db, work.table, work.instruction, number)
+  } by {
+    letting_go.line_records(before, db, work, number)
+  }
+
+  prove every origin: Int, bundle: Int, instruction: Int {
+    if before.holders_exist() and is_owed(before, origin, bundle, instruction) {
+      letting_go.has_work_left(before, before.holder_of(origin, bundle), instruction)
+    }
+  }
+
+  prove every origin: Int, bundle: Int, instruction: Int {
+    if is_owed(before, origin, bundle, instruction)
+        and not is_owed(db, origin, bundle, instruction) {
+      replaces == instruction
+    }
+  }
+
   number
 }
 

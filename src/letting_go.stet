@@ -28,7 +28,7 @@ pub fn work_left(db: State, instruction: Int) -> List<WorkLeft> {
     has_work_left(db, table, instruction) == any work in result { work.table == table }
   }
 
-  claim every work in result { work == WorkLeft(db, work.table, instruction) }
+  claim every work in result { work.instruction == instruction and work.is_true_of(db) }
 
   db.tables.all().keys().filter_map(table => work_left_at(db, table, instruction))
 }
@@ -43,16 +43,19 @@ fn work_left_at(db: State, table: Int, instruction: Int) -> WorkLeft? {
   if work.bundles.is_empty() and work.awaiting.is_empty() { none } else { work }
 }
 
-fn WorkLeft.new(db: State, table: Int, instruction: Int) -> WorkLeft {
-  claim result.table == table and result.instruction == instruction
-  claim every origin: Int, bundle: Int {
-    result.bundles.has((origin, bundle)) == is_listed(db, table, origin, bundle, instruction)
+spec fn WorkLeft.is_true_of(self, db: State) -> Bool {
+  every origin: Int, bundle: Int {
+    @bundles.has((origin, bundle)) == is_listed(db, @table, origin, bundle, @instruction)
   }
+    and every origin: Int, start: Int {
+      (db.holds_run(@table, origin, start) and db.awaits(origin, start, @instruction))
+        == any run in @awaiting { run.origin == origin and run.start == start }
+    }
+}
 
-  claim every run: Run {
-    result.awaiting.has(run)
-      == (db.runs_at(table).has(run) and db.awaits(run.origin, run.start, instruction))
-  }
+fn WorkLeft.new(db: State, table: Int, instruction: Int) -> WorkLeft {
+  claim result.table == table and result.instruction == instruction and result.is_true_of(db)
+  claim result.awaiting.is_empty() != db.is_unheard(table, instruction)
 
   held = db.runs_at(table)
   WorkLeft {
@@ -91,7 +94,9 @@ export query at_stake(_: Staff, db: State, instruction: Int) -> AtStake {
   tables = db.tables.all().keys()
   AtStake {
     bundle_count: tables.sum(table => bundles_listed(db, table, instruction).size),
-    waiting_for: tables.filter(it => db.sends_back(instruction) and db.is_unheard(it, instruction)),
+    waiting_for: tables.filter(
+      it => db.sends_back(instruction) and db.unheard_at(it).has(instruction)
+    ),
   }
 }
 
@@ -124,7 +129,17 @@ pub spec fn is_recorded(
   instruction: Int,
   replacement: Int,
 ) -> Bool {
-  gained_line(before, after, table, described(WorkLeft(before, table, instruction), replacement))
+  any work: WorkLeft {
+    (work.table, work.instruction) == (table, instruction)
+      and work.is_true_of(before)
+      and gained_line(before, after, table, described(work, replacement))
+  }
+}
+
+pub proof fn line_records(before: State, after: State, work: WorkLeft, replacement: Int) {
+  require work.is_true_of(before)
+  require gained_line(before, after, work.table, described(work, replacement))
+  claim is_recorded(before, after, work.table, work.instruction, replacement)
 }
 
 spec fn gained_line(before: State, after: State, table: Int, what: Str) -> Bool {

@@ -45,9 +45,8 @@ fn of_run(db: State, run: Run, listed: [Recheck]) -> Progress {
     bundle = run.first_bundle + i
     if bundle > furthest { return Mark.not_reported }
     if owed.has(bundle) { return Mark.needs_look }
-    is_ticked = instructions.any(
-      it => db.ticks.has((origin, bundle, it)) and db.has_missed(origin, bundle, it)
-    )
+    is_ticked =
+      instructions.any(it => db.ticks.has((origin, bundle, it)) and db.did_miss(origin, bundle, it))
     if is_ticked { Mark.ticked_off } else { Mark.finished }
   })
 

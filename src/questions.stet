@@ -53,7 +53,7 @@ export mutation ask(
   claim succeeds
     == ((old db).leads(user.id, table)
       and (old db).tables.row(table) is not none
-      and if bundle is some(number) { holds_bundle(old db, table, origin else table, number) })
+      and if bundle is some(number) { (old db).holds_bundle(table, origin else table, number) })
 
   _ = access.own_table(db, user, table)
   began_at = origin else table
@@ -73,14 +73,8 @@ export mutation ask(
   journal.write(edit db, tx, table, "Asked a question{about}")
 }
 
-spec fn holds_bundle(db: State, table: Int, origin: Int, bundle: Int) -> Bool {
-  db.tables.row(origin) is some(setup)
-    and setup.first_bundle <= bundle <= setup.last_bundle
-    and db.holder_of(origin, bundle) == table
-}
-
 fn check_holds_bundle(db: State, table: Int, origin: Int, bundle: Int) {
-  claim succeeds == holds_bundle(db, table, origin, bundle)
+  claim succeeds == db.holds_bundle(table, origin, bundle)
 
   held = db.runs_at(table)
   if held.any(run => run.origin == origin and run.has(bundle)) { return }

@@ -52,7 +52,8 @@ pub type QuestionText = Text
   where not it.is_blank() and it.char_count() <= 500, "Describe the doubt in up to 500 characters."
 
 // The text is private, since it may describe a mark that identifies a voter. `answer` is an
-// instruction's number. `origin` is the table where the bundle began, or none for the one that asked.
+// instruction's number. `origin` is the table where the bundle began, or none for the one that
+// asked.
 pub data Question {
   table: Int,
   bundle: BundleNumber?,

@@ -21,22 +21,56 @@ pub fn State.holds_run(self, table: Int, origin: Int, start: Int) -> Bool {
   @is_run(origin, start) and @holder(origin, start) == table
 }
 
-// Returns the start of the run that has this bundle.
-pub fn State.start_of(self, origin: Int, bundle: Int) -> Int {
-  claim result == 0 or (0 < result <= bundle and @holders.row((origin, result)) is not none)
+// The start of the run that has this bundle.
+pub spec fn State.start_of(self, origin: Int, bundle: Int) -> Int {
+  nearest_start(@holders, origin, bundle)
+}
+
+spec fn nearest_start(holders: Holders, origin: Int, bundle: Int) -> Int {
+  claim result == 0 or (0 < result <= bundle and holders.row((origin, result)) is not none)
   claim every start: Int {
-    if result < start <= bundle { @holders.row((origin, start)) is none }
+    if result < start <= bundle { holders.row((origin, start)) is none }
   }
 
+  if bundle <= 0 { return 0 }
+  if holders.row((origin, bundle)) is not none { return bundle }
+  nearest_start(holders, origin, bundle - 1)
+}
+
+pub fn State.find_start(self, origin: Int, bundle: Int) -> Int {
+  claim result == @start_of(origin, bundle)
+
   for row in @holders.all().after((origin, 0)).through((origin, bundle)).reversed() {
-    return row.key().1
+    start = row.key().1
+    prove 0 < start <= bundle and @holders.row((origin, start)) is not none
+    prove every later: Int {
+      if start < later <= bundle { @holders.row((origin, later)) is none }
+    }
+
+    return start
+  }
+
+  prove every start: Int {
+    if 0 < start <= bundle { @holders.row((origin, start)) is none }
   }
 
   0
 }
 
-pub fn State.holder_of(self, origin: Int, bundle: Int) -> Int {
-  @holder(origin, @start_of(origin, bundle))
+pub spec fn State.holder_of(self, origin: Int, bundle: Int) -> Int {
+  @holders.row((origin, @start_of(origin, bundle))) else origin
+}
+
+pub spec fn State.holds_bundle(self, table: Int, origin: Int, bundle: Int) -> Bool {
+  @tables.row(origin) is some(setup)
+    and setup.first_bundle <= bundle <= setup.last_bundle
+    and @holder_of(origin, bundle) == table
+}
+
+pub fn State.find_holder(self, origin: Int, bundle: Int) -> Int {
+  claim result == @holder_of(origin, bundle)
+
+  @holder(origin, @find_start(origin, bundle))
 }
 
 fn State.next_start(self, origin: Int, start: Int) -> Int? {
@@ -60,6 +94,12 @@ pub fn State.run(self, origin: Int, start: Int) -> Run? {
       found.has(bundle)
         == (setup.first_bundle <= bundle <= setup.last_bundle
           and @start_of(origin, bundle) == start)
+    }
+  }
+
+  claim if result is some(found) {
+    found.first_bundle >= max(1, start) and every later: Int {
+      if start < later and @holders.row((origin, later)) is not none { found.last_bundle < later }
     }
   }
 
@@ -91,9 +131,19 @@ pub fn State.runs_at(self, table: Int) -> List<Run> {
     if @holder(origin, start) == table and @run(origin, start) is some(held) { result.has(held) }
   }
 
+  // They have just the bundles that the table holds.
+  claim every origin: Int, bundle: Int {
+    @holds_bundle(table, origin, bundle)
+      == any held in result { held.origin == origin and held.has(bundle) }
+  }
+
   claim every j in 0..result.size {
     every i in 0..j {
-      comes_before(table, (result[i].origin, result[i].start), (result[j].origin, result[j].start))
+      comes_before(
+        table,
+        (result[i].origin, result[i].last_bundle),
+        (result[j].origin, result[j].first_bundle),
+      )
     }
   }
 

@@ -13,6 +13,9 @@ import ./rows {
   Acknowledgement, CountingTable, Entry, Instruction, Question, Stamp, Tick, UserName,
 }
 
+// The table that holds each run that's been handed on, by the run's origin and start.
+pub type Holders = store.Table<(Int, Int), Int, store.InMemory, HolderIndexes>
+
 // By the run's origin and start, and then the instruction.
 pub type Acknowledgements =
   store.Table<(Int, Int, Int), Acknowledgement, store.InMemory, AcknowledgementIndexes>
@@ -28,8 +31,7 @@ pub type State {
   // The number of the table that each person leads, by user id.
   pub seats: store.Table<Text, Int, store.InMemory, SeatIndexes> = store.Table(),
 
-  // The table that holds each run that's been handed on, by the run's origin and start.
-  pub holders: store.Table<(Int, Int), Int, store.InMemory, HolderIndexes> = store.Table(),
+  pub holders: Holders = store.Table(),
 
   pub givers: store.Table<Int, ()> = store.Table(),  // each table that has ever handed a run on
 
@@ -153,7 +155,7 @@ pub State is saved_state.Stored {
     parts_are_fresh = holders.all_changes(before.holders, (key, _, holder) => {
       if holder is none { return false }
       if not after.is_new_part(before, key.0, key.1) { return true }
-      whole = before.run(key.0, before.start_of(key.0, key.1)) else return false
+      whole = before.run(key.0, before.find_start(key.0, key.1)) else return false
       whole.first_bundle < key.1 <= whole.last_bundle
         and before.furthest_in(key.0, whole.start) < key.1
         and instructions.all().keys().all(it => {
@@ -180,7 +182,7 @@ pub State is saved_state.Stored {
     know_givers = givers.all_old_rows(before.givers, _ => false)
       and holders.all_changes(
         before.holders,
-        (key, _, _) => givers.has(before.holder_of(key.0, key.1)),
+        (key, _, _) => givers.has(before.find_holder(key.0, key.1)),
       )
     kept_givers = tx.keeps_rule("a table that has given a run is remembered", know_givers)
     proved require kept_givers
@@ -250,7 +252,7 @@ pub State is saved_state.Stored {
     proved require kept_turns
 
     ticked_by_leader = ticks.all_changes(before.ticks, (key, _, _) => {
-      before.leads(tx.user_id, before.holder_of(key.0, key.1))
+      before.leads(tx.user_id, before.find_holder(key.0, key.1))
     })
 
     kept_own_ticks = tx.keeps_rule("only its holder's leaders tick a bundle off", ticked_by_leader)
@@ -298,7 +300,7 @@ pub State is saved_state.Stored {
     })
 
     has_tick_lines = ticks.all_changes(before.ticks, (key, _, _) => {
-      after.has_new_line(before, after.holder_of(key.0, key.1))
+      after.has_new_line(before, after.find_holder(key.0, key.1))
     })
 
     has_seat_lines = seats.all_changes(before.seats, (_, left, joined) => {
@@ -307,7 +309,7 @@ pub State is saved_state.Stored {
     })
 
     has_handing_lines = holders.all_changes(before.holders, (key, _, taker) => {
-      after.has_new_line(before, before.holder_of(key.0, key.1))
+      after.has_new_line(before, before.find_holder(key.0, key.1))
         and after.has_new_line(before, taker)
     })
 

@@ -244,7 +244,7 @@ test "a table's runs end where the next begins, and its own come first" {
   expect spans_at(db, 1) == [(1, 1, 10), (1, 19, 20), (2, 106, 110)]
   expect spans_at(db, 2) == [(2, 101, 105), (1, 11, 15), (1, 16, 18), (3, 1, 20)]
   expect spans_at(db, each(3, 4)).is_empty()
-  expect [1, 10, 11, 18, 19].map(bundle => db.holder_of(1, bundle)) == [1, 1, 2, 2, 1]
+  expect [1, 10, 11, 18, 19].map(bundle => db.find_holder(1, bundle)) == [1, 1, 2, 2, 1]
 }
 
 fn spans_at(db: State, table: Int) -> List<(Int, Int, Int)> {

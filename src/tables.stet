@@ -168,7 +168,7 @@ export query listed_by_lowering(_: Staff, db: State, number: Int, details: Detai
 // it. It may have a tick from when it was in the run before.
 fn is_owed_once_added(db: State, table: Int, bundle: Int, instruction: Int) -> Bool {
   heard =
-    db.acknowledgements.get((table, db.start_of(table, bundle), instruction)) else return false
+    db.acknowledgements.get((table, db.find_start(table, bundle), instruction)) else return false
   db.sends_back(instruction)
     and bundle <= heard.last_finished
     and not db.ticks.has((table, bundle, instruction))

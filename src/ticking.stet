@@ -2,7 +2,6 @@
 import calls { Seen }
 import server/backend { Tx, User }
 import ../share/phrases { bundle_name, from_table }
-import ../share/runs { Run }
 import ./access
 import ./account
 import ./journal
@@ -252,19 +251,46 @@ fn ticks_at(db: State, table: Int) -> List<((Int, Int, Int), Tick)> {
     }
   }
 
-  db.runs_at(table).flat_map(run => ticks_in(db, run))
-}
-
-fn ticks_in(db: State, run: Run) -> List<((Int, Int, Int), Tick)> {
-  claim every key: (Int, Int, Int), tick: Tick {
-    result.has((key, tick))
-      == (key.0 == run.origin
-        and run.has(key.1)
-        and db.ticks.row(key) == tick
-        and db.has_missed(key.0, key.1, key.2))
+  origins = Set.of(db.runs_at(table).map(run => run.origin))
+  prove every key: (Int, Int, Int) {
+    if keeps_off_list(db, table, key) { origins.has(key.0) }
   }
 
-  Run { origin, first_bundle, last_bundle, .. } = run
-  ticks = db.ticks.all().from((origin, first_bundle)).through((origin, last_bundle)).to_list()
-  ticks.filter(((key, _)) => db.has_missed(key.0, key.1, key.2))
+  var found = List<((Int, Int, Int), Tick)>()
+  for origin in origins {
+    invariant every key: (Int, Int, Int) {
+      if keeps_off_list(db, table, key)
+          and not _rest.has(key.0)
+          and db.ticks.row(key) is some(tick) {
+        found.has((key, tick))
+      }
+    }
+
+    found.append(ticks_from(db, table, origin))
+  }
+
+  found
+}
+
+fn ticks_from(db: State, table: Int, origin: Int) -> List<((Int, Int, Int), Tick)> {
+  claim every row in result {
+    keeps_off_list(db, table, row.0) and db.ticks.row(row.0) == row.1
+  }
+
+  claim every key: (Int, Int, Int) {
+    if key.0 == origin and keeps_off_list(db, table, key) and db.ticks.row(key) is some(tick) {
+      result.has((key, tick))
+    }
+  }
+
+  ticks = db.ticks.all().under(origin).to_list()
+  prove every bundle: Int, instruction: Int {
+    if db.ticks.row((origin, bundle, instruction)) is some(tick) {
+      ticks.has(((origin, bundle, instruction), tick))
+    }
+  }
+
+  ticks.filter(
+    ((key, _)) => db.find_holder(key.0, key.1) == table and db.did_miss(key.0, key.1, key.2)
+  )
 }

@@ -104,7 +104,7 @@ pub fn build(db: State, user: User, table: Int) -> Worksheet {
   setup = access.table_to_see(db, user, table)
   notices = instructions.notices(db)
   listed = rechecks.for_table(db, table)
-  (held, unheard) = (db.runs_at(table), db.unheard_at(table))
+  unheard = db.unheard_at(table)
   asked = questions.readable(db, user).filter(it => it.table == table).reversed()
   Worksheet {
     number: table,
@@ -112,9 +112,9 @@ pub fn build(db: State, user: User, table: Int) -> Worksheet {
     leaders: tables.leader_names(db, table),
     is_mine: db.leads(user.id, table),
     may_hand_on: access.is_supervisor(user),
-    runs: held.map(run => HeldRun(db, run)),
+    runs: db.runs_at(table).map(run => HeldRun(db, run)),
     unheard: notices.filter(notice => unheard.has(notice.number)),
-    heard: notices.reversed().filter_map(notice => heard(db, held, notice)),
+    heard: notices.reversed().filter_map(notice => heard(db, table, notice)),
     rechecks: listed,
     looks: ticking.looks(db, table),
     answers: notices.filter(notice => asked.any(it => it.answer == notice.number)),
@@ -133,8 +133,16 @@ fn HeldRun.new(db: State, run: Run) -> HeldRun {
   }
 }
 
-fn heard(db: State, held: [Run], notice: Notice) -> Heard? {
-  reports = held.filter_map(run => report(db, run, notice.number))
+fn heard(db: State, table: Int, notice: Notice) -> Heard? {
+  claim if result is some(it) { it.notice == notice and it.is_true_of(db, table) }
+  claim every origin: Int, start: Int {
+    if db.holds_run(table, origin, start)
+        and db.acknowledgements.row((origin, start, notice.number)) is not none {
+      result is not none
+    }
+  }
+
+  reports = db.runs_at(table).filter_map(run => report(db, run, notice.number))
   if reports.is_empty() { none } else { Heard { notice, reports } }
 }
 

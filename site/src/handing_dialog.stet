@@ -32,6 +32,7 @@ view HandingDialog(giver: Int, held: [Run], on.close) {
     handover = await Server.handing_on.preview(proposal)
     if not await agrees_to(handover) { return }
 
+    // allow(unchecked-edit): This is what the question showed, and no refresh changes it.
     await Server.handing_on.hand_on(Seen.of(handover))
     toasts.show("Table {taker} now holds {run_name(taker, handover.going)}.", kind: :success)
     await on.close()

@@ -63,7 +63,9 @@ pub view QuestionCard(asked: Asked, children: view()) {
   <article class="question card compact">
     <small class="muted">
       <strong>"Table {asked.table}"</strong>
-      if asked.bundle is some(bundle) { " · Bundle {bundle}{phrases.from_table(asked.table, asked.origin)}" }
+      if asked.bundle is some(bundle) {
+        " · Bundle {bundle}{phrases.from_table(asked.table, asked.origin)}"
+      }
       " · {asked.by} · "
       <RelativeTime at={asked.at} is_past={true}/>
     </small>
