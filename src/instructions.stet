@@ -173,8 +173,6 @@ export mutation issue(
   letting_go.record(edit db, tx, dropped, number)
   prove every work in dropped {
     letting_go.is_recorded(before, db, work.table, work.instruction, number)
-  } by {
-    letting_go.line_records(before, db, work, number)
   }
 
   prove every origin: Int, bundle: Int, instruction: Int {

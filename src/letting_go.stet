@@ -113,10 +113,6 @@ pub fn record(edit db: State, tx: Tx, dropped: [WorkLeft], replacement: Int) {
         or (earlier.row(position) is none and earlier.size() < position <= db.journal.size())
     }
 
-    invariant every it in dropped[..done] {
-      gained_line(old db, db, it.table, described(it, replacement))
-    }
-
     journal.write(edit db, tx, work.table, described(work, replacement))
   }
 }
@@ -134,12 +130,6 @@ pub spec fn is_recorded(
       and work.is_true_of(before)
       and gained_line(before, after, table, described(work, replacement))
   }
-}
-
-pub proof fn line_records(before: State, after: State, work: WorkLeft, replacement: Int) {
-  require work.is_true_of(before)
-  require gained_line(before, after, work.table, described(work, replacement))
-  claim is_recorded(before, after, work.table, work.instruction, replacement)
 }
 
 spec fn gained_line(before: State, after: State, table: Int, what: Str) -> Bool {

@@ -44,7 +44,6 @@ pub fn for_table(db: State, table: Int) -> List<Recheck> {
   var listed = List<Recheck>()
   held = db.runs_at(table)
   for done, run in held {
-    invariant is_in_order(table, listed)
     invariant every it in listed {
       any earlier in held[..done] { earlier.origin == it.origin and earlier.has(it.bundle) }
     }
@@ -54,10 +53,6 @@ pub fn for_table(db: State, table: Int) -> List<Recheck> {
           and any earlier in held[..done] { earlier.origin == origin and earlier.has(bundle) } {
         shows(listed, origin, bundle, instruction)
       }
-    }
-
-    prove every earlier in held[..done] {
-      comes_before(table, (earlier.origin, earlier.last_bundle), (run.origin, run.first_bundle))
     }
 
     listed.append(for_run(db, run))

@@ -155,10 +155,9 @@ export query listed_by_lowering(_: Staff, db: State, number: Int, details: Detai
   is_final = db.furthest_bundle(number) != 0 or db.is_handed_on(number)
   if not is_final or edited.first_bundle >= saved.first_bundle { return none }
 
-  instructions = db.instructions.all().keys()
   var count = 0
   for bundle in edited.first_bundle..saved.first_bundle {
-    if instructions.any(it => is_owed_once_added(db, number, bundle, it)) { count += 1 }
+    if would_be_listed(db, number, bundle) { count += 1 }
   }
 
   count
@@ -166,12 +165,21 @@ export query listed_by_lowering(_: Staff, db: State, number: Int, details: Detai
 
 // Whether a bundle would be listed for an instruction, if its table's bundles began at or before
 // it. It may have a tick from when it was in the run before.
-fn is_owed_once_added(db: State, table: Int, bundle: Int, instruction: Int) -> Bool {
-  heard =
-    db.acknowledgements.get((table, db.find_start(table, bundle), instruction)) else return false
+spec fn is_owed_once_added(db: State, table: Int, bundle: Int, instruction: Int) -> Bool {
   db.sends_back(instruction)
+    and db.acknowledgements.row((table, db.start_of(table, bundle), instruction)) is some(heard)
     and bundle <= heard.last_finished
-    and not db.ticks.has((table, bundle, instruction))
+    and db.ticks.row((table, bundle, instruction)) is none
+}
+
+fn would_be_listed(db: State, table: Int, bundle: Int) -> Bool {
+  claim result == any instruction: Int { is_owed_once_added(db, table, bundle, instruction) }
+
+  db.reports_of(table, db.find_start(table, bundle)).any(((key, heard)) => {
+    db.sends_back(key.2)
+      and bundle <= heard.last_finished
+      and not db.ticks.has((table, bundle, key.2))
+  })
 }
 
 export mutation remove(_: Staff, edit db: State, edit tx: Tx, seen: Seen<ListedTable>) {

@@ -229,9 +229,7 @@ pub fn looks(db: State, table: Int) -> List<Look> {
     }
   }
 
-  newest_first = found.values().sorted_by(look => look.at).reversed()
-  prove every _, look in found { newest_first.has(look) }
-  newest_first
+  found.values().sorted_by(look => look.at).reversed()
 }
 
 spec fn keeps_off_list(db: State, table: Int, key: (Int, Int, Int)) -> Bool {
@@ -252,10 +250,6 @@ fn ticks_at(db: State, table: Int) -> List<((Int, Int, Int), Tick)> {
   }
 
   origins = Set.of(db.runs_at(table).map(run => run.origin))
-  prove every key: (Int, Int, Int) {
-    if keeps_off_list(db, table, key) { origins.has(key.0) }
-  }
-
   var found = List<((Int, Int, Int), Tick)>()
   for origin in origins {
     invariant every key: (Int, Int, Int) {
@@ -284,12 +278,6 @@ fn ticks_from(db: State, table: Int, origin: Int) -> List<((Int, Int, Int), Tick
   }
 
   ticks = db.ticks.all().under(origin).to_list()
-  prove every bundle: Int, instruction: Int {
-    if db.ticks.row((origin, bundle, instruction)) is some(tick) {
-      ticks.has(((origin, bundle, instruction), tick))
-    }
-  }
-
   ticks.filter(
     ((key, _)) => db.find_holder(key.0, key.1) == table and db.did_miss(key.0, key.1, key.2)
   )
