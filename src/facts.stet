@@ -48,6 +48,10 @@ pub fn State.has_acknowledged(self, table: Int, instruction: Int) -> Bool {
 
 // The acknowledgement that a new part of this run starts with, if any.
 pub fn State.inherited(self, origin: Int, start: Int, instruction: Int) -> Acknowledgement? {
+  spec whole = @acknowledgements.row((origin, start, instruction))
+  claim (result is not none) == (whole is not none and @instructions.row(instruction) is not none)
+  claim if result is some(part) { part.last_finished == 0 and part.stamp == whole?.stamp }
+
   if not @instructions.has(instruction) { return none }
   Acknowledgement { ..try @acknowledgements.get((origin, start, instruction)), last_finished: 0 }
 }

@@ -481,3 +481,10 @@ test "a corrected number says who corrected it" {
   expect broken_by_report(1, Acknowledgement { ..corrected_to(4, turn: 0), correction }) == rule
   expect broken_by_report(3, corrected_to(6, turn: 2)) == rule
 }
+
+test "an earlier release's acknowledgement is the table's own, for its one run" {
+  var db = sample_state()
+  db.acknowledgements.insert(for_lowest_run((2, 3)) else panic("no key"), heard_after(102))
+  expect rechecks.for_table(db, 2).map(it => it.bundle) == [101, 102]
+  expect db.has_acknowledged(2, 3) and not db.has_acknowledged(1, 3)
+}
