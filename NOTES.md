@@ -60,7 +60,7 @@ There are no open questions.
 - A run's list, ticks and acknowledged numbers go with it, still naming who made them. A part starts with 0 for each instruction acknowledged for its run, under the same names. The taker must acknowledge any other instruction in force for that run.
 - Lists, maps and counts show a bundle under its holder. The table's own come first, then the others by the table where they began, each in order of number. Away from the table where it began, it's named like "bundle 31 from table 1".
 - The record gains a line under each of the two tables, naming the bundles and the other table.
-- A table that holds no run is closed, and nothing waits for it to acknowledge. It still counts among the hall's tables. Handing it a run reopens it, so one that has missed an instruction stays closed.
+- A table that holds no run is closed, and nothing waits for it to acknowledge. It still counts among the hall's tables, but "Every table has acknowledged" leaves it out. Handing it a run reopens it, so one that has missed an instruction stays closed.
 
 ### Replacing an instruction
 - A wrong instruction is replaced with a new one, which every open table has to acknowledge. The old one stays on the board, marked as replaced, and no longer sends any bundle back. The new one says for itself whether it applies to work already done.

@@ -2,7 +2,7 @@
 
 An announcement board for an overnight vote count. Table leaders ask about doubtful papers, and the supervisor answers with an instruction for the whole hall. Each leader acknowledges it by entering the last bundle that their table finished. The app then lists the bundles that need another look, each once and with all the instructions that it missed, and the leaders tick them off.
 
-The supervisor sees which tables are behind and when the hall is all clear. There's also a display for the wall, and a record of the night to download. [NOTES.md](NOTES.md) has the rules.
+The supervisor sees which tables are behind and when the hall is all clear, and can hand a run of bundles from one table to another. There's also a display for the wall, and a record of the night to download. [NOTES.md](NOTES.md) has the rules.
 
 ## Starting it
 
@@ -14,49 +14,53 @@ That needs Node 22.15 or later. The server starts without those settings too, bu
 2. Under **Set-up**, add each table with its run of bundles.
 3. Have the leaders create accounts, or invite them under **People**. With no mail settings, the server prints each code and link.
 4. Under **People**, give each leader a table. An admin can also make supervisors there, and can demote or disable any other admin.
+5. To move work during the night, open a table from **Hall** and press **Hand bundles on**.
 
 ## What's proved
 `stet prove` shows these for all inputs.
 
 **The lists, as the server sends them**
-- A table's list has exactly the bundles that need another look, each once, with all the instructions that it missed and no others (src/rechecks.stet).
-- A table's screen and a leader's first screen are sent that list, and the instructions that the table has heard and has yet to hear, as they were worded. A table's screen is sent to its leaders and the supervisors, and refused to anyone else (src/worksheet.stet, src/home.stet).
-- The supervisor is sent every table's list, and each table's count of listed bundles. The hall is called clear exactly when there's no instruction to acknowledge, bundle to look at or question to answer (src/hall.stet).
+- Every bundle is among the runs of exactly one table (src/runs.stet).
+- A table's list has exactly the bundles that it holds and that need another look, each once, with all the instructions that it missed and no others. Its own come first, and then the others by where they began (src/rechecks.stet).
+- A table's screen and a leader's first screen are sent that list, the table's runs, and the instructions that those have heard and have yet to hear, as they were worded. A table's screen is sent to its leaders and the supervisors, and refused to anyone else (src/worksheet.stet, src/home.stet).
+- The supervisor is sent every table's list, and each table's count of listed bundles. The hall is called clear exactly when no run awaits an acknowledgement, and there's no bundle to look at or question to answer (src/hall.stet).
 - A saved question's text can only be opened for a leader of its table or for a supervisor (src/access.stet).
 
 **What each action does.** None of these changes any list in another way.
 
 | Action | Is accepted exactly when | Does this |
 |-|-|-|
-| Issuing (src/instructions.stet) | Any instruction that it replaces is in force, no question that it answers has an answer, and the supervisor has agreed if it's "from now on" and lets work go | Saves it as it was sent, for every table to acknowledge. Answers just those questions, and takes the replaced instruction off every list |
-| Acknowledging (src/acknowledging.stet) | The table's leader gives an instruction that it has yet to acknowledge, and 0 or a bundle in its run, no lower than any it has given | Saves that number. If the instruction applies to work done, lists the bundles up to it |
-| Correcting (src/acknowledging.stet) | The table's leader began from the saved number, and either keeps it, or gives 0 or a bundle in the run that's in order with the others | Lists the bundles up to the new number instead, and keeps the ticks |
-| Ticking off (src/ticking.stet) | The table's leader sends an instruction that the bundle is still listed for | Clears the instructions that were sent, for that bundle |
-| Putting back (src/ticking.stet) | The table's leader sends an instruction that the bundle is ticked off for | Lists it again for each of those sent that it missed, unless that's been replaced |
+| Issuing (src/instructions.stet) | Any instruction that it replaces is in force, no question that it answers has an answer, and the supervisor has agreed if it's "from now on" and lets work go | Saves it as it was sent, for every run to await. Answers just those questions, and takes the replaced instruction off every list |
+| Acknowledging (src/acknowledging.stet) | A leader gives one number for each of their table's runs that awaits the instruction, and there is such a run. Each is 0 or a bundle in its run, no lower than any given for that run | Saves those numbers. If the instruction applies to work done, lists each run's bundles up to its number |
+| Correcting (src/acknowledging.stet) | The holder's leader began from the saved number, and either keeps it, or gives 0 or a bundle in the run that's in order with the others | Lists the bundles up to the new number instead, and keeps the ticks |
+| Ticking off (src/ticking.stet) | The holder's leader sends an instruction that the bundle is still listed for | Clears the instructions that were sent, for that bundle |
+| Putting back (src/ticking.stet) | The holder's leader sends an instruction that the bundle is ticked off for | Lists it again for each of those sent that it missed, unless that's been replaced |
+| Handing on (src/handing_on.stet) | The giver holds the run, and a part begins within it, above its first bundle and every number reported for it. The taker is another table with under 20 runs, which has itself acknowledged all that's in force and has nothing waiting. The question's bundles, count and closing are still true | Moves just those bundles to the taker. The same bundles need another look for the same instructions, and await the same acknowledgements. No tick, question or earlier acknowledgement changes |
 
 It's also proved just when a question can be asked, withdrawn or answered (src/questions.stet).
 
 **Letting work go** (src/instructions.stet, src/letting_go.stet)
 - A "from now on" replacement only takes a bundle off a list if it was sent with the supervisor's agreement.
-- Each table that had bundles listed for the old instruction then gains a line in the record, written from exactly those bundles. So does each that had yet to acknowledge it, if it applied to work done. The line's words are only tested, and so is that no other table gains one.
+- Each table that held bundles listed for the old instruction then gains a line in the record, written from exactly those bundles and the runs that awaited it. So does each that only had such runs, if it applied to work done. The line's words are only tested, and so is that no other table gains one.
 - The dialog is sent how many bundles that is, and which tables have yet to acknowledge.
 
 **Editing a table** (src/tables.stet)
-- It takes nothing off any list, and changes no tick or acknowledgement. All that a list gains is bundles added before that table's first, for what they missed and aren't ticked off for.
-- The page can first ask how many bundles an edit would list, and gets that number just when it lowers a started table's first bundle. The number can be out of date if a leader acts before the supervisor answers.
+- It takes nothing off any list, and changes no tick, acknowledgement or run's holder. All that the lists gain is bundles added before that table's first, for what they missed and aren't ticked off for.
+- The page can first ask how many bundles an edit would list, and gets that number just when it lowers the first bundle of a table that has started or whose bundles have been handed on. The number can be out of date if a leader acts before the supervisor answers.
 
 **The ticked-off bundles,** as they're worked out. Passing these on to a screen is only tested.
 - They have just the ticks that keep a bundle off the list, each with who made it and when (src/ticking.stet).
 - The map marks a bundle as ticked off exactly when it has such a tick and isn't listed (src/progress.stet).
 
 **What no mutation does,** even one that's added later. These are also checked on every save (src/state.stet).
-- Only a table's leaders acknowledge, tick off or ask for it, and nobody ticks a bundle off in advance.
-- An acknowledgement is of an instruction in force, and is never removed. Only its number changes, and it then says who changed it and when. The number is 0 or in the table's run, and never goes down from one acknowledgement to the next.
-- Only a supervisor sets up tables, gives them leaders, issues an instruction, answers a question or sets someone else's name.
+- Only the leaders of the table that holds a run acknowledge or tick off for it, and nobody ticks a bundle off in advance. Only a table's leaders ask for it.
+- Runs never join. A part begins above every number reported for its run, and starts with a copy of each of that run's acknowledgements, at 0. Handing on changes no tick and no other acknowledgement.
+- Apart from those copies, an acknowledgement is of an instruction in force. It's never removed. Only its number changes, and it then says who changed it and when. The number is 0 or in its run, and never goes down from one of the run's acknowledgements to the next.
+- Only a supervisor sets up tables, gives them leaders, hands bundles on, issues an instruction, answers a question or sets someone else's name.
 - An instruction is never changed or removed, and it takes a new, later one to replace it.
 - A question is only answered by an instruction that exists, and is then never changed or removed.
-- No change to a table's set-up drops a bundle that it has reported finished, or undoes a tick. A table with a leader, an acknowledgement or a question isn't removed.
-- Whatever changes a table, who leads it, or one of its acknowledgements, ticks or questions adds a line to the record under that table. A new instruction adds one under the whole hall, which also stands for the questions that it answers. A line goes at the end, has the account that really made the change and the time, and is never edited or removed.
+- No change to a table's set-up drops a bundle that it has reported finished, or undoes a tick. Once any of its bundles are handed on, its last is fixed and its first isn't raised. A table with a leader, an acknowledgement or a question isn't removed, and nor is one that has given or taken a run.
+- Whatever changes a table, who leads it, which runs it holds, their acknowledgements or ticks, or its questions adds a line to the record under that table. A new instruction adds one under the whole hall, which also stands for the questions that it answers. A line goes at the end, has the account that really made the change and the time, and is never edited or removed.
 
 **Where the proofs stop**
 - They take Stet's store and sign-in on trust. That includes saving nothing of a refused call, and keeping all but supervisors out of an export that takes `Staff`.
@@ -65,26 +69,28 @@ It's also proved just when a question can be asked, withdrawn or answered (src/q
 
 ## What's only checked as it runs
 - Following an instruction's replacements is proved to end, but that's because each step is checked, and panics unless it goes to a later instruction. The rules above keep such a row from being saved.
+- Handing on a part panics if acknowledgements are somehow already saved for it.
 - Rows that an earlier release saved are checked against `State.invariants` when a new one first starts. Nothing checks them against the rest of the rules.
 
 ## What's only tested
 `stet test --thorough --scripts` runs these.
 
 - Everything on the page, including that it draws the server's list, that a tick sends just the instructions that were on the screen, that an instruction names the questions that were picked for it, and that agreement is only sent if its box is ticked.
+- That the page asks before handing bundles on, fills in a finished run's number, says that a table is closed, names a bundle by where it began, and fits 20 runs on a phone.
 - That the page asks before lowering a started table's first bundle, and that the question and the record name the instructions that a removed table hadn't acknowledged.
 - That the wall display fits a projector of 1920 by 1080, with the longest instruction and 100 tables behind, and counts any beyond those.
 - The rest of what the screens are sent: the questions, who acknowledged or corrected a number, the map's other marks, the banner that calls a leader back, and the tables that the board and the wall are waiting for.
 - The words of the record's lines, including the name and address that stand for an account, and its screen and download.
 - That a valid change to the set-up or to people is accepted.
 - That a stranger sees nothing, and that no reply or refusal tells a table about another's questions or bundles. The search for requests that break a rule can't use a mailed link, so only written scenes set a password by one.
-- Screens that are behind, people acting at once, lost replies, crashes and restarts, and a hall of 30,000 bundles.
+- Screens that are behind, people acting at once, lost replies, crashes and restarts, and a hall of 30,000 bundles, with 20 full runs at one table and another's cut into 1,000.
 
-Generated nights also compare the lists, the refusals and the names in the record with a model that follows the paper. They have mistyped and corrected numbers, bundles put back, work let go, lowered first bundles and other changes of set-up, and a second leader who moves between tables and goes by someone else's name. A plain `stet test` plays only four of them.
+Generated nights also compare the lists, the refusals and the names in the record with a model that follows the paper. They have mistyped and corrected numbers, bundles put back, work let go, runs handed on and back, lowered first bundles and other changes of set-up, and a second leader who moves between tables and goes by someone else's name. A plain `stet test` plays only four of them.
 
 Nothing can check that a leader typed the true number, or really looked at a bundle.
 
 ## The code
-src/ is the server. Start with rows.stet and state.stet for what's saved, access.stet for who may do what, and rechecks.stet for the list. site/src/ is the page, which starts in app.stet. After changing a saved type, run `stet accept` and commit what it writes.
+src/ is the server. Start with rows.stet and state.stet for what's saved, runs.stet for who holds what, access.stet for who may do what, and rechecks.stet for the list. site/src/ is the page, which starts in app.stet. After changing a saved type, run `stet accept` and commit what it writes.
 
 The page uses Stet's look, data tables, dialogs, menus, toasts, tooltips and icons. It leaves out a few parts that might have fitted:
 - A leader's checklist isn't a data table, since a search or a second page could hide a bundle from them.
@@ -94,6 +100,8 @@ The page uses Stet's look, data tables, dialogs, menus, toasts, tooltips and ico
 
 ## Putting it online
 Stet's pages are experimental, and `stet doc KNOWN.pages` lists their known bugs.
+
+Data from before runs could be handed on is converted when this release first opens it, and the earlier release can't open it after that. So take a backup first.
 
 For a hosting service, run `stet release --verify --target x86_64-linux-gnu` and then `stet deploy docker`, which adds a Dockerfile and out/backup. Ship everything in out/, and give it these settings. `stet doc DEPLOY BACKUPS` has the rest.
 - HOST=0.0.0.0 serves other machines, and PORT is 8080 by default. HOSTS lists the names that people call it by, separated by commas, such as notes.example.com or a router's nas.lan or nas.fritz.box. The server refuses any other, apart from an address or a local name such as localhost.
