@@ -11,7 +11,7 @@ import ./instructions { announce }
 import ./main { play }
 import ./people { id_of, invited }
 import ./questions { put_question }
-import ./tables { Details, add_table, seated }
+import ./tables { Details, ListedTable, add_table, seated }
 import ./ticking { three_to_recheck, tick }
 import ./rows { LastFinished }
 
@@ -56,7 +56,18 @@ test "only supervisors can tell what someone's email address is" with scenarios 
     proposal = Proposal { giver: 1, origin: 1, start: 0, from_bundle: none, taker: 2 }
     going = Run { origin: 1, start: 0, first_bundle: 1, last_bundle: 20 }
     handover = Handover { proposal, going, listed_count: 0, closes_giver: true }
+    details = Details { area: "", first_bundle: 1, last_bundle: 20 }
+    listed = ListedTable {
+      number: 1,
+      details,
+      is_handed_on: false,
+      runs: [going],
+      leaders: [],
+      unheard: [],
+    }
+
     for outsider in [bo, anonymous()] {
+      _ = outsider.post_call(Server.tables.remove(Seen.of(listed)))
       _ = outsider.post_call(Server.handing_on.hand_on(Seen.of(handover)))
       _ = outsider.post_call(Server.questions.point_to("ann@example.com", 1))
     }

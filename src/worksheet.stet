@@ -38,12 +38,12 @@ pub data Worksheet {
   leaders: List<Text>,
   is_mine: Bool,
   may_hand_on: Bool,
+  questions: List<Asked>,  // The request search in access.tests misses their ids if they're later.
   runs: List<HeldRun>,
   unheard: List<Notice>,
   heard: List<Heard>,
   rechecks: List<Recheck>,
   looks: List<Look>,
-  questions: List<Asked>,
   answers: List<Notice>,
   progress: List<Progress>,
 }
