@@ -33,6 +33,8 @@ There are no open questions.
 16. A "from now on" replacement never takes a bundle off a list unless the supervisor agreed to that, and the record then names the bundle.
 17. Every bundle is held by exactly one table.
 18. Handing on never changes which bundles need another look, or for which instructions, and undoes no tick.
+19. Ticking off a stretch changes no bundle outside it, even one with the same number that began at another table. Rules 1, 4 and 6 hold for each bundle in it.
+20. A stretch is saved in one step, so a crash or a lost connection never leaves it half saved.
 
 ## Other rules that you'd notice
 
@@ -75,6 +77,15 @@ There are no open questions.
 - Instructions can be acknowledged in any order.
 - A leader can correct a mistyped acknowledgement without a supervisor, even downwards or to 0, and can put back a bundle that was ticked off by mistake.
 - If a bundle gains an instruction from someone else's acknowledgement while it's on a leader's screen, their next tick on it is stopped once, so that they notice. That's so even if it left the list in between.
+
+### Ticking off a stretch
+- When two or more bundles are listed, a leader can press "Tick off several" and give a first and a last number. If the table holds bundles that began at more than one table, they also choose which, and its own comes first.
+- The stretch is the table's listed bundles that began there, from the first number to the last, both included. It may cross runs. Numbers that aren't listed are passed over, even at the ends.
+- It's refused, with the reason, if a number is missing or isn't a whole number from 1 to 999,999, if the last is below the first, or if it has no listed bundle.
+- The screen says how many bundles that is, names the lowest, the highest and their instructions, and asks. On no, nothing is saved and the numbers stay as typed.
+- On yes, each bundle is cleared of what the screen listed it for when the question was asked. Whatever has been listed since stays, and a bundle that has since been ticked off or handed on is passed over. The message says how many were ticked off, and whether either of those happened.
+- If someone else has given any bundle on the leader's screen another instruction, their next stretch is stopped once, as a single tick is.
+- Each bundle gets its own line in the record, in order of number, and is shown and put back as if it had been ticked off alone.
 
 ### Questions
 - A table may ask any number of questions, and can withdraw one until it's answered.
