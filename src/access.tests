@@ -11,6 +11,7 @@ import ./instructions { announce }
 import ./main { play }
 import ./people { id_of, invited }
 import ./questions { put_question }
+import ./stretches { stretch_call }
 import ./tables { Details, ListedTable, add_table, seated }
 import ./ticking { three_to_recheck, tick }
 import ./rows { LastFinished }
@@ -69,6 +70,7 @@ test "only supervisors can tell what someone's email address is" with scenarios 
     for outsider in [bo, anonymous()] {
       _ = outsider.post_call(Server.tables.remove(Seen.of(listed)))
       _ = outsider.post_call(Server.handing_on.hand_on(Seen.of(handover)))
+      _ = outsider.post_call(stretch_call(1, 1, 1, 2, [1]))
       _ = outsider.post_call(Server.questions.point_to("ann@example.com", 1))
     }
   })
@@ -107,6 +109,7 @@ test "a table can't tell what becomes of the bundles that it handed on" with sce
     // The test can't make up these calls either.
     for (outsider, table) in [(ann, 1), (cy, 3)] {
       _ = tick(outsider, table, 3, [1], origin: 1) fails _
+      for claimed in [table, 2] { _ = outsider.post_call(stretch_call(claimed, 1, 3, 3, [1])) }
       _ = outsider.post_call(Server.ticking.put_back(table, 1, 3, [1]))
       _ = outsider.post_call(Server.acknowledging.correct(table, 1, 0, 1, Edit.of(5, 4)))
     }
@@ -123,6 +126,7 @@ fn keep_at_table_1(edit worlds: two_worlds.Worlds, make_secret: fn(TestClient) -
   // The test can't make up these calls, since their arguments have to agree.
   for outsider in outsiders {
     _ = tick(outsider, 1, 2, [1]) fails _
+    for table in 1..=2 { _ = outsider.post_call(stretch_call(table, 1, 2, 2, [1])) }
     _ = outsider.post_call(Server.ticking.put_back(1, 1, 2, [1]))
   }
 }
@@ -185,6 +189,11 @@ fn leader_at_work(admin: TestClient, name: Str, table: Int) -> TestClient {
 
   tick(leader, table, 1, [1])
   leader.send(Server.ticking.put_back(table, table, 1, [1]))
+  _ = leader.send(stretch_call(table, table, 3, 4, [1]))
+  for bundle in 3..=4 {
+    leader.send(Server.ticking.put_back(table, table, bundle, [1]))
+  }
+
   tick(leader, table, 2, [1])
   _ = put_question(leader, table, "Is a paper signed {name} a vote?")
   leader

@@ -15,6 +15,7 @@ import ./people
 import ./questions
 import ./reset
 import ./state { database }
+import ./stretches
 import ./tables
 import ./ticking
 import ./worksheet
@@ -42,6 +43,7 @@ pub fn add(edit router: backend.Router) {
   people.add_routes(edit router)
   questions.add_routes(edit router)
   reset.add_routes(edit router)
+  stretches.add_routes(edit router)
   tables.add_routes(edit router)
   ticking.add_routes(edit router)
   worksheet.add_routes(edit router)

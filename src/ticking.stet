@@ -55,16 +55,16 @@ export mutation tick_off(
   cleared = owed.filter(it => shown.instructions.has(it))
   if cleared.is_empty() { fail calls.invalid(why_not_listed(db, table, shown)) }
 
-  tick = Tick { stamp: Stamp { by: tx.user_id, at: tx.now } }
-  set_ticks(edit db.ticks, shown.origin, shown.bundle, cleared, tick)
-  journal.write(
-    edit db,
-    tx,
-    table,
-    "Ticked off {described(table, shown.origin, shown.bundle, cleared)}",
-  )
-
+  clear(edit db, tx, table, Recheck { ..shown, instructions: cleared })
   owed.filter(it => not cleared.has(it))
+}
+
+// Saves a bundle's ticks for these instructions, and its line in the record.
+pub fn clear(edit db: State, tx: Tx, table: Int, cleared: Recheck) {
+  Recheck { origin, bundle, instructions } = cleared
+  tick = Tick { stamp: Stamp { by: tx.user_id, at: tx.now } }
+  set_ticks(edit db.ticks, origin, bundle, instructions, tick)
+  journal.write(edit db, tx, table, "Ticked off {described(table, origin, bundle, instructions)}")
 }
 
 // Gives a bundle this tick for each of these instructions, or takes their ticks away if it's none.
