@@ -1,12 +1,13 @@
 import tasks
-import server/scenarios { TestClient, anonymous }
+import test_tabs { BrowserTab, css }
+import server/scenarios { TestClient, anonymous, becomes_true, kill, start, wait }
 import ./account { joined }
 import ./acknowledging { hear }
 import ./handing_on { hand, hear_runs, three_tables }
 import ./instructions { announce }
 import ./journal { whole_record }
 import ./main { play }
-import ./rechecks { listed_for }
+import ./rechecks { listed_for, listed_on }
 import ./tables { seated }
 import ./ticking { tick }
 
@@ -80,6 +81,20 @@ test "a stretch leaves out another table's run that lies within it" with scenari
   })
 }
 
+test "the server refuses numbers that the page wouldn't send" with scenarios {
+  play(() => {
+    (sue, ann, _, _) = thirteen_listed()
+    ends = [("6", "2"), ("9", "40"), ("0", "5"), ("1", "1000000"), ("1", "null"), ("3", "3")]
+    for (first, last) in ends {
+      expect listed_for(sue, 1) == anns_list
+      stretch = `{"origin":1,"first_bundle":` + first + `,"last_bundle":` + last + `}`
+      body = `{"table":1,"shown":[[3,[1,2]]],"stretch":` + stretch + `}`
+      status = ann.post("/_calls/stretches/tick_off", body).status()
+      expect status == if first == "3" { 200 } else { 400 }
+    }
+  })
+}
+
 test "only the leaders of the table that holds a stretch can tick it off" with scenarios {
   play(() => {
     (sue, ann, bo, cy) = thirteen_listed()
@@ -126,5 +141,233 @@ test "a stretch is saved whole or not at all, even if the server crashes or its 
     (listed, new_lines) = (listed_for(sue, 1), whole_record(sue).size - earlier)
     is_saved = listed == ["1: 1 2", "7: 2", "8: 2"] and new_lines == 5
     expect is_saved or (not is_confirmed and listed == anns_list and new_lines == 0)
+  })
+}
+
+// ## On the page
+
+fn give(tab: BrowserTab, first: Str, last: Str) {
+  tab.type("First bundle", first)
+  tab.type("Last bundle", last)
+  tab.click("Continue")
+}
+
+fn open_form(leader: TestClient) -> BrowserTab {
+  tab = leader.open_tab("/")
+  tab.click("Tick off several")
+  tab
+}
+
+test "a leader is asked about a stretch, and each of its bundles gets its own line"
+    with scenarios, test_tabs {
+  play(() => {
+    (sue, ann, _, _) = thirteen_listed()
+    (earlier, tab) = (whole_record(sue), open_form(ann))
+    expect sue.open_tab("/").texts(css(".stats dd"))[1] == "13"
+    expect not tab.is_visible("They began at")
+    wait(2m)
+    give(tab, "2", "6")
+    expect tab.is_visible("Tick off 5 bundles, from 2 to 6?")
+    expect tab.is_visible("Between them, they're listed for instructions 1 and 2.")
+    tab.click("Yes, tick off")
+    expect tab.is_visible("5 bundles are ticked off.") and not tab.is_visible("First bundle")
+    expect listed_on(tab) == ["1: 1 2", "7: 2", "8: 2"] and listed_for(sue, 3) == cys_list
+    expect sue.open_tab("/").texts(css(".stats dd"))[1] == "8"
+    expect whole_record(sue)
+      == earlier + [
+        "Table 1: Ticked off bundle 2 for instruction 2",
+        "Table 1: Ticked off bundle 3 for instructions 1 and 2",
+        "Table 1: Ticked off bundle 4 for instructions 1 and 2",
+        "Table 1: Ticked off bundle 5 for instructions 1 and 2",
+        "Table 1: Ticked off bundle 6 for instruction 2",
+      ]
+
+    tab.click("Show all 6")
+    expect tab.texts(css(".ticked div small"))
+      == List.filled(5, Text("9:02 AM · ann")) + ["9:00 AM · ann"]
+    tab.click("Tick off several")
+    expect tab.value("First bundle") == "" and tab.value("Last bundle") == ""
+  })
+}
+
+test "saying no keeps the numbers, and one of a stretch's bundles can be put back alone"
+    with scenarios, test_tabs {
+  play(() => {
+    (sue, ann, _, _) = thirteen_listed()
+    tab = ann.open_tab("/")
+    tab.click("Tick off bundle 4")
+    earlier = (whole_record(sue), listed_for(sue, 1))
+    tab.click("Tick off several")
+    give(tab, "3", "999")
+    expect tab.is_visible("Tick off 5 bundles, from 3 to 8?")
+    tab.click("Go back")
+    expect (whole_record(sue), listed_for(sue, 1)) == earlier
+    expect tab.value("First bundle") == "3" and tab.value("Last bundle") == "999"
+
+    tab.click("Continue")
+    tab.click("Yes, tick off")
+    expect listed_on(tab) == ["1: 1 2", "2: 2"]
+    tab.click("Show all 7")
+    tab.click("Put back bundle 5, for instructions 1 and 2")
+    expect listed_on(tab) == ["1: 1 2", "2: 2", "5: 1 2"]
+  })
+}
+
+test "a stretch that's refused says why, and saves nothing" with scenarios, test_tabs {
+  play(() => {
+    (sue, ann, _, _) = thirteen_listed()
+    (earlier, tab) = (whole_record(sue), open_form(ann))
+    refusals = [
+      ("6", "2", "The last bundle can't be below the first."),
+      ("9", "40", "No bundle is listed from 9 to 40."),
+      ("0", "5", "Enter a number from 1 to 999,999."),
+      ("1", "1000000", "Enter a number from 1 to 999,999."),
+      ("1", "x", "Enter a whole number."),
+      ("1.5", "3", "Enter a whole number."),
+      ("1", "", "This is required."),
+    ]
+    for (first, last, reason) in refusals {
+      give(tab, first, last)
+      expect tab.texts(css(".field-error, .form-error")) == [reason]
+    }
+
+    expect whole_record(sue) == earlier and listed_for(sue, 1) == anns_list
+    give(tab, "7", "7")
+    expect tab.is_visible("Tick off 1 bundle, number 7?")
+    tab.click("Yes, tick off")
+    expect tab.is_visible("1 bundle is ticked off.")
+    expect listed_on(tab) == anns_list[..6] + ["8: 2"]
+  })
+}
+
+test "a leader chooses where a stretch began, and the same numbers from elsewhere stay"
+    with scenarios, test_tabs {
+  play(() => {
+    (sue, _, _, cy) = thirteen_listed()
+    tab = cy.open_tab("/")
+    hand(sue, 1, 3)
+    earlier = whole_record(sue)
+    expect becomes_true(15s, () => listed_on(tab).size == 12)
+    tab.click("Tick off several")
+    expect tab.texts(css("dialog option")) == ["Table 3", "Table 1"]
+    give(tab, "1", "8")
+    expect tab.is_visible("Tick off 4 bundles, from 1 to 4?")
+    tab.click("Go back")
+
+    tab.type("They began at", "Table 1")
+    give(tab, "1", "3")
+    expect tab.is_visible("Tick off 3 bundles from table 1, from 1 to 3?")
+    tab.click("Yes, tick off")
+    expect listed_on(tab) == cys_list + anns_list[3..].map(it => it.replace(":", " from table 1:"))
+    expect whole_record(sue)
+      == earlier + [
+        "Table 3: Ticked off bundle 1 from table 1 for instructions 1 and 2",
+        "Table 3: Ticked off bundle 2 from table 1 for instruction 2",
+        "Table 3: Ticked off bundle 3 from table 1 for instructions 1 and 2",
+      ]
+  })
+}
+
+test "there's nothing to choose if all that a table holds began at one other"
+    with scenarios, test_tabs {
+  play(() => {
+    (sue, _, bo, _) = thirteen_listed()
+    hand(sue, 2, 3)
+    hand(sue, 1, 2)
+    tab = open_form(bo)
+    expect not tab.is_visible("They began at")
+    give(tab, "1", "999999")
+    tab.click("Yes, tick off")
+    expect tab.is_visible("8 bundles are ticked off.") and listed_on(tab).is_empty()
+  })
+}
+
+test "a stretch crosses from one run into another" with scenarios, test_tabs {
+  play(() => {
+    (sue, ann, bo, cy) = thirteen_listed()
+    spread_table_1(sue, ann, bo, cy)
+    tab = open_form(bo)
+    tab.type("They began at", "Table 1")
+    give(tab, "12", "31")
+    expect tab.is_visible("Tick off 2 bundles from table 1, from 12 to 31?")
+    tab.click("Yes, tick off")
+    expect listed_on(tab) == ["101: 2 3", "11 from table 1: 3", "32 from table 1: 3"]
+    expect listed_for(sue, 3)[4..] == ["21 from table 1: 3", "22 from table 1: 3"]
+  })
+}
+
+test "only a leader with two or more bundles listed is offered a stretch"
+    with scenarios, test_tabs {
+  play(() => {
+    (sue, _, bo, cy) = thirteen_listed()
+    _ = cy.send(stretch_call(3, 3, 1, 2, [1, 2]))
+    tabs = [bo.open_tab("/"), sue.open_tab("/tables/1"), cy.open_tab("/")]
+    expect tabs.map(tab => (Int(listed_on(tab).size), tab.is_visible("Tick off several")))
+      == [(1, false), (8, false), (2, true)]
+  })
+}
+
+test "a stretch passes over what left the list while the leader was asked"
+    with scenarios, test_tabs {
+  play(() => {
+    (sue, ann, _, _) = thirteen_listed()
+    (di, tab) = (seated(sue, "di", 1), open_form(ann))
+    give(tab, "2", "6")
+    tick(di, 1, 3, [1, 2])
+    wait(each(0s, 15s))
+    tab.click("Yes, tick off")
+    expect tab.is_visible("4 bundles are ticked off. 1 other was no longer listed for that.")
+    expect listed_on(tab) == ["1: 1 2", "7: 2", "8: 2"]
+    expect whole_record(sue).count(it => it.contains("bundle 3 for")) == 1
+  })
+}
+
+test "a stretch leaves a bundle that joined the list while the leader was asked"
+    with scenarios, test_tabs {
+  play(() => {
+    (sue, ann, _, _) = thirteen_listed()
+    tick(ann, 1, 6, [2])
+    (di, tab) = (seated(sue, "di", 1), open_form(ann))
+    give(tab, "2", "7")
+    di.send(Server.ticking.put_back(1, 1, 6, [2]))
+    expect becomes_true(15s, () => listed_on(tab).size == 8)
+    tab.click("Yes, tick off")
+    expect tab.is_visible(
+      "5 bundles are ticked off. That stretch still needs a look for instruction 2."
+    )
+    expect listed_on(tab) == ["1: 1 2", "6: 2", "8: 2"]
+  })
+}
+
+test "a stretch that's overtaken by a new instruction stays listed for that one"
+    with scenarios, test_tabs {
+  play(() => {
+    (sue, ann, _, _) = thirteen_listed()
+    (di, tab) = (seated(sue, "di", 1), open_form(ann))
+    give(tab, "2", "7")
+    tab.set_network(:late_request(3s))
+    tab.click("Yes, tick off")
+    tab.set_network(:ok)
+    hear(di, 1, announce(sue, "Count circles"), 8)
+
+    message = "6 bundles are ticked off. That stretch still needs a look for instruction 3."
+    expect becomes_true(10s, () => tab.is_visible(message))
+    wait(5s)  // The page has sent its request again, and the first is still on its way.
+    expect listed_on(tab) == ["1: 1 2 3", "2: 3", "3: 3", "4: 3", "5: 3", "6: 3", "7: 3", "8: 2 3"]
+  })
+}
+
+test "a stretch whose reply is lost is saved once, and lasts through a restart"
+    with scenarios, test_tabs {
+  play(() => {
+    (sue, ann, _, _) = thirteen_listed()
+    (earlier, tab) = (whole_record(sue).size, open_form(ann))
+    give(tab, "2", "6")
+    tab.set_network(:lost_reply(1))
+    tab.click("Yes, tick off")
+    kill()
+    start([])
+    expect becomes_true(45s, () => tab.is_visible("5 bundles are ticked off."))
+    expect listed_on(tab) == ["1: 1 2", "7: 2", "8: 2"] and whole_record(sue).size == earlier + 5
   })
 }

@@ -7,6 +7,7 @@ import ../../src/rechecks { Recheck }
 import ../../src/ticking
 import ../../src/worksheet { Worksheet }
 import ./notice { InstructionLine }
+import ./stretch_dialog { TickSeveralButton }
 
 pub view RecheckList(sheet: Worksheet) {
   var ever_listed: List<(Int, Int)> = []
@@ -27,6 +28,7 @@ pub view RecheckList(sheet: Worksheet) {
       if not sheet.rechecks.is_empty() {
         <span class="badge warning">{sheet.rechecks.size.with_noun("bundle", "bundles")}</span>
       }
+      if sheet.is_mine { <TickSeveralButton sheet={sheet}/> }
     </div>
     if sheet.rechecks.is_empty() { <NoRechecks sheet={sheet}/> }
     <ul class="rechecks" tabindex="-1">
