@@ -1,5 +1,5 @@
 // How a leader ticks off a stretch of bundles in one go.
-import calls
+import calls { Seen }
 import server/backend { Tx, User }
 import ./access
 import ./rechecks { Recheck }
@@ -22,6 +22,7 @@ pub type OnScreen = Map<Int, List<Int>>
 pub data Outcome { ticked_count: Int, left: List<Int> }
 
 // As with one bundle, a screen that's behind isn't refused, but only counts for what was on it.
+// `_gains` lets the page stop this call once if the leader may not have noticed a new instruction.
 export mutation tick_off(
   user: User,
   edit db: State,
@@ -29,6 +30,7 @@ export mutation tick_off(
   table: Int,
   stretch: Stretch,
   shown: OnScreen,
+  _gains: Seen<Int>,
 ) -> Outcome {
   _ = access.own_table(db, user, table)
   listed = rechecks.for_table(db, table).filter(it => stretch.has(it.origin, it.bundle))

@@ -1,15 +1,16 @@
+import calls { Edit }
 import tasks
 import test_tabs { BrowserTab, css }
 import server/scenarios { TestClient, anonymous, becomes_true, kill, start, wait }
 import ./account { joined }
-import ./acknowledging { hear }
+import ./acknowledging { correction, hear, hear_by_form }
 import ./handing_on { hand, hear_runs, three_tables }
 import ./instructions { announce }
 import ./journal { whole_record }
 import ./main { play }
 import ./rechecks { listed_for, listed_on }
 import ./tables { seated }
-import ./ticking { tick }
+import ./ticking { three_to_recheck, tick }
 
 // As if every bundle from the first to the last had been shown with these instructions.
 pub fn stretch_call(
@@ -21,7 +22,7 @@ pub fn stretch_call(
 ) -> calls.ExportCall<Outcome> {
   var shown = OnScreen()
   for bundle in Int(first_bundle)..=Int(last_bundle) { shown[bundle] = instructions }
-  Server.stretches.tick_off(table, Stretch { origin, first_bundle, last_bundle }, shown)
+  Server.stretches.tick_off(table, Stretch { origin, first_bundle, last_bundle }, shown, Seen.of(0))
 }
 
 // As `three_tables`, but they've then heard instruction 2 after bundles 8, 101 and 4.
@@ -56,7 +57,7 @@ test "a stretch clears what was both shown and listed within it, in order of num
     for bundle in [7, 6, 3, 2, 1] { shown[bundle] = [2, 1, 9] }
     shown[5] = [2]
     stretch = Stretch { origin: 1, first_bundle: 2, last_bundle: 6 }
-    expect ann.send(Server.stretches.tick_off(1, stretch, shown))
+    expect ann.send(Server.stretches.tick_off(1, stretch, shown, Seen.of(0)))
       == Outcome { ticked_count: 4, left: [1, 2] }
     expect listed_for(sue, 1) == ["1: 1 2", "4: 1 2", "5: 1", "7: 2", "8: 2"]
     expect listed_for(sue, 3) == cys_list
@@ -88,7 +89,7 @@ test "the server refuses numbers that the page wouldn't send" with scenarios {
     for (first, last) in ends {
       expect listed_for(sue, 1) == anns_list
       stretch = `{"origin":1,"first_bundle":` + first + `,"last_bundle":` + last + `}`
-      body = `{"table":1,"shown":[[3,[1,2]]],"stretch":` + stretch + `}`
+      body = `{"table":1,"_gains":0,"shown":[[3,[1,2]]],"stretch":` + stretch + `}`
       status = ann.post("/_calls/stretches/tick_off", body).status()
       expect status == if first == "3" { 200 } else { 400 }
     }
@@ -369,5 +370,90 @@ test "a stretch whose reply is lost is saved once, and lasts through a restart"
     start([])
     expect becomes_true(45s, () => tab.is_visible("5 bundles are ticked off."))
     expect listed_on(tab) == ["1: 1 2", "7: 2", "8: 2"] and whole_record(sue).size == earlier + 5
+  })
+}
+
+// What may happen to the listed bundles before they're listed for a new instruction.
+type Meanwhile = nothing | ticked_off | corrected_away | instruction_replaced | one_left
+
+// Where the leader is when that happens.
+type Stage = at_list | in_form | being_asked
+
+test "a stretch is stopped once if its bundles gained an instruction while the leader looked away"
+    with scenarios, test_tabs {
+  play(() => {
+    (event, stage) = (Meanwhile.all[each(0..5)], Stage.all[each(0..3)])
+    (sue, ann, _) = three_to_recheck()
+    (di, tab) = (seated(sue, "di", 1), ann.open_tab("/"))
+    if stage is not :at_list { tab.click("Tick off several") }
+    if stage is :being_asked { give(tab, "1", "3") }
+    match event {
+      :nothing | :instruction_replaced => {}
+      :ticked_off => _ = di.send(stretch_call(1, 1, 1, 3, [1]))
+      :one_left => _ = di.send(stretch_call(1, 1, 1, 2, [1]))
+      :corrected_away => _ = di.send(correction(1, 1, Edit.of(3, 0)))
+    }
+
+    _ = announce(
+      sue,
+      "A ruling",
+      replaces: if event is :instruction_replaced { some(1) } else { none },
+    )
+    wait(5s)
+    hear(di, 1, 2, 3)
+    wait(5s)
+
+    listed = listed_for(sue, 1)
+    if stage is :at_list { tab.click("Tick off several") }
+    if stage is not :being_asked { give(tab, "1", "3") }
+    tab.click("Yes, tick off")
+    expect listed.size == 3 and listed_for(sue, 1) == listed
+    expect tab.has_text(css(".form-error"), "listed for another instruction, so nothing was ticked")
+    tab.click("Continue")
+    tab.click("Yes, tick off")
+    expect listed_for(sue, 1).is_empty()
+  })
+}
+
+test "a stretch is stopped once even if the change brought its button, or the leader has saved since"
+    with scenarios, test_tabs {
+  play(() => {
+    (sue, ann, _) = three_to_recheck()
+    _ = ann.send(stretch_call(1, 1, 1, 2, [1]))
+    (di, tab) = (seated(sue, "di", 1), ann.open_tab("/"))
+    hear(di, 1, announce(sue, "Reject initials"), 3)
+    wait(15s)
+    if each(false, true) { tab.click("Put back bundle 1, for instruction 1") }
+    tab.click("Tick off several")
+    for count in [0, 3] {
+      give(tab, "1", "3")
+      tab.click("Yes, tick off")
+      expect listed_for(sue, 1).size == 3 - count
+    }
+  })
+}
+
+test "a stretch isn't stopped for bundles that are new to the list, or by one's own changes"
+    with scenarios, test_tabs {
+  play(() => {
+    (sue, ann, _) = three_to_recheck()
+    (di, tab) = (seated(sue, "di", 1), ann.open_tab("/"))
+    _ = di.send(correction(1, 1, Edit.of(3, 8)))
+    expect becomes_true(15s, () => listed_on(tab).size == 8)
+    tab.click("Tick off several")
+    give(tab, "2", "5")
+    tab.click("Yes, tick off")
+    expect listed_on(tab) == ["1: 1", "6: 1", "7: 1", "8: 1"]
+
+    _ = announce(sue, "Reject initials")
+    wait(5s)
+    hear_by_form(tab, 2, "9")
+    wait(5s)
+    tab.click("Put back bundle 4, for instruction 1")
+    wait(5s)
+    tab.click("Tick off several")
+    give(tab, "1", "8")
+    tab.click("Yes, tick off")
+    expect listed_on(tab) == ["9: 2"]
   })
 }
