@@ -84,6 +84,8 @@ fn for_run(db: State, run: Run) -> List<Recheck> {
 
   (origin, heard) = (run.origin, cutoffs(db, run))
   furthest = heard.map(it => it.last_finished).max() else 0
+  ticks = db.ticks.all().from((origin, run.first_bundle)).through((origin, furthest))
+  ticked = Set.of(ticks.keys())  // One walk is far quicker than a lookup for each.
   var listed = List<Recheck>()
   for bundle in run.first_bundle..=min(furthest, run.last_bundle) {
     invariant every earlier: Int, instruction: Int {
@@ -92,7 +94,7 @@ fn for_run(db: State, run: Run) -> List<Recheck> {
       }
     }
 
-    instructions = missed_by(heard, bundle).filter(it => not db.ticks.has((origin, bundle, it)))
+    instructions = missed_by(heard, bundle).filter(it => not ticked.has((origin, bundle, it)))
     prove every instruction: Int {
       instructions.has(instruction) == is_owed(db, origin, bundle, instruction)
     }
@@ -122,9 +124,9 @@ spec fn shows(listed: [Recheck], origin: Int, bundle: Int, instruction: Int) -> 
 }
 
 // How far a run had got when it heard an instruction that applies to work already done.
-data Cutoff { instruction: Int, last_finished: Int }
+pub data Cutoff { instruction: Int, last_finished: Int }
 
-fn cutoffs(db: State, run: Run) -> List<Cutoff> {
+pub fn cutoffs(db: State, run: Run) -> List<Cutoff> {
   claim every found in result { cutoff(db, run, found.instruction) == found }
   claim every instruction: Int {
     if cutoff(db, run, instruction) is some(wanted) { result.has(wanted) }

@@ -2,6 +2,7 @@
 import calls { Seen }
 import server/backend { Tx, User }
 import ../share/phrases { bundle_name, from_table }
+import ../share/runs { Run }
 import ./access
 import ./account
 import ./journal
@@ -216,9 +217,18 @@ pub fn looks(db: State, table: Int) -> List<Look> {
         and (look.by, look.at) == (account.name_of(db, key.2.by), key.2.at)
     }
 
-    Stamp { by, at } = tick.stamp
-    look = Look { origin, bundle, instructions: [], by: account.name_of(db, by), at }
-    found.get_or_insert((origin, bundle, tick.stamp), look).instructions.push(instruction)
+    if edit found.get((origin, bundle, tick.stamp)) is some(look) {
+      look.instructions.push(instruction)
+    } else {
+      (by, at) = (account.name_of(db, tick.stamp.by), tick.stamp.at)
+      found[(origin, bundle, tick.stamp)] = Look {
+        origin,
+        bundle,
+        instructions: [instruction],
+        by,
+        at,
+      }
+    }
   }
 
   prove every origin: Int, bundle: Int, instruction: Int {
@@ -249,36 +259,29 @@ fn ticks_at(db: State, table: Int) -> List<((Int, Int, Int), Tick)> {
     }
   }
 
-  origins = Set.of(db.runs_at(table).map(run => run.origin))
-  var found = List<((Int, Int, Int), Tick)>()
-  for origin in origins {
-    invariant every key: (Int, Int, Int) {
-      if keeps_off_list(db, table, key)
-          and not _rest.has(key.0)
-          and db.ticks.row(key) is some(tick) {
-        found.has((key, tick))
-      }
-    }
-
-    found.append(ticks_from(db, table, origin))
-  }
-
-  found
+  db.runs_at(table).flat_map(run => ticks_in(db, run))
 }
 
-fn ticks_from(db: State, table: Int, origin: Int) -> List<((Int, Int, Int), Tick)> {
-  claim every row in result {
-    keeps_off_list(db, table, row.0) and db.ticks.row(row.0) == row.1
+// What a run has heard is looked up once, since one stretch can leave it thousands of ticks.
+fn ticks_in(db: State, run: Run) -> List<((Int, Int, Int), Tick)> {
+  proved require db.run(run.origin, run.start) == run
+  claim every (key, tick) in result {
+    key.0 == run.origin
+      and run.has(key.1)
+      and db.has_missed(key.0, key.1, key.2)
+      and db.ticks.row(key) == tick
   }
 
   claim every key: (Int, Int, Int) {
-    if key.0 == origin and keeps_off_list(db, table, key) and db.ticks.row(key) is some(tick) {
+    if key.0 == run.origin
+        and run.has(key.1)
+        and db.has_missed(key.0, key.1, key.2)
+        and db.ticks.row(key) is some(tick) {
       result.has((key, tick))
     }
   }
 
-  ticks = db.ticks.all().under(origin).to_list()
-  ticks.filter(
-    ((key, _)) => db.find_holder(key.0, key.1) == table and db.did_miss(key.0, key.1, key.2)
-  )
+  heard = Map.of(rechecks.cutoffs(db, run), it => (it.instruction, it.last_finished))
+  ticks = db.ticks.all().from((run.origin, run.first_bundle)).through((run.origin, run.last_bundle))
+  ticks.to_list().filter(((key, _)) => heard.get(key.2) is some(last) and key.1 <= last)
 }
