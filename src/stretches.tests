@@ -1,6 +1,7 @@
 import calls { Edit }
 import tasks
 import test_tabs { BrowserTab, css }
+import extra/data_table { Query }
 import server/scenarios { TestClient, anonymous, becomes_true, kill, start, wait }
 import ./account { joined }
 import ./acknowledging { correction, hear, hear_by_form }
@@ -9,7 +10,7 @@ import ./instructions { announce }
 import ./journal { whole_record }
 import ./main { play }
 import ./rechecks { listed_for, listed_on }
-import ./tables { seated }
+import ./tables { add_table, seated }
 import ./ticking { three_to_recheck, tick }
 
 // As if every bundle from the first to the last had been shown with these instructions.
@@ -455,5 +456,32 @@ test "a stretch isn't stopped for bundles that are new to the list, or by one's 
     give(tab, "1", "8")
     tab.click("Yes, tick off")
     expect listed_on(tab) == ["9: 2"]
+  })
+}
+
+test "1,000 bundles that missed 30 instructions are ticked off in one go on a phone"
+    with scenarios, test_tabs {
+  set_time_limit(10m)
+  play(() => {
+    (sue, _, _, _) = thirteen_listed()
+    add_table(sue, 4, 1, 1000)
+    di = seated(sue, "di", 4)
+    for _ in 0..28 { _ = announce(sue, "A ruling") }
+    for instruction in 1..=30 { hear(di, 4, instruction, 1000) }
+    earlier = sue.send(Server.journal.page(Query {})).total
+
+    tab = di.open_tab("/")
+    tab.resize(390, 800)
+    expect not tab.overflows_horizontally(css("html"))
+    tab.click("Tick off several")
+    expect not tab.overflows_horizontally(css("dialog[open]"))
+    give(tab, "1", "1000")
+    expect tab.is_visible("Tick off 1,000 bundles, from 1 to 1000?")
+    expect not tab.overflows_horizontally(css("html"))
+    tab.click("Yes, tick off")
+    expect tab.is_visible("1,000 bundles are ticked off.")
+    expect tab.is_visible("Nothing needs another look") and listed_for(sue, 4).is_empty()
+    expect not tab.overflows_horizontally(css("html"))
+    expect sue.send(Server.journal.page(Query {})).total == earlier + 1000
   })
 }

@@ -102,6 +102,27 @@ def acknowledge_all(person_id, table, last_finished):
         call("acknowledging/acknowledge", table=table, instruction=notice["number"], numbers=numbers)
 
 
+def tick_off_a_whole_table():
+    """Sends the longest stretch that there can be, which has missed over 100 instructions."""
+    admin_id, table = call("people/list")[0]["id"], 200
+    call("tables/add", number=table, details={"area": "", "first_bundle": 999_000, "last_bundle": 999_999})
+    wording = {"headline": "Yet another", "details": "", "reach": "work_done"}
+    for _ in range(100):
+        call("instructions/issue", replaces=None, wording=wording, answers=[])
+    acknowledge_all(admin_id, table, lambda run: run["last_bundle"])
+
+    listed = call("worksheet/of_table", table=table)["rechecks"]
+    shown = [[it["bundle"], it["instructions"]] for it in listed]
+    stretch = {"origin": table, "first_bundle": 1, "last_bundle": 999_999}
+    outcome = timed("stretches/tick_off", table=table, stretch=stretch, shown=shown, _gains=0)
+    assert outcome == {"ticked_count": BUNDLES, "left": []}
+    sheet = timed("worksheet/of_table", table=table)
+    assert sheet["rechecks"] == [] and len(sheet["looks"]) == BUNDLES
+    with browser.open(f"{URL}/record.csv", timeout=30) as reply:
+        ticked = re.findall(r"Ticked off bundle (\d+) for", reply.read().decode())
+    assert list(map(int, ticked)) == list(range(999_000, 1_000_000))
+
+
 def let_everything_go():
     assert timed("letting_go/at_stake", instruction=1) == {"bundle_count": TABLES * BUNDLES, "waiting_for": []}
     wording = {"headline": "Never mind", "details": "", "reach": "from_now"}
@@ -126,6 +147,7 @@ try:
     gather_at_table_1()
     let_everything_go()
     cut_into_single_bundles()
+    tick_off_a_whole_table()
 finally:
     server.terminate()
     server.wait()
