@@ -16,6 +16,7 @@ import ./letting_go { AtStake }
 import ./main { play }
 import ./people { id_of, invited }
 import ./rows { Reach }
+import ./stretches { Outcome, Stretch }
 import ./tables { Details, two_tables }
 import ./ticking { tick }
 
@@ -31,6 +32,7 @@ type Move =
   | correct(Pick, Slip?)
   | refresh_screen
   | tick_from_screen(Pick)
+  | tick_stretch(Pick, Pick)
   | put_back(Pick)
 
 // Each table has a leader of its own. Cy is a second leader, whom the supervisor moves about, and
@@ -241,6 +243,7 @@ fn Night.make(edit self, table: Int, turn: Turn, leader: Person) {
     :correct(pick, slip) => if picked is some(at) { @correct(at, leader, pick, slip) }
     :refresh_screen => @tables[table - 1].screens[leader.email] = @list(table)
     :tick_from_screen(pick) => @tick_from_screen(table, leader, pick)
+    :tick_stretch(pick, length) => @tick_stretch(table, leader, pick, length)
     :put_back(pick) => @put_back(table, leader, pick)
   }
 }
@@ -302,10 +305,16 @@ fn Night.refusal_for(self, table: Int, at: Int) -> CallErrorKind {
   if @runs[at].holder == table { :invalid } else { :forbidden }
 }
 
-fn Night.tick_from_screen(edit self, table: Int, leader: Person, pick: Pick) {
+// A leader whose screen has nothing on it refreshes it.
+fn Night.screen_of(edit self, table: Int, leader: Person) -> List<Recheck> {
   listed = @list(table)
   edit screen = @tables[table - 1].screens.get_or_insert(leader.email, [])
   if screen.is_empty() { screen = listed }
+  screen
+}
+
+fn Night.tick_from_screen(edit self, table: Int, leader: Person, pick: Pick) {
+  (listed, screen) = (@list(table), @screen_of(table, leader))
   if screen.is_empty() { return }
 
   // The picks reach both ends of the list, since other tables' bundles come last.
@@ -327,6 +336,40 @@ fn Night.tick_from_screen(edit self, table: Int, leader: Person, pick: Pick) {
   @runs[at].looked.extend(cleared.map(it => (bundle, it)))
   @sent_ticks.push(shown)
   @note(table, leader.in_record())
+}
+
+// The stretch is some way either side of a bundle on the screen. All that's on the screen from that
+// table is sent, so it's for the server to keep within the stretch.
+fn Night.tick_stretch(edit self, table: Int, leader: Person, pick: Pick, reach: Pick) {
+  (listed, screen) = (@list(table), @screen_of(table, leader))
+  if screen.is_empty() { return }
+  Recheck { origin, bundle: middle, .. } = screen[(screen.size - 1 + pick) % screen.size]
+  (first, last) = (max(1, middle - reach * reach), middle + reach * reach)
+  shown = Map.of(screen.filter(it => it.origin == origin), it => (it.bundle, it.instructions))
+
+  var expected = Outcome { ticked_count: 0, left: [] }
+  for bundle in first..=last {
+    recheck = listed.first_where(it => (it.origin, it.bundle) == (origin, bundle)) else continue
+    instructions = recheck.instructions.filter(it => shown.get(bundle)?.has(it) == true)
+    expected.left.extend(
+      recheck.instructions.filter(it => not instructions.has(it) and not expected.left.has(it))
+    )
+
+    if instructions.is_empty() { continue }
+    expected.ticked_count += 1
+    @runs[@run_with(origin, bundle)].looked.extend(instructions.map(it => (bundle, it)))
+    @sent_ticks.push(Recheck { origin, bundle, instructions })
+    @note(table, leader.in_record())
+  }
+
+  expected.left.sort()
+  stretch = Stretch { origin, first_bundle: first, last_bundle: last }
+  call = Server.stretches.tick_off(table, stretch, shown, Seen.of(0))
+  if expected.ticked_count == 0 {
+    expect is_turned_down(() => _ = leader.client.send(call))
+  } else {
+    expect leader.client.send(call) == expected
+  }
 }
 
 // Picks one of the hall's latest ticks, which may have been put back already.
