@@ -84,8 +84,6 @@ fn for_run(db: State, run: Run) -> List<Recheck> {
 
   (origin, heard) = (run.origin, cutoffs(db, run))
   furthest = heard.map(it => it.last_finished).max() else 0
-  ticks = db.ticks.all().from((origin, run.first_bundle)).through((origin, furthest))
-  ticked = Set.of(ticks.keys())  // One walk is far quicker than a lookup for each.
   var listed = List<Recheck>()
   for bundle in run.first_bundle..=min(furthest, run.last_bundle) {
     invariant every earlier: Int, instruction: Int {
@@ -94,7 +92,8 @@ fn for_run(db: State, run: Run) -> List<Recheck> {
       }
     }
 
-    instructions = missed_by(heard, bundle).filter(it => not ticked.has((origin, bundle, it)))
+    ticked = ticked_for(db, origin, bundle)
+    instructions = missed_by(heard, bundle).filter(it => not ticked.has(it))
     prove every instruction: Int {
       instructions.has(instruction) == is_owed(db, origin, bundle, instruction)
     }
@@ -103,6 +102,15 @@ fn for_run(db: State, run: Run) -> List<Recheck> {
   }
 
   listed
+}
+
+// One walk is far quicker than a lookup for each instruction.
+fn ticked_for(db: State, origin: Int, bundle: Int) -> List<Int> {
+  claim every instruction: Int {
+    result.has(instruction) == (db.ticks.row((origin, bundle, instruction)) is not none)
+  }
+
+  db.ticks.all().under((origin, bundle)).keys().map(key => key.2)
 }
 
 spec fn is_in_order(table: Int, listed: [Recheck]) -> Bool {
@@ -117,7 +125,7 @@ spec fn is_in_order(table: Int, listed: [Recheck]) -> Bool {
   }
 }
 
-spec fn shows(listed: [Recheck], origin: Int, bundle: Int, instruction: Int) -> Bool {
+pub spec fn shows(listed: [Recheck], origin: Int, bundle: Int, instruction: Int) -> Bool {
   any recheck in listed {
     recheck.origin == origin and recheck.bundle == bundle and recheck.instructions.has(instruction)
   }

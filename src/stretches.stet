@@ -2,7 +2,7 @@
 import calls { Seen }
 import server/backend { Tx, User }
 import ./access
-import ./rechecks { Recheck }
+import ./rechecks { Recheck, is_listed, is_owed, shows }
 import ./rows { BundleNumber }
 import ./state { State }
 import ./ticking
@@ -32,32 +32,162 @@ export mutation tick_off(
   shown: OnScreen,
   _gains: Seen<Int>,
 ) -> Outcome {
+  // It clears what was both shown and listed within the stretch, and changes no list otherwise.
+  claim if succeeds {
+    every key: (Int, Int, Int) {
+      is_owed(db, key.0, key.1, key.2)
+        == (is_owed(old db, key.0, key.1, key.2) and not clears(old db, table, stretch, shown, key))
+    }
+  }
+
+  claim succeeds
+    == ((old db).leads(user.id, table)
+      and (old db).tables.row(table) is not none
+      and any key: (Int, Int, Int) { clears(old db, table, stretch, shown, key) })
+
+  // No bundle changes that began elsewhere, is outside the numbers or is another table's.
+  claim if succeeds {
+    State { ticks, journal, .. } = db
+    identical(db, State { ..old db, ticks, journal }) and every key: (Int, Int, Int) {
+      ticks.row(key) == (old db).ticks.row(key)
+        or (key.0 == stretch.origin
+          and stretch.first_bundle <= key.1 <= stretch.last_bundle
+          and db.holder_of(key.0, key.1) == table
+          and (old db).ticks.row(key) is none)
+    }
+  }
+
+  // Each bundle that it clears is counted once, and gets a line, in order of number.
+  claim if succeeds {
+    any cleared: List<Recheck> {
+      is_rising(cleared)
+        and result.ticked_count == cleared.size
+        and ticking.are_cleared(old db, db, tx, table, cleared)
+        and every it in cleared { not it.instructions.is_empty() }
+        and every key: (Int, Int, Int) {
+          shows(cleared, key.0, key.1, key.2) == clears(old db, table, stretch, shown, key)
+        }
+    }
+  }
+
+  // The leader is told what's still to do.
+  claim if succeeds {
+    every instruction: Int {
+      result.left.has(instruction) == any bundle: Int {
+        stretch.has(stretch.origin, bundle)
+          and is_listed(db, table, stretch.origin, bundle, instruction)
+      }
+    }
+  }
+
   _ = access.own_table(db, user, table)
-  listed = rechecks.for_table(db, table).filter(it => stretch.has(it.origin, it.bundle))
-  cleared = listed.filter_map(it => part_shown(it, shown))
+  listed = listed_in(db, table, stretch)
+  cleared = parts_shown(listed, shown)
+  prove every key: (Int, Int, Int) {
+    clears(db, table, stretch, shown, key) == shows(cleared, key.0, key.1, key.2)
+  }
+
   if cleared.is_empty() {
     fail calls.invalid(
       "None of those bundles is listed for that now. They may have been ticked off or handed on."
     )
   }
 
-  for recheck in cleared { ticking.clear(edit db, tx, table, recheck) }
+  spec first = cleared[0]
+  prove shows(cleared, first.origin, first.bundle, first.instructions[0])
+  prove clears(db, table, stretch, shown, (first.origin, first.bundle, first.instructions[0]))
 
-  left = db.instructions.all().keys().filter(instruction => {
-    listed.any(
-      it => it.instructions.has(instruction) and not was_shown(shown, it.bundle, instruction)
-    )
-  })
+  ticking.clear_all(edit db, tx, table, cleared)
+  prove every bundle: Int, instruction: Int {
+    (stretch.has(stretch.origin, bundle)
+        and is_listed(db, table, stretch.origin, bundle, instruction))
+      == (shows(listed, stretch.origin, bundle, instruction)
+        and not was_shown(shown, bundle, instruction))
+  }
 
-  Outcome { ticked_count: cleared.size, left }
+  Outcome { ticked_count: cleared.size, left: not_shown(listed, shown) }
+}
+
+// `key` has a bundle's origin and number, and an instruction.
+spec fn clears(
+  db: State,
+  table: Int,
+  stretch: Stretch,
+  shown: OnScreen,
+  key: (Int, Int, Int),
+) -> Bool {
+  key.0 == stretch.origin
+    and stretch.first_bundle <= key.1 <= stretch.last_bundle
+    and is_listed(db, table, key.0, key.1, key.2)
+    and shown.get(key.1) is some(instructions)
+    and instructions.has(key.2)
+}
+
+spec fn is_rising(listed: [Recheck]) -> Bool {
+  every j in 0..listed.size {
+    every i in 0..j { listed[i].bundle < listed[j].bundle }
+  }
+}
+
+fn listed_in(db: State, table: Int, stretch: Stretch) -> List<Recheck> {
+  claim is_rising(result)
+  claim every origin: Int, bundle: Int, instruction: Int {
+    shows(result, origin, bundle, instruction)
+      == (stretch.has(origin, bundle) and is_listed(db, table, origin, bundle, instruction))
+  }
+
+  rechecks.for_table(db, table).filter(it => stretch.has(it.origin, it.bundle))
 }
 
 fn was_shown(shown: OnScreen, bundle: Int, instruction: Int) -> Bool {
   shown.get(bundle) is some(instructions) and instructions.has(instruction)
 }
 
+fn parts_shown(listed: [Recheck], shown: OnScreen) -> List<Recheck> {
+  claim if is_rising(listed) { is_rising(result) }
+  claim every it in result { not it.instructions.is_empty() }
+  claim every origin: Int, bundle: Int, instruction: Int {
+    shows(result, origin, bundle, instruction)
+      == (shows(listed, origin, bundle, instruction) and was_shown(shown, bundle, instruction))
+  }
+
+  listed.filter_map(it => part_shown(it, shown))
+}
+
+fn not_shown(listed: [Recheck], shown: OnScreen) -> List<Int> {
+  claim every instruction: Int {
+    result.has(instruction) == any origin: Int, bundle: Int {
+      shows(listed, origin, bundle, instruction) and not was_shown(shown, bundle, instruction)
+    }
+  }
+
+  missed =
+    listed.flat_map(it => it.instructions.filter(number => not was_shown(shown, it.bundle, number)))
+  prove every it in listed {
+    every number in it.instructions { shows(listed, it.origin, it.bundle, number) }
+  }
+
+  prove every number: Int {
+    missed.has(number) == any it in listed {
+      it.instructions.has(number) and not was_shown(shown, it.bundle, number)
+    }
+  }
+
+  Set.of(missed).into_list().sorted()
+}
+
 // Returns none if the bundle wasn't shown with anything that it's listed for.
 fn part_shown(listed: Recheck, shown: OnScreen) -> Recheck? {
+  claim if result is some(part) {
+    (part.origin, part.bundle) == (listed.origin, listed.bundle)
+      and not part.instructions.is_empty()
+  }
+
+  claim every instruction: Int {
+    (result is some(part) and part.instructions.has(instruction))
+      == (listed.instructions.has(instruction) and was_shown(shown, listed.bundle, instruction))
+  }
+
   instructions = listed.instructions.filter(it => was_shown(shown, listed.bundle, it))
   if instructions.is_empty() { none } else { Recheck { ..listed, instructions } }
 }

@@ -61,11 +61,58 @@ export mutation tick_off(
 }
 
 // Saves a bundle's ticks for these instructions, and its line in the record.
-pub fn clear(edit db: State, tx: Tx, table: Int, cleared: Recheck) {
+fn clear(edit db: State, tx: Tx, table: Int, cleared: Recheck) {
   Recheck { origin, bundle, instructions } = cleared
   tick = Tick { stamp: Stamp { by: tx.user_id, at: tx.now } }
   set_ticks(edit db.ticks, origin, bundle, instructions, tick)
   journal.write(edit db, tx, table, "Ticked off {described(table, origin, bundle, instructions)}")
+}
+
+pub fn clear_all(edit db: State, tx: Tx, table: Int, cleared: [Recheck]) {
+  claim are_cleared(old db, db, tx, table, cleared)
+
+  spec before = db
+  for done, recheck in cleared {
+    invariant are_cleared(before, db, tx, table, cleared[..done])
+
+    clear(edit db, tx, table, recheck)
+  }
+}
+
+// These bundles have gained their ticks and a line each, in this order, and nothing else has
+// changed.
+pub spec fn are_cleared(
+  before: State,
+  after: State,
+  tx: Tx,
+  table: Int,
+  cleared: [Recheck],
+) -> Bool {
+  State { ticks, journal, .. } = after
+  (stamp, size) = (Stamp { by: tx.user_id, at: tx.now }, before.journal.size())
+  has_ticks = every key: (Int, Int, Int) {
+    ticks.row(key)
+      == if any it in cleared { is_among(key, it.origin, it.bundle, it.instructions) } {
+        some(Tick { stamp })
+      } else {
+        before.ticks.row(key)
+      }
+  }
+
+  has_lines = journal.size() == size + cleared.size and every position: Int {
+    if size < position <= journal.size() {
+      it = cleared[position - size - 1]
+      before.journal.row(position) is none
+        and journal.row(position) is some(line)
+        and line.table == table
+        and line.stamp == stamp
+        and line.what == "Ticked off {described(table, it.origin, it.bundle, it.instructions)}"
+    } else {
+      journal.row(position) == before.journal.row(position)
+    }
+  }
+
+  identical(after, State { ..before, ticks, journal }) and has_ticks and has_lines
 }
 
 // Gives a bundle this tick for each of these instructions, or takes their ticks away if it's none.
@@ -259,7 +306,21 @@ fn ticks_at(db: State, table: Int) -> List<((Int, Int, Int), Tick)> {
     }
   }
 
-  db.runs_at(table).flat_map(run => ticks_in(db, run))
+  var found = List<((Int, Int, Int), Tick)>()
+  held = db.runs_at(table)
+  for done, run in held {
+    invariant every key: (Int, Int, Int) {
+      if db.has_missed(key.0, key.1, key.2)
+          and db.ticks.row(key) is some(tick)
+          and any earlier in held[..done] { earlier.origin == key.0 and earlier.has(key.1) } {
+        found.has((key, tick))
+      }
+    }
+
+    found.append(ticks_in(db, run))
+  }
+
+  found
 }
 
 // What a run has heard is looked up once, since one stretch can leave it thousands of ticks.
@@ -282,6 +343,41 @@ fn ticks_in(db: State, run: Run) -> List<((Int, Int, Int), Tick)> {
   }
 
   heard = Map.of(rechecks.cutoffs(db, run), it => (it.instruction, it.last_finished))
-  ticks = db.ticks.all().from((run.origin, run.first_bundle)).through((run.origin, run.last_bundle))
-  ticks.to_list().filter(((key, _)) => heard.get(key.2) is some(last) and key.1 <= last)
+  prove every bundle: Int, instruction: Int {
+    if run.has(bundle) {
+      db.has_missed(run.origin, bundle, instruction)
+        == (heard.get(instruction) is some(last) and bundle <= last)
+    }
+  }
+
+  var found = List<((Int, Int, Int), Tick)>()
+  for bundle in run.first_bundle..=run.last_bundle {
+    invariant every key: (Int, Int, Int) {
+      if key.0 == run.origin
+          and run.first_bundle <= key.1 < bundle
+          and db.has_missed(key.0, key.1, key.2)
+          and db.ticks.row(key) is some(tick) {
+        found.has((key, tick))
+      }
+    }
+
+    ticks = ticks_on(db, run.origin, bundle)
+    found.append(ticks.filter(((key, _)) => heard.get(key.2) is some(last) and bundle <= last))
+  }
+
+  found
+}
+
+fn ticks_on(db: State, origin: Int, bundle: Int) -> List<((Int, Int, Int), Tick)> {
+  claim every (key, tick) in result {
+    key.0 == origin and key.1 == bundle and db.ticks.row(key) == tick
+  }
+
+  claim every key: (Int, Int, Int) {
+    if key.0 == origin and key.1 == bundle and db.ticks.row(key) is some(tick) {
+      result.has((key, tick))
+    }
+  }
+
+  db.ticks.all().under((origin, bundle)).to_list()
 }
