@@ -270,6 +270,20 @@ test "a leader chooses where a stretch began, and the same numbers from elsewher
   })
 }
 
+test "numbers typed for bundles that are then handed on aren't taken for the table's own"
+    with scenarios, test_tabs {
+  play(() => {
+    (sue, _, _, cy) = thirteen_listed()
+    hand(sue, 1, 3)
+    tab = open_form(cy)
+    tab.type("They began at", "Table 1")
+    hand(sue, 3, 2, run: (1, 0))
+    expect becomes_true(15s, () => listed_on(tab) == cys_list)
+    give(tab, "1", "3")
+    expect tab.texts(css(".form-error")) == ["No bundle from table 1 is listed from 1 to 3."]
+  })
+}
+
 test "there's nothing to choose if all that a table holds began at one other"
     with scenarios, test_tabs {
   play(() => {

@@ -75,9 +75,19 @@ pub view TickSeveralButton(sheet: Worksheet) {
   }
 }
 
-// A table's own runs come first on its sheet.
+// A choice stays even if its bundles are handed on. Otherwise the numbers that were typed for them
+// would be taken for another table's.
 view OriginField(sheet: Worksheet) {
-  live origins = Set.of(sheet.runs.map(it => it.run.origin))
+  var offered = List<Int>()
+  live origins = Set.of(@offered + sheet.runs.map(it => it.run.origin))
+    .into_list()
+    .sorted_by(it => (it != sheet.number, it))
+
+  task remember {
+    restart on sheet.runs
+
+    @offered = @origins
+  }
 
   if @origins.size > 1 {
     <div>
@@ -89,7 +99,7 @@ view OriginField(sheet: Worksheet) {
       </label>
     </div>
   } else {
-    <input type="hidden" name="origin" value="{sheet.runs.first()?.run.origin else sheet.number}"/>
+    <input type="hidden" name="origin" value="{@origins.first() else sheet.number}"/>
   }
 }
 
