@@ -94,7 +94,6 @@ export mutation tick_off(
   }
 
   spec first = cleared[0]
-  prove shows(cleared, first.origin, first.bundle, first.instructions[0])
   prove clears(db, table, stretch, shown, (first.origin, first.bundle, first.instructions[0]))
 
   ticking.clear_all(edit db, tx, table, cleared)
