@@ -49,6 +49,7 @@ pub fn add(edit router: backend.Router) {
 
   // A stretch names each bundle's instructions, which is 90 KB for 1,000 bundles that missed 30.
   router.with(http.Options { max_body: 2 << 20 }, group => stretches.add_routes(edit group))
+
   router.read("GET /record.csv", journal.download)
   backend.add_sign_out(edit router, database)
   router.background(() => account_mail.send_codes(database))

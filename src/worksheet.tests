@@ -566,7 +566,7 @@ fn Night.expect_supervisor_screens(self) {
     expect here.map(it => (it.origin, it.bundle, it.instructions))
       == listed.map(it => (it.origin, it.bundle, it.instructions))
 
-    lines = @sue.send(Server.journal.page(Query { filter: "place:{table}", page_size: 100 }))
+    lines = @sue.send(Server.journal.page(Query { filter: "place:{table}", page_size: 1000 }))
     expect lines.rows.map(it => it.who) == model.record.reversed()
   }
 
