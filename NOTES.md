@@ -86,6 +86,7 @@ There are no open questions.
 - On yes, each bundle is cleared of what the screen listed it for when the question was asked. Whatever has been listed since stays, and a bundle that has since been ticked off or handed on is passed over. The message says how many were ticked off, and whether either of those happened.
 - If someone else has given any bundle on the leader's screen another instruction, their next stretch is stopped once, as a single tick is.
 - Each bundle gets its own line in the record, in order of number, and is shown and put back as if it had been ticked off alone.
+- A stretch's request may take 2 MiB, which is enough for 1,000 bundles that have each missed 500 instructions. A larger one is refused whole, and has to be ticked off in shorter stretches.
 
 ### Questions
 - A table may ask any number of questions, and can withdraw one until it's answered.

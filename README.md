@@ -1,6 +1,6 @@
 # Which Bundles Missed the Word
 
-An announcement board for an overnight vote count. Table leaders ask about doubtful papers, and the supervisor answers with an instruction for the whole hall. Each leader acknowledges it by entering the last bundle that their table finished. The app then lists the bundles that need another look, each once and with all the instructions that it missed, and the leaders tick them off.
+An announcement board for an overnight vote count. Table leaders ask about doubtful papers, and the supervisor answers with an instruction for the whole hall. Each leader acknowledges it by entering the last bundle that their table finished. The app then lists the bundles that need another look, each once and with all the instructions that it missed, and the leaders tick them off, one at a time or a stretch in one go.
 
 The supervisor sees which tables are behind and when the hall is all clear, and can hand a run of bundles from one table to another. There's also a display for the wall, and a record of the night to download. [NOTES.md](NOTES.md) has the rules.
 
@@ -34,6 +34,7 @@ That needs Node 22.15 or later. The server starts without those settings too, bu
 | Acknowledging (src/acknowledging.stet) | A leader gives one number for each of their table's runs that awaits the instruction, and there is such a run. Each is 0 or a bundle in its run, no lower than any given for that run | Saves those numbers. If the instruction applies to work done, lists each run's bundles up to its number |
 | Correcting (src/acknowledging.stet) | The holder's leader began from the saved number, and either keeps it, or gives 0 or a bundle in the run that's in order with the others | Lists the bundles up to the new number instead, and keeps the ticks |
 | Ticking off (src/ticking.stet) | The holder's leader sends an instruction that the bundle is still listed for | Clears the instructions that were sent, for that bundle |
+| Ticking off a stretch (src/stretches.stet) | A table's leader sends, for a bundle in the stretch, an instruction that their table still lists it for | Clears each such instruction. No bundle changes that's outside the two numbers, began elsewhere or is held by another table. Each bundle that's ticked off gets one line under the table, in order of number. The reply counts them, and names the instructions that the stretch is still listed for |
 | Putting back (src/ticking.stet) | The holder's leader sends an instruction that the bundle is ticked off for | Lists it again for each of those sent that it missed, unless that's been replaced |
 | Handing on (src/handing_on.stet) | The giver holds the run, and a part begins within it, above its first bundle and every number reported for it. The taker is another table with under 20 runs, which has itself acknowledged all that's in force and has nothing waiting. The question's bundles, count and closing are still true | Moves just those bundles to the taker. The same bundles need another look for the same instructions, and await the same acknowledgements. No tick, question or earlier acknowledgement changes |
 
@@ -63,7 +64,7 @@ It's also proved just when a question can be asked, withdrawn or answered (src/q
 - Whatever changes a table, who leads it, which runs it holds, their acknowledgements or ticks, or its questions adds a line to the record under that table. A new instruction adds one under the whole hall, which also stands for the questions that it answers. A line goes at the end, has the account that really made the change and the time, and is never edited or removed.
 
 **Where the proofs stop**
-- They take Stet's store and sign-in on trust. That includes saving nothing of a refused call, and keeping all but supervisors out of an export that takes `Staff`.
+- They take Stet's store and sign-in on trust. That includes saving all of a change or none of it, saving nothing of a refused call, and keeping all but supervisors out of an export that takes `Staff`.
 - They end at what a query or a mutation returns, and say nothing of the page.
 - They're about calls that return, so "accepted" doesn't rule out a panic or a full disk.
 
@@ -76,6 +77,7 @@ It's also proved just when a question can be asked, withdrawn or answered (src/q
 `stet test --thorough --scripts` runs these.
 
 - Everything on the page, including that it draws the server's list, that a tick sends just the instructions that were on the screen, that an instruction names the questions that were picked for it, and that agreement is only sent if its box is ticked.
+- That a stretch's numbers are refused unless they're from 1 to 999,999 and in order. That the page asks first, with the right count and ends, sends just what was on the screen then, and stops once if someone else has added an instruction. That a crash or a lost reply leaves a stretch saved whole or not at all, and that 1,000 bundles with 30 instructions go in one step from a phone.
 - That the page asks before handing bundles on, fills in a finished run's number, says that a table is closed, names a bundle by where it began, and fits 20 runs on a phone.
 - That the page asks before lowering a started table's first bundle, and that the question and the record name the instructions that a removed table hadn't acknowledged.
 - That the wall display fits a projector of 1920 by 1080, with the longest instruction and 100 tables behind, and counts any beyond those.
@@ -85,7 +87,7 @@ It's also proved just when a question can be asked, withdrawn or answered (src/q
 - That a stranger sees nothing, and that no reply or refusal tells a table about another's questions or bundles. The search for requests that break a rule can't use a mailed link, so only written scenes set a password by one.
 - Screens that are behind, people acting at once, lost replies, crashes and restarts, and a hall of 30,000 bundles, with 20 full runs at one table and another's cut into 1,000.
 
-Generated nights also compare the lists, the refusals and the names in the record with a model that follows the paper. They have mistyped and corrected numbers, bundles put back, work let go, runs handed on and back, lowered first bundles and other changes of set-up, and a second leader who moves between tables and goes by someone else's name. A plain `stet test` plays only four of them.
+Generated nights also compare the lists, the refusals and the names in the record with a model that follows the paper. They have mistyped and corrected numbers, stretches from screens that are behind, bundles put back, work let go, runs handed on and back, lowered first bundles and other changes of set-up, and a second leader who moves between tables and goes by someone else's name. A plain `stet test` plays only four of them.
 
 Nothing can check that a leader typed the true number, or really looked at a bundle.
 
@@ -93,7 +95,7 @@ Nothing can check that a leader typed the true number, or really looked at a bun
 src/ is the server. Start with rows.stet and state.stet for what's saved, runs.stet for who holds what, access.stet for who may do what, and rechecks.stet for the list. site/src/ is the page, which starts in app.stet. After changing a saved type, run `stet accept` and commit what it writes.
 
 The page uses Stet's look, data tables, dialogs, menus, toasts, tooltips and icons. It leaves out a few parts that might have fitted:
-- A leader's checklist isn't a data table, since a search or a second page could hide a bundle from them.
+- A leader's checklist isn't a data table, since a search or a second page could hide a bundle from them. A stretch is typed as two numbers, so it doesn't need one's row selection either.
 - A table's screen has no tabs, so that an instruction's detail can be read beside the list.
 - A person leads one table from a short list, so that's picked from a menu and not a combobox or a MultiSelect.
 - There are no keyboard shortcuts, since leaders work on phones and each tick should be deliberate.
