@@ -17,12 +17,14 @@ That needs Node 22.15 or later. The server starts without those settings too, bu
 5. To move work during the night, open a table from **Hall** and press **Hand bundles on**.
 
 ## What's proved
-`stet prove` shows these for all inputs.
+`stet prove` shows these for all inputs. They're all about the server. The page is only tested, and [REVIEWS.md](REVIEWS.md) has its known bugs.
+
+A *run* is a range of bundles that one table *holds* and works through in order. A *part* is the end of a run, cut off to be handed on. A bundle *needs another look* for an instruction if it was finished before that was acknowledged, and hasn't been ticked off for it. Only an instruction that applies to work done and hasn't been replaced counts.
 
 **The lists, as the server sends them**
-- Every bundle is among the runs of exactly one table (src/runs.stet).
-- A table's list has exactly the bundles that it holds and that need another look, each once, with all the instructions that it missed and no others. Its own come first, and then the others by where they began (src/rechecks.stet).
-- A table's screen and a leader's first screen are sent that list, the table's runs, and the instructions that those have heard and have yet to hear, as they were worded. A table's screen is sent to its leaders and the supervisors, and refused to anyone else (src/worksheet.stet, src/home.stet).
+- Every bundle is held by exactly one table (src/runs.stet).
+- A table's list has exactly the bundles that it holds and that need another look, each once, with just the instructions that it needs that look for. Its own come first, and then the others by where they began (src/rechecks.stet).
+- A table's screen and a leader's first screen are sent that list, the table's runs, and the words of each instruction that the runs have acknowledged or still await. A table's screen is sent to its leaders and the supervisors, and refused to anyone else (src/worksheet.stet, src/home.stet).
 - The supervisor is sent every table's list, and each table's count of listed bundles. The hall is called clear exactly when no run awaits an acknowledgement, and there's no bundle to look at or question to answer (src/hall.stet).
 - A saved question's text can only be opened for a leader of its table or for a supervisor (src/access.stet).
 
@@ -32,41 +34,41 @@ That needs Node 22.15 or later. The server starts without those settings too, bu
 |-|-|-|
 | Issuing (src/instructions.stet) | Any instruction that it replaces is in force, no question that it answers has an answer, and the supervisor has agreed if it's "from now on" and lets work go | Saves it as it was sent, for every run to await. Answers just those questions, and takes the replaced instruction off every list |
 | Acknowledging (src/acknowledging.stet) | A leader gives one number for each of their table's runs that awaits the instruction, and there is such a run. Each is 0 or a bundle in its run, no lower than any given for that run | Saves those numbers. If the instruction applies to work done, lists each run's bundles up to its number |
-| Correcting (src/acknowledging.stet) | The holder's leader began from the saved number, and either keeps it, or gives 0 or a bundle in the run that's in order with the others | Lists the bundles up to the new number instead, and keeps the ticks |
-| Ticking off (src/ticking.stet) | The holder's leader sends an instruction that the bundle is still listed for | Clears the instructions that were sent, for that bundle |
-| Ticking off a stretch (src/stretches.stet) | A table's leader sends, for a bundle in the stretch, an instruction that their table still lists it for | Clears each such instruction. No bundle changes that's outside the two numbers, began elsewhere or is held by another table. Each bundle that's ticked off gets one line under the table, in order of number. The reply counts them, and names the instructions that the stretch is still listed for |
+| Correcting (src/acknowledging.stet) | The holder's leader gives 0 or a bundle in the run that's in order with the run's other numbers, or keeps the saved one. Their form isn't out of date | Lists the bundles up to the new number instead, and keeps the ticks |
+| Ticking off (src/ticking.stet) | The holder's leader sends an instruction that the bundle is still listed for | Clears just the instructions that were sent, for that bundle |
+| Ticking off a stretch (src/stretches.stet) | A table's leader sends it, and at least one of its bundles is still on that table's list for an instruction that was sent with the bundle | Clears each of the stretch's bundles of just the instructions that were sent with it. No bundle changes that's outside the two numbers, began elsewhere or is held by another table. Each bundle that's ticked off gets one line under the table, in order of number. The reply counts them, and names the instructions that the stretch is still listed for |
 | Putting back (src/ticking.stet) | The holder's leader sends an instruction that the bundle is ticked off for | Lists it again for each of those sent that it missed, unless that's been replaced |
-| Handing on (src/handing_on.stet) | The giver holds the run, and a part begins within it, above its first bundle and every number reported for it. The taker is another table with under 20 runs, which has itself acknowledged all that's in force and has nothing waiting. The question's bundles, count and closing are still true | Moves just those bundles to the taker. The same bundles need another look for the same instructions, and await the same acknowledgements. No tick, question or earlier acknowledgement changes |
+| Handing on (src/handing_on.stet) | The giver holds the run, and a part begins within it, above its first bundle and every number reported for it. The taker is another table with under 20 runs, which has itself acknowledged all that's in force and has nothing waiting. What the supervisor agreed to is still true: which bundles go, how many are listed and whether the giver closes | Moves just those bundles to the taker. The same bundles need another look for the same instructions, and await the same acknowledgements. No tick, question or earlier acknowledgement changes |
 
-It's also proved just when a question can be asked, withdrawn or answered (src/questions.stet).
+It's also proved just when a question can be asked, withdrawn or answered (src/questions.stet). That it's saved with the words and the bundle that were sent is only tested.
 
 **Letting work go** (src/instructions.stet, src/letting_go.stet)
 - A "from now on" replacement only takes a bundle off a list if it was sent with the supervisor's agreement.
-- Each table that held bundles listed for the old instruction then gains a line in the record, written from exactly those bundles and the runs that awaited it. So does each that only had such runs, if it applied to work done. The line's words are only tested, and so is that no other table gains one.
+- After such a replacement, a table gains a line in the record if it had bundles listed for the old instruction, or if that applied to work done and the table had yet to acknowledge it. That the line names those bundles is only tested, and so is that no other table gains one.
 - The dialog is sent how many bundles that is, and which tables have yet to acknowledge.
 
 **Editing a table** (src/tables.stet)
 - It takes nothing off any list, and changes no tick, acknowledgement or run's holder. All that the lists gain is bundles added before that table's first, for what they missed and aren't ticked off for.
-- The page can first ask how many bundles an edit would list, and gets that number just when it lowers the first bundle of a table that has started or whose bundles have been handed on. The number can be out of date if a leader acts before the supervisor answers.
+- Before the first bundle is lowered at a table that has started or has handed bundles on, the page can ask how many more would be listed. Any number that it's sent is right at that moment, but can be out of date if a leader acts before the supervisor answers.
 
 **The ticked-off bundles,** as they're worked out. Passing these on to a screen is only tested.
 - They have just the ticks that keep a bundle off the list, each with who made it and when (src/ticking.stet).
 - The map marks a bundle as ticked off exactly when it has such a tick and isn't listed (src/progress.stet).
 
-**What no mutation does,** even one that's added later. These are also checked on every save (src/state.stet).
-- Only the leaders of the table that holds a run acknowledge or tick off for it, and nobody ticks a bundle off in advance. Only a table's leaders ask for it.
+**Rules that every change keeps,** even a kind that's added later. These are also checked on every save (src/state.stet).
+- Only the leaders of the table that holds a run acknowledge or tick off for it, and nobody ticks a bundle off in advance. Only a table's leaders ask or withdraw its questions.
 - Runs never join. A part begins above every number reported for its run, and starts with a copy of each of that run's acknowledgements, at 0. Handing on changes no tick and no other acknowledgement.
 - Apart from those copies, an acknowledgement is of an instruction in force. It's never removed. Only its number changes, and it then says who changed it and when. The number is 0 or in its run, and never goes down from one of the run's acknowledgements to the next.
 - Only a supervisor sets up tables, gives them leaders, hands bundles on, issues an instruction, answers a question or sets someone else's name.
 - An instruction is never changed or removed, and it takes a new, later one to replace it.
 - A question is only answered by an instruction that exists, and is then never changed or removed.
 - No change to a table's set-up drops a bundle that it has reported finished, or undoes a tick. Once any of its bundles are handed on, its last is fixed and its first isn't raised. A table with a leader, an acknowledgement or a question isn't removed, and nor is one that has given or taken a run.
-- Whatever changes a table, who leads it, which runs it holds, their acknowledgements or ticks, or its questions adds a line to the record under that table. A new instruction adds one under the whole hall, which also stands for the questions that it answers. A line goes at the end, has the account that really made the change and the time, and is never edited or removed.
+- Whatever changes a table, who leads it, which runs it holds, their acknowledgements or ticks, or its questions adds at least one line to the record under that table. A new instruction adds one under the whole hall, which also stands for the questions that it answers. A line goes at the end, has the account that really made the change and the time, and is never edited or removed. What it says, and the name that's shown for that account, are only tested.
 
 **Where the proofs stop**
 - They take Stet's store and sign-in on trust. That includes saving all of a change or none of it, saving nothing of a refused call, and keeping all but supervisors out of an export that takes `Staff`.
-- They end at what a query or a mutation returns, and say nothing of the page.
-- They're about calls that return, so "accepted" doesn't rule out a panic or a full disk.
+- They start from what the page sends, and end at the server's reply. So it's proved that a tick clears only the instructions that were sent, and only tested that those are the ones that the leader was shown.
+- "Accepted" is about a request that reaches the action and gets an answer. One that's too large, or has a number or a text beyond its limits, is refused before that. Nor does it rule out a panic or a full disk.
 
 ## What's only checked as it runs
 - Following an instruction's replacements is proved to end, but that's because each step is checked, and panics unless it goes to a later instruction. The rules above keep such a row from being saved.
@@ -77,13 +79,13 @@ It's also proved just when a question can be asked, withdrawn or answered (src/q
 `stet test --thorough --scripts` runs these.
 
 - Everything on the page, including that it draws the server's list, that a tick sends just the instructions that were on the screen, that an instruction names the questions that were picked for it, and that agreement is only sent if its box is ticked.
-- That a stretch's numbers are refused unless they're from 1 to 999,999 and in order. That the page asks first, with the right count and ends, sends just what was on the screen then, and stops once if someone else has added an instruction. That a crash or a lost reply leaves a stretch saved whole or not at all, and that 1,000 bundles with 30 instructions go in one step from a phone.
+- That a stretch's numbers are refused unless they're from 1 to 999,999 and in order. That the page asks first, with the right count and ends, sends just what was on the screen then, and stops once if someone else has added an instruction, though REVIEWS.md has cases where it doesn't. That a crash or a lost reply leaves a stretch saved whole or not at all, and that 1,000 bundles with 30 instructions go in one step from a phone.
 - That the page asks before handing bundles on, fills in a finished run's number, says that a table is closed, names a bundle by where it began, and fits 20 runs on a phone.
 - That the page asks before lowering a started table's first bundle, and that the question and the record name the instructions that a removed table hadn't acknowledged.
 - That the wall display fits a projector of 1920 by 1080, with the longest instruction and 100 tables behind, and counts any beyond those.
 - The rest of what the screens are sent: the questions, who acknowledged or corrected a number, the map's other marks, the banner that calls a leader back, and the tables that the board and the wall are waiting for.
 - The words of the record's lines, including the name and address that stand for an account, and its screen and download.
-- That a valid change to the set-up or to people is accepted.
+- That a valid change to the set-up or to people is accepted, and saved as it was typed.
 - That a stranger sees nothing, and that no reply or refusal tells a table about another's questions or bundles. The search for requests that break a rule can't use a mailed link, so only written scenes set a password by one.
 - Screens that are behind, people acting at once, lost replies, crashes and restarts, and a hall of 30,000 bundles, with 20 full runs at one table and another's cut into 1,000.
 
