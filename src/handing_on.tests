@@ -16,15 +16,23 @@ import ./worksheet
 // Returns a supervisor, Ann, Bo and Cy, whose tables have bundles 1 to 40, 101 to 110 and 1 to 20.
 // Table 1 lists 1, 3, 4 and 5 for instruction 1, and table 3 lists 1 and 2.
 pub fn three_tables() -> (TestClient, TestClient, TestClient, TestClient) {
+  (sue, ann, bo, cy) = three_tables_with(5)
+  tick(ann, 1, 2, [1])
+  (sue, ann, bo, cy)
+}
+
+// The same, but table 1 lists 1 to 8.
+pub fn ten_listed() -> (TestClient, TestClient, TestClient, TestClient) { three_tables_with(8) }
+
+fn three_tables_with(anns_last: Int) -> (TestClient, TestClient, TestClient, TestClient) {
   sue = signed_in("admin")
   add_table(sue, 1, 1, 40)
   add_table(sue, 2, 101, 110)
   add_table(sue, 3, 1, 20)
   (ann, bo, cy) = (seated(sue, "ann", 1), seated(sue, "bo", 2), seated(sue, "cy", 3))
-  hear(ann, 1, announce(sue, "Count ticks"), 5)
+  hear(ann, 1, announce(sue, "Count ticks"), anns_last)
   hear(bo, 2, 1, 0)
   hear(cy, 3, 1, 2)
-  tick(ann, 1, 2, [1])
   (sue, ann, bo, cy)
 }
 

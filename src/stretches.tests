@@ -5,7 +5,7 @@ import extra/data_table { Query }
 import server/scenarios { TestClient, anonymous, becomes_true, kill, start, wait }
 import ./account { joined }
 import ./acknowledging { correction, hear, hear_by_form }
-import ./handing_on { hand, hear_runs, three_tables }
+import ./handing_on { hand, hear_runs, ten_listed, three_tables }
 import ./instructions { announce }
 import ./journal { whole_record }
 import ./main { play }
@@ -497,5 +497,80 @@ test "1,000 bundles that missed 30 instructions are ticked off in one go on a ph
     expect tab.is_visible("Nothing needs another look") and listed_for(sue, 4).is_empty()
     expect not tab.overflows_horizontally(css("html"))
     expect sue.send(Server.journal.page(Query {})).total == earlier + 1000
+  })
+}
+
+// ## How long a stop lasts
+
+// Does nothing more if the stretch goes through, and otherwise closes its form.
+fn try_stretch(tab: BrowserTab, first: Int, last: Int) {
+  tab.click("Tick off several")
+  give(tab, "{first}", "{last}")
+  tab.click("Yes, tick off")
+  if tab.is_visible("Continue") { tab.click("Cancel") }
+}
+
+// Gives the lines that `listed_for` has for these bundles.
+fn lines(first: Int, last: Int, instructions: Str) -> List<Text> {
+  List.filled_by(last - first + 1, i => "{first + i}: {instructions}")
+}
+
+test "a stop lasts for hours, even if the leader ticks off another bundle first"
+    with scenarios, test_tabs {
+  (pause, is_stretch) = (each(11m, 3h), each(true, false))
+  play(() => {
+    (sue, ann, _, _) = ten_listed()
+    (di, tab) = (seated(sue, "di", 1), ann.open_tab("/"))
+    hear(di, 1, announce(sue, "Reject initials"), 9)
+    wait(pause)
+    tab.click("Tick off bundle 9")
+    for _ in 0..2 {
+      expect listed_on(tab) == lines(1, 8, "1 2")
+      if is_stretch { try_stretch(tab, 1, 8) } else { tab.click("Tick off bundle 3") }
+    }
+
+    expect listed_on(tab) == if is_stretch { [] } else { lines(1, 2, "1 2") + lines(4, 8, "1 2") }
+  })
+}
+
+test "an instruction that's added during the leader's own save stops their next stretch"
+    with scenarios, test_tabs {
+  last_sent = each(4, 2)
+  play(() => {
+    (sue, ann, _, _) = ten_listed()
+    (di, tab) = (seated(sue, "di", 1), ann.open_tab("/"))
+    tab.set_network(:late_request(3s))
+    if last_sent == 2 {
+      tab.click("Tick off bundle 2")
+    } else {
+      tab.click("Tick off several")
+      give(tab, "2", "4")
+      tab.click("Yes, tick off")
+    }
+
+    hear(di, 1, announce(sue, "Reject initials"), 9)
+    wait(10s)
+    (earlier, before_5) =
+      (whole_record(sue), ["1: 1 2"] + lines(2, last_sent, "2") + lines(last_sent + 1, 4, "1 2"))
+    try_stretch(tab, 5, 8)
+    expect listed_on(tab) == before_5 + lines(5, 8, "1 2") + ["9: 2"]
+      and whole_record(sue) == earlier
+    try_stretch(tab, 5, 8)
+    expect listed_on(tab) == before_5 + ["9: 2"]
+  })
+}
+
+test "one's own acknowledgement stops nothing, even after someone else's tick"
+    with scenarios, test_tabs {
+  play(() => {
+    (sue, ann, _, _) = ten_listed()
+    (di, tab) = (seated(sue, "di", 1), ann.open_tab("/"))
+    tick(di, 1, 1, [1])
+    _ = announce(sue, "Reject initials")
+    wait(5s)
+    hear_by_form(tab, 2, "9")
+    tab.click("Tick off bundle 3")
+    try_stretch(tab, 4, 9)
+    expect listed_on(tab) == ["1: 2", "2: 1 2"]
   })
 }
