@@ -10,8 +10,10 @@ import ./instructions { announce }
 import ./journal { whole_record }
 import ./main { play }
 import ./rechecks { listed_for, listed_on }
+import ./rows { LastFinished }
 import ./tables { add_table, seated }
 import ./ticking { three_to_recheck, tick }
+import ./worksheet
 
 // As if every bundle from the first to the last had been shown with these instructions.
 pub fn stretch_call(
@@ -572,5 +574,165 @@ test "one's own acknowledgement stops nothing, even after someone else's tick"
     tab.click("Tick off bundle 3")
     try_stretch(tab, 4, 9)
     expect listed_on(tab) == ["1: 2", "2: 1 2"]
+  })
+}
+
+// ## Generated shifts at one open list
+//
+// The model never asks what a move should have listed. It reads the server's list after each
+// person's move, and whatever that added is theirs.
+
+type Bundle = Int where 1 <= it <= 4
+
+type Move =
+  | acknowledge
+  | acknowledge_replacement
+  | correct(Bundle)
+  | tick_one(Bundle)
+  | tick_from(Bundle)
+  | put_back_latest
+
+type Pause = a_moment | a_while
+
+// Di's move comes first, or else while Ann's is on its way to the server.
+data Turn { dis: Move?, pause: Pause, anns: Move, do_overlap: Bool }
+
+// `last_listed` has what each bundle was last listed for on Ann's screen. `unnoticed` has the
+// instructions that Di has since added to one, and that Ann hasn't been stopped at it for.
+data Shift {
+  sue: TestClient,
+  di: TestClient,
+  tab: BrowserTab,
+  latest: Int = 1,
+  last_listed: OnScreen = Map(),
+  unnoticed: List<(Int, Int)> = [],
+  owes_stretch_a_stop: Bool = false,
+}
+
+fn Shift.listed(self) -> OnScreen {
+  Map.of(@di.send(Server.worksheet.of_table(1)).rechecks, it => (it.bundle, it.instructions))
+}
+
+// `after_di` is the list as Di left it, so anything that's been added since is Ann's own.
+fn Shift.settle(edit self, after_di: OnScreen) {
+  wait(10s)
+  for bundle, instructions in @listed() {
+    for added in instructions {
+      if @last_listed.get(bundle)?.has(added) == false
+          and after_di.get(bundle)?.has(added) == true {
+        @unnoticed.push((bundle, added))
+        @owes_stretch_a_stop = true
+      }
+    }
+
+    @last_listed[bundle] = instructions
+  }
+}
+
+fn Shift.issue(edit self, move: Move) {
+  // Instruction 1 is kept, so that it can be corrected.
+  is_replacing = move is :acknowledge_replacement and @latest > 1
+  @latest = announce(@sue, "A ruling", replaces: if is_replacing { some(@latest) } else { none })
+}
+
+fn Shift.move_di(edit self, move: Move) {
+  (sheet, listed) = (@di.send(Server.worksheet.of_table(1)), @listed())
+  match move {
+    :acknowledge | :acknowledge_replacement => {
+      @issue(move)
+      hear(@di, 1, @latest, 4)
+    }
+    :correct(last) => if sheet.heard.last() is some(first) {
+      _ = @di.send(correction(1, 1, Edit.of(first.reports[0].last_finished, LastFinished(last))))
+    }
+    :tick_one(bundle) | :tick_from(bundle) => if listed.get(bundle) is some(instructions) {
+      tick(@di, 1, bundle, instructions[..1])
+    }
+    :put_back_latest => if sheet.looks.first() is some(look) {
+      @di.send(Server.ticking.put_back(1, 1, look.bundle, look.instructions))
+    }
+  }
+}
+
+// Returns what Ann's press should clear, which is none if her move isn't a tick.
+fn Shift.move_ann(edit self, move: Move) -> OnScreen? {
+  var shown = @listed()
+  match move {
+    :acknowledge | :acknowledge_replacement => hear_by_form(@tab, @latest, "4")
+    :correct(last) => {
+      @tab.click("Correct the bundle for instruction 1")
+      @tab.type("The last bundle finished was", "{last}")
+      @tab.click("Save")
+    }
+    :put_back_latest => if @tab.count(css(".ticked li")) > 0 {
+      @tab.click(css(".ticked li:first-child button"))
+    }
+    :tick_one(picked) => if shown.get(picked) is some(instructions) {
+      @tab.click("Tick off bundle {picked}")
+      if not instructions.any(it => @unnoticed.has((picked, it))) {
+        return Map.of([picked], it => (Int(it), instructions))
+      }
+
+      @unnoticed.retain(it => it.0 != picked)
+      return OnScreen()
+    }
+    :tick_from(first) => if shown.size >= 2 and shown.any((bundle, _) => bundle >= first) {
+      @tab.click("Tick off several")
+      give(@tab, "{first}", "4")
+      @tab.click("Yes, tick off")
+      if replace(edit @owes_stretch_a_stop, false) { return OnScreen() }
+      shown.retain((bundle, _) => bundle >= first)
+      @unnoticed.retain(it => shown.get(it.0)?.has(it.1) != true)
+      return shown
+    }
+  }
+
+  none
+}
+
+fn Shift.take_turn(edit self, turn: Turn) {
+  // Two corrections at once would have Ann's form ask which to keep.
+  do_overlap = turn.do_overlap and not (turn.anns is :correct(_) and turn.dis is some(:correct(_)))
+  if not do_overlap and turn.dis is some(move) { @move_di(move) }
+  @settle(@listed())
+  if turn.anns is :acknowledge | :acknowledge_replacement {
+    @issue(turn.anns)
+    @settle(@listed())
+  }
+
+  if turn.pause is :a_while { wait(11m) }
+  var expected = @listed()
+  if do_overlap { @tab.set_network(:late_request(3s), optional: true) }
+  cleared = @move_ann(turn.anns)
+  if do_overlap and turn.dis is some(move) {
+    @move_di(move)
+    expected = @listed()
+  }
+
+  @settle(expected)
+  @tab.set_network(:ok)
+  if @tab.is_visible("Continue") { @tab.click("Cancel") }
+  for bundle, instructions in cleared else return {
+    if edit expected.get(bundle) is some(left) { left.retain(it => not instructions.has(it)) }
+  }
+
+  expected.retain((_, left) => not left.is_empty())
+  expect @listed() == expected
+}
+
+test "a leader is stopped once for what someone else adds to their open list, and for nothing else" (
+  turns: [Turn; 8],
+) with scenarios, test_tabs {
+  set_time_limit(5m)
+  play(() => {
+    (sue, ann, _) = three_to_recheck()
+    var shift = Shift { sue, di: seated(sue, "di", 1), tab: ann.open_tab("/") }
+    shift.settle(shift.listed())
+
+    // These find any stop that's still owed, or has been kept for too long.
+    last_moves: List<Move> = [:tick_one(1), :tick_one(2), :tick_from(3), :tick_one(3), :tick_one(4)]
+    last_turns =
+      last_moves.map(anns => Turn { dis: none, pause: :a_moment, anns, do_overlap: false })
+    for turn in turns + last_turns { shift.take_turn(turn) }
   })
 }
