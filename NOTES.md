@@ -35,6 +35,7 @@ There are no open questions.
 18. Handing on never changes which bundles need another look, or for which instructions, and undoes no tick.
 19. Ticking off a stretch changes no bundle outside it, even one with the same number that began at another table. Rules 1, 4 and 6 hold for each bundle in it.
 20. A stretch is saved in one step, so a crash or a lost connection never leaves it half saved.
+21. While a leader's list is open, they never clear an instruction that someone else added to a listed bundle without being stopped once.
 
 ## Other rules that you'd notice
 
@@ -76,7 +77,8 @@ There are no open questions.
 - The bundle that's open when an instruction arrives isn't finished, so it isn't listed for that instruction. The leader is told to start it again.
 - Instructions can be acknowledged in any order.
 - A leader can correct a mistyped acknowledgement without a supervisor, even downwards or to 0, and can put back a bundle that was ticked off by mistake.
-- If a bundle gains an instruction from someone else's acknowledgement while it's on a leader's screen, their next tick on it is stopped once, so that they notice. That's so even if it left the list in between.
+- If someone else gives a bundle on a leader's screen another instruction, by acknowledging, correcting or putting back, the leader's next tick of that bundle for it is stopped once, so that they notice. That's so even if it left the list in between. A double press counts as one.
+- The stop lasts as long as the list stays open, whatever the leader saves meanwhile. What they add themselves on that screen stops nothing, but what they add on another does.
 
 ### Ticking off a stretch
 - When two or more bundles are listed, a leader can press "Tick off several" and give a first and a last number. If the table holds bundles that began at more than one table, they also choose which, and its own comes first.
@@ -84,7 +86,7 @@ There are no open questions.
 - It's refused, with the reason, if a number is missing or isn't a whole number from 1 to 999,999, if the last is below the first, or if it has no listed bundle.
 - The screen says how many bundles that is, names the lowest, the highest and their instructions, and asks. On no, nothing is saved and the numbers stay as typed.
 - On yes, each bundle is cleared of what the screen listed it for when the question was asked. Whatever has been listed since stays, and a bundle that has since been ticked off or handed on is passed over. The message says how many were ticked off, and whether either of those happened.
-- If someone else has given any bundle on the leader's screen another instruction, their next stretch is stopped once, as a single tick is.
+- If someone else has given any bundle on the leader's screen another instruction, their next stretch is stopped once, as a single tick is. One stop doesn't use up the other, but a stretch that goes through ends the stops on its own bundles.
 - Each bundle gets its own line in the record, in order of number, and is shown and put back as if it had been ticked off alone.
 - A stretch's request may take 2 MiB, which is enough for 1,000 bundles that have each missed 500 instructions. A larger one is refused whole, and has to be ticked off in shorter stretches.
 

@@ -1,5 +1,5 @@
 // How a leader ticks off a stretch of bundles in one go.
-import calls { Seen }
+import calls
 import server/backend { Tx, User }
 import ./access
 import ./rechecks { Recheck, is_listed, is_owed, shows }
@@ -22,7 +22,6 @@ pub type OnScreen = Map<Int, List<Int>>
 pub data Outcome { ticked_count: Int, left: List<Int> }
 
 // As with one bundle, a screen that's behind isn't refused, but only counts for what was on it.
-// `_gains` lets the page stop this call once if the leader may not have noticed a new instruction.
 export mutation tick_off(
   user: User,
   edit db: State,
@@ -30,7 +29,6 @@ export mutation tick_off(
   table: Int,
   stretch: Stretch,
   shown: OnScreen,
-  _gains: Seen<Int>,
 ) -> Outcome {
   // It clears what was both shown and listed within the stretch, and changes no list otherwise.
   claim if succeeds {

@@ -25,7 +25,7 @@ pub fn stretch_call(
 ) -> calls.ExportCall<Outcome> {
   var shown = OnScreen()
   for bundle in Int(first_bundle)..=Int(last_bundle) { shown[bundle] = instructions }
-  Server.stretches.tick_off(table, Stretch { origin, first_bundle, last_bundle }, shown, Seen.of(0))
+  Server.stretches.tick_off(table, Stretch { origin, first_bundle, last_bundle }, shown)
 }
 
 // As `three_tables`, but they've then heard instruction 2 after bundles 8, 101 and 4.
@@ -60,7 +60,7 @@ test "a stretch clears what was both shown and listed within it, in order of num
     for bundle in [7, 6, 3, 2, 1] { shown[bundle] = [2, 1, 9] }
     shown[5] = [2]
     stretch = Stretch { origin: 1, first_bundle: 2, last_bundle: 6 }
-    expect ann.send(Server.stretches.tick_off(1, stretch, shown, Seen.of(0)))
+    expect ann.send(Server.stretches.tick_off(1, stretch, shown))
       == Outcome { ticked_count: 4, left: [1, 2] }
     expect listed_for(sue, 1) == ["1: 1 2", "4: 1 2", "5: 1", "7: 2", "8: 2"]
     expect listed_for(sue, 3) == cys_list
@@ -92,7 +92,7 @@ test "the server refuses numbers that the page wouldn't send" with scenarios {
     for (first, last) in ends {
       expect listed_for(sue, 1) == anns_list
       stretch = `{"origin":1,"first_bundle":` + first + `,"last_bundle":` + last + `}`
-      body = `{"table":1,"_gains":0,"shown":[[3,[1,2]]],"stretch":` + stretch + `}`
+      body = `{"table":1,"shown":[[3,[1,2]]],"stretch":` + stretch + `}`
       status = ann.post("/_calls/stretches/tick_off", body).status()
       expect status == if first == "3" { 200 } else { 400 }
     }
@@ -574,6 +574,111 @@ test "one's own acknowledgement stops nothing, even after someone else's tick"
     tab.click("Tick off bundle 3")
     try_stretch(tab, 4, 9)
     expect listed_on(tab) == ["1: 2", "2: 1 2"]
+  })
+}
+
+// Whether the first press on this bundle is stopped, and the second goes through.
+fn is_stopped_once(tab: BrowserTab, bundle: Int) -> Bool {
+  earlier = listed_on(tab)
+  tab.click("Tick off bundle {bundle}")
+  if listed_on(tab) != earlier { return false }
+  tab.click("Tick off bundle {bundle}")
+  listed_on(tab).size == earlier.size - 1
+}
+
+test "a double press doesn't get past a stop" with scenarios, test_tabs {
+  play(() => {
+    (sue, ann, _, _) = ten_listed()
+    (di, tab) = (seated(sue, "di", 1), ann.open_tab("/"))
+    hear(di, 1, announce(sue, "Reject initials"), 8)
+    wait(5s)
+    tab.double_click("Tick off bundle 1")
+    wait(2s)
+    for _ in 0..2 { tab.tap("Tick off bundle 2") }
+    wait(2s)
+    tab.focus("Tick off bundle 3")
+    for _ in 0..2 { tab.press("enter") }
+    wait(2s)
+    expect listed_on(tab) == lines(1, 8, "1 2")
+    tab.press("enter")
+    expect listed_on(tab) == lines(1, 2, "1 2") + lines(4, 8, "1 2")
+  })
+}
+
+test "an acknowledgement that someone else's has beaten isn't taken for the leader's own"
+    with scenarios, test_tabs {
+  play(() => {
+    (sue, ann, _, _) = ten_listed()
+    (di, later, tab) = (seated(sue, "di", 1), announce(sue, "Reject initials"), ann.open_tab("/"))
+    tab.set_network(:late_request(3s))
+    hear_by_form(tab, later, "9")
+    hear(di, 1, later, 9)
+    wait(10s)
+    expect is_stopped_once(tab, 3)
+  })
+}
+
+test "of what comes with the answer to a correction, only what that listed is the leader's own"
+    with scenarios, test_tabs {
+  trouble = each(0..3)
+  play(() => {
+    (sue, ann, _, _) = ten_listed()
+    di = seated(sue, "di", 1)
+    hear(di, 1, announce(sue, "Reject initials"), 8)
+    _ = di.send(correction(1, 1, Edit.of(8, 2)))
+    tab = ann.open_tab("/")
+    tab.click("Correct the bundle for instruction 1")
+    tab.type("The last bundle finished was", "4")
+    tab.set_network(if trouble == 0 { :late_reply(3s) } else { :lost_reply(trouble) })
+    tab.click("Save")
+    _ = di.send(correction(1, 1, Edit.of(4, 6)))
+    tab.click("Tick off bundle 1")
+    wait(30s)
+    expect listed_on(tab) == lines(2, 6, "1 2") + lines(7, 8, "2")
+    expect [2, 3, 4, 5, 6, 7].filter(it => is_stopped_once(tab, it)) == [5, 6]
+  })
+}
+
+test "one's own acknowledgement stops nothing, even if the phone is then locked or cut off"
+    with scenarios, test_tabs {
+  is_locked = each(true, false)
+  play(() => {
+    (sue, ann, _, _) = ten_listed()
+    (later, tab) = (announce(sue, "Reject initials"), ann.open_tab("/"))
+    tab.set_network(:late_reply(1s))
+    hear_by_form(tab, later, "8")
+    if is_locked { tab.hide() } else { tab.set_network(:offline) }
+    wait(1m)
+    if is_locked { tab.show() } else { tab.set_network(:ok) }
+    expect becomes_true(1m, () => listed_on(tab) == lines(1, 8, "1 2"))
+    wait(5s)
+    expect not is_stopped_once(tab, 3)
+  })
+}
+
+test "only reloading or leaving the screen starts afresh" with scenarios, test_tabs {
+  way = each(0..4)
+  play(() => {
+    (sue, ann, _, _) = ten_listed()
+    (di, tab) = (seated(sue, "di", 1), ann.open_tab("/"))
+    hear(di, 1, announce(sue, "Reject initials"), 9)
+    _ = announce(sue, "Count circles")
+    wait(5s)
+    match way {
+      0 => tab.reload()
+      1 => for link in ["Instructions", "My table"] { tab.click(link) }
+      2 => tab.click("Your table hasn't acknowledged instruction 3")
+      else => {
+        tab.hide()
+        kill()
+        wait(1h)
+        start([])
+        tab.show()
+      }
+    }
+
+    wait(1m)
+    expect is_stopped_once(tab, 3) == (way >= 2)
   })
 }
 

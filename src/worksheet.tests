@@ -364,7 +364,7 @@ fn Night.tick_stretch(edit self, table: Int, leader: Person, pick: Pick, reach: 
 
   expected.left.sort()
   stretch = Stretch { origin, first_bundle: first, last_bundle: last }
-  call = Server.stretches.tick_off(table, stretch, shown, Seen.of(0))
+  call = Server.stretches.tick_off(table, stretch, shown)
   if expected.ticked_count == 0 {
     expect is_turned_down(() => _ = leader.client.send(call))
   } else {

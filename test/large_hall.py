@@ -114,7 +114,7 @@ def tick_off_a_whole_table():
     listed = call("worksheet/of_table", table=table)["rechecks"]
     shown = [[it["bundle"], it["instructions"]] for it in listed]
     stretch = {"origin": table, "first_bundle": 1, "last_bundle": 999_999}
-    outcome = timed("stretches/tick_off", table=table, stretch=stretch, shown=shown, _gains=0)
+    outcome = timed("stretches/tick_off", table=table, stretch=stretch, shown=shown)
     assert outcome == {"ticked_count": BUNDLES, "left": []}
     sheet = timed("worksheet/of_table", table=table)
     assert sheet["rechecks"] == [] and len(sheet["looks"]) == BUNDLES

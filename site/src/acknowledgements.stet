@@ -1,16 +1,20 @@
 // The instructions that a table has yet to acknowledge, and those that it has.
+import calls { Edit }
 import editing { Draft }
+import form_state
 import icons { Icon }
 import locale
 import ../../share/phrases
 import ../../share/runs { Run }
-import ../../src/acknowledging
+import ../../src/acknowledging { RunNumber }
 import ../../src/instructions { Notice }
+import ../../src/rows { LastFinished }
 import ../../src/worksheet { HeldRun, Reported, Worksheet }
 import ./layout { Field }
+import ./list_watch { Listing, watcher }
 import ./notice { NoticeCard }
 
-pub view UnheardCard(sheet: Worksheet, notice: Notice) {
+pub view UnheardCard(sheet: Worksheet, notice: Notice, watch: watcher) {
   <div class="unheard" id="unheard-{notice.number}">
     <div class="stack" role="alert">
       <p class="eyebrow">
@@ -23,17 +27,31 @@ pub view UnheardCard(sheet: Worksheet, notice: Notice) {
       <NoticeCard notice={notice}/>
     </div>
     if sheet.is_mine {
-      <AcknowledgeForm sheet={sheet} instruction={notice.number}/>
+      <AcknowledgeForm sheet={sheet} instruction={notice.number} watch={watch}/>
     }
   </div>
 }
 
-view AcknowledgeForm(sheet: Worksheet, instruction: Int) {
+view AcknowledgeForm(sheet: Worksheet, instruction: Int, watch: watcher) {
   live awaiting = sheet.runs.filter(held => held.unheard.has(instruction))
   live is_plain = phrases.is_plain(sheet.number, sheet.runs.map(held => held.run))
 
+  fn acknowledge(numbers: List<RunNumber>) {
+    listings = numbers.map(it => Listing {
+      origin: it.origin,
+      first_bundle: it.start,
+      last_bundle: it.last_finished,
+      instructions: [instruction],
+    })
+
+    await watch.save_own(
+      listings,
+      () => await Server.acknowledging.acknowledge(sheet.number, instruction, numbers),
+    )
+  }
+
   // allow(unchecked-edit): A number that's filled in is only a suggestion, and replaces nothing.
-  <form on.submit={await Server.acknowledging.acknowledge(sheet.number, instruction, form)}>
+  <form on.submit={await acknowledge(form)}>
     for held in @awaiting key (held.run.origin, held.run.start) {
       <RunField table={sheet.number} instruction={instruction} held={held} is_plain={@is_plain}/>
     }
@@ -84,7 +102,7 @@ view RunField(table: Int, instruction: Int, held: HeldRun, is_plain: Bool) {
   </div>
 }
 
-pub view HeardList(sheet: Worksheet) {
+pub view HeardList(sheet: Worksheet, watch: watcher) {
   <div class="stack">
     <h2>"Instructions heard"</h2>
     if sheet.heard.is_empty() {
@@ -93,14 +111,14 @@ pub view HeardList(sheet: Worksheet) {
     for heard in sheet.heard key heard.notice.number {
       <NoticeCard notice={heard.notice} class="card compact">
         for report in heard.reports key (report.run.origin, report.run.start) {
-          <ReportRow sheet={sheet} instruction={heard.notice.number} report={report}/>
+          <ReportRow sheet={sheet} instruction={heard.notice.number} report={report} watch={watch}/>
         }
       </NoticeCard>
     }
   </div>
 }
 
-view ReportRow(sheet: Worksheet, instruction: Int, report: Reported) {
+view ReportRow(sheet: Worksheet, instruction: Int, report: Reported, watch: watcher) {
   var is_correcting = false
   live held: List<Run> = sheet.runs.map(it => it.run)
   live of_run = if phrases.is_plain(sheet.number, @held) {
@@ -134,23 +152,35 @@ view ReportRow(sheet: Worksheet, instruction: Int, report: Reported) {
       table={sheet.number}
       instruction={instruction}
       report={report}
+      watch={watch}
       on.close={@is_correcting = false}
     />
   }
 }
 
-view CorrectionForm(table: Int, instruction: Int, report: Reported, on.close) {
+view CorrectionForm(table: Int, instruction: Int, report: Reported, watch: watcher, on.close) {
   var draft = Draft.of(report.last_finished)
+
+  fn correct(change: Edit<LastFinished>) {
+    Run { origin, start, .. } = report.run
+    listing = Listing {
+      origin,
+      first_bundle: max(start, report.last_finished + 1),
+      last_bundle: form_state.typed(change),
+      instructions: [instruction],
+    }
+
+    await watch.save_own(
+      [listing],
+      () => await Server.acknowledging.correct(table, origin, start, instruction, change),
+    )
+    on.close()
+  }
 
   <form
     edits={edit @draft}
     key={(report.run.origin, report.run.start, instruction)}
-    on.submit={
-      await Server.acknowledging.correct(
-        table, report.run.origin, report.run.start, instruction, form,
-      )
-      on.close()
-    }
+    on.submit={await correct(form)}
   >
     <Field
       label="The last bundle finished was"

@@ -1,40 +1,28 @@
 // The bundles that need another look at one table.
-import calls
+import calls { Seen }
 import icons { Icon }
 import widgets/toasts
 import ../../share/phrases
 import ../../src/rechecks { Recheck }
 import ../../src/ticking
 import ../../src/worksheet { Worksheet }
+import ./list_watch { watcher }
 import ./notice { InstructionLine }
 import ./stretch_dialog { TickSeveralButton }
 
-pub view RecheckList(sheet: Worksheet) {
-  var ever_listed: List<(Int, Int)> = []
-  live missed = Map.of(sheet.rechecks, it => ((it.origin, it.bundle), it.instructions))
-  live rows = (@ever_listed.filter(it => not @missed.has(it)) + @missed.keys()).sorted_by(
-    it => (it.0 != sheet.number, it.0, it.1)
-  )
-
-  task remember {
-    restart on @missed
-
-    @ever_listed = @rows
-  }
-
+pub view RecheckList(sheet: Worksheet, watch: watcher) {
   <div class="stack">
     <div class="row">
       <h2>"Needs another look"</h2>
       if not sheet.rechecks.is_empty() {
         <span class="badge warning">{sheet.rechecks.size.with_noun("bundle", "bundles")}</span>
       }
-      if sheet.is_mine { <TickSeveralButton sheet={sheet}/> }
+      if sheet.is_mine { <TickSeveralButton sheet={sheet} watch={watch}/> }
     </div>
     if sheet.rechecks.is_empty() { <NoRechecks sheet={sheet}/> }
     <ul class="rechecks" tabindex="-1">
-      for (origin, bundle) in @rows key (origin, bundle) {
-        recheck = Recheck { origin, bundle, instructions: @missed.get((origin, bundle)) else [] }
-        <RecheckRow sheet={sheet} recheck={recheck}/>
+      for recheck in sheet.rechecks key (recheck.origin, recheck.bundle) {
+        <RecheckRow sheet={sheet} recheck={recheck} watch={watch}/>
       }
     </ul>
   </div>
@@ -58,24 +46,7 @@ view NoRechecks(sheet: Worksheet) {
   </div>
 }
 
-// A bundle keeps one of these, even once it isn't listed or held. Otherwise its decision would
-// start afresh if it left the list and came back for another instruction, and wouldn't stop the
-// tick.
-view RecheckRow(sheet: Worksheet, recheck: Recheck) {
-  var last_listed = recheck
-  live is_listed = not recheck.instructions.is_empty()
-
-  // Leaving the list isn't itself a change that should stop a tick.
-  live decision = calls.deciding_on(if @is_listed { recheck } else { @last_listed })
-
-  task remember {
-    restart on recheck
-
-    if @is_listed { @last_listed = recheck }
-  }
-
-  if not @is_listed { return }
-
+view RecheckRow(sheet: Worksheet, recheck: Recheck, watch: watcher) {
   name = phrases.bundle_name(sheet.number, recheck.origin, recheck.bundle)
 
   <li>
@@ -91,16 +62,24 @@ view RecheckRow(sheet: Worksheet, recheck: Recheck) {
       }
     </ul>
     if sheet.is_mine {
-      <button aria-label="Tick off {name}" on.click={await tick_off(sheet.number, @decision.seen)}>
+      <button
+        aria-label="Tick off {name}"
+        on.click={
+          watch.check_tick(recheck, event)
+          await tick_off(sheet.number, recheck)
+        }
+      >
         <Icon name={icons.check}/>"Tick off"
       </button>
     }
   </li>
 }
 
-fn tick_off(table: Int, seen: calls.Seen<Recheck>) {
-  bundle = "{seen.value.bundle}{phrases.from_table(table, seen.value.origin)}"
-  left = await Server.ticking.tick_off(table, seen)
+fn tick_off(table: Int, shown: Recheck) {
+  bundle = "{shown.bundle}{phrases.from_table(table, shown.origin)}"
+
+  // allow(unchecked-edit): `check_tick` has stopped the leader if this gained an instruction.
+  left = await Server.ticking.tick_off(table, Seen.of(shown))
   if left.is_empty() {
     toasts.show("Bundle {bundle} is ticked off.", kind: :success, duration: 2s)
   } else {

@@ -8,29 +8,10 @@ import ../../src/rechecks { Recheck }
 import ../../src/stretches { Outcome, Stretch }
 import ../../src/worksheet { Worksheet }
 import ./layout { Field }
+import ./list_watch { watcher }
 
-pub view TickSeveralButton(sheet: Worksheet) {
+pub view TickSeveralButton(sheet: Worksheet, watch: watcher) {
   var is_open = false
-
-  // What each bundle was last listed for, even if it has since left the list.
-  var last_listed = Map<(Int, Int), List<Int>>()
-  var earlier_gains = 0
-
-  // How often a bundle has gained an instruction. Deciding on the list itself would stop a stretch
-  // for every tick that another leader made.
-  live gains = @earlier_gains + sheet.rechecks.count(now => {
-    @last_listed.get((now.origin, now.bundle)) is some(was)
-      and now.instructions.any(it => not was.has(it))
-  })
-
-  live decision = calls.deciding_on(@gains)
-
-  task remember {
-    restart on sheet.rechecks
-
-    @earlier_gains = @gains
-    for it in sheet.rechecks { @last_listed[(it.origin, it.bundle)] = it.instructions }
-  }
 
   // This sends what was on the screen when it asked, whatever has come since.
   fn tick_off(stretch: Stretch) {
@@ -39,16 +20,9 @@ pub view TickSeveralButton(sheet: Worksheet) {
     })
 
     if not await agrees_to(sheet.number, stretch, listed) { return }
+    watch.check_stretch(listed)
     shown = Map.of(listed, it => (it.bundle, it.instructions))
-    outcome = await Server.stretches.tick_off(
-      sheet.number, stretch, shown, @decision.seen,
-    ) catch e {
-      if e.code != "changed_elsewhere" { fail e }
-      fail calls.invalid(
-        "A bundle has been listed for another instruction, so nothing was ticked off. Check the list, and try again."
-      )
-    }
-
+    outcome = await Server.stretches.tick_off(sheet.number, stretch, shown)
     report(outcome, listed.size)
     @is_open = false
   }

@@ -6,6 +6,7 @@ import ./acknowledgements { HeardList, UnheardCard }
 import ./bundle_map { BundleMap, Legend }
 import ./handing_dialog { HandOnButton }
 import ./layout { Shell }
+import ./list_watch
 import ./parts { Leaders }
 import ./recheck_list { RecheckList }
 import ./table_questions { TableQuestions }
@@ -19,6 +20,7 @@ view TableScreen(number: Int) at "/tables/{number}" in Shell {
 
 pub view TableSheet(sheet: Worksheet) {
   live held = sheet.runs.map(it => it.run)
+  live watch = list_watch.watcher(sheet.rechecks)
 
   <title>"Table {sheet.number}"</title>
   <header>
@@ -38,10 +40,12 @@ pub view TableSheet(sheet: Worksheet) {
       </button>
     }
   </header>
-  for notice in sheet.unheard { <UnheardCard sheet={sheet} notice={notice}/> }
+  for notice in sheet.unheard {
+    <UnheardCard sheet={sheet} notice={notice} watch={@watch}/>
+  }
   <div class="main-and-side">
     <div class="stack parts">
-      <RecheckList sheet={sheet}/>
+      <RecheckList sheet={sheet} watch={@watch}/>
       if not @held.is_empty() {
         <div class="stack">
           <h2>"All bundles"</h2>
@@ -49,11 +53,11 @@ pub view TableSheet(sheet: Worksheet) {
           <Legend/>
         </div>
       }
-      <TickedList sheet={sheet}/>
+      <TickedList sheet={sheet} watch={@watch}/>
     </div>
     <div class="stack parts">
       <TableQuestions sheet={sheet}/>
-      if not @held.is_empty() { <HeardList sheet={sheet}/> }
+      if not @held.is_empty() { <HeardList sheet={sheet} watch={@watch}/> }
     </div>
   </div>
 }

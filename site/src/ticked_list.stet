@@ -4,10 +4,11 @@ import locale
 import ../../share/phrases
 import ../../src/ticking { Look }
 import ../../src/worksheet { Worksheet }
+import ./list_watch { Listing, watcher }
 
 const shown_at_first = 4
 
-pub view TickedList(sheet: Worksheet) {
+pub view TickedList(sheet: Worksheet, watch: watcher) {
   var shows_all = false
 
   if sheet.looks.is_empty() { return }
@@ -17,7 +18,7 @@ pub view TickedList(sheet: Worksheet) {
       for i, look in sheet.looks
           if @shows_all or i < shown_at_first
           key (look.origin, look.bundle, look.instructions.first() else 0) {
-        <TickedRow table={sheet.number} look={look} is_mine={sheet.is_mine}/>
+        <TickedRow table={sheet.number} look={look} is_mine={sheet.is_mine} watch={watch}/>
       }
     </ul>
     if sheet.looks.size > shown_at_first {
@@ -28,7 +29,16 @@ pub view TickedList(sheet: Worksheet) {
   </div>
 }
 
-view TickedRow(table: Int, look: Look, is_mine: Bool) {
+view TickedRow(table: Int, look: Look, is_mine: Bool, watch: watcher) {
+  fn put_back() {
+    Look { origin, bundle, instructions, .. } = look
+    listing = Listing { origin, first_bundle: bundle, last_bundle: bundle, instructions }
+    await watch.save_own(
+      [listing],
+      () => await Server.ticking.put_back(table, origin, bundle, instructions),
+    )
+  }
+
   reason = phrases.numbered("instruction", look.instructions)
   ticked = "{look.bundle}{phrases.from_table(table, look.origin)}, for {reason}"
 
@@ -39,11 +49,7 @@ view TickedRow(table: Int, look: Look, is_mine: Bool) {
       <small>"{locale.moment_time(look.at)} · {look.by}"</small>
     </div>
     if is_mine {
-      <button
-        class="ghost small"
-        aria-label="Put back bundle {ticked}"
-        on.click={await Server.ticking.put_back(table, look.origin, look.bundle, look.instructions)}
-      >
+      <button class="ghost small" aria-label="Put back bundle {ticked}" on.click={await put_back()}>
         <Icon name={icons.undo_2}/>"Put back"
       </button>
     }
