@@ -343,6 +343,22 @@ test "nothing is handed on if the question no longer says what would go" with sc
   })
 }
 
+test "a half-filled hand-over doesn't move on to another run if its own has gone"
+    with scenarios, test_tabs {
+  play(() => {
+    (sue, _, _, _) = ten_listed()
+    hand(sue, 1, 3)
+    office = sue.open_tab("/tables/3")
+    office.click("Hand bundles on")
+    office.type("To table", "2")
+    hand(sue, 3, 1)
+    wait(5s)
+    office.click("Continue")
+    expect office.texts(css(".form-error")) == ["Table 3 no longer holds that run."]
+    expect office.value("To table") == "2"
+  })
+}
+
 test "a tick is stopped once if its bundle gained an instruction while another table held it"
     with scenarios, test_tabs {
   play(() => {

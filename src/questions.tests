@@ -1,8 +1,8 @@
 import tasks
-import test_tabs { css }
+import test_tabs { BrowserTab, css }
 import server/scenarios { TestClient, becomes_true, wait }
 import ./account { joined }
-import ./handing_on { hand, three_tables }
+import ./handing_on { hand, ten_listed, three_tables }
 import ./instructions { announce }
 import ./journal { whole_record }
 import ./main { play }
@@ -241,5 +241,59 @@ test "a question may name any bundle that's held, and stays with the table that 
     closed = ann.open_tab("/")
     expect closed.texts(css(".question .as-typed")) == ["Is a tick a vote?"]
     expect closed.texts(css(".question .headline")) == ["Reject ticks"]
+  })
+}
+
+fn begin_question(leader: TestClient) -> BrowserTab {
+  tab = leader.open_tab("/")
+  tab.type("What's in doubt?", "Is a tick a vote?")
+  tab.type("Bundle (optional)", "3")
+  tab
+}
+
+test "a question about a bundle that's then handed on is refused, and what was typed stays"
+    with scenarios, test_tabs {
+  origin = each(1, 3)
+  play(() => {
+    (sue, _, _, cy) = ten_listed()
+    hand(sue, 1, 3)
+    tab = begin_question(cy)
+    if origin == 1 { tab.type("It began at", "Table 1") }
+    hand(sue, 3, 2, run: (origin, 0))
+    wait(5s)
+    earlier = whole_record(sue)
+    tab.click("Ask")
+    expect whole_record(sue) == earlier
+    expect tab.value("What's in doubt?") == "Is a tick a vote?"
+      and tab.value("Bundle (optional)") == "3"
+
+    held = if origin == 1 { "bundles 1 to 20" } else { "bundles 1 to 40 from table 1" }
+    expect tab.texts(css(".field-error"))
+      == ["Your table has {held}, and none that began at table {origin}."]
+    if origin == 1 { tab.type("It began at", "Table 3") } else { tab.type("Bundle (optional)", "") }
+    tab.click("Ask")
+    about = if origin == 1 { " about bundle 3" } else { "" }
+    expect whole_record(sue) == earlier + ["Table 3: Asked a question{about}"]
+
+    // The next question starts from what the table holds now.
+    expect tab.texts(css(".asking label option")) == if origin == 1 { [] } else { ["Table 1"] }
+  })
+}
+
+test "a half-typed question that's put back on the screen is still about the same bundle"
+    with scenarios, test_tabs {
+  way = each(0..3)
+  play(() => {
+    (sue, _, _, cy) = ten_listed()
+    hand(sue, 3, 2)
+    hand(sue, 1, 3)
+    tab = begin_question(cy)
+    hand(sue, 2, 3, run: (3, 0))
+    wait(5s)
+    if way == 0 { tab.reload() } else { tab.click("Instructions") }
+    if way == 1 { tab.back() } else if way == 2 { tab.click("My table") }
+    wait(5s)
+    tab.click("Ask")
+    expect whole_record(sue).last() == "Table 3: Asked a question about bundle 3 from table 1"
   })
 }

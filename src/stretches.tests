@@ -286,6 +286,27 @@ test "numbers typed for bundles that are then handed on aren't taken for the tab
   })
 }
 
+test "numbers typed with no choice showing stay with their table when another's run comes"
+    with scenarios, test_tabs {
+  play(() => {
+    (sue, _, _, cy) = ten_listed()
+    hand(sue, 3, 2)
+    hand(sue, 1, 3)
+    tab = open_form(cy)
+    expect not tab.is_visible("They began at")
+    tab.type("First bundle", "1")
+    tab.type("Last bundle", "3")
+    hand(sue, 2, 3, run: (3, 0))
+    wait(5s)
+    expect tab.texts(css("dialog option")) == ["Table 3", "Table 1"]
+    expect tab.value("They began at") == "1"
+    tab.click("Continue")
+    expect tab.is_visible("Tick off 3 bundles from table 1, from 1 to 3?")
+    tab.click("Yes, tick off")
+    expect listed_on(tab) == ["1: 1", "2: 1"] + List.filled_by(5, i => "{i + 4} from table 1: 1")
+  })
+}
+
 test "there's nothing to choose if all that a table holds began at one other"
     with scenarios, test_tabs {
   play(() => {
