@@ -2,12 +2,14 @@ import calls { Edit }
 import tasks
 import test_tabs { BrowserTab, css }
 import server/scenarios { TestClient, becomes_true, wait }
+import ../share/phrases { from_table }
 import ./account { signed_in }
 import ./acknowledging { RunNumber, correction, hear }
 import ./home
 import ./instructions { announce }
 import ./journal { whole_record }
 import ./main { play }
+import ./people { id_of }
 import ./rechecks { listed_for, listed_on }
 import ./tables { add_table, seated }
 import ./ticking { tick }
@@ -416,5 +418,89 @@ test "a part is handed on whole or not at all, even if the server crashes or its
     gained = (sue.send(Server.tables.list())[1].runs.size - 1, whole_record(sue).size - earlier)
     expect gained == (1, 2) or (not is_confirmed and gained == (0, 0))
     expect waiting_for(sue).is_empty()
+  })
+}
+
+// ## Runs that move under a half-filled form
+
+type Origin = Int where 1 <= it <= 3
+type RunForm = stretch | question | hand_over
+
+// A run that `moves` leaves table 2 if it's there, and otherwise comes to it.
+type WhileFilling = moves(Origin) | chooses(Origin)
+
+// `holders` has the table that holds each table's run.
+fn move_run(sue: TestClient, edit holders: List<Int>, origin: Origin) {
+  giver = holders[origin - 1]
+  holders[origin - 1] = if giver == 2 { 3 } else { 2 }
+  hand(sue, giver, holders[origin - 1], run: (origin, 0))
+  wait(5s)
+}
+
+test "a half-filled form is about the bundles that it began with, or that were then chosen" (
+  before_opening: [Origin; 2],
+  before_typing: Origin?,
+  events: [WhileFilling; 4],
+) with scenarios, test_tabs {
+  set_time_limit(2m)
+  kind = RunForm.all[each(0..3)]
+  play(() => {
+    sue = signed_in("admin")
+    sue_id = id_of(sue, "admin")
+    _ = announce(sue, "Count ticks")
+    for table in [1, 3, 2] {
+      add_table(sue, table, 1, 20)
+      sue.send(Server.tables.seat(sue_id, table))
+      hear(sue, table, 1, 2)
+    }
+
+    var holders: List<Int> = [1, 2, 3]
+    for origin in before_opening { move_run(sue, edit holders, origin) }
+    if not holders.has(2) { move_run(sue, edit holders, 3) }
+    tab = sue.open_tab("/tables/2")
+    if kind is :stretch { tab.click("Tick off several") }
+    if kind is :hand_over { tab.click("Hand bundles on") }
+    if before_typing is some(origin) and holders[origin - 1] != 2 {
+      move_run(sue, edit holders, origin)
+    }
+
+    (typed, select, send): (List<(Text, Text)>, Text, Text) = match kind {
+      :stretch => ([("First bundle", "1"), ("Last bundle", "1")], "They began at", "Continue")
+      :question =>
+        ([("What's in doubt?", "Why?"), ("Bundle (optional)", "1")], "It began at", "Ask")
+      :hand_over => ([("To table", "1")], "Run", "Continue")
+    }
+
+    var meant = [2, 1, 3].first_where(it => holders[it - 1] == 2) else panic("table 2 is open")
+    for (field, text) in typed { tab.type(field, text) }
+    for event in events {
+      match event {
+        :moves(origin) => move_run(sue, edit holders, origin)
+        :chooses(origin) => if origin != meant and holders[origin - 1] == 2 {
+          run_name = "Bundles 1 to 20{from_table(2, origin)}"
+          tab.type(select, if kind is :hand_over { run_name } else { "Table {origin}" })
+          meant = origin
+        }
+      }
+    }
+
+    earlier = whole_record(sue)
+    tab.click(send)
+    for yes in ["Yes, tick off", "Hand them on"] {
+      if tab.is_visible(yes) { tab.click(yes) }
+    }
+
+    if holders[meant - 1] == 2 {
+      began = from_table(2, meant)
+      closing = if holders.count(it => it == 2) == 1 { ", which closed this table" } else { "" }
+      expect whole_record(sue).get(earlier.size) == match kind {
+        :stretch => "Table 2: Ticked off bundle 1{began} for instruction 1"
+        :question => "Table 2: Asked a question about bundle 1{began}"
+        :hand_over => "Table 2: Handed bundles 1 to 20{began} on to table 1{closing}"
+      }
+    } else {
+      expect whole_record(sue) == earlier and tab.count(css(".field-error, .form-error")) == 1
+      expect typed.all(((field, text)) => tab.value(field) == text)
+    }
   })
 }
