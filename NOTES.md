@@ -36,6 +36,7 @@ There are no open questions.
 19. Ticking off a stretch changes no bundle outside it, even one with the same number that began at another table. Rules 1, 4 and 6 hold for each bundle in it.
 20. A stretch is saved in one step, so a crash or a lost connection never leaves it half saved.
 21. While a leader's list is open, they never clear an instruction that someone else added to a listed bundle without being stopped once.
+22. Nothing that someone else does changes which table or bundles a half-filled form is about.
 
 ## Other rules that you'd notice
 
@@ -45,6 +46,10 @@ There are no open questions.
 - A person leads at most one table. A table may have several leaders, as for shifts.
 - A supervisor may make themselves a table's leader, and can then acknowledge and tick off there.
 - Someone whose account is disabled loses their table, and can't be given one until it's enabled.
+
+### Half-filled forms
+- A stretch's form, a question and a hand-over follow what the table holds until something is entered. From then on, where the bundles began, or which run is meant, only changes by the person's choice, even if no choice was showing. New choices are added, and none is taken away.
+- If the table no longer holds those bundles, it's refused with the reason, and what was typed stays. A question that names no bundle is still sent.
 
 ### Tables
 - Each table starts with one run of up to 1,000 bundles, such as 201 to 240, and a run is worked through in order. Two tables may use the same numbers, so a bundle is known by the table where it began and its number.
@@ -93,7 +98,7 @@ There are no open questions.
 ### Questions
 - A table may ask any number of questions, and can withdraw one until it's answered.
 - A question may name any bundle that the table holds. It stays with the table that asked, and still needs an answer once that's closed. A closed table can still ask, but can't name a bundle.
-- A half-typed question stays on the leader's phone until it's sent or they sign out.
+- A half-typed question stays on the leader's phone until it's sent or they sign out, and is still about the same bundle. If it can't be put back in the form after a reload, as when that bundle's run has gone, its words are shown in a notice instead.
 - One instruction can answer several questions, and a supervisor can answer a question by pointing to an instruction that's in force.
 - An instruction isn't sent while a question that's picked for it has another answer. The supervisor can untick that question and send it.
 - If the instruction that answered a question is replaced, the question shows the replacement.

@@ -427,7 +427,7 @@ type Origin = Int where 1 <= it <= 3
 type RunForm = stretch | question | hand_over
 
 // A run that `moves` leaves table 2 if it's there, and otherwise comes to it.
-type WhileFilling = moves(Origin) | chooses(Origin)
+type WhileFilling = moves(Origin) | chooses(Origin) | reloads
 
 // `holders` has the table that holds each table's run.
 fn move_run(sue: TestClient, edit holders: List<Int>, origin: Origin) {
@@ -440,7 +440,7 @@ fn move_run(sue: TestClient, edit holders: List<Int>, origin: Origin) {
 test "a half-filled form is about the bundles that it began with, or that were then chosen" (
   before_opening: [Origin; 2],
   before_typing: Origin?,
-  events: [WhileFilling; 4],
+  events: [WhileFilling; 5],
 ) with scenarios, test_tabs {
   set_time_limit(2m)
   kind = RunForm.all[each(0..3)]
@@ -472,6 +472,7 @@ test "a half-filled form is about the bundles that it began with, or that were t
     }
 
     var meant = [2, 1, 3].first_where(it => holders[it - 1] == 2) else panic("table 2 is open")
+    var has_chosen = false
     for (field, text) in typed { tab.type(field, text) }
     for event in events {
       match event {
@@ -479,7 +480,18 @@ test "a half-filled form is about the bundles that it began with, or that were t
         :chooses(origin) => if origin != meant and holders[origin - 1] == 2 {
           run_name = "Bundles 1 to 20{from_table(2, origin)}"
           tab.type(select, if kind is :hand_over { run_name } else { "Table {origin}" })
-          meant = origin
+          (meant, has_chosen) = (origin, true)
+        }
+
+        // The dialogs close at a reload. Typing that can't safely go back is quoted instead.
+        :reloads => if kind is :question {
+          tab.reload()
+          wait(5s)
+          if tab.value("What's in doubt?") == "" {
+            expect has_chosen or holders[meant - 1] != 2
+            expect tab.texts(css("#notices")).any(it => it.contains("You had typed: “Why? 1”"))
+            return
+          }
         }
       }
     }

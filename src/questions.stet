@@ -84,7 +84,9 @@ fn check_holds_bundle(db: State, table: Int, origin: Int, bundle: Int) {
     phrases.listed(held.map(run => run_name(table, run)))
   }
 
-  fail calls.invalid("Your table has {bundles}.", field: "bundle")
+  has_only_others = not held.is_empty() and held.all(run => run.origin != origin)
+  missing = if has_only_others { ", and none that began at table {origin}" } else { "" }
+  fail calls.invalid("Your table has {bundles}{missing}.", field: "bundle")
 }
 
 export mutation withdraw(user: User, edit db: State, edit tx: Tx, id: Text) {

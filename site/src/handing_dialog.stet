@@ -8,6 +8,7 @@ import ../../share/runs { Run }
 import ../../src/handing_on { Handover, Proposal }
 import ../../src/rows { BundleNumber, TableNumber }
 import ./layout { Field }
+import ./offers
 
 pub view HandOnButton(giver: Int, held: [Run]) {
   var is_handing = false
@@ -24,7 +25,12 @@ pub view HandOnButton(giver: Int, held: [Run]) {
 
 fn choice_of(run: Run) -> Text { "{run.origin}/{run.start}" }
 
-view HandingDialog(giver: Int, held: [Run], on.close) {
+view HandingDialog(giver: Int, held: List<Run>, on.close) {
+  live runs = offers.offer(held)
+
+  // A run may have been cut short since it was offered, so each is named as it last was.
+  live names = Map.of(@runs.choices + held, run => (choice_of(run), run_name(giver, run)))
+
   fn hand_on(choice: Text, from_bundle: BundleNumber?, taker: TableNumber) {
     run = held.first_where(it => choice_of(it) == choice)
       else fail calls.invalid("Table {giver} no longer holds that run.")
@@ -39,14 +45,15 @@ view HandingDialog(giver: Int, held: [Run], on.close) {
   }
 
   <dialog.Dialog aria-label="Hand on table {giver}'s bundles" on.close={on.close()}>
-    <form on.submit={await hand_on(form)}>
+    // allow(unchecked-edit): Its fields only say which bundles, and replace nothing that's saved.
+    <form on.input={@runs.begin()} on.submit={await hand_on(form)}>
       <h2>"Hand bundles to another table"</h2>
       <div>
         <label>
           "Run"
-          <select name="choice" required>
-            for run in held key (run.origin, run.start) {
-              <option value={choice_of(run)}>{capitalized(run_name(giver, run))}</option>
+          <select name="choice" value={@runs.default.map(choice_of) else ""} required>
+            for choice, name in @names key choice {
+              <option value={choice}>{capitalized(name)}</option>
             }
           </select>
         </label>

@@ -9,23 +9,11 @@ import ../../src/stretches { Outcome, Stretch }
 import ../../src/worksheet { Worksheet }
 import ./layout { Field }
 import ./list_watch { watcher }
+import ./offers
+import ./origin_field { OriginField, origins_at }
 
 pub view TickSeveralButton(sheet: Worksheet, watch: watcher) {
   var is_open = false
-
-  // This sends what was on the screen when it asked, whatever has come since.
-  fn tick_off(stretch: Stretch) {
-    listed = sheet.rechecks.filter(it => {
-      it.origin == stretch.origin and stretch.first_bundle <= it.bundle <= stretch.last_bundle
-    })
-
-    if not await agrees_to(sheet.number, stretch, listed) { return }
-    watch.check_stretch(listed)
-    shown = Map.of(listed, it => (it.bundle, it.instructions))
-    outcome = await Server.stretches.tick_off(sheet.number, stretch, shown)
-    report(outcome, listed.size)
-    @is_open = false
-  }
 
   if sheet.rechecks.size >= 2 {
     <button class="end" on.click={@is_open = true}>
@@ -33,53 +21,57 @@ pub view TickSeveralButton(sheet: Worksheet, watch: watcher) {
     </button>
   }
   if @is_open {
-    <dialog.Dialog aria-label="Tick off a stretch of bundles" on.close={@is_open = false}>
-      // allow(unchecked-edit): Its fields only say which bundles, and replace nothing that's saved.
-      <form on.submit={await tick_off(form)}>
-        <h2>"Tick off a stretch of bundles"</h2>
-        <OriginField sheet={sheet}/>
-        <Field label="First bundle" name="first_bundle" inputmode="numeric" autocomplete="off"/>
-        <Field label="Last bundle" name="last_bundle" inputmode="numeric" autocomplete="off"/>
-        <footer>
-          <button class="primary">"Continue"</button>
-          <button type="button" on.click={@is_open = false}>"Cancel"</button>
-        </footer>
-      </form>
-    </dialog.Dialog>
+    <StretchDialog sheet={sheet} watch={watch} on.close={@is_open = false}/>
   }
 }
 
-// A choice stays even if its bundles are handed on. Otherwise the numbers that were typed for them
-// would be taken for another table's.
-view OriginField(sheet: Worksheet) {
-  var offered = List<Int>()
-  live origins = Set.of(@offered + sheet.runs.map(it => it.run.origin))
-    .into_list()
-    .sorted_by(it => (it != sheet.number, it))
+view StretchDialog(sheet: Worksheet, watch: watcher, on.close) {
+  live origins = offers.offer(origins_at(sheet))
 
-  task remember {
-    restart on sheet.runs
+  // This sends what was on the screen when it asked, whatever has come since.
+  fn tick_off(stretch: Stretch) {
+    listed = sheet.rechecks.filter(it => {
+      it.origin == stretch.origin and stretch.first_bundle <= it.bundle <= stretch.last_bundle
+    })
 
-    @offered = @origins
+    if not await agrees_to(sheet, stretch, listed) { return }
+    watch.check_stretch(listed)
+    shown = Map.of(listed, it => (it.bundle, it.instructions))
+    outcome = await Server.stretches.tick_off(sheet.number, stretch, shown)
+    report(outcome, listed.size)
+    on.close()
   }
 
-  if @origins.size > 1 {
-    <div>
-      <label>
-        "They began at"
-        <select name="origin">
-          for origin in @origins { <option value="{origin}">"Table {origin}"</option> }
-        </select>
-      </label>
-    </div>
-  } else {
-    <input type="hidden" name="origin" value="{@origins.first() else sheet.number}"/>
-  }
+  <dialog.Dialog aria-label="Tick off a stretch of bundles" on.close={on.close()}>
+    // allow(unchecked-edit): Its fields only say which bundles, and replace nothing that's saved.
+    <form on.input={@origins.begin()} on.submit={await tick_off(form)}>
+      <h2>"Tick off a stretch of bundles"</h2>
+      <OriginField
+        label="They began at"
+        table={sheet.number}
+        origins={@origins}
+        is_shown={@origins.choices.size > 1}
+      />
+      <Field label="First bundle" name="first_bundle" inputmode="numeric" autocomplete="off"/>
+      <Field label="Last bundle" name="last_bundle" inputmode="numeric" autocomplete="off"/>
+      <footer>
+        <button class="primary">"Continue"</button>
+        <button type="button" on.click={on.close()}>"Cancel"</button>
+      </footer>
+    </form>
+  </dialog.Dialog>
 }
 
 // Fails if there's nothing to ask about.
-fn agrees_to(table: Int, stretch: Stretch, listed: [Recheck]) -> Bool {
-  began = from_table(table, stretch.origin)
+fn agrees_to(sheet: Worksheet, stretch: Stretch, listed: [Recheck]) -> Bool {
+  // Once its own bundles have gone, a bare number would be taken for one that's on the list.
+  is_held = origins_at(sheet).has(stretch.origin)
+  began = if is_held {
+    from_table(sheet.number, stretch.origin)
+  } else {
+    " from table {stretch.origin}"
+  }
+
   (some(lowest), some(highest)) = (listed.first()?.bundle, listed.last()?.bundle)
     else fail calls.invalid(
       "No bundle{began} is listed from {stretch.first_bundle} to {stretch.last_bundle}."

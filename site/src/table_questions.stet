@@ -1,16 +1,19 @@
 // One table's questions, and the form that its leaders ask with.
+import form_state
 import widgets/relative_time { RelativeTime }
 import ../../share/phrases
 import ../../src/questions { Asked }
 import ../../src/worksheet { Worksheet }
 import ./layout { Field }
 import ./notice { InstructionLine }
+import ./offers
+import ./origin_field { OriginField, origins_at }
 
 pub view TableQuestions(sheet: Worksheet) {
   <div class="stack">
     if sheet.is_mine {
       <h2>"Ask the supervisor"</h2>
-      <QuestionForm table={sheet.number} origins={sheet.runs.map(it => it.run.origin)}/>
+      <QuestionForm table={sheet.number} held={origins_at(sheet)}/>
     } else {
       <h2>"Questions"</h2>
       if sheet.questions.is_empty() { <p class="muted">"This table hasn't asked any."</p> }
@@ -23,15 +26,36 @@ pub view TableQuestions(sheet: Worksheet) {
   </div>
 }
 
-// `origins` has the table where each of its runs began.
-view QuestionForm(table: Int, origins: [Int]) {
+// `held` has the tables where its bundles began.
+view QuestionForm(table: Int, held: List<Int>) {
+  live origins = offers.offer(held)
+
+  // allow(unchecked-edit): This only adds a question, whatever it starts from.
   <form
+    id="asking"
+    key={table}
     class="card compact asking"
+    on.input={
+      @origins.begin()
+      await form_state.enter("asking", "begun_with", "{@origins.default else table}")
+    }
     on.submit={
       await Server.questions.ask(table, form)
       form.reset()
+      @origins.reset()
     }
   >
+    // Only entries are put back after a reload, so this makes one of the default that it began
+    // with.
+    <select
+      hidden
+      name="begun_with"
+      aria-label="Begun with"
+      on.input={if value.to_int() is some(origin) { @origins.resume(origin) }}
+    >
+      <option value=""></option>
+      for origin in @origins.choices { <option value="{origin}"></option> }
+    </select>
     <div>
       <label>
         "What's in doubt?"
@@ -45,16 +69,12 @@ view QuestionForm(table: Int, origins: [Int]) {
       </label>
     </div>
     <Field label="Bundle (optional)" name="bundle" inputmode="numeric" autocomplete="off"/>
-    if origins.any(it => it != table) {
-      <div>
-        <label>
-          "It began at"
-          <select name="origin">
-            for origin in Set.of(origins) { <option value="{origin}">"Table {origin}"</option> }
-          </select>
-        </label>
-      </div>
-    }
+    <OriginField
+      label="It began at"
+      table={table}
+      origins={@origins}
+      is_shown={@origins.choices != [table]}
+    />
     <button>"Ask"</button>
   </form>
 }
