@@ -2,6 +2,7 @@ import calls { Edit, Seen }
 import test_tabs { css }
 import server/scenarios { TestClient, anonymous, wait }
 import ./acknowledging { correction, hear }
+import ./handing_on { ten_listed }
 import ./instructions { announce }
 import ./main { play }
 import ./people { id_of, invited }
@@ -94,6 +95,39 @@ test "the record shows what became of a question, but not its words" with scenar
         "Answered a question with instruction 1",
         "Asked a question about bundle 104",
       ]
+  })
+}
+
+test "each question that a new instruction answers gets a line under its table"
+    with scenarios, test_tabs {
+  play(() => {
+    (sue, ann, bo, _) = ten_listed()
+    bos = [1, 2, 3].map(it => put_question(bo, 2, "Doubt {it}"))
+    _ = put_question(ann, 1, "Doubt 4")
+    office = sue.open_tab("/")
+    office.click("Answer table 1")
+    for picked in ["Doubt 1", "Doubt 2"] { office.click(css("dialog small", text: picked)) }
+    office.type("Instruction", "Reject initials")
+    office.click(css("input[value=work_done]"))
+    bo.send(Server.questions.withdraw(bos[1]))
+    wait(5s)
+    earlier = whole_record(sue)
+    office.click("Send to the hall")
+    expect whole_record(sue)
+      == earlier + [
+        "Hall: Issued instruction 2, applying to work already done: Reject initials",
+        "Table 1: Answered a question with instruction 2",
+        "Table 2: Answered a question with instruction 2",
+      ]
+    expect office.texts(css(".question .as-typed")) == ["Doubt 3"]
+    newest = sue.send(Server.journal.page(Query { page_size: 3 })).rows
+    expect newest.map(it => it.who) == List.filled(3, "Admin (admin@example.com)")
+
+    office.click("Record")
+    for shown in [office.screen(), sue.get("/record.csv").body.utf8_lossy()] {
+      expect shown.contains("Answered a question with instruction 2")
+        and not shown.contains("Doubt")
+    }
   })
 }
 
