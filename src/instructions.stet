@@ -134,6 +134,11 @@ export mutation issue(
     answers_just((old db).questions, db.questions, answers, result)
   }
 
+  // Their lines come straight after the instruction's own.
+  claim if succeeds {
+    questions.has_answer_lines(old db, db, answers, result, (old db).journal.size() + 1)
+  }
+
   claim if succeeds {
     identical(db, State {
       ..old db,

@@ -154,3 +154,23 @@ pub spec fn answers_just(before: Questions, after: Questions, ids: [Text], answe
     }
   }
 }
+
+// After this position, the record has a line for each of these questions that's still there, in
+// order of table. None has a question's words.
+pub spec fn has_answer_lines(
+  before: State,
+  after: State,
+  ids: [Text],
+  answer: Int,
+  position: Int,
+) -> Bool {
+  asked_at = Set.of(ids).into_list().filter_map(id => before.questions.row(id)?.table)
+  any tables: List<Int> {
+    is_permutation(tables, asked_at) and every i in 0..tables.size {
+      (i == 0 or tables[i - 1] <= tables[i])
+        and after.journal.row(position + 1 + i) is some(line)
+        and line.table == tables[i]
+        and line.what == "Answered a question with instruction {answer}"
+    }
+  }
+}

@@ -316,9 +316,7 @@ pub State is saved_state.Stored {
     has_table_lines =
       tables.all_changes(before.tables, (table, _, _) => after.has_new_line(before, table))
 
-    // A new instruction's own line stands for the questions that it answers.
     has_question_lines = questions.all_changes(before.questions, (_, old_row, new_row) => {
-      if new_row?.answer is some(answer) and not before.instructions.has(answer) { return true }
       (old_row is none or after.has_new_line(before, old_row?.table))
         and (new_row is none or after.has_new_line(before, new_row?.table))
     })

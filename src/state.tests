@@ -436,6 +436,13 @@ test "a line in the record only counts under the right table" {
   expect broken_with_line("sue", filed_under, db => db.questions.put("asked", answered))
     == unless_table_1
 
+  // A new instruction's own line doesn't stand for the questions that it answers.
+  expect broken_with_line("sue", filed_under, db => {
+    db.instructions.put(4, instruction(:from_now))
+    db.journal.insert(3, entry("sue"))
+    db.questions.put("asked", Question { ..question(), answer: 4 })
+  }) == unless_table_1
+
   // A move needs a line under each of the two tables.
   expect broken_with_line("sue", filed_under, db => db.seats.put("ann", 2)) == rule
 }
