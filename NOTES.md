@@ -37,6 +37,7 @@ There are no open questions.
 20. A stretch is saved in one step, so a crash or a lost connection never leaves it half saved.
 21. While a leader's list is open, they never clear an instruction that someone else added to a listed bundle without being stopped once.
 22. Nothing that someone else does changes which table or bundles a half-filled form is about.
+23. A question that's answered gains a line under its table, never with its words.
 
 ## Other rules that you'd notice
 
@@ -100,6 +101,7 @@ There are no open questions.
 - A question may name any bundle that the table holds. It stays with the table that asked, and still needs an answer once that's closed. A closed table can still ask, but can't name a bundle.
 - A half-typed question stays on the leader's phone until it's sent or they sign out, and is still about the same bundle. If it can't be put back in the form after a reload, as when that bundle's run has gone, its words are shown in a notice instead.
 - One instruction can answer several questions, and a supervisor can answer a question by pointing to an instruction that's in force.
+- Each question that a new instruction answers gets a line such as "Answered a question with instruction 2", in the supervisor's name. Those come straight after the instruction's own line, in order of table, and before any for work that's let go. One that was withdrawn meanwhile gets none.
 - An instruction isn't sent while a question that's picked for it has another answer. The supervisor can untick that question and send it.
 - If the instruction that answered a question is replaced, the question shows the replacement.
 

@@ -42,6 +42,8 @@ A *run* is a range of bundles that one table *holds* and works through in order.
 
 It's also proved just when a question can be asked, withdrawn or answered (src/questions.stet). That it's saved with the words and the bundle that were sent is only tested.
 
+Each question that's answered gets a line under its table, which says "Answered a question with instruction" and the number. For a new instruction, those follow its own line, in order of table. That no further such line is written is only tested.
+
 **Letting work go** (src/instructions.stet, src/letting_go.stet)
 - A "from now on" replacement only takes a bundle off a list if it was sent with the supervisor's agreement.
 - After such a replacement, a table gains a line in the record if it had bundles listed for the old instruction, or if that applied to work done and the table had yet to acknowledge it. That the line names those bundles is only tested, and so is that no other table gains one.
@@ -63,7 +65,7 @@ It's also proved just when a question can be asked, withdrawn or answered (src/q
 - An instruction is never changed or removed, and it takes a new, later one to replace it.
 - A question is only answered by an instruction that exists, and is then never changed or removed.
 - No change to a table's set-up drops a bundle that it has reported finished, or undoes a tick. Once any of its bundles are handed on, its last is fixed and its first isn't raised. A table with a leader, an acknowledgement or a question isn't removed, and nor is one that has given or taken a run.
-- Whatever changes a table, who leads it, which runs it holds, their acknowledgements or ticks, or its questions adds at least one line to the record under that table. A new instruction adds one under the whole hall, which also stands for the questions that it answers. A line goes at the end, has the account that really made the change and the time, and is never edited or removed. What it says, and the name that's shown for that account, are only tested.
+- Whatever changes a table, who leads it, which runs it holds, their acknowledgements or ticks, or its questions adds at least one line to the record under that table. A new instruction adds one under the whole hall. A line goes at the end, has the account that really made the change and the time, and is never edited or removed. What it says, and the name that's shown for that account, are only tested.
 
 **Where the proofs stop**
 - They take Stet's store and sign-in on trust. That includes saving all of a change or none of it, saving nothing of a refused call, and keeping all but supervisors out of an export that takes `Staff`.
@@ -86,7 +88,7 @@ It's also proved just when a question can be asked, withdrawn or answered (src/q
 - That the page asks before lowering a started table's first bundle, and that the question and the record name the instructions that a removed table hadn't acknowledged.
 - That the wall display fits a projector of 1920 by 1080, with the longest instruction and 100 tables behind, and counts any beyond those.
 - The rest of what the screens are sent: the questions, who acknowledged or corrected a number, the map's other marks, the banner that calls a leader back, and the tables that the board and the wall are waiting for.
-- The words of the record's lines, including the name and address that stand for an account, and its screen and download.
+- The words of the record's other lines, including the name and address that stand for an account, and its screen and download.
 - That a valid change to the set-up or to people is accepted, and saved as it was typed.
 - That a stranger sees nothing, and that no reply or refusal tells a table about another's questions or bundles. The search for requests that break a rule can't use a mailed link, so only written scenes set a password by one.
 - Screens that are behind, people acting at once, lost replies, crashes and restarts, and a hall of 30,000 bundles, with 20 full runs at one table and another's cut into 1,000.

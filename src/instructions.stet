@@ -173,9 +173,14 @@ export mutation issue(
 
   stamp = Stamp { by: tx.user_id, at: tx.now }
   db.instructions.insert(number, Instruction { wording, stamp })
-  questions.answer(edit db.questions, answers, number)
   journal.write(edit db, tx, none, "Issued {described(number, replaces, wording)}")
+  questions.answer(edit db, tx, answers, number)
+  spec answered = db
   letting_go.record(edit db, tx, dropped, number)
+  prove every position: Int {
+    if answered.journal.row(position) is none { before.journal.row(position) is none }
+  }
+
   prove every work in dropped {
     letting_go.is_recorded(before, db, work.table, work.instruction, number)
   }
@@ -190,6 +195,17 @@ export mutation issue(
     if is_owed(before, origin, bundle, instruction)
         and not is_owed(db, origin, bundle, instruction) {
       replaces == instruction
+    }
+  }
+
+  prove every origin: Int, bundle: Int, instruction: Int {
+    if wording.reach is :from_now
+        and before.holders_exist()
+        and is_owed(before, origin, bundle, instruction)
+        and replaces == instruction {
+      lets_go and any work in dropped {
+        (work.table, work.instruction) == (before.holder_of(origin, bundle), instruction)
+      }
     }
   }
 

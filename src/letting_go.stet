@@ -125,6 +125,8 @@ pub spec fn is_recorded(
   instruction: Int,
   replacement: Int,
 ) -> Bool {
+  opaque
+
   any work: WorkLeft {
     (work.table, work.instruction) == (table, instruction)
       and work.is_true_of(before)

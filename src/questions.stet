@@ -115,13 +115,61 @@ export mutation point_to(_: Staff, edit db: State, edit tx: Tx, id: Text, instru
   }
 
   instructions.check_in_force(db, instruction)
-  question = db.questions.get(id) else fail calls.not_found("That question has been withdrawn.")
-  answer(edit db.questions, [id], instruction)
-  journal.write(edit db, tx, question.table, "Answered a question with instruction {instruction}")
+  if not db.questions.has(id) { fail calls.not_found("That question has been withdrawn.") }
+  answer(edit db, tx, [id], instruction)
+}
+
+// Passes over any of these questions that has been withdrawn.
+pub fn answer(edit db: State, tx: Tx, ids: [Text], instruction: Int) {
+  claim succeeds == can_answer((old db).questions, ids)
+  claim if succeeds {
+    answers_just((old db).questions, db.questions, ids, instruction)
+  }
+
+  claim if succeeds {
+    has_answer_lines(old db, db, ids, instruction, (old db).journal.size())
+  }
+
+  claim identical(db, State { ..old db, questions: db.questions, journal: db.journal })
+
+  // No table's record goes without its answer.
+  claim if succeeds {
+    every id in ids {
+      if (old db).questions.row(id) is some(asked) {
+        any position in (old db).journal.size() + 1..=db.journal.size() {
+          db.journal.row(position)?.table == asked.table
+        }
+      }
+    }
+  }
+
+  tables = Set.of(ids).into_list().filter_map(id => db.questions.get(id)?.table).sorted()
+  prove every id in ids {
+    if db.questions.row(id) is some(asked) { tables.has(asked.table) }
+  }
+
+  set_answers(edit db.questions, ids, instruction)
+  spec earlier = db.journal
+  for done, table in tables {
+    invariant db.journal.size() == earlier.size() + done
+    invariant every position: Int {
+      if earlier.size() < position <= db.journal.size() {
+        earlier.row(position) is none
+          and db.journal.row(position) is some(line)
+          and line.table == tables[position - earlier.size() - 1]
+          and line.stamp == Stamp { by: tx.user_id, at: tx.now }
+          and line.what == "Answered a question with instruction {instruction}"
+      } else {
+        db.journal.row(position) == earlier.row(position)
+      }
+    }
+
+    journal.write(edit db, tx, table, "Answered a question with instruction {instruction}")
+  }
 }
 
 // Refusing a second answer keeps two supervisors from ruling on one question at the same moment.
-pub fn answer(edit questions: Questions, ids: [Text], instruction: Int) {
+fn set_answers(edit questions: Questions, ids: [Text], instruction: Int) {
   claim succeeds == can_answer(old questions, ids)
   claim if succeeds { answers_just(old questions, questions, ids, instruction) }
 

@@ -199,6 +199,21 @@ test "an instruction isn't refused for naming a question twice, or one that's go
     wording = Wording { headline: "Count ticks", details: "", reach: :work_done }
     expect sue.send(Server.instructions.issue(none, wording, [id, "withdrawn", id])) == 1
     expect ann.send(Server.worksheet.of_table(1)).questions[0].answer == 1
+    expect whole_record(sue).count(it => it.contains("Answered")) == 1
+  })
+}
+
+test "a table gets a line for each of its answers, before any for work that's let go"
+    with scenarios {
+  play(() => {
+    (sue, ann, bo, _) = ten_listed()
+    ids = [put_question(bo, 2, "One"), put_question(ann, 1, "Two"), put_question(bo, 2, "Three")]
+    earlier = whole_record(sue).size
+    wording = Wording { headline: "Never mind", details: "", reach: :from_now }
+    _ = sue.send(Server.instructions.issue(1, wording, ids, true))
+    lines = whole_record(sue)[earlier + 1..]
+    expect lines[..3] == [1, 2, 2].map(it => "Table {it}: Answered a question with instruction 2")
+    expect lines[3..].map(it => it[..12]) == ["Table 1: Let", "Table 3: Let"]
   })
 }
 
