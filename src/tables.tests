@@ -6,7 +6,7 @@ import ./handing_on { hand, hear_runs, three_tables, waiting_for }
 import ./instructions { announce }
 import ./journal { whole_record }
 import ./main { play }
-import ./people { id_of }
+import ./people { id_of, invited }
 import ./rechecks { listed_for, listed_on }
 import ./ticking { three_to_recheck, tick }
 import ./worksheet
@@ -78,6 +78,31 @@ test "a mistake in a table's numbers is explained" with scenarios, test_tabs {
     tab.type("Table number", "1")
     add_by_form(tab, "Castle", "1", "5")
     expect tab.is_visible("There's already a table 1.")
+  })
+}
+
+const new_table_fields: List<Text> = ["Table number", "Ward or box", "First bundle", "Last bundle"]
+
+test "a new table keeps the number that its form was filled in for" with scenarios, test_tabs {
+  sams_table = each(11, 4)
+  play(() => {
+    (sue, _, _, _) = three_tables()
+    (sam, tab) = (invited("sam", :supervisor).0, sue.open_tab("/tables"))
+    typed: List<Text> = ["4", "Ward 4", "401", "440"]
+    for i in 1..4 { tab.type(new_table_fields[i], typed[i]) }
+    add_table(sam, sams_table, 1, 5)
+    wait(5s)
+    expect tab.value("Table number") == "4"
+    earlier = whole_record(sue)
+    tab.click("Add table")
+    if sams_table == 4 {
+      expect tab.texts(css(".field-error")) == ["There's already a table 4."]
+      expect whole_record(sue) == earlier and new_table_fields.map(it => tab.value(it)) == typed
+    } else {
+      expect whole_record(sue)
+        == earlier + ["Table 4: Added the table, with bundles 401 to 440 (Ward 4)"]
+      expect new_table_fields.map(it => tab.value(it)) == ["12", "", "1", ""]
+    }
   })
 }
 
