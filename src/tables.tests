@@ -106,6 +106,55 @@ test "a new table keeps the number that its form was filled in for" with scenari
   })
 }
 
+type FewTables = Int where 1 <= it <= 5
+
+// Sam adds that table, or removes it if it's there.
+type AtSetUp = sam_changes(FewTables) | sue_types_ward | sue_types_number(FewTables) | sue_adds
+
+test "the form offers the next number until it's typed in, and only its typist then changes that" (
+  events: [AtSetUp; 10],
+) with scenarios, test_tabs {
+  set_time_limit(2m)
+  play(() => {
+    sue = signed_in("admin")
+    (sam, tab) = (invited("sam", :supervisor).0, sue.open_tab("/tables"))
+    var taken = Set<Int>(), meant: Int? = none
+    for event in events {
+      shown = meant else ((taken.into_list().max() else 0) + 1)
+      expect tab.value("Table number") == "{shown}"
+      match event {
+        :sam_changes(number) => if sam.send(Server.tables.list())
+              .first_where(it => it.number == number)
+            is some(listed) {
+          sam.send(Server.tables.remove(Seen.of(listed)))
+          taken.swap_remove(number)
+        } else {
+          add_table(sam, number, 1, 5)
+          taken.add(number)
+        }
+        :sue_types_ward => {
+          tab.type("Ward or box", "Abbey")
+          meant = shown
+        }
+        :sue_types_number(number) => if number != shown {
+          tab.type("Table number", "{number}")
+          meant = number
+        }
+        :sue_adds => {
+          tab.type("Last bundle", "40")
+          tab.click("Add table")
+          expect tab.is_visible("There's already a table {shown}.") == taken.has(shown)
+          meant = if taken.has(shown) { some(shown) } else { none }
+          taken.add(shown)
+        }
+      }
+
+      wait(5s)
+      expect sue.send(Server.tables.list()).map(it => it.number) == taken.into_list().sorted()
+    }
+  })
+}
+
 test "only a supervisor sees the set-up or adds a table" with scenarios {
   play(() => {
     stranger = joined("mal")
