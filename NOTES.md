@@ -51,6 +51,7 @@ There are no open questions.
 ### Half-filled forms
 - A stretch's form, a question and a hand-over follow what the table holds until something is entered. From then on, where the bundles began, or which run is meant, only changes by the person's choice, even if no choice was showing. New choices are added, and none is taken away.
 - If the table no longer holds those bundles, it's refused with the reason, and what was typed stays. A question that names no bundle is still sent.
+- The Set-up form offers the number after the highest table's, until anything is typed in it. Only the supervisor then changes that. If it's been taken, they're told so, and what they typed stays.
 
 ### Tables
 - Each table starts with one run of up to 1,000 bundles, such as 201 to 240, and a run is worked through in order. Two tables may use the same numbers, so a bundle is known by the table where it began and its number.

@@ -83,7 +83,7 @@ Each question that's answered gets a line under its table, which says "Answered 
 - Everything on the page, including that it draws the server's list, that a tick sends just the instructions that were on the screen, that an instruction names the questions that were picked for it, and that agreement is only sent if its box is ticked.
 - That a stretch's numbers are refused unless they're from 1 to 999,999 and in order. That the page asks first, with the right count and ends, and sends just what was on the screen then. That a crash or a lost reply leaves a stretch saved whole or not at all, and that 1,000 bundles with 30 instructions go in one step from a phone.
 - That a tick or a stretch is stopped once if someone else has added an instruction to a listed bundle, however long ago, and not for the leader's own changes. Generated shifts compare that with a model, with two leaders whose saves overlap. The stop lasts while the list stays open, so reloading or leaving the screen starts afresh.
-- That a half-filled stretch, question or hand-over stays with its bundles while runs come and go.
+- That a half-filled stretch, question or hand-over stays with its bundles while runs come and go, and a half-filled new table with its number while others are added and removed.
 - That the page asks before handing bundles on, fills in a finished run's number, says that a table is closed, names a bundle by where it began, and fits 20 runs on a phone.
 - That the page asks before lowering a started table's first bundle, and that the question and the record name the instructions that a removed table hadn't acknowledged.
 - That the wall display fits a projector of 1920 by 1080, with the longest instruction and 100 tables behind, and counts any beyond those.

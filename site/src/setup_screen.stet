@@ -4,6 +4,7 @@ import extra/data_table
 import ../../share/phrases
 import ../../src/tables { ListedTable }
 import ./layout { Field, Shell }
+import ./offers
 import ./parts { Leaders }
 import ./table_editor { TableEditor }
 
@@ -67,15 +68,25 @@ view EditButton(listed: ListedTable) {
 }
 
 view NewTableForm(next_number: Int) {
+  live number = offers.offer([next_number])
+
   // allow(unchecked-edit): The next number is only a suggestion, and replaces nothing.
   <form
     class="card fields-in-a-row"
+    on.input={@number.begin()}
     on.submit={
       await Server.tables.add(form)
       form.reset()
+      @number.reset()
     }
   >
-    <Field label="Table number" name="number" inputmode="numeric" value="{next_number}" required/>
+    <Field
+      label="Table number"
+      name="number"
+      inputmode="numeric"
+      value="{@number.default else next_number}"
+      required
+    />
     <Field label="Ward or box" name="area" autocomplete="off"/>
     <Field label="First bundle" name="first_bundle" inputmode="numeric" value="1" required/>
     <Field label="Last bundle" name="last_bundle" inputmode="numeric" required/>
