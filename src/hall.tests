@@ -1,8 +1,8 @@
 import test_tabs { BrowserTab, css }
-import server/scenarios { becomes_true }
+import server/scenarios { becomes_true, wait }
 import ./account { signed_in }
 import ./acknowledging { hear }
-import ./handing_on { hand, three_tables }
+import ./handing_on { hand, ten_listed, three_tables }
 import ./instructions { announce }
 import ./main { play }
 import ./people { id_of }
@@ -87,5 +87,29 @@ test "every listed bundle is shown under its holder" with scenarios, test_tabs {
     tab = sue.open_tab("/bundles")
     expect tab.texts(css("td a")) == List.filled(6, "Table 1")
     expect tab.texts(css("td strong")) == ["1", "3", "4", "5", "1 from table 3", "2 from table 3"]
+  })
+}
+
+pub fn search_for(tab: BrowserTab, words: Str) {
+  tab.type(css("input[type=search]"), words)
+  wait(2s)
+}
+
+test "a listed bundle is found by where it began, and by its instructions"
+    with scenarios, test_tabs {
+  play(() => {
+    (sue, _, _, _) = ten_listed()
+    hand(sue, 1, 3)
+    tab = sue.open_tab("/bundles")
+    taken = List.filled_by(8, i => "{i + 1} from table 1")
+    search_for(tab, "from table 1")
+    expect tab.texts(css("td strong")) == taken
+    search_for(tab, "3 from table 1")
+    found = tab.texts(css("td strong"))
+    expect found.has("3 from table 1") and not found.has("1") and not found.has("2")
+    search_for(tab, "ticks")
+    expect tab.texts(css("td strong")) == ["1", "2"] + taken
+    search_for(tab, "initials")
+    expect tab.count(css("td strong")) == 0
   })
 }
