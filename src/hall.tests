@@ -5,7 +5,7 @@ import ./acknowledging { hear }
 import ./handing_on { hand, ten_listed, three_tables }
 import ./instructions { announce }
 import ./main { play }
-import ./people { id_of }
+import ./people { id_of, invited }
 import ./questions { put_question }
 import ./tables { add_table, two_tables }
 import ./ticking { three_to_recheck, tick }
@@ -90,7 +90,7 @@ test "every listed bundle is shown under its holder" with scenarios, test_tabs {
   })
 }
 
-pub fn search_for(tab: BrowserTab, words: Str) {
+fn search_for(tab: BrowserTab, words: Str) {
   tab.type(css("input[type=search]"), words)
   wait(2s)
 }
@@ -111,5 +111,37 @@ test "a listed bundle is found by where it began, and by its instructions"
     expect tab.texts(css("td strong")) == ["1", "2"] + taken
     search_for(tab, "initials")
     expect tab.count(css("td strong")) == 0
+  })
+}
+
+// The words come from the screen, so this covers a column that's added later too.
+test "on each screen with a search, a row is found by all the words that it shows"
+    with scenarios, test_tabs {
+  set_time_limit(2m)
+
+  // The record's times are left out, since its search is on the server, which doesn't know the
+  // zone.
+  (address, cells) =
+    each(("/bundles", "td"), ("/people", "td"), ("/record", "td:not(:first-child)"))
+  play(() => {
+    (sue, ann, _, _) = three_tables()
+    hear(ann, 1, announce(sue, "Reject “Zoë”, 1,000 times"), 6)
+    hand(sue, 3, 1)
+    sue.send(Server.people.set_disabled(invited("di", :supervisor).1, true))
+    sue.send(Server.people.invite("Ed", "ed@example.com", :leader))
+
+    tab = sue.open_tab(address)
+    rows = rows_on(tab, cells)
+    expect rows.size >= 6
+    for row in rows {
+      search_for(tab, row)
+      expect rows_on(tab, cells).has(row)
+    }
+  })
+}
+
+fn rows_on(tab: BrowserTab, cells: Str) -> List<Text> {
+  List.filled_by(tab.count(css("tbody tr")), i => {
+    tab.texts(css("tbody tr:nth-of-type({i + 1}) {cells}")).join(" ")
   })
 }
