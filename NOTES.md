@@ -48,6 +48,10 @@ There are no open questions.
 - A supervisor may make themselves a table's leader, and can then acknowledge and tick off there.
 - Someone whose account is disabled loses their table, and can't be given one until it's enabled.
 
+### Searching
+- A listed bundle or a person is found by any of the words in their row, in any order. A row needs every word that's typed, which may be part of a longer one. So "3 from table 1" also finds the others from table 1 that table 3 holds.
+- The record's search reads who did what. It reads a line's table too if it has the word "table" or "hall", and never its time.
+
 ### Half-filled forms
 - A stretch's form, a question and a hand-over follow what the table holds until something is entered. From then on, where the bundles began, or which run is meant, only changes by the person's choice, even if no choice was showing. New choices are added, and none is taken away.
 - If the table no longer holds those bundles, it's refused with the reason, and what was typed stays. A question that names no bundle is still sent.

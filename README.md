@@ -88,6 +88,7 @@ Each question that's answered gets a line under its table, which says "Answered 
 - That the page asks before lowering a started table's first bundle, and that the question and the record name the instructions that a removed table hadn't acknowledged.
 - That the wall display fits a projector of 1920 by 1080, with the longest instruction and 100 tables behind, and counts any beyond those.
 - The rest of what the screens are sent: the questions, who acknowledged or corrected a number, the map's other marks, the banner that calls a leader back, and the tables that the board and the wall are waiting for.
+- That the searches of listed bundles, people and the record find a row by the words that it shows.
 - The words of the record's other lines, including the name and address that stand for an account, and its screen and download.
 - That a valid change to the set-up or to people is accepted, and saved as it was typed.
 - That a stranger sees nothing, and that no reply or refusal tells a table about another's questions or bundles. The search for requests that break a rule can't use a mailed link, so only written scenes set a password by one.

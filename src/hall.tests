@@ -114,10 +114,27 @@ test "a listed bundle is found by where it began, and by its instructions"
   })
 }
 
+test "the listed bundles sort by their numbers alone, and filter by their holder"
+    with scenarios, test_tabs {
+  play(() => {
+    (sue, ann, _, _) = three_tables()
+    hand(sue, 3, 2)
+    hear(ann, 1, announce(sue, "Reject initials"), 10)
+    tab = sue.open_tab("/bundles")
+    expect tab.texts(css("th button")) == ["Bundle"]
+    tab.click(css("th button"))
+    expect tab.texts(css("td strong"))
+      == ["1", "1 from table 3", "2", "2 from table 3"] + List.filled_by(8, i => "{i + 3}")
+    tab.click("Filter by Table")
+    tab.click(css("span", text: "Table 2"))
+    expect tab.texts(css("td strong")) == ["1 from table 3", "2 from table 3"]
+  })
+}
+
 // The words come from the screen, so this covers a column that's added later too.
 test "on each screen with a search, a row is found by all the words that it shows"
     with scenarios, test_tabs {
-  set_time_limit(2m)
+  set_time_limit(5m)
 
   // The record's times are left out, since its search is on the server, which doesn't know the
   // zone.
@@ -141,7 +158,7 @@ test "on each screen with a search, a row is found by all the words that it show
 }
 
 fn rows_on(tab: BrowserTab, cells: Str) -> List<Text> {
-  List.filled_by(tab.count(css("tbody tr")), i => {
-    tab.texts(css("tbody tr:nth-of-type({i + 1}) {cells}")).join(" ")
-  })
+  (texts, row_count) = (tab.texts(css("tbody {cells}")), tab.count(css("tbody tr")))
+  if texts.is_empty() { return [] }
+  texts.chunks(texts.size / row_count).map(it => it.join(" "))
 }

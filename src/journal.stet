@@ -44,7 +44,14 @@ export query page(_: Staff, db: State, query: Query) -> data_table.ServerPage<Li
   (words, tables) = (query.search_words(), query.filter_values("place"))
   var found = lines(db).reversed()
   found.retain(line => tables.is_empty() or (line.table is some(table) and tables.has("{table}")))
-  found.retain(line => words.all(word => text_search.contains("{line.who} {line.what}", word)))
+
+  // Otherwise a search for bundle 3 would find every line under table 3.
+  names_place = words.has("table") or words.has("hall")
+  found.retain(line => {
+    place = if names_place { line.table.map(it => "Table {it}") else "Whole hall" } else { "" }
+    words.all(word => text_search.contains("{place} {line.who} {line.what}", word))
+  })
+
   query.page_of(found)
 }
 

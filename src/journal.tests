@@ -37,6 +37,10 @@ test "the record says what was done, including what was later put right" with sc
     tab.type(css("input[type=search]"), "ann ticked")
     wait(2s)
     expect tab.texts(css("td .what")) == ["Ticked off bundle 2 for instruction 1"]
+    for (words, count) in [("made 2", 0), ("made table 2", 1)] {
+      expect sue.send(Server.journal.page(Query { search: words })).total == count
+    }
+
     tab.visit("/record?filter=place:2")
     expect tab.texts(css("td .what")) == [
       "Acknowledged instruction 2 after bundle 104",

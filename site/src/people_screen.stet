@@ -1,4 +1,5 @@
 // The supervisors' list of accounts, where they give each leader a table.
+import fields
 import icons { Icon }
 import extra/data_table
 import widgets/menus
@@ -8,21 +9,34 @@ import ../../src/roles { Role }
 import ../../src/tables { ListedTable }
 import ./layout { Field, Shell }
 
+// The search only reads a row's fields, so these have the words that its cells add.
+data Row { person: Person, badges: Text, leads: Text }
+
+Row is fields.Fields
+
+fn Row.new(person: Person) -> Row {
+  invited = if person.is_invited { "Invited" } else { "" }
+  disabled = if person.is_disabled { "Disabled" } else { "" }
+  Row { person, badges: "{invited} {disabled}", leads: table_led(person) }
+}
+
+fn table_led(person: Person) -> Text { person.leads.map(it => "Table {it}") else "No table" }
+
 view PeopleScreen() at "/people" in Shell {
   live everyone = await Server.people.list()
   live hall_tables = await Server.tables.list()
   live me = await Server.account.me()
   live columns = [
-    data_table.column("name", "Name", also_shows: ["email"]),
-    data_table.column("role", "Role"),
-    data_table.column("leads", "Leads", has_data: false),
+    data_table.column("person.name", "Name", also_shows: ["person.email", "badges"]),
+    data_table.column("person.role", "Role"),
+    data_table.column("leads", "Leads", sortable: false),
     data_table.actions_column("Account"),
   ]
   live table = data_table.table(
-    @everyone,
-    person => person.id,
+    @everyone.map(person => Row(person)),
+    row => row.person.id,
     @columns,
-    default_sort: "name",
+    default_sort: "person.name",
     is_paged: false,
   )
 
@@ -35,12 +49,13 @@ view PeopleScreen() at "/people" in Shell {
     <div class="search-box"><data_table.Search table={@table}/></div>
   </header>
   <data_table.Table table={@table} label="People">
-    view cell(person, field) {
+    view cell(row, field) {
+      person = row.person
       match field {
-        "name" => <PersonName person={person}/>
+        "person.name" => <PersonName person={person}/>
         "leads" => <TablePicker person={person} choices={@hall_tables}/>
         "actions" => if person.may_change { <PersonMenu person={person} is_admin={@me.is_admin}/> }
-        else => "{@table.cell_text(person, field)}"
+        else => "{@table.cell_text(row, field)}"
       }
     }
   </data_table.Table>
@@ -59,9 +74,7 @@ view PersonName(person: Person) {
 
 view TablePicker(person: Person, choices: [ListedTable]) {
   <menus.Select aria-label="Table for {person.email}" class="small">
-    view label() {
-      if person.leads is some(number) { "Table {number}" } else { "No table" }
-    }
+    view label() { {table_led(person)} }
     <menus.Option
       selected={person.leads is none}
       on.click={await Server.tables.seat(person.id, none)}
