@@ -123,6 +123,23 @@ def tick_off_a_whole_table():
     assert list(map(int, ticked)) == list(range(999_000, 1_000_000))
 
 
+def answer_many_questions():
+    """Has one instruction name about as many questions as its request can hold, from all over the hall."""
+    admin_id, tables = call("people/list")[0]["id"], range(300, 1000)
+    for table in reversed(tables):
+        call("tables/add", number=table, details={"area": "", "first_bundle": 1, "last_bundle": 1})
+        call("tables/seat", person_id=admin_id, table=table)
+        for _ in range(2):
+            call("questions/ask", table=table, text="A doubt", bundle=None)
+
+    ids = [it["id"] for it in call("home/screen")["whole_hall"]["open_questions"]]
+    wording = {"headline": "One for all", "details": "", "reach": "from_now"}
+    number = timed("instructions/issue", replaces=None, wording=wording, answers=ids)
+    with browser.open(f"{URL}/record.csv", timeout=30) as reply:
+        answered = re.findall(f'"(\\d+)","[^"]*","Answered a question with instruction {number}"', reply.read().decode())
+    assert list(map(int, answered)) == sorted([*tables] * 2)
+
+
 def let_everything_go():
     assert timed("letting_go/at_stake", instruction=1) == {"bundle_count": TABLES * BUNDLES, "waiting_for": []}
     wording = {"headline": "Never mind", "details": "", "reach": "from_now"}
@@ -148,6 +165,7 @@ try:
     let_everything_go()
     cut_into_single_bundles()
     tick_off_a_whole_table()
+    answer_many_questions()
 finally:
     server.terminate()
     server.wait()
