@@ -295,6 +295,17 @@ test "a question about a bundle that's then handed on is refused, and what was t
   })
 }
 
+test "the Ask button has a row to itself once there's a choice of table" with scenarios, test_tabs {
+  play(() => {
+    (sue, _, _, cy) = ten_listed()
+    tab = cy.open_tab("/")
+    expect tab.bounding_box("Ask").width < tab.bounding_box("What's in doubt?").width / 2.0
+    hand(sue, 1, 3)
+    wait(5s)
+    expect tab.bounding_box("Ask").width == tab.bounding_box("What's in doubt?").width
+  })
+}
+
 test "a half-typed question that's put back on the screen is still about the same bundle"
     with scenarios, test_tabs {
   way = each(0..3)
