@@ -16,8 +16,22 @@ That needs Node 22.15 or later. The server starts without those settings too, bu
 4. Under **People**, give each leader a table. An admin can also make supervisors there, and can demote or disable any other admin.
 5. To move work during the night, open a table from **Hall** and press **Hand bundles on**.
 
+## Limits
+- A leader is only stopped for an instruction that someone else adds while their list stays open, so reloading or leaving the screen starts afresh.
+- A very long list is slow: 1,000 bundles with 30 instructions each take about 12 seconds to open on a desktop, and may take a minute on a phone.
+- Lowering a first bundle doesn't ask again if a leader acts before the answer, so it can list more bundles than the question said, and that can't be undone.
+- The agreement to let work go covers whatever is outstanding when the instruction is saved, even if that has grown since the box was ticked.
+- If an instruction's replacement is itself replaced by a "from now on" one before a table acknowledges it, the record says "any finished bundles", and doesn't name those that had been listed.
+- A supervisor isn't told when a leader's correction empties a list, even if that makes the hall all clear, though the record and the table's screen show it.
+- A line about answering or withdrawing a question doesn't say which question it was.
+- Raising the first bundle of a table that hasn't reported any finished doesn't ask first, even if it's behind, and the bundles that are cut off are never listed.
+- A correction can't reach bundles that have been handed on, so their new holder has to correct that run too, and nothing tells either leader so.
+- If the wall is on a leader's account and they're taken off their table, it shows a refusal until it's reloaded, even once they have another.
+
+[REVIEWS.md](REVIEWS.md) has an example of most of these.
+
 ## What's proved
-`stet prove` shows these for all inputs. They're all about the server. The page is only tested, and [REVIEWS.md](REVIEWS.md) has its known bugs.
+`stet prove` shows these for all inputs. They're all about the server. The page is only tested.
 
 A *run* is a range of bundles that one table *holds* and works through in order. A *part* is the end of a run, cut off to be handed on. A bundle *needs another look* for an instruction if it was finished before that was acknowledged, and hasn't been ticked off for it. Only an instruction that applies to work done and hasn't been replaced counts.
 
@@ -82,7 +96,7 @@ Each question that's answered gets a line under its table, which says "Answered 
 
 - Everything on the page, including that it draws the server's list, that a tick sends just the instructions that were on the screen, that an instruction names the questions that were picked for it, and that agreement is only sent if its box is ticked.
 - That a stretch's numbers are refused unless they're from 1 to 999,999 and in order. That the page asks first, with the right count and ends, and sends just what was on the screen then. That a crash or a lost reply leaves a stretch saved whole or not at all, and that 1,000 bundles with 30 instructions go in one step from a phone.
-- That a tick or a stretch is stopped once if someone else has added an instruction to a listed bundle, however long ago, and not for the leader's own changes. Generated shifts compare that with a model, with two leaders whose saves overlap. The stop lasts while the list stays open, so reloading or leaving the screen starts afresh.
+- That a tick or a stretch is stopped once if someone else has added an instruction to a listed bundle, however long ago, and not for the leader's own changes. Generated shifts compare that with a model, with two leaders whose saves overlap.
 - That a half-filled stretch, question or hand-over stays with its bundles while runs come and go, and a half-filled new table with its number while others are added and removed.
 - That the page asks before handing bundles on, fills in a finished run's number, says that a table is closed, names a bundle by where it began, and fits 20 runs on a phone.
 - That the page asks before lowering a started table's first bundle, and that the question and the record name the instructions that a removed table hadn't acknowledged.
@@ -92,7 +106,7 @@ Each question that's answered gets a line under its table, which says "Answered 
 - The words of the record's other lines, including the name and address that stand for an account, and its screen and download.
 - That a valid change to the set-up or to people is accepted, and saved as it was typed.
 - That a stranger sees nothing, and that no reply or refusal tells a table about another's questions or bundles. The search for requests that break a rule can't use a mailed link, so only written scenes set a password by one.
-- Screens that are behind, people acting at once, lost replies, crashes and restarts, and a hall of 30,000 bundles, with 20 full runs at one table and another's cut into 1,000.
+- Screens that are behind, people acting at once, lost replies, crashes and restarts, and a hall of 30,000 bundles, with 20 full runs at one table and another's cut into 1,000, and one instruction that answers 1,400 questions.
 
 Generated nights also compare the lists, the refusals and the names in the record with a model that follows the paper. They have mistyped and corrected numbers, stretches from screens that are behind, bundles put back, work let go, runs handed on and back, lowered first bundles and other changes of set-up, and a second leader who moves between tables and goes by someone else's name. A plain `stet test` plays only four of them.
 
@@ -105,6 +119,7 @@ The page uses Stet's look, data tables, dialogs, menus, toasts, tooltips and ico
 - A leader's checklist isn't a data table, since a search or a second page could hide a bundle from them. A stretch is typed as two numbers, so it doesn't need one's row selection either.
 - A table's screen has no tabs, so that an instruction's detail can be read beside the list.
 - A person leads one table from a short list, so that's picked from a menu and not a combobox or a MultiSelect.
+- A tick isn't stopped by `calls.deciding_on`, since that forgets a change after ten minutes. site/src/list_watch.stet does it instead.
 - There are no keyboard shortcuts, since leaders work on phones and each tick should be deliberate.
 
 ## Putting it online

@@ -1,5 +1,7 @@
 # Reviews
 
+The four bugs below are fixed. Of the questions, an open stretch form now keeps to its table, and the record shows each answer. The owner left the rest as they are, and README.md gives them as limits.
+
 ## 2027-01-08, of 8b569b9
 
 Two bugs, both on the page. I found none in the server.

@@ -525,7 +525,7 @@ test "1,000 bundles that missed 30 instructions are ticked off in one go on a ph
 
 // ## How long a stop lasts
 
-// Does nothing more if the stretch goes through, and otherwise closes its form.
+// Closes the form again if the stretch is stopped.
 fn try_stretch(tab: BrowserTab, first: Int, last: Int) {
   tab.click("Tick off several")
   give(tab, "{first}", "{last}")
