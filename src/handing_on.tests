@@ -479,6 +479,10 @@ test "a half-filled form is about the bundles that it began with, or that were t
         :moves(origin) => move_run(sue, edit holders, origin)
         :chooses(origin) => if origin != meant and holders[origin - 1] == 2 {
           run_name = "Bundles 1 to 20{from_table(2, origin)}"
+
+          // A choice that a reload has put back only gives way after a press, which `type` leaves
+          // out.
+          tab.click(select)
           tab.type(select, if kind is :hand_over { run_name } else { "Table {origin}" })
           (meant, has_chosen) = (origin, true)
         }

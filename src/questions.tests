@@ -323,3 +323,24 @@ test "a half-typed question that's put back on the screen is still about the sam
     expect whole_record(sue).last() == "Table 3: Asked a question about bundle 3 from table 1"
   })
 }
+
+test "a choice that's put back after a reload can be changed again" with scenarios, test_tabs {
+  by_keys = each(true, false)
+  play(() => {
+    (sue, _, _, cy) = ten_listed()
+    hand(sue, 1, 3)
+    tab = begin_question(cy)
+    tab.type("It began at", "Table 1")
+    tab.reload()
+    expect tab.value("It began at") == "1"
+    if by_keys {
+      tab.press_in("It began at", "up")
+    } else {
+      tab.tap("It began at")
+      tab.type("It began at", "Table 3")
+    }
+
+    tab.click("Ask")
+    expect whole_record(sue).last() == "Table 3: Asked a question about bundle 3"
+  })
+}
