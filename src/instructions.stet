@@ -136,7 +136,10 @@ export mutation issue(
 
   // Their lines come straight after the instruction's own.
   claim if succeeds {
-    questions.has_answer_lines(old db, db, answers, result, (old db).journal.size() + 1)
+    position = (old db).journal.size() + 1
+    db.journal.row(position) is some(line)
+      and line.table is none
+      and questions.has_answer_lines(old db, db, answers, result, position)
   }
 
   claim if succeeds {

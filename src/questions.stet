@@ -112,6 +112,7 @@ export mutation point_to(_: Staff, edit db: State, edit tx: Tx, id: Text, instru
       and asked.answer is none)
   claim if succeeds {
     answers_just((old db).questions, db.questions, [id], instruction)
+      and has_answer_lines(old db, db, [id], instruction, (old db).journal.size())
   }
 
   instructions.check_in_force(db, instruction)
