@@ -28,8 +28,6 @@ That needs Node 22.15 or later. The server starts without those settings too, bu
 - A correction can't reach bundles that have been handed on, so their new holder has to correct that run too, and nothing tells either leader so.
 - If the wall is on a leader's account and they're taken off their table, it shows a refusal until it's reloaded, even once they have another.
 
-[REVIEWS.md](REVIEWS.md) has an example of most of these.
-
 ## What's proved
 `stet prove` shows these for all inputs. They're all about the server. The page is only tested.
 
