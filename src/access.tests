@@ -5,16 +5,18 @@ import server/scenarios { Reply, TestClient, anonymous }
 import server/two_worlds
 import ../share/runs { Run }
 import ./account { joined, signed_in }
-import ./acknowledging { correction, hear }
-import ./handing_on { Handover, Proposal, hand, three_tables }
-import ./instructions { announce }
+import ./acknowledging
+import ./handing_on { Handover, Proposal }
 import ./main { play }
 import ./people { id_of, invited }
-import ./questions { put_question }
-import ./stretches { stretch_call }
-import ./tables { Details, ListedTable, add_table, seated }
-import ./ticking { three_to_recheck, tick }
+import ./questions
 import ./rows { LastFinished }
+import ./tables { Details, ListedTable }
+import ./testing/halls { three_tables, three_to_recheck }
+import ./testing/requests {
+  add_table, announce, correction, hand, hear, put_question, seated, stretch_call, tick,
+}
+import ./ticking
 
 // This fails if a user can see or change what's another's, or use what's only for supervisors. It
 // finds each export by itself.

@@ -1,33 +1,15 @@
 import tasks
 import test_tabs { BrowserTab, css }
-import server/scenarios { TestClient, anonymous, becomes_true, wait }
+import server/scenarios { anonymous, becomes_true, wait }
 import ./account { joined }
-import ./instructions { announce }
+import ./instructions
 import ./main { play }
 import ./people { id_of }
-import ./rechecks { listed_for, listed_on }
-import ./tables { add_table, seated, two_tables }
-import ./ticking { three_to_recheck, tick }
+import ./tables
+import ./testing/halls { three_to_recheck, two_tables }
+import ./testing/requests { add_table, announce, correction, hear, listed_for, seated, tick }
+import ./testing/screens { hear_by_form, listed_on }
 import ./worksheet
-
-// `hear` and `correction` are for the lowest run that began at the table.
-pub fn hear(leader: TestClient, table: Int, instruction: Int, last_finished: LastFinished) {
-  numbers = [RunNumber { origin: table, start: 0, last_finished }]
-  leader.send(Server.acknowledging.acknowledge(table, instruction, numbers))
-}
-
-pub fn correction(
-  table: Int,
-  instruction: Int,
-  change: Edit<LastFinished>,
-) -> calls.ExportCall<LastFinished> {
-  Server.acknowledging.correct(table, table, 0, instruction, change)
-}
-
-pub fn hear_by_form(tab: BrowserTab, instruction: Int, last_finished: Str) {
-  tab.type("Last bundle finished before instruction {instruction}", last_finished)
-  tab.click("Acknowledge instruction {instruction}")
-}
 
 test "a leader acknowledges an instruction, and the board stops waiting for their table"
     with scenarios, test_tabs {

@@ -1,14 +1,12 @@
 import test_tabs { BrowserTab, css }
 import server/scenarios { becomes_true, wait }
 import ./account { signed_in }
-import ./acknowledging { hear }
-import ./handing_on { hand, ten_listed, three_tables }
-import ./instructions { announce }
 import ./main { play }
 import ./people { id_of, invited }
-import ./questions { put_question }
-import ./tables { add_table, two_tables }
-import ./ticking { three_to_recheck, tick }
+import ./questions
+import ./tables
+import ./testing/halls { ten_listed, three_tables, three_to_recheck, two_tables }
+import ./testing/requests { add_table, announce, hand, hear, put_question, tick }
 
 // Gives the tables yet to acknowledge, the bundles to look at, and the questions waiting.
 fn figures(tab: BrowserTab) -> List<Text> { tab.texts(css(".stats dd")) }

@@ -4,63 +4,18 @@ import test_tabs { BrowserTab, css }
 import server/scenarios { TestClient, becomes_true, wait }
 import ../share/phrases { from_table }
 import ./account { signed_in }
-import ./acknowledging { RunNumber, correction, hear }
 import ./home
-import ./instructions { announce }
-import ./journal { whole_record }
 import ./main { play }
 import ./people { id_of }
-import ./rechecks { listed_for, listed_on }
-import ./tables { add_table, seated }
-import ./ticking { tick }
+import ./tables
+import ./testing/halls { ten_listed, three_tables }
+import ./testing/requests {
+  add_table, announce, correction, hand, hear, hear_runs, listed_for, seated, tick, waiting_for,
+  whole_record,
+}
+import ./testing/screens { listed_on }
+import ./ticking
 import ./worksheet
-
-// Returns a supervisor, Ann, Bo and Cy, whose tables have bundles 1 to 40, 101 to 110 and 1 to 20.
-// Table 1 lists 1, 3, 4 and 5 for instruction 1, and table 3 lists 1 and 2.
-pub fn three_tables() -> (TestClient, TestClient, TestClient, TestClient) {
-  (sue, ann, bo, cy) = three_tables_with(5)
-  tick(ann, 1, 2, [1])
-  (sue, ann, bo, cy)
-}
-
-// The same, but table 1 lists 1 to 8.
-pub fn ten_listed() -> (TestClient, TestClient, TestClient, TestClient) { three_tables_with(8) }
-
-fn three_tables_with(anns_last: Int) -> (TestClient, TestClient, TestClient, TestClient) {
-  sue = signed_in("admin")
-  add_table(sue, 1, 1, 40)
-  add_table(sue, 2, 101, 110)
-  add_table(sue, 3, 1, 20)
-  (ann, bo, cy) = (seated(sue, "ann", 1), seated(sue, "bo", 2), seated(sue, "cy", 3))
-  hear(ann, 1, announce(sue, "Count ticks"), anns_last)
-  hear(bo, 2, 1, 0)
-  hear(cy, 3, 1, 2)
-  (sue, ann, bo, cy)
-}
-
-// Unless it's told the run's origin and start, this hands on the lowest that began at the giver.
-pub fn hand(
-  supervisor: TestClient,
-  giver: Int,
-  taker: Int,
-  from_bundle: Int? = none,
-  run: (Int, Int)? = none,
-) {
-  (origin, start) = run else (giver, 0)
-  proposal = Proposal { giver, origin, start, from_bundle, taker }
-  shown = supervisor.send(Server.handing_on.preview(proposal))
-  supervisor.send(Server.handing_on.hand_on(Seen.of(shown)))
-}
-
-// Each number comes after its run's origin and start.
-pub fn hear_runs(leader: TestClient, table: Int, instruction: Int, numbers: [(Int, Int, Int)]) {
-  given = numbers.map(it => RunNumber { origin: it.0, start: it.1, last_finished: it.2 })
-  leader.send(Server.acknowledging.acknowledge(table, instruction, given))
-}
-
-pub fn waiting_for(viewer: TestClient) -> List<Int> {
-  viewer.send(Server.instructions.board()).flat_map(it => it.waiting_for)
-}
 
 fn is_clear(supervisor: TestClient) -> Bool {
   supervisor.send(Server.home.screen()) is :whole_hall(overview) and overview.is_clear

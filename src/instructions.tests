@@ -1,24 +1,11 @@
 import test_tabs { BrowserTab, css }
-import server/scenarios { TestClient, anonymous, becomes_true, wait }
+import server/scenarios { anonymous, becomes_true, wait }
 import ./account { joined, signed_in }
-import ./acknowledging { hear, hear_by_form }
 import ./main { play }
-import ./questions { put_question }
-import ./rechecks { listed_for, listed_on }
-import ./rows { Headline, Reach }
-import ./tables { add_table, two_tables }
-import ./ticking { three_to_recheck, tick }
-
-pub fn announce(
-  supervisor: TestClient,
-  headline: Headline,
-  reach: Reach = :work_done,
-  replaces: Int? = none,
-  lets_go: Bool = false,
-) -> Int {
-  wording = Wording { headline, details: "", reach }
-  supervisor.send(Server.instructions.issue(replaces, wording, [], lets_go))
-}
+import ./questions
+import ./testing/halls { three_to_recheck, two_tables }
+import ./testing/requests { add_table, announce, hear, listed_for, put_question, tick }
+import ./testing/screens { hear_by_form, listed_on }
 
 test "an instruction reaches an open board, and says how far it applies" with scenarios, test_tabs {
   play(() => {

@@ -1,14 +1,13 @@
 import calls { Edit, Seen }
 import test_tabs { css }
 import server/scenarios { TestClient, anonymous, wait }
-import ./acknowledging { correction, hear }
-import ./handing_on { ten_listed }
-import ./instructions { announce }
 import ./main { play }
 import ./people { id_of, invited }
-import ./questions { put_question }
+import ./questions
 import ./tables { Details }
-import ./ticking { three_to_recheck, tick }
+import ./testing/halls { ten_listed, three_to_recheck }
+import ./testing/requests { announce, correction, hear, put_question, tick, whole_record }
+import ./ticking
 
 test "the record says what was done, including what was later put right" with scenarios, test_tabs {
   play(() => {
@@ -49,12 +48,6 @@ test "the record says what was done, including what was later put right" with sc
       "Added the table, with bundles 101 to 110 (Ward 2)",
     ]
   })
-}
-
-// Gives every line, oldest first, after what it's filed under.
-pub fn whole_record(supervisor: TestClient) -> List<Text> {
-  lines = supervisor.send(Server.journal.page(Query { page_size: 100 })).rows
-  lines.reversed().map(line => "{line.table.map(it => "Table {it}") else "Hall"}: {line.what}")
 }
 
 // Gives the words of this table's lines, oldest first.

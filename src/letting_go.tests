@@ -1,23 +1,14 @@
 import tasks
 import test_tabs { BrowserTab, css }
 import server/scenarios { TestClient, wait }
-import ./acknowledging { hear }
-import ./handing_on { hand, three_tables, waiting_for }
-import ./instructions { announce }
-import ./journal { whole_record }
+import ./instructions
 import ./main { play }
-import ./rechecks { listed_for }
 import ./rows { Wording }
-import ./tables { add_table, told_to_look_again }
-import ./ticking { tick }
-
-// Table 1 has bundles 1, 3, 4 and 5 listed for instruction 1, and table 2 hasn't heard it.
-fn four_listed() -> (TestClient, TestClient, TestClient) {
-  (sue, ann, bo) = told_to_look_again()
-  hear(ann, 1, 1, 5)
-  tick(ann, 1, 2, [1])
-  (sue, ann, bo)
+import ./testing/halls { four_listed, three_tables, told_to_look_again }
+import ./testing/requests {
+  add_table, announce, hand, hear, listed_for, tick, waiting_for, whole_record,
 }
+import ./ticking
 
 const box = "Let these go without another look"
 

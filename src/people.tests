@@ -1,11 +1,12 @@
-import test_tabs { open_tab }
+import test_tabs
 import server/scenarios { TestClient, anonymous, checkpoint }
 import ./account { mailed_code, signed_in }
 import ./main { play }
 import ./people
 import ./reset
 import ./roles { Role }
-import ./tables { two_tables }
+import ./tables
+import ./testing/halls { two_tables }
 
 // Returns someone whom the admin has invited, and their account's id. `name` is the start of their
 // address, and also what they're called unless that's given.

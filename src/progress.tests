@@ -1,11 +1,9 @@
 import calls { Edit }
 import test_tabs { css }
 import server/scenarios
-import ./acknowledging { correction, hear }
-import ./instructions { announce }
 import ./main { play }
-import ./tables { two_tables }
-import ./ticking { three_to_recheck, tick }
+import ./testing/halls { three_to_recheck, two_tables }
+import ./testing/requests { announce, correction, hear, tick }
 
 test "the drawing shows where each bundle stands" with scenarios, test_tabs {
   play(() => {

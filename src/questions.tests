@@ -2,19 +2,12 @@ import tasks
 import test_tabs { BrowserTab, css }
 import server/scenarios { TestClient, becomes_true, wait }
 import ./account { joined }
-import ./handing_on { hand, ten_listed, three_tables }
-import ./instructions { announce }
-import ./journal { whole_record }
+import ./instructions
 import ./main { play }
 import ./rows { Wording }
-import ./tables { two_tables }
+import ./testing/halls { ten_listed, three_tables, two_tables }
+import ./testing/requests { announce, hand, put_question, whole_record }
 import ./worksheet
-
-// Returns the question's id.
-pub fn put_question(leader: TestClient, table: Int, text: QuestionText) -> Text {
-  leader.send(Server.questions.ask(table, text, none))
-  copy leader.send(Server.worksheet.of_table(table)).questions[0].id
-}
 
 test "a leader asks about a bundle, and then withdraws the question" with scenarios, test_tabs {
   play(() => {

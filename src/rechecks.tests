@@ -1,30 +1,9 @@
-import test_tabs { BrowserTab, css }
-import server/scenarios { TestClient }
-import ../share/phrases { from_table }
-import ./acknowledging { hear, hear_by_form }
-import ./instructions { announce }
+import test_tabs { css }
+import server/scenarios
 import ./main { play }
-import ./tables { two_tables }
-import ./worksheet
-
-// Gives a line for each listed bundle, such as "3: 1 2" for a bundle 3 that missed two
-// instructions, or "3 from table 4: 1 2".
-pub fn listed_for(viewer: TestClient, table: Int) -> List<Text> {
-  viewer.send(Server.worksheet.of_table(table)).rechecks.map(recheck => {
-    "{recheck.bundle}{from_table(table, recheck.origin)}: {recheck.instructions.map(number => "{number}").join(" ")}"
-  })
-}
-
-// Reads the same lines from a table's screen.
-pub fn listed_on(tab: BrowserTab) -> List<Text> {
-  var lines = List<Text>()
-  for i, bundle in tab.texts(css(".rechecks .bundle-tag")) {
-    missed = tab.texts(css(".rechecks > li:nth-child({i + 1}) .instruction-number"))
-    lines.push("{bundle.words().list()[1..].join(" ")}: {missed.join(" ")}")
-  }
-
-  lines
-}
+import ./testing/halls { two_tables }
+import ./testing/requests { announce, hear, listed_for }
+import ./testing/screens { hear_by_form, listed_on }
 
 test "a bundle is listed once, with each instruction that it missed" with scenarios, test_tabs {
   play(() => {

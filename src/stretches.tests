@@ -4,38 +4,17 @@ import test_tabs { BrowserTab, css }
 import extra/data_table { Query }
 import server/scenarios { TestClient, anonymous, becomes_true, kill, start, wait }
 import ./account { joined }
-import ./acknowledging { correction, hear, hear_by_form }
-import ./handing_on { hand, hear_runs, ten_listed, three_tables }
-import ./instructions { announce }
-import ./journal { whole_record }
+import ./journal
 import ./main { play }
-import ./rechecks { listed_for, listed_on }
 import ./rows { LastFinished }
-import ./tables { add_table, seated }
-import ./ticking { three_to_recheck, tick }
+import ./testing/halls { ten_listed, thirteen_listed, three_to_recheck }
+import ./testing/requests {
+  add_table, announce, correction, hand, hear, hear_runs, listed_for, seated, stretch_call, tick,
+  whole_record,
+}
+import ./testing/screens { hear_by_form, listed_on }
+import ./ticking
 import ./worksheet
-
-// As if every bundle from the first to the last had been shown with these instructions.
-pub fn stretch_call(
-  table: Int,
-  origin: Int,
-  first_bundle: BundleNumber,
-  last_bundle: BundleNumber,
-  instructions: List<Int>,
-) -> calls.ExportCall<Outcome> {
-  var shown = OnScreen()
-  for bundle in Int(first_bundle)..=Int(last_bundle) { shown[bundle] = instructions }
-  Server.stretches.tick_off(table, Stretch { origin, first_bundle, last_bundle }, shown)
-}
-
-// As `three_tables`, but they've then heard instruction 2 after bundles 8, 101 and 4.
-fn thirteen_listed() -> (TestClient, TestClient, TestClient, TestClient) {
-  (sue, ann, bo, cy) = three_tables()
-  hear(ann, 1, announce(sue, "Reject initials"), 8)
-  hear(bo, 2, 2, 101)
-  hear(cy, 3, 2, 4)
-  (sue, ann, bo, cy)
-}
 
 const anns_list: List<Text> = [
   "1: 1 2", "2: 2", "3: 1 2", "4: 1 2", "5: 1 2", "6: 2", "7: 2", "8: 2",

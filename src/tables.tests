@@ -1,53 +1,15 @@
 import test_tabs { BrowserTab, css }
 import server/scenarios { TestClient, becomes_true, wait }
 import ./account { joined, signed_in }
-import ./acknowledging { correction, hear }
-import ./handing_on { hand, hear_runs, three_tables, waiting_for }
-import ./instructions { announce }
-import ./journal { whole_record }
 import ./main { play }
 import ./people { id_of, invited }
-import ./rechecks { listed_for, listed_on }
-import ./ticking { three_to_recheck, tick }
+import ./testing/halls { three_tables, three_to_recheck, told_to_look_again, two_tables }
+import ./testing/requests {
+  add_table, announce, correction, hand, hear, hear_runs, listed_for, seated, tick, waiting_for,
+  whole_record,
+}
+import ./testing/screens { listed_on }
 import ./worksheet
-
-pub fn add_table(
-  supervisor: TestClient,
-  number: TableNumber,
-  first: BundleNumber,
-  last: BundleNumber,
-) {
-  details = Details { area: "Ward {number}", first_bundle: first, last_bundle: last }
-  supervisor.send(Server.tables.add(number, details))
-}
-
-// Has someone join, and gives them a table.
-pub fn seated(supervisor: TestClient, name: Str, table: Int) -> TestClient {
-  leader = joined(name)
-  supervisor.send(Server.tables.seat(id_of(supervisor, name), table))
-  leader
-}
-
-// Returns a supervisor, Ann and Bo. Ann leads table 1, with bundles 1 to 20, and Bo leads table 2,
-// with bundles 101 to 110.
-pub fn two_tables() -> (TestClient, TestClient, TestClient) {
-  supervisor = signed_in("admin")
-  add_table(supervisor, 1, 1, 20)
-  add_table(supervisor, 2, 101, 110)
-  (ann, bo) = (seated(supervisor, "ann", 1), seated(supervisor, "bo", 2))
-  (supervisor, ann, bo)
-}
-
-// As `two_tables`, but with bundles 1 to 40 and 210 to 240. Instruction 1 applies to work done, and
-// neither table has heard it.
-pub fn told_to_look_again() -> (TestClient, TestClient, TestClient) {
-  supervisor = signed_in("admin")
-  add_table(supervisor, 1, 1, 40)
-  add_table(supervisor, 2, 210, 240)
-  (ann, bo) = (seated(supervisor, "ann", 1), seated(supervisor, "bo", 2))
-  _ = announce(supervisor, "Count ticks")
-  (supervisor, ann, bo)
-}
 
 fn add_by_form(tab: BrowserTab, area: Str, first: Str, last: Str) {
   tab.type("Ward or box", area)

@@ -1,26 +1,13 @@
 import calls { Edit }
 import tasks
 import test_tabs { css }
-import server/scenarios { TestClient, anonymous, becomes_true, kill, start, wait }
+import server/scenarios { anonymous, becomes_true, kill, start, wait }
 import ./account { joined }
-import ./acknowledging { correction, hear, hear_by_form }
-import ./instructions { announce }
 import ./main { play }
-import ./rechecks { listed_for, listed_on }
-import ./tables { seated, two_tables }
+import ./testing/halls { three_to_recheck, two_tables }
+import ./testing/requests { announce, correction, hear, listed_for, seated, tick }
+import ./testing/screens { hear_by_form, listed_on }
 import ./worksheet
-
-pub fn tick(leader: TestClient, table: Int, bundle: Int, instructions: [Int], origin: Int? = none) {
-  shown = Recheck { origin: origin else table, bundle, instructions }
-  _ = leader.send(Server.ticking.tick_off(table, Seen.of(shown)))
-}
-
-// As `two_tables`, but Ann has heard instruction 1 after bundle 3, and Bo hasn't heard it.
-pub fn three_to_recheck() -> (TestClient, TestClient, TestClient) {
-  (sue, ann, bo) = two_tables()
-  hear(ann, 1, announce(sue, "Count ticks"), 3)
-  (sue, ann, bo)
-}
 
 test "a tick clears every instruction that's shown, for just that bundle"
     with scenarios, test_tabs {

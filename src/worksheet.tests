@@ -10,15 +10,16 @@ import ./acknowledging { RunNumber }
 import ./hall
 import ./handing_on { Proposal }
 import ./home
-import ./instructions { announce }
 import ./journal
 import ./letting_go { AtStake }
 import ./main { play }
 import ./people { id_of, invited }
 import ./rows { Reach }
 import ./stretches { Outcome, Stretch }
-import ./tables { Details, two_tables }
-import ./ticking { tick }
+import ./tables { Details }
+import ./testing/halls { two_tables }
+import ./testing/requests { announce, tick }
+import ./ticking
 
 // ## What's generated
 
