@@ -12,7 +12,7 @@ import ./people { id_of, invited }
 import ./questions
 import ./rows { LastFinished }
 import ./tables { Details, ListedTable }
-import ./testing/halls { three_tables, three_to_recheck }
+import ./testing/halls { three_tables_with_a_tick, two_tables_listing }
 import ./testing/requests {
   add_table, announce, correction, hand, hear, put_question, seated, stretch_call, tick,
 }
@@ -101,7 +101,7 @@ test "no other table can tell which bundles a table has listed or ticked off" wi
 test "a table can't tell what becomes of the bundles that it handed on" with scenarios {
   set_time_limit(5m)
   two_worlds.run(play, worlds => {
-    (sue, ann, bo, cy) = three_tables()
+    (sue, ann, bo, cy) = three_tables_with_a_tick()
     hand(sue, 1, 2)
     _ = worlds.secretly(owner: bo, outsiders: [ann, cy], () => {
       tick(bo, 2, 3, [1], origin: 1)
@@ -120,7 +120,7 @@ test "a table can't tell what becomes of the bundles that it handed on" with sce
 
 // Ann does something in secret, about bundle 2.
 fn keep_at_table_1(edit worlds: two_worlds.Worlds, make_secret: fn(TestClient) -> Reply) {
-  (_, ann, bo) = three_to_recheck()
+  (_, ann, bo) = two_tables_listing(up_to: 3)
   tick(ann, 1, 1, [1])
   outsiders = [bo, joined("mal"), invited("cy").0, anonymous()]
   _ = worlds.secretly(owner: ann, outsiders: outsiders, () => make_secret(ann))

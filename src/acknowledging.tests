@@ -6,7 +6,7 @@ import ./instructions
 import ./main { play }
 import ./people { id_of }
 import ./tables
-import ./testing/halls { three_to_recheck, two_tables }
+import ./testing/halls { two_tables, two_tables_listing }
 import ./testing/requests { add_table, announce, correction, hear, listed_for, seated, tick }
 import ./testing/screens { hear_by_form, listed_on }
 import ./worksheet
@@ -106,7 +106,7 @@ fn correct_by_form(tab: BrowserTab, instruction: Int, last_finished: Str) {
 
 test "correcting a number changes the list, and keeps the ticks" with scenarios, test_tabs {
   play(() => {
-    (_, ann, _) = three_to_recheck()
+    (_, ann, _) = two_tables_listing(up_to: 3)
     tick(ann, 1, 2, [1])
     tab = ann.open_tab("/")
     correct_by_form(tab, 1, "1")
@@ -118,7 +118,7 @@ test "correcting a number changes the list, and keeps the ticks" with scenarios,
 
 test "a corrected number is shown with who corrected it" with scenarios, test_tabs {
   play(() => {
-    (sue, _, _) = three_to_recheck()
+    (sue, _, _) = two_tables_listing(up_to: 3)
     cy = seated(sue, "cy", 1)
     wait(1h)
     _ = cy.send(correction(1, 1, Edit.of(3, 0)))
@@ -129,7 +129,7 @@ test "a corrected number is shown with who corrected it" with scenarios, test_ta
 
 test "a correction can't contradict a later acknowledgement" with scenarios, test_tabs {
   play(() => {
-    (sue, ann, _) = three_to_recheck()
+    (sue, ann, _) = two_tables_listing(up_to: 3)
     hear(ann, 1, announce(sue, "Reject initials"), 5)
     tab = ann.open_tab("/")
     correct_by_form(tab, 1, "6")
@@ -142,7 +142,7 @@ test "a correction can't contradict a later acknowledgement" with scenarios, tes
 
 test "a correction is refused from another table, or from a screen that's behind" with scenarios {
   play(() => {
-    (sue, ann, bo) = three_to_recheck()
+    (sue, ann, bo) = two_tables_listing(up_to: 3)
     call = correction(1, 1, Edit.of(3, 0))
     for outsider in [sue, bo] { expect outsider.send(call) fails e and e.kind is :forbidden }
     expect ann.send(correction(1, 1, Edit.of(3, 21))) fails e
@@ -156,7 +156,7 @@ test "a correction is refused from another table, or from a screen that's behind
 
 test "a leader on another screen is called back to acknowledge" with scenarios, test_tabs {
   play(() => {
-    (sue, ann, _) = three_to_recheck()
+    (sue, ann, _) = two_tables_listing(up_to: 3)
     (tab, banner) = (ann.open_tab("/account"), "Your table hasn't acknowledged instruction 2")
     _ = announce(sue, "Reject initials")
     expect becomes_true(15s, () => tab.is_visible(banner))
@@ -168,7 +168,7 @@ test "a leader on another screen is called back to acknowledge" with scenarios, 
 
 test "a number that's too low is told the furthest that the table has got" with scenarios {
   play(() => {
-    (sue, ann, _) = three_to_recheck()
+    (sue, ann, _) = two_tables_listing(up_to: 3)
     hear(ann, 1, announce(sue, "Reject initials"), 9)
     instruction = announce(sue, "Count circles")
     expect hear(ann, 1, instruction, each(2, 8)) fails e

@@ -5,7 +5,9 @@ import ./main { play }
 import ./people { id_of, invited }
 import ./questions
 import ./tables
-import ./testing/halls { ten_listed, three_tables, three_to_recheck, two_tables }
+import ./testing/halls {
+  three_tables_listing, three_tables_with_a_tick, two_tables, two_tables_listing,
+}
 import ./testing/requests { add_table, announce, hand, hear, put_question, tick }
 
 // Gives the tables yet to acknowledge, the bundles to look at, and the questions waiting.
@@ -13,7 +15,7 @@ fn figures(tab: BrowserTab) -> List<Text> { tab.texts(css(".stats dd")) }
 
 test "the hall counts each table and each bundle once" with scenarios, test_tabs {
   play(() => {
-    (sue, ann, bo) = three_to_recheck()
+    (sue, ann, bo) = two_tables_listing(up_to: 3)
     add_table(sue, 3, 1, 5)
     hear(ann, 1, announce(sue, "Reject initials"), 5)
     tick(ann, 1, 1, [1, 2])
@@ -68,7 +70,7 @@ test "an empty hall says how to begin, and isn't called clear" with scenarios, t
 
 test "a supervisor who covers a table can tick off there" with scenarios, test_tabs {
   play(() => {
-    (sue, _, _) = three_to_recheck()
+    (sue, _, _) = two_tables_listing(up_to: 3)
     sue.send(Server.tables.seat(id_of(sue, "admin"), 1))
     tab = sue.open_tab("/")
     tab.click("My table")
@@ -80,7 +82,7 @@ test "a supervisor who covers a table can tick off there" with scenarios, test_t
 
 test "every listed bundle is shown under its holder" with scenarios, test_tabs {
   play(() => {
-    (sue, _, _, _) = three_tables()
+    (sue, _, _, _) = three_tables_with_a_tick()
     hand(sue, 3, 1)
     tab = sue.open_tab("/bundles")
     expect tab.texts(css("td a")) == List.filled(6, "Table 1")
@@ -96,7 +98,7 @@ fn search_for(tab: BrowserTab, words: Str) {
 test "a listed bundle is found by where it began, and by its instructions"
     with scenarios, test_tabs {
   play(() => {
-    (sue, _, _, _) = ten_listed()
+    (sue, _, _, _) = three_tables_listing(up_to: 8)
     hand(sue, 1, 3)
     tab = sue.open_tab("/bundles")
     taken = List.filled_by(8, i => "{i + 1} from table 1")
@@ -115,7 +117,7 @@ test "a listed bundle is found by where it began, and by its instructions"
 test "the listed bundles sort by their numbers alone, and filter by their holder"
     with scenarios, test_tabs {
   play(() => {
-    (sue, ann, _, _) = three_tables()
+    (sue, ann, _, _) = three_tables_with_a_tick()
     hand(sue, 3, 2)
     hear(ann, 1, announce(sue, "Reject initials"), 10)
     tab = sue.open_tab("/bundles")
@@ -139,7 +141,7 @@ test "on each screen with a search, a row is found by all the words that it show
   (address, cells) =
     each(("/bundles", "td"), ("/people", "td"), ("/record", "td:not(:first-child)"))
   play(() => {
-    (sue, ann, _, _) = three_tables()
+    (sue, ann, _, _) = three_tables_with_a_tick()
     hear(ann, 1, announce(sue, "Reject “Zoë”, 1,000 times"), 6)
     hand(sue, 3, 1)
     sue.send(Server.people.set_disabled(invited("di", :supervisor).1, true))

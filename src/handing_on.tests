@@ -8,7 +8,7 @@ import ./home
 import ./main { play }
 import ./people { id_of }
 import ./tables
-import ./testing/halls { ten_listed, three_tables }
+import ./testing/halls { three_tables_listing, three_tables_with_a_tick }
 import ./testing/requests {
   add_table, announce, correction, hand, hear, hear_runs, listed_for, seated, tick, waiting_for,
   whole_record,
@@ -25,7 +25,7 @@ fn lists(sue: TestClient) -> List<List<Text>> { [1, 2, 3].map(table => listed_fo
 
 test "the taker reports a part, and its bundles are listed there" with scenarios {
   play(() => {
-    (sue, ann, bo, _) = three_tables()
+    (sue, ann, bo, _) = three_tables_with_a_tick()
     (earlier, listed) = (whole_record(sue), lists(sue))
     hand(sue, 1, 2, from_bundle: 31)
     expect lists(sue) == listed and waiting_for(sue).is_empty()
@@ -57,7 +57,7 @@ test "the taker reports a part, and its bundles are listed there" with scenarios
 
 test "a refusal says why, and saves nothing" with scenarios {
   play(() => {
-    (sue, ann, bo, _) = three_tables()
+    (sue, ann, bo, _) = three_tables_with_a_tick()
     earlier = whole_record(sue)
     allowed = Proposal { giver: 1, origin: 1, start: 0, from_bundle: 6, taker: 2 }
     shown = sue.send(Server.handing_on.preview(allowed))
@@ -94,7 +94,7 @@ test "a refusal says why, and saves nothing" with scenarios {
 
 test "a table that has gone home isn't waited for, and can't take its run back" with scenarios {
   play(() => {
-    (sue, ann, bo, cy) = three_tables()
+    (sue, ann, bo, cy) = three_tables_with_a_tick()
     hear(bo, 2, announce(sue, "Reject initials"), 0)
     hear(cy, 3, 2, 2)
     hand(sue, 1, 2)
@@ -122,7 +122,7 @@ test "a table that has gone home isn't waited for, and can't take its run back" 
 
 test "a run can be handed back or on, and never joins another" with scenarios {
   play(() => {
-    (sue, _, bo, _) = three_tables()
+    (sue, _, bo, _) = three_tables_with_a_tick()
     listed = lists(sue)
     hand(sue, 1, 2)
     hand(sue, 2, 1, run: (1, 0))
@@ -155,7 +155,7 @@ fn propose(tab: BrowserTab, from_bundle: Str, taker: Str) {
 test "a whole run goes with its list, ticks and numbers, once the supervisor has agreed"
     with scenarios, test_tabs {
   play(() => {
-    (sue, ann, _, cy) = three_tables()
+    (sue, ann, _, cy) = three_tables_with_a_tick()
     (office, behind, floor) = (sue.open_tab("/tables/1"), ann.open_tab("/"), cy.open_tab("/"))
     expect not behind.is_visible("Hand bundles on")
     propose(office, "", "3")
@@ -203,7 +203,7 @@ test "a whole run goes with its list, ticks and numbers, once the supervisor has
 
 test "each table's form asks about the runs that await the instruction" with scenarios, test_tabs {
   play(() => {
-    (sue, ann, bo, _) = three_tables()
+    (sue, ann, bo, _) = three_tables_with_a_tick()
     (_, office) = (announce(sue, "Reject initials"), sue.open_tab("/tables/1"))
     propose(office, "6", "2")
     expect office.texts(css(".field-error")) == ["Table 2 has yet to acknowledge instruction 2."]
@@ -231,7 +231,7 @@ test "each table's form asks about the runs that await the instruction" with sce
 test "a refused number is marked at its own run, and a finished run's is filled in"
     with scenarios, test_tabs {
   play(() => {
-    (sue, _, bo, _) = three_tables()
+    (sue, _, bo, _) = three_tables_with_a_tick()
     hand(sue, 1, 2, from_bundle: 31)
     office = sue.open_tab("/tables/2")
     office.click("Hand bundles on")
@@ -262,7 +262,7 @@ test "a table holds up to 20 runs, and acknowledges for them all on a phone"
     with scenarios, test_tabs {
   set_time_limit(2m)
   play(() => {
-    (sue, _, bo, _) = three_tables()
+    (sue, _, bo, _) = three_tables_with_a_tick()
     for first in reverse 22..=40 { hand(sue, 1, 2, from_bundle: first) }
     expect hand(sue, 1, 2, from_bundle: 21) fails e and e.message.contains("already holds 20 runs")
 
@@ -286,7 +286,7 @@ test "a table holds up to 20 runs, and acknowledges for them all on a phone"
 
 test "nothing is handed on if the question no longer says what would go" with scenarios, test_tabs {
   play(() => {
-    (sue, ann, _, _) = three_tables()
+    (sue, ann, _, _) = three_tables_with_a_tick()
     office = sue.open_tab("/tables/1")
     propose(office, "", "3")
     if each(true, false) { hand(sue, 1, 2, from_bundle: 31) } else { tick(ann, 1, 1, [1]) }
@@ -303,7 +303,7 @@ test "nothing is handed on if the question no longer says what would go" with sc
 test "a half-filled hand-over doesn't move on to another run if its own has gone"
     with scenarios, test_tabs {
   play(() => {
-    (sue, _, _, _) = ten_listed()
+    (sue, _, _, _) = three_tables_listing(up_to: 8)
     hand(sue, 1, 3)
     office = sue.open_tab("/tables/3")
     office.click("Hand bundles on")
@@ -319,7 +319,7 @@ test "a half-filled hand-over doesn't move on to another run if its own has gone
 test "a tick is stopped once if its bundle gained an instruction while another table held it"
     with scenarios, test_tabs {
   play(() => {
-    (sue, ann, bo, _) = three_tables()
+    (sue, ann, bo, _) = three_tables_with_a_tick()
     (di, tab) = (seated(sue, "di", 1), ann.open_tab("/"))
     hand(sue, 1, 2, from_bundle: 31)
     hand(sue, 2, 1, run: (1, 31))
@@ -339,7 +339,7 @@ test "a tick is stopped once if its bundle gained an instruction while another t
 
 test "of two hand-overs and a report that are sent at once, only one is accepted" with scenarios {
   play(() => {
-    (sue, ann, _, _) = three_tables()
+    (sue, ann, _, _) = three_tables_with_a_tick()
     shown = [2, 3].map(taker => {
       proposal = Proposal { giver: 1, origin: 1, start: 0, from_bundle: 31, taker }
       sue.send(Server.handing_on.preview(proposal))
@@ -365,7 +365,7 @@ test "of two hand-overs and a report that are sent at once, only one is accepted
 test "a part is handed on whole or not at all, even if the server crashes or its disk fails"
     with scenarios {
   play(() => {
-    (sue, _, _, _) = three_tables()
+    (sue, _, _, _) = three_tables_with_a_tick()
     proposal = Proposal { giver: 1, origin: 1, start: 0, from_bundle: 31, taker: 2 }
     call = Server.handing_on.hand_on(Seen.of(sue.send(Server.handing_on.preview(proposal))))
     earlier = whole_record(sue).size

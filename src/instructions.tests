@@ -3,7 +3,7 @@ import server/scenarios { anonymous, becomes_true, wait }
 import ./account { joined, signed_in }
 import ./main { play }
 import ./questions
-import ./testing/halls { three_to_recheck, two_tables }
+import ./testing/halls { two_tables, two_tables_listing }
 import ./testing/requests { add_table, announce, hear, listed_for, put_question, tick }
 import ./testing/screens { hear_by_form, listed_on }
 
@@ -48,7 +48,7 @@ test "Escape asks before it throws away an instruction, wherever that was begun"
   )
   field = each("Instruction", "More detail (optional)")
   play(() => {
-    (sue, ann, _) = three_to_recheck()
+    (sue, ann, _) = two_tables_listing(up_to: 3)
     (_, tab) = (put_question(ann, 1, "Is a tick a vote?"), sue.open_tab(address))
     tab.click(button)
     tab.press("escape")
@@ -93,7 +93,7 @@ test "a leader can't issue an instruction, and a stranger can't read one" with s
 
 test "a replacement takes the old instruction's place on every list" with scenarios, test_tabs {
   play(() => {
-    (sue, ann, bo) = three_to_recheck()
+    (sue, ann, bo) = two_tables_listing(up_to: 3)
     tick(ann, 1, 1, [1])
     sue.send(Server.questions.point_to(put_question(ann, 1, "Is a tick a vote?"), 1))
     office = sue.open_tab("/instructions")
@@ -115,7 +115,7 @@ test "a replacement takes the old instruction's place on every list" with scenar
 
 test "a screen that still shows a replaced instruction is told so" with scenarios {
   play(() => {
-    (sue, ann, bo) = three_to_recheck()
+    (sue, ann, bo) = two_tables_listing(up_to: 3)
     hear(ann, 1, announce(sue, "Count ticks inside the box", replaces: 1), 3)
     reason = "Instruction 1 has been replaced by instruction 2."
     expect hear(bo, 2, 1, 0) fails e and e.message == reason
@@ -127,7 +127,7 @@ test "a screen that still shows a replaced instruction is told so" with scenario
 
 test "the wall shows what's in force, and every table that's behind" with scenarios, test_tabs {
   play(() => {
-    (sue, ann, bo) = three_to_recheck()
+    (sue, ann, bo) = two_tables_listing(up_to: 3)
     _ = announce(sue, "Use green bands", :from_now)
     _ = announce(sue, "Use blue bands", :from_now, replaces: 2)
     wall = sue.open_tab("/wall")

@@ -5,13 +5,13 @@ import ./main { play }
 import ./people { id_of, invited }
 import ./questions
 import ./tables { Details }
-import ./testing/halls { ten_listed, three_to_recheck }
+import ./testing/halls { three_tables_listing, two_tables_listing }
 import ./testing/requests { announce, correction, hear, put_question, tick, whole_record }
 import ./ticking
 
 test "the record says what was done, including what was later put right" with scenarios, test_tabs {
   play(() => {
-    (sue, ann, bo) = three_to_recheck()
+    (sue, ann, bo) = two_tables_listing(up_to: 3)
     tick(ann, 1, 2, [1, 9])
     ann.send(Server.ticking.put_back(1, 1, 2, [1]))
     _ = ann.send(correction(1, 1, Edit.of(3, 0)))
@@ -59,7 +59,7 @@ fn record_of(supervisor: TestClient, table: Int) -> List<Text> {
 test "the record shows that a table which was behind was cut short, and then removed"
     with scenarios {
   play(() => {
-    (sue, _, _) = three_to_recheck()
+    (sue, _, _) = two_tables_listing(up_to: 3)
     details = sue.send(Server.tables.list())[1].details
     for first_bundle in [101, 105] {
       _ = sue.send(Server.tables.update(2, Edit.of(details, Details { ..details, first_bundle })))
@@ -79,7 +79,7 @@ test "the record shows that a table which was behind was cut short, and then rem
 
 test "the record shows what became of a question, but not its words" with scenarios {
   play(() => {
-    (sue, _, bo) = three_to_recheck()
+    (sue, _, bo) = two_tables_listing(up_to: 3)
     earlier = record_of(sue, 2)
     bo.send(Server.questions.withdraw(put_question(bo, 2, "It's signed J. Smith.")))
     sue.send(Server.questions.point_to(put_question(bo, 2, "Is a tick a vote?"), 1))
@@ -98,7 +98,7 @@ test "the record shows what became of a question, but not its words" with scenar
 test "each question that a new instruction answers gets a line under its table"
     with scenarios, test_tabs {
   play(() => {
-    (sue, ann, bo, _) = ten_listed()
+    (sue, ann, bo, _) = three_tables_listing(up_to: 8)
     bos = [1, 2, 3].map(it => put_question(bo, 2, "Doubt {it}"))
     _ = put_question(ann, 1, "Doubt 4")
     office = sue.open_tab("/")
@@ -130,7 +130,7 @@ test "each question that a new instruction answers gets a line under its table"
 
 test "the record tells apart two people who have the same name" with scenarios {
   play(() => {
-    (sue, ann, _) = three_to_recheck()
+    (sue, ann, _) = two_tables_listing(up_to: 3)
     (namesake, id) = invited("cy", called: "ann")
     sue.send(Server.tables.seat(id, 1))
     tick(ann, 1, 1, [1])
@@ -147,7 +147,7 @@ test "the record tells apart two people who have the same name" with scenarios {
 
 test "only a supervisor reads or downloads the record" with scenarios {
   play(() => {
-    (sue, ann, _) = three_to_recheck()
+    (sue, ann, _) = two_tables_listing(up_to: 3)
     sheet = sue.get("/record.csv").body
     expect sheet.lines().size == 7
       and sheet.contains(`,"1","ann (ann@example.com)","Acknowledged instruction 1 after bundle 3"`)

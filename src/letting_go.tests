@@ -4,7 +4,7 @@ import server/scenarios { TestClient, wait }
 import ./instructions
 import ./main { play }
 import ./rows { Wording }
-import ./testing/halls { four_listed, three_tables, told_to_look_again }
+import ./testing/halls { three_tables_with_a_tick, two_tables_behind, two_tables_listing }
 import ./testing/requests {
   add_table, announce, hand, hear, listed_for, tick, waiting_for, whole_record,
 }
@@ -28,7 +28,8 @@ fn warning(tab: BrowserTab) -> Text { tab.texts(css(".at-stake")).join("") }
 
 test "work is only let go by agreement, and the record names it" with scenarios, test_tabs {
   play(() => {
-    (sue, _, _) = four_listed()
+    (sue, ann, _) = two_tables_listing(up_to: 5)
+    tick(ann, 1, 2, [1])
     earlier = whole_record(sue)
     tab = replacing_from_now(sue, 1)
     expect warning(tab)
@@ -54,8 +55,7 @@ test "work is only let go by agreement, and the record names it" with scenarios,
 
 test "only what's listed for the replaced instruction is let go" with scenarios, test_tabs {
   play(() => {
-    (sue, ann, bo) = told_to_look_again()
-    hear(ann, 1, 1, 2)
+    (sue, ann, bo) = two_tables_listing(up_to: 2)
     hear(ann, 1, announce(sue, "Reject initials"), 3)
     for instruction in 1..=2 { hear(bo, 2, instruction, 0) }
     earlier = whole_record(sue)
@@ -75,8 +75,7 @@ test "only what's listed for the replaced instruction is let go" with scenarios,
 
 // Table 1 has ticked off the two bundles that missed instruction 1, and table 2 had none.
 fn nothing_left() -> (TestClient, TestClient) {
-  (sue, ann, bo) = told_to_look_again()
-  hear(ann, 1, 1, 2)
+  (sue, ann, bo) = two_tables_listing(up_to: 2)
   for bundle in 1..=2 { tick(ann, 1, bundle, [1]) }
   hear(bo, 2, 1, 0)
   (sue, ann)
@@ -135,7 +134,7 @@ test "an unagreed replacement that races a put-back is only accepted if it's fir
 test "the agreement covers what's outstanding when the instruction is saved"
     with scenarios, test_tabs {
   play(() => {
-    (sue, ann, bo) = told_to_look_again()
+    (sue, ann, bo) = two_tables_behind()
     tab = replacing_from_now(sue, 1)
     expect warning(tab)
       == "0 bundles are listed for instruction 1, and tables 1 and 2 have yet to acknowledge it."
@@ -143,7 +142,7 @@ test "the agreement covers what's outstanding when the instruction is saved"
     expect tab.is_visible(refusal)
 
     tab.click(box)
-    hear(bo, 2, 1, 210)
+    hear(bo, 2, 1, 101)
     hear(ann, 1, 1, 0)
     wait(each(0s, 15s))
     earlier = whole_record(sue)
@@ -151,14 +150,16 @@ test "the agreement covers what's outstanding when the instruction is saved"
     expect whole_record(sue)
       == earlier + [
         "Hall: Issued instruction 2 in place of 1, from now on: Reject ticks",
-        "Table 2: Let bundle 210 go without another look for instruction 1, which instruction 2 replaced",
+        "Table 2: Let bundle 101 go without another look for instruction 1, which instruction 2 replaced",
       ]
   })
 }
 
 test "the box is unticked each time that it's offered" with scenarios, test_tabs {
   play(() => {
-    tab = replacing_from_now(four_listed().0, 1)
+    (sue, ann, _) = two_tables_listing(up_to: 5)
+    tick(ann, 1, 2, [1])
+    tab = replacing_from_now(sue, 1)
     tab.click(box)
     tab.click(css("input[value=work_done]"))
     tab.click(css("input[value=from_now]"))
@@ -175,8 +176,7 @@ test "the box is unticked each time that it's offered" with scenarios, test_tabs
 test "other replacements need no agreement, and add only the hall's line"
     with scenarios, test_tabs {
   play(() => {
-    (sue, ann, _) = told_to_look_again()
-    hear(ann, 1, 1, 5)
+    (sue, _, _) = two_tables_listing(up_to: 5)
     (earlier, first) = (whole_record(sue), replacing_from_now(sue, 1))
     first.click(css("input[value=work_done]"))
     expect not first.is_visible(box)
@@ -196,7 +196,7 @@ test "other replacements need no agreement, and add only the hall's line"
 
 test "work that's let go is recorded under its holder" with scenarios, test_tabs {
   play(() => {
-    (sue, _, _, _) = three_tables()
+    (sue, _, _, _) = three_tables_with_a_tick()
     hand(sue, 1, 2)
     (earlier, tab) = (whole_record(sue), replacing_from_now(sue, 1))
     expect warning(tab) == "6 bundles are listed for instruction 1."
@@ -215,7 +215,7 @@ test "work that's let go is recorded under its holder" with scenarios, test_tabs
 test "a table's line names both its listed bundles and a run that hadn't heard"
     with scenarios, test_tabs {
   play(() => {
-    (sue, _, _, _) = three_tables()
+    (sue, _, _, _) = three_tables_with_a_tick()
     add_table(sue, 4, 1, 9)
     hand(sue, 1, 3)
     hand(sue, 4, 3)

@@ -2,7 +2,7 @@ import calls { Edit }
 import test_tabs { css }
 import server/scenarios
 import ./main { play }
-import ./testing/halls { three_to_recheck, two_tables }
+import ./testing/halls { two_tables, two_tables_listing }
 import ./testing/requests { announce, correction, hear, tick }
 
 test "the drawing shows where each bundle stands" with scenarios, test_tabs {
@@ -30,7 +30,7 @@ test "the drawing shows where each bundle stands" with scenarios, test_tabs {
 test "a bundle isn't drawn as ticked off once its tick no longer counts" with scenarios, test_tabs {
   is_replaced = each(true, false)
   play(() => {
-    (sue, ann, _) = three_to_recheck()
+    (sue, ann, _) = two_tables_listing(up_to: 3)
     tick(ann, 1, 3, [1])
     if is_replaced {
       _ = announce(sue, "Reject ticks", replaces: 1)

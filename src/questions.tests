@@ -5,7 +5,7 @@ import ./account { joined }
 import ./instructions
 import ./main { play }
 import ./rows { Wording }
-import ./testing/halls { ten_listed, three_tables, two_tables }
+import ./testing/halls { three_tables_listing, three_tables_with_a_tick, two_tables }
 import ./testing/requests { announce, hand, put_question, whole_record }
 import ./worksheet
 
@@ -199,7 +199,7 @@ test "an instruction isn't refused for naming a question twice, or one that's go
 test "a table gets a line for each of its answers, before any for work that's let go"
     with scenarios {
   play(() => {
-    (sue, ann, bo, _) = ten_listed()
+    (sue, ann, bo, _) = three_tables_listing(up_to: 8)
     ids = [put_question(bo, 2, "One"), put_question(ann, 1, "Two"), put_question(bo, 2, "Three")]
     earlier = whole_record(sue).size
     wording = Wording { headline: "Never mind", details: "", reach: :from_now }
@@ -222,7 +222,7 @@ test "the longest instruction can name a thousand questions" with scenarios {
 test "a question may name any bundle that's held, and stays with the table that asked"
     with scenarios, test_tabs {
   play(() => {
-    (sue, ann, bo, _) = three_tables()
+    (sue, ann, bo, _) = three_tables_with_a_tick()
     ann.send(Server.questions.ask(1, "Is a tick a vote?", 35))
     hand(sue, 1, 2)
     expect ann.send(Server.questions.ask(1, "And a circle?", 35)) fails e
@@ -263,7 +263,7 @@ test "a question about a bundle that's then handed on is refused, and what was t
     with scenarios, test_tabs {
   origin = each(1, 3)
   play(() => {
-    (sue, _, _, cy) = ten_listed()
+    (sue, _, _, cy) = three_tables_listing(up_to: 8)
     hand(sue, 1, 3)
     tab = begin_question(cy)
     if origin == 1 { tab.type("It began at", "Table 1") }
@@ -290,7 +290,7 @@ test "a question about a bundle that's then handed on is refused, and what was t
 
 test "the Ask button has a row to itself once there's a choice of table" with scenarios, test_tabs {
   play(() => {
-    (sue, _, _, cy) = ten_listed()
+    (sue, _, _, cy) = three_tables_listing(up_to: 8)
     tab = cy.open_tab("/")
     expect tab.bounding_box("Ask").width < tab.bounding_box("What's in doubt?").width / 2.0
     hand(sue, 1, 3)
@@ -303,7 +303,7 @@ test "a half-typed question that's put back on the screen is still about the sam
     with scenarios, test_tabs {
   way = each(0..3)
   play(() => {
-    (sue, _, _, cy) = ten_listed()
+    (sue, _, _, cy) = three_tables_listing(up_to: 8)
     hand(sue, 3, 2)
     hand(sue, 1, 3)
     tab = begin_question(cy)
@@ -320,7 +320,7 @@ test "a half-typed question that's put back on the screen is still about the sam
 test "a choice that's put back after a reload can be changed again" with scenarios, test_tabs {
   by_keys = each(true, false)
   play(() => {
-    (sue, _, _, cy) = ten_listed()
+    (sue, _, _, cy) = three_tables_listing(up_to: 8)
     hand(sue, 1, 3)
     tab = begin_question(cy)
     tab.type("It began at", "Table 1")

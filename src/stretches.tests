@@ -7,7 +7,7 @@ import ./account { joined }
 import ./journal
 import ./main { play }
 import ./rows { LastFinished }
-import ./testing/halls { ten_listed, thirteen_listed, three_to_recheck }
+import ./testing/halls { three_tables_listing, three_tables_told_twice, two_tables_listing }
 import ./testing/requests {
   add_table, announce, correction, hand, hear, hear_runs, listed_for, seated, stretch_call, tick,
   whole_record,
@@ -33,7 +33,7 @@ fn spread_table_1(sue: TestClient, ann: TestClient, bo: TestClient, cy: TestClie
 test "a stretch clears what was both shown and listed within it, in order of number"
     with scenarios {
   play(() => {
-    (sue, ann, _, _) = thirteen_listed()
+    (sue, ann, _, _) = three_tables_told_twice()
     earlier = whole_record(sue)
     var shown = OnScreen()
     for bundle in [7, 6, 3, 2, 1] { shown[bundle] = [2, 1, 9] }
@@ -55,7 +55,7 @@ test "a stretch clears what was both shown and listed within it, in order of num
 
 test "a stretch leaves out another table's run that lies within it" with scenarios {
   play(() => {
-    (sue, ann, bo, cy) = thirteen_listed()
+    (sue, ann, bo, cy) = three_tables_told_twice()
     spread_table_1(sue, ann, bo, cy)
     others = [listed_for(sue, 1), listed_for(sue, 3)]
     expect bo.send(stretch_call(2, 1, 1, 101, [1, 2, 3])) == Outcome { ticked_count: 4, left: [] }
@@ -66,7 +66,7 @@ test "a stretch leaves out another table's run that lies within it" with scenari
 
 test "the server refuses numbers that the page wouldn't send" with scenarios {
   play(() => {
-    (sue, ann, _, _) = thirteen_listed()
+    (sue, ann, _, _) = three_tables_told_twice()
     ends = [("6", "2"), ("9", "40"), ("0", "5"), ("1", "1000000"), ("1", "null"), ("3", "3")]
     for (first, last) in ends {
       expect listed_for(sue, 1) == anns_list
@@ -80,7 +80,7 @@ test "the server refuses numbers that the page wouldn't send" with scenarios {
 
 test "only the leaders of the table that holds a stretch can tick it off" with scenarios {
   play(() => {
-    (sue, ann, bo, cy) = thirteen_listed()
+    (sue, ann, bo, cy) = three_tables_told_twice()
     (earlier, call) = (whole_record(sue), stretch_call(1, 1, 2, 6, [1, 2]))
     for outsider in [bo, cy, sue, joined("mal")] {
       expect outsider.send(call) fails e and e.message == "Only table 1's leaders can do that."
@@ -101,7 +101,7 @@ test "only the leaders of the table that holds a stretch can tick it off" with s
 
 test "of leaders whose stretches and ticks overlap at once, one clears each bundle" with scenarios {
   play(() => {
-    (sue, ann, _, _) = thirteen_listed()
+    (sue, ann, _, _) = three_tables_told_twice()
     (di, ed) = (seated(sue, "di", 1), seated(sue, "ed", 1))
     (earlier, first_turn) = (whole_record(sue).size, each(0..3))
     counts = tasks.map_index(3, i => match (first_turn + i) % 3 {
@@ -118,7 +118,7 @@ test "of leaders whose stretches and ticks overlap at once, one clears each bund
 test "a stretch is saved whole or not at all, even if the server crashes or its disk fails"
     with scenarios {
   play(() => {
-    (sue, ann, _, _) = thirteen_listed()
+    (sue, ann, _, _) = three_tables_told_twice()
     earlier = whole_record(sue).size
     is_confirmed = simulate(() => not (ann.send(stretch_call(1, 1, 2, 6, [1, 2])) fails _))
     (listed, new_lines) = (listed_for(sue, 1), whole_record(sue).size - earlier)
@@ -144,7 +144,7 @@ fn open_form(leader: TestClient) -> BrowserTab {
 test "a leader is asked about a stretch, and each of its bundles gets its own line"
     with scenarios, test_tabs {
   play(() => {
-    (sue, ann, _, _) = thirteen_listed()
+    (sue, ann, _, _) = three_tables_told_twice()
     (earlier, tab) = (whole_record(sue), open_form(ann))
     expect sue.open_tab("/").texts(css(".stats dd"))[1] == "13"
     expect not tab.is_visible("They began at")
@@ -176,7 +176,7 @@ test "a leader is asked about a stretch, and each of its bundles gets its own li
 test "saying no keeps the numbers, and one of a stretch's bundles can be put back alone"
     with scenarios, test_tabs {
   play(() => {
-    (sue, ann, _, _) = thirteen_listed()
+    (sue, ann, _, _) = three_tables_told_twice()
     tab = ann.open_tab("/")
     tab.click("Tick off bundle 4")
     earlier = (whole_record(sue), listed_for(sue, 1))
@@ -198,7 +198,7 @@ test "saying no keeps the numbers, and one of a stretch's bundles can be put bac
 
 test "a stretch that's refused says why, and saves nothing" with scenarios, test_tabs {
   play(() => {
-    (sue, ann, _, _) = thirteen_listed()
+    (sue, ann, _, _) = three_tables_told_twice()
     (earlier, tab) = (whole_record(sue), open_form(ann))
     refusals = [
       ("6", "2", "The last bundle can't be below the first."),
@@ -226,7 +226,7 @@ test "a stretch that's refused says why, and saves nothing" with scenarios, test
 test "a leader chooses where a stretch began, and the same numbers from elsewhere stay"
     with scenarios, test_tabs {
   play(() => {
-    (sue, _, _, cy) = thirteen_listed()
+    (sue, _, _, cy) = three_tables_told_twice()
     tab = cy.open_tab("/")
     hand(sue, 1, 3)
     earlier = whole_record(sue)
@@ -254,7 +254,7 @@ test "a leader chooses where a stretch began, and the same numbers from elsewher
 test "numbers typed for bundles that are then handed on aren't taken for the table's own"
     with scenarios, test_tabs {
   play(() => {
-    (sue, _, _, cy) = thirteen_listed()
+    (sue, _, _, cy) = three_tables_told_twice()
     hand(sue, 1, 3)
     tab = open_form(cy)
     tab.type("They began at", "Table 1")
@@ -268,7 +268,7 @@ test "numbers typed for bundles that are then handed on aren't taken for the tab
 test "numbers typed with no choice showing stay with their table when another's run comes"
     with scenarios, test_tabs {
   play(() => {
-    (sue, _, _, cy) = ten_listed()
+    (sue, _, _, cy) = three_tables_listing(up_to: 8)
     hand(sue, 3, 2)
     hand(sue, 1, 3)
     tab = open_form(cy)
@@ -289,7 +289,7 @@ test "numbers typed with no choice showing stay with their table when another's 
 test "there's nothing to choose if all that a table holds began at one other"
     with scenarios, test_tabs {
   play(() => {
-    (sue, _, bo, _) = thirteen_listed()
+    (sue, _, bo, _) = three_tables_told_twice()
     hand(sue, 2, 3)
     hand(sue, 1, 2)
     tab = open_form(bo)
@@ -302,7 +302,7 @@ test "there's nothing to choose if all that a table holds began at one other"
 
 test "a stretch crosses from one run into another" with scenarios, test_tabs {
   play(() => {
-    (sue, ann, bo, cy) = thirteen_listed()
+    (sue, ann, bo, cy) = three_tables_told_twice()
     spread_table_1(sue, ann, bo, cy)
     tab = open_form(bo)
     tab.type("They began at", "Table 1")
@@ -317,7 +317,7 @@ test "a stretch crosses from one run into another" with scenarios, test_tabs {
 test "only a leader with two or more bundles listed is offered a stretch"
     with scenarios, test_tabs {
   play(() => {
-    (sue, _, bo, cy) = thirteen_listed()
+    (sue, _, bo, cy) = three_tables_told_twice()
     _ = cy.send(stretch_call(3, 3, 1, 2, [1, 2]))
     tabs = [bo.open_tab("/"), sue.open_tab("/tables/1"), cy.open_tab("/")]
     expect tabs.map(tab => (Int(listed_on(tab).size), tab.is_visible("Tick off several")))
@@ -328,7 +328,7 @@ test "only a leader with two or more bundles listed is offered a stretch"
 test "a stretch passes over what left the list while the leader was asked"
     with scenarios, test_tabs {
   play(() => {
-    (sue, ann, _, _) = thirteen_listed()
+    (sue, ann, _, _) = three_tables_told_twice()
     (di, tab) = (seated(sue, "di", 1), open_form(ann))
     give(tab, "2", "6")
     tick(di, 1, 3, [1, 2])
@@ -343,7 +343,7 @@ test "a stretch passes over what left the list while the leader was asked"
 test "a stretch leaves a bundle that joined the list while the leader was asked"
     with scenarios, test_tabs {
   play(() => {
-    (sue, ann, _, _) = thirteen_listed()
+    (sue, ann, _, _) = three_tables_told_twice()
     tick(ann, 1, 6, [2])
     (di, tab) = (seated(sue, "di", 1), open_form(ann))
     give(tab, "2", "7")
@@ -360,7 +360,7 @@ test "a stretch leaves a bundle that joined the list while the leader was asked"
 test "a stretch that's overtaken by a new instruction stays listed for that one"
     with scenarios, test_tabs {
   play(() => {
-    (sue, ann, _, _) = thirteen_listed()
+    (sue, ann, _, _) = three_tables_told_twice()
     (di, tab) = (seated(sue, "di", 1), open_form(ann))
     give(tab, "2", "7")
     tab.set_network(:late_request(3s))
@@ -378,7 +378,7 @@ test "a stretch that's overtaken by a new instruction stays listed for that one"
 test "a stretch whose reply is lost is saved once, and lasts through a restart"
     with scenarios, test_tabs {
   play(() => {
-    (sue, ann, _, _) = thirteen_listed()
+    (sue, ann, _, _) = three_tables_told_twice()
     (earlier, tab) = (whole_record(sue).size, open_form(ann))
     give(tab, "2", "6")
     tab.set_network(:lost_reply(1))
@@ -400,7 +400,7 @@ test "a stretch is stopped once if its bundles gained an instruction while the l
     with scenarios, test_tabs {
   play(() => {
     (event, stage) = (Meanwhile.all[each(0..5)], Stage.all[each(0..3)])
-    (sue, ann, _) = three_to_recheck()
+    (sue, ann, _) = two_tables_listing(up_to: 3)
     (di, tab) = (seated(sue, "di", 1), ann.open_tab("/"))
     if stage is not :at_list { tab.click("Tick off several") }
     if stage is :being_asked { give(tab, "1", "3") }
@@ -435,7 +435,7 @@ test "a stretch is stopped once if its bundles gained an instruction while the l
 test "a stretch is stopped once even if the change brought its button, or the leader has saved since"
     with scenarios, test_tabs {
   play(() => {
-    (sue, ann, _) = three_to_recheck()
+    (sue, ann, _) = two_tables_listing(up_to: 3)
     _ = ann.send(stretch_call(1, 1, 1, 2, [1]))
     (di, tab) = (seated(sue, "di", 1), ann.open_tab("/"))
     hear(di, 1, announce(sue, "Reject initials"), 3)
@@ -453,7 +453,7 @@ test "a stretch is stopped once even if the change brought its button, or the le
 test "a stretch isn't stopped for bundles that are new to the list, or by one's own changes"
     with scenarios, test_tabs {
   play(() => {
-    (sue, ann, _) = three_to_recheck()
+    (sue, ann, _) = two_tables_listing(up_to: 3)
     (di, tab) = (seated(sue, "di", 1), ann.open_tab("/"))
     _ = di.send(correction(1, 1, Edit.of(3, 8)))
     expect becomes_true(15s, () => listed_on(tab).size == 8)
@@ -479,7 +479,7 @@ test "1,000 bundles that missed 30 instructions are ticked off in one go on a ph
     with scenarios, test_tabs {
   set_time_limit(10m)
   play(() => {
-    (sue, _, _, _) = thirteen_listed()
+    (sue, _, _, _) = three_tables_told_twice()
     add_table(sue, 4, 1, 1000)
     di = seated(sue, "di", 4)
     for _ in 0..28 { _ = announce(sue, "A ruling") }
@@ -521,7 +521,7 @@ test "a stop lasts for hours, even if the leader ticks off another bundle first"
     with scenarios, test_tabs {
   (pause, is_stretch) = (each(11m, 3h), each(true, false))
   play(() => {
-    (sue, ann, _, _) = ten_listed()
+    (sue, ann, _, _) = three_tables_listing(up_to: 8)
     (di, tab) = (seated(sue, "di", 1), ann.open_tab("/"))
     hear(di, 1, announce(sue, "Reject initials"), 9)
     wait(pause)
@@ -539,7 +539,7 @@ test "an instruction that's added during the leader's own save stops their next 
     with scenarios, test_tabs {
   last_sent = each(4, 2)
   play(() => {
-    (sue, ann, _, _) = ten_listed()
+    (sue, ann, _, _) = three_tables_listing(up_to: 8)
     (di, tab) = (seated(sue, "di", 1), ann.open_tab("/"))
     tab.set_network(:late_request(3s))
     if last_sent == 2 {
@@ -565,7 +565,7 @@ test "an instruction that's added during the leader's own save stops their next 
 test "one's own acknowledgement stops nothing, even after someone else's tick"
     with scenarios, test_tabs {
   play(() => {
-    (sue, ann, _, _) = ten_listed()
+    (sue, ann, _, _) = three_tables_listing(up_to: 8)
     (di, tab) = (seated(sue, "di", 1), ann.open_tab("/"))
     tick(di, 1, 1, [1])
     _ = announce(sue, "Reject initials")
@@ -588,7 +588,7 @@ fn is_stopped_once(tab: BrowserTab, bundle: Int) -> Bool {
 
 test "a double press doesn't get past a stop" with scenarios, test_tabs {
   play(() => {
-    (sue, ann, _, _) = ten_listed()
+    (sue, ann, _, _) = three_tables_listing(up_to: 8)
     (di, tab) = (seated(sue, "di", 1), ann.open_tab("/"))
     hear(di, 1, announce(sue, "Reject initials"), 8)
     wait(5s)
@@ -608,7 +608,7 @@ test "a double press doesn't get past a stop" with scenarios, test_tabs {
 test "an acknowledgement that someone else's has beaten isn't taken for the leader's own"
     with scenarios, test_tabs {
   play(() => {
-    (sue, ann, _, _) = ten_listed()
+    (sue, ann, _, _) = three_tables_listing(up_to: 8)
     (di, later, tab) = (seated(sue, "di", 1), announce(sue, "Reject initials"), ann.open_tab("/"))
     tab.set_network(:late_request(3s))
     hear_by_form(tab, later, "9")
@@ -622,7 +622,7 @@ test "of what comes with the answer to a correction, only what that listed is th
     with scenarios, test_tabs {
   trouble = each(0..3)
   play(() => {
-    (sue, ann, _, _) = ten_listed()
+    (sue, ann, _, _) = three_tables_listing(up_to: 8)
     di = seated(sue, "di", 1)
     hear(di, 1, announce(sue, "Reject initials"), 8)
     _ = di.send(correction(1, 1, Edit.of(8, 2)))
@@ -643,7 +643,7 @@ test "one's own acknowledgement stops nothing, even if the phone is then locked 
     with scenarios, test_tabs {
   is_locked = each(true, false)
   play(() => {
-    (sue, ann, _, _) = ten_listed()
+    (sue, ann, _, _) = three_tables_listing(up_to: 8)
     (later, tab) = (announce(sue, "Reject initials"), ann.open_tab("/"))
     tab.set_network(:late_reply(1s))
     hear_by_form(tab, later, "8")
@@ -659,7 +659,7 @@ test "one's own acknowledgement stops nothing, even if the phone is then locked 
 test "only reloading or leaving the screen starts afresh" with scenarios, test_tabs {
   way = each(0..4)
   play(() => {
-    (sue, ann, _, _) = ten_listed()
+    (sue, ann, _, _) = three_tables_listing(up_to: 8)
     (di, tab) = (seated(sue, "di", 1), ann.open_tab("/"))
     hear(di, 1, announce(sue, "Reject initials"), 9)
     _ = announce(sue, "Count circles")
@@ -830,7 +830,7 @@ test "a leader is stopped once for what someone else adds to their open list, an
 ) with scenarios, test_tabs {
   set_time_limit(5m)
   play(() => {
-    (sue, ann, _) = three_to_recheck()
+    (sue, ann, _) = two_tables_listing(up_to: 3)
     var shift = Shift { sue, di: seated(sue, "di", 1), tab: ann.open_tab("/") }
     shift.settle(shift.listed())
 

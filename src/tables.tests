@@ -3,7 +3,9 @@ import server/scenarios { TestClient, becomes_true, wait }
 import ./account { joined, signed_in }
 import ./main { play }
 import ./people { id_of, invited }
-import ./testing/halls { three_tables, three_to_recheck, told_to_look_again, two_tables }
+import ./testing/halls {
+  three_tables_with_a_tick, two_tables, two_tables_behind, two_tables_listing,
+}
 import ./testing/requests {
   add_table, announce, correction, hand, hear, hear_runs, listed_for, seated, tick, waiting_for,
   whole_record,
@@ -48,7 +50,7 @@ const new_table_fields: List<Text> = ["Table number", "Ward or box", "First bund
 test "a new table keeps the number that its form was filled in for" with scenarios, test_tabs {
   sams_table = each(11, 4)
   play(() => {
-    (sue, _, _, _) = three_tables()
+    (sue, _, _, _) = three_tables_with_a_tick()
     (sam, tab) = (invited("sam", :supervisor).0, sue.open_tab("/tables"))
     typed: List<Text> = ["4", "Ward 4", "401", "440"]
     for i in 1..4 { tab.type(new_table_fields[i], typed[i]) }
@@ -162,7 +164,7 @@ test "a leader who is disabled loses their table" with scenarios {
 test "a table that has started can get more bundles, but not lose a finished one"
     with scenarios, test_tabs {
   play(() => {
-    (sue, _, _) = three_to_recheck()
+    (sue, _, _) = two_tables_listing(up_to: 3)
     tab = sue.open_tab("/tables")
     tab.click("Edit table 1")
     tab.type("Its last bundle", "2")
@@ -193,35 +195,35 @@ fn asks_to_list(tab: BrowserTab, bundles: Str) -> Bool {
 test "lowering a started table's first bundle asks, and lists what the added ones missed"
     with scenarios, test_tabs {
   play(() => {
-    (sue, _, bo) = told_to_look_again()
+    (sue, _, bo) = two_tables_behind()
     hear(bo, 2, 1, 0)
-    hear(bo, 2, announce(sue, "Reject initials"), 210)
-    hear(bo, 2, announce(sue, "Count circles"), 212)
-    tick(bo, 2, 210, [2, 3])
+    hear(bo, 2, announce(sue, "Reject initials"), 101)
+    hear(bo, 2, announce(sue, "Count circles"), 103)
+    tick(bo, 2, 101, [2, 3])
     (office, floor) = (sue.open_tab("/tables"), bo.open_tab("/"))
     office.click("Edit table 2")
-    save_first_bundle(office, "201")
+    save_first_bundle(office, "92")
     expect asks_to_list(office, "9 more bundles")
     office.click("Keep editing")
-    expect office.value("Its first bundle") == "201" and listed_for(sue, 2) == ["211: 3", "212: 3"]
+    expect office.value("Its first bundle") == "92" and listed_for(sue, 2) == ["102: 3", "103: 3"]
 
     office.click("Save")
     office.click("Lower it")
-    added = List.filled_by(9, i => "{201 + i}: 2 3")
-    expect becomes_true(15s, () => listed_on(floor) == added + ["211: 3", "212: 3"])
+    added = List.filled_by(9, i => "{92 + i}: 2 3")
+    expect becomes_true(15s, () => listed_on(floor) == added + ["102: 3", "103: 3"])
     looks = bo.send(Server.worksheet.of_table(2)).looks
-    expect looks.map(it => it.bundle) == [210] and looks[0].instructions == [2, 3]
+    expect looks.map(it => it.bundle) == [101] and looks[0].instructions == [2, 3]
 
     office.click("Edit table 2")
-    save_first_bundle(office, "202")
+    save_first_bundle(office, "93")
     expect office.is_visible("This table has started, so its first bundle can't be raised.")
-    expect sue.send(Server.tables.list())[1].details.first_bundle == 201
+    expect sue.send(Server.tables.list())[1].details.first_bundle == 92
   })
 }
 
 test "a first bundle can be lowered until the table has 1,000" with scenarios, test_tabs {
   play(() => {
-    (sue, _, _) = told_to_look_again()
+    (sue, _, _) = two_tables_behind()
     add_table(sue, 3, 1_001, 1_040)
     hear(seated(sue, "cy", 3), 3, 1, 1_001)
     tab = sue.open_tab("/tables")
@@ -261,7 +263,7 @@ test "lowering asks just if the table has started, even when it lists nothing"
 
 test "a bundle that leaves the run and comes back keeps its tick" with scenarios, test_tabs {
   play(() => {
-    (sue, ann, _) = three_to_recheck()
+    (sue, ann, _) = two_tables_listing(up_to: 3)
     tick(ann, 1, 1, [1])
     _ = ann.send(correction(1, 1, Edit.of(3, 0)))
     tab = sue.open_tab("/tables")
@@ -280,24 +282,24 @@ test "a bundle that leaves the run and comes back keeps its tick" with scenarios
 test "a lowering doesn't undo a change that was saved while it was asking"
     with scenarios, test_tabs {
   play(() => {
-    (sue, _, bo) = told_to_look_again()
-    hear(bo, 2, 1, 212)
+    (sue, _, bo) = two_tables_behind()
+    hear(bo, 2, 1, 103)
     (tab, details) = (sue.open_tab("/tables"), sue.send(Server.tables.list())[1].details)
     tab.click("Edit table 2")
-    save_first_bundle(tab, "201")
-    _ = sue.send(Server.tables.update(2, Edit.of(details, Details { ..details, last_bundle: 250 })))
+    save_first_bundle(tab, "92")
+    _ = sue.send(Server.tables.update(2, Edit.of(details, Details { ..details, last_bundle: 141 })))
     tab.click("Lower it")
-    expect sue.send(Server.tables.list())[1].details == Details { ..details, last_bundle: 250 }
+    expect sue.send(Server.tables.list())[1].details == Details { ..details, last_bundle: 141 }
 
     tab.click("Save")
     tab.click("Lower it")
-    expect tab.is_visible("201–250 (50 bundles)")
+    expect tab.is_visible("92–141 (50 bundles)")
   })
 }
 
 test "only a table that's unused can be removed" with scenarios, test_tabs {
   play(() => {
-    (sue, _, _) = three_to_recheck()
+    (sue, _, _) = two_tables_listing(up_to: 3)
     add_table(sue, 3, 1, 5)
     tab = sue.open_tab("/tables")
     tab.click("Edit table 3")
@@ -326,7 +328,7 @@ const table_3_removed = "Table 3: Removed the table, which had bundles 1 to 5 (W
 test "the question and the record both say that a removed table was behind"
     with scenarios, test_tabs {
   play(() => {
-    (sue, _, _) = told_to_look_again()
+    (sue, _, _) = two_tables_behind()
     tab = about_to_remove_table_3(sue)
     expect tab.is_visible("It has yet to acknowledge instruction 1.")
     tab.click("Remove")
@@ -346,7 +348,7 @@ test "a table with nothing to acknowledge is removed with no warning" with scena
 
 test "a table isn't removed on a question that named other instructions" with scenarios, test_tabs {
   play(() => {
-    (sue, _, _) = told_to_look_again()
+    (sue, _, _) = two_tables_behind()
     tab = about_to_remove_table_3(sue)
     _ = announce(sue, "Count ticks inside the box", replaces: 1)
     _ = announce(sue, "Use green bands", :from_now)
@@ -365,7 +367,7 @@ test "a table isn't removed on a question that named other instructions" with sc
 test "once a table's bundles are handed on, more can only join the lowest run"
     with scenarios, test_tabs {
   play(() => {
-    (sue, _, _, _) = three_tables()
+    (sue, _, _, _) = three_tables_with_a_tick()
     add_table(sue, 4, 210, 240)
     hear(seated(sue, "di", 4), 4, 1, 211)
     hand(sue, 4, 3, from_bundle: 231)
@@ -431,7 +433,7 @@ test "a table that has given or taken a run can't be removed" with scenarios {
 
 test "a late table's run brings what it has yet to acknowledge" with scenarios {
   play(() => {
-    (sue, _, bo, _) = three_tables()
+    (sue, _, bo, _) = three_tables_with_a_tick()
     add_table(sue, 5, 1, 9)
     hand(sue, 5, 2)
     expect waiting_for(sue) == [2] and bo.send(Server.account.me()).unheard == [1]

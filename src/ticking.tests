@@ -4,7 +4,7 @@ import test_tabs { css }
 import server/scenarios { anonymous, becomes_true, kill, start, wait }
 import ./account { joined }
 import ./main { play }
-import ./testing/halls { three_to_recheck, two_tables }
+import ./testing/halls { two_tables, two_tables_listing }
 import ./testing/requests { announce, correction, hear, listed_for, seated, tick }
 import ./testing/screens { hear_by_form, listed_on }
 import ./worksheet
@@ -12,7 +12,7 @@ import ./worksheet
 test "a tick clears every instruction that's shown, for just that bundle"
     with scenarios, test_tabs {
   play(() => {
-    (sue, ann, _) = three_to_recheck()
+    (sue, ann, _) = two_tables_listing(up_to: 3)
     hear(ann, 1, announce(sue, "Reject initials"), 4)
     tab = ann.open_tab("/")
     tab.click("Tick off bundle 2")
@@ -23,7 +23,7 @@ test "a tick clears every instruction that's shown, for just that bundle"
 test "a tick that's overtaken by a new instruction leaves the bundle listed for that one"
     with scenarios, test_tabs {
   play(() => {
-    (sue, ann, _) = three_to_recheck()
+    (sue, ann, _) = two_tables_listing(up_to: 3)
     (cy, tab) = (seated(sue, "cy", 1), ann.open_tab("/"))
     tab.set_network(:late_request(3s))
     tab.click("Tick off bundle 2")
@@ -39,7 +39,7 @@ test "a tick that's overtaken by a new instruction leaves the bundle listed for 
 test "a tick is stopped once if its bundle gained an instruction while the leader looked away"
     with scenarios, test_tabs {
   play(() => {
-    (sue, ann, _) = three_to_recheck()
+    (sue, ann, _) = two_tables_listing(up_to: 3)
     (cy, tab) = (seated(sue, "cy", 1), ann.open_tab("/"))
     hear(cy, 1, announce(sue, "Reject initials"), 3)
     wait(15s)
@@ -53,7 +53,7 @@ test "a tick is stopped once if its bundle gained an instruction while the leade
 test "a tick is stopped once if its instruction was replaced while the leader looked away"
     with scenarios, test_tabs {
   play(() => {
-    (sue, ann, _) = three_to_recheck()
+    (sue, ann, _) = two_tables_listing(up_to: 3)
     (cy, tab) = (seated(sue, "cy", 1), ann.open_tab("/"))
     replacement = announce(sue, "Reject ticks", replaces: 1)
     expect becomes_true(15s, () => listed_on(tab).is_empty())
@@ -74,7 +74,7 @@ test "one press never clears an instruction that came while the leader looked aw
   events: [Meanwhile; 2],
 ) with scenarios, test_tabs {
   play(() => {
-    (sue, ann, _) = three_to_recheck()
+    (sue, ann, _) = two_tables_listing(up_to: 3)
     (cy, tab) = (seated(sue, "cy", 1), ann.open_tab("/"))
     var latest = 1
     for event in events {
@@ -127,7 +127,7 @@ test "a tick isn't stopped for a bundle that's new to the list, or by one's own 
 test "a ticked bundle comes back for a later instruction, even if the tick named that too"
     with scenarios {
   play(() => {
-    (sue, ann, _) = three_to_recheck()
+    (sue, ann, _) = two_tables_listing(up_to: 3)
     later = announce(sue, "Reject initials")
     tick(ann, 1, 2, [1, later])
     expect tick(ann, 1, 4, [1, later]) fails e and e.message.contains("isn't listed")
@@ -138,7 +138,7 @@ test "a ticked bundle comes back for a later instruction, even if the tick named
 
 test "nobody ticks off for a table that they don't lead" with scenarios, test_tabs {
   play(() => {
-    (sue, _, bo) = three_to_recheck()
+    (sue, _, bo) = two_tables_listing(up_to: 3)
     tab = sue.open_tab("/tables/1")
     expect listed_on(tab).size == 3 and not tab.is_visible("Tick off bundle 2")
     for outsider in [sue, bo, joined("mal")] {
@@ -152,7 +152,7 @@ test "nobody ticks off for a table that they don't lead" with scenarios, test_ta
 
 test "of two leaders who tick a bundle at once, one is told that the other has" with scenarios {
   play(() => {
-    (sue, ann, _) = three_to_recheck()
+    (sue, ann, _) = two_tables_listing(up_to: 3)
     leaders = [ann, seated(sue, "cy", 1)]
     call = Server.ticking.tick_off(1, Seen.of(Recheck { origin: 1, bundle: 2, instructions: [1] }))
     replies = tasks.map_index(2, i => leaders[i].post_call(call))
@@ -164,7 +164,7 @@ test "of two leaders who tick a bundle at once, one is told that the other has" 
 test "two leaders who tick a bundle at once for different instructions are each named"
     with scenarios {
   play(() => {
-    (sue, ann, _) = three_to_recheck()
+    (sue, ann, _) = two_tables_listing(up_to: 3)
     leaders = [ann, seated(sue, "cy", 1)]
     hear(ann, 1, announce(sue, "Reject initials"), 3)
     _ = tasks.map_index(2, i => {
@@ -181,7 +181,7 @@ test "two leaders who tick a bundle at once for different instructions are each 
 test "a tick whose reply is lost shows no error, and lasts through a restart"
     with scenarios, test_tabs {
   play(() => {
-    (_, ann, _) = three_to_recheck()
+    (_, ann, _) = two_tables_listing(up_to: 3)
     tab = ann.open_tab("/")
     tab.set_network(:lost_reply(1))
     tab.click("Tick off bundle 2")
@@ -195,7 +195,7 @@ test "a tick whose reply is lost shows no error, and lasts through a restart"
 test "a tick is saved whole or not at all, even if the server crashes or its disk fails"
     with scenarios {
   play(() => {
-    (sue, ann, _) = three_to_recheck()
+    (sue, ann, _) = two_tables_listing(up_to: 3)
     hear(ann, 1, announce(sue, "Reject initials"), 3)
     call =
       Server.ticking.tick_off(1, Seen.of(Recheck { origin: 1, bundle: 1, instructions: [1, 2] }))
@@ -208,7 +208,7 @@ test "a tick is saved whole or not at all, even if the server crashes or its dis
 
 test "putting a bundle back undoes one tick, and leaves an earlier one" with scenarios, test_tabs {
   play(() => {
-    (sue, ann, _) = three_to_recheck()
+    (sue, ann, _) = two_tables_listing(up_to: 3)
     tick(ann, 1, 2, [1])
     hear(ann, 1, announce(sue, "Reject initials"), 3)
     tab = ann.open_tab("/")
@@ -241,7 +241,7 @@ test "only the latest ticks are shown until the leader asks for all" with scenar
 
 test "a bundle is put back once, and only by its own table" with scenarios {
   play(() => {
-    (sue, ann, bo) = three_to_recheck()
+    (sue, ann, bo) = two_tables_listing(up_to: 3)
     tick(ann, 1, 2, [1])
     call = Server.ticking.put_back(1, 1, 2, [1])
     for outsider in [sue, bo] { expect outsider.send(call) fails e and e.kind is :forbidden }
@@ -252,7 +252,7 @@ test "a bundle is put back once, and only by its own table" with scenarios {
 
 test "a request that's far larger than any page sends is refused" with scenarios {
   play(() => {
-    (_, ann, _) = three_to_recheck()
+    (_, ann, _) = two_tables_listing(up_to: 3)
     instructions = List.filled(50_000, 1)
     ticking_off =
       Server.ticking.tick_off(1, Seen.of(Recheck { origin: 1, bundle: 2, instructions }))
