@@ -1,5 +1,5 @@
 import tasks
-import test_tabs { BrowserTab, css }
+import test_tabs { css }
 import server/scenarios { anonymous, becomes_true, wait }
 import ./account { joined }
 import ./instructions
@@ -8,7 +8,7 @@ import ./people { id_of }
 import ./tables
 import ./testing/halls { two_tables, two_tables_listing }
 import ./testing/requests { add_table, announce, correction, hear, listed_for, seated, tick }
-import ./testing/screens { hear_by_form, listed_on }
+import ./testing/screens { correct_by_form, hear_by_form, listed_on }
 import ./worksheet
 
 test "a leader acknowledges an instruction, and the board stops waiting for their table"
@@ -96,12 +96,6 @@ test "of two leaders who acknowledge at once, one is told that the other has" wi
     expect replies[1 - winner].contains("has already acknowledged instruction 1")
     expect sue.send(Server.worksheet.of_table(1)).heard[0].reports[0].last_finished == 7 + winner
   })
-}
-
-fn correct_by_form(tab: BrowserTab, instruction: Int, last_finished: Str) {
-  tab.click("Correct the bundle for instruction {instruction}")
-  tab.type("The last bundle finished was", last_finished)
-  tab.click("Save")
 }
 
 test "correcting a number changes the list, and keeps the ticks" with scenarios, test_tabs {

@@ -1,5 +1,5 @@
 import test_tabs { BrowserTab, css }
-import server/scenarios { becomes_true, wait }
+import server/scenarios { becomes_true }
 import ./account { signed_in }
 import ./main { play }
 import ./people { id_of, invited }
@@ -9,9 +9,7 @@ import ./testing/halls {
   three_tables_listing, three_tables_with_a_tick, two_tables, two_tables_listing,
 }
 import ./testing/requests { add_table, announce, hand, hear, put_question, tick }
-
-// Gives the tables yet to acknowledge, the bundles to look at, and the questions waiting.
-fn figures(tab: BrowserTab) -> List<Text> { tab.texts(css(".stats dd")) }
+import ./testing/screens { figures, search_for }
 
 test "the hall counts each table and each bundle once" with scenarios, test_tabs {
   play(() => {
@@ -88,11 +86,6 @@ test "every listed bundle is shown under its holder" with scenarios, test_tabs {
     expect tab.texts(css("td a")) == List.filled(6, "Table 1")
     expect tab.texts(css("td strong")) == ["1", "3", "4", "5", "1 from table 3", "2 from table 3"]
   })
-}
-
-fn search_for(tab: BrowserTab, words: Str) {
-  tab.type(css("input[type=search]"), words)
-  wait(2s)
 }
 
 test "a listed bundle is found by where it began, and by its instructions"

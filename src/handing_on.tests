@@ -13,7 +13,7 @@ import ./testing/requests {
   add_table, announce, correction, hand, hear, hear_runs, listed_for, seated, tick, waiting_for,
   whole_record,
 }
-import ./testing/screens { listed_on }
+import ./testing/screens { correct_by_form, figures, listed_on }
 import ./ticking
 import ./worksheet
 
@@ -177,7 +177,7 @@ test "a whole run goes with its list, ticks and numbers, once the supervisor has
     for tab in [office, behind] { expect tab.is_visible("This table is closed") }
     expect not office.is_visible("Hand bundles on")
     office.click("Hall")
-    expect office.texts(css(".stats dd")) == ["0 of 3", "6", "0"]
+    expect figures(office) == ["0 of 3", "6", "0"]
     expect office.texts(css(".table-card .status"))
       == ["Closed", "Up to date", "6 bundles to look at"]
     expect office.count(css("a[href='/tables/3'] .bundle-strip span")) == 60
@@ -190,9 +190,7 @@ test "a whole run goes with its list, ticks and numbers, once the supervisor has
     expect listed_on(floor) == ["1: 1", "2: 1"] + handed[1..]
 
     floor.click("Put back bundle 2 from table 1, for instruction 1")
-    floor.click("Correct the bundle for instruction 1, for bundles 1 to 40 from table 1")
-    floor.type("The last bundle finished was", "6")
-    floor.click("Save")
+    correct_by_form(floor, 1, "6", run: "bundles 1 to 40 from table 1")
     expect listed_on(floor) == ["1: 1", "2: 1"] + List.filled_by(5, i => "{i + 2} from table 1: 1")
     expect whole_record(sue).last()
       == "Table 3: Corrected instruction 1: heard after bundle 6 from table 1, and not after bundle 5 from table 1"

@@ -5,7 +5,7 @@ import ./main { play }
 import ./questions
 import ./testing/halls { two_tables, two_tables_listing }
 import ./testing/requests { add_table, announce, hear, listed_for, put_question, tick }
-import ./testing/screens { hear_by_form, listed_on }
+import ./testing/screens { hear_by_form, listed_on, write_instruction }
 
 test "an instruction reaches an open board, and says how far it applies" with scenarios, test_tabs {
   play(() => {
@@ -14,8 +14,7 @@ test "an instruction reaches an open board, and says how far it applies" with sc
     expect floor.is_visible("No instructions yet") and not floor.is_visible("New instruction")
 
     office.click("New instruction")
-    office.type("Instruction", "A tick counts as a cross")
-    office.click(css("input[value=work_done]"))
+    write_instruction(office, "A tick counts as a cross")
     office.click("Send to the hall")
     _ = announce(sue, "Use green bands", :from_now)
 
@@ -73,8 +72,7 @@ test "an instruction is issued once, whatever the network does" with scenarios, 
     (sue, _, _) = two_tables()
     tab = sue.open_tab("/instructions")
     tab.click("New instruction")
-    tab.type("Instruction", "Use green bands")
-    tab.click(css("input[value=from_now]"))
+    write_instruction(tab, "Use green bands", :from_now)
     tab.set_network(each(:lost_request(1), :lost_reply(1), :repeat(5s)))
     tab.click("Send to the hall")
     wait(45s)
@@ -99,8 +97,7 @@ test "a replacement takes the old instruction's place on every list" with scenar
     office = sue.open_tab("/instructions")
     office.click("Replace instruction 1")
     expect office.value("Instruction") == "Count ticks"
-    office.type("Instruction", "Count ticks inside the box")
-    office.click(css("input[value=work_done]"))
+    write_instruction(office, "Count ticks inside the box")
     office.click("Send to the hall")
     expect office.is_visible("Replaces 1") and office.is_visible("Replaced by 2")
     expect office.texts(css(".waiting-for")) == ["Waiting for tables 1 and 2"]

@@ -1,12 +1,15 @@
 import calls { Edit, Seen }
 import test_tabs { css }
-import server/scenarios { TestClient, anonymous, wait }
+import server/scenarios { anonymous, wait }
 import ./main { play }
 import ./people { id_of, invited }
 import ./questions
 import ./tables { Details }
 import ./testing/halls { three_tables_listing, two_tables_listing }
-import ./testing/requests { announce, correction, hear, put_question, tick, whole_record }
+import ./testing/requests {
+  announce, correction, hear, put_question, record_lines, tick, whole_record,
+}
+import ./testing/screens { search_for, write_instruction }
 import ./ticking
 
 test "the record says what was done, including what was later put right" with scenarios, test_tabs {
@@ -33,8 +36,7 @@ test "the record says what was done, including what was later put right" with sc
       "Added the table, with bundles 1 to 20 (Ward 1)",
     ]
 
-    tab.type(css("input[type=search]"), "ann ticked")
-    wait(2s)
+    search_for(tab, "ann ticked")
     expect tab.texts(css("td .what")) == ["Ticked off bundle 2 for instruction 1"]
     for (words, count) in [("made 2", 0), ("made table 2", 1)] {
       expect sue.send(Server.journal.page(Query { search: words })).total == count
@@ -50,12 +52,6 @@ test "the record says what was done, including what was later put right" with sc
   })
 }
 
-// Gives the words of this table's lines, oldest first.
-fn record_of(supervisor: TestClient, table: Int) -> List<Text> {
-  lines = supervisor.send(Server.journal.page(Query { filter: "place:{table}" })).rows
-  lines.reversed().map(line => line.what)
-}
-
 test "the record shows that a table which was behind was cut short, and then removed"
     with scenarios {
   play(() => {
@@ -67,7 +63,7 @@ test "the record shows that a table which was behind was cut short, and then rem
 
     sue.send(Server.tables.seat(id_of(sue, "bo"), none))
     sue.send(Server.tables.remove(Seen.of(sue.send(Server.tables.list())[1])))
-    expect record_of(sue, 2) == [
+    expect record_lines(sue, table: 2).map(it => it.what) == [
       "Added the table, with bundles 101 to 110 (Ward 2)",
       "Made bo (bo@example.com) a leader",
       "Gave the table bundles 105 to 110 (Ward 2), in place of bundles 101 to 110 (Ward 2)",
@@ -80,11 +76,11 @@ test "the record shows that a table which was behind was cut short, and then rem
 test "the record shows what became of a question, but not its words" with scenarios {
   play(() => {
     (sue, _, bo) = two_tables_listing(up_to: 3)
-    earlier = record_of(sue, 2)
+    earlier = record_lines(sue, table: 2).map(it => it.what)
     bo.send(Server.questions.withdraw(put_question(bo, 2, "It's signed J. Smith.")))
     sue.send(Server.questions.point_to(put_question(bo, 2, "Is a tick a vote?"), 1))
     bo.send(Server.questions.ask(2, "And a circle?", 104))
-    expect record_of(sue, 2)
+    expect record_lines(sue, table: 2).map(it => it.what)
       == earlier + [
         "Asked a question",
         "Withdrew a question",
@@ -104,8 +100,7 @@ test "each question that a new instruction answers gets a line under its table"
     office = sue.open_tab("/")
     office.click("Answer table 1")
     for picked in ["Doubt 1", "Doubt 2"] { office.click(css("dialog small", text: picked)) }
-    office.type("Instruction", "Reject initials")
-    office.click(css("input[value=work_done]"))
+    write_instruction(office, "Reject initials")
     bo.send(Server.questions.withdraw(bos[1]))
     wait(5s)
     earlier = whole_record(sue)

@@ -8,6 +8,7 @@ import ./testing/halls { three_tables_with_a_tick, two_tables_behind, two_tables
 import ./testing/requests {
   add_table, announce, hand, hear, listed_for, tick, waiting_for, whole_record,
 }
+import ./testing/screens { choose_reach, write_instruction }
 import ./ticking
 
 const box = "Let these go without another look"
@@ -19,8 +20,7 @@ const refusal =
 fn replacing_from_now(supervisor: TestClient, instruction: Int) -> BrowserTab {
   tab = supervisor.open_tab("/instructions")
   tab.click("Replace instruction {instruction}")
-  tab.type("Instruction", "Reject ticks")
-  tab.click(css("input[value=from_now]"))
+  write_instruction(tab, "Reject ticks", :from_now)
   tab
 }
 
@@ -161,14 +161,14 @@ test "the box is unticked each time that it's offered" with scenarios, test_tabs
     tick(ann, 1, 2, [1])
     tab = replacing_from_now(sue, 1)
     tab.click(box)
-    tab.click(css("input[value=work_done]"))
-    tab.click(css("input[value=from_now]"))
+    choose_reach(tab, :work_done)
+    choose_reach(tab, :from_now)
     expect not tab.is_checked(box)
 
     tab.click(box)
     if each(true, false) { tab.reload() } else { tab.click("Cancel") }
     tab.click("Replace instruction 1")
-    tab.click(css("input[value=from_now]"))
+    choose_reach(tab, :from_now)
     expect not tab.is_checked(box)
   })
 }
@@ -178,7 +178,7 @@ test "other replacements need no agreement, and add only the hall's line"
   play(() => {
     (sue, _, _) = two_tables_listing(up_to: 5)
     (earlier, first) = (whole_record(sue), replacing_from_now(sue, 1))
-    first.click(css("input[value=work_done]"))
+    choose_reach(first, :work_done)
     expect not first.is_visible(box)
     first.click("Send to the hall")
 

@@ -7,6 +7,7 @@ import ./main { play }
 import ./rows { Wording }
 import ./testing/halls { three_tables_listing, three_tables_with_a_tick, two_tables }
 import ./testing/requests { announce, hand, put_question, whole_record }
+import ./testing/screens { write_instruction }
 import ./worksheet
 
 test "a leader asks about a bundle, and then withdraws the question" with scenarios, test_tabs {
@@ -51,8 +52,7 @@ test "one instruction answers the questions that the supervisor picks" with scen
     office = sue.open_tab("/")
     office.click("Answer table 1")
     office.click(css("dialog small", text: "We have a tick too."))
-    office.type("Instruction", "Count ticks")
-    office.click(css("input[value=work_done]"))
+    write_instruction(office, "Count ticks")
     office.click("Send to the hall")
     expect office.texts(css(".question .as-typed")) == ["And a circle?"]
 
@@ -100,8 +100,7 @@ test "a question that comes while the supervisor writes can be picked" with scen
     (sue, ann, bo) = two_tables()
     (_, office) = (put_question(ann, 1, "Is a tick a vote?"), sue.open_tab("/"))
     office.click("Answer table 1")
-    office.type("Instruction", "Count ticks")
-    office.click(css("input[value=work_done]"))
+    write_instruction(office, "Count ticks")
     _ = put_question(bo, 2, "We have a tick too.")
     wait(5s)
     office.click(css("dialog small", text: "We have a tick too."))
@@ -131,8 +130,7 @@ test "a second answer is refused even if the page has heard of the first"
     (id, office) = (put_question(ann, 1, "Is a tick a vote?"), sue.open_tab("/"))
     office.click("New instruction")
     office.click(css("dialog small", text: "Is a tick a vote?"))
-    office.type("Instruction", "Reject ticks")
-    office.click(css("input[value=work_done]"))
+    write_instruction(office, "Reject ticks")
 
     sue.send(Server.questions.point_to(id, announce(sue, "Count ticks")))
     wait(5s)
@@ -161,8 +159,7 @@ test "an instruction goes out exactly when no question that was picked for it ha
     ids = [put_question(ann, 1, "Doubt 0"), put_question(bo, 2, "Doubt 1")]
     office = sue.open_tab("/")
     office.click(if begins_from_question { "Answer table 1" } else { "New instruction" })
-    office.type("Instruction", "Reject ticks")
-    office.click(css("input[value=work_done]"))
+    write_instruction(office, "Reject ticks")
 
     for i, (is_picked, fate) in questions {
       starts_picked = begins_from_question and i == 0

@@ -1,10 +1,8 @@
 import calls { Edit }
 import tasks
 import test_tabs { BrowserTab, css }
-import extra/data_table { Query }
 import server/scenarios { TestClient, anonymous, becomes_true, kill, start, wait }
 import ./account { joined }
-import ./journal
 import ./main { play }
 import ./rows { LastFinished }
 import ./testing/halls { three_tables_listing, three_tables_told_twice, two_tables_listing }
@@ -12,7 +10,7 @@ import ./testing/requests {
   add_table, announce, correction, hand, hear, hear_runs, listed_for, seated, stretch_call, tick,
   whole_record,
 }
-import ./testing/screens { hear_by_form, listed_on }
+import ./testing/screens { begin_correction, correct_by_form, figures, hear_by_form, listed_on }
 import ./ticking
 import ./worksheet
 
@@ -146,7 +144,7 @@ test "a leader is asked about a stretch, and each of its bundles gets its own li
   play(() => {
     (sue, ann, _, _) = three_tables_told_twice()
     (earlier, tab) = (whole_record(sue), open_form(ann))
-    expect sue.open_tab("/").texts(css(".stats dd"))[1] == "13"
+    expect figures(sue.open_tab("/"))[1] == "13"
     expect not tab.is_visible("They began at")
     wait(2m)
     give(tab, "2", "6")
@@ -155,7 +153,7 @@ test "a leader is asked about a stretch, and each of its bundles gets its own li
     tab.click("Yes, tick off")
     expect tab.is_visible("5 bundles are ticked off.") and not tab.is_visible("First bundle")
     expect listed_on(tab) == ["1: 1 2", "7: 2", "8: 2"] and listed_for(sue, 3) == cys_list
-    expect sue.open_tab("/").texts(css(".stats dd"))[1] == "8"
+    expect figures(sue.open_tab("/"))[1] == "8"
     expect whole_record(sue)
       == earlier + [
         "Table 1: Ticked off bundle 2 for instruction 2",
@@ -484,7 +482,7 @@ test "1,000 bundles that missed 30 instructions are ticked off in one go on a ph
     di = seated(sue, "di", 4)
     for _ in 0..28 { _ = announce(sue, "A ruling") }
     for instruction in 1..=30 { hear(di, 4, instruction, 1000) }
-    earlier = sue.send(Server.journal.page(Query {})).total
+    earlier = whole_record(sue).size
 
     tab = di.open_tab("/")
     tab.resize(390, 800)
@@ -498,7 +496,7 @@ test "1,000 bundles that missed 30 instructions are ticked off in one go on a ph
     expect tab.is_visible("1,000 bundles are ticked off.")
     expect tab.is_visible("Nothing needs another look") and listed_for(sue, 4).is_empty()
     expect not tab.overflows_horizontally(css("html"))
-    expect sue.send(Server.journal.page(Query {})).total == earlier + 1000
+    expect whole_record(sue).size == earlier + 1000
   })
 }
 
@@ -627,8 +625,7 @@ test "of what comes with the answer to a correction, only what that listed is th
     hear(di, 1, announce(sue, "Reject initials"), 8)
     _ = di.send(correction(1, 1, Edit.of(8, 2)))
     tab = ann.open_tab("/")
-    tab.click("Correct the bundle for instruction 1")
-    tab.type("The last bundle finished was", "4")
+    begin_correction(tab, 1, "4")
     tab.set_network(if trouble == 0 { :late_reply(3s) } else { :lost_reply(trouble) })
     tab.click("Save")
     _ = di.send(correction(1, 1, Edit.of(4, 6)))
@@ -764,11 +761,7 @@ fn Shift.move_ann(edit self, move: Move) -> OnScreen? {
   var shown = @listed()
   match move {
     :acknowledge | :acknowledge_replacement => hear_by_form(@tab, @latest, "4")
-    :correct(last) => {
-      @tab.click("Correct the bundle for instruction 1")
-      @tab.type("The last bundle finished was", "{last}")
-      @tab.click("Save")
-    }
+    :correct(last) => correct_by_form(@tab, 1, "{last}")
     :put_back_latest => if @tab.count(css(".ticked li")) > 0 {
       @tab.click(css(".ticked li:first-child button"))
     }

@@ -4,13 +4,11 @@
 // bundle carries the instructions that were really applied to it. Only while a number stands
 // mistyped does the model go by what the table said.
 import calls { CallError, CallErrorKind, Edit, Seen }
-import extra/data_table { Query }
 import server/scenarios { TestClient, kill, start }
 import ./acknowledging { RunNumber }
 import ./hall
 import ./handing_on { Proposal }
 import ./home
-import ./journal
 import ./letting_go { AtStake }
 import ./main { play }
 import ./people { id_of, invited }
@@ -18,7 +16,7 @@ import ./rows { Reach }
 import ./stretches { Outcome, Stretch }
 import ./tables { Details }
 import ./testing/halls { two_tables }
-import ./testing/requests { announce, tick }
+import ./testing/requests { announce, record_lines, tick }
 import ./ticking
 
 // ## What's generated
@@ -567,8 +565,7 @@ fn Night.expect_supervisor_screens(self) {
     expect here.map(it => (it.origin, it.bundle, it.instructions))
       == listed.map(it => (it.origin, it.bundle, it.instructions))
 
-    lines = @sue.send(Server.journal.page(Query { filter: "place:{table}", page_size: 1000 }))
-    expect lines.rows.map(it => it.who) == model.record.reversed()
+    expect record_lines(@sue, table).map(it => it.who) == model.record
   }
 
   expect overview.is_clear == @runs.all(run => {

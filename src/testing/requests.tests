@@ -7,7 +7,7 @@ import ../account { joined }
 import ../acknowledging { RunNumber }
 import ../handing_on { Proposal }
 import ../instructions
-import ../journal
+import ../journal { Line }
 import ../people { id_of }
 import ../questions
 import ../rechecks { Recheck }
@@ -121,8 +121,20 @@ pub fn waiting_for(viewer: TestClient) -> List<Int> {
   viewer.send(Server.instructions.board()).flat_map(it => it.waiting_for)
 }
 
-// Gives every line, oldest first, after what it's filed under.
+// Gives every line, oldest first, or just those that are under this table.
+pub fn record_lines(supervisor: TestClient, table: Int? = none) -> List<Line> {
+  var query = Query { filter: table.map(it => "place:{it}") else "", page_size: 1_000 }
+  var lines = List<Line>()
+  loop {
+    found = supervisor.send(Server.journal.page(query))
+    lines.extend(found.rows)
+    if lines.size >= found.total { return lines.reversed() }
+    query.page += 1
+  }
+}
+
+// Gives the words of every line, after what it's filed under.
 pub fn whole_record(supervisor: TestClient) -> List<Text> {
-  lines = supervisor.send(Server.journal.page(Query { page_size: 100 })).rows
-  lines.reversed().map(line => "{line.table.map(it => "Table {it}") else "Hall"}: {line.what}")
+  record_lines(supervisor)
+    .map(line => "{line.table.map(it => "Table {it}") else "Hall"}: {line.what}")
 }
