@@ -5,9 +5,7 @@ import ./main { play }
 import ./people { id_of, invited }
 import ./questions
 import ./tables
-import ./testing/halls {
-  three_tables_listing, three_tables_with_a_tick, two_tables, two_tables_listing,
-}
+import ./testing/halls { three_tables_listing, three_tables_with_a_tick, two_tables, two_tables_listing }
 import ./testing/requests { add_table, announce, hand, hear, put_question, tick }
 import ./testing/screens { figures, search_for }
 

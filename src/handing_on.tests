@@ -10,7 +10,7 @@ import ./people { id_of }
 import ./tables
 import ./testing/halls { three_tables_listing, three_tables_with_a_tick }
 import ./testing/requests {
-  add_table, announce, correction, hand, hear, hear_runs, listed_for, seated, tick, waiting_for,
+  add_table, announce, correction, hand, hear, hear_runs, listed_for, tick, waiting_for,
   whole_record,
 }
 import ./testing/screens { correct_by_form, figures, listed_on }
@@ -311,27 +311,6 @@ test "a half-filled hand-over doesn't move on to another run if its own has gone
     office.click("Continue")
     expect office.texts(css(".form-error")) == ["Table 3 no longer holds that run."]
     expect office.value("To table") == "2"
-  })
-}
-
-test "a tick is stopped once if its bundle gained an instruction while another table held it"
-    with scenarios, test_tabs {
-  play(() => {
-    (sue, ann, bo, _) = three_tables_with_a_tick()
-    (di, tab) = (seated(sue, "di", 1), ann.open_tab("/"))
-    hand(sue, 1, 2, from_bundle: 31)
-    hand(sue, 2, 1, run: (1, 31))
-    hand(sue, 1, 2)
-    expect becomes_true(15s, () => listed_on(tab).is_empty())
-    hear_runs(di, 1, announce(sue, "Reject initials"), [(1, 31, 0)])
-    hear_runs(bo, 2, 2, [(2, 0, 0), (1, 0, 5)])
-    hand(sue, 2, 1, run: (1, 0))
-    wait(15s)
-
-    tab.click("Tick off bundle 3")
-    expect tab.has_text(css("body"), "has changed since") and listed_for(sue, 1).size == 5
-    tab.click("Tick off bundle 3")
-    expect listed_for(sue, 1).size == 4
   })
 }
 

@@ -3,13 +3,8 @@ import server/scenarios { TestClient, becomes_true, wait }
 import ./account { joined, signed_in }
 import ./main { play }
 import ./people { id_of, invited }
-import ./testing/halls {
-  three_tables_with_a_tick, two_tables, two_tables_behind, two_tables_listing,
-}
-import ./testing/requests {
-  add_table, announce, correction, hand, hear, hear_runs, listed_for, seated, tick, waiting_for,
-  whole_record,
-}
+import ./testing/halls { three_tables_with_a_tick, two_tables, two_tables_behind, two_tables_listing }
+import ./testing/requests { add_table, announce, correction, hand, hear, hear_runs, listed_for, seated, tick, waiting_for, whole_record }
 import ./testing/screens { listed_on }
 import ./worksheet
 

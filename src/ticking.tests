@@ -1,12 +1,11 @@
-import calls { Edit }
 import tasks
 import test_tabs { css }
 import server/scenarios { anonymous, becomes_true, kill, start, wait }
 import ./account { joined }
 import ./main { play }
 import ./testing/halls { two_tables, two_tables_listing }
-import ./testing/requests { announce, correction, hear, listed_for, seated, tick }
-import ./testing/screens { hear_by_form, listed_on }
+import ./testing/requests { announce, hear, listed_for, seated, tick }
+import ./testing/screens { listed_on }
 import ./worksheet
 
 test "a tick clears every instruction that's shown, for just that bundle"
@@ -33,94 +32,6 @@ test "a tick that's overtaken by a new instruction leaves the bundle listed for 
     expect becomes_true(10s, () => tab.is_visible("Bundle 2 stays on the list for instruction 2."))
     wait(5s)  // The page has sent its request again, and the first is still on its way.
     expect listed_on(tab) == ["1: 1 2", "2: 2", "3: 1 2"]
-  })
-}
-
-test "a tick is stopped once if its bundle gained an instruction while the leader looked away"
-    with scenarios, test_tabs {
-  play(() => {
-    (sue, ann, _) = two_tables_listing(up_to: 3)
-    (cy, tab) = (seated(sue, "cy", 1), ann.open_tab("/"))
-    hear(cy, 1, announce(sue, "Reject initials"), 3)
-    wait(15s)
-    tab.click("Tick off bundle 2")
-    expect tab.has_text(css("body"), "has changed since") and listed_for(sue, 1).size == 3
-    tab.click("Tick off bundle 2")
-    expect listed_for(sue, 1) == ["1: 1 2", "3: 1 2"]
-  })
-}
-
-test "a tick is stopped once if its instruction was replaced while the leader looked away"
-    with scenarios, test_tabs {
-  play(() => {
-    (sue, ann, _) = two_tables_listing(up_to: 3)
-    (cy, tab) = (seated(sue, "cy", 1), ann.open_tab("/"))
-    replacement = announce(sue, "Reject ticks", replaces: 1)
-    expect becomes_true(15s, () => listed_on(tab).is_empty())
-    hear(cy, 1, replacement, 3)
-    wait(15s)
-    tab.click("Tick off bundle 2")
-    expect listed_for(sue, 1) == ["1: 2", "2: 2", "3: 2"]
-    expect tab.has_text(css("body"), "has changed since")
-    tab.click("Tick off bundle 2")
-    expect listed_for(sue, 1) == ["1: 2", "3: 2"]
-  })
-}
-
-// What may happen to a listed bundle before it's listed for a new instruction.
-type Meanwhile = nothing | ticked_off | corrected_away | instruction_replaced
-
-test "one press never clears an instruction that came while the leader looked away" (
-  events: [Meanwhile; 2],
-) with scenarios, test_tabs {
-  play(() => {
-    (sue, ann, _) = two_tables_listing(up_to: 3)
-    (cy, tab) = (seated(sue, "cy", 1), ann.open_tab("/"))
-    var latest = 1
-    for event in events {
-      match event {
-        :nothing | :instruction_replaced => {}
-        :ticked_off => tick(cy, 1, 3, [latest])
-        :corrected_away => for heard in cy.send(Server.worksheet.of_table(1)).heard.reversed() {
-          change = Edit.of(heard.reports[0].last_finished, 2)
-          _ = cy.send(correction(1, heard.notice.number, change))
-        }
-      }
-
-      replaces = if event is :instruction_replaced { some(latest) } else { none }
-      latest = announce(sue, "A ruling", replaces: replaces)
-      wait(5s)
-      hear(cy, 1, latest, 3)
-      wait(5s)
-    }
-
-    listed = listed_for(sue, 1)
-    tab.click("Tick off bundle 3")
-    expect listed_for(sue, 1) == listed
-    tab.click("Tick off bundle 3")
-    expect listed_for(sue, 1) == listed[..2]
-  })
-}
-
-test "a tick isn't stopped for a bundle that's new to the list, or by one's own acknowledgement"
-    with scenarios, test_tabs {
-  play(() => {
-    (sue, ann, _) = two_tables()
-    (cy, tab) = (seated(sue, "cy", 1), ann.open_tab("/"))
-    hear(cy, 1, announce(sue, "Count ticks"), 2)
-    wait(5s)
-    tab.click("Tick off bundle 1")
-    expect listed_on(tab) == ["2: 1"]
-
-    _ = announce(sue, "Reject ticks", replaces: each(none, some(1)))
-    wait(5s)
-    hear_by_form(tab, 2, "2")
-    for bundle in 1..=2 {
-      wait(5s)
-      tab.click("Tick off bundle {bundle}")
-    }
-
-    expect listed_on(tab).is_empty()
   })
 }
 

@@ -1,6 +1,6 @@
 // What scenes do on a page, and read from it.
 import test_tabs { BrowserTab, css }
-import server/scenarios { wait }
+import server/scenarios { TestClient, wait }
 import ../rows { Reach }
 
 // ## A leader's screen
@@ -31,6 +31,27 @@ pub fn begin_correction(tab: BrowserTab, instruction: Int, last_finished: Str, r
 pub fn correct_by_form(tab: BrowserTab, instruction: Int, last_finished: Str, run: Str? = none) {
   begin_correction(tab, instruction, last_finished, run)
   tab.click("Save")
+}
+
+pub fn open_stretch_form(leader: TestClient) -> BrowserTab {
+  tab = leader.open_tab("/")
+  tab.click("Tick off several")
+  tab
+}
+
+// Fills in the open form, and leaves its question unanswered.
+pub fn give_stretch(tab: BrowserTab, first: Str, last: Str) {
+  tab.type("First bundle", first)
+  tab.type("Last bundle", last)
+  tab.click("Continue")
+}
+
+// Asks for a stretch and says yes. It closes the form again if the stretch is stopped.
+pub fn try_stretch(tab: BrowserTab, first: Int, last: Int) {
+  tab.click("Tick off several")
+  give_stretch(tab, "{first}", "{last}")
+  tab.click("Yes, tick off")
+  if tab.is_visible("Continue") { tab.click("Cancel") }
 }
 
 // ## A supervisor's screens
