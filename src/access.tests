@@ -13,7 +13,9 @@ import ./questions
 import ./rows { LastFinished }
 import ./tables { Details, ListedTable }
 import ./testing/halls { three_tables_with_a_tick, two_tables_listing }
-import ./testing/requests { add_table, announce, correction, hand, hear, put_question, seated, stretch_call, tick }
+import ./testing/requests {
+  add_table, announce, correction, hand, hear, put_question, seated, stretch_call, tick,
+}
 import ./ticking
 
 // This fails if a user can see or change what's another's, or use what's only for supervisors. It

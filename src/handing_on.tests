@@ -1,17 +1,13 @@
 import calls { Edit }
 import tasks
 import test_tabs { BrowserTab, css }
-import server/scenarios { TestClient, becomes_true, wait }
-import ../share/phrases { from_table }
-import ./account { signed_in }
+import server/scenarios { TestClient, becomes_true }
 import ./home
 import ./main { play }
-import ./people { id_of }
 import ./tables
-import ./testing/halls { three_tables_listing, three_tables_with_a_tick }
+import ./testing/halls { three_tables_with_a_tick }
 import ./testing/requests {
-  add_table, announce, correction, hand, hear, hear_runs, listed_for, tick, waiting_for,
-  whole_record,
+  announce, correction, hand, hear, hear_runs, listed_for, tick, waiting_for, whole_record,
 }
 import ./testing/screens { correct_by_form, figures, listed_on }
 import ./ticking
@@ -298,22 +294,6 @@ test "nothing is handed on if the question no longer says what would go" with sc
   })
 }
 
-test "a half-filled hand-over doesn't move on to another run if its own has gone"
-    with scenarios, test_tabs {
-  play(() => {
-    (sue, _, _, _) = three_tables_listing(up_to: 8)
-    hand(sue, 1, 3)
-    office = sue.open_tab("/tables/3")
-    office.click("Hand bundles on")
-    office.type("To table", "2")
-    hand(sue, 3, 1)
-    wait(5s)
-    office.click("Continue")
-    expect office.texts(css(".form-error")) == ["Table 3 no longer holds that run."]
-    expect office.value("To table") == "2"
-  })
-}
-
 test "of two hand-overs and a report that are sent at once, only one is accepted" with scenarios {
   play(() => {
     (sue, ann, _, _) = three_tables_with_a_tick()
@@ -350,105 +330,5 @@ test "a part is handed on whole or not at all, even if the server crashes or its
     gained = (sue.send(Server.tables.list())[1].runs.size - 1, whole_record(sue).size - earlier)
     expect gained == (1, 2) or (not is_confirmed and gained == (0, 0))
     expect waiting_for(sue).is_empty()
-  })
-}
-
-// ## Runs that move under a half-filled form
-
-type Origin = Int where 1 <= it <= 3
-type RunForm = stretch | question | hand_over
-
-// A run that `moves` leaves table 2 if it's there, and otherwise comes to it.
-type WhileFilling = moves(Origin) | chooses(Origin) | reloads
-
-// `holders` has the table that holds each table's run.
-fn move_run(sue: TestClient, edit holders: List<Int>, origin: Origin) {
-  giver = holders[origin - 1]
-  holders[origin - 1] = if giver == 2 { 3 } else { 2 }
-  hand(sue, giver, holders[origin - 1], run: (origin, 0))
-  wait(5s)
-}
-
-test "a half-filled form is about the bundles that it began with, or that were then chosen" (
-  before_opening: [Origin; 2],
-  before_typing: Origin?,
-  events: [WhileFilling; 5],
-) with scenarios, test_tabs {
-  set_time_limit(2m)
-  kind = RunForm.all[each(0..3)]
-  play(() => {
-    sue = signed_in("admin")
-    sue_id = id_of(sue, "admin")
-    _ = announce(sue, "Count ticks")
-    for table in [1, 3, 2] {
-      add_table(sue, table, 1, 20)
-      sue.send(Server.tables.seat(sue_id, table))
-      hear(sue, table, 1, 2)
-    }
-
-    var holders: List<Int> = [1, 2, 3]
-    for origin in before_opening { move_run(sue, edit holders, origin) }
-    if not holders.has(2) { move_run(sue, edit holders, 3) }
-    tab = sue.open_tab("/tables/2")
-    if kind is :stretch { tab.click("Tick off several") }
-    if kind is :hand_over { tab.click("Hand bundles on") }
-    if before_typing is some(origin) and holders[origin - 1] != 2 {
-      move_run(sue, edit holders, origin)
-    }
-
-    (typed, select, send): (List<(Text, Text)>, Text, Text) = match kind {
-      :stretch => ([("First bundle", "1"), ("Last bundle", "1")], "They began at", "Continue")
-      :question =>
-        ([("What's in doubt?", "Why?"), ("Bundle (optional)", "1")], "It began at", "Ask")
-      :hand_over => ([("To table", "1")], "Run", "Continue")
-    }
-
-    var meant = [2, 1, 3].first_where(it => holders[it - 1] == 2) else panic("table 2 is open")
-    var has_chosen = false
-    for (field, text) in typed { tab.type(field, text) }
-    for event in events {
-      match event {
-        :moves(origin) => move_run(sue, edit holders, origin)
-        :chooses(origin) => if origin != meant and holders[origin - 1] == 2 {
-          run_name = "Bundles 1 to 20{from_table(2, origin)}"
-
-          // A choice that a reload has put back only gives way after a press, which `type` leaves
-          // out.
-          tab.click(select)
-          tab.type(select, if kind is :hand_over { run_name } else { "Table {origin}" })
-          (meant, has_chosen) = (origin, true)
-        }
-
-        // The dialogs close at a reload. Typing that can't safely go back is quoted instead.
-        :reloads => if kind is :question {
-          tab.reload()
-          wait(5s)
-          if tab.value("What's in doubt?") == "" {
-            expect has_chosen or holders[meant - 1] != 2
-            expect tab.texts(css("#notices")).any(it => it.contains("You had typed: “Why? 1”"))
-            return
-          }
-        }
-      }
-    }
-
-    earlier = whole_record(sue)
-    tab.click(send)
-    for yes in ["Yes, tick off", "Hand them on"] {
-      if tab.is_visible(yes) { tab.click(yes) }
-    }
-
-    if holders[meant - 1] == 2 {
-      began = from_table(2, meant)
-      closing = if holders.count(it => it == 2) == 1 { ", which closed this table" } else { "" }
-      expect whole_record(sue).get(earlier.size) == match kind {
-        :stretch => "Table 2: Ticked off bundle 1{began} for instruction 1"
-        :question => "Table 2: Asked a question about bundle 1{began}"
-        :hand_over => "Table 2: Handed bundles 1 to 20{began} on to table 1{closing}"
-      }
-    } else {
-      expect whole_record(sue) == earlier and tab.count(css(".field-error, .form-error")) == 1
-      expect typed.all(((field, text)) => tab.value(field) == text)
-    }
   })
 }

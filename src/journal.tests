@@ -6,7 +6,9 @@ import ./people { id_of, invited }
 import ./questions
 import ./tables { Details }
 import ./testing/halls { three_tables_listing, two_tables_listing }
-import ./testing/requests { announce, correction, hear, put_question, record_lines, tick, whole_record }
+import ./testing/requests {
+  announce, correction, hear, put_question, record_lines, tick, whole_record,
+}
 import ./testing/screens { search_for, write_instruction }
 import ./ticking
 

@@ -5,7 +5,9 @@ import ./instructions
 import ./main { play }
 import ./rows { Wording }
 import ./testing/halls { three_tables_with_a_tick, two_tables_behind, two_tables_listing }
-import ./testing/requests { add_table, announce, hand, hear, listed_for, tick, waiting_for, whole_record }
+import ./testing/requests {
+  add_table, announce, hand, hear, listed_for, tick, waiting_for, whole_record,
+}
 import ./testing/screens { choose_reach, write_instruction }
 import ./ticking
 

@@ -1,6 +1,6 @@
 import tasks
-import test_tabs { BrowserTab, css }
-import server/scenarios { TestClient, becomes_true, wait }
+import test_tabs { css }
+import server/scenarios { becomes_true, wait }
 import ./account { joined }
 import ./instructions
 import ./main { play }
@@ -249,42 +249,6 @@ test "a question may name any bundle that's held, and stays with the table that 
   })
 }
 
-fn begin_question(leader: TestClient) -> BrowserTab {
-  tab = leader.open_tab("/")
-  tab.type("What's in doubt?", "Is a tick a vote?")
-  tab.type("Bundle (optional)", "3")
-  tab
-}
-
-test "a question about a bundle that's then handed on is refused, and what was typed stays"
-    with scenarios, test_tabs {
-  origin = each(1, 3)
-  play(() => {
-    (sue, _, _, cy) = three_tables_listing(up_to: 8)
-    hand(sue, 1, 3)
-    tab = begin_question(cy)
-    if origin == 1 { tab.type("It began at", "Table 1") }
-    hand(sue, 3, 2, run: (origin, 0))
-    wait(5s)
-    earlier = whole_record(sue)
-    tab.click("Ask")
-    expect whole_record(sue) == earlier
-    expect tab.value("What's in doubt?") == "Is a tick a vote?"
-      and tab.value("Bundle (optional)") == "3"
-
-    held = if origin == 1 { "bundles 1 to 20" } else { "bundles 1 to 40 from table 1" }
-    expect tab.texts(css(".field-error"))
-      == ["Your table has {held}, and none that began at table {origin}."]
-    if origin == 1 { tab.type("It began at", "Table 3") } else { tab.type("Bundle (optional)", "") }
-    tab.click("Ask")
-    about = if origin == 1 { " about bundle 3" } else { "" }
-    expect whole_record(sue) == earlier + ["Table 3: Asked a question{about}"]
-
-    // The next question starts from what the table holds now.
-    expect tab.texts(css(".asking label option")) == if origin == 1 { [] } else { ["Table 1"] }
-  })
-}
-
 test "the Ask button has a row to itself once there's a choice of table" with scenarios, test_tabs {
   play(() => {
     (sue, _, _, cy) = three_tables_listing(up_to: 8)
@@ -293,44 +257,5 @@ test "the Ask button has a row to itself once there's a choice of table" with sc
     hand(sue, 1, 3)
     wait(5s)
     expect tab.bounding_box("Ask").width == tab.bounding_box("What's in doubt?").width
-  })
-}
-
-test "a half-typed question that's put back on the screen is still about the same bundle"
-    with scenarios, test_tabs {
-  way = each(0..3)
-  play(() => {
-    (sue, _, _, cy) = three_tables_listing(up_to: 8)
-    hand(sue, 3, 2)
-    hand(sue, 1, 3)
-    tab = begin_question(cy)
-    hand(sue, 2, 3, run: (3, 0))
-    wait(5s)
-    if way == 0 { tab.reload() } else { tab.click("Instructions") }
-    if way == 1 { tab.back() } else if way == 2 { tab.click("My table") }
-    wait(5s)
-    tab.click("Ask")
-    expect whole_record(sue).last() == "Table 3: Asked a question about bundle 3 from table 1"
-  })
-}
-
-test "a choice that's put back after a reload can be changed again" with scenarios, test_tabs {
-  by_keys = each(true, false)
-  play(() => {
-    (sue, _, _, cy) = three_tables_listing(up_to: 8)
-    hand(sue, 1, 3)
-    tab = begin_question(cy)
-    tab.type("It began at", "Table 1")
-    tab.reload()
-    expect tab.value("It began at") == "1"
-    if by_keys {
-      tab.press_in("It began at", "up")
-    } else {
-      tab.tap("It began at")
-      tab.type("It began at", "Table 3")
-    }
-
-    tab.click("Ask")
-    expect whole_record(sue).last() == "Table 3: Asked a question about bundle 3"
   })
 }

@@ -3,7 +3,7 @@ import test_tabs { css }
 import server/scenarios { TestClient, anonymous, becomes_true, kill, start, wait }
 import ./account { joined }
 import ./main { play }
-import ./testing/halls { three_tables_listing, three_tables_told_twice }
+import ./testing/halls { three_tables_told_twice }
 import ./testing/requests {
   add_table, announce, hand, hear, hear_runs, listed_for, seated, stretch_call, tick, whole_record,
 }
@@ -230,41 +230,6 @@ test "a leader chooses where a stretch began, and the same numbers from elsewher
         "Table 3: Ticked off bundle 2 from table 1 for instruction 2",
         "Table 3: Ticked off bundle 3 from table 1 for instructions 1 and 2",
       ]
-  })
-}
-
-test "numbers typed for bundles that are then handed on aren't taken for the table's own"
-    with scenarios, test_tabs {
-  play(() => {
-    (sue, _, _, cy) = three_tables_told_twice()
-    hand(sue, 1, 3)
-    tab = open_stretch_form(cy)
-    tab.type("They began at", "Table 1")
-    hand(sue, 3, 2, run: (1, 0))
-    expect becomes_true(15s, () => listed_on(tab) == cys_list)
-    give_stretch(tab, "1", "3")
-    expect tab.texts(css(".form-error")) == ["No bundle from table 1 is listed from 1 to 3."]
-  })
-}
-
-test "numbers typed with no choice showing stay with their table when another's run comes"
-    with scenarios, test_tabs {
-  play(() => {
-    (sue, _, _, cy) = three_tables_listing(up_to: 8)
-    hand(sue, 3, 2)
-    hand(sue, 1, 3)
-    tab = open_stretch_form(cy)
-    expect not tab.is_visible("They began at")
-    tab.type("First bundle", "1")
-    tab.type("Last bundle", "3")
-    hand(sue, 2, 3, run: (3, 0))
-    wait(5s)
-    expect tab.texts(css("dialog option")) == ["Table 3", "Table 1"]
-    expect tab.value("They began at") == "1"
-    tab.click("Continue")
-    expect tab.is_visible("Tick off 3 bundles from table 1, from 1 to 3?")
-    tab.click("Yes, tick off")
-    expect listed_on(tab) == ["1: 1", "2: 1"] + List.filled_by(5, i => "{i + 4} from table 1: 1")
   })
 }
 

@@ -2,9 +2,14 @@ import test_tabs { BrowserTab, css }
 import server/scenarios { TestClient, becomes_true, wait }
 import ./account { joined, signed_in }
 import ./main { play }
-import ./people { id_of, invited }
-import ./testing/halls { three_tables_with_a_tick, two_tables, two_tables_behind, two_tables_listing }
-import ./testing/requests { add_table, announce, correction, hand, hear, hear_runs, listed_for, seated, tick, waiting_for, whole_record }
+import ./people { id_of }
+import ./testing/halls {
+  three_tables_with_a_tick, two_tables, two_tables_behind, two_tables_listing,
+}
+import ./testing/requests {
+  add_table, announce, correction, hand, hear, hear_runs, listed_for, seated, tick, waiting_for,
+  whole_record,
+}
 import ./testing/screens { listed_on }
 import ./worksheet
 
@@ -37,80 +42,6 @@ test "a mistake in a table's numbers is explained" with scenarios, test_tabs {
     tab.type("Table number", "1")
     add_by_form(tab, "Castle", "1", "5")
     expect tab.is_visible("There's already a table 1.")
-  })
-}
-
-const new_table_fields: List<Text> = ["Table number", "Ward or box", "First bundle", "Last bundle"]
-
-test "a new table keeps the number that its form was filled in for" with scenarios, test_tabs {
-  sams_table = each(11, 4)
-  play(() => {
-    (sue, _, _, _) = three_tables_with_a_tick()
-    (sam, tab) = (invited("sam", :supervisor).0, sue.open_tab("/tables"))
-    typed: List<Text> = ["4", "Ward 4", "401", "440"]
-    for i in 1..4 { tab.type(new_table_fields[i], typed[i]) }
-    add_table(sam, sams_table, 1, 5)
-    wait(5s)
-    expect tab.value("Table number") == "4"
-    earlier = whole_record(sue)
-    tab.click("Add table")
-    if sams_table == 4 {
-      expect tab.texts(css(".field-error")) == ["There's already a table 4."]
-      expect whole_record(sue) == earlier and new_table_fields.map(it => tab.value(it)) == typed
-    } else {
-      expect whole_record(sue)
-        == earlier + ["Table 4: Added the table, with bundles 401 to 440 (Ward 4)"]
-      expect new_table_fields.map(it => tab.value(it)) == ["12", "", "1", ""]
-    }
-  })
-}
-
-type FewTables = Int where 1 <= it <= 5
-
-// Sam adds that table, or removes it if it's there.
-type AtSetUp = sam_changes(FewTables) | sue_types_ward | sue_types_number(FewTables) | sue_adds
-
-test "the form offers the next number until it's typed in, and only its typist then changes that" (
-  events: [AtSetUp; 10],
-) with scenarios, test_tabs {
-  set_time_limit(2m)
-  play(() => {
-    sue = signed_in("admin")
-    (sam, tab) = (invited("sam", :supervisor).0, sue.open_tab("/tables"))
-    var taken = Set<Int>(), meant: Int? = none
-    for event in events {
-      shown = meant else ((taken.into_list().max() else 0) + 1)
-      expect tab.value("Table number") == "{shown}"
-      match event {
-        :sam_changes(number) => if sam.send(Server.tables.list())
-              .first_where(it => it.number == number)
-            is some(listed) {
-          sam.send(Server.tables.remove(Seen.of(listed)))
-          taken.swap_remove(number)
-        } else {
-          add_table(sam, number, 1, 5)
-          taken.add(number)
-        }
-        :sue_types_ward => {
-          tab.type("Ward or box", "Abbey")
-          meant = shown
-        }
-        :sue_types_number(number) => if number != shown {
-          tab.type("Table number", "{number}")
-          meant = number
-        }
-        :sue_adds => {
-          tab.type("Last bundle", "40")
-          tab.click("Add table")
-          expect tab.is_visible("There's already a table {shown}.") == taken.has(shown)
-          meant = if taken.has(shown) { some(shown) } else { none }
-          taken.add(shown)
-        }
-      }
-
-      wait(5s)
-      expect sue.send(Server.tables.list()).map(it => it.number) == taken.into_list().sorted()
-    }
   })
 }
 

@@ -12,12 +12,14 @@ import ./home
 import ./letting_go { AtStake }
 import ./main { play }
 import ./people { id_of, invited }
-import ./rows { Reach }
+import ./rechecks { Recheck }
+import ./rows { LastFinished, Reach }
 import ./stretches { Outcome, Stretch }
 import ./tables { Details }
 import ./testing/halls { two_tables }
 import ./testing/requests { announce, record_lines, tick }
 import ./ticking
+import ./worksheet
 
 // ## What's generated
 
