@@ -36,11 +36,14 @@ fn expect_wall_fits(wall: BrowserTab, latest: Wording, waiting: [Int]) {
     == if waiting.size > 100 { "and {waiting.size - 100} more" } else { "" }
 
   expect wall.bounding_box(css(".wall")).height <= 1080.0
-  parts = wall.bounding_boxes(css(".notice, .table-tile, .more-tables"))
-  for i, box in parts {
+  behind = wall.bounding_box(css(".behind"))
+  expect behind.y + behind.height <= 1080.0
+  expect not behind.overlaps(wall.bounding_box(css(".latest .notice")))
+  boxes = wall.bounding_boxes(css(".notice, .table-tile, .more-tables"))
+  for i, box in boxes {
     expect box.x >= 0.0 and box.x + box.width <= 1920.0
     expect box.y >= 0.0 and box.y + box.height <= 1080.0
-    expect not parts[..i].any(other => other.overlaps(box))
+    expect not boxes[..i].any(other => other.overlaps(box))
   }
 
   // A tile is at most twice as high as its type, and the instruction's number 2.3 times the
@@ -83,37 +86,22 @@ test "the wall fits any hall, however its instructions were typed" with scenario
   })
 }
 
-test "an instruction of any length fits on the wall, with the tables that are behind"
+test "a wall that's opened on an instruction fits once it's given the projector's size"
     with scenarios, test_tabs {
   set_time_limit(2m)
   words = "Put each doubtful paper in the tray. ".repeat(30)
-  (headline_size, details_size) = each((40, 200), (140, 0), (140, 400), (140, 1_000))
+  (table_count, headline_size, details_size) =
+    each((24, 40, 200), (24, 140, 0), (24, 140, 400), (24, 140, 1_000), (60, 52, 0))
   play(() => {
     sue = signed_in("admin")
-    for table in 1..=24 { add_table(sue, table, 1, 5) }
+    waiting = List.filled_by(table_count, i => i + 1)
+    for table in waiting { add_table(sue, table, 1, 5) }
     (headline, details) = (words.first_bytes(headline_size), words.first_bytes(details_size))
-    _ = sue.send(
-      Server.instructions.issue(none, Wording { headline, details, reach: :work_done }, [])
-    )
+    wording = Wording { headline, details, reach: :work_done }
+    _ = sue.send(Server.instructions.issue(none, wording, []))
 
     wall = sue.open_tab("/wall")
     wall.resize(1920, 1080)
-    behind = wall.bounding_box(css(".behind"))
-    expect behind.y + behind.height <= 1080.0
-    expect not behind.overlaps(wall.bounding_box(css(".latest .notice")))
-  })
-}
-
-test "sixty waiting tables fit on the wall" with scenarios, test_tabs {
-  set_time_limit(2m)
-  play(() => {
-    sue = signed_in("admin")
-    for table in 1..=60 { add_table(sue, table, 1, 5) }
-    _ = announce(sue, "Count a tick in the box as a vote for that candidate")
-
-    wall = sue.open_tab("/wall")
-    wall.resize(1920, 1080)
-    tiles = wall.bounding_boxes(css(".table-tile"))
-    expect tiles.count(tile => tile.y + tile.height <= 1080.0) == 60
+    expect_wall_fits(wall, wording, waiting)
   })
 }
