@@ -8,7 +8,7 @@ import ./main { play }
 import ./people { id_of, invited }
 import ./tables
 import ./testing/halls { three_tables_listing, three_tables_told_twice, three_tables_with_a_tick }
-import ./testing/requests { add_table, announce, hand, hear, whole_record }
+import ./testing/requests { add_table, announce, hand, hear, listed_for, whole_record }
 import ./testing/screens { give_stretch, listed_on, open_stretch_form }
 
 // ## A stretch
@@ -140,6 +140,24 @@ test "a half-filled hand-over doesn't move on to another run if its own has gone
     office.click("Continue")
     expect office.texts(css(".form-error")) == ["Table 3 no longer holds that run."]
     expect office.value("To table") == "2"
+  })
+}
+
+test "a half-filled hand-over stays with a run that's cut short, and names what's left of it"
+    with scenarios, test_tabs {
+  play(() => {
+    (sue, _, _, _) = three_tables_listing(up_to: 8)
+    office = sue.open_tab("/tables/1")
+    office.click("Hand bundles on")
+    office.type("To table", "3")
+    hand(sue, 1, 2, from_bundle: 31)
+    wait(5s)
+    expect office.texts(css("dialog option")) == ["Bundles 1 to 30"]
+    office.click("Continue")
+    expect office.is_visible("Hand bundles 1 to 30 on to table 3?")
+    expect office.is_visible("Of those, 8 bundles are listed for another look. Table 1 will close.")
+    office.click("Hand them on")
+    expect listed_for(sue, 3).size == 10
   })
 }
 

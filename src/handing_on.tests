@@ -5,7 +5,7 @@ import server/scenarios { TestClient, becomes_true }
 import ./home
 import ./main { play }
 import ./tables
-import ./testing/halls { three_tables_with_a_tick }
+import ./testing/halls { three_tables_listing, three_tables_with_a_tick }
 import ./testing/requests {
   announce, correction, hand, hear, hear_runs, listed_for, tick, waiting_for, whole_record,
 }
@@ -219,6 +219,29 @@ test "each table's form asks about the runs that await the instruction" with sce
     expect taker.texts(css(".heard strong")).last()
       == "Heard before any of bundles 6 to 40 from table 1"
     expect taker.texts(css(".heard small")).last() == "9:00 AM · ann"
+  })
+}
+
+test "a heading names up to three runs, and then only counts them" with scenarios, test_tabs {
+  play(() => {
+    (sue, _, bo, _) = three_tables_listing(up_to: 8)
+    for first in [31, 21] { hand(sue, 1, 2, from_bundle: first) }
+    tab = bo.open_tab("/")
+    expect tab.texts(css("hgroup p"))
+      == ["Ward 2 · Bundles 101–110, and 21–30 from table 1, and 31–40 from table 1 · bo"]
+
+    hand(sue, 3, 2)
+    expect becomes_true(
+      15s,
+      () => tab.texts(css("hgroup p")) == ["Ward 2 · 4 runs of bundles · bo"],
+    )
+    expect sue.open_tab("/tables").texts(css(".holds-now"))[1] == "Holds now: 4 runs of bundles"
+    expect tab.texts(css(".run-name")) == [
+      "Bundles 101 to 110",
+      "Bundles 21 to 30 from table 1",
+      "Bundles 31 to 40 from table 1",
+      "Bundles 1 to 20 from table 3",
+    ]
   })
 }
 

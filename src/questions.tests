@@ -7,7 +7,7 @@ import ./main { play }
 import ./rows { Wording }
 import ./testing/halls { three_tables_listing, three_tables_with_a_tick, two_tables }
 import ./testing/requests { announce, hand, put_question, whole_record }
-import ./testing/screens { write_instruction }
+import ./testing/screens { figures, write_instruction }
 import ./worksheet
 
 test "a leader asks about a bundle, and then withdraws the question" with scenarios, test_tabs {
@@ -76,6 +76,22 @@ test "a question can be answered by an earlier instruction, and then stays"
     expect office.count(css(".question")) == 0 and sue.send(Server.instructions.board()).size == 1
     expect ann.send(Server.questions.withdraw(id)) fails e
       and e.message.contains("has been answered")
+  })
+}
+
+test "an answer follows its instruction through two replacements, with one line in the record"
+    with scenarios, test_tabs {
+  play(() => {
+    (sue, ann, _, _) = three_tables_listing(up_to: 8)
+    sue.send(Server.questions.point_to(put_question(ann, 1, "Is a tick a vote?"), 1))
+    _ = announce(sue, "Count ticks inside the box", replaces: 1)
+    _ = announce(sue, "Count any clear tick", replaces: 2)
+    tab = ann.open_tab("/")
+    expect tab.texts(css(".question .instruction-number")) == ["3"]
+    expect tab.texts(css(".question .headline")) == ["Count any clear tick"]
+    expect tab.texts(css(".unheard .instruction-number")) == ["3"]
+    expect whole_record(sue).filter(it => it.contains("Answered"))
+      == ["Table 1: Answered a question with instruction 1"]
   })
 }
 
@@ -246,6 +262,24 @@ test "a question may name any bundle that's held, and stays with the table that 
     closed = ann.open_tab("/")
     expect closed.texts(css(".question .as-typed")) == ["Is a tick a vote?"]
     expect closed.texts(css(".question .headline")) == ["Reject ticks"]
+  })
+}
+
+test "a closed table can ask, but can't name a bundle" with scenarios, test_tabs {
+  play(() => {
+    (sue, ann, _, _) = three_tables_listing(up_to: 8)
+    hand(sue, 1, 2)
+    (earlier, tab) = (whole_record(sue), ann.open_tab("/"))
+    expect not tab.is_visible("It began at")
+    tab.type("What's in doubt?", "Is a tick a vote?")
+    tab.type("Bundle (optional)", "3")
+    tab.click("Ask")
+    expect tab.texts(css(".field-error")) == ["Your table has no bundles."]
+
+    tab.type("Bundle (optional)", "")
+    tab.click("Ask")
+    expect whole_record(sue) == earlier + ["Table 1: Asked a question"]
+    expect figures(sue.open_tab("/"))[2] == "1"
   })
 }
 

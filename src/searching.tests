@@ -4,7 +4,7 @@ import server/scenarios
 import ./main { play }
 import ./people { invited }
 import ./testing/halls { three_tables_listing, three_tables_with_a_tick }
-import ./testing/requests { announce, hand, hear }
+import ./testing/requests { announce, hand, hear, tick }
 import ./testing/screens { search_for }
 
 test "a listed bundle is found by where it began, and by its instructions"
@@ -25,6 +25,29 @@ test "a listed bundle is found by where it began, and by its instructions"
     expect tab.count(css("td strong")) == 0
   })
 }
+
+test "a listed bundle is only found by the instructions that it's still listed for"
+    with scenarios, test_tabs {
+  play(() => {
+    (sue, ann, _, _) = three_tables_listing(up_to: 8)
+    hear(ann, 1, announce(sue, "Reject initials"), 10)
+    tick(ann, 1, 4, [1])
+    tab = sue.open_tab("/")
+    tab.click("See every listed bundle")
+    expect tab.count(css("tbody tr")) == 12
+
+    search_for(tab, "initials")
+    expect bundles_found(tab) == List.filled_by(10, i => "Table 1 {i + 1}")
+    missed_both = [1, 2, 3, 5, 6, 7, 8].map(it => "Table 1 {it}")
+    search_for(tab, "INITIALS ticks")
+    expect bundles_found(tab) == missed_both
+    search_for(tab, "ticks")
+    expect bundles_found(tab) == missed_both + ["Table 3 1", "Table 3 2"]
+  })
+}
+
+// Gives each row's table and bundle.
+fn bundles_found(tab: BrowserTab) -> List<Text> { rows_on(tab, "td:not(:last-child)") }
 
 test "the listed bundles sort by their numbers alone, and filter by their holder"
     with scenarios, test_tabs {

@@ -21,6 +21,11 @@ import ./worksheet
 // What may happen to the listed bundles before they're listed for a new instruction.
 type Meanwhile = nothing | ticked_off | corrected_away | instruction_replaced | one_left
 
+// Gives the lines that `listed_for` has for these bundles.
+fn lines(first: Int, last: Int, instructions: Str) -> List<Text> {
+  List.filled_by(last - first + 1, i => "{first + i}: {instructions}")
+}
+
 // ## A single tick
 
 test "a tick is stopped once if its bundle gained an instruction while the leader looked away"
@@ -214,12 +219,49 @@ test "a stretch isn't stopped for bundles that are new to the list, or by one's 
   })
 }
 
-// ## How long a stop lasts
+// ## A lost instruction, and the leader's own changes
 
-// Gives the lines that `listed_for` has for these bundles.
-fn lines(first: Int, last: Int, instructions: Str) -> List<Text> {
-  List.filled_by(last - first + 1, i => "{first + i}: {instructions}")
+test "a bundle that only loses an instruction stops nothing" with scenarios, test_tabs {
+  play(() => {
+    (sue, ann, _, _) = three_tables_listing(up_to: 8)
+    hear(ann, 1, announce(sue, "Reject initials"), 8)
+    (di, tab) = (seated(sue, "di", 1), ann.open_tab("/"))
+    tick(di, 1, 3, [1])
+    expect becomes_true(
+      15s,
+      () => listed_on(tab) == lines(1, 2, "1 2") + ["3: 2"] + lines(4, 8, "1 2"),
+    )
+    tab.click("Tick off bundle 3")
+    expect listed_on(tab) == lines(1, 2, "1 2") + lines(4, 8, "1 2")
+    try_stretch(tab, 1, 8)
+    expect listed_on(tab).is_empty()
+  })
 }
+
+test "one's own acknowledgement and correction stop nothing in a part that was handed on"
+    with scenarios, test_tabs {
+  play(() => {
+    (sue, _, bo, _) = three_tables_listing(up_to: 8)
+    hand(sue, 1, 2, from_bundle: 31)
+    hear_runs(bo, 2, announce(sue, "Reject initials"), [(2, 0, 101), (1, 31, 32)])
+    (tab, taken) = (bo.open_tab("/"), "bundles 31 to 40 from table 1")
+    _ = announce(sue, "Count circles")
+    wait(5s)
+    expect tab.texts(css(".run-field small")) == ["Last reported: 101", "Last reported: 32"]
+
+    tab.type("Last bundle finished before instruction 3, for bundles 101 to 110", "102")
+    tab.type("Last bundle finished before instruction 3, for {taken}", "34")
+    tab.click("Acknowledge instruction 3")
+    correct_by_form(tab, 2, "33", run: taken)
+    for bundle in ["101", "31 from table 1", "33 from table 1"] {
+      tab.click("Tick off bundle {bundle}")
+    }
+
+    expect listed_on(tab) == ["102: 3", "32 from table 1: 2 3", "34 from table 1: 3"]
+  })
+}
+
+// ## How long a stop lasts
 
 test "a stop lasts for hours, even if the leader ticks off another bundle first"
     with scenarios, test_tabs {

@@ -3,9 +3,9 @@ import test_tabs { css }
 import server/scenarios { anonymous, becomes_true, kill, start, wait }
 import ./account { joined }
 import ./main { play }
-import ./testing/halls { two_tables, two_tables_listing }
-import ./testing/requests { announce, hear, listed_for, seated, tick }
-import ./testing/screens { listed_on }
+import ./testing/halls { three_tables_listing, two_tables, two_tables_listing }
+import ./testing/requests { announce, hand, hear, listed_for, seated, tick }
+import ./testing/screens { correct_by_form, listed_on }
 import ./worksheet
 
 test "a tick clears every instruction that's shown, for just that bundle"
@@ -158,6 +158,28 @@ test "a bundle is put back once, and only by its own table" with scenarios {
     for outsider in [sue, bo] { expect outsider.send(call) fails e and e.kind is :forbidden }
     ann.send(call)
     expect ann.send(call) fails e and e.message == "Bundle 2 has already been put back."
+  })
+}
+
+test "each message about a tick names a bundle by where it began" with scenarios, test_tabs {
+  play(() => {
+    (sue, _, _, cy) = three_tables_listing(up_to: 8)
+    ed = seated(sue, "ed", 3)
+    hand(sue, 1, 3)
+    tab = cy.open_tab("/")
+    tab.click("Tick off bundle 3 from table 1")
+    expect tab.is_visible("Bundle 3 from table 1 is ticked off.")
+    expect tab.texts(css(".ticked div span")) == ["Bundle 3 from table 1, for instruction 1"]
+    expect tick(ed, 3, 3, [1], origin: 1) fails e
+      and e.message == "cy has already ticked off bundle 3 from table 1."
+
+    tab.click("Put back bundle 3 from table 1, for instruction 1")
+    expect ed.send(Server.ticking.put_back(3, 1, 3, [1])) fails e
+      and e.message == "Bundle 3 from table 1 has already been put back."
+
+    correct_by_form(tab, 1, "2", run: "bundles 1 to 40 from table 1")
+    expect tick(ed, 3, 3, [1], origin: 1) fails e
+      and e.message == "Bundle 3 from table 1 isn't listed for that any more."
   })
 }
 
