@@ -6,8 +6,13 @@ pub fn from_table(table: Int, origin: Int) -> Text {
   if origin == table { "" } else { " from table {origin}" }
 }
 
+// Such as "3" or "3 from table 1", for a column that's already headed "Bundle".
+pub fn bundle_number(table: Int, origin: Int, bundle: Int) -> Text {
+  "{bundle}{from_table(table, origin)}"
+}
+
 pub fn bundle_name(table: Int, origin: Int, bundle: Int) -> Text {
-  "bundle {bundle}{from_table(table, origin)}"
+  "bundle {bundle_number(table, origin, bundle)}"
 }
 
 pub fn run_name(table: Int, run: Run) -> Text {
@@ -26,7 +31,12 @@ pub fn holdings(table: Int, held: [Run]) -> Text {
 // A table that holds just one run, which began there, needn't be told which run is meant.
 pub fn is_plain(table: Int, held: [Run]) -> Bool { held.size == 1 and held[0].origin == table }
 
-// `held` has all of the table's runs.
+// Ends the label of a control that a table has one of for each run. Here and below, `held` has all
+// of the table's runs.
+pub fn for_run(table: Int, held: [Run], run: Run) -> Text {
+  if is_plain(table, held) { "" } else { ", for {run_name(table, run)}" }
+}
+
 pub fn when_heard(table: Int, held: [Run], run: Run, last_finished: Int) -> Text {
   if last_finished != 0 {
     return "after {bundle_name(table, run.origin, last_finished)}"
@@ -36,6 +46,9 @@ pub fn when_heard(table: Int, held: [Run], run: Run, last_finished: Int) -> Text
   any_of = if run.first_bundle == run.last_bundle { "" } else { "any of " }
   "before {any_of}{run_name(table, run)}"
 }
+
+// What a line of the record is under. The screen shows this, and the server's search reads it.
+pub fn place_name(table: Int?) -> Text { table.map(it => "Table {it}") else "Whole hall" }
 
 // Names some numbered things, such as tables or instructions.
 pub fn numbered(noun: Str, numbers: [Int]) -> Text {

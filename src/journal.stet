@@ -6,6 +6,7 @@ import extra/data_table { Query }
 import server/backend { Staff, Tx }
 import server/http
 import server/sheets
+import ../share/phrases { place_name }
 import ./account
 import ./rows { Entry, Stamp }
 import ./state { database, State }
@@ -48,7 +49,7 @@ export query page(_: Staff, db: State, query: Query) -> data_table.ServerPage<Li
   // Otherwise a search for bundle 3 would find every line under table 3.
   names_place = words.has("table") or words.has("hall")
   found.retain(line => {
-    place = if names_place { line.table.map(it => "Table {it}") else "Whole hall" } else { "" }
+    place = if names_place { place_name(line.table) } else { "" }
     words.all(word => text_search.contains("{place} {line.who} {line.what}", word))
   })
 

@@ -1,7 +1,7 @@
 // How a leader ticks a bundle off, and puts it back if that was a slip.
 import calls { Seen }
 import server/backend { Tx, User }
-import ../share/phrases { bundle_name, from_table }
+import ../share/phrases { bundle_name, capitalized }
 import ../share/runs { Run }
 import ./access
 import ./account
@@ -164,7 +164,7 @@ fn why_not_listed(db: State, table: Int, shown: Recheck) -> Text {
     return "{account.name_of(db, tick.stamp.by)} has already ticked off {name}."
   }
 
-  "Bundle {shown.bundle}{from_table(table, shown.origin)} isn't listed for that any more."
+  "{capitalized(name)} isn't listed for that any more."
 }
 
 // This only ever adds to the list, so it's safe from a screen that's behind.
@@ -205,7 +205,8 @@ export mutation put_back(
   }
 
   if undone.is_empty() {
-    fail calls.invalid("Bundle {bundle}{from_table(table, origin)} has already been put back.")
+    name = bundle_name(table, origin, bundle)
+    fail calls.invalid("{capitalized(name)} has already been put back.")
   }
 
   set_ticks(edit db.ticks, origin, bundle, undone, none)

@@ -33,8 +33,8 @@ pub view UnheardCard(sheet: Worksheet, notice: Notice, watch: watcher) {
 }
 
 view AcknowledgeForm(sheet: Worksheet, instruction: Int, watch: watcher) {
-  live awaiting = sheet.runs.filter(held => held.unheard.has(instruction))
-  live is_plain = phrases.is_plain(sheet.number, sheet.runs.map(held => held.run))
+  live awaiting = sheet.runs.filter(it => it.unheard.has(instruction))
+  live held = sheet.runs.map(it => it.run)
 
   fn acknowledge(numbers: List<RunNumber>) {
     listings = numbers.map(it => Listing {
@@ -52,14 +52,14 @@ view AcknowledgeForm(sheet: Worksheet, instruction: Int, watch: watcher) {
 
   // allow(unchecked-edit): A number that's filled in is only a suggestion, and replaces nothing.
   <form on.submit={await acknowledge(form)}>
-    for held in @awaiting key (held.run.origin, held.run.start) {
-      <RunField table={sheet.number} instruction={instruction} held={held} is_plain={@is_plain}/>
+    for asked in @awaiting key (asked.run.origin, asked.run.start) {
+      <RunField table={sheet.number} held={@held} instruction={instruction} asked={asked}/>
     }
     <button class="primary" aria-label="Acknowledge instruction {instruction}">
       "Acknowledge"
     </button>
     <small class="muted">
-      if not @is_plain {
+      if not phrases.is_plain(sheet.number, @held) {
         "Enter 0 for a run with none finished. "
       } else if @awaiting.first() is some(only) and only.furthest_bundle != 0 {
         "You last reported bundle {only.furthest_bundle}. "
@@ -73,31 +73,32 @@ view AcknowledgeForm(sheet: Worksheet, instruction: Int, watch: watcher) {
 
 // The field starts blank, so that the leader has to look at their bundles, unless the run is
 // already finished.
-view RunField(table: Int, instruction: Int, held: HeldRun, is_plain: Bool) {
-  live run = held.run
+view RunField(table: Int, held: [Run], instruction: Int, asked: HeldRun) {
+  live run = asked.run
   live row = @run.origin * 1_000_000 + @run.start
-  live of_run = if is_plain { "" } else { ", for {phrases.run_name(table, @run)}" }
+  live is_plain = phrases.is_plain(table, held)
+  live for_run = phrases.for_run(table, held, @run)
 
   <div class="run-field">
     <input type="hidden" name="numbers[{@row}].origin" value="{@run.origin}"/>
     <input type="hidden" name="numbers[{@row}].start" value="{@run.start}"/>
     <label>
-      if is_plain {
+      if @is_plain {
         "Last bundle finished"
       } else {
         <span>"Last finished of " <strong>{phrases.run_name(table, @run)}</strong></span>
       }
       <input
         name="numbers[{@row}].last_finished"
-        aria-label="Last bundle finished before instruction {instruction}{@of_run}"
-        value={if held.furthest_bundle == @run.last_bundle { "{@run.last_bundle}" } else { "" }}
+        aria-label="Last bundle finished before instruction {instruction}{@for_run}"
+        value={if asked.furthest_bundle == @run.last_bundle { "{@run.last_bundle}" } else { "" }}
         inputmode="numeric"
         autocomplete="off"
         required
       />
     </label>
-    if not is_plain and held.furthest_bundle != 0 {
-      <small class="muted">"Last reported: {held.furthest_bundle}"</small>
+    if not @is_plain and asked.furthest_bundle != 0 {
+      <small class="muted">"Last reported: {asked.furthest_bundle}"</small>
     }
   </div>
 }
@@ -121,11 +122,7 @@ pub view HeardList(sheet: Worksheet, watch: watcher) {
 view ReportRow(sheet: Worksheet, instruction: Int, report: Reported, watch: watcher) {
   var is_correcting = false
   live held: List<Run> = sheet.runs.map(it => it.run)
-  live of_run = if phrases.is_plain(sheet.number, @held) {
-    ""
-  } else {
-    ", for {phrases.run_name(sheet.number, report.run)}"
-  }
+  live for_run = phrases.for_run(sheet.number, @held, report.run)
 
   <div class="heard">
     <p>
@@ -140,7 +137,7 @@ view ReportRow(sheet: Worksheet, instruction: Int, report: Reported, watch: watc
     if sheet.is_mine and not @is_correcting {
       <button
         class="ghost small"
-        aria-label="Correct the bundle for instruction {instruction}{@of_run}"
+        aria-label="Correct the bundle for instruction {instruction}{@for_run}"
         on.click={@is_correcting = true}
       >
         <Icon name={icons.pencil}/>"Correct"

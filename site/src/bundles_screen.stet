@@ -19,7 +19,7 @@ Row is fields.Fields
 fn rows_of(bundles: [ListedBundle], words_found: Map<Int, List<Text>>) -> List<Row> {
   bundles.map(listed => Row {
     listed,
-    name: "{listed.bundle}{phrases.from_table(listed.table, listed.origin)}",
+    name: phrases.bundle_number(listed.table, listed.origin, listed.bundle),
     missed: listed.instructions.flat_map(it => words_found[it]).join(" "),
   })
 }

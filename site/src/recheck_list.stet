@@ -76,14 +76,14 @@ view RecheckRow(sheet: Worksheet, recheck: Recheck, watch: watcher) {
 }
 
 fn tick_off(table: Int, shown: Recheck) {
-  bundle = "{shown.bundle}{phrases.from_table(table, shown.origin)}"
+  name = phrases.capitalized(phrases.bundle_name(table, shown.origin, shown.bundle))
 
   // allow(unchecked-edit): `check_tick` has stopped the leader if this gained an instruction.
   left = await Server.ticking.tick_off(table, Seen.of(shown))
   if left.is_empty() {
-    toasts.show("Bundle {bundle} is ticked off.", kind: :success, duration: 2s)
+    toasts.show("{name} is ticked off.", kind: :success, duration: 2s)
   } else {
     reason = phrases.numbered("instruction", left)
-    toasts.show("Bundle {bundle} stays on the list for {reason}.", kind: :warning, duration: 15s)
+    toasts.show("{name} stays on the list for {reason}.", kind: :warning, duration: 15s)
   }
 }

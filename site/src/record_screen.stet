@@ -2,9 +2,15 @@
 import icons { Icon }
 import locale
 import extra/data_table { DataTable, FilterOption, Query }
+import ../../share/phrases { place_name }
 import ../../src/journal { Line }
 import ../../src/tables
 import ./layout { Shell }
+
+// The reverse of `Query.parts`.
+fn query_of(search: Str, filter: Str, sort: Str, page: Int, page_size: Int) -> Query {
+  Query { search, filter, sort, page, page_size }
+}
 
 view RecordScreen(
   edit search: Text = "",
@@ -13,25 +19,13 @@ view RecordScreen(
   edit page: Int = 1,
   edit page_size: Int = 25,
 ) at "/record" in Shell {
-  live found = await Server.journal.page(Query {
-    search: @search,
-    filter: @filter,
-    sort: @sort,
-    page: @page,
-    page_size: @page_size,
-  })
+  live query = query_of(@search, @filter, @sort, @page, @page_size)
 
+  // An awaited call can only use the screen's parameters, so this can't say `@query`.
+  live found = await Server.journal.page(query_of(@search, @filter, @sort, @page, @page_size))
   live hall_tables = await Server.tables.list()
-  live query = Query {
-    search: @search,
-    filter: @filter,
-    sort: @sort,
-    page: @page,
-    page_size: @page_size,
-  }
-
   live places =
-    @hall_tables.map(it => FilterOption { value: "{it.number}", label: "Table {it.number}" })
+    @hall_tables.map(it => FilterOption { value: "{it.number}", label: place_name(it.number) })
   live columns = [
     data_table.column("at", "When", sortable: false),
     data_table.column("place", "Table", sortable: false, options: @places),
@@ -67,9 +61,9 @@ view LineCell(line: Line, field: Str) {
   match field {
     "at" => "{locale.date_time(line.at, :month_and_day)}"
     "place" => if line.table is some(number) {
-      "Table {number}"
+      "{place_name(number)}"
     } else {
-      <span class="badge primary">"Whole hall"</span>
+      <span class="badge primary">{place_name(none)}</span>
     }
     "who" => "{line.who}"
     else => <span class="what">{line.what}</span>

@@ -84,7 +84,7 @@ pub view QuestionCard(asked: Asked, children: view()) {
     <small class="muted">
       <strong>"Table {asked.table}"</strong>
       if asked.bundle is some(bundle) {
-        " · Bundle {bundle}{phrases.from_table(asked.table, asked.origin)}"
+        " · {phrases.capitalized(phrases.bundle_name(asked.table, asked.origin, bundle))}"
       }
       " · {asked.by} · "
       <RelativeTime at={asked.at} is_past={true}/>

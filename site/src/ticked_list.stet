@@ -40,16 +40,16 @@ view TickedRow(table: Int, look: Look, is_mine: Bool, watch: watcher) {
   }
 
   reason = phrases.numbered("instruction", look.instructions)
-  ticked = "{look.bundle}{phrases.from_table(table, look.origin)}, for {reason}"
+  ticked = "{phrases.bundle_name(table, look.origin, look.bundle)}, for {reason}"
 
   <li>
     <Icon name={icons.circle_check} class="success"/>
     <div>
-      <span>"Bundle {ticked}"</span>
+      <span>{phrases.capitalized(ticked)}</span>
       <small>"{locale.moment_time(look.at)} · {look.by}"</small>
     </div>
     if is_mine {
-      <button class="ghost small" aria-label="Put back bundle {ticked}" on.click={await put_back()}>
+      <button class="ghost small" aria-label="Put back {ticked}" on.click={await put_back()}>
         <Icon name={icons.undo_2}/>"Put back"
       </button>
     }
