@@ -8,6 +8,7 @@ import ../../src/letting_go
 import ../../src/questions { Asked }
 import ../../src/rows { Reach }
 import ./layout { Field }
+import ./offers
 
 pub view NewInstructionButton(waiting: [Asked] = []) {
   var is_writing = false
@@ -88,20 +89,18 @@ fn agrees_to_discard() -> Bool {
   )
 }
 
+// What never changes about a question, so that it isn't offered twice.
+data Choice { key id: Text, table: Int, text: Text }
+
 // A question stays here once it's been offered. If it dropped out when someone else answered it,
 // the form wouldn't name it, and the server couldn't refuse a second answer.
 view QuestionChoices(waiting: [Asked], answering: Text?) {
-  var offered: List<Asked> = waiting
+  live offered =
+    offers.kept_choices(waiting.map(it => Choice { id: it.id, table: it.table, text: it.text }))
 
-  task offer_new_questions {
-    restart on waiting
-
-    @offered.append(waiting.filter(asked => not @offered.any(it => it.id == asked.id)))
-  }
-
-  <fieldset name="answers" class="choices" hidden={@offered.is_empty()}>
+  <fieldset name="answers" class="choices" hidden={@offered.all.is_empty()}>
     <legend>"Which questions does this answer?"</legend>
-    for asked in @offered {
+    for asked in @offered.all {
       <label>
         <input type="checkbox" name="answers" value={asked.id} checked={asked.id == answering}/>
         <span>

@@ -1,5 +1,4 @@
 // One table's questions, and the form that its leaders ask with.
-import form_state
 import widgets/relative_time { RelativeTime }
 import ../../share/phrases
 import ../../src/questions { Asked }
@@ -13,7 +12,7 @@ pub view TableQuestions(sheet: Worksheet) {
   <div class="stack">
     if sheet.is_mine {
       <h2>"Ask the supervisor"</h2>
-      <QuestionForm table={sheet.number} held={origins_at(sheet)}/>
+      <QuestionForm table={sheet.number} origins={origins_at(sheet)}/>
     } else {
       <h2>"Questions"</h2>
       if sheet.questions.is_empty() { <p class="muted">"This table hasn't asked any."</p> }
@@ -26,36 +25,22 @@ pub view TableQuestions(sheet: Worksheet) {
   </div>
 }
 
-// `held` has the tables where its bundles began.
-view QuestionForm(table: Int, held: List<Int>) {
-  live origins = offers.offer(held)
+view QuestionForm(table: Int, origins: List<Int>) {
+  live offered = offers.offer(origins)
 
   // allow(unchecked-edit): This only adds a question, whatever it starts from.
   <form
     id="asking"
     key={table}
     class="card compact asking"
-    on.input={
-      @origins.begin()
-      await form_state.enter("asking", "begun_with", "{@origins.default else table}")
-    }
+    on.input={await offers.begin_and_keep("asking", @offered)}
     on.submit={
       await Server.questions.ask(table, form)
       form.reset()
-      @origins.reset()
+      @offered.reset()
     }
   >
-    // Only entries are put back after a reload, so this makes one of the default that it began
-    // with.
-    <select
-      hidden
-      name="begun_with"
-      aria-label="Begun with"
-      on.input={if value.to_int() is some(origin) { @origins.resume(origin) }}
-    >
-      <option value=""></option>
-      for origin in @origins.choices { <option value="{origin}"></option> }
-    </select>
+    <offers.DefaultKeeper offered={@offered}/>
     <div>
       <label>
         "What's in doubt?"
@@ -72,8 +57,8 @@ view QuestionForm(table: Int, held: List<Int>) {
     <OriginField
       label="It began at"
       table={table}
-      origins={@origins}
-      is_shown={@origins.choices != [table]}
+      origins={@offered}
+      is_shown={@offered.choices != [table]}
     />
     <button>"Ask"</button>
   </form>
