@@ -37,13 +37,7 @@ view AcknowledgeForm(sheet: Worksheet, instruction: Int, watch: watcher) {
   live held = sheet.runs.map(it => it.run)
 
   fn acknowledge(numbers: List<RunNumber>) {
-    listings = numbers.map(it => Listing {
-      origin: it.origin,
-      first_bundle: it.start,
-      last_bundle: it.last_finished,
-      instructions: [instruction],
-    })
-
+    listings = numbers.map(it => Listing.of_run(it.origin, it.start, instruction, it.last_finished))
     await watch.save_own(
       listings,
       () => await Server.acknowledging.acknowledge(sheet.number, instruction, numbers),
@@ -71,11 +65,15 @@ view AcknowledgeForm(sheet: Worksheet, instruction: Int, watch: watcher) {
   </form>
 }
 
+// A form tells its rows apart by a number. A run's position won't do, since it changes when another
+// is handed on. No bundle's number has over six digits, so no two runs share this one.
+fn row_number(run: Run) -> Int { run.origin * 1_000_000 + run.start }
+
 // The field starts blank, so that the leader has to look at their bundles, unless the run is
 // already finished.
 view RunField(table: Int, held: [Run], instruction: Int, asked: HeldRun) {
   live run = asked.run
-  live row = @run.origin * 1_000_000 + @run.start
+  live row = row_number(@run)
   live is_plain = phrases.is_plain(table, held)
   live for_run = phrases.for_run(table, held, @run)
 
@@ -160,13 +158,8 @@ view CorrectionForm(table: Int, instruction: Int, report: Reported, watch: watch
 
   fn correct(change: Edit<LastFinished>) {
     Run { origin, start, .. } = report.run
-    listing = Listing {
-      origin,
-      first_bundle: max(start, report.last_finished + 1),
-      last_bundle: form_state.typed(change),
-      instructions: [instruction],
-    }
-
+    typed = form_state.typed(change)
+    listing = Listing.of_run(origin, start, instruction, typed, earlier: report.last_finished)
     await watch.save_own(
       [listing],
       () => await Server.acknowledging.correct(table, origin, start, instruction, change),

@@ -6,63 +6,81 @@
 import calls
 import ../../src/rechecks { Recheck }
 
-// An instruction that a listed bundle has gained.
-data Addition { origin: Int, bundle: Int, instruction: Int }
+// A bundle's origin and number.
+type Bundle = (Int, Int)
+
+// The two ways to clear an instruction: the bundle's own button, and a stretch.
+type Way = tick | stretch
+
+// A bundle has gained this instruction, and the leader has yet to be stopped for it in this way.
+data Stop { way: Way, bundle: Bundle, instruction: Int }
 
 // A leader's own change lists these bundles for these instructions, unless they're ticked off.
 pub data Listing { origin: Int, first_bundle: Int, last_bundle: Int, instructions: List<Int> }
 
-fn Listing.has(self, added: Addition) -> Bool {
-  added.origin == @origin
-    and @first_bundle <= added.bundle <= @last_bundle
-    and @instructions.has(added.instruction)
+// What's listed when a run's number for an instruction goes from `earlier`, or from 0 if it had
+// none, to `last_finished`. This goes by the run's start and not its first bundle, so that it
+// covers all of a lowest run, whose start is 0, even if a supervisor is lowering its first bundle.
+pub fn Listing.of_run(
+  origin: Int,
+  start: Int,
+  instruction: Int,
+  last_finished: Int,
+  earlier: Int = 0,
+) -> Listing {
+  first_bundle = max(start, earlier + 1)
+  Listing { origin, first_bundle, last_bundle: last_finished, instructions: [instruction] }
 }
 
-fn parts_of(recheck: Recheck) -> List<Addition> {
-  Recheck { origin, bundle, instructions } = recheck
-  instructions.map(instruction => Addition { origin, bundle, instruction })
+fn Listing.explains(self, stop: Stop) -> Bool {
+  (origin, number) = stop.bundle
+  origin == @origin
+    and @first_bundle <= number <= @last_bundle
+    and @instructions.has(stop.instruction)
+}
+
+// Gives each stop that would be in the way of this bundle's button.
+fn tick_stops(shown: Recheck) -> List<Stop> {
+  bundle = (shown.origin, shown.bundle)
+  shown.instructions.map(instruction => Stop { way: :tick, bundle, instruction })
 }
 
 pub helper watcher(listed: [Recheck]) {
   // What each bundle was last listed for, even if it has since left the list.
-  var last_listed = Map<(Int, Int), List<Int>>()
-
-  // Each bundle's own button is stopped once, and so is the next stretch, whatever it covers.
-  var stopping_ticks = Set<Addition>()
-  var stopping_stretch = Set<Addition>()
+  var last_listed = Map<Bundle, List<Int>>()
+  var stops = Set<Stop>()
 
   task compare {
     restart on listed
 
     for now in listed {
-      place = (now.origin, now.bundle)
-      was = @last_listed.get(place) else now.instructions
-      for added in parts_of(now).filter(it => not was.has(it.instruction)) {
-        @stopping_ticks.add(added)
-        @stopping_stretch.add(added)
+      bundle = (now.origin, now.bundle)
+      was = @last_listed.get(bundle) else now.instructions
+      for instruction in now.instructions.filter(it => not was.has(it)) {
+        for way in Way.all { @stops.add(Stop { way, bundle, instruction }) }
       }
 
-      @last_listed[place] = now.instructions
+      @last_listed[bundle] = now.instructions
     }
   }
 
   // The page drops the rest of a double press after a save, but a stop never gets that far.
-  action double_press(place: (Int, Int)) {
-    restart if running for place
+  action double_press(bundle: Bundle) {
+    restart if running for bundle
 
     await sleep(500ms)
   }
 
-  // Fails if the tick is stopped.
+  // Fails if the tick is stopped, which uses up the stops on just that bundle's button.
   pub fn check_tick(shown: Recheck, press: PointerEvent) {
-    place = (shown.origin, shown.bundle)
+    bundle = (shown.origin, shown.bundle)
 
     // A second tap or Enter may be the rest of a double press too, and has no count.
     is_fresh_click = press.click_count == 1 and not press.touch
-    if parts_of(shown).any(it => @stopping_ticks.has(it)) {
-      @stopping_ticks.retain(it => (it.origin, it.bundle) != place)
-      double_press(place)
-    } else if is_fresh_click or not double_press.running_for(place) {
+    if tick_stops(shown).any(it => @stops.has(it)) {
+      @stops.retain(it => it.way is not :tick or it.bundle != bundle)
+      double_press(bundle)
+    } else if is_fresh_click or not double_press.running_for(bundle) {
       return
     }
 
@@ -71,25 +89,24 @@ pub helper watcher(listed: [Recheck]) {
     )
   }
 
-  // Fails if the stretch is stopped.
+  // Fails if the stretch is stopped, which it is for any bundle, whether or not it covers that.
   pub fn check_stretch(shown: [Recheck]) {
-    if not @stopping_stretch.is_empty() {
-      @stopping_stretch.clear()
+    if @stops.any(it => it.way is :stretch) {
+      @stops.retain(it => it.way is not :stretch)
       fail calls.invalid(
         "A bundle has been listed for another instruction, so nothing was ticked off. Check the list, and try again."
       )
     }
 
-    for cleared in shown.flat_map(parts_of) { @stopping_ticks.swap_remove(cleared) }
+    for cleared in shown.flat_map(tick_stops) { @stops.swap_remove(cleared) }
   }
 
   // Every save that can add to the list goes through this. Its answer may bring someone else's
   // change too, so only what it listed is let off, and only once it has been accepted.
   pub fn save_own(listings: [Listing], save: fn() fails calls.CallError) {
-    (earlier_ticks, earlier_stretch) = (@stopping_ticks, @stopping_stretch)
+    earlier = @stops
     await save()
     await next_draw()  // By then, `compare` has seen the new list.
-    @stopping_ticks.retain(it => earlier_ticks.has(it) or not listings.any(own => own.has(it)))
-    @stopping_stretch.retain(it => earlier_stretch.has(it) or not listings.any(own => own.has(it)))
+    @stops.retain(it => earlier.has(it) or not listings.any(own => own.explains(it)))
   }
 }
