@@ -29,10 +29,10 @@ td dialog { text-align: start; white-space: normal }
 }
 
 .main-and-side { display: flex; flex-wrap: wrap; align-items: start; gap: 2rem; margin-top: 2rem }
-.main-and-side .stack:not(.parts) { gap: 0.75rem }
+.main-and-side .stack:not(.sections) { gap: 0.75rem }
 .main-and-side > * { flex: 1 1 21rem; min-width: 0 }
 .main-and-side > :first-child { flex: 5 1 30rem }
-.parts { gap: 2rem }
+.sections { gap: 2rem }
 
 .unheard-banner {
   position: sticky; top: 4rem; z-index: 2; display: flex; align-items: center; justify-content: center; gap: 0.6rem;

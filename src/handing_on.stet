@@ -72,17 +72,18 @@ export mutation hand_on(_: Staff, edit db: State, edit tx: Tx, seen: Seen<Handov
     message: "Those bundles changed while you were being asked, so nothing was handed on. Try again.",
   )
 
-  Proposal { giver, origin, start, taker, .. } = handover.proposal
+  Proposal { giver, start, taker, .. } = handover.proposal
   going = handover.going
   spec before = db
-  prove before.start_of(origin, going.start) == start
-  prove before.holder_of(origin, going.start) == giver
-  if going.start != start { start_part(edit db, origin, start, going.start) }
-  db.holders.put((origin, going.start), taker)
-  prove every at: Int, bundle: Int {
-    db.start_of(at, bundle) == start_after_cut(before, (origin, going.start), at, bundle)
+  prove before.start_of(going.origin, going.start) == start
+  prove before.holder_of(going.origin, going.start) == giver
+  if going.start != start { start_part(edit db, going.origin, start, going.start) }
+  cut = (going.origin, going.start)
+  db.holders.put(cut, taker)
+  prove every origin: Int, bundle: Int {
+    db.start_of(origin, bundle) == start_after_cut(before, cut, origin, bundle)
   } by {
-    cut_moves_only_the_end(before, db, (origin, going.start), at, bundle)
+    cut_moves_only_the_end(before, db, cut, origin, bundle)
   }
 
   db.givers.put(giver, ())

@@ -80,7 +80,7 @@ export mutation tick_off(
 
   _ = access.own_table(db, user, table)
   listed = listed_in(db, table, stretch)
-  cleared = parts_shown(listed, shown)
+  cleared = all_as_shown(listed, shown)
   prove every key: (Int, Int, Int) {
     clears(db, table, stretch, shown, key) == shows(cleared, key.0, key.1, key.2)
   }
@@ -140,7 +140,7 @@ fn was_shown(shown: OnScreen, bundle: Int, instruction: Int) -> Bool {
   shown.get(bundle) is some(instructions) and instructions.has(instruction)
 }
 
-fn parts_shown(listed: [Recheck], shown: OnScreen) -> List<Recheck> {
+fn all_as_shown(listed: [Recheck], shown: OnScreen) -> List<Recheck> {
   claim if is_rising(listed) { is_rising(result) }
   claim every it in result { not it.instructions.is_empty() }
   claim every origin: Int, bundle: Int, instruction: Int {
@@ -148,7 +148,7 @@ fn parts_shown(listed: [Recheck], shown: OnScreen) -> List<Recheck> {
       == (shows(listed, origin, bundle, instruction) and was_shown(shown, bundle, instruction))
   }
 
-  listed.filter_map(it => part_shown(it, shown))
+  listed.filter_map(it => as_shown(it, shown))
 }
 
 fn not_shown(listed: [Recheck], shown: OnScreen) -> List<Int> {
@@ -173,15 +173,15 @@ fn not_shown(listed: [Recheck], shown: OnScreen) -> List<Int> {
   Set.of(missed).into_list().sorted()
 }
 
-// Returns none if the bundle wasn't shown with anything that it's listed for.
-fn part_shown(listed: Recheck, shown: OnScreen) -> Recheck? {
-  claim if result is some(part) {
-    (part.origin, part.bundle) == (listed.origin, listed.bundle)
-      and not part.instructions.is_empty()
+// Keeps just the instructions that the bundle was shown with, and returns none if none is left.
+fn as_shown(listed: Recheck, shown: OnScreen) -> Recheck? {
+  claim if result is some(kept) {
+    (kept.origin, kept.bundle) == (listed.origin, listed.bundle)
+      and not kept.instructions.is_empty()
   }
 
   claim every instruction: Int {
-    (result is some(part) and part.instructions.has(instruction))
+    (result is some(kept) and kept.instructions.has(instruction))
       == (listed.instructions.has(instruction) and was_shown(shown, listed.bundle, instruction))
   }
 

@@ -82,12 +82,12 @@ export mutation update(
 ) -> Details {
   // A list loses nothing, and only gains bundles that were added before this table's first.
   claim if succeeds {
-    every table: Int, bundle: Int, instruction: Int {
-      is_owed(db, table, bundle, instruction)
-        == (is_owed(old db, table, bundle, instruction)
-          or (table == number
+    every origin: Int, bundle: Int, instruction: Int {
+      is_owed(db, origin, bundle, instruction)
+        == (is_owed(old db, origin, bundle, instruction)
+          or (origin == number
             and result.first_bundle <= bundle
-            and is_owed_once_added(old db, table, bundle, instruction)))
+            and is_owed_once_added(old db, origin, bundle, instruction)))
     }
   }
 
@@ -163,22 +163,22 @@ export query listed_by_lowering(_: Staff, db: State, number: Int, details: Detai
   count
 }
 
-// Whether a bundle would be listed for an instruction, if its table's bundles began at or before
+// Whether a bundle would be listed for an instruction, if its origin's bundles began at or before
 // it. It may have a tick from when it was in the run before.
-spec fn is_owed_once_added(db: State, table: Int, bundle: Int, instruction: Int) -> Bool {
+spec fn is_owed_once_added(db: State, origin: Int, bundle: Int, instruction: Int) -> Bool {
   db.sends_back(instruction)
-    and db.acknowledgements.row((table, db.start_of(table, bundle), instruction)) is some(heard)
+    and db.acknowledgements.row((origin, db.start_of(origin, bundle), instruction)) is some(heard)
     and bundle <= heard.last_finished
-    and db.ticks.row((table, bundle, instruction)) is none
+    and db.ticks.row((origin, bundle, instruction)) is none
 }
 
-fn would_be_listed(db: State, table: Int, bundle: Int) -> Bool {
-  claim result == any instruction: Int { is_owed_once_added(db, table, bundle, instruction) }
+fn would_be_listed(db: State, origin: Int, bundle: Int) -> Bool {
+  claim result == any instruction: Int { is_owed_once_added(db, origin, bundle, instruction) }
 
-  db.reports_of(table, db.find_start(table, bundle)).any(((key, heard)) => {
+  db.reports_of(origin, db.find_start(origin, bundle)).any(((key, heard)) => {
     db.sends_back(key.2)
       and bundle <= heard.last_finished
-      and not db.ticks.has((table, bundle, key.2))
+      and not db.ticks.has((origin, bundle, key.2))
   })
 }
 

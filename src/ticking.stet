@@ -22,10 +22,10 @@ export mutation tick_off(
 ) -> List<Int> {
   // A tick clears what was shown, and changes nothing else on any table's list.
   claim if succeeds {
-    every at: Int, bundle: Int, instruction: Int {
-      is_owed(db, at, bundle, instruction)
-        == (is_owed(old db, at, bundle, instruction)
-          and not (at == seen.value.origin
+    every origin: Int, bundle: Int, instruction: Int {
+      is_owed(db, origin, bundle, instruction)
+        == (is_owed(old db, origin, bundle, instruction)
+          and not (origin == seen.value.origin
             and bundle == seen.value.bundle
             and seen.value.instructions.has(instruction)))
     }

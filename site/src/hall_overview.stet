@@ -4,9 +4,9 @@ import ../../share/phrases
 import ../../src/hall { Overview, TableSummary }
 import ./bundle_map { BundleStrip, Legend }
 import ./composer { NewInstructionButton }
+import ./leaders { Leaders }
 import ./notice { NoticeCard }
 import ./open_questions { OpenQuestions }
-import ./parts { Leaders }
 
 pub view HallOverview(overview: Overview) {
   <title>"The hall"</title>
@@ -28,7 +28,7 @@ pub view HallOverview(overview: Overview) {
         </div>
         <Legend/>
       </div>
-      <div class="stack parts">
+      <div class="stack sections">
         <OpenQuestions waiting={overview.open_questions} in_force={overview.in_force}/>
         if overview.in_force.last() is some(latest) {
           <div class="stack wide-only">

@@ -4,8 +4,8 @@ import extra/data_table
 import ../../share/phrases
 import ../../src/tables { ListedTable }
 import ./layout { Field, Shell }
+import ./leaders { Leaders }
 import ./offers
-import ./parts { Leaders }
 import ./table_editor { TableEditor }
 
 view SetupScreen() at "/tables" in Shell {

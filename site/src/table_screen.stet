@@ -6,8 +6,8 @@ import ./acknowledgements { HeardList, UnheardCard }
 import ./bundle_map { BundleMap, Legend }
 import ./handing_dialog { HandOnButton }
 import ./layout { Shell }
+import ./leaders { Leaders }
 import ./list_watch
-import ./parts { Leaders }
 import ./recheck_list { RecheckList }
 import ./table_questions { TableQuestions }
 import ./ticked_list { TickedList }
@@ -44,7 +44,7 @@ pub view TableSheet(sheet: Worksheet) {
     <UnheardCard sheet={sheet} notice={notice} watch={@watch}/>
   }
   <div class="main-and-side">
-    <div class="stack parts">
+    <div class="stack sections">
       <RecheckList sheet={sheet} watch={@watch}/>
       if not @held.is_empty() {
         <div class="stack">
@@ -55,7 +55,7 @@ pub view TableSheet(sheet: Worksheet) {
       }
       <TickedList sheet={sheet} watch={@watch}/>
     </div>
-    <div class="stack parts">
+    <div class="stack sections">
       <TableQuestions sheet={sheet}/>
       if not @held.is_empty() { <HeardList sheet={sheet} watch={@watch}/> }
     </div>

@@ -1,4 +1,4 @@
-// Small views that several screens draw.
+// The names of a table's leaders, as several screens show them.
 import locale
 
 pub view Leaders(names: [Text]) {
