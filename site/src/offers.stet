@@ -46,7 +46,9 @@ pub helper offer<T: Owned + Copy + Key>(current: List<T>) {
 // such a form draws a `DefaultKeeper`, and calls `begin_and_keep` in place of `begin`. That enters
 // the default in a hidden field, and the offer resumes from it when the page puts it back.
 
-pub fn begin_and_keep(form_id: Str, offered: offer<Int>) {
+pub action begin_and_keep(form_id: Text, offered: offer<Int>) {
+  restart if running
+
   offered.begin()
   if offered.default is some(first) { await form_state.enter(form_id, "begun_with", "{first}") }
 }

@@ -33,7 +33,7 @@ view QuestionForm(table: Int, origins: List<Int>) {
     id="asking"
     key={table}
     class="card compact asking"
-    on.input={await offers.begin_and_keep("asking", @offered)}
+    on.input={offers.begin_and_keep("asking", @offered)}
     on.submit={
       await Server.questions.ask(table, form)
       form.reset()
