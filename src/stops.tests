@@ -498,8 +498,8 @@ fn Shift.move_di(edit self, move: Move) {
     :tick_one(bundle) | :tick_from(bundle) => if listed.get(bundle) is some(instructions) {
       tick(@di, 1, bundle, instructions[..1])
     }
-    :put_back_latest => if sheet.looks.first() is some(look) {
-      @di.send(Server.ticking.put_back(1, 1, look.bundle, look.instructions))
+    :put_back_latest => if sheet.ticked_off.first() is some(latest) {
+      @di.send(Server.ticking.put_back(1, 1, latest.bundle, latest.instructions))
     }
   }
 }

@@ -137,8 +137,8 @@ test "lowering a started table's first bundle asks, and lists what the added one
     office.click("Lower it")
     added = List.filled_by(9, i => "{92 + i}: 2 3")
     expect becomes_true(15s, () => listed_on(floor) == added + ["102: 3", "103: 3"])
-    looks = bo.send(Server.worksheet.of_table(2)).looks
-    expect looks.map(it => it.bundle) == [101] and looks[0].instructions == [2, 3]
+    ticked = bo.send(Server.worksheet.of_table(2)).ticked_off
+    expect ticked.map(it => it.bundle) == [101] and ticked[0].instructions == [2, 3]
 
     office.click("Edit table 2")
     save_first_bundle(office, "93")

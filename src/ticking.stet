@@ -2,7 +2,6 @@
 import calls { Seen }
 import server/backend { Tx, User }
 import ../share/phrases { bundle_name, capitalized }
-import ../share/runs { Run }
 import ./access
 import ./account
 import ./journal
@@ -220,165 +219,4 @@ spec fn is_ticked(db: State, origin: Int, bundle: Int, instruction: Int) -> Bool
 
 fn described(table: Int, origin: Int, bundle: Int, instructions: [Int]) -> Text {
   "{bundle_name(table, origin, bundle)} for {phrases.numbered("instruction", instructions)}"
-}
-
-// One time that a bundle was ticked off, with the instructions that this cleared.
-pub data Look { origin: Int, bundle: Int, instructions: List<Int>, by: Text, at: Moment }
-
-// This person made each of these ticks at this time, and each keeps the bundle off this table's
-// list.
-spec fn Look.is_true_of(self, db: State, table: Int) -> Bool {
-  db.holder_of(@origin, @bundle) == table
-    and not @instructions.is_empty()
-    and every instruction in @instructions {
-      db.has_missed(@origin, @bundle, instruction)
-        and db.ticks.row((@origin, @bundle, instruction)) is some(tick)
-        and @by == account.name_of(db, tick.stamp.by)
-        and @at == tick.stamp.at
-    }
-}
-
-spec fn Look.covers(self, origin: Int, bundle: Int, instruction: Int) -> Bool {
-  @origin == origin and @bundle == bundle and @instructions.has(instruction)
-}
-
-// Gives the newest look first. It leaves out any tick that no longer keeps a bundle off the list.
-pub fn looks(db: State, table: Int) -> List<Look> {
-  claim every look in result { look.is_true_of(db, table) }
-  claim every origin: Int, bundle: Int, instruction: Int {
-    if keeps_off_list(db, table, (origin, bundle, instruction)) {
-      any look in result { look.covers(origin, bundle, instruction) }
-    }
-  }
-
-  var found = Map<(Int, Int, Stamp), Look>()
-  ticks = ticks_at(db, table)
-  for done, ((origin, bundle, instruction), tick) in ticks {
-    invariant every earlier in ticks[..done] {
-      found.get((earlier.0.0, earlier.0.1, earlier.1.stamp)) is some(look)
-        and look.instructions.has(earlier.0.2)
-    }
-
-    invariant every key, look in found {
-      look.is_true_of(db, table)
-        and (look.origin, look.bundle) == (key.0, key.1)
-        and (look.by, look.at) == (account.name_of(db, key.2.by), key.2.at)
-    }
-
-    if edit found.get((origin, bundle, tick.stamp)) is some(look) {
-      look.instructions.push(instruction)
-    } else {
-      (by, at) = (account.name_of(db, tick.stamp.by), tick.stamp.at)
-      found[(origin, bundle, tick.stamp)] = Look {
-        origin,
-        bundle,
-        instructions: [instruction],
-        by,
-        at,
-      }
-    }
-  }
-
-  prove every origin: Int, bundle: Int, instruction: Int {
-    if keeps_off_list(db, table, (origin, bundle, instruction))
-        and db.ticks.row((origin, bundle, instruction)) is some(tick) {
-      found.get((origin, bundle, tick.stamp)) is some(look)
-        and look.covers(origin, bundle, instruction)
-    }
-  }
-
-  found.values().sorted_by(look => look.at).reversed()
-}
-
-spec fn keeps_off_list(db: State, table: Int, key: (Int, Int, Int)) -> Bool {
-  db.ticks.row(key) is not none
-    and db.has_missed(key.0, key.1, key.2)
-    and db.holder_of(key.0, key.1) == table
-}
-
-fn ticks_at(db: State, table: Int) -> List<((Int, Int, Int), Tick)> {
-  claim every row in result {
-    keeps_off_list(db, table, row.0) and db.ticks.row(row.0) == row.1
-  }
-
-  claim every key: (Int, Int, Int) {
-    if keeps_off_list(db, table, key) and db.ticks.row(key) is some(tick) {
-      result.has((key, tick))
-    }
-  }
-
-  var found = List<((Int, Int, Int), Tick)>()
-  held = db.runs_at(table)
-  for done, run in held {
-    invariant every key: (Int, Int, Int) {
-      if db.has_missed(key.0, key.1, key.2)
-          and db.ticks.row(key) is some(tick)
-          and any earlier in held[..done] { earlier.origin == key.0 and earlier.has(key.1) } {
-        found.has((key, tick))
-      }
-    }
-
-    found.append(ticks_in(db, run))
-  }
-
-  found
-}
-
-// What a run has heard is looked up once, since one stretch can leave it thousands of ticks.
-fn ticks_in(db: State, run: Run) -> List<((Int, Int, Int), Tick)> {
-  proved require db.run(run.origin, run.start) == run
-  claim every (key, tick) in result {
-    key.0 == run.origin
-      and run.has(key.1)
-      and db.has_missed(key.0, key.1, key.2)
-      and db.ticks.row(key) == tick
-  }
-
-  claim every key: (Int, Int, Int) {
-    if key.0 == run.origin
-        and run.has(key.1)
-        and db.has_missed(key.0, key.1, key.2)
-        and db.ticks.row(key) is some(tick) {
-      result.has((key, tick))
-    }
-  }
-
-  heard = Map.of(rechecks.cutoffs(db, run), it => (it.instruction, it.last_finished))
-  prove every bundle: Int, instruction: Int {
-    if run.has(bundle) {
-      db.has_missed(run.origin, bundle, instruction)
-        == (heard.get(instruction) is some(last) and bundle <= last)
-    }
-  }
-
-  var found = List<((Int, Int, Int), Tick)>()
-  for bundle in run.first_bundle..=run.last_bundle {
-    invariant every key: (Int, Int, Int) {
-      if key.0 == run.origin
-          and run.first_bundle <= key.1 < bundle
-          and db.has_missed(key.0, key.1, key.2)
-          and db.ticks.row(key) is some(tick) {
-        found.has((key, tick))
-      }
-    }
-
-    ticks = ticks_on(db, run.origin, bundle)
-    found.append(ticks.filter(((key, _)) => heard.get(key.2) is some(last) and bundle <= last))
-  }
-
-  found
-}
-
-fn ticks_on(db: State, origin: Int, bundle: Int) -> List<((Int, Int, Int), Tick)> {
-  claim every (key, tick) in result {
-    key.0 == origin and key.1 == bundle and db.ticks.row(key) == tick
-  }
-
-  claim every key: (Int, Int, Int) {
-    if key.0 == origin and key.1 == bundle and db.ticks.row(key) is some(tick) {
-      result.has((key, tick))
-    }
-  }
-
-  db.ticks.all().under((origin, bundle)).to_list()
 }

@@ -83,9 +83,9 @@ test "two leaders who tick a bundle at once for different instructions are each 
       leaders[i].post_call(Server.ticking.tick_off(1, Seen.of(shown)))
     })
 
-    shown_looks = ann.send(Server.worksheet.of_table(1)).looks.sorted_by(it => it.by)
-    expect shown_looks.map(it => it.by) == ["ann", "cy"]
-    expect shown_looks.map(it => it.instructions) == [[1], [2]]
+    ticked = ann.send(Server.worksheet.of_table(1)).ticked_off.sorted_by(it => it.by)
+    expect ticked.map(it => it.by) == ["ann", "cy"]
+    expect ticked.map(it => it.instructions) == [[1], [2]]
   })
 }
 

@@ -1,4 +1,5 @@
 // All that's shown about one table, to its leaders or to a supervisor.
+import json { Json }
 import server/backend { User }
 import ../share/runs { Run }
 import ./access
@@ -10,7 +11,7 @@ import ./rechecks { Recheck }
 import ./rows { LastFinished }
 import ./state { State }
 import ./tables
-import ./ticking { Look }
+import ./ticked_off { TickedOff }
 
 // `unheard` has the instructions that the run awaits.
 pub data HeldRun { run: Run, furthest_bundle: Int, unheard: List<Int> }
@@ -29,9 +30,9 @@ pub data Reported {
 // Who last changed an acknowledgement's number, and when.
 pub data Correction { by: Text, at: Moment }
 
-// `unheard` has the oldest instruction first, and `heard`, `looks` and `questions` have the newest.
-// `answers` has the instructions that answer its questions, which a closed table may not have
-// heard.
+// `unheard` has the oldest instruction first, and `heard`, `ticked_off` and `questions` have the
+// newest. `answers` has the instructions that answer its questions, which a closed table may not
+// have heard.
 pub data Worksheet {
   number: Int,
   setup: tables.Details,
@@ -43,10 +44,13 @@ pub data Worksheet {
   unheard: List<Notice>,
   heard: List<Heard>,
   rechecks: List<Recheck>,
-  looks: List<Look>,
+  ticked_off: List<TickedOff>,
   answers: List<Notice>,
   progress: List<Progress>,
 }
+
+// The reply keeps the name that earlier releases sent.
+pub Worksheet is Json { ticked_off as "looks" }
 
 export query of_table(user: User, db: State, table: Int) -> Worksheet {
   claim succeeds == access.may_see(db, user, table)
@@ -116,7 +120,7 @@ pub fn build(db: State, user: User, table: Int) -> Worksheet {
     unheard: notices.filter(notice => unheard.has(notice.number)),
     heard: notices.reversed().filter_map(notice => heard(db, table, notice)),
     rechecks: listed,
-    looks: ticking.looks(db, table),
+    ticked_off: ticked_off.for_table(db, table),
     answers: notices.filter(notice => asked.any(it => it.answer == notice.number)),
     questions: asked,
     progress: progress.of_table(db, table, listed),
