@@ -10,7 +10,7 @@ import ./instructions
 import ./journal
 import ./rechecks { is_owed }
 import ./rows { Acknowledgement, LastFinished, Stamp }
-import ./state { Acknowledgements, State }
+import ./state { AcknowledgementKey, Acknowledgements, State }
 
 // The last bundle that was finished in one run.
 pub data RunNumber { origin: Int, start: Int, last_finished: LastFinished }
@@ -59,19 +59,20 @@ export mutation acknowledge(
   )
 }
 
-pub fn add_all(edit saved: Acknowledgements, added: [((Int, Int, Int), Acknowledgement)]) {
-  claim every row in added { saved.row(row.0) == row.1 and (old saved).row(row.0) is none }
-  claim every key: (Int, Int, Int) {
-    saved.row(key) == (old saved).row(key) or any row in added { row.0 == key }
+pub fn add_all(edit saved: Acknowledgements, added: [(AcknowledgementKey, Acknowledgement)]) {
+  claim every (key, heard) in added { saved.row(key) == heard and (old saved).row(key) is none }
+  claim every key: AcknowledgementKey {
+    saved.row(key) == (old saved).row(key) or any (new_key, _) in added { new_key == key }
   }
 
   for done, (key, heard) in added {
-    invariant every row in added[..done] {
-      saved.row(row.0) == row.1 and (old saved).row(row.0) is none
+    invariant every (new_key, row) in added[..done] {
+      saved.row(new_key) == row and (old saved).row(new_key) is none
     }
 
-    invariant every other: (Int, Int, Int) {
-      saved.row(other) == (old saved).row(other) or any row in added[..done] { row.0 == other }
+    invariant every other: AcknowledgementKey {
+      saved.row(other) == (old saved).row(other)
+        or any (new_key, _) in added[..done] { new_key == other }
     }
 
     saved.insert(key, heard)
@@ -157,9 +158,10 @@ spec fn saves_only(before: State, after: State, instruction: Int, numbers: [RunN
     acknowledgements.row((given.origin, given.start, instruction))?.last_finished
       == given.last_finished
   }
-    and every key: (Int, Int, Int) {
+    and every key: AcknowledgementKey {
+      (origin, start, heard) = key
       acknowledgements.row(key) == before.acknowledgements.row(key)
-        or (key.2 == instruction and any given in numbers { given.is_for(key.0, key.1) })
+        or (heard == instruction and any given in numbers { given.is_for(origin, start) })
     }
     and identical(after, State { ..before, acknowledgements, journal })
 }

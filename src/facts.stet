@@ -57,11 +57,14 @@ pub fn State.inherited(self, origin: Int, start: Int, instruction: Int) -> Ackno
 }
 
 // Gives a run's acknowledgements, with their keys.
-pub fn State.reports_of(self, origin: Int, start: Int) -> List<((Int, Int, Int), Acknowledgement)> {
-  claim every report in result {
-    report.0.0 == origin
-      and report.0.1 == start
-      and @acknowledgements.row(report.0) == some(report.1)
+pub fn State.reports_of(
+  self,
+  origin: Int,
+  start: Int,
+) -> List<(AcknowledgementKey, Acknowledgement)> {
+  claim every (key, heard) in result {
+    (_, _, instruction) = key
+    key == (origin, start, instruction) and @acknowledgements.row(key) == some(heard)
   }
 
   claim every instruction: Int {
@@ -155,7 +158,8 @@ pub spec fn State.replacements_go_forward(self) -> Bool {
 
 // And like this.
 pub spec fn State.heard_only_what_was_issued(self) -> Bool {
-  every key: (Int, Int, Int) {
-    if @acknowledgements.row(key) is not none { @instructions.row(key.2) is not none }
+  every key: AcknowledgementKey {
+    (_, _, instruction) = key
+    if @acknowledgements.row(key) is not none { @instructions.row(instruction) is not none }
   }
 }

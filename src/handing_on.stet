@@ -7,7 +7,7 @@ import ../share/runs { Run }
 import ./acknowledging
 import ./journal
 import ./rechecks { is_owed }
-import ./state { State }
+import ./state { AcknowledgementKey, State }
 
 // `origin` and `start` say which run. `from_bundle` is none if all of it is to go.
 pub data Proposal { giver: Int, origin: Int, start: Int, from_bundle: Int?, taker: Int }
@@ -60,7 +60,7 @@ export mutation hand_on(_: Staff, edit db: State, edit tx: Tx, seen: Seen<Handov
   claim if succeeds {
     State { holders, givers, acknowledgements, journal, .. } = db
     identical(db, State { ..old db, holders, givers, acknowledgements, journal })
-      and every key: (Int, Int, Int) {
+      and every key: AcknowledgementKey {
         (old db).acknowledgements.row(key) is none
           or acknowledgements.row(key) == (old db).acknowledgements.row(key)
       }
@@ -96,8 +96,8 @@ export mutation hand_on(_: Staff, edit db: State, edit tx: Tx, seen: Seen<Handov
 }
 
 spec fn start_after_cut(before: State, cut: (Int, Int), origin: Int, bundle: Int) -> Int {
-  start = before.start_of(origin, bundle)
-  if origin == cut.0 and start <= cut.1 <= bundle { cut.1 } else { start }
+  (start, (cut_origin, cut_start)) = (before.start_of(origin, bundle), cut)
+  if origin == cut_origin and start <= cut_start <= bundle { cut_start } else { start }
 }
 
 proof fn cut_moves_only_the_end(
@@ -117,10 +117,11 @@ proof fn cut_moves_only_the_end(
 
 // None of a part's bundles was finished before anything that its run has heard.
 fn start_part(edit db: State, origin: Int, start: Int, part_start: Int) {
-  claim every key: (Int, Int, Int) {
+  claim every key: AcknowledgementKey {
+    (_, _, instruction) = key
     db.acknowledgements.row(key)
-      == if key.0 == origin and key.1 == part_start {
-        (old db).inherited(origin, start, key.2)
+      == if key == (origin, part_start, instruction) {
+        (old db).inherited(origin, start, instruction)
       } else {
         (old db).acknowledgements.row(key)
       }

@@ -110,7 +110,7 @@ fn ticked_for(db: State, origin: Int, bundle: Int) -> List<Int> {
     result.has(instruction) == (db.ticks.row((origin, bundle, instruction)) is not none)
   }
 
-  db.ticks.all().under((origin, bundle)).keys().map(key => key.2)
+  db.ticks.all().under((origin, bundle)).keys().map(((_, _, instruction)) => instruction)
 }
 
 spec fn is_in_order(table: Int, listed: [Recheck]) -> Bool {

@@ -16,11 +16,18 @@ import ./rows {
 // The table that holds each run that's been handed on, by the run's origin and start.
 pub type Holders = store.Table<(Int, Int), Int, store.InMemory, HolderIndexes>
 
-// By the run's origin and start, and then the instruction.
+// A run's origin and *start*, and then the instruction. A TickKey looks the same, so take either
+// apart into names before reading it.
+pub type AcknowledgementKey = (Int, Int, Int)
+
+// A bundle's origin and *number*, and then the instruction.
+pub type TickKey = (Int, Int, Int)
+
+// By AcknowledgementKey. These two tables spell their keys out, as saved/ has recorded them.
 pub type Acknowledgements =
   store.Table<(Int, Int, Int), Acknowledgement, store.InMemory, AcknowledgementIndexes>
 
-// By the table where the bundle began, its number and the instruction.
+// By TickKey.
 pub type Ticks = store.Table<(Int, Int, Int), Tick>
 
 pub type State {
@@ -122,9 +129,9 @@ pub State is saved_state.Stored {
     kept_set_up = tx.keeps_rule("only a supervisor sets up the hall", is_supervisor or is_same_hall)
     proved require kept_set_up
 
-    keep_finished_bundles = tables.all_changes(before.tables, (table, old_setup, new_setup) => {
+    keep_finished_bundles = tables.all_changes(before.tables, (origin, old_setup, new_setup) => {
       was = old_setup else return true
-      furthest = before.furthest_bundle(table)
+      furthest = before.furthest_bundle(origin)
       furthest == 0
         or (new_setup is some(now)
           and now.first_bundle <= was.first_bundle
@@ -135,9 +142,9 @@ pub State is saved_state.Stored {
       tx.keeps_rule("a table keeps the bundles that it has finished", keep_finished_bundles)
     proved require kept_bundles
 
-    are_pinned = tables.all_changes(before.tables, (table, old_setup, new_setup) => {
+    are_pinned = tables.all_changes(before.tables, (origin, old_setup, new_setup) => {
       was = old_setup else return true
-      not before.is_handed_on(table)
+      not before.is_handed_on(origin)
         or (new_setup is some(now)
           and now.first_bundle <= was.first_bundle
           and now.last_bundle == was.last_bundle)
@@ -152,14 +159,14 @@ pub State is saved_state.Stored {
     proved require kept_ticks
 
     // Removing a run's row would join it to the one before.
-    parts_are_fresh = holders.all_changes(before.holders, (key, _, holder) => {
+    parts_are_fresh = holders.all_changes(before.holders, ((origin, start), _, holder) => {
       if holder is none { return false }
-      if not after.is_new_part(before, key.0, key.1) { return true }
-      whole = before.run(key.0, before.find_start(key.0, key.1)) else return false
-      whole.first_bundle < key.1 <= whole.last_bundle
-        and before.furthest_in(key.0, whole.start) < key.1
+      if not after.is_new_part(before, origin, start) { return true }
+      whole = before.run(origin, before.find_start(origin, start)) else return false
+      whole.first_bundle < start <= whole.last_bundle
+        and before.furthest_in(origin, whole.start) < start
         and instructions.all().keys().all(it => {
-          acknowledgements.get((key.0, key.1, it)) == before.inherited(key.0, whole.start, it)
+          acknowledgements.get((origin, start, it)) == before.inherited(origin, whole.start, it)
         })
     })
 
@@ -172,7 +179,8 @@ pub State is saved_state.Stored {
         and replacements.all_changes(before.replacements, (_, _, _) => false)
         and ticks.all_changes(before.ticks, (_, _, _) => false)
         and acknowledgements.all_changes(before.acknowledgements, (key, _, _) => {
-          after.is_new_part(before, key.0, key.1)
+          (origin, start, _) = key
+          after.is_new_part(before, origin, start)
         }))
 
     kept_lists = tx.keeps_rule("handing on changes nothing that a list depends on", only_moves)
@@ -182,7 +190,7 @@ pub State is saved_state.Stored {
     know_givers = givers.all_old_rows(before.givers, _ => false)
       and holders.all_changes(
         before.holders,
-        (key, _, _) => givers.has(before.find_holder(key.0, key.1)),
+        ((origin, start), _, _) => givers.has(before.find_holder(origin, start)),
       )
     kept_givers = tx.keeps_rule("a table that has given a run is remembered", know_givers)
     proved require kept_givers
@@ -221,8 +229,9 @@ pub State is saved_state.Stored {
 
     // A new part's acknowledgements are copies, so this rule and three later ones leave them out.
     acknowledged_by_leader = acknowledgements.all_changes(before.acknowledgements, (key, _, _) => {
-      after.is_new_part(before, key.0, key.1)
-        or before.leads(tx.user_id, before.holder(key.0, key.1))
+      (origin, start, _) = key
+      after.is_new_part(before, origin, start)
+        or before.leads(tx.user_id, before.holder(origin, start))
     })
 
     kept_own_acknowledgements =
@@ -241,25 +250,26 @@ pub State is saved_state.Stored {
     proved require kept_reports
 
     come_last = acknowledgements.all_changes(before.acknowledgements, (key, old_row, new_row) => {
+      (origin, start, instruction) = key
       (none, some(added)) = (old_row, new_row) else return true
-      if after.is_new_part(before, key.0, key.1) { return true }
-      before.is_in_force(key.2)
-        and after.reports_of(key.0, key.1)
+      if after.is_new_part(before, origin, start) { return true }
+      before.is_in_force(instruction)
+        and after.reports_of(origin, start)
           .all(((other, it)) => other == key or it.turn < added.turn)
     })
 
     kept_turns = tx.keeps_rule("a table acknowledges what's in force, in turn", come_last)
     proved require kept_turns
 
-    ticked_by_leader = ticks.all_changes(before.ticks, (key, _, _) => {
-      before.leads(tx.user_id, before.find_holder(key.0, key.1))
+    ticked_by_leader = ticks.all_changes(before.ticks, ((origin, bundle, _), _, _) => {
+      before.leads(tx.user_id, before.find_holder(origin, bundle))
     })
 
     kept_own_ticks = tx.keeps_rule("only its holder's leaders tick a bundle off", ticked_by_leader)
     proved require kept_own_ticks
 
-    were_listed = ticks.all_changes(before.ticks, (key, _, tick) => {
-      tick is none or before.needs_look(key.0, key.1, key.2)
+    were_listed = ticks.all_changes(before.ticks, ((origin, bundle, instruction), _, tick) => {
+      tick is none or before.needs_look(origin, bundle, instruction)
     })
 
     kept_ticks_listed = tx.keeps_rule("nobody ticks a bundle off in advance", were_listed)
@@ -296,11 +306,12 @@ pub State is saved_state.Stored {
     })
 
     has_heard_lines = acknowledgements.all_changes(before.acknowledgements, (key, _, _) => {
-      after.has_new_line(before, after.holder(key.0, key.1))
+      (origin, start, _) = key
+      after.has_new_line(before, after.holder(origin, start))
     })
 
-    has_tick_lines = ticks.all_changes(before.ticks, (key, _, _) => {
-      after.has_new_line(before, after.find_holder(key.0, key.1))
+    has_tick_lines = ticks.all_changes(before.ticks, ((origin, bundle, _), _, _) => {
+      after.has_new_line(before, after.find_holder(origin, bundle))
     })
 
     has_seat_lines = seats.all_changes(before.seats, (_, left, joined) => {
@@ -308,8 +319,8 @@ pub State is saved_state.Stored {
         and (joined is none or after.has_new_line(before, joined))
     })
 
-    has_handing_lines = holders.all_changes(before.holders, (key, _, taker) => {
-      after.has_new_line(before, before.find_holder(key.0, key.1))
+    has_handing_lines = holders.all_changes(before.holders, ((origin, start), _, taker) => {
+      after.has_new_line(before, before.find_holder(origin, start))
         and after.has_new_line(before, taker)
     })
 
@@ -346,9 +357,10 @@ pub State is saved_state.Stored {
     are_signed = journal.all_new_values(before.journal, it => it.stamp, it => it == own_stamp)
       and instructions.all_new_values(before.instructions, it => it.stamp, it => it == own_stamp)
       and acknowledgements.all_changes(before.acknowledgements, (key, old_row, new_row) => {
+        (origin, start, _) = key
         (none, some(added)) = (old_row, new_row) else return true
-        after.is_new_part(before, key.0, key.1)
-          or (added.stamp == own_stamp and before.leads(tx.user_id, added.made_at(key.0)))
+        after.is_new_part(before, origin, start)
+          or (added.stamp == own_stamp and before.leads(tx.user_id, added.made_at(origin)))
       })
       and ticks.all_new_values(before.ticks, it => it.stamp, it => it == own_stamp)
       and questions.all_new_values(before.questions, it => it.stamp, it => it == own_stamp)
@@ -357,8 +369,8 @@ pub State is saved_state.Stored {
 
     name_corrector = acknowledgements.all_changes(
       before.acknowledgements,
-      (key, old_row, new_row) => {
-        if after.is_new_part(before, key.0, key.1) { return true }
+      ((origin, start, _), old_row, new_row) => {
+        if after.is_new_part(before, origin, start) { return true }
         if old_row is none { new_row?.correction is none } else { new_row?.correction == own_stamp }
       },
     )
@@ -397,7 +409,8 @@ pub State is saved_state.Stored {
     }
 
     were_issued = acknowledgements.all_changes(before.acknowledgements, (key, old_row, _) => {
-      old_row is not none or instructions.has(key.2)
+      (_, _, instruction) = key
+      old_row is not none or instructions.has(instruction)
     })
 
     kept_issued = checks.keeps_rule("an acknowledgement's instruction exists", were_issued)
@@ -407,8 +420,9 @@ pub State is saved_state.Stored {
     }
 
     are_in_run = acknowledgements.all_changes(before.acknowledgements, (key, _, heard) => {
+      (origin, start, _) = key
       number = heard?.last_finished else return true
-      run = after.run(key.0, key.1) else return false
+      run = after.run(origin, start) else return false
       number == 0 or run.has(number)
     })
 
@@ -416,8 +430,9 @@ pub State is saved_state.Stored {
     proved require kept_in_run
 
     never_go_down = acknowledgements.all_changes(before.acknowledgements, (key, _, new_row) => {
+      (origin, start, _) = key
       heard = new_row else return true
-      after.reports_of(key.0, key.1).all(((_, other)) => {
+      after.reports_of(origin, start).all(((_, other)) => {
         (other.turn >= heard.turn or other.last_finished <= heard.last_finished)
           and (other.turn <= heard.turn or other.last_finished >= heard.last_finished)
       })

@@ -4,7 +4,7 @@ import server/backend { Tx, User }
 import ./access
 import ./rechecks { Recheck, is_listed, is_owed, shows }
 import ./rows { BundleNumber }
-import ./state { State }
+import ./state { State, TickKey }
 import ./ticking
 
 // `origin` is the table where its bundles began. Its ends needn't be listed, or even exist.
@@ -32,25 +32,28 @@ export mutation tick_off(
 ) -> Outcome {
   // It clears what was both shown and listed within the stretch, and changes no list otherwise.
   claim if succeeds {
-    every key: (Int, Int, Int) {
-      is_owed(db, key.0, key.1, key.2)
-        == (is_owed(old db, key.0, key.1, key.2) and not clears(old db, table, stretch, shown, key))
+    every key: TickKey {
+      (origin, bundle, instruction) = key
+      is_owed(db, origin, bundle, instruction)
+        == (is_owed(old db, origin, bundle, instruction)
+          and not clears(old db, table, stretch, shown, key))
     }
   }
 
   claim succeeds
     == ((old db).leads(user.id, table)
       and (old db).tables.row(table) is not none
-      and any key: (Int, Int, Int) { clears(old db, table, stretch, shown, key) })
+      and any key: TickKey { clears(old db, table, stretch, shown, key) })
 
   // No bundle changes that began elsewhere, is outside the numbers or is another table's.
   claim if succeeds {
     State { ticks, journal, .. } = db
-    identical(db, State { ..old db, ticks, journal }) and every key: (Int, Int, Int) {
+    identical(db, State { ..old db, ticks, journal }) and every key: TickKey {
+      (origin, bundle, _) = key
       ticks.row(key) == (old db).ticks.row(key)
-        or (key.0 == stretch.origin
-          and stretch.first_bundle <= key.1 <= stretch.last_bundle
-          and db.holder_of(key.0, key.1) == table
+        or (origin == stretch.origin
+          and stretch.first_bundle <= bundle <= stretch.last_bundle
+          and db.holder_of(origin, bundle) == table
           and (old db).ticks.row(key) is none)
     }
   }
@@ -62,8 +65,9 @@ export mutation tick_off(
         and result.ticked_count == cleared.size
         and ticking.are_cleared(old db, db, tx, table, cleared)
         and every it in cleared { not it.instructions.is_empty() }
-        and every key: (Int, Int, Int) {
-          shows(cleared, key.0, key.1, key.2) == clears(old db, table, stretch, shown, key)
+        and every key: TickKey {
+          (origin, bundle, instruction) = key
+          shows(cleared, origin, bundle, instruction) == clears(old db, table, stretch, shown, key)
         }
     }
   }
@@ -81,8 +85,9 @@ export mutation tick_off(
   _ = access.own_table(db, user, table)
   listed = listed_in(db, table, stretch)
   cleared = all_as_shown(listed, shown)
-  prove every key: (Int, Int, Int) {
-    clears(db, table, stretch, shown, key) == shows(cleared, key.0, key.1, key.2)
+  prove every key: TickKey {
+    (origin, bundle, instruction) = key
+    clears(db, table, stretch, shown, key) == shows(cleared, origin, bundle, instruction)
   }
 
   if cleared.is_empty() {
@@ -105,19 +110,14 @@ export mutation tick_off(
   Outcome { ticked_count: cleared.size, left: not_shown(listed, shown) }
 }
 
-// `key` has a bundle's origin and number, and an instruction.
-spec fn clears(
-  db: State,
-  table: Int,
-  stretch: Stretch,
-  shown: OnScreen,
-  key: (Int, Int, Int),
-) -> Bool {
-  key.0 == stretch.origin
-    and stretch.first_bundle <= key.1 <= stretch.last_bundle
-    and is_listed(db, table, key.0, key.1, key.2)
-    and shown.get(key.1) is some(instructions)
-    and instructions.has(key.2)
+// Whether the stretch should make this tick.
+spec fn clears(db: State, table: Int, stretch: Stretch, shown: OnScreen, key: TickKey) -> Bool {
+  (origin, bundle, instruction) = key
+  origin == stretch.origin
+    and stretch.first_bundle <= bundle <= stretch.last_bundle
+    and is_listed(db, table, origin, bundle, instruction)
+    and shown.get(bundle) is some(instructions)
+    and instructions.has(instruction)
 }
 
 spec fn is_rising(listed: [Recheck]) -> Bool {

@@ -175,10 +175,10 @@ spec fn is_owed_once_added(db: State, origin: Int, bundle: Int, instruction: Int
 fn would_be_listed(db: State, origin: Int, bundle: Int) -> Bool {
   claim result == any instruction: Int { is_owed_once_added(db, origin, bundle, instruction) }
 
-  db.reports_of(origin, db.find_start(origin, bundle)).any(((key, heard)) => {
-    db.sends_back(key.2)
+  db.reports_of(origin, db.find_start(origin, bundle)).any((((_, _, instruction), heard)) => {
+    db.sends_back(instruction)
       and bundle <= heard.last_finished
-      and not db.ticks.has((origin, bundle, key.2))
+      and not db.ticks.has((origin, bundle, instruction))
   })
 }
 

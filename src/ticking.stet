@@ -7,7 +7,7 @@ import ./account
 import ./journal
 import ./rechecks { Recheck, is_listed, is_owed }
 import ./rows { Stamp, Tick }
-import ./state { State, Ticks }
+import ./state { State, TickKey, Ticks }
 
 // `seen` is the bundle as the leader's screen listed it. A screen that's behind isn't refused,
 // since the look was real, but it only counts for the instructions that were on it. Returns those
@@ -89,7 +89,7 @@ pub spec fn are_cleared(
 ) -> Bool {
   State { ticks, journal, .. } = after
   (stamp, size) = (Stamp { by: tx.user_id, at: tx.now }, before.journal.size())
-  has_ticks = every key: (Int, Int, Int) {
+  has_ticks = every key: TickKey {
     ticks.row(key)
       == if any it in cleared { is_among(key, it.origin, it.bundle, it.instructions) } {
         some(Tick { stamp })
@@ -116,13 +116,13 @@ pub spec fn are_cleared(
 
 // Gives a bundle this tick for each of these instructions, or takes their ticks away if it's none.
 fn set_ticks(edit ticks: Ticks, origin: Int, bundle: Int, instructions: [Int], tick: Tick?) {
-  claim every key: (Int, Int, Int) {
+  claim every key: TickKey {
     ticks.row(key)
       == if is_among(key, origin, bundle, instructions) { tick } else { (old ticks).row(key) }
   }
 
   for done, instruction in instructions {
-    invariant every key: (Int, Int, Int) {
+    invariant every key: TickKey {
       ticks.row(key)
         == if is_among(key, origin, bundle, instructions[..done]) {
           tick
@@ -147,13 +147,14 @@ spec fn changes_only_ticks(
   instructions: [Int],
 ) -> Bool {
   State { ticks, journal, .. } = after
-  identical(after, State { ..before, ticks, journal }) and every key: (Int, Int, Int) {
+  identical(after, State { ..before, ticks, journal }) and every key: TickKey {
     is_among(key, origin, bundle, instructions) or ticks.row(key) == before.ticks.row(key)
   }
 }
 
-spec fn is_among(key: (Int, Int, Int), origin: Int, bundle: Int, instructions: [Int]) -> Bool {
-  key.0 == origin and key.1 == bundle and instructions.has(key.2)
+spec fn is_among(key: TickKey, origin: Int, bundle: Int, instructions: [Int]) -> Bool {
+  (_, _, instruction) = key
+  key == (origin, bundle, instruction) and instructions.has(instruction)
 }
 
 fn why_not_listed(db: State, table: Int, shown: Recheck) -> Text {
@@ -185,11 +186,12 @@ export mutation put_back(
 
   // The bundle is listed again for each of these that it missed, and no list changes otherwise.
   claim if succeeds {
-    every key: (Int, Int, Int) {
-      is_owed(db, key.0, key.1, key.2)
-        == (is_owed(old db, key.0, key.1, key.2)
+    every key: TickKey {
+      (its_origin, its_bundle, instruction) = key
+      is_owed(db, its_origin, its_bundle, instruction)
+        == (is_owed(old db, its_origin, its_bundle, instruction)
           or (is_among(key, origin, bundle, instructions)
-            and (old db).has_missed(origin, bundle, key.2)))
+            and (old db).has_missed(origin, bundle, instruction)))
     }
   }
 
