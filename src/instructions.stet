@@ -1,4 +1,6 @@
 // The supervisor's instructions to the whole hall.
+part issuing_claims
+
 import calls
 import server/backend { Staff, Tx, User }
 import ./access
@@ -69,6 +71,7 @@ export query board(user: User, db: State) -> List<Posting> {
 
 // Returns the new instruction's number. `answers` has the ids of the questions that it settles.
 // `lets_go` is the supervisor's agreement to drop whatever is left to do for the one it replaces.
+// What each claim means is in issuing_claims.stet.
 export mutation issue(
   _: Staff,
   edit db: State,
@@ -78,99 +81,27 @@ export mutation issue(
   answers: List<Text>,
   lets_go: Bool = false,
 ) -> Int {
-  // A list only loses the instruction that's replaced, and gains nothing until it's acknowledged.
-  claim if succeeds {
-    every origin: Int, bundle: Int, instruction: Int {
-      if instruction != result {
-        is_owed(db, origin, bundle, instruction)
-          == (is_owed(old db, origin, bundle, instruction) and replaces != instruction)
-      }
-    }
-  }
-
-  // No bundle goes by accident, or without a trace under the table that holds it.
-  claim if succeeds and wording.reach is :from_now and (old db).holders_exist() {
-    every origin: Int, bundle: Int, instruction: Int {
-      if is_owed(old db, origin, bundle, instruction)
-          and not is_owed(db, origin, bundle, instruction) {
-        holder = (old db).holder_of(origin, bundle)
-        lets_go and letting_go.is_recorded(old db, db, holder, instruction, result)
-      }
-    }
-  }
-
-  // A table that hadn't acknowledged gets its line too.
-  claim if succeeds and wording.reach is :from_now and replaces is some(earlier) {
-    every table: Int {
-      if letting_go.has_work_left(old db, table, earlier) {
-        letting_go.is_recorded(old db, db, table, earlier, result)
-      }
-    }
-  }
-
-  // It's a new instruction, as it was typed, and every run awaits it.
-  claim if succeeds {
-    (old db).instructions.row(result) is none and db.instructions.row(result)?.wording == wording
-  }
-
-  claim if succeeds
-      and (old db).replacements_go_forward()
-      and (old db).heard_only_what_was_issued() {
-    every origin: Int, start: Int { db.awaits(origin, start, result) }
-  }
-
-  claim if succeeds {
-    every instruction: Int {
-      db.replacements.row(instruction)
-        == if replaces == instruction {
-          some(result)
-        } else {
-          (old db).replacements.row(instruction)
-        }
-    }
-  }
-
+  spec is_from_now = wording.reach is :from_now
+  claim succeeds == may_issue(old db, replaces, is_from_now, answers, lets_go)
+  claim if succeeds { saves_as_typed(old db, db, wording, result) }
+  claim if succeeds { awaited_by_every_run(old db, db, result) }
+  claim if succeeds { replaces_just(old db, db, replaces, result) }
+  claim if succeeds { lists_lose_just(old db, db, replaces, result) }
   claim if succeeds {
     answers_just((old db).questions, db.questions, answers, result)
   }
 
-  // Their lines come straight after the instruction's own.
-  claim if succeeds {
-    position = (old db).journal.size() + 1
-    db.journal.row(position) is some(line)
-      and line.table is none
-      and questions.has_answer_lines(old db, db, answers, result, position)
-  }
-
-  claim if succeeds {
-    identical(db, State {
-      ..old db,
-      instructions: db.instructions,
-      replacements: db.replacements,
-      questions: db.questions,
-      journal: db.journal,
-    })
-  }
-
-  spec may_replace = if replaces is some(earlier) { (old db).is_in_force(earlier) }
-  spec drops_work = wording.reach is :from_now
-    and replaces is some(earlier)
-    and any table: Int { letting_go.has_work_left(old db, table, earlier) }
-  claim succeeds
-    == (may_replace and can_answer((old db).questions, answers) and (lets_go or not drops_work))
+  claim if succeeds { answers_follow_its_line(old db, db, answers, result) }
+  claim if succeeds { changes_nothing_else(old db, db) }
+  claim if succeeds and is_from_now { every_table_gets_its_line(old db, db, replaces, result) }
+  claim if succeeds and is_from_now { no_bundle_goes_unnoticed(old db, db, lets_go, result) }
 
   spec before = db
   number = next_number(db)
   var dropped = List<letting_go.WorkLeft>()
   if replaces is some(earlier) {
     check_in_force(db, earlier)
-    if wording.reach is :from_now { dropped = letting_go.work_left(db, earlier) }
-    if not dropped.is_empty() and not lets_go {
-      fail calls.invalid(
-        "Instruction {earlier} still has work outstanding. Tick “Let these go without another look”, or choose “Yes, look again”."
-      )
-    }
-
+    if wording.reach is :from_now { dropped = letting_go.agreed_work(db, earlier, lets_go) }
     db.replacements.insert(earlier, number)
   }
 
@@ -180,6 +111,9 @@ export mutation issue(
   questions.answer(edit db, tx, answers, number)
   spec answered = db
   letting_go.record(edit db, tx, dropped, number)
+
+  // These two are for `every_table_gets_its_line`. The lines that `record` added are new since
+  // `before` too.
   prove every position: Int {
     if answered.journal.row(position) is none { before.journal.row(position) is none }
   }
@@ -188,29 +122,8 @@ export mutation issue(
     letting_go.is_recorded(before, db, work.table, work.instruction, number)
   }
 
-  prove every origin: Int, bundle: Int, instruction: Int {
-    if before.holders_exist() and is_owed(before, origin, bundle, instruction) {
-      letting_go.has_work_left(before, before.holder_of(origin, bundle), instruction)
-    }
-  }
-
-  prove every origin: Int, bundle: Int, instruction: Int {
-    if is_owed(before, origin, bundle, instruction)
-        and not is_owed(db, origin, bundle, instruction) {
-      replaces == instruction
-    }
-  }
-
-  prove every origin: Int, bundle: Int, instruction: Int {
-    if wording.reach is :from_now
-        and before.holders_exist()
-        and is_owed(before, origin, bundle, instruction)
-        and replaces == instruction {
-      lets_go and any work in dropped {
-        (work.table, work.instruction) == (before.holder_of(origin, bundle), instruction)
-      }
-    }
-  }
+  // This is for `no_bundle_goes_unnoticed`.
+  proof lost_bundles_were_work_left(before, db, replaces, number)
 
   number
 }

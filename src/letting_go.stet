@@ -1,4 +1,5 @@
 // The work that's let go when a "from now on" instruction replaces one that sends bundles back.
+import calls
 import server/backend { Staff, Tx }
 import ../share/phrases { from_table, numbered, run_name }
 import ../share/runs { Run }
@@ -23,7 +24,20 @@ pub spec fn has_work_left(db: State, table: Int, instruction: Int) -> Bool {
         and db.is_unheard(table, instruction)))
 }
 
-pub fn work_left(db: State, instruction: Int) -> List<WorkLeft> {
+// Gives all that's left to do for an instruction, and fails if there's any and the supervisor
+// hasn't agreed to let it go.
+pub fn agreed_work(db: State, instruction: Int, lets_go: Bool) -> List<WorkLeft> {
+  dropped = work_left(db, instruction)
+  if not dropped.is_empty() and not lets_go {
+    fail calls.invalid(
+      "Instruction {instruction} still has work outstanding. Tick “Let these go without another look”, or choose “Yes, look again”."
+    )
+  }
+
+  dropped
+}
+
+fn work_left(db: State, instruction: Int) -> List<WorkLeft> {
   claim every table: Int {
     has_work_left(db, table, instruction) == any work in result { work.table == table }
   }
