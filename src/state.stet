@@ -98,7 +98,8 @@ pub State is saved_state.Stored {
   staff_role = Role.supervisor.rank()  // The lowest rank for an export that takes `Staff`.
 
   // This runs after every change, whichever mutation, job or sign-up made it. If a rule is broken,
-  // nothing is saved. Each `proved require` shows that no mutation can break its rule.
+  // nothing is saved. Each `proved require` shows that no mutation can break its rule. That's
+  // only proved of one that's written here and not in a helper, so this is all one function.
   fn rules(before: State, after: State, edit tx: saved_state.Tx) {
     State {
       names,
@@ -115,6 +116,9 @@ pub State is saved_state.Stored {
     } = after
 
     is_supervisor = tx.role >= Role.supervisor.rank()
+    own_stamp = Stamp { by: tx.user_id, at: tx.now }
+
+    // ## People and the set-up
 
     only_own_name = names.all_changes(before.names, (member_id, _, _) => member_id == tx.user_id)
     kept_names =
@@ -158,6 +162,20 @@ pub State is saved_state.Stored {
     kept_ticks = tx.keeps_rule("a change to the set-up undoes no tick", ticks_stand)
     proved require kept_ticks
 
+    // A new table with the same number would inherit whatever was left behind.
+    were_unused = tables.all_changes(before.tables, (table, _, setup) => {
+      setup is not none
+        or (seats.all().values().all(it => it != table)
+          and not givers.has(table)
+          and acknowledgements.count_under(table) == 0
+          and questions.all().values().all(it => it.table != table))
+    })
+
+    kept_tables = tx.keeps_rule("only a table that's unused is removed", were_unused)
+    proved require kept_tables
+
+    // ## Runs that are handed on
+
     // Removing a run's row would join it to the one before.
     parts_are_fresh = holders.all_changes(before.holders, ((origin, start), _, holder) => {
       if holder is none { return false }
@@ -195,17 +213,7 @@ pub State is saved_state.Stored {
     kept_givers = tx.keeps_rule("a table that has given a run is remembered", know_givers)
     proved require kept_givers
 
-    // A new table with the same number would inherit whatever was left behind.
-    were_unused = tables.all_changes(before.tables, (table, _, setup) => {
-      setup is not none
-        or (seats.all().values().all(it => it != table)
-          and not givers.has(table)
-          and acknowledgements.count_under(table) == 0
-          and questions.all().values().all(it => it.table != table))
-    })
-
-    kept_tables = tx.keeps_rule("only a table that's unused is removed", were_unused)
-    proved require kept_tables
+    // ## Instructions
 
     are_authorized = instructions.all_changes(before.instructions, (_, _, _) => is_supervisor)
     kept_authority = tx.keeps_rule("only a supervisor issues an instruction", are_authorized)
@@ -227,7 +235,11 @@ pub State is saved_state.Stored {
     kept_announced = tx.keeps_rule("it takes a new instruction to end an old one", are_announced)
     proved require kept_announced
 
-    // A new part's acknowledgements are copies, so this rule and three later ones leave them out.
+    // ## Acknowledgements
+    //
+    // A new part's are copies, which "runs never join" has checked, so the rules about who made one
+    // and in what turn leave them out.
+
     acknowledged_by_leader = acknowledgements.all_changes(before.acknowledgements, (key, _, _) => {
       (origin, start, _) = key
       after.is_new_part(before, origin, start)
@@ -238,7 +250,7 @@ pub State is saved_state.Stored {
       tx.keeps_rule("only its holder's leaders acknowledge for a run", acknowledged_by_leader)
     proved require kept_own_acknowledgements
 
-    // Removing one would take its bundles off the list.
+    // Removing an acknowledgement would take its bundles off the list.
     reports_stand = acknowledgements.all_changes(before.acknowledgements, (_, old_row, new_row) => {
       was = old_row else return true
       new_row is some(now)
@@ -261,6 +273,19 @@ pub State is saved_state.Stored {
     kept_turns = tx.keeps_rule("a table acknowledges what's in force, in turn", come_last)
     proved require kept_turns
 
+    name_corrector = acknowledgements.all_changes(
+      before.acknowledgements,
+      ((origin, start, _), old_row, new_row) => {
+        if after.is_new_part(before, origin, start) { return true }
+        if old_row is none { new_row?.correction is none } else { new_row?.correction == own_stamp }
+      },
+    )
+
+    kept_corrections = tx.keeps_rule("a corrected number says who corrected it", name_corrector)
+    proved require kept_corrections
+
+    // ## Ticks
+
     ticked_by_leader = ticks.all_changes(before.ticks, ((origin, bundle, _), _, _) => {
       before.leads(tx.user_id, before.find_holder(origin, bundle))
     })
@@ -274,6 +299,8 @@ pub State is saved_state.Stored {
 
     kept_ticks_listed = tx.keeps_rule("nobody ticks a bundle off in advance", were_listed)
     proved require kept_ticks_listed
+
+    // ## Questions
 
     // All that a supervisor can do to a question is answer it, once.
     asked_by_leader = questions.all_changes(before.questions, (_, old_question, new_question) => {
@@ -299,6 +326,8 @@ pub State is saved_state.Stored {
     kept_answers =
       tx.keeps_rule("an answer is an instruction in force, and it stays", answers_stand)
     proved require kept_answers
+
+    // ## The record, and who did what
 
     // A line has to be under the table that it's about, or it's missing from that table's record.
     has_hall_line = instructions.all_changes(before.instructions, (_, _, _) => {
@@ -353,7 +382,6 @@ pub State is saved_state.Stored {
     kept_at_end = tx.keeps_rule("a line goes at the end of the record", are_at_end)
     proved require kept_at_end
 
-    own_stamp = Stamp { by: tx.user_id, at: tx.now }
     are_signed = journal.all_new_values(before.journal, it => it.stamp, it => it == own_stamp)
       and instructions.all_new_values(before.instructions, it => it.stamp, it => it == own_stamp)
       and acknowledgements.all_changes(before.acknowledgements, (key, old_row, new_row) => {
@@ -366,17 +394,6 @@ pub State is saved_state.Stored {
       and questions.all_new_values(before.questions, it => it.stamp, it => it == own_stamp)
     kept_stamps = tx.keeps_rule("a row says who really made it, and when", are_signed)
     proved require kept_stamps
-
-    name_corrector = acknowledgements.all_changes(
-      before.acknowledgements,
-      ((origin, start, _), old_row, new_row) => {
-        if after.is_new_part(before, origin, start) { return true }
-        if old_row is none { new_row?.correction is none } else { new_row?.correction == own_stamp }
-      },
-    )
-
-    kept_corrections = tx.keeps_rule("a corrected number says who corrected it", name_corrector)
-    proved require kept_corrections
   }
 
   // How the rows agree with one another. This runs after every change too, and a new release runs
