@@ -1,20 +1,34 @@
 # Which Bundles Missed the Word
 
-An announcement board for an overnight vote count. Table leaders ask about doubtful papers, and the supervisor answers with an instruction for the whole hall. Each leader acknowledges it by entering the last bundle that their table finished. The app then lists the bundles that need another look, each once and with all the instructions that it missed, and the leaders tick them off, one at a time or a stretch in one go.
+This is an announcement board for an overnight vote count. When the supervisor gives a new instruction, some tables have already counted bundles of ballots without it, and the app works out which.
+
+Table leaders ask about doubtful papers, and the supervisor answers with an instruction for the whole hall. Each leader acknowledges it by entering the last bundle that their table finished. The app then lists the bundles that need another look, each once and with all the instructions that it missed, and the leaders tick them off.
 
 The supervisor sees which tables are behind and when the hall is all clear, and can hand a run of bundles from one table to another. There's also a display for the wall, and a record of the night to download. [NOTES.md](NOTES.md) has the rules.
 
-## Starting it
+## A first count
+
+You need Stet, and Node 22.15 or later. Start the server from this folder:
 
     ADMIN_EMAIL=you@example.com ADMIN_PASSWORD=a-long-password stet run --watch
 
-That needs Node 22.15 or later. The server starts without those settings too, but then nobody is in charge.
+Those two settings add an admin, who can do all that a supervisor can. Wait until it prints `Open http://127.0.0.1:8081`. You'll play Ann too, who leads a table, so open that address in both an ordinary window and a private one.
 
-1. Open http://127.0.0.1:8081 and sign in. The admin can do all that a supervisor can.
-2. Under **Set-up**, add each table with its run of bundles.
-3. Have the leaders create accounts, or invite them under **People**. With no mail settings, the server prints each code and link.
-4. Under **People**, give each leader a table. An admin can also make supervisors there, and can demote or disable any other admin.
-5. To move work during the night, open a table from **Hall** and press **Hand bundles on**.
+1. **Add a table.** In the ordinary window, sign in with that address and password. Open **Set-up**, enter `40` under **Last bundle**, and press **Add table**. Table 1 now has bundles 1 to 40.
+2. **Have Ann join.** In the private window, press **Create an account**. Enter `ann@example.com`, `Ann` and a password such as `anns-long-password`, and press **Join**. The server prints the mail that it would have sent her, in lines that begin with `mail:`. Enter the code from there, and press **Join** again.
+3. **Make her the leader.** In the ordinary window, open **People**, press **No table** in her row, and choose **Table 1**. Her window changes to that table's screen.
+4. **Give an instruction.** Open **Hall**, press **New instruction**, and enter `Count ticks as votes`. Choose **Yes, look again**, and press **Send to the hall**.
+5. **Acknowledge it.** The instruction appears in Ann's window. Her table has finished three bundles, so enter `3` under **Last bundle finished**, and press **Acknowledge**. Her screen now lists these under **Needs another look**:
+
+       Bundle 1    1  Count ticks as votes    Tick off
+       Bundle 2    1  Count ticks as votes    Tick off
+       Bundle 3    1  Count ticks as votes    Tick off
+
+6. **Tick them off.** Press **Tick off** beside bundle 1, which moves it down to **Ticked off**. To do the rest in one go, press **Tick off several**, enter `2` and `3`, press **Continue**, and then press **Yes, tick off**.
+
+Ann's screen now says "Nothing needs another look", and the supervisor's says "All clear." The count is saved in the folder data/, so delete that to start again.
+
+On a real night, you can also invite people under **People**, where an admin can make supervisors, and can demote or disable any other admin. To move work between tables, open one from **Hall** and press **Hand bundles on**.
 
 ## Limits
 - A leader is only stopped for an instruction that someone else adds while their list stays open, so reloading or leaving the screen starts afresh.
@@ -29,89 +43,36 @@ That needs Node 22.15 or later. The server starts without those settings too, bu
 - If the wall is on a leader's account and they're taken off their table, it shows a refusal until it's reloaded, even once they have another.
 
 ## What's proved
-`stet prove` shows these for all inputs. They're all about the server. The page is only tested.
+`stet prove` shows these for all inputs. They're all about the server.
 
-A *run* is a range of bundles that one table *holds* and works through in order. A *part* is the end of a run, cut off to be handed on. A bundle *needs another look* for an instruction if it was finished before that was acknowledged, and hasn't been ticked off for it. Only an instruction that applies to work done and hasn't been replaced counts.
+- Every bundle is held by exactly one table. The list that's sent to a table's screen has exactly the bundles that it holds and that need another look, each once, with just the instructions that it needs the look for.
+- The supervisor is sent every table's list. The hall is called clear exactly when there's nothing left to acknowledge, look at or answer.
+- Only the leaders of the table that holds a bundle can acknowledge or tick off for it. A tick or a stretch clears just the listed instructions that were sent with each bundle, and changes no other bundle.
+- Acknowledging or correcting lists a run's bundles up to the number that's given, for an instruction that applies to work done, unless they're ticked off for it.
+- Handing on moves just the agreed bundles, and doesn't change which need another look. Editing a table takes nothing off a list.
+- A "from now on" replacement only takes a bundle off a list if it was sent with the supervisor's agreement, and that table then gains a line in the record.
+- Only a supervisor sets up tables, hands bundles on, issues an instruction or answers a question. An instruction is never changed or removed.
+- Only a table's leaders and the supervisors can open its screen, or the saved text of its questions.
+- A change to a table, or to its leaders, runs, acknowledgements, ticks or questions, adds a line to the record under that table, with the time and the account that made it. No line is ever edited or removed.
+- Issuing, acknowledging, correcting, ticking off, putting back, handing on, asking, withdrawing and answering are each accepted exactly when the conditions in their claims are met.
 
-**The lists, as the server sends them**
-- Every bundle is held by exactly one table (src/runs.stet).
-- A table's list has exactly the bundles that it holds and that need another look, each once, with just the instructions that it needs that look for. Its own come first, and then the others by where they began (src/rechecks.stet).
-- A table's screen and a leader's first screen are sent that list, the table's runs, and the words of each instruction that the runs have acknowledged or still await. A table's screen is sent to its leaders and the supervisors, and refused to anyone else (src/worksheet.stet, src/home.stet).
-- The supervisor is sent every table's list, and each table's count of listed bundles. The hall is called clear exactly when no run awaits an acknowledgement, and there's no bundle to look at or question to answer (src/hall.stet).
-- A saved question's text can only be opened for a leader of its table or for a supervisor (src/access.stet).
+`stet prove --list-claims` prints every claim. The proofs take Stet's store and sign-in on trust. They start from what the page sends and end at the server's reply, and they don't rule out a panic, a full disk or a request that's refused for being beyond its limits.
 
-**What each action does.** None of these changes any list in another way.
-
-| Action | Is accepted exactly when | Does this |
-|-|-|-|
-| Issuing (src/instructions.stet) | Any instruction that it replaces is in force, no question that it answers has an answer, and the supervisor has agreed if it's "from now on" and lets work go | Saves it as it was sent, for every run to await. Answers just those questions, and takes the replaced instruction off every list |
-| Acknowledging (src/acknowledging.stet) | A leader gives one number for each of their table's runs that awaits the instruction, and there is such a run. Each is 0 or a bundle in its run, no lower than any given for that run | Saves those numbers. If the instruction applies to work done, lists each run's bundles up to its number |
-| Correcting (src/acknowledging.stet) | The holder's leader gives 0 or a bundle in the run that's in order with the run's other numbers, or keeps the saved one. Their form isn't out of date | Lists the bundles up to the new number instead, and keeps the ticks |
-| Ticking off (src/ticking.stet) | The holder's leader sends an instruction that the bundle is still listed for | Clears just the instructions that were sent, for that bundle |
-| Ticking off a stretch (src/stretches.stet) | A table's leader sends it, and at least one of its bundles is still on that table's list for an instruction that was sent with the bundle | Clears each of the stretch's bundles of just the instructions that were sent with it. No bundle changes that's outside the two numbers, began elsewhere or is held by another table. Each bundle that's ticked off gets one line under the table, in order of number. The reply counts them, and names the instructions that the stretch is still listed for |
-| Putting back (src/ticking.stet) | The holder's leader sends an instruction that the bundle is ticked off for | Lists it again for each of those sent that it missed, unless that's been replaced |
-| Handing on (src/handing_on.stet) | The giver holds the run, and a part begins within it, above its first bundle and every number reported for it. The taker is another table with under 20 runs, which has itself acknowledged all that's in force and has nothing waiting. What the supervisor agreed to is still true: which bundles go, how many are listed and whether the giver closes | Moves just those bundles to the taker. The same bundles need another look for the same instructions, and await the same acknowledgements. No tick, question or earlier acknowledgement changes |
-
-It's also proved just when a question can be asked, withdrawn or answered (src/questions.stet). That it's saved with the words and the bundle that were sent is only tested.
-
-Each question that's answered gets a line under its table, which says "Answered a question with instruction" and the number. For a new instruction, those follow its own line, in order of table. That no further such line is written is only tested.
-
-**Letting work go** (src/instructions.stet, src/letting_go.stet)
-- A "from now on" replacement only takes a bundle off a list if it was sent with the supervisor's agreement.
-- After such a replacement, a table gains a line in the record if it had bundles listed for the old instruction, or if that applied to work done and the table had yet to acknowledge it. That the line names those bundles is only tested, and so is that no other table gains one.
-- The dialog is sent how many bundles that is, and which tables have yet to acknowledge.
-
-**Editing a table** (src/tables.stet)
-- It takes nothing off any list, and changes no tick, acknowledgement or run's holder. All that the lists gain is bundles added before that table's first, for what they missed and aren't ticked off for.
-- Before the first bundle is lowered at a table that has started or has handed bundles on, the page can ask how many more would be listed. Any number that it's sent is right at that moment, but can be out of date if a leader acts before the supervisor answers.
-
-**The ticked-off bundles,** as they're worked out. Passing these on to a screen is only tested.
-- They have just the ticks that keep a bundle off the list, each with who made it and when (src/ticking.stet).
-- The map marks a bundle as ticked off exactly when it has such a tick and isn't listed (src/progress.stet).
-
-**Rules that every change keeps,** even a kind that's added later. These are also checked on every save (src/state.stet).
-- Only the leaders of the table that holds a run acknowledge or tick off for it, and nobody ticks a bundle off in advance. Only a table's leaders ask or withdraw its questions.
-- Runs never join. A part begins above every number reported for its run, and starts with a copy of each of that run's acknowledgements, at 0. Handing on changes no tick and no other acknowledgement.
-- Apart from those copies, an acknowledgement is of an instruction in force. It's never removed. Only its number changes, and it then says who changed it and when. The number is 0 or in its run, and never goes down from one of the run's acknowledgements to the next.
-- Only a supervisor sets up tables, gives them leaders, hands bundles on, issues an instruction, answers a question or sets someone else's name.
-- An instruction is never changed or removed, and it takes a new, later one to replace it.
-- A question is only answered by an instruction that exists, and is then never changed or removed.
-- No change to a table's set-up drops a bundle that it has reported finished, or undoes a tick. Once any of its bundles are handed on, its last is fixed and its first isn't raised. A table with a leader, an acknowledgement or a question isn't removed, and nor is one that has given or taken a run.
-- Whatever changes a table, who leads it, which runs it holds, their acknowledgements or ticks, or its questions adds at least one line to the record under that table. A new instruction adds one under the whole hall. A line goes at the end, has the account that really made the change and the time, and is never edited or removed. What it says, and the name that's shown for that account, are only tested.
-
-**Where the proofs stop**
-- They take Stet's store and sign-in on trust. That includes saving all of a change or none of it, saving nothing of a refused call, and keeping all but supervisors out of an export that takes `Staff`.
-- They start from what the page sends, and end at the server's reply. So it's proved that a tick clears only the instructions that were sent, and only tested that those are the ones that the leader was shown.
-- "Accepted" is about a request that reaches the action and gets an answer. One that's too large, or has a number or a text beyond its limits, is refused before that. Nor does it rule out a panic or a full disk.
-
-## What's only checked as it runs
-- Following an instruction's replacements is proved to end, but that's because each step is checked, and panics unless it goes to a later instruction. The rules above keep such a row from being saved.
-- Handing on a part panics if acknowledgements are somehow already saved for it.
-- Rows that an earlier release saved are checked against `State.invariants` when a new one first starts. Nothing checks them against the rest of the rules.
+A few things are only checked as the server runs. It panics if an instruction's replacement isn't a later one, or if the end of a run that's being handed on somehow has acknowledgements already. Rows that an earlier release saved are checked against `State.invariants` when a new one first starts, and not against the other rules.
 
 ## What's only tested
-`stet test --thorough --scripts` runs these.
+`stet test --thorough --scripts` runs the tests, which takes about ten minutes on eight cores.
 
-- Everything on the page, including that it draws the server's list, that a tick sends just the instructions that were on the screen, that an instruction names the questions that were picked for it, and that agreement is only sent if its box is ticked.
-- That a stretch's numbers are refused unless they're from 1 to 999,999 and in order. That the page asks first, with the right count and ends, and sends just what was on the screen then. That a crash or a lost reply leaves a stretch saved whole or not at all, and that 1,000 bundles with 30 instructions go in one step from a phone.
-- That a tick or a stretch is stopped once if someone else has added an instruction to a listed bundle, however long ago, and not for the leader's own changes. Generated shifts compare that with a model, with two leaders whose saves overlap.
-- That a half-filled stretch, question or hand-over stays with its bundles while runs come and go, and a half-filled new table with its number while others are added and removed.
-- That the page asks before handing bundles on, fills in a finished run's number, says that a table is closed, names a bundle by where it began, and fits 20 runs on a phone.
-- That the page asks before lowering a started table's first bundle, and that the question and the record name the instructions that a removed table hadn't acknowledged.
-- That the wall display fits a projector of 1920 by 1080, with the longest instruction and 100 tables behind, and counts any beyond those.
-- The rest of what the screens are sent: the questions, who acknowledged or corrected a number, the map's other marks, the banner that calls a leader back, and the tables that the board and the wall are waiting for.
-- That the searches of listed bundles, people and the record find a row by the words that it shows.
-- The words of the record's other lines, including the name and address that stand for an account, and its screen and download.
-- That a valid change to the set-up or to people is accepted, and saved as it was typed.
-- That a stranger sees nothing, and that no reply or refusal tells a table about another's questions or bundles. The search for requests that break a rule can't use a mailed link, so only written scenes set a password by one.
-- Screens that are behind, people acting at once, lost replies, crashes and restarts, and a hall of 30,000 bundles, with 20 full runs at one table and another's cut into 1,000, and one instruction that answers 1,400 questions.
-
-Generated nights also compare the lists, the refusals and the names in the record with a model that follows the paper. They have mistyped and corrected numbers, stretches from screens that are behind, bundles put back, work let go, runs handed on and back, lowered first bundles and other changes of set-up, and a second leader who moves between tables and goes by someone else's name. A plain `stet test` plays only four of them.
+- Everything on the page is only tested. That includes that a tick sends just the instructions that were shown, that a leader is stopped once for an instruction that someone else added, that a half-filled form keeps to its bundles, and that the wall fits a projector.
+- So are the searches, the download, most of the record's words and the names in it, and most of what the screens are sent besides the lists, such as the questions.
+- It's only tested that a valid change to the set-up or to people is accepted, and that those and a question are saved as they were typed.
+- It's only tested that a stranger sees nothing, and that no reply or refusal tells a table about another's questions or bundles.
+- Tests cover screens that are behind, people acting at once, lost replies, crashes, restarts and a hall of 30,000 bundles. Generated nights compare the lists, the refusals and the names in the record with a model that follows the paper.
 
 Nothing can check that a leader typed the true number, or really looked at a bundle.
 
 ## The code
-src/ is the server. Start with rows.stet and state.stet for what's saved, runs.stet for who holds what, access.stet for who may do what, and rechecks.stet for the list. site/src/ is the page, which starts in app.stet. After changing a saved type, run `stet accept` and commit what it writes.
+The server is in src/. Start with rows.stet and state.stet for what's saved, runs.stet for who holds what, access.stet for who may do what, and rechecks.stet for the list. The page is in site/src/, and starts in app.stet. [AGENTS.md](AGENTS.md) says how to change them, and where the tests are.
 
 The page uses Stet's look, data tables, dialogs, menus, toasts, tooltips and icons. It leaves out a few parts that might have fitted:
 - A leader's checklist isn't a data table, since a search or a second page could hide a bundle from them. A stretch is typed as two numbers, so it doesn't need one's row selection either.
@@ -121,7 +82,7 @@ The page uses Stet's look, data tables, dialogs, menus, toasts, tooltips and ico
 - There are no keyboard shortcuts, since leaders work on phones and each tick should be deliberate.
 
 ## Putting it online
-Stet's pages are experimental, and `stet doc KNOWN.pages` lists their known bugs.
+Stet's pages are experimental.
 
 Data from before runs could be handed on is converted when this release first opens it, and the earlier release can't open it after that. So take a backup first.
 
