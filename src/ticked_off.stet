@@ -155,26 +155,34 @@ fn counting_in_run(db: State, run: Run) -> List<SavedTick> {
       }
     }
 
-    var saved = saved_for_bundle(db, run.origin, bundle)
-    saved.retain(it => heard.get(it.instruction) is some(last) and bundle <= last)
-    found.append(saved)
+    found.append(counting_on_bundle(db, run.origin, bundle, heard))
   }
 
   found
 }
 
-fn saved_for_bundle(db: State, origin: Int, bundle: Int) -> List<SavedTick> {
+// `heard` has the run's last finished bundle, by each instruction that sends bundles back.
+fn counting_on_bundle(
+  db: State,
+  origin: Int,
+  bundle: Int,
+  heard: Map<Int, Int>,
+) -> List<SavedTick> {
   claim every tick in result {
-    tick.is_saved(db) and tick.origin == origin and tick.bundle == bundle
+    tick.is_saved(db)
+      and (tick.origin, tick.bundle) == (origin, bundle)
+      and heard.get(tick.instruction) is some(last)
+      and bundle <= last
   }
 
-  claim every instruction: Int { includes(result, db, origin, bundle, instruction) }
+  claim every instruction: Int {
+    if heard.get(instruction) is some(last) and bundle <= last {
+      includes(result, db, origin, bundle, instruction)
+    }
+  }
 
-  rows = db.ticks.all().under((origin, bundle)).to_list()
-  rows.map((((_, _, instruction), tick)) => SavedTick {
-    origin,
-    bundle,
-    instruction,
-    stamp: tick.stamp,
+  db.ticks.all().under((origin, bundle)).to_list().filter_map((((_, _, instruction), tick)) => {
+    if bundle > try heard.get(instruction) { return none }
+    SavedTick { origin, bundle, instruction, stamp: tick.stamp }
   })
 }
