@@ -32,7 +32,7 @@ There are no open questions.
 
 ### On an open screen
 14. While a leader's list is open, they never clear an instruction that someone else added to a listed bundle without being stopped once, so that they notice.
-    - It may have been added by acknowledging, correcting or putting back, and the bundle may have left the list in between. What the leader adds on that screen stops nothing, but what they add on another does.
+    - It may have been added by acknowledging, correcting or putting back, however long ago and whatever the leader has saved since, and the bundle may have left the list in between. What the leader adds on that screen stops nothing, but what they add on another does.
     - That bundle's next tick is stopped, and so is the next stretch, whatever it covers. One stop doesn't use up the other, but a stretch that goes through ends the stops on its own bundles. A double press counts as one.
 15. Nothing that someone else does changes which table or bundles a half-filled form is about.
     - A stretch's form, a question and a hand-over follow what the table holds, and the Set-up form offers the number after the highest table's, until something is entered. From then on only the person changes that, even if no choice was showing. New choices are added, and none is taken away.

@@ -24,7 +24,7 @@ Those two settings add an admin, who can do all that a supervisor can. Wait unti
        Bundle 2    1  Count ticks as votes    Tick off
        Bundle 3    1  Count ticks as votes    Tick off
 
-6. **Tick them off.** Press **Tick off** beside bundle 1, which moves it down to **Ticked off**. To do the rest in one go, press **Tick off several**, enter `2` and `3`, press **Continue**, and then press **Yes, tick off**.
+6. **Tick them off.** Press **Tick off** beside bundle 1, which moves it down to **Ticked off**. To do the rest in one go, as a *stretch*, press **Tick off several**, enter `2` and `3`, press **Continue**, and then press **Yes, tick off**.
 
 Ann's screen now says "Nothing needs another look", and the supervisor's says "All clear." The count is saved in the folder data/, so delete that to start again.
 
@@ -48,13 +48,13 @@ On a real night, you can also invite people under **People**, where an admin can
 - Every bundle is held by exactly one table. The list that's sent to a table's screen has exactly the bundles that it holds and that need another look, each once, with just the instructions that it needs the look for.
 - The supervisor is sent every table's list. The hall is called clear exactly when there's nothing left to acknowledge, look at or answer.
 - Only the leaders of the table that holds a bundle can acknowledge or tick off for it. A tick or a stretch clears just the listed instructions that were sent with each bundle, and changes no other bundle.
-- Acknowledging or correcting lists a run's bundles up to the number that's given, for an instruction that applies to work done, unless they're ticked off for it.
+- Acknowledging or correcting lists a run's bundles up to the number that's given, unless they're ticked off for that instruction, or it has been replaced or is only "from now on".
 - Handing on moves just the agreed bundles, and doesn't change which need another look. Editing a table takes nothing off a list.
 - A "from now on" replacement only takes a bundle off a list if it was sent with the supervisor's agreement, and that table then gains a line in the record.
 - Only a supervisor sets up tables, hands bundles on, issues an instruction or answers a question. An instruction is never changed or removed.
 - Only a table's leaders and the supervisors can open its screen, or the saved text of its questions.
 - A change to a table, or to its leaders, runs, acknowledgements, ticks or questions, adds a line to the record under that table, with the time and the account that made it. No line is ever edited or removed.
-- Issuing, acknowledging, correcting, ticking off, putting back, handing on, asking, withdrawing and answering are each accepted exactly when the conditions in their claims are met.
+- A valid request to issue, acknowledge, correct, tick off, put back, hand on, ask, withdraw or answer is accepted, and any other is refused. Each one's claims say what's valid.
 
 `stet prove --list-claims` prints every claim. The proofs take Stet's store and sign-in on trust. They start from what the page sends and end at the server's reply, and they don't rule out a panic, a full disk or a request that's refused for being beyond its limits.
 
